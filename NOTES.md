@@ -1,0 +1,22 @@
+# Notes
+
+## Open questions
+- **What is approved, the whole casting or one actor's part of it?** One lane at a time, so that
+  some actors can be settled while others aren't.
+- **Can an actor dress another actor?** No. Helpers are crew who never go on, so a helper can't have
+  an actor's name.
+- **Who carries costumes?** The program doesn't track them. It assumes that each one is waiting in
+  the wing where the plot says that the change is made.
+- **Does a change depend on the pair of roles?** No. It's the time to take one costume off plus the
+  time to put the next on, so underdressing can only be entered as a shorter time.
+
+## Rules that must always hold
+1. Two roles that are onstage together are never approved for one actor.
+2. In an approved lane, each gap covers both the change and any walk to the other side.
+3. A helper is never counted on for two changes at once, and has time to walk between them.
+4. A lane that works can be approved, and one that doesn't shows why.
+5. A plot tells its reader what was worked out, and says so if it isn't approved.
+6. The director's work is never lost without a word, and a file that can't be read is left alone.
+
+## Other rules
+- The stage has two sides, and one crossing time for both directions and for everyone.
