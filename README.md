@@ -1,0 +1,2 @@
+# Doubling the Parts
+A terminal program for giving a play's many roles to a few actors.

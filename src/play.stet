@@ -1,0 +1,85 @@
+// Everything that the director has entered. It says nothing of whether the doubling works.
+import json { Json }
+import unicode
+import ./times { Seconds }
+
+pub type Side = left | right
+
+// An entrance or an exit.
+pub data Cue { time: Seconds, side: Side }
+
+pub data Appearance { enter: Cue, exit: Cue }
+  where enter.time < exit.time, "an exit has to come after its entrance"
+
+// How long it takes to put a costume on, or to take it off.
+pub data Effort { alone: Seconds, helped: Seconds }
+  where helped <= alone, "it can't take longer with a helper"
+
+pub data Costume { on: Effort, off: Effort }
+
+pub data Role {
+  name: Text,
+  actor: Text? = none,
+  costume: Costume,
+  appearances: List<Appearance> = [],
+}
+
+pub data Actor { name: Text }
+
+pub data Play {
+  title: Text = "Untitled play",
+  // How long it takes to walk backstage from one side to the other.
+  crossing: Seconds = 30,
+  actors: List<Actor> = [],
+  roles: List<Role> = [],
+}
+
+pub Play is Json { is_saved = true }
+
+// Why something that was typed, or read from a file, isn't accepted.
+pub data Refusal { message: Text }
+
+pub fn Side.letter(self) -> Str {
+  if self is :left { "L" } else { "R" }
+}
+
+pub fn Cue.text(self) -> Text { "{times.format(@time)} {@side.letter()}" }
+
+pub fn Play.has_actor(self, name: Str) -> Bool { @actors.any(actor => actor.name == name) }
+
+// Fails unless the play makes sense, whoever plays what.
+pub fn Play.check(self) {
+  check_name(@title)
+  check_names(@roles.map(role => role.name), "a role")
+  check_names(@actors.map(actor => actor.name), "someone")
+
+  for role in @roles {
+    if role.actor is some(name) and not @has_actor(name) {
+      fail Refusal { message: "{role.name} is played by {name}, who isn't an actor." }
+    }
+
+    for index in 1..role.appearances.size {
+      exit = role.appearances[index - 1].exit
+      if role.appearances[index].enter.time < exit.time {
+        fail Refusal { message: "{role.name} enters again before the exit at {exit.text()}." }
+      }
+    }
+  }
+}
+
+fn check_name(name: Str) {
+  if unicode.trim(name).is_empty() { fail Refusal { message: "A name can't be blank." } }
+  if name.char_list().any(char => char.is_unsafe_to_print()) {
+    fail Refusal { message: "A name can't have a control character in it." }
+  }
+}
+
+fn check_names(names: [Text], noun: Str) {
+  var seen = Set<Text>()
+  for name in names {
+    check_name(name)
+    if not seen.add(unicode.name_key(name)) {
+      fail Refusal { message: "There's already {noun} called {name}." }
+    }
+  }
+}

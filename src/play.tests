@@ -1,0 +1,25 @@
+import ./samples { onstage, play_of, role }
+
+fn refusal(roles: [Role]) -> Text? {
+  play_of(roles).check() catch e { return e.message }
+  none
+}
+
+test "names have to be visible and different" {
+  expect refusal([role("King", none, []), role("Ann", none, [])]) is none
+  expect refusal([role("King", none, []), role("KING", none, [])])
+    == "There's already a role called KING."
+  expect refusal([role(" ", none, [])]) == "A name can't be blank."
+  expect refusal([role("a\x1b[2J", none, [])]) == "A name can't have a control character in it."
+}
+
+test "a role is played by one of the actors" {
+  expect refusal([role("King", "Zed", [])]) == "King is played by Zed, who isn't an actor."
+}
+
+test "a role can't enter while it's onstage" {
+  first = onstage(0, :left, 60, :left)
+  expect refusal([role("King", none, [first, onstage(60, :left, 90, :left)])]) is none
+  expect refusal([role("King", none, [first, onstage(59, :left, 90, :left)])])
+    == "King enters again before the exit at 1:00 L."
+}
