@@ -36,6 +36,9 @@ pub data Play {
 
 pub Play is Json { is_saved = true }
 
+// Which appearance of which role, by their positions.
+pub data Place { role: Size, number: Size }
+
 // Why something that was typed, or read from a file, isn't accepted.
 pub data Refusal { message: Text }
 
@@ -46,6 +49,14 @@ pub fn Side.letter(self) -> Str {
 pub fn Cue.text(self) -> Text { "{times.format(@time)} {@side.letter()}" }
 
 pub fn Play.has_actor(self, name: Str) -> Bool { @actors.any(actor => actor.name == name) }
+
+pub fn Play.at(self, place: Place) -> edit Appearance {
+  @roles[place.role].appearances[place.number]
+}
+
+pub fn Play.walk(self, from: Side, to: Side) -> Seconds {
+  if from == to { 0 } else { @crossing }
+}
 
 // Fails unless the play makes sense, whoever plays what.
 pub fn Play.check(self) {

@@ -1,0 +1,80 @@
+// An actor's way through the play, and the sums for each gap between an exit and the next entrance.
+import ./play { Cue, Place, Play }
+import ./times { Seconds }
+
+// What an actor has to do between two appearances.
+pub data Gap {
+  from: Place,
+  to: Place,
+  exit: Cue,
+  enter: Cue,
+  walk: Seconds,
+  // How long the costume change takes. Both are 0 if the actor comes back in the same role.
+  alone: Int,
+  helped: Int,
+}
+
+pub table Verdict | is_problem: Bool {
+  fits            | false
+  needs_helper    | true
+  too_short       | true
+  meets           | true
+}
+
+// Returns the appearances of the roles that this actor plays, in order of entrance.
+pub fn lane(play: Play, actor: Str) -> List<Place> {
+  var places = List<Place>()
+  for index, role in play.roles {
+    if role.actor == actor {
+      for number in 0..role.appearances.size { places.push(Place { role: index, number }) }
+    }
+  }
+
+  places.sort_by(place => play.at(place).enter.time)
+  places
+}
+
+pub fn Gap.new(play: Play, from: Place, to: Place) -> Gap {
+  (exit, enter) = (play.at(from).exit, play.at(to).enter)
+  (off, on) = (play.roles[from.role].costume.off, play.roles[to.role].costume.on)
+  is_change = from.role != to.role
+  Gap {
+    from,
+    to,
+    exit,
+    enter,
+    walk: play.walk(exit.side, enter.side),
+    alone: if is_change { off.alone + on.alone } else { 0 },
+    helped: if is_change { off.helped + on.helped } else { 0 },
+  }
+}
+
+pub fn Gap.is_change(self) -> Bool { @from.role != @to.role }
+
+// This is negative if the entrance comes before the exit.
+pub fn Gap.length(self) -> Int { @enter.time - @exit.time }
+
+pub fn Gap.spare_alone(self) -> Int { @length() - @walk - @alone }
+
+pub fn Gap.spare_helped(self) -> Int { @length() - @walk - @helped }
+
+pub fn Gap.verdict(self) -> Verdict {
+  if @length() < 0 { return :meets }
+  if @spare_alone() >= 0 { return :fits }
+  if @spare_helped() >= 0 { :needs_helper } else { :too_short }
+}
+
+// Returns what comes before each of the actor's entrances but the first. That's the gap since the
+// last exit, or else a negative gap for every role that's still onstage.
+pub fn gaps(play: Play, actor: Str) -> List<Gap> {
+  var found = List<Gap>(), onstage = List<Place>()
+  for place in lane(play, actor) {
+    last_off = onstage.max_by(earlier => play.at(earlier).exit.time).map(earlier => copy earlier)
+    onstage.retain(earlier => play.at(earlier).exit.time > play.at(place).enter.time)
+    for earlier in onstage { found.push(Gap.new(play, earlier, place)) }
+    if onstage.is_empty() and last_off is some(from) { found.push(Gap.new(play, from, place)) }
+    onstage.push(place)
+  }
+
+  found
+}
