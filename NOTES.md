@@ -20,3 +20,11 @@
 
 ## Other rules
 - The stage has two sides, and one crossing time for both directions and for everyone.
+- An exit and an entrance at the same second aren't a meeting. They leave a gap of 0:00.
+- A role that comes back needs no change, but still needs time to cross.
+- A change is made in one wing, where the actor went off or where they come on.
+- A helper can be booked for any change that they'd make quicker and quick enough, even if the
+  actor could manage alone. A change has one helper, for all of it.
+- Booking a helper may move that helper's nearby changes within their gaps. The search tries every
+  order of up to eleven changes in one rush. With more, it may call a helper busy who isn't.
+- After an edit, a booking that no longer fits is moved if its helper has room, and else dropped.

@@ -1,5 +1,5 @@
 // An actor's way through the play, and the sums for each gap between an exit and the next entrance.
-import ./play { Cue, Place, Play }
+import ./play { Cue, Help, Place, Play }
 import ./times { Seconds }
 
 // What an actor has to do between two appearances.
@@ -16,6 +16,7 @@ pub data Gap {
 
 pub table Verdict | is_problem: Bool {
   fits            | false
+  helped          | false
   needs_helper    | true
   too_short       | true
   meets           | true
@@ -23,13 +24,7 @@ pub table Verdict | is_problem: Bool {
 
 // Returns the appearances of the roles that this actor plays, in order of entrance.
 pub fn lane(play: Play, actor: Str) -> List<Place> {
-  var places = List<Place>()
-  for index, role in play.roles {
-    if role.actor == actor {
-      for number in 0..role.appearances.size { places.push(Place { role: index, number }) }
-    }
-  }
-
+  var places = play.places().filter(place => play.roles[place.role].actor == actor)
   places.sort_by(place => play.at(place).enter.time)
   places
 }
@@ -54,12 +49,25 @@ pub fn Gap.is_change(self) -> Bool { @from.role != @to.role }
 // This is negative if the entrance comes before the exit.
 pub fn Gap.length(self) -> Int { @enter.time - @exit.time }
 
+pub fn Gap.begins(self) -> Seconds { min(@exit.time, @enter.time) }
+
 pub fn Gap.spare_alone(self) -> Int { @length() - @walk - @alone }
 
 pub fn Gap.spare_helped(self) -> Int { @length() - @walk - @helped }
 
-pub fn Gap.verdict(self) -> Verdict {
+// Whether a helper would make the change quicker, and quick enough.
+pub fn Gap.can_use_help(self) -> Bool { @helped < @alone and @spare_helped() >= 0 }
+
+// Whether the actor can get to this booking, be changed in it, and get from it to the entrance.
+pub fn Gap.is_served_by(self, play: Play, help: Help) -> Bool {
+  @exit.time + play.walk(@exit.side, help.side) <= help.start
+    and help.start + @helped <= help.end
+    and help.end + play.walk(help.side, @enter.side) <= @enter.time
+}
+
+pub fn Gap.verdict(self, play: Play) -> Verdict {
   if @length() < 0 { return :meets }
+  if play.at(@to).help is some(help) and @is_served_by(play, help) { return :helped }
   if @spare_alone() >= 0 { return :fits }
   if @spare_helped() >= 0 { :needs_helper } else { :too_short }
 }
@@ -77,4 +85,9 @@ pub fn gaps(play: Play, actor: Str) -> List<Gap> {
   }
 
   found
+}
+
+// Returns the gaps of every lane, in the order that they begin.
+pub fn all_gaps(play: Play) -> List<Gap> {
+  play.actors.flat_map(actor => gaps(play, actor.name)).sorted_by(gap => gap.begins())
 }

@@ -8,7 +8,7 @@ fn verdict_at(enter: Seconds, side: Side) -> Verdict {
     role("King", "Ann", [onstage(0, :right, 100, :left)]),
   ])
   [gap] = gaps(play, "Ann") else panic("two appearances have one gap")
-  gap.verdict()
+  gap.verdict(play)
 }
 
 test "a gap on one side has to cover the change, to the second" {
@@ -31,7 +31,8 @@ test "a role that comes back needs no change, but still has to cross" {
     onstage(229, :right, 300, :right),
     onstage(330, :left, 400, :left),
   ])
-  expect gaps(play_of([king]), "Ann").map(gap => gap.verdict()) == [:fits, :too_short, :fits]
+  play = play_of([king])
+  expect gaps(play, "Ann").map(gap => gap.verdict(play)) == [:fits, :too_short, :fits]
 }
 
 test "every pair that meets is found, and the next gap starts at the last exit" {
@@ -43,7 +44,7 @@ test "every pair that meets is found, and the next gap starts at the last exit" 
     role("Ghost", "Bob", [onstage(0, :left, 600, :left)]),
     role("Crowd", none, [onstage(0, :left, 600, :left)]),
   ])
-  expect gaps(play, "Ann").map(gap => (gap.from.role, gap.to.role, gap.verdict()))
+  expect gaps(play, "Ann").map(gap => (gap.from.role, gap.to.role, gap.verdict(play)))
     == [(0, 1, :meets), (0, 2, :meets), (1, 2, :meets), (0, 3, :too_short)]
   expect gaps(play, "Bob").is_empty()
 }

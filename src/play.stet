@@ -8,12 +8,17 @@ pub type Side = left | right
 // An entrance or an exit.
 pub data Cue { time: Seconds, side: Side }
 
-pub data Appearance { enter: Cue, exit: Cue }
+// A helper's booking for the costume change before an entrance.
+pub data Help { helper: Text, side: Side, start: Seconds, end: Seconds }
+  where start < end, "a change has to end after it starts"
+
+pub data Appearance { enter: Cue, exit: Cue, help: Help? = none }
   where enter.time < exit.time, "an exit has to come after its entrance"
 
 // How long it takes to put a costume on, or to take it off.
 pub data Effort { alone: Seconds, helped: Seconds }
-  where helped <= alone, "it can't take longer with a helper"
+  where helped <= alone, "it can't take longer with a helper",
+    helped > 0 or alone == 0, "it takes at least a second with a helper"
 
 pub data Costume { on: Effort, off: Effort }
 
@@ -31,6 +36,7 @@ pub data Play {
   // How long it takes to walk backstage from one side to the other.
   crossing: Seconds = 30,
   actors: List<Actor> = [],
+  helpers: List<Text> = [],
   roles: List<Role> = [],
 }
 
@@ -54,6 +60,15 @@ pub fn Play.at(self, place: Place) -> edit Appearance {
   @roles[place.role].appearances[place.number]
 }
 
+pub fn Play.places(self) -> List<Place> {
+  var places = List<Place>()
+  for index, role in @roles {
+    for number in 0..role.appearances.size { places.push(Place { role: index, number }) }
+  }
+
+  places
+}
+
 pub fn Play.walk(self, from: Side, to: Side) -> Seconds {
   if from == to { 0 } else { @crossing }
 }
@@ -62,11 +77,17 @@ pub fn Play.walk(self, from: Side, to: Side) -> Seconds {
 pub fn Play.check(self) {
   check_name(@title)
   check_names(@roles.map(role => role.name), "a role")
-  check_names(@actors.map(actor => actor.name), "someone")
+  check_names(@actors.map(actor => actor.name) + @helpers, "someone")
 
   for role in @roles {
     if role.actor is some(name) and not @has_actor(name) {
       fail Refusal { message: "{role.name} is played by {name}, who isn't an actor." }
+    }
+
+    for appearance in role.appearances {
+      if appearance.help is some(help) and not @helpers.has(help.helper) {
+        fail Refusal { message: "{role.name} is dressed by {help.helper}, who isn't a helper." }
+      }
     }
 
     for index in 1..role.appearances.size {

@@ -23,3 +23,8 @@ test "a role can't enter while it's onstage" {
   expect refusal([role("King", none, [first, onstage(59, :left, 90, :left)])])
     == "King enters again before the exit at 1:00 L."
 }
+
+test "an actor can't also be a helper" {
+  play = Play { ..play_of([]), helpers: ["ann"] }
+  expect play.check() fails Refusal { message: "There's already someone called ann." }
+}

@@ -16,7 +16,23 @@ pub fn role(name: Str, actor: Str?, appearances: [Appearance]) -> Role {
   Role { name, actor, costume: usual_costume, appearances }
 }
 
-// Ann and Bob are the actors, and crossing takes 30 seconds.
+// Ann and Bob are the actors, Pat and Sam are the helpers, and crossing takes 30 seconds.
 pub fn play_of(roles: [Role]) -> Play {
-  Play { title: "The Test", actors: [Actor { name: "Ann" }, Actor { name: "Bob" }], roles }
+  Play {
+    title: "The Test",
+    actors: [Actor { name: "Ann" }, Actor { name: "Bob" }],
+    helpers: ["Pat", "Sam"],
+    roles,
+  }
+}
+
+// The King becomes the Cook and the Maid becomes the Queen. Both go off at 100, the King by the
+// left, and each comes back by the same side.
+pub fn two_changes(cook_enters: Seconds, maids_side: Side, queen_enters: Seconds) -> Play {
+  play_of([
+    role("King", "Ann", [onstage(0, :left, 100, :left)]),
+    role("Cook", "Ann", [onstage(cook_enters, :left, 300, :left)]),
+    role("Maid", "Bob", [onstage(0, :left, 100, maids_side)]),
+    role("Queen", "Bob", [onstage(queen_enters, maids_side, 300, :left)]),
+  ])
 }

@@ -1,0 +1,125 @@
+// Booking helpers for costume changes.
+import ./lanes { Gap }
+import ./play { Help, Place, Play, Side }
+import ./rota { Job, Window }
+
+pub fn count(play: Play) -> Size {
+  play.places().count(place => play.at(place).help is not none)
+}
+
+// Books this helper for a change that can use help, in place of any other. The helper's nearby
+// changes are moved within their gaps if they have to be. Returns false, and changes nothing, if
+// there's still no room.
+pub fn book(edit play: Play, gap: Gap, helper: Str) -> Bool {
+  book_among(edit play, lanes.all_gaps(play), gap, helper)
+}
+
+// Books a helper for each change that needs one, where one is free. Earlier changes go first.
+pub fn book_all(edit play: Play) {
+  gaps = lanes.all_gaps(play)
+  for gap in gaps {
+    if gap.verdict(play) is not :needs_helper { continue }
+    for helper in copy play.helpers {
+      if book_among(edit play, gaps, gap, helper) { break }
+    }
+  }
+}
+
+// Brings the bookings into line after an edit. Those that still fit go first, so an edit in one
+// lane never takes a helper from another. The rest are moved, or else dropped.
+pub fn rebook(edit play: Play) {
+  before = copy play
+  for place in before.places() { play.at(place).help = none }
+
+  gaps = lanes.all_gaps(play)
+  var displaced = List<(Gap, Text)>()
+  for gap in gaps {
+    help = before.at(gap.to).help else continue
+    if not gap.can_use_help() { continue }
+
+    is_exact = help.end - help.start == gap.helped and sides(gap).has(help.side)
+    if not (is_exact and gap.is_served_by(play, help) and reserve(edit play, gap.to, help)) {
+      displaced.push((gap, help.helper))
+    }
+  }
+
+  for (gap, helper) in displaced { _ = book_among(edit play, gaps, gap, helper) }
+}
+
+// Every booking is made here. Returns false if the helper can't be there for all of it.
+fn reserve(edit play: Play, place: Place, help: Help) -> Bool {
+  for role in play.roles {
+    for appearance in role.appearances {
+      if appearance.help is some(other) and other.helper == help.helper {
+        walk = play.walk(other.side, help.side)
+        if other.end + walk > help.start and help.end + walk > other.start { return false }
+      }
+    }
+  }
+
+  play.at(place).help = help
+  true
+}
+
+fn book_among(edit play: Play, gaps: [Gap], wanted: Gap, helper: Str) -> Bool {
+  require wanted.can_use_help()
+
+  rush = rush_around(play, gaps, wanted, helper)
+  as_booked = rush.map(gap => if gap == wanted { job(play, gap) } else { fixed_job(play, gap) })
+  found = rota.timetable(as_booked, play.crossing)
+    else rota.timetable(rush.map(gap => job(play, gap)), play.crossing)
+  slots = found else return false
+
+  for gap in rush { play.at(gap.to).help = none }
+  for index, gap in rush {
+    slot = slots[index]
+    help = Help { helper, side: slot.side, start: slot.start, end: slot.start + gap.helped }
+    if not reserve(edit play, gap.to, help) { panic("a timetable has no clashes") }
+  }
+
+  true
+}
+
+// Returns `wanted`, with those of the helper's changes that follow each other too closely to be
+// timed apart from it. `gaps` is in order of time.
+fn rush_around(play: Play, gaps: [Gap], wanted: Gap, helper: Str) -> List<Gap> {
+  var rush = List<Gap>(), clear_at = 0
+  for gap in gaps {
+    is_helpers = play.at(gap.to).help is some(help) and help.helper == helper
+    if not is_helpers and gap != wanted { continue }
+
+    if gap.exit.time >= clear_at {
+      if rush.has(wanted) { break }
+      rush.clear()
+    }
+
+    rush.push(gap)
+    clear_at = max(clear_at, gap.enter.time + play.crossing)
+  }
+
+  rush
+}
+
+// An actor changes where they went off or where they come on, and never crosses twice.
+fn sides(gap: Gap) -> List<Side> {
+  if gap.exit.side == gap.enter.side { [gap.exit.side] } else { [gap.exit.side, gap.enter.side] }
+}
+
+fn job(play: Play, gap: Gap) -> Job {
+  windows = sides(gap).map(side => Window {
+    side,
+    earliest: gap.exit.time + play.walk(gap.exit.side, side),
+    latest: gap.enter.time - play.walk(side, gap.enter.side) - gap.helped,
+  })
+
+  Job { length: gap.helped, windows }
+}
+
+// A change that's booked already, as a job that can't be moved.
+fn fixed_job(play: Play, gap: Gap) -> Job {
+  help = play.at(gap.to).help else panic("the rest of a rush is booked")
+  Job {
+    length: gap.helped,
+    windows: [Window { side: help.side, earliest: help.start, latest: help.start }],
+  }
+}
