@@ -28,3 +28,4 @@
 - Booking a helper may move that helper's nearby changes within their gaps. The search tries every
   order of up to eleven changes in one rush. With more, it may call a helper busy who isn't.
 - After an edit, a booking that no longer fits is moved if its helper has room, and else dropped.
+- A lane loses its approval when it stops working, or when its actor or any of its roles is edited.

@@ -91,3 +91,13 @@ pub fn gaps(play: Play, actor: Str) -> List<Gap> {
 pub fn all_gaps(play: Play) -> List<Gap> {
   play.actors.flat_map(actor => gaps(play, actor.name)).sorted_by(gap => gap.begins())
 }
+
+// Whether the actor can get from each appearance to the next, with the helpers that are booked.
+pub fn works(play: Play, actor: Str) -> Bool {
+  places = lane(play, actor)
+  for index in 1..places.size {
+    if Gap.new(play, places[index - 1], places[index]).verdict(play).is_problem { return false }
+  }
+
+  true
+}

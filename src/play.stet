@@ -29,7 +29,7 @@ pub data Role {
   appearances: List<Appearance> = [],
 }
 
-pub data Actor { name: Text }
+pub data Actor { name: Text, is_approved: Bool = false }
 
 pub data Play {
   title: Text = "Untitled play",

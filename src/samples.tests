@@ -36,3 +36,42 @@ pub fn two_changes(cook_enters: Seconds, maids_side: Side, queen_enters: Seconds
     role("Queen", "Bob", [onstage(queen_enters, maids_side, 300, :left)]),
   ])
 }
+
+pub type Few = Int where 0 <= it <= 7
+pub type Scene { wait: Few, length: Few, from: Side, to: Side }
+pub type Casting = ann | bob | nobody
+pub type Part { casting: Casting, opens: Few, on: Few, off: Few, first: Scene, second: Scene? }
+
+fn effort(size: Few) -> Effort { Effort { alone: 3 * size, helped: size } }
+
+// Builds a play from generated parts, with times so close that gaps are often tight.
+pub fn generated_play(parts: [Part], crossing: Few) -> Play {
+  var play = Play { ..play_of([]), crossing }
+  for index, part in parts.first_items(8) {
+    var appearances = List<Appearance>(), time = 15 * part.opens
+    scenes: List<Scene> = if part.second is some(second) {
+      [part.first, second]
+    } else {
+      [part.first]
+    }
+
+    for scene in scenes {
+      enter = time + scene.wait
+      time = enter + 1 + scene.length
+      appearances.push(onstage(enter, scene.from, time, scene.to))
+    }
+
+    play.roles.push(Role {
+      name: "Role {index}",
+      actor: match part.casting {
+        :ann => "Ann"
+        :bob => "Bob"
+        :nobody => none
+      },
+      costume: Costume { on: effort(part.on), off: effort(part.off) },
+      appearances,
+    })
+  }
+
+  play
+}
