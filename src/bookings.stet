@@ -2,6 +2,7 @@
 import ./lanes { Gap }
 import ./play { Help, Place, Play, Side }
 import ./rota { Job, Window }
+import ./rules
 
 pub fn count(play: Play) -> Size {
   play.places().count(place => play.at(place).help is not none)
@@ -28,12 +29,16 @@ pub fn book_all(edit play: Play) {
 // Brings the bookings into line after an edit. Those that still fit go first, so an edit in one
 // lane never takes a helper from another. The rest are moved, or else dropped.
 pub fn rebook(edit play: Play) {
+  claim rules.helpers_are_apart(play)
+
   before = copy play
-  for place in before.places() { play.at(place).help = none }
+  release_all(edit play)
 
   gaps = lanes.all_gaps(play)
   var displaced = List<(Gap, Text)>()
   for gap in gaps {
+    invariant rules.helpers_are_apart(play)
+
     help = before.at(gap.to).help else continue
     if not gap.can_use_help() { continue }
 
@@ -43,17 +48,26 @@ pub fn rebook(edit play: Play) {
     }
   }
 
-  for (gap, helper) in displaced { _ = book_among(edit play, gaps, gap, helper) }
+  for (gap, helper) in displaced {
+    invariant rules.helpers_are_apart(play)
+
+    _ = book_among(edit play, gaps, gap, helper)
+  }
+}
+
+fn release_all(edit play: Play) {
+  claim every role in play.roles { role.appearances.all(appearance => appearance.help is none) }
+
+  for edit role in play.roles { role.release_helpers() }
 }
 
 // Every booking is made here. Returns false if the helper can't be there for all of it.
 fn reserve(edit play: Play, place: Place, help: Help) -> Bool {
+  claim if rules.helpers_are_apart(old play) { rules.helpers_are_apart(play) }
+
   for role in play.roles {
-    for appearance in role.appearances {
-      if appearance.help is some(other) and other.helper == help.helper {
-        walk = play.walk(other.side, help.side)
-        if other.end + walk > help.start and help.end + walk > other.start { return false }
-      }
+    if role.appearances.any(other => other.help is some(booked) and clash(play, booked, help)) {
+      return false
     }
   }
 
@@ -61,8 +75,14 @@ fn reserve(edit play: Play, place: Place, help: Help) -> Bool {
   true
 }
 
+fn clash(play: Play, a: Help, b: Help) -> Bool {
+  walk = play.walk(a.side, b.side)
+  a.helper == b.helper and a.end + walk > b.start and b.end + walk > a.start
+}
+
 fn book_among(edit play: Play, gaps: [Gap], wanted: Gap, helper: Str) -> Bool {
   require wanted.can_use_help()
+  claim if rules.helpers_are_apart(old play) { rules.helpers_are_apart(play) }
 
   rush = rush_around(play, gaps, wanted, helper)
   as_booked = rush.map(gap => if gap == wanted { job(play, gap) } else { fixed_job(play, gap) })

@@ -1,5 +1,6 @@
 // An actor's way through the play, and the sums for each gap between an exit and the next entrance.
 import ./play { Cue, Help, Place, Play }
+import ./rules
 import ./times { Seconds }
 
 // What an actor has to do between two appearances.
@@ -24,6 +25,12 @@ pub table Verdict | is_problem: Bool {
 
 // Returns the appearances of the roles that this actor plays, in order of entrance.
 pub fn lane(play: Play, actor: Str) -> List<Place> {
+  claim every place: Place { result.has(place) == rules.plays(play, actor, place) }
+  claim every i in 0..result.size, j in i + 1..result.size {
+    result[i] != result[j]
+      and rules.scene(play, result[i]).enter.time <= rules.scene(play, result[j]).enter.time
+  }
+
   var places = play.places().filter(place => play.roles[place.role].actor == actor)
   places.sort_by(place => play.at(place).enter.time)
   places
@@ -94,6 +101,8 @@ pub fn all_gaps(play: Play) -> List<Gap> {
 
 // Whether the actor can get from each appearance to the next, with the helpers that are booked.
 pub fn works(play: Play, actor: Str) -> Bool {
+  claim result == (rules.never_meets(play, actor) and rules.gaps_are_covered(play, actor))
+
   places = lane(play, actor)
   for index in 1..places.size {
     if Gap.new(play, places[index - 1], places[index]).verdict(play).is_problem { return false }

@@ -3,11 +3,32 @@
 import ./bookings
 import ./lanes
 import ./play { Play, Role }
+import ./rules
 
 pub type Plan { pub readonly play: Play }
+  // Two roles that are onstage together are never approved for one actor.
+  claim every actor in @play.actors {
+    if actor.is_approved { rules.never_meets(@play, actor.name) }
+  }
+  // In an approved lane, each gap covers both the change and any walk to the other side.
+  claim every actor in @play.actors {
+    if actor.is_approved { rules.gaps_are_covered(@play, actor.name) }
+  }
+  // A helper is never counted on for two changes at once.
+  claim rules.helpers_are_apart(@play)
 
 // Drops the bookings that can't be kept, and the approval of each lane that doesn't work.
 pub fn Plan.new(take play: Play) -> Plan {
+  // An approval is kept exactly when the lane works.
+  claim if succeeds {
+    result.play.actors.size == (old play).actors.size and every index, actor in result.play.actors {
+      actor.is_approved
+        == ((old play).actors[index].is_approved
+          and rules.never_meets(result.play, actor.name)
+          and rules.gaps_are_covered(result.play, actor.name))
+    }
+  }
+
   play.check()
   bookings.rebook(edit play)
   for index in 0..play.actors.size {
@@ -31,9 +52,6 @@ pub fn Plan.revised(self, take draft: Play) -> Plan {
 // Returns this actor's roles without their bookings.
 fn roles_of(play: Play, actor: Str) -> List<Role> {
   var roles = play.roles.filter(role => role.actor == actor)
-  for edit role in roles {
-    for edit appearance in role.appearances { appearance.help = none }
-  }
-
+  for edit role in roles { role.release_helpers() }
   roles
 }

@@ -1,6 +1,7 @@
 // Everything that the director has entered. It says nothing of whether the doubling works.
 import json { Json }
 import unicode
+import ./rules
 import ./times { Seconds }
 
 pub type Side = left | right
@@ -54,6 +55,12 @@ pub fn Side.letter(self) -> Str {
 
 pub fn Cue.text(self) -> Text { "{times.format(@time)} {@side.letter()}" }
 
+pub fn Role.release_helpers(edit self) {
+  claim @appearances.all(appearance => appearance.help is none)
+
+  for edit appearance in @appearances { appearance.help = none }
+}
+
 pub fn Play.has_actor(self, name: Str) -> Bool { @actors.any(actor => actor.name == name) }
 
 pub fn Play.at(self, place: Place) -> edit Appearance {
@@ -61,9 +68,28 @@ pub fn Play.at(self, place: Place) -> edit Appearance {
 }
 
 pub fn Play.places(self) -> List<Place> {
+  claim every place: Place { result.has(place) == rules.exists(self, place) }
+  claim result.all_distinct(place => place)
+
   var places = List<Place>()
   for index, role in @roles {
-    for number in 0..role.appearances.size { places.push(Place { role: index, number }) }
+    invariant every place: Place {
+      places.has(place) == (rules.exists(self, place) and place.role < index)
+    }
+
+    invariant places.all_distinct(place => place)
+
+    for number in 0..role.appearances.size {
+      invariant every place: Place {
+        places.has(place)
+          == (rules.exists(self, place)
+            and (place.role < index or (place.role == index and place.number < number)))
+      }
+
+      invariant places.all_distinct(place => place)
+
+      places.push(Place { role: index, number })
+    }
   }
 
   places

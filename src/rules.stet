@@ -1,0 +1,79 @@
+// The rules that a Plan is proved to keep. They're worded from the director's entries alone, and
+// share no code with the lanes or the bookings.
+import ./play { Appearance, Help, Place, Play, Side }
+
+pub spec fn exists(play: Play, place: Place) -> Bool {
+  place.role < play.roles.size and place.number < play.roles[place.role].appearances.size
+}
+
+pub spec fn scene(play: Play, place: Place) -> Appearance {
+  require exists(play, place)
+
+  play.roles[place.role].appearances[place.number]
+}
+
+pub spec fn plays(play: Play, actor: Str, place: Place) -> Bool {
+  exists(play, place) and play.roles[place.role].actor == actor
+}
+
+pub spec fn walk(play: Play, from: Side, to: Side) -> Int {
+  if from == to { 0 } else { play.crossing }
+}
+
+// Of any two of the actor's appearances, one is over by the time that the other begins.
+pub spec fn never_meets(play: Play, actor: Str) -> Bool {
+  every a: Place, b: Place {
+    if plays(play, actor, a) and plays(play, actor, b) and a != b {
+      scene(play, a).exit.time <= scene(play, b).enter.time
+        or scene(play, b).exit.time <= scene(play, a).enter.time
+    }
+  }
+}
+
+// The actor's next entrance after `a` is `b`.
+pub spec fn is_next(play: Play, actor: Str, a: Place, b: Place) -> Bool {
+  plays(play, actor, a)
+    and plays(play, actor, b)
+    and scene(play, a).enter.time < scene(play, b).enter.time
+    and every other: Place {
+      if plays(play, actor, other) {
+        not scene(play, a).enter.time < scene(play, other).enter.time < scene(play, b).enter.time
+      }
+    }
+}
+
+// There's time to walk from `a` to `b` and to change, either alone or with the helper who's booked.
+pub spec fn has_time(play: Play, a: Place, b: Place) -> Bool {
+  require exists(play, a), exists(play, b)
+
+  (exit, enter) = (scene(play, a).exit, scene(play, b).enter)
+  (off, on) = (play.roles[a.role].costume.off, play.roles[b.role].costume.on)
+  alone = if a.role == b.role { 0 } else { off.alone + on.alone }
+  helped = if a.role == b.role { 0 } else { off.helped + on.helped }
+  exit.time + alone + walk(play, exit.side, enter.side) <= enter.time
+    or (scene(play, b).help is some(help)
+      and exit.time + walk(play, exit.side, help.side) <= help.start
+      and help.start + helped <= help.end
+      and help.end + walk(play, help.side, enter.side) <= enter.time)
+}
+
+pub spec fn gaps_are_covered(play: Play, actor: Str) -> Bool {
+  every a: Place, b: Place {
+    if is_next(play, actor, a, b) { has_time(play, a, b) }
+  }
+}
+
+pub spec fn are_apart(play: Play, a: Help, b: Help) -> Bool {
+  a.end + walk(play, a.side, b.side) <= b.start or b.end + walk(play, b.side, a.side) <= a.start
+}
+
+// Between any two of a helper's changes, there's time to walk from one to the other.
+pub spec fn helpers_are_apart(play: Play) -> Bool {
+  every a: Place, b: Place {
+    if exists(play, a) and exists(play, b) and a != b {
+      if scene(play, a).help is some(first) and scene(play, b).help is some(second) {
+        first.helper != second.helper or are_apart(play, first, second)
+      }
+    }
+  }
+}
