@@ -29,3 +29,5 @@
   order of up to eleven changes in one rush. With more, it may call a helper busy who isn't.
 - After an edit, a booking that no longer fits is moved if its helper has room, and else dropped.
 - A lane loses its approval when it stops working, or when its actor or any of its roles is edited.
+- Plots can be saved at any time. An actor's says DRAFT until the lane is approved, and a helper's
+  until the lane of everyone they dress is. Each ends with a code for the edition of the whole set.

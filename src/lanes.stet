@@ -79,6 +79,11 @@ pub fn Gap.verdict(self, play: Play) -> Verdict {
   if @spare_helped() >= 0 { :needs_helper } else { :too_short }
 }
 
+// Returns the booking of a gap whose verdict is `helped`.
+pub fn Gap.help(self, play: Play) -> Help {
+  play.at(@to).help else panic("a gap that's helped has a booking")
+}
+
 // Returns what comes before each of the actor's entrances but the first. That's the gap since the
 // last exit, or else a negative gap for every role that's still onstage.
 pub fn gaps(play: Play, actor: Str) -> List<Gap> {

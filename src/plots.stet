@@ -1,0 +1,148 @@
+// The backstage plots: one sheet of plain text for each actor and each helper.
+import crc
+import unicode
+import ./lanes { Gap }
+import ./plan { Plan }
+import ./play { Actor, Play, Side }
+import ./times { format }
+import ./wording
+
+pub data Sheet { file_name: Text, text: Text }
+
+// The last line of every sheet starts with this.
+const signature = "Doubling the Parts, edition "
+
+// Returns the actors' sheets and then the helpers', in the play's order.
+pub fn sheets(plan: Plan) -> List<Sheet> {
+  play = plan.play
+  gaps = lanes.all_gaps(play)
+  var made = List<Sheet>()
+  for actor in play.actors {
+    add_sheet(edit made, "actor", actor.name, actor_plot(play, actor))
+  }
+
+  for helper in play.helpers {
+    add_sheet(edit made, "helper", helper, helper_plot(play, gaps, helper))
+  }
+
+  // An actor and a helper can tell by this whether their printouts belong together.
+  edition = crc.crc32(0, made.map(sheet => sheet.text).join("")).hex(8)
+  for edit sheet in made { sheet.text += "\n{signature}{edition}\n" }
+  made
+}
+
+fn add_sheet(edit made: List<Sheet>, kind: Str, name: Str, take text: Text) {
+  stem = "{kind}-{slug(name)}"
+  var file_name = "{stem}.txt", number = 1
+  while made.any(sheet => sheet.file_name == file_name) {
+    number += 1
+    file_name = "{stem}-{number}.txt"
+  }
+
+  made.push(Sheet { file_name, text })
+}
+
+// Returns the name's words in a form that's safe, and short enough, for any file system.
+fn slug(name: Str) -> Text {
+  key = unicode.name_key(name)
+  words = unicode.split_where(key, char => not (unicode.is_letter(char) or char.is_digit()))
+  words.filter(word => not word.is_empty()).join("-").first_bytes(100)
+}
+
+fn heading(play: Play, name: Str, status: Str) -> Text {
+  "{play.title}\nBackstage plot for {name}\n{status}\n\n"
+}
+
+fn cue(time: Int, what: Str) -> Text { "{format(time).pad_start(8)}  {what}\n" }
+
+fn remark(what: Str) -> Text { "{" ".repeat(10)}{what}\n" }
+
+fn crossing(play: Play, time: Int, from: Side, to: Side) -> Text {
+  if from == to {
+    ""
+  } else {
+    cue(time, "Cross to stage {to.name} ({format(play.crossing)})")
+  }
+}
+
+fn actor_plot(play: Play, actor: Actor) -> Text {
+  var text =
+    heading(play, actor.name, if actor.is_approved { "APPROVED" } else { "DRAFT: not approved" })
+  places = lanes.lane(play, actor.name)
+  if places.is_empty() { text += "No entrances.\n" }
+
+  gaps = lanes.gaps(play, actor.name).group_by(gap => gap.to)
+  for place in places {
+    if gaps.get(place) is some(before) {
+      for gap in before { text += offstage(play, gap) }
+    }
+
+    (appearance, role) = (play.at(place), play.roles[place.role].name)
+    text += cue(appearance.enter.time, "ENTER {appearance.enter.side.name} as {role}")
+    text += cue(appearance.exit.time, "EXIT {appearance.exit.side.name}")
+  }
+
+  text
+}
+
+// Returns what the actor does in a gap, and then a blank line.
+fn offstage(play: Play, gap: Gap) -> Text {
+  roles = wording.roles(play, gap)
+  steps = match gap.verdict(play) {
+    :fits => {
+      what = "Change {roles}, {gap.exit.side.name} wing, alone ({format(gap.alone)})"
+      change = if gap.is_change() { cue(gap.exit.time, what) } else { "" }
+      change
+        + crossing(play, gap.exit.time + gap.alone, gap.exit.side, gap.enter.side)
+        + remark("{format(gap.spare_alone())} to spare")
+    }
+    :helped => {
+      help = gap.help(play)
+      what = "Change {roles}, {help.side.name} wing, with {help.helper} ({format(gap.helped)})"
+      spare = gap.enter.time - help.end - play.walk(help.side, gap.enter.side)
+      crossing(play, gap.exit.time, gap.exit.side, help.side)
+        + cue(help.start, what)
+        + crossing(play, help.end, help.side, gap.enter.side)
+        + remark("{format(spare)} to spare")
+    }
+    :needs_helper | :too_short | :meets => remark("PROBLEM: {roles}, {wording.outcome(play, gap)}")
+  }
+
+  steps + "\n"
+}
+
+fn helper_plot(play: Play, gaps: [Gap], helper: Str) -> Text {
+  var changes = gaps.filter(gap => gap.verdict(play) is :helped and gap.help(play).helper == helper)
+  changes.sort_by(gap => gap.help(play).start)
+
+  var text = if changes.is_empty() { "No changes.\n" } else { "" }
+  var is_approved = true
+  for index, gap in changes {
+    help = gap.help(play)
+    if index > 0 {
+      last = changes[index - 1].help(play)
+      text += crossing(play, last.end, last.side, help.side) + "\n"
+    }
+
+    actor = play.actor_of(gap.to.role) else panic("a gap is in an actor's lane")
+    text += cue(help.start, "DRESS {actor.name}, {help.side.name} wing: {wording.roles(play, gap)}")
+    text += cue(
+      help.end,
+      "Done. {actor.name} enters {gap.enter.side.name} at {format(gap.enter.time)}",
+    )
+    if not actor.is_approved {
+      text += remark("This lane isn't approved yet.")
+      is_approved = false
+    }
+  }
+
+  status = if not is_approved {
+    "DRAFT: not approved"
+  } else if changes.is_empty() {
+    "Not booked"
+  } else {
+    "APPROVED"
+  }
+
+  heading(play, helper, status) + text
+}

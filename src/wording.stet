@@ -1,0 +1,25 @@
+// How a gap is put into words, on the screen and in the plots.
+import ./lanes { Gap }
+import ./play { Play }
+import ./times { format }
+
+pub fn roles(play: Play, gap: Gap) -> Text {
+  (from, to) = (play.roles[gap.from.role].name, play.roles[gap.to.role].name)
+  if gap.length() < 0 { return "{from} and {to}" }
+  if gap.is_change() { "{from} to {to}" } else { "{to} again" }
+}
+
+pub fn outcome(play: Play, gap: Gap) -> Text {
+  match gap.verdict(play) {
+    :fits => "{format(gap.spare_alone())} to spare"
+    :helped => "with {gap.help(play).helper} at {format(gap.help(play).start)}"
+    :needs_helper => "{format(-gap.spare_alone())} short, needs a helper"
+    :too_short if gap.helped < gap.alone => "{format(-gap.spare_helped())} short even with help"
+    :too_short => "{format(-gap.spare_alone())} short"
+    :meets => "onstage together for {format(overlap(play, gap))}"
+  }
+}
+
+fn overlap(play: Play, gap: Gap) -> Int {
+  min(gap.exit.time, play.at(gap.to).exit.time) - gap.enter.time
+}
