@@ -31,3 +31,7 @@
 - A lane loses its approval when it stops working, or when its actor or any of its roles is edited.
 - Plots can be saved at any time. An actor's says DRAFT until the lane is approved, and a helper's
   until the lane of everyone they dress is. Each ends with a code for the edition of the whole set.
+- Times are whole seconds from curtain up, under 100 hours, and an interval counts like any other
+  time. An entrance or an exit needs its colon, so that 12 isn't taken for 12 seconds.
+- A role can't overlap itself. Names that differ only in case count as the same.
+- A role that moves to another actor loses its helpers. Removing an actor uncasts their roles.
