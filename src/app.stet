@@ -1,6 +1,112 @@
 // The state of the interface, and what the director can do to it. There are no ports here.
+import ./bookings
+import ./edits { Item }
+import ./forms { Form, Subject }
+import ./plan { Plan }
 import ./play { Play }
 
-pub data App { play: Play, role: Size = 0 }
+pub data App {
+  plan: Frozen<Plan>,
+  past: List<Frozen<Plan>> = [],
+  undone: List<Frozen<Plan>> = [],
+  role: Size = 0,
+  appearance: Size = 0,
+  form: Form? = none,
+  // What the last key did, if the screen doesn't make that plain.
+  notice: Text = "",
+}
 
-pub fn App.new(take play: Play) -> App { App { play } }
+pub fn App.new(take plan: Plan) -> App { App { plan: Frozen.of(plan) } }
+
+pub fn App.play(self) -> read Play { @plan.play }
+
+// Every edit ends here, where it can be undone. The notice says what else it has cost. If the draft
+// is refused, this fails and nothing changes.
+fn App.commit(edit self, take draft: Play) {
+  revised = @plan.value.revised(draft)
+  if revised.play == @play() { return }
+
+  @notice = losses(@play(), revised.play)
+  @past.push(@plan)
+  @undone.clear()
+  @adopt(Frozen.of(revised))
+}
+
+// Makes an edit in which nothing is typed, so that it can't be refused.
+fn App.change(edit self, make: fn(edit Play)) {
+  var draft = copy @play()
+  make(edit draft)
+  @commit(draft) catch e { panic("an edit was refused: {e.message}") }
+}
+
+// Says which approvals and how many bookings have gone, or nothing if none has.
+pub fn losses(before: Play, after: Play) -> Text {
+  withdrawn = before.actors.filter(was => {
+    was.is_approved and not after.actors.any(now => now.name == was.name and now.is_approved)
+  })
+
+  dropped = bookings.count(before) - bookings.count(after)
+
+  var parts = List<Text>()
+  if not withdrawn.is_empty() {
+    parts.push("No longer approved: {withdrawn.map(actor => actor.name).join(", ")}.")
+  }
+
+  if dropped > 0 {
+    parts.push("Dropped {dropped.with_noun("booking", "bookings")}.")
+  }
+
+  parts.join(" ")
+}
+
+fn App.adopt(edit self, take plan: Frozen<Plan>) {
+  @plan = plan
+  @role = within(@role, @play().roles.size)
+}
+
+// Keeps a selection on a list that may have shrunk.
+fn within(selected: Size, count: Size) -> Size { max(min(selected, count - 1), 0) }
+
+pub fn App.undo(edit self) {
+  earlier = @past.pop() else return @say("There's nothing to undo.")
+  @undone.push(@plan)
+  @adopt(earlier)
+  @say("Undone.")
+}
+
+pub fn App.redo(edit self) {
+  later = @undone.pop() else return @say("There's nothing to redo.")
+  @past.push(@plan)
+  @adopt(later)
+  @say("Redone.")
+}
+
+pub fn App.say(edit self, notice: Str) { @notice = notice }
+
+pub fn App.open(edit self, subject: Subject) { @form = Form.new(@play(), subject) }
+
+// A form that's refused stays open, to be corrected.
+pub fn App.submit(edit self) {
+  form = @form.take() else return
+  item = @apply(form) catch refusal {
+    @form = Form { ..form, error: refusal.message }
+    return
+  }
+
+  if item is some(:role(role)) { @role = role }
+  if item is some(:appearance(place)) { @appearance = place.number }
+  if form.subject is :new_role { @open(:new_appearance(@role)) }
+}
+
+fn App.apply(edit self, form: Form) -> Item? {
+  var draft = copy @play()
+  item = form.apply(edit draft)
+  @commit(draft)
+  item
+}
+
+pub fn App.remove(edit self, item: Item) {
+  name = edits.describe(@play(), item)
+  @change((edit draft) => edits.remove(edit draft, item))
+  @say("Removed {name} (u undoes). {@notice}")
+}

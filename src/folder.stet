@@ -6,7 +6,5 @@ import ./play { Play, Refusal }
 // Returns none if no play has been saved here yet.
 pub fn load_play(folder: Path) -> Play? {
   bytes = io.read("{folder}/play.json") catch io.Error { reason: :missing, .. } { return none }
-  play = json.decode_saved<Play>(bytes) catch e { fail Refusal { message: "{e}" } }
-  play.check()
-  play
+  json.decode_saved<Play>(bytes) catch e { fail Refusal { message: "{e}" } }
 }

@@ -84,7 +84,7 @@ pub fn Form.apply(self, edit play: Play) -> Item? {
       :helper(play.helpers.size - 1)
     }
     :item(:role(index)) => {
-      play.roles[index] = Role { ..play.roles[index], name, costume: @costume() }
+      (play.roles[index].name, play.roles[index].costume) = (name, @costume())
       :role(index)
     }
     :item(:appearance(place)) => {

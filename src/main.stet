@@ -9,6 +9,7 @@ import terminal
 import extra/term_ui as ui
 import ./app { App }
 import ./folder
+import ./plan { Plan }
 import ./play { Play, Refusal }
 import ./view
 
@@ -22,8 +23,8 @@ const time_to_stop = 5s
 
 type Failure { message: LogLine }
 
-fn load(path: Path) -> Play? {
-  folder.load_play(path) catch e {
+fn load(path: Path) -> Plan {
+  Plan.new(folder.load_play(path) else Play {}) catch e {
     fail match e {
       io.Error(error) => Failure { message: "can't read the play: {error}" }
       Refusal(refusal) => Failure {
@@ -33,10 +34,13 @@ fn load(path: Path) -> Play? {
   }
 }
 
+// Only keys are used, and none with Alt, so a quick key after Esc is a key of its own.
+fn ui_options() -> ui.Options { ui.Options { uses_mouse: false, uses_alt: false } }
+
 fn run(path: Path) -> ui.Ending {
-  var app = App.new(load(path) else Play {})
+  var app = App.new(load(path))
   (ending, received) = terminal.full_screen(time_to_stop, screen => with ScreenIo = screen.io() {
-    ui.run(edit app, (edit draft, edit provider) => with ui.View = edit provider {
+    ui.run(edit app, ui_options(), (edit draft, edit provider) => with ui.View = edit provider {
       view.show(edit draft)
     })
   }) catch e {

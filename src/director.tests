@@ -1,0 +1,26 @@
+// Drives the whole interface by its keys, with no terminal.
+import extra/term_ui as ui
+import ./app { App }
+import ./plan { Plan }
+import ./play { Play }
+import ./view
+
+pub const up = "\x1b[A"
+pub const down = "\x1b[B"
+pub const right = "\x1b[C"
+pub const left = "\x1b[D"
+pub const escape = "\x1b"
+pub const clear = "\x15"
+
+pub data Director { app: App, session: ui.Session }
+
+pub fn Director.new(take play: Play, size: (Int, Int) = (80, 24)) -> Director {
+  plan = Plan.new(play) catch e { panic("a test's play is valid: {e.message}") }
+  Director { app: App.new(plan), session: ui.Session.new(size) }
+}
+
+// Types the keys, and returns what's then on the screen.
+pub fn Director.press(edit self, keys: Str) -> Text {
+  @session.send_keys(keys, uses_alt: false)
+  @session.render((edit provider) => with ui.View = edit provider { view.show(edit @app) }).text()
+}
