@@ -35,3 +35,8 @@
   time. An entrance or an exit needs its colon, so that 12 isn't taken for 12 seconds.
 - A role can't overlap itself. Names that differ only in case count as the same.
 - A role that moves to another actor loses its helpers. Removing an actor uncasts their roles.
+- Only one copy of the program can have a play open. It doesn't notice edits that are made to
+  play.json meanwhile, and its next save replaces them.
+- If saving fails, the screen says so and it's tried again. If it still fails at the end, the play
+  is printed, and the exit code is 1.
+- A file's approvals and bookings are worked over as it's opened, and any that don't hold are dropped.

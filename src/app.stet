@@ -9,6 +9,9 @@ pub data App {
   plan: Frozen<Plan>,
   past: List<Frozen<Plan>> = [],
   undone: List<Frozen<Plan>> = [],
+  // This goes up whenever the plan changes.
+  revision: Int = 0,
+  save_error: Text? = none,
   role: Size = 0,
   appearance: Size = 0,
   form: Form? = none,
@@ -17,6 +20,14 @@ pub data App {
 }
 
 pub fn App.new(take plan: Plan) -> App { App { plan: Frozen.of(plan) } }
+
+// Carries on with a saved play, or asks about a new one. Nothing in a file is taken on trust, since
+// it may have been edited.
+pub fn App.resume(saved: Play?) -> App {
+  var app = App.new(Plan.new(saved else Play {}))
+  if saved is some(play) { app.notice = losses(play, app.play()) } else { app.open(:details) }
+  app
+}
 
 pub fn App.play(self) -> read Play { @plan.play }
 
@@ -40,7 +51,7 @@ fn App.change(edit self, make: fn(edit Play)) {
 }
 
 // Says which approvals and how many bookings have gone, or nothing if none has.
-pub fn losses(before: Play, after: Play) -> Text {
+fn losses(before: Play, after: Play) -> Text {
   withdrawn = before.actors.filter(was => {
     was.is_approved and not after.actors.any(now => now.name == was.name and now.is_approved)
   })
@@ -61,6 +72,7 @@ pub fn losses(before: Play, after: Play) -> Text {
 
 fn App.adopt(edit self, take plan: Frozen<Plan>) {
   @plan = plan
+  @revision += 1
   @role = within(@role, @play().roles.size)
 }
 

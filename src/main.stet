@@ -9,8 +9,7 @@ import terminal
 import extra/term_ui as ui
 import ./app { App }
 import ./folder
-import ./plan { Plan }
-import ./play { Play, Refusal }
+import ./play { Refusal }
 import ./view
 
 // Gives a play's many roles to a few actors. The play is kept in FOLDER.
@@ -20,11 +19,25 @@ Options is cli.Cli { folder as "FOLDER" }
 
 // How long the program has to finish after a signal such as SIGTERM.
 const time_to_stop = 5s
+const retry_interval = 2s
 
 type Failure { message: LogLine }
 
-fn load(path: Path) -> Plan {
-  Plan.new(folder.load_play(path) else Play {}) catch e {
+// `tried` is the last of the app's revisions that there was an attempt to save.
+type State { app: App, tried: Int = 0 }
+
+fn occupy(path: Path) -> io.Lock {
+  folder.occupy(path) catch e {
+    if e.reason is :busy {
+      fail Failure { message: "that play is open in another terminal" }
+    }
+
+    fail Failure { message: "can't open the folder: {e}" }
+  }
+}
+
+fn load(path: Path) -> App {
+  App.resume(folder.load_play(path)) catch e {
     fail match e {
       io.Error(error) => Failure { message: "can't read the play: {error}" }
       Refusal(refusal) => Failure {
@@ -34,14 +47,27 @@ fn load(path: Path) -> Plan {
   }
 }
 
+fn State.is_unsaved(self) -> Bool { @tried != @app.revision or @app.save_error is not none }
+
+// Saves each edit at once. After a failure the director can go on working, and it's tried again.
+fn autosave(path: Path, edit state: State) {
+  is_retry_due = state.app.save_error is not none and ui.every("retry", retry_interval)
+  if state.tried == state.app.revision and not is_retry_due { return }
+
+  (state.tried, state.app.save_error) = (state.app.revision, none)
+  folder.save_play(path, state.app.plan.value) catch e { state.app.save_error = "{e}" }
+}
+
 // Only keys are used, and none with Alt, so a quick key after Esc is a key of its own.
 fn ui_options() -> ui.Options { ui.Options { uses_mouse: false, uses_alt: false } }
 
 fn run(path: Path) -> ui.Ending {
-  var app = App.new(load(path))
+  _lock = occupy(path)
+  var state = State { app: load(path) }
   (ending, received) = terminal.full_screen(time_to_stop, screen => with ScreenIo = screen.io() {
-    ui.run(edit app, ui_options(), (edit draft, edit provider) => with ui.View = edit provider {
-      view.show(edit draft)
+    ui.run(edit state, ui_options(), (edit draft, edit provider) => with ui.View = edit provider {
+      view.show(edit draft.app)
+      autosave(path, edit draft)
     })
   }) catch e {
     fail Failure { message: "can't use the terminal: {e}" }
@@ -49,6 +75,14 @@ fn run(path: Path) -> ui.Ending {
 
   // This takes effect when main returns.
   if received is some(signal) { Signals.exit_with_signal(signal) }
+
+  if state.is_unsaved() {
+    folder.save_play(path, state.app.plan.value) catch e {
+      Console.print(folder.play_json(state.app.plan.value))
+      fail Failure { message: "can't save the play, so it's printed above: {e}" }
+    }
+  }
+
   ending
 }
 

@@ -1,54 +1,142 @@
-// These tests run the real main on a fake terminal. Time is simulated, so waiting takes no time.
+// These tests run the real main on a simulated machine, where waiting takes no time.
 import json
-import sockets { FakeSignals }
-import system { FakeDisk, FakeEnv, FakeLog, FakeStdin, FakeStdout }
-import unix { FakeTerminal }
-import ./samples { play_of, role }
+import extra/tui
+import server/scenarios {
+  HostProcess, becomes_true, power_loss, read_file, run_command, set_disk_fault, start_command,
+  wait,
+}
+import ./play { Play }
+import ./samples { two_changes }
 
-with Env = FakeEnv { vars: Map(), arguments: ["show"] },
-  Fs, Disk, FileInfo, FileControl = FakeDisk.new(),
-  Log = FakeLog.new(),
-  Signals = FakeSignals.new(),
-  Stdin = FakeStdin { input: [], stays_open: true },
-  Stdout, Console = FakeStdout.new(),
-  Terminal = FakeTerminal.new()
+const leave_full_screen = "\x1b[?1049l"
 
-test "q quits, and the terminal is put back" {
-  // If the q were lost, the program would rightly keep running.
-  run_as_written()
-  Fs.files["show/play.json"] = json.encode(play_of([role("King", none, [])])).into_bytes()
-  Stdin.after(2s, "q")
-  expect main() == 0 and Terminal.mode is :normal
-  expect Stdout.out.contains("King")
+fn with_saved(contents: Str, scene: fn()) {
+  scenarios.run(main, autostart: false, files: [("show/play.json", contents)], scene)
 }
 
-test "Ctrl-C isn't a success" {
-  run_as_written()
-  Stdin.after(1s, "\x03")
-  expect main() == 130
+fn with_sample(scene: fn()) { with_saved(json.encode(two_changes(120, :left, 200)), scene) }
+
+fn shows(process: HostProcess, text: Str) -> Bool {
+  becomes_true(5s, () => {
+    var pane = tui.Pane.new(80, 24, 0)
+    _ = pane.push(process.terminal_output().bytes)
+    pane.frame(0).text().contains(text)
+  })
 }
 
-test "the terminal is put back after SIGTERM" {
-  run_as_written()  // If the signal were lost, the program would rightly keep running.
-  Signals.after(1s, :term)
-  _ = main()
-  expect Terminal.mode is :normal and Signals.exit_signal == :term
+// Types the keys, and waits for the screen to show the text.
+fn press(process: HostProcess, keys: Str, expected: Str) {
+  process.type_text(keys)
+  expect shows(process, expected)
 }
 
-test "it says so if there's no terminal" {
-  Terminal.attached = false
-  expect main() == 1 and Log.lines.any(line => line.contains("can't use the terminal"))
+fn opened() -> HostProcess {
+  process = start_command("show", has_terminal: true)
+  expect shows(process, "King")
+  process
 }
 
-test "a file that isn't a play is refused and left alone" {
+fn saved() -> Play {
+  json.decode<Play>(read_file("show/play.json") else panic("it's missing"))
+}
+
+test "a new play asks for its title and crossing, and is there the next time" with scenarios {
+  scenarios.run(main, autostart: false, () => {
+    first = start_command("show", has_terminal: true)
+    expect shows(first, "Backstage crossing")
+    first.type_text("\x15Lear\r\x1545\rq")
+    expect first.wait_for_exit(5s) == 0
+    expect saved() == Play { title: "Lear", crossing: 45 }
+    expect shows(start_command("show", has_terminal: true), "Lear")
+  })
+}
+
+test "an edit that's on the screen survives Ctrl-C, a signal or a power cut" with scenarios {
+  ending = each(0..3)
+  with_sample(() => {
+    process = opened()
+    press(process, "x", "Removed King")
+    match ending {
+      0 => process.type_text("\x03")
+      1 => process.signal(:hup)
+      else => power_loss()
+    }
+
+    if ending == 0 { expect process.wait_for_exit(5s) == 130 }
+    wait(10s)
+    expect saved().roles.size == 3
+    if ending < 2 { expect process.terminal_output().contains(leave_full_screen) }
+  })
+}
+
+test "whatever fails during a save, the play is the old one or the new one" with scenarios {
+  with_sample(() => {
+    before = saved()
+    process = opened()
+    simulate(() => {
+      process.type_text("xq")
+      _ = process.wait_for_exit(1m)
+    })
+
+    expect saved() == before or saved() == Play { ..before, roles: before.roles[1..] }
+  })
+}
+
+test "a save that fails is shown, and tried again" with scenarios {
+  with_sample(() => {
+    process = opened()
+    set_disk_fault(:full)
+    press(process, "x", "NOT SAVED")
+    set_disk_fault(:ok)
+    wait(3s)
+    expect saved().roles.size == 3 and not shows(process, "NOT SAVED")
+  })
+}
+
+test "a play that can't be saved is printed at the end" with scenarios {
+  with_sample(() => {
+    process = opened()
+    set_disk_fault(:full)
+    process.type_text("xq")
+    expect process.wait_for_exit(5s) == 1
+    expect process.terminal_output().contains(`"name": "Queen"`) and saved().roles.size == 4
+  })
+}
+
+test "a second copy is kept out until the first has gone" with scenarios {
+  with_sample(() => {
+    first = opened()
+    second = start_command("show", has_terminal: true)
+    expect second.wait_for_exit(5s) == 1 and shows(second, "open in another terminal")
+    first.signal(:kill)
+    _ = first.wait_for_exit(5s)
+    _ = opened()
+  })
+}
+
+test "an approval that was written into the file by hand counts only if it's true" with scenarios {
+  var play = two_changes(50, :left, 200)
+  for edit actor in play.actors { actor.is_approved = true }
+  with_saved(json.encode(play), () => { expect shows(opened(), "No longer approved: Ann.") })
+}
+
+test "a file that isn't a play is refused and left alone" with scenarios {
   contents = each(
     "shopping list",
     `{"crossing":-1}`,
     `{"from_a_newer_version":1}`,
     `{"actors":[{"name":"Ann"},{"name":"ann"}]}`,
   )
-  Fs.files["show/play.json"] = copy contents.bytes
-  Stdin.after(1s, "q")
-  expect main() == 1 and Fs.files["show/play.json"] == contents
-  expect Log.lines.any(line => line.contains("play.json isn't a valid play"))
+  with_saved(contents, () => {
+    process = start_command("show", has_terminal: true)
+    expect process.wait_for_exit(5s) == 1 and shows(process, "play.json isn't a valid play")
+    expect read_file("show/play.json") == contents
+  })
+}
+
+test "it says so if there's no terminal" with scenarios {
+  with_sample(() => {
+    result = run_command("show")
+    expect result.exit_code == 1 and result.stderr.contains("can't use the terminal")
+  })
 }

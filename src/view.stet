@@ -14,6 +14,10 @@ pub fn show(edit app: App) {
 
   ui.label(app.play().title, style: Style { bold: true })
   roles_screen.show(edit app)
+  if app.save_error is some(error) {
+    ui.text("NOT SAVED: {error}", style: Style { color: :red, bold: true })
+  }
+
   ui.text(if app.notice.is_empty() { " " } else { app.notice[..] }, style: Style { color: :yellow })
   ui.key_help()
 
