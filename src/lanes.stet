@@ -15,6 +15,7 @@ pub data Gap {
   helped: Int,
 }
 
+// These are in order from the best to the worst.
 pub table Verdict | is_problem: Bool {
   fits            | false
   helped          | false
@@ -56,7 +57,12 @@ pub fn Gap.is_change(self) -> Bool { @from.role != @to.role }
 // This is negative if the entrance comes before the exit.
 pub fn Gap.length(self) -> Int { @enter.time - @exit.time }
 
+// A negative gap begins and ends with the time that the two roles share.
 pub fn Gap.begins(self) -> Seconds { min(@exit.time, @enter.time) }
+
+pub fn Gap.ends(self, play: Play) -> Seconds {
+  if @length() < 0 { min(@exit.time, play.at(@to).exit.time) } else { @enter.time }
+}
 
 pub fn Gap.spare_alone(self) -> Int { @length() - @walk - @alone }
 

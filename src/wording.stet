@@ -16,10 +16,6 @@ pub fn outcome(play: Play, gap: Gap) -> Text {
     :needs_helper => "{format(-gap.spare_alone())} short, needs a helper"
     :too_short if gap.helped < gap.alone => "{format(-gap.spare_helped())} short even with help"
     :too_short => "{format(-gap.spare_alone())} short"
-    :meets => "onstage together for {format(overlap(play, gap))}"
+    :meets => "onstage together for {format(gap.ends(play) - gap.begins())}"
   }
-}
-
-fn overlap(play: Play, gap: Gap) -> Int {
-  min(gap.exit.time, play.at(gap.to).exit.time) - gap.enter.time
 }
