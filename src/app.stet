@@ -1,9 +1,19 @@
 // The state of the interface, and what the director can do to it. There are no ports here.
+part casting
+
 import ./bookings
 import ./edits { Item }
 import ./forms { Form, Subject }
+import ./lanes
 import ./plan { Plan }
 import ./play { Play }
+import ./timeline { Zoom }
+import ./wording
+
+pub table Screen | key: Char | title: Str {
+  roles          | '1'       | "Roles"
+  lanes          | '2'       | "Lanes"
+}
 
 pub data App {
   plan: Frozen<Plan>,
@@ -12,8 +22,12 @@ pub data App {
   // This goes up whenever the plan changes.
   revision: Int = 0,
   save_error: Text? = none,
+  screen: Screen = :roles,
   role: Size = 0,
   appearance: Size = 0,
+  lane: Size = 0,
+  carry: Carry? = none,
+  zoom: Zoom = Zoom {},
   form: Form? = none,
   // What the last key did, if the screen doesn't make that plain.
   notice: Text = "",
@@ -74,6 +88,7 @@ fn App.adopt(edit self, take plan: Frozen<Plan>) {
   @plan = plan
   @revision += 1
   @role = within(@role, @play().roles.size)
+  @lane = within(@lane, @play().actors.size + 1)
 }
 
 // Keeps a selection on a list that may have shrunk.
@@ -107,6 +122,7 @@ pub fn App.submit(edit self) {
 
   if item is some(:role(role)) { @role = role }
   if item is some(:appearance(place)) { @appearance = place.number }
+  if item is some(:actor(actor)) { @lane = actor + 1 }
   if form.subject is :new_role { @open(:new_appearance(@role)) }
 }
 

@@ -54,6 +54,8 @@ pub fn Gap.new(play: Play, from: Place, to: Place) -> Gap {
 
 pub fn Gap.is_change(self) -> Bool { @from.role != @to.role }
 
+pub fn Gap.involves(self, role: Size) -> Bool { @from.role == role or @to.role == role }
+
 // This is negative if the entrance comes before the exit.
 pub fn Gap.length(self) -> Int { @enter.time - @exit.time }
 

@@ -1,9 +1,12 @@
 // The frame around every screen, and the keys that work on all of them.
 import extra/term_ui as ui
 import extra/tui { Style }
-import ./app { App }
+import ./app { App, Screen }
 import ./forms { Form }
+import ./lanes
+import ./lanes_screen
 import ./roles_screen
+import ./times
 
 pub fn show(edit app: App) {
   // A notice stays until the next key.
@@ -12,20 +15,66 @@ pub fn show(edit app: App) {
     false
   })
 
-  ui.label(app.play().title, style: Style { bold: true })
-  roles_screen.show(edit app)
+  header(app)
+  ui.component(app.screen.name, () => match app.screen {
+    :roles => roles_screen.show(edit app)
+    :lanes => lanes_screen.show(edit app)
+  })
+
+  footer(app)
+  if app.carry is none { common_keys(edit app) }
+  if ui.is_pressed(:char('q'), help: "quit") { ui.quit() }
+  form_dialog(edit app)
+}
+
+fn header(app: App) {
+  ui.row(gap: 1, () => {
+    for screen in Screen.all {
+      ui.label(" {screen.key} {screen.title} ", style: Style { reverse: screen == app.screen })
+    }
+
+    ui.label(app.play().title, style: Style { bold: true }, align: :right, width: :fill)
+  })
+}
+
+fn footer(app: App) {
   if app.save_error is some(error) {
     ui.text("NOT SAVED: {error}", style: Style { color: :red, bold: true })
   }
 
-  ui.text(if app.notice.is_empty() { " " } else { app.notice[..] }, style: Style { color: :yellow })
+  if app.carry is some(carry) {
+    name = app.play().roles[carry.role].name
+    ui.label("Moving {name}. Up and Down try it in each lane.", style: Style { color: :cyan })
+  } else if app.notice.is_empty() {
+    ui.label(summary(app))
+  } else {
+    ui.text(app.notice, style: Style { color: :yellow })
+  }
+
   ui.key_help()
+}
+
+fn summary(app: App) -> Text {
+  play = app.play()
+  problems = lanes.all_gaps(play).count(gap => gap.verdict(play).is_problem)
+  parts: List<Text> = [
+    "{play.roles.count(role => role.actor is not none)}/{play.roles.size} cast",
+    "{play.actors.count(actor => actor.is_approved)}/{play.actors.size} approved",
+    problems.with_noun("problem", "problems"),
+    "crossing {times.format(play.crossing)}",
+  ]
+
+  parts.join(" · ")
+}
+
+fn common_keys(edit app: App) {
+  for screen in Screen.all {
+    if ui.is_pressed(:char(screen.key)) { app.screen = screen }
+  }
 
   if ui.is_pressed(:char('t')) { app.open(:details) }
-  if ui.is_pressed(:char('u'), help: "undo") { app.undo() }
+  if ui.is_pressed(:char('u')) { app.undo() }
   if ui.is_pressed(:char('U')) { app.redo() }
-  if ui.is_pressed(:char('q'), help: "quit") { ui.quit() }
-  form_dialog(edit app)
 }
 
 fn form_dialog(edit app: App) {

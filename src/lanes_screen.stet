@@ -1,0 +1,204 @@
+// The screen on which the director moves roles into actors' lanes, and approves the lanes.
+import extra/term_ui as ui
+import extra/tui { Frame, Run, Style }
+import ./app { App }
+import ./lanes { Gap, Verdict }
+import ./play { Play }
+import ./timeline
+import ./times { format }
+import ./wording
+
+const name_width = 10
+const status_width = 13
+
+// The rows that the axis, the legend and the selected lane's details keep for themselves.
+const reserved_rows = 9
+
+table fit(verdict: Verdict) -> Str {
+  :fits or :helped => "fits"
+  :needs_helper    => "needs helper"
+  :too_short       => "too short"
+  :meets           => "meets self"
+}
+
+pub fn show(edit app: App) {
+  ui.with_size((_, rows) => {
+    lane_row(
+      "",
+      "",
+      Style {},
+      (edit frame) => timeline.draw_axis(edit frame, app.zoom.span(app.play())),
+    )
+
+    count = app.play().actors.size + 1
+    height = min(count, max(rows - reserved_rows, 3))
+    app.lane = ui.list(
+      "lanes",
+      count,
+      app.lane,
+      takes_focus: false,
+      height: :fixed(height),
+      lane => show_lane(app, lane),
+    )
+
+    legend()
+    details(app)
+  })
+
+  if app.carry is none { keys(edit app) } else { carrying_keys(edit app) }
+  play = app.plan.play
+  if ui.is_pressed(:char('+'), help: "zoom") or ui.is_pressed(:char('=')) {
+    first = if app.role_in_hand() is some(role) {
+      play.roles[role].appearances.first()
+    } else {
+      none
+    }
+
+    app.zoom.closer(play, first?.enter.time else 0)
+  }
+
+  if ui.is_pressed(:char('-')) { app.zoom.farther() }
+  if ui.is_pressed(:char('[')) { app.zoom.pan(play, -1) }
+  if ui.is_pressed(:char(']')) { app.zoom.pan(play, 1) }
+}
+
+fn keys(edit app: App) {
+  if ui.is_pressed(:left) { app.step_role(-1) }
+  if ui.is_pressed(:right, help: "next role") { app.step_role(1) }
+  if app.role_in_hand() is some(role) {
+    if ui.is_pressed(:enter, help: "pick up") or ui.is_pressed(:char(' ')) { app.pick_up(role) }
+  }
+
+  if app.lane > 0 and ui.is_pressed(:char('a'), help: "approve") {
+    app.toggle_approval(app.lane - 1)
+  }
+
+  if ui.is_pressed(:char('n'), help: "new actor") { app.open(:new_actor) }
+}
+
+fn carrying_keys(edit app: App) {
+  if ui.is_pressed(:enter, help: "put it in this lane") or ui.is_pressed(:char(' ')) {
+    app.put_down()
+  }
+
+  if ui.is_pressed(:escape, help: "put it back") { app.put_back() }
+}
+
+fn lane_row(name: Str, status: Str, style: Style, draw: fn(edit Frame)) {
+  ui.row(gap: 1, () => {
+    ui.label(name, width: :fixed(name_width))
+    ui.canvas(height: :fixed(1), draw)
+    ui.label(status, style: style, width: :fixed(status_width))
+  })
+}
+
+fn show_lane(app: App, lane: Size) {
+  play = app.preview(app.lane)
+  actor = app.actor_in(lane)
+  selected = if lane == app.lane { app.role_in_hand() } else { none }
+  (text, style) = status(app, lane)
+  lane_row(actor else "Not cast", text, style, (edit frame) => {
+    span = app.zoom.span(play)
+    if actor is some(name) {
+      timeline.draw_bars(edit frame, span, play, lanes.lane(play, name), selected)
+      timeline.draw_marks(edit frame, span, play, lanes.gaps(play, name))
+    } else {
+      // These roles would cover each other up, so only the selected one is drawn.
+      places = play.places().filter(place => selected == place.role)
+      timeline.draw_bars(edit frame, span, play, places, selected)
+    }
+  })
+}
+
+// While a role is being carried, each lane says how that role would fare there.
+fn status(app: App, lane: Size) -> (Text, Style) {
+  play = app.preview(lane)
+  name = app.actor_in(lane) else {
+    count = app.preview(app.lane).roles.count(role => role.actor is none)
+    return (count.with_noun("role", "roles"), Style { dim: true })
+  }
+
+  gaps = lanes.gaps(play, name)
+  if app.carry is some(carry) {
+    verdicts = gaps.filter(gap => gap.involves(carry.role)).map(gap => gap.verdict(play))
+    worst = verdicts.max_by(verdict => Int(verdict)) else Verdict.fits
+    return (
+      fit(worst),
+      Style { color: if worst.is_problem { timeline.color(worst) } else { :green } },
+    )
+  }
+
+  problems = gaps.count(gap => gap.verdict(play).is_problem)
+  if problems > 0 {
+    return (problems.with_noun("problem", "problems"), Style { color: :red })
+  }
+
+  if play.actors[lane - 1].is_approved { return ("✓ approved", Style { color: :green }) }
+  (if app.roles_in(lane).is_empty() { "no roles" } else { "ready" }, Style {})
+}
+
+fn legend() {
+  var runs: List<Run> = [Run { text: " ".repeat(name_width + 1) }]
+  for verdict in Verdict.all {
+    if verdict is :fits { continue }
+    runs.push(Run {
+      text: timeline.mark(verdict),
+      style: Style { color: timeline.color(verdict), bold: true },
+    })
+
+    runs.push(Run {
+      text: " {if verdict is :helped { "helped" } else { fit(verdict) }}   ",
+      style: Style { dim: true },
+    })
+  }
+
+  ui.styled_text(runs, wraps: false)
+}
+
+// Names the selected lane's roles, and lists its problems and then the selected role's other gaps.
+fn details(app: App) {
+  play = app.preview(app.lane)
+  selected = app.role_in_hand()
+  ui.panel(app.actor_in(app.lane) else "Not cast", height: :fill, () => {
+    var names = List<Run>()
+    for role in app.roles_in(app.lane) {
+      name = play.roles[role].name
+      if selected == role {
+        names.push(Run { text: "[{name}]", style: Style { bold: true, reverse: true } })
+      } else {
+        names.push(Run {
+          text: " {name} ",
+          style: Style { color: timeline.role_style(role, false).color },
+        })
+      }
+
+      names.push(Run { text: " " })
+    }
+
+    if names.is_empty() {
+      return ui.label("No roles here.", style: Style { dim: true })
+    }
+
+    ui.styled_text(names)
+
+    gaps = lanes.gaps(play, app.actor_in(app.lane) else return)
+    for gap in gaps {
+      if gap.verdict(play).is_problem { gap_line(play, gap) }
+    }
+
+    for gap in gaps {
+      if not gap.verdict(play).is_problem and selected is some(role) and gap.involves(role) {
+        gap_line(play, gap)
+      }
+    }
+  })
+}
+
+fn gap_line(play: Play, gap: Gap) {
+  verdict = gap.verdict(play)
+  when = format(gap.begins()).pad_start(7)
+  ui.label(
+    "{timeline.mark(verdict)} {when}  {wording.roles(play, gap)}: {wording.outcome(play, gap)}",
+    style: Style { color: timeline.color(verdict) },
+  )
+}

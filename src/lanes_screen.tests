@@ -1,0 +1,68 @@
+import ./director { Director, down, escape, left, right, up }
+import ./samples { onstage, play_of, role }
+
+// The Cook could follow the King with a helper, and would meet the Maid.
+fn on_lanes() -> Director {
+  var director = Director.new(play_of([
+    role("King", "Ann", [onstage(0, :left, 100, :left)]),
+    role("Maid", "Bob", [onstage(0, :left, 150, :left)]),
+    role("Bear", none, [onstage(500, :left, 600, :left)]),
+    role("Cook", none, [onstage(130, :left, 300, :left)]),
+  ]))
+  _ = director.press("2")
+  director
+}
+
+fn row_of(screen: Str, name: Str) -> Str {
+  screen.lines().first_where(line => line.starts_with(name)) else panic("{name} has no row")
+}
+
+fn casting(director: Director) -> Text {
+  director.app.play().roles.map(part => part.actor else "-").join(" ")
+}
+
+test "Left and Right go round a lane's roles, in order of entrance" {
+  var director = on_lanes()
+  expect director.press("").contains("[Cook]  Bear")
+  expect director.press(right).contains("Cook  [Bear]")
+  expect director.press("{right}{left}{left}").contains("[Cook]")
+}
+
+test "a role that's picked up shows how it would fare in every lane, and changes nothing yet" {
+  var director = on_lanes()
+  screen = director.press("\r{down}")
+  expect row_of(screen, "Ann").ends_with("needs helper")
+    and row_of(screen, "Bob").ends_with("meets self")
+  expect screen.contains("King to Cook: 0:30 short, needs a helper")
+  expect director.press(down).contains("Maid and Cook: onstage together for 0:20")
+
+  _ = director.press("xu1n{escape}")
+  expect casting(director) == "Ann Bob - -" and director.app.lane == 0 and director.app.form is none
+}
+
+test "a role is moved into a lane, and out again" {
+  var director = on_lanes()
+  expect row_of(director.press("\r{down}\r"), "Ann").ends_with("1 problem")
+  expect casting(director) == "Ann Bob - Ann"
+  _ = director.press(" {up} ")
+  expect casting(director) == "Ann Bob - -"
+}
+
+test "a lane in which an actor would meet themselves can't be approved" {
+  var director = on_lanes()
+  expect row_of(director.press("{down}{down}a"), "Bob").ends_with("approved")
+  expect director.press("{up}{up}\r{down}{down}\r").contains("No longer approved: Bob.")
+  expect director.press("a")
+    .contains("Can't approve Bob: Maid and Cook, onstage together for 0:20.")
+  expect not director.app.play().actors[1].is_approved
+}
+
+test "an approval can be taken back" {
+  expect row_of(on_lanes().press("{down}aa"), "Ann").ends_with("ready")
+}
+
+test "a new actor gets a lane, which goes if that's undone" {
+  var director = on_lanes()
+  expect row_of(director.press("nCy\r"), "Cy").ends_with("no roles") and director.app.lane == 3
+  expect not director.press("u").contains("Cy")
+}
