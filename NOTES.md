@@ -40,3 +40,5 @@
 - If saving fails, the screen says so and it's tried again. If it still fails at the end, the play
   is printed, and the exit code is 1.
 - A file's approvals and bookings are worked over as it's opened, and any that don't hold are dropped.
+- Booking all the helpers goes in order of time, takes the first who's free, and never swaps an
+  earlier booking to another helper. So booking by hand can sometimes cover more.

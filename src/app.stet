@@ -1,18 +1,19 @@
 // The state of the interface, and what the director can do to it. There are no ports here.
-part casting
+part casting, dressing
 
 import ./bookings
 import ./edits { Item }
 import ./forms { Form, Subject }
-import ./lanes
+import ./lanes { Gap }
 import ./plan { Plan }
-import ./play { Play }
+import ./play { Help, Play }
 import ./timeline { Zoom }
 import ./wording
 
 pub table Screen | key: Char | title: Str {
   roles          | '1'       | "Roles"
   lanes          | '2'       | "Lanes"
+  changes        | '3'       | "Changes"
 }
 
 pub data App {
@@ -28,6 +29,9 @@ pub data App {
   lane: Size = 0,
   carry: Carry? = none,
   zoom: Zoom = Zoom {},
+  gap: Size = 0,
+  shows_only_problems: Bool = false,
+  choice: Choice? = none,
   form: Form? = none,
   // What the last key did, if the screen doesn't make that plain.
   notice: Text = "",

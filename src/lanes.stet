@@ -1,5 +1,5 @@
 // An actor's way through the play, and the sums for each gap between an exit and the next entrance.
-import ./play { Cue, Help, Place, Play }
+import ./play { Actor, Cue, Help, Place, Play }
 import ./rules
 import ./times { Seconds }
 
@@ -50,6 +50,11 @@ pub fn Gap.new(play: Play, from: Place, to: Place) -> Gap {
     alone: if is_change { off.alone + on.alone } else { 0 },
     helped: if is_change { off.helped + on.helped } else { 0 },
   }
+}
+
+pub fn Gap.actor(self, play: Play) -> Actor {
+  play.actors.first_where(actor => play.roles[@to.role].actor == actor.name)
+    else panic("a gap is in an actor's lane")
 }
 
 pub fn Gap.is_change(self) -> Bool { @from.role != @to.role }

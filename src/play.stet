@@ -63,10 +63,6 @@ pub fn Role.release_helpers(edit self) {
 
 pub fn Play.has_actor(self, name: Str) -> Bool { @actors.any(actor => actor.name == name) }
 
-pub fn Play.actor_of(self, role: Size) -> Actor? {
-  @actors.first_where(actor => @roles[role].actor == actor.name)
-}
-
 pub fn Play.at(self, place: Place) -> edit Appearance {
   @roles[place.role].appearances[place.number]
 }

@@ -124,7 +124,7 @@ fn helper_plot(play: Play, gaps: [Gap], helper: Str) -> Text {
       text += crossing(play, last.end, last.side, help.side) + "\n"
     }
 
-    actor = play.actor_of(gap.to.role) else panic("a gap is in an actor's lane")
+    actor = gap.actor(play)
     text += cue(help.start, "DRESS {actor.name}, {help.side.name} wing: {wording.roles(play, gap)}")
     text += cue(
       help.end,

@@ -2,6 +2,7 @@
 import extra/term_ui as ui
 import extra/tui { Style }
 import ./app { App, Screen }
+import ./changes_screen
 import ./forms { Form }
 import ./lanes
 import ./lanes_screen
@@ -19,6 +20,7 @@ pub fn show(edit app: App) {
   ui.component(app.screen.name, () => match app.screen {
     :roles => roles_screen.show(edit app)
     :lanes => lanes_screen.show(edit app)
+    :changes => changes_screen.show(edit app)
   })
 
   footer(app)

@@ -1,0 +1,59 @@
+// Going through the changes, and choosing a helper for one.
+part of app
+
+// `offers` has, for each helper, the booking that they could take, or none if they're busy. The row
+// after the last helper stands for nobody.
+pub data Choice { gap: Gap, offers: List<Help?>, selected: Size }
+
+// Returns the gaps to list. One with no change and no walk has nothing to show.
+pub fn App.changes(self) -> List<Gap> {
+  lanes.all_gaps(@play()).filter(gap => {
+    if @shows_only_problems {
+      gap.verdict(@play()).is_problem
+    } else {
+      gap.is_change() or gap.walk > 0
+    }
+  })
+}
+
+pub fn App.offer_helpers(edit self, gap: Gap) {
+  if not gap.can_use_help() { return @say("A helper can't make a difference here.") }
+  if @play().helpers.is_empty() { return @say(no_helpers) }
+
+  offers = @play().helpers.map(helper => {
+    var trial = copy @play()
+    if bookings.book(edit trial, gap, helper) { trial.at(gap.to).help } else { none }
+  })
+
+  booked = @play().helpers.find_where(helper => @play().at(gap.to).help?.helper == helper)
+  selected = booked else offers.find_where(offer => offer is not none) else offers.size
+  @choice = Choice { gap, offers, selected }
+}
+
+// The choice stays open if that helper is busy.
+pub fn App.accept_choice(edit self) {
+  choice = @choice else return
+  if choice.selected == choice.offers.size {
+    @change((edit draft) => draft.at(choice.gap.to).help = none)
+  } else {
+    offer = choice.offers[choice.selected] else return
+    @change((edit draft) => {
+      if not bookings.book(edit draft, choice.gap, offer.helper) { panic("an offer can be booked") }
+    })
+  }
+
+  @choice = none
+}
+
+pub fn App.book_all(edit self) {
+  if @play().helpers.is_empty() { return @say(no_helpers) }
+
+  before = bookings.count(@play())
+  @change((edit draft) => bookings.book_all(edit draft))
+  booked = bookings.count(@play()) - before
+  waiting = lanes.all_gaps(@play()).count(gap => gap.verdict(@play()) is :needs_helper)
+  @say("Booked {booked.with_noun("change", "changes")}.")
+  if waiting > 0 { @notice += " No helper is free for {waiting} more." }
+}
+
+const no_helpers = "There are no helpers yet. Press h to add one."
