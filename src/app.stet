@@ -7,6 +7,7 @@ import ./forms { Form, Subject }
 import ./lanes { Gap }
 import ./plan { Plan }
 import ./play { Help, Play }
+import ./plots { Sheet }
 import ./timeline { Zoom }
 import ./wording
 
@@ -14,10 +15,12 @@ pub table Screen | key: Char | title: Str {
   roles          | '1'       | "Roles"
   lanes          | '2'       | "Lanes"
   changes        | '3'       | "Changes"
+  plots          | '4'       | "Plots"
 }
 
 pub data App {
   plan: Frozen<Plan>,
+  sheets: Frozen<List<Sheet>>,
   past: List<Frozen<Plan>> = [],
   undone: List<Frozen<Plan>> = [],
   // This goes up whenever the plan changes.
@@ -32,12 +35,15 @@ pub data App {
   gap: Size = 0,
   shows_only_problems: Bool = false,
   choice: Choice? = none,
+  person: Size = 0,
   form: Form? = none,
   // What the last key did, if the screen doesn't make that plain.
   notice: Text = "",
 }
 
-pub fn App.new(take plan: Plan) -> App { App { plan: Frozen.of(plan) } }
+pub fn App.new(take plan: Plan) -> App {
+  App { sheets: Frozen.of(plots.sheets(plan)), plan: Frozen.of(plan) }
+}
 
 // Carries on with a saved play, or asks about a new one. Nothing in a file is taken on trust, since
 // it may have been edited.
@@ -90,9 +96,11 @@ fn losses(before: Play, after: Play) -> Text {
 
 fn App.adopt(edit self, take plan: Frozen<Plan>) {
   @plan = plan
+  @sheets = Frozen.of(plots.sheets(@plan.value))
   @revision += 1
   @role = within(@role, @play().roles.size)
   @lane = within(@lane, @play().actors.size + 1)
+  @person = within(@person, @sheets.value.size)
 }
 
 // Keeps a selection on a list that may have shrunk.
@@ -124,10 +132,17 @@ pub fn App.submit(edit self) {
     return
   }
 
-  if item is some(:role(role)) { @role = role }
-  if item is some(:appearance(place)) { @appearance = place.number }
-  if item is some(:actor(actor)) { @lane = actor + 1 }
+  if item is some(made) { @select(made) }
   if form.subject is :new_role { @open(:new_appearance(@role)) }
+}
+
+fn App.select(edit self, item: Item) {
+  match item {
+    :role(index) => @role = index
+    :appearance(place) => @appearance = place.number
+    :actor(index) => (@lane, @person) = (index + 1, index)
+    :helper(index) => @person = @play().actors.size + index
+  }
 }
 
 fn App.apply(edit self, form: Form) -> Item? {

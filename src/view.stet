@@ -6,6 +6,7 @@ import ./changes_screen
 import ./forms { Form }
 import ./lanes
 import ./lanes_screen
+import ./plots_screen
 import ./roles_screen
 import ./times
 
@@ -21,6 +22,7 @@ pub fn show(edit app: App) {
     :roles => roles_screen.show(edit app)
     :lanes => lanes_screen.show(edit app)
     :changes => changes_screen.show(edit app)
+    :plots => plots_screen.show(edit app)
   })
 
   footer(app)

@@ -1,0 +1,56 @@
+// The screen that lists the actors and the helpers, each with their backstage plot.
+import extra/term_ui as ui
+import extra/tui { Style }
+import ./app { App }
+import ./edits { Item }
+import ./play { Play }
+import ./roles_screen
+
+// How many rows a key scrolls the plot by.
+const page = 10
+
+pub fn show(edit app: App) {
+  (play, sheets) = (app.plan.play, app.sheets.value)
+  if sheets.is_empty() {
+    ui.panel("Company", height: :fill, () => ui.text("Press n to add an actor."))
+  } else {
+    ui.row(() => {
+      ui.panel("Company", width: :fixed(22), () => {
+        app.person = ui.list("people", sheets.size, app.person, row => person_row(play, row))
+      })
+
+      plot(sheets[app.person].file_name, sheets[app.person].text)
+    })
+
+    roles_screen.item_keys(edit app, person(play, app.person))
+  }
+
+  if ui.is_pressed(:char('n'), help: "new actor") { app.open(:new_actor) }
+  if ui.is_pressed(:char('h'), help: "new helper") { app.open(:new_helper) }
+}
+
+// The helpers follow the actors, as their sheets do.
+fn person(play: Play, row: Size) -> Item {
+  if row < play.actors.size { :actor(row) } else { :helper(row - play.actors.size) }
+}
+
+fn person_row(play: Play, row: Size) {
+  ui.row(gap: 1, () => {
+    ui.label(edits.describe(play, person(play, row)), width: :fill)
+    if play.actors.get(row) is some(actor) {
+      if actor.is_approved { ui.label("✓", style: Style { color: :green }) }
+    } else {
+      ui.label("helper", style: Style { dim: true })
+    }
+  })
+}
+
+fn plot(file_name: Str, text: Str) {
+  lines = text.lines()
+  ui.panel(file_name, width: :fill, () => {
+    // The list is named after its sheet, so that the next one opens at the top.
+    ui.scroll_list(file_name, lines.size, takes_focus: false, row => ui.text(lines[row]))
+    if ui.is_pressed(:char(' '), help: "scroll") { ui.scroll_by(file_name, page) }
+    if ui.is_pressed(:char('b'), help: "back") { ui.scroll_by(file_name, -page) }
+  })
+}
