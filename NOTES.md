@@ -42,3 +42,5 @@
 - A file's approvals and bookings are worked over as it's opened, and any that don't hold are dropped.
 - Booking all the helpers goes in order of time, takes the first who's free, and never swaps an
   earlier booking to another helper. So booking by hand can sometimes cover more.
+- Saving the plots replaces the earlier ones, and removes those of people who have left or been
+  renamed. It removes no other file. The saved plots don't change until they're saved again.

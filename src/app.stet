@@ -26,6 +26,9 @@ pub data App {
   // This goes up whenever the plan changes.
   revision: Int = 0,
   save_error: Text? = none,
+  // The sheets that are known to be in the folder.
+  saved_sheets: Frozen<List<Sheet>>? = none,
+  wants_plots_saved: Bool = false,
   screen: Screen = :roles,
   role: Size = 0,
   appearance: Size = 0,
@@ -121,6 +124,25 @@ pub fn App.redo(edit self) {
 }
 
 pub fn App.say(edit self, notice: Str) { @notice = notice }
+
+pub fn App.has_saved_plots(self) -> Bool {
+  @saved_sheets is some(saved) and saved.value == @sheets.value
+}
+
+pub fn App.note_plots_saved(edit self) {
+  @saved_sheets = @sheets
+  @say("Saved {@sheets.value.size.with_noun("plot", "plots")} in plots/.")
+
+  unapproved = @play().actors.count(actor => not actor.is_approved)
+  uncast = @play().roles.count(role => role.actor is none)
+  if unapproved > 0 {
+    @notice += " {unapproved.with_noun("lane isn't", "lanes aren't")} approved."
+  }
+
+  if uncast > 0 {
+    @notice += " {uncast.with_noun("role isn't", "roles aren't")} cast."
+  }
+}
 
 pub fn App.open(edit self, subject: Subject) { @form = Form.new(@play(), subject) }
 

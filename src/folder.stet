@@ -3,6 +3,7 @@ import io
 import json
 import ./plan { Plan }
 import ./play { Play, Refusal }
+import ./plots { Sheet }
 
 // Makes the folder if it's missing, and keeps other copies of this program out of it, since each
 // would save over the other's work. Fails with :busy if one is there already.
@@ -20,3 +21,36 @@ pub fn load_play(folder: Path) -> Play? {
 pub fn play_json(plan: Plan) -> Text { json.pretty(json.encode(plan.play)) + "\n" }
 
 pub fn save_play(folder: Path, plan: Plan) { io.save("{folder}/play.json", play_json(plan)) }
+
+// Returns whether plots/ holds just these sheets, apart from files that aren't this program's.
+pub fn has_plots(folder: Path, sheets: [Sheet]) -> Bool {
+  for sheet in sheets {
+    saved = io.read("{folder}/plots/{sheet.file_name}") catch io.Error { reason: :missing, .. } {
+      return false
+    }
+
+    if saved != sheet.text.bytes { return false }
+  }
+
+  leftover_plots(folder, sheets).is_empty()
+}
+
+// The plots of people who have left or been renamed are removed, so that nobody works from one.
+pub fn save_plots(folder: Path, sheets: [Sheet]) {
+  io.make_folders("{folder}/plots")
+  for name in leftover_plots(folder, sheets) { io.remove("{folder}/plots/{name}") }
+  for sheet in sheets { io.save("{folder}/plots/{sheet.file_name}", sheet.text) }
+}
+
+fn leftover_plots(folder: Path, sheets: [Sheet]) -> List<Text> {
+  entries = io.list("{folder}/plots") catch io.Error { reason: :missing, .. } { return [] }
+  var names = List<Text>()
+  for entry in entries {
+    name = entry.name
+    if entry.stat.kind is not :file or not plots.is_sheet_name(name) { continue }
+    if sheets.any(sheet => sheet.file_name == name) { continue }
+    if plots.is_own_sheet(name, io.read("{folder}/plots/{name}")) { names.push(name) }
+  }
+
+  names
+}

@@ -58,16 +58,33 @@ fn autosave(path: Path, edit state: State) {
   folder.save_play(path, state.app.plan.value) catch e { state.app.save_error = "{e}" }
 }
 
+fn save_plots_if_asked(path: Path, edit app: App) {
+  if not replace(edit app.wants_plots_saved, false) { return }
+
+  app.saved_sheets = none
+  folder.save_plots(path, app.sheets.value) catch e {
+    return app.say("The plots weren't all saved: {e}")
+  }
+
+  app.note_plots_saved()
+}
+
 // Only keys are used, and none with Alt, so a quick key after Esc is a key of its own.
 fn ui_options() -> ui.Options { ui.Options { uses_mouse: false, uses_alt: false } }
 
 fn run(path: Path) -> ui.Ending {
   _lock = occupy(path)
   var state = State { app: load(path) }
+
+  // Plots that can't be read aren't known to be current. Saving them will say what's wrong.
+  is_current = folder.has_plots(path, state.app.sheets.value) catch _ { false }
+  if is_current { state.app.saved_sheets = state.app.sheets }
+
   (ending, received) = terminal.full_screen(time_to_stop, screen => with ScreenIo = screen.io() {
     ui.run(edit state, ui_options(), (edit draft, edit provider) => with ui.View = edit provider {
       view.show(edit draft.app)
       autosave(path, edit draft)
+      save_plots_if_asked(path, edit draft.app)
     })
   }) catch e {
     fail Failure { message: "can't use the terminal: {e}" }

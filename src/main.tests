@@ -3,7 +3,7 @@ import json
 import extra/tui
 import server/scenarios {
   HostProcess, becomes_true, power_loss, read_file, run_command, set_disk_fault, start_command,
-  wait,
+  wait, write_file,
 }
 import ./play { Play }
 import ./samples { two_changes }
@@ -138,5 +138,47 @@ test "it says so if there's no terminal" with scenarios {
   with_sample(() => {
     result = run_command("show")
     expect result.exit_code == 1 and result.stderr.contains("can't use the terminal")
+  })
+}
+
+fn plot(name: Str) -> Text? { read_file("show/plots/{name}.txt") }
+
+test "p saves a plot for everyone, and the screen knows whether they're current" with scenarios {
+  with_sample(() => {
+    first = opened()
+    press(first, "3b2\x1b[Bap", "Saved 4 plots in plots/. 1 lane isn't approved.")
+    expect plot("actor-ann")?.contains("APPROVED") == true
+    expect plot("actor-bob")?.contains("DRAFT") == true
+    expect plot("helper-pat")?.contains("APPROVED\n\n    1:40  DRESS Ann") == true
+    expect plot("helper-sam")?.contains("No changes.") == true
+    first.type_text("q")
+    expect first.wait_for_exit(5s) == 0
+
+    second = opened()
+    expect shows(second, "plots saved")
+    press(second, "x1", "p saves plots")
+    press(second, "u1", "plots saved")
+  })
+}
+
+test "the plot of someone who has left is removed, and other files aren't" with scenarios {
+  with_sample(() => {
+    process = opened()
+    press(process, "p", "Saved 4 plots")
+    write_file("show/plots/actor-ann copy.txt", plot("actor-ann") else panic("it was saved"))
+    write_file("show/plots/actor-notes.txt", "Bring safety pins.")
+
+    press(process, "4xp", "Saved 3 plots in plots/. 1 lane isn't approved. 2 roles aren't cast.")
+    expect plot("actor-ann") is none
+    expect plot("actor-ann copy") is not none and plot("actor-notes") is not none
+  })
+}
+
+test "plots that can't be saved aren't called saved" with scenarios {
+  with_sample(() => {
+    process = opened()
+    set_disk_fault(:full)
+    press(process, "p", "The plots weren't all saved")
+    press(process, "1", "p saves plots")
   })
 }

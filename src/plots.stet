@@ -27,8 +27,17 @@ pub fn sheets(plan: Plan) -> List<Sheet> {
 
   // An actor and a helper can tell by this whether their printouts belong together.
   edition = crc.crc32(0, made.map(sheet => sheet.text).join("")).hex(8)
-  for edit sheet in made { sheet.text += "\n{signature}{edition}\n" }
+  for edit sheet in made { sheet.text += "\n{signature}{edition}, {sheet.file_name}\n" }
   made
+}
+
+pub fn is_sheet_name(name: Str) -> Bool {
+  name.starts_with("actor-") or name.starts_with("helper-")
+}
+
+// Whether this program wrote the file under this name. Somebody's copy of a sheet doesn't count.
+pub fn is_own_sheet(name: Str, contents: [u8]) -> Bool {
+  contents.contains("\n{signature}") and contents.ends_with(", {name}\n")
 }
 
 fn add_sheet(edit made: List<Sheet>, kind: Str, name: Str, take text: Text) {

@@ -108,7 +108,7 @@ test "everyone gets a file of their own, whatever they're called" {
 
 test "a set of plots shares one edition, which changes when any of them does" {
   editions = (sheets(busy_plan()) + sheets(Plan.new(play_of([])))).map(
-    sheet => Text(sheet.text.last_bytes(9))
+    sheet => Text(sheet.text.cut_last(',').0.last_bytes(8))
   )
   expect editions.chunks_by(edition => edition).map(run => run.size) == [4, 4]
 }

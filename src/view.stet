@@ -66,6 +66,7 @@ fn summary(app: App) -> Text {
     "{play.actors.count(actor => actor.is_approved)}/{play.actors.size} approved",
     problems.with_noun("problem", "problems"),
     "crossing {times.format(play.crossing)}",
+    if app.has_saved_plots() { "plots saved" } else { "p saves plots" },
   ]
 
   parts.join(" · ")
@@ -76,6 +77,7 @@ fn common_keys(edit app: App) {
     if ui.is_pressed(:char(screen.key)) { app.screen = screen }
   }
 
+  if ui.is_pressed(:char('p')) { app.wants_plots_saved = true }
   if ui.is_pressed(:char('t')) { app.open(:details) }
   if ui.is_pressed(:char('u')) { app.undo() }
   if ui.is_pressed(:char('U')) { app.redo() }
