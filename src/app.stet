@@ -39,6 +39,7 @@ pub data App {
   shows_only_problems: Bool = false,
   choice: Choice? = none,
   person: Size = 0,
+  shows_help: Bool = false,
   form: Form? = none,
   // What the last key did, if the screen doesn't make that plain.
   notice: Text = "",

@@ -159,7 +159,10 @@ fn legend() {
 fn details(app: App) {
   play = app.preview(app.lane)
   selected = app.role_in_hand()
-  ui.panel(app.actor_in(app.lane) else "Not cast", height: :fill, () => {
+  var title = app.actor_in(app.lane) else "Not cast"
+  if selected is some(role) { title += ": {play.roles[role].name}" }
+
+  ui.panel(title, height: :fill, () => {
     var names = List<Run>()
     for role in app.roles_in(app.lane) {
       name = play.roles[role].name

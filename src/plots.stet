@@ -9,6 +9,9 @@ import ./wording
 
 pub data Sheet { file_name: Text, text: Text }
 
+// The columns that the times take up, with the space after them.
+pub const margin = 10
+
 // The last line of every sheet starts with this.
 const signature = "Doubling the Parts, edition "
 
@@ -62,9 +65,9 @@ fn heading(play: Play, name: Str, status: Str) -> Text {
   "{play.title}\nBackstage plot for {name}\n{status}\n\n"
 }
 
-fn cue(time: Int, what: Str) -> Text { "{format(time).pad_start(8)}  {what}\n" }
+fn cue(time: Int, what: Str) -> Text { "{format(time).pad_start(margin - 2)}  {what}\n" }
 
-fn remark(what: Str) -> Text { "{" ".repeat(10)}{what}\n" }
+fn remark(what: Str) -> Text { "{" ".repeat(margin)}{what}\n" }
 
 fn crossing(play: Play, time: Int, from: Side, to: Side) -> Text {
   if from == to {

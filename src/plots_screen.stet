@@ -4,6 +4,7 @@ import extra/tui { Style }
 import ./app { App }
 import ./edits { Item }
 import ./play { Play }
+import ./plots
 import ./roles_screen
 
 // How many rows a key scrolls the plot by.
@@ -49,8 +50,17 @@ fn plot(file_name: Str, text: Str) {
   lines = text.lines()
   ui.panel(file_name, width: :fill, () => {
     // The list is named after its sheet, so that the next one opens at the top.
-    ui.scroll_list(file_name, lines.size, takes_focus: false, row => ui.text(lines[row]))
+    ui.scroll_list(file_name, lines.size, takes_focus: false, row => plot_line(lines[row]))
     if ui.is_pressed(:char(' '), help: "scroll") { ui.scroll_by(file_name, page) }
-    if ui.is_pressed(:char('b'), help: "back") { ui.scroll_by(file_name, -page) }
+    if ui.is_pressed(:char('b')) { ui.scroll_by(file_name, -page) }
+  })
+}
+
+// A cue that's too long for the panel wraps under its own words, and not under the times.
+fn plot_line(line: Str) {
+  margin = if line.starts_with(" ") { line.first_bytes(plots.margin) } else { "" }
+  ui.row(() => {
+    ui.label(margin, width: :fixed(margin.size))
+    ui.text(line[margin.size..], width: :fill)
   })
 }

@@ -4,6 +4,7 @@ import extra/tui { Style }
 import ./app { App, Screen }
 import ./changes_screen
 import ./forms { Form }
+import ./help_dialog
 import ./lanes
 import ./lanes_screen
 import ./plots_screen
@@ -27,7 +28,9 @@ pub fn show(edit app: App) {
 
   footer(app)
   if app.carry is none { common_keys(edit app) }
+  if ui.is_pressed(:char('?'), help: "keys") { app.shows_help = true }
   if ui.is_pressed(:char('q'), help: "quit") { ui.quit() }
+  help_dialog.show(edit app.shows_help)
   form_dialog(edit app)
 }
 
