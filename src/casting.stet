@@ -33,6 +33,17 @@ pub fn App.step_role(edit self, step: Int) {
   roles = @roles_in(@lane)
   position = roles.find(@role_in_hand() else return) else panic("it's one of the lane's roles")
   @role = roles[(position + step).floor_mod(roles.size)]
+  @center_on_role()
+}
+
+pub fn App.zoom_in(edit self) {
+  if @zoom.level == 0 { @center_on_role() }
+  @zoom.closer(@plan.play)
+}
+
+fn App.center_on_role(edit self) {
+  role = @role_in_hand() else return
+  if @plan.play.roles[role].appearances.first() is some(first) { @zoom.center = first.enter.time }
 }
 
 pub fn App.pick_up(edit self, role: Size) {

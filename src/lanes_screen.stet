@@ -23,43 +23,22 @@ table fit(verdict: Verdict) -> Str {
 
 pub fn show(edit app: App) {
   ui.with_size((_, rows) => {
-    lane_row(
-      "",
-      "",
-      Style {},
-      (edit frame) => timeline.draw_axis(edit frame, app.zoom.span(app.play())),
-    )
-
-    count = app.play().actors.size + 1
-    height = min(count, max(rows - reserved_rows, 3))
-    app.lane = ui.list(
-      "lanes",
-      count,
-      app.lane,
-      takes_focus: false,
-      height: :fixed(height),
-      lane => show_lane(app, lane),
-    )
-
+    lane_rows(app, max(rows - reserved_rows, 3))
     legend()
     details(app)
   })
 
+  if ui.is_pressed(:up) and app.lane > 0 { app.lane -= 1 }
+  if ui.is_pressed(:down) and app.lane < app.play().actors.size { app.lane += 1 }
   if app.carry is none { keys(edit app) } else { carrying_keys(edit app) }
-  play = app.plan.play
-  if ui.is_pressed(:char('+'), help: "zoom") or ui.is_pressed(:char('=')) {
-    first = if app.role_in_hand() is some(role) {
-      play.roles[role].appearances.first()
-    } else {
-      none
-    }
+  zoom_keys(edit app)
+}
 
-    app.zoom.closer(play, first?.enter.time else 0)
-  }
-
+fn zoom_keys(edit app: App) {
+  if ui.is_pressed(:char('+'), help: "zoom") or ui.is_pressed(:char('=')) { app.zoom_in() }
   if ui.is_pressed(:char('-')) { app.zoom.farther() }
-  if ui.is_pressed(:char('[')) { app.zoom.pan(play, -1) }
-  if ui.is_pressed(:char(']')) { app.zoom.pan(play, 1) }
+  if ui.is_pressed(:char('[')) { app.zoom.pan(app.plan.play, -1) }
+  if ui.is_pressed(:char(']')) { app.zoom.pan(app.plan.play, 1) }
 }
 
 fn keys(edit app: App) {
@@ -84,11 +63,24 @@ fn carrying_keys(edit app: App) {
   if ui.is_pressed(:escape, help: "put it back") { app.put_back() }
 }
 
-fn lane_row(name: Str, status: Str, style: Style, draw: fn(edit Frame)) {
+// This isn't a `ui.list`, whose highlight would turn the selected lane's bars into gaps.
+fn lane_rows(app: App, max_rows: Int) {
+  count = app.play().actors.size + 1
+  shown = min(count, max_rows)
+  first = (app.lane - shown / 2).clamp(0, count - shown)
+  position = if shown < count { "{app.lane + 1} of {count}" } else { "" }
+  lane_row(Run { text: "" }, Run { text: position, style: Style { dim: true } }, (edit frame) => {
+    timeline.draw_axis(edit frame, app.zoom.span(app.play()))
+  })
+
+  for lane in first..first + shown { show_lane(app, lane) }
+}
+
+fn lane_row(name: Run, status: Run, draw: fn(edit Frame)) {
   ui.row(gap: 1, () => {
-    ui.label(name, width: :fixed(name_width))
+    ui.label(name.text, style: name.style, width: :fixed(name_width))
     ui.canvas(height: :fixed(1), draw)
-    ui.label(status, style: style, width: :fixed(status_width))
+    ui.label(status.text, style: status.style, width: :fixed(status_width))
   })
 }
 
@@ -97,7 +89,8 @@ fn show_lane(app: App, lane: Size) {
   actor = app.actor_in(lane)
   selected = if lane == app.lane { app.role_in_hand() } else { none }
   (text, style) = status(app, lane)
-  lane_row(actor else "Not cast", text, style, (edit frame) => {
+  label = Run { text: actor else "Not cast", style: Style { reverse: lane == app.lane } }
+  lane_row(label, Run { text, style }, (edit frame) => {
     span = app.zoom.span(play)
     if actor is some(name) {
       timeline.draw_bars(edit frame, span, play, lanes.lane(play, name), selected)

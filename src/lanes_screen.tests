@@ -66,3 +66,16 @@ test "a new actor gets a lane, which goes if that's undone" {
   expect row_of(director.press("nCy\r"), "Cy").ends_with("no roles") and director.app.lane == 3
   expect not director.press("u").contains("Cy")
 }
+
+test "a zoomed timeline follows the selected role" {
+  var director = on_lanes()
+  expect row_of(director.press("+++"), "Not cast").contains("Cook")
+  expect row_of(director.press(right), "Not cast").contains("Bear")
+}
+
+test "the selected lane stays in view when there are too many to show" {
+  var director = on_lanes()
+  for number in 0..30 { _ = director.press("nExtra {number}\r") }
+  expect row_of(director.press(down), "Extra 29").ends_with("no roles")
+  expect row_of(director.press(up.repeat(40)), "Not cast").ends_with("2 roles")
+}

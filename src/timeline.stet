@@ -48,8 +48,7 @@ pub fn Zoom.span(self, play: Play) -> Span {
   Span { start: (@center - length / 2).clamp(0, whole - length), length }
 }
 
-pub fn Zoom.closer(edit self, play: Play, center: Int) {
-  if @level == 0 { @center = center }
+pub fn Zoom.closer(edit self, play: Play) {
   if @span(play).length > shortest_span { @level += 1 }
 }
 

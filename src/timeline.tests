@@ -23,8 +23,8 @@ test "the play's last second is in view" {
 
 test "zooming and panning stop at the ends of the play" {
   play = two_changes(130, :left, 200)
-  var zoom = Zoom {}
-  for _ in 0..100 { zoom.closer(play, 110) }
+  var zoom = Zoom { center: 110 }
+  for _ in 0..100 { zoom.closer(play) }
   expect drawn(play, zoom) == "King      ???????????????Cook"
 
   for _ in 0..100 { zoom.pan(play, 1) }
