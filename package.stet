@@ -4,3 +4,9 @@ stet 55 sha384:26ddffcae810c9e652173bd82c143449b901fbec22662ef3d37be99e9c436ea6b
 limits src/main.stet
   may edit $1
   only src/folder may use files
+
+// This script starts the built program, and reads the plots that it saves.
+limits test/run.stet
+  may run $PROGRAM show *
+  may read show
+  only test/run may use files
