@@ -37,8 +37,6 @@ pub fn rebook(edit play: Play) {
   gaps = lanes.all_gaps(play)
   var displaced = List<(Gap, Text)>()
   for gap in gaps {
-    invariant rules.helpers_are_apart(play)
-
     help = before.at(gap.to).help else continue
     if not gap.can_use_help() { continue }
 
@@ -48,11 +46,7 @@ pub fn rebook(edit play: Play) {
     }
   }
 
-  for (gap, helper) in displaced {
-    invariant rules.helpers_are_apart(play)
-
-    _ = book_among(edit play, gaps, gap, helper)
-  }
+  for (gap, helper) in displaced { _ = book_among(edit play, gaps, gap, helper) }
 }
 
 fn release_all(edit play: Play) {

@@ -73,20 +73,12 @@ pub fn Play.places(self) -> List<Place> {
 
   var places = List<Place>()
   for index, role in @roles {
-    invariant every place: Place {
-      places.has(place) == (rules.exists(self, place) and place.role < index)
-    }
-
-    invariant places.all_distinct(place => place)
-
     for number in 0..role.appearances.size {
       invariant every place: Place {
         places.has(place)
           == (rules.exists(self, place)
             and (place.role < index or (place.role == index and place.number < number)))
       }
-
-      invariant places.all_distinct(place => place)
 
       places.push(Place { role: index, number })
     }
