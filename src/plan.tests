@@ -108,3 +108,16 @@ test "whatever is booked and then edited, a helper is in one place at a time" (
     expect second.start - first.end >= if first.side == second.side { 0 } else { new_crossing }
   }
 }
+
+test "a plan takes any sensible play, and changes nothing but bookings and approvals" (
+  parts: List<Part>,
+  crossing: Few,
+) {
+  entered = generated_play(parts, crossing)
+  var play = copy entered
+  bookings.book_all(edit play)
+  play = copy all_approved(play).play
+  for edit part in play.roles { part.release_helpers() }
+  for edit actor in play.actors { actor.is_approved = false }
+  expect play == entered
+}
