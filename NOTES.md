@@ -29,17 +29,20 @@
   order of up to eleven changes in one rush. With more, it may call a helper busy who isn't.
 - After an edit, a booking that no longer fits is moved if its helper has room, and else dropped.
 - A lane loses its approval when it stops working, or when its actor or any of its roles is edited.
+  A lane with no roles can be approved.
 - Plots can be saved at any time. An actor's says DRAFT until the lane is approved, and a helper's
   until the lane of everyone they dress is. Each ends with a code for the edition of the whole set.
 - Times are whole seconds from curtain up, under 100 hours, and an interval counts like any other
   time. An entrance or an exit needs its colon, so that 12 isn't taken for 12 seconds.
 - A role can't overlap itself. Names that differ only in case count as the same.
 - A role that moves to another actor loses its helpers. Removing an actor uncasts their roles.
+- Undo goes back as far as when the program was started.
 - Only one copy of the program can have a play open. It doesn't notice edits that are made to
   play.json meanwhile, and its next save replaces them.
 - If saving fails, the screen says so and it's tried again. If it still fails at the end, the play
   is printed, and the exit code is 1.
-- A file's approvals and bookings are worked over as it's opened, and any that don't hold are dropped.
+- A file's approvals and bookings are checked as it's opened. An approval that doesn't hold is
+  dropped, and a booking is treated as after an edit.
 - Booking all the helpers goes in order of time, takes the first who's free, and never swaps an
   earlier booking to another helper. So booking by hand can sometimes cover more.
 - Saving the plots replaces the earlier ones, and removes those of people who have left or been
