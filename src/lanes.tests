@@ -1,5 +1,9 @@
+import ./drawn
+import ./model
 import ./play { Side }
 import ./samples { onstage, play_of, role }
+import ./times { format }
+import ./wording
 
 // The King leaves by the left at 100, and the same actor comes back as the Cook.
 fn verdict_at(enter: Seconds, side: Side) -> Verdict {
@@ -47,4 +51,59 @@ test "every pair that meets is found, and the next gap starts at the last exit" 
   expect gaps(play, "Ann").map(gap => (gap.from.role, gap.to.role, gap.verdict(play)))
     == [(0, 1, :meets), (0, 2, :meets), (1, 2, :meets), (0, 3, :too_short)]
   expect gaps(play, "Bob").is_empty()
+}
+
+test "a drawn lane lists each meeting and each gap once, and nothing else" (seed: u64) {
+  for plan in drawn.plans(seed, 5) {
+    play = plan.play
+    for actor in play.actors {
+      (places, listed) = (model.places(play, actor.name), gaps(play, actor.name))
+      for gap in listed {
+        expect gap.from != gap.to and places.has(gap.from) and places.has(gap.to)
+        expect model.seconds_together(play, gap.from, gap.to) > 0
+          or model.is_gap(play, actor.name, gap.from, gap.to)
+      }
+
+      for a in places {
+        for b in places {
+          if a != b and model.seconds_together(play, a, b) > 0 {
+            expect listed.count(gap => [(a, b), (b, a)].has((gap.from, gap.to))) == 1
+          } else if model.is_gap(play, actor.name, a, b) {
+            // If two roles go off or come on at the same second, either can stand for both.
+            times = (play.at(a).exit.time, play.at(b).enter.time)
+            expect listed.count(gap => (gap.exit.time, gap.enter.time) == times) == 1
+          }
+        }
+      }
+    }
+  }
+}
+
+fn expected_outcome(play: Play, from: Place, to: Place) -> Text {
+  (alone, helped) = (model.lateness(play, from, to, false), model.lateness(play, from, to, true))
+  match model.verdict(play, from, to) {
+    :fits => "{format(-alone)} to spare"
+    :helped => {
+      help = play.at(to).help else panic("it's helped")
+      "with {help.helper} at {format(help.start)}"
+    }
+    :needs_helper => "{format(alone)} short, needs a helper"
+    :too_short => "{format(helped)} short{if helped < alone { " even with help" } else { "" }}"
+    :meets => "onstage together for {format(model.seconds_together(play, from, to))}"
+  }
+}
+
+test "a drawn lane is told which problem it has, and by how much" (seed: u64) {
+  for plan in drawn.plans(seed, 5) {
+    for gap in all_gaps(plan.play) {
+      expect gap.verdict(plan.play) == model.verdict(plan.play, gap.from, gap.to)
+      expect wording.outcome(plan.play, gap) == expected_outcome(plan.play, gap.from, gap.to)
+    }
+  }
+}
+
+test "the drawn plays have plenty of every verdict" {
+  plays = drawn.plans(0, 100).map(plan => plan.play)
+  verdicts = plays.flat_map(play => all_gaps(play).map(gap => gap.verdict(play)))
+  for verdict in Verdict.all { expect verdicts.count(each => each == verdict) >= 30 }
 }

@@ -1,0 +1,82 @@
+// Random plays that are busy backstage. Each actor's gaps are about as long as their changes, and
+// come at about the same time as everyone else's, so that the helpers are in demand.
+import random { Rng }
+import ./bookings
+import ./lanes
+import ./plan { Plan }
+import ./play { Actor, Costume, Effort, Play, Role, Side }
+import ./samples { onstage }
+
+const company: List<Str> = ["Ann", "Bob", "Cy", "Di"]
+const roles_each = 3
+
+// Returns `count` plans, with some helpers booked and most of the lanes that work approved.
+pub fn plans(seed: u64, count: Size) -> List<Plan> {
+  var rng = random.new(seed), made = List<Plan>()
+  for _ in 0..count {
+    var play = unbooked_play(edit rng)
+    book_some(edit rng, edit play)
+    for edit actor in play.actors { actor.is_approved = rng.chance(0.8) }
+    made.push(Plan.new(play) catch e { panic("a drawn play is valid: {e.message}") })
+  }
+
+  made
+}
+
+fn unbooked_play(edit rng: Rng) -> Play {
+  names = company[..rng.between(2, company.size)]
+  var roles = List<Role>()
+  for name in names { roles += lane(edit rng, name) }
+
+  // A role in the wrong lane is what makes an actor meet themselves.
+  for edit role in roles {
+    if rng.chance(0.2) {
+      role.actor = names.get(rng.below(names.size + 1)).map(name => Text(name))
+    }
+  }
+
+  rng.shuffle(edit roles)
+  Play {
+    title: "Drawn",
+    crossing: rng.below(7),
+    actors: names.map(name => Actor { name }),
+    helpers: ["Pat", "Sam"],
+    roles,
+  }
+}
+
+fn lane(edit rng: Rng, actor: Str) -> List<Role> {
+  var roles = List<Role>()
+  for number in 0..roles_each {
+    costume = Costume { on: effort(edit rng), off: effort(edit rng) }
+    roles.push(Role { name: "{actor}{number}", actor, costume })
+  }
+
+  var enter = rng.below(8)
+  for _ in 0..rng.between(3, 4) {
+    exit = enter + rng.between(1, 8)
+    appearance = onstage(enter, side(edit rng), exit, side(edit rng))
+    roles[rng.below(roles_each)].appearances.push(appearance)
+    enter = exit + rng.below(18)
+  }
+
+  roles
+}
+
+fn effort(edit rng: Rng) -> Effort {
+  helped = rng.below(5)
+  Effort { alone: if helped == 0 { 0 } else { helped + rng.below(8) }, helped }
+}
+
+fn side(edit rng: Rng) -> Side {
+  if rng.chance(0.5) { :left } else { :right }
+}
+
+fn book_some(edit rng: Rng, edit play: Play) {
+  var gaps = lanes.all_gaps(play).filter(gap => gap.can_use_help())
+  rng.shuffle(edit gaps)
+  for gap in gaps {
+    helper = if rng.chance(0.75) { "Pat" } else { "Sam" }
+    if rng.chance(0.7) { _ = bookings.book(edit play, gap, helper) }
+  }
+}

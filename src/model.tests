@@ -1,0 +1,69 @@
+// Slow, plain answers for tests to compare with. They count seconds one at a time, and call none of
+// the program's code.
+import ./lanes { Verdict }
+import ./play { Appearance, Place, Play, Side }
+
+pub fn appearance(play: Play, place: Place) -> Appearance {
+  play.roles[place.role].appearances[place.number]
+}
+
+pub fn walk(play: Play, from: Side, to: Side) -> Int {
+  if from == to { 0 } else { play.crossing }
+}
+
+pub fn places(play: Play, actor: Str) -> List<Place> {
+  var found = List<Place>()
+  for role, part in play.roles {
+    if part.actor != actor { continue }
+    for number in 0..part.appearances.size { found.push(Place { role, number }) }
+  }
+
+  found
+}
+
+pub fn is_on(play: Play, place: Place, second: Int) -> Bool {
+  appearance(play, place).enter.time <= second < appearance(play, place).exit.time
+}
+
+pub fn seconds_together(play: Play, a: Place, b: Place) -> Int {
+  var count = 0
+  for second in 0..appearance(play, a).exit.time {
+    if is_on(play, a, second) and is_on(play, b, second) { count += 1 }
+  }
+
+  count
+}
+
+// Whether the actor goes off from `from`, and isn't seen again until `to`.
+pub fn is_gap(play: Play, actor: Str, from: Place, to: Place) -> Bool {
+  (exit, enter) = (appearance(play, from).exit.time, appearance(play, to).enter.time)
+  lane = places(play, actor)
+  for second in exit..max(exit, enter) {
+    if lane.any(place => is_on(play, place, second)) { return false }
+  }
+
+  // A role that stays on right through an instant gap leaves no gap.
+  exit <= enter
+    and not lane.any(place => is_on(play, place, enter - 1) and is_on(play, place, enter))
+}
+
+pub fn change_length(play: Play, from: Place, to: Place, is_helped: Bool) -> Int {
+  if from.role == to.role { return 0 }
+  (off, on) = (play.roles[from.role].costume.off, play.roles[to.role].costume.on)
+  if is_helped { off.helped + on.helped } else { off.alone + on.alone }
+}
+
+// Returns how late the actor would be for `to`, after changing and walking without a pause.
+pub fn lateness(play: Play, from: Place, to: Place, is_helped: Bool) -> Int {
+  (exit, enter) = (appearance(play, from).exit, appearance(play, to).enter)
+  ready = exit.time + change_length(play, from, to, is_helped) + walk(play, exit.side, enter.side)
+  ready - enter.time
+}
+
+// `from` and `to` are in the lane of a plan, and either meet or have a gap between them.
+pub fn verdict(play: Play, from: Place, to: Place) -> Verdict {
+  if seconds_together(play, from, to) > 0 { return :meets }
+  if lateness(play, from, to, true) > 0 { return :too_short }
+  if appearance(play, to).help is not none { return :helped }
+  if lateness(play, from, to, false) > 0 { :needs_helper } else { :fits }
+}
