@@ -1,4 +1,6 @@
 import ./director { Director, down, escape, left, right, up }
+import ./drawn
+import ./model
 import ./samples { onstage, play_of, role }
 
 // The Cook could follow the King with a helper, and would meet the Maid.
@@ -78,4 +80,47 @@ test "the selected lane stays in view when there are too many to show" {
   for number in 0..30 { _ = director.press("nExtra {number}\r") }
   expect row_of(director.press(down), "Extra 29").ends_with("no roles")
   expect row_of(director.press(up.repeat(40)), "Not cast").ends_with("2 roles")
+}
+
+// Returns what the lane should have said of a role that's now in it.
+fn expected_word(play: Play, actor: Str, role: Size) -> Str {
+  var verdicts = List<Verdict>()
+  for gap in lanes.gaps(play, actor) {
+    if gap.from.role == role or gap.to.role == role {
+      verdicts.push(model.verdict(play, gap.from, gap.to))
+    }
+  }
+
+  if verdicts.has(:meets) { return "meets self" }
+  if verdicts.has(:too_short) { return "too short" }
+  if verdicts.has(:needs_helper) { "needs helper" } else { "fits" }
+}
+
+test "what a lane says of a carried role is what comes of putting it down there" (
+  seed: u64,
+  choice: u8,
+) {
+  before = copy drawn.plans(seed, 1)[0].play
+  carried = Int(choice) % before.roles.size
+  var director = Director.new(before)
+  _ = director.press("2")
+
+  for index, actor in before.actors {
+    from = before.actors.find_where(each => before.roles[carried].actor == each.name) else -1
+    (director.app.lane, director.app.role) = (from + 1, carried)
+    from_afar = row_of(director.press("\r"), actor.name)
+    from_above = row_of(director.press(up.repeat(from + 1) + down.repeat(index + 1)), actor.name)
+    shown = copy director.app.preview(index + 1)
+    expect director.app.play() == before
+
+    _ = director.press("\r")
+    after = copy director.app.play()
+    word = expected_word(after, actor.name, carried)
+    expect after.roles[carried].actor == actor.name and after == shown
+    expect from_afar.ends_with(word) and from_above.ends_with(word)
+
+    // Putting a role where it "fits" never spoils a lane.
+    if word == "fits" and lanes.works(before, actor.name) { expect lanes.works(after, actor.name) }
+    _ = director.press("u")
+  }
 }
