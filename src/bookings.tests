@@ -1,4 +1,9 @@
-import ./samples { onstage, two_changes }
+import ./drawn
+import ./edits
+import ./model
+import ./plan { Plan }
+import ./play { Effort }
+import ./samples { Few, onstage, two_changes }
 
 const cook = Place { role: 1, number: 0 }
 const queen = Place { role: 3, number: 0 }
@@ -68,4 +73,115 @@ test "of two bookings at once, as in a file that was edited, one is dropped" {
   play.at(queen).help = pat(:left, 100)
   rebook(edit play)
   expect count(play) == 1
+}
+
+// Whether a helper who's free from `time` on `side` can do all of these changes. This tries every
+// order and wing, over the whole play.
+fn can_do(play: Play, changes: [Gap], time: Int = 0, side: Side? = none) -> Bool {
+  for index, gap in changes {
+    var others = copy changes
+    others.remove(index)
+    for wing in [gap.exit.side, gap.enter.side] {
+      helper_arrives = time + model.walk(play, side else wing, wing)
+      actor_arrives = gap.exit.time + model.walk(play, gap.exit.side, wing)
+      end = max(helper_arrives, actor_arrives) + model.change_length(play, gap.from, gap.to, true)
+      is_in_time = end + model.walk(play, wing, gap.enter.side) <= gap.enter.time
+      if is_in_time and can_do(play, others, end, wing) { return true }
+    }
+  }
+
+  changes.is_empty()
+}
+
+fn has_room(play: Play, wanted: Gap, helper: Str) -> Bool {
+  gaps = lanes.all_gaps(play)
+  can_do(play, gaps.filter(gap => gap == wanted or play.at(gap.to).help?.helper == helper))
+}
+
+// Whether there's a second at which the change can start with every other booking left as it is.
+fn has_free_slot(play: Play, wanted: Gap, helper: Str) -> Bool {
+  others = play.places().filter(place => place != wanted.to)
+  busy = others.filter_map(place => play.at(place).help).filter(help => help.helper == helper)
+  for wing in [wanted.exit.side, wanted.enter.side] {
+    first = wanted.exit.time + model.walk(play, wanted.exit.side, wing)
+    for start in first..wanted.enter.time {
+      end = start + wanted.helped
+      if end + model.walk(play, wing, wanted.enter.side) > wanted.enter.time { break }
+      is_free = busy.all(help => {
+        walk = model.walk(play, wing, help.side)
+        help.end + walk <= start or end + walk <= help.start
+      })
+
+      if is_free { return true }
+    }
+  }
+
+  false
+}
+
+test "a helper is called busy only if no order of all their changes would do" (seed: u64) {
+  for plan in drawn.plans(seed, 3) {
+    before = plan.play
+    for gap in lanes.all_gaps(before).filter(gap => gap.can_use_help()) {
+      for helper in before.helpers {
+        var play = copy before
+        is_booked = book(edit play, gap, helper)
+        expect is_booked == has_room(before, gap, helper)
+        if not is_booked {
+          expect play == before
+          continue
+        }
+
+        expect play.at(gap.to).help?.helper == helper and Plan.new(play).play == play
+        may_move = not has_free_slot(before, gap, helper)
+        for place in play.places().filter(place => place != gap.to) {
+          (was, now) = (before.at(place).help, play.at(place).help)
+          expect now == was or (may_move and was?.helper == helper and now?.helper == helper)
+        }
+      }
+    }
+  }
+}
+
+test "booking everything leaves a change waiting only if nobody has room for it" (
+  seed: u64,
+  has_one_helper: Bool,
+) {
+  for plan in drawn.plans(seed, 10) {
+    var draft = copy plan.play
+    if has_one_helper { edits.remove(edit draft, :helper(1)) }
+    before = copy plan.revised(draft).play
+    play = booked(before)
+    expect Plan.new(play).play == play
+    for gap in lanes.all_gaps(play) {
+      if gap.verdict(before) is not :needs_helper {
+        expect play.at(gap.to).help?.helper == before.at(gap.to).help?.helper
+      } else if play.at(gap.to).help is none {
+        expect not play.helpers.any(helper => has_room(play, gap, helper))
+      }
+    }
+  }
+}
+
+test "after an edit, a booking is dropped only if its helper has no room for it" (
+  seed: u64,
+  crossing: Few,
+  longer: Few,
+) {
+  for plan in drawn.plans(seed, 3) {
+    var play = Play { ..plan.play, crossing }
+    for edit role in play.roles[..2] {
+      role.costume.on = Effort { alone: 2 * longer, helped: longer }
+    }
+
+    rebook(edit play)
+    for gap in lanes.all_gaps(play) {
+      was = plan.play.at(gap.to).help else continue
+      if play.at(gap.to).help is some(now) {
+        expect now.helper == was.helper and gap.is_served_by(play, now)
+      } else {
+        expect not (gap.can_use_help() and has_room(play, gap, was.helper))
+      }
+    }
+  }
 }
