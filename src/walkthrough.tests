@@ -1,0 +1,229 @@
+// Follows the plots of drawn plays line by line, as their readers would.
+import ./drawn
+import ./lanes
+import ./model
+import ./play { Actor, Help, Place, Play, Side }
+import ./plots
+import ./times
+
+// A line of a plot, such as `1:40  Cross to stage left (0:30)`. A remark has no time.
+data Line { time: Int?, words: List<Text> }
+
+// One change with a helper, as either of the two people in it is told of it.
+data Dressing {
+  actor: Text,
+  helper: Text,
+  roles: (Text, Text),
+  wing: Side,
+  start: Int,
+  end: Int,
+  entrance: (Int, Side),
+}
+
+// Where somebody is, and when they've finished all that they were told so far.
+type Walker { side: Side? = none, free_at: Int = 0 }
+
+fn seconds(word: Str) -> Int { times.parse(word) else panic("{word} isn't a time") }
+
+fn side(word: Str) -> Side { Side.from_name(word) else panic("{word} isn't a side") }
+
+// Returns the sheet's status and the lines below it.
+fn read_sheet(play: Play, name: Str, text: Str) -> (Text, List<Line>) {
+  rows = text.lines().filter(row => not row.is_empty())
+  expect rows[..2] == [play.title, "Backstage plot for {name}"]
+
+  lines = rows[3..rows.size - 1].map(row => {
+    Line {
+      time: times.parse(row.first_bytes(plots.margin).trim()),
+      words: row[if row.starts_with(" ") { plots.margin } else { 0 }..].words().map(bare),
+    }
+  })
+
+  (rows[2], lines)
+}
+
+const punctuation = ascii_set("(),.:")
+
+fn bare(word: Str) -> Text { word.trim_chars(punctuation) }
+
+// Nobody is told to start something while they're busy, or somewhere that they aren't.
+fn Walker.act(edit self, time: Int, place: Side, length: Int) {
+  expect time >= @free_at and (@side else place) == place
+  (@side, @free_at) = (place, time + length)
+}
+
+fn Walker.cross(edit self, play: Play, time: Int, to: Side, length: Int) {
+  expect length == play.crossing
+  @act(time, if to is :left { :right } else { :left }, length)
+  @side = to
+}
+
+// Plays the actor's part from the sheet alone, and returns the changes that it promises help with.
+fn follow_actor(play: Play, actor: Actor, text: Str) -> List<Dressing> {
+  (status, lines) = read_sheet(play, actor.name, text)
+  expect status == if actor.is_approved { "APPROVED" } else { "DRAFT: not approved" }
+
+  var to_play = model.places(play, actor.name), dressings = List<Dressing>()
+  var walker = Walker {}, onstage: Place? = none, played = List<Place>()
+
+  // What the actor may be wearing. There's no telling at first, or after a problem.
+  var costumes: List<Text>? = none
+  for index, line in lines {
+    words = line.words.map(word => word[..])
+    match (line.time, words) {
+      (some(time), ["ENTER", from, "as", role]) => {
+        expect onstage is none and costumes?.has(role) != false
+        position = to_play.find_where(place => {
+          play.roles[place.role].name == role and play.at(place).enter.time == time
+        })
+
+        place = to_play.remove(position else panic("{role} doesn't enter at {time}"))
+        expect play.at(place).enter.side == side(from)
+        walker.act(time, side(from), 0)
+        onstage = place
+        played.push(place)
+      }
+      (some(time), ["EXIT", to]) => {
+        exit = play.at(onstage.take() else panic("an exit follows an entrance")).exit
+        expect exit.time == time and exit.side == side(to)
+
+        // An actor who met themselves goes on from whichever role is off last, or either in a tie.
+        free_at = played.map(place => play.at(place).exit.time).max() else time
+        last = played.filter(place => play.at(place).exit.time == free_at)
+        walker = Walker {
+          side: if last.size == 1 { play.at(last[0]).exit.side } else { none },
+          free_at,
+        }
+
+        costumes = last.map(place => play.roles[place.role].name)
+      }
+      (some(time), ["Cross", "to", "stage", to, length]) => {
+        expect onstage is none
+        walker.cross(play, time, side(to), seconds(length))
+      }
+      (some(time), ["Change", from, "to", to, wing, "wing", ..]) => {
+        expect onstage is none and costumes?.has(from) == true and from != to
+        length = seconds(words[words.size - 1])
+        is_helped = words[6] == "with"
+        expect words.size == if is_helped { 9 } else { 8 }
+        expect length == change_length(play, from, to, is_helped)
+        walker.act(time, side(wing), length)
+        costumes = [to]
+        if is_helped {
+          dressings.push(Dressing {
+            actor: actor.name,
+            helper: words[7],
+            roles: (from, to),
+            wing: side(wing),
+            start: time,
+            end: time + length,
+            entrance: next_entrance(lines[index..]),
+          })
+        }
+      }
+      (none, [spare, "to", "spare"]) => {
+        expect walker.free_at + seconds(spare) == next_entrance(lines[index..]).0
+      }
+      // This is the only way that a plot may ask the impossible, and never in an approved one.
+      (none, ["PROBLEM", ..]) => {
+        expect not actor.is_approved
+        (walker, costumes) = (Walker {}, none)
+      }
+      (none, ["No", "entrances"]) => expect lines.size == 1
+      else => panic("can't follow {words}")
+    }
+  }
+
+  expect to_play.is_empty() and onstage is none
+  expect text.contains("PROBLEM") == not lanes.works(play, actor.name)
+  dressings
+}
+
+fn change_length(play: Play, from: Str, to: Str, is_helped: Bool) -> Int {
+  model.change_length(play, first_place(play, from), first_place(play, to), is_helped)
+}
+
+fn first_place(play: Play, name: Str) -> Place {
+  role = play.roles.find_where(role => role.name == name) else panic("{name} isn't a role")
+  Place { role, number: 0 }
+}
+
+fn next_entrance(lines: [Line]) -> (Int, Side) {
+  line = lines.first_where(line => line.words[0] == "ENTER") else panic("no entrance follows")
+  (line.time else panic("an entrance has a time"), side(line.words[1]))
+}
+
+// Does the helper's evening from the sheet alone, and returns the changes in it.
+fn follow_helper(play: Play, helper: Str, text: Str) -> List<Dressing> {
+  (status, lines) = read_sheet(play, helper, text)
+  var walker = Walker {}, dressings = List<Dressing>(), is_draft = false
+  for index, line in lines {
+    words = line.words.map(word => word[..])
+    match (line.time, words) {
+      (some(start), ["DRESS", actor, wing, "wing", from, "to", to]) => {
+        done = lines[index + 1]
+        end = done.time else panic("a change has an end")
+        expect done.words[..3] == ["Done", actor, "enters"]
+        walker.act(start, side(wing), end - start)
+        entrance = (seconds(done.words[5]), side(done.words[3]))
+        dressings.push(Dressing {
+          actor,
+          helper,
+          roles: (from, to),
+          wing: side(wing),
+          start,
+          end,
+          entrance,
+        })
+
+        is_approved = play.actors.any(each => each.name == actor and each.is_approved)
+        expect (lines.get(index + 2)?.words[0] == "This") == not is_approved
+        if not is_approved { is_draft = true }
+      }
+      (some(time), ["Cross", "to", "stage", to, length]) => {
+        walker.cross(play, time, side(to), seconds(length))
+      }
+      (some(_), ["Done", ..]) => expect lines[index - 1].words[0] == "DRESS"
+      (none, ["This", "lane", "isn't", "approved", "yet"]) => expect is_draft
+      (none, ["No", "changes"]) => expect lines.size == 1
+      else => panic("can't follow {words}")
+    }
+  }
+
+  expect status
+    == if is_draft {
+      "DRAFT: not approved"
+    } else if dressings.is_empty() {
+      "Not booked"
+    } else {
+      "APPROVED"
+    }
+
+  dressings
+}
+
+test "every plot can be carried out, and the actors' and the helpers' agree" (seed: u64) {
+  for plan in drawn.plans(seed, 3) {
+    (play, sheets) = (plan.play, plots.sheets(plan))
+    var awaited = List<Dressing>(), given = List<Dressing>()
+    for index, actor in play.actors { awaited += follow_actor(play, actor, sheets[index].text) }
+    for index, helper in play.helpers {
+      given += follow_helper(play, helper, sheets[play.actors.size + index].text)
+    }
+
+    expect awaited.sorted_by(each => (each.start, each.helper[..]))
+      == given.sorted_by(each => (each.start, each.helper[..]))
+
+    // They're the plan's bookings, with none left out.
+    booked = play.places().filter_map(place => play.at(place).help)
+    expect given.size == booked.size
+    for each in given {
+      expect booked.has(Help {
+        helper: each.helper,
+        side: each.wing,
+        start: each.start,
+        end: each.end,
+      })
+    }
+  }
+}
