@@ -38,12 +38,13 @@ pub fn Plan.new(take play: Play) -> Plan {
   Plan { play }
 }
 
-// Returns the plan for an edited copy of this play. What the director approved was a certain set of
-// roles, so a lane in which they differ has to be approved again.
+// Returns the plan for an edited copy of this play. What the director approved was a certain actor
+// in a certain set of roles, so a lane in which either differs has to be approved again.
 pub fn Plan.revised(self, take draft: Play) -> Plan {
   for index in 0..draft.actors.size {
     name = draft.actors[index].name
-    if roles_of(draft, name) != roles_of(@play, name) { draft.actors[index].is_approved = false }
+    is_same = @play.has_actor(name) and roles_of(draft, name) == roles_of(@play, name)
+    if not is_same { draft.actors[index].is_approved = false }
   }
 
   Plan.new(draft)

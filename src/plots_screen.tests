@@ -24,3 +24,13 @@ test "a long plot scrolls" {
   expect director.press(" ".repeat(10)).contains("edition")
   expect director.press("b".repeat(10)).contains("Backstage plot for Ann")
 }
+
+test "renaming an actor withdraws the approval, even of a lane with no roles" {
+  var play = two_changes(200, :left, 200)
+  if each(false, true) { play.roles.clear() }
+  play.actors[0].is_approved = true
+
+  var director = Director.new(play)
+  expect director.press("4e{clear}Anna\r").contains("No longer approved: Ann.")
+  expect not director.app.play().actors[0].is_approved
+}
