@@ -1,0 +1,76 @@
+import ./drawn
+import ./play { Place }
+import ./samples { Few }
+import ./times { format }
+
+// An edit of each kind. A `Few` picks one of the play's items, or is a number of seconds.
+type Edit =
+  | remove_role(Few)
+  | remove_appearance(Few)
+  | remove_actor
+  | remove_helper
+  | rename_actor
+  | rename_helper
+  | move(role: Few, lane: Few)
+  | set_crossing(Few)
+  | set_costume(role: Few, Few)
+  | delay_exit(appearance: Few, Few)
+
+fn App.fill_in(edit self, subject: Subject, field: Size, text: Str) {
+  @open(subject)
+  if edit @form is some(form) { form.fields[field].text = text }
+  @submit()
+}
+
+fn App.make(edit self, change: Edit) {
+  (roles, places) = (@play().roles.size, @play().places())
+  match change {
+    :remove_role(role) => @remove(:role(role % roles))
+    :remove_appearance(number) => @remove(:appearance(places[number % places.size]))
+    :remove_actor => @remove(:actor(0))
+    :remove_helper => @remove(:helper(0))
+    :rename_actor => @fill_in(:item(:actor(0)), 0, "Zed")
+    :rename_helper => @fill_in(:item(:helper(0)), 0, "Zed")
+    :move(role, lane) => {
+      @pick_up(role % roles)
+      @lane = lane % (@play().actors.size + 1)
+      @put_down()
+    }
+    :set_crossing(seconds) => @fill_in(:details, 1, "{seconds}")
+    :set_costume(role, seconds) => @fill_in(:item(:role(role % roles)), 1, "{seconds}")
+    :delay_exit(number, seconds) => {
+      place: Place = places[number % places.size]
+      exit = @play().at(place).exit
+      @fill_in(:item(:appearance(place)), 1, "{format(exit.time + seconds)} {exit.side.letter()}")
+    }
+  }
+}
+
+fn booking_count(play: Play) -> Int {
+  play.roles.sum(role => role.appearances.count(appearance => appearance.help is not none))
+}
+
+test "whatever an edit costs is said, and undo brings it back" (seed: u64, change: Edit) {
+  for plan in drawn.plans(seed, 3) {
+    var app = App.new(plan)
+    app.make(change)
+    (before, after) = (plan.play, copy app.play())
+
+    for actor in before.actors {
+      is_kept = after.actors.any(now => now.name == actor.name and now.is_approved)
+      named = (app.notice.cut_text("No longer approved:").1 else "").contains(actor.name)
+      expect named == (actor.is_approved and not is_kept)
+    }
+
+    expect after.actors.all(actor => not actor.is_approved or before.actors.has(actor))
+
+    dropped = booking_count(before) - booking_count(after)
+    expect dropped >= 0 and app.notice.contains("Dropped") == (dropped > 0)
+    if dropped > 0 { expect app.notice.contains("Dropped {dropped} booking") }
+    if change is :rename_actor | :rename_helper { expect dropped == 0 }
+    if change is :rename_helper { expect after.actors == before.actors }
+
+    app.undo()
+    expect app.play() == before
+  }
+}
