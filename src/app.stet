@@ -8,6 +8,7 @@ import ./lanes { Gap }
 import ./plan { Plan }
 import ./play { Help, Play }
 import ./plots { Sheet }
+import ./rules
 import ./timeline { Zoom }
 import ./wording
 
@@ -62,6 +63,9 @@ pub fn App.play(self) -> read Play { @plan.play }
 // Every edit ends here, where it can be undone. The notice says what else it has cost. If the draft
 // is refused, this fails and nothing changes.
 fn App.commit(edit self, take draft: Play) {
+  claim if succeeds { rules.same_entries(old draft, @plan.play) }
+  claim if fails { identical(self, old self) }
+
   revised = @plan.value.revised(draft)
   if revised.play == @play() { return }
 

@@ -29,6 +29,7 @@ pub fn book_all(edit play: Play) {
 // Brings the bookings into line after an edit. Those that still fit go first, so an edit in one
 // lane never takes a helper from another. The rest are moved, or else dropped.
 pub fn rebook(edit play: Play) {
+  claim rules.only_bookings_differ(old play, play)
   claim rules.helpers_are_apart(play)
 
   before = copy play
@@ -50,6 +51,7 @@ pub fn rebook(edit play: Play) {
 }
 
 fn release_all(edit play: Play) {
+  claim rules.only_bookings_differ(old play, play)
   claim every role in play.roles { role.appearances.all(appearance => appearance.help is none) }
 
   for edit role in play.roles { role.release_helpers() }
@@ -57,6 +59,7 @@ fn release_all(edit play: Play) {
 
 // Every booking is made here. Returns false if the helper can't be there for all of it.
 fn reserve(edit play: Play, place: Place, help: Help) -> Bool {
+  claim rules.only_bookings_differ(old play, play)
   claim if rules.helpers_are_apart(old play) { rules.helpers_are_apart(play) }
 
   for role in play.roles {
@@ -76,6 +79,7 @@ fn clash(play: Play, a: Help, b: Help) -> Bool {
 
 fn book_among(edit play: Play, gaps: [Gap], wanted: Gap, helper: Str) -> Bool {
   require wanted.can_use_help()
+  claim rules.only_bookings_differ(old play, play)
   claim if rules.helpers_are_apart(old play) { rules.helpers_are_apart(play) }
 
   rush = rush_around(play, gaps, wanted, helper)

@@ -19,6 +19,10 @@ pub type Plan { pub readonly play: Play }
 
 // Drops the bookings that can't be kept, and the approval of each lane that doesn't work.
 pub fn Plan.new(take play: Play) -> Plan {
+  // Any play that makes sense is accepted, just as it was entered.
+  claim if (old play).check() returns _ { succeeds }
+  claim if succeeds { rules.same_entries(old play, result.play) }
+
   // An approval is kept exactly when the lane works.
   claim if succeeds {
     result.play.actors.size == (old play).actors.size and every index, actor in result.play.actors {
@@ -41,17 +45,46 @@ pub fn Plan.new(take play: Play) -> Plan {
 // Returns the plan for an edited copy of this play. What the director approved was a certain actor
 // in a certain set of roles, so a lane in which either differs has to be approved again.
 pub fn Plan.revised(self, take draft: Play) -> Plan {
+  claim if succeeds { rules.same_entries(old draft, result.play) }
+
+  // An approval is kept exactly when the lane is as it was, and works.
+  claim if succeeds {
+    every index, actor in result.play.actors {
+      actor.is_approved
+        == ((old draft).actors[index].is_approved
+          and rules.same_lane(@play, old draft, actor.name)
+          and rules.never_meets(result.play, actor.name)
+          and rules.gaps_are_covered(result.play, actor.name))
+    }
+  }
+
   for index in 0..draft.actors.size {
-    name = draft.actors[index].name
-    is_same = @play.has_actor(name) and roles_of(draft, name) == roles_of(@play, name)
-    if not is_same { draft.actors[index].is_approved = false }
+    invariant rules.same_entries(old draft, draft) and draft.roles == (old draft).roles
+    invariant every at, actor in draft.actors {
+      actor.is_approved
+        == ((old draft).actors[at].is_approved
+          and (at >= index or rules.same_lane(@play, old draft, actor.name)))
+    }
+
+    if not has_same_lane(@play, draft, draft.actors[index].name) {
+      draft.actors[index].is_approved = false
+    }
   }
 
   Plan.new(draft)
 }
 
+fn has_same_lane(before: Play, after: Play, actor: Str) -> Bool {
+  claim result == rules.same_lane(before, after, actor)
+
+  before.has_actor(actor) and roles_of(before, actor) == roles_of(after, actor)
+}
+
 // Returns this actor's roles without their bookings.
 fn roles_of(play: Play, actor: Str) -> List<Role> {
+  claim rules.same_roles(play.roles.filter(role => role.actor == actor), result)
+  claim every role in result { role.appearances.all(appearance => appearance.help is none) }
+
   var roles = play.roles.filter(role => role.actor == actor)
   for edit role in roles { role.release_helpers() }
   roles

@@ -57,6 +57,7 @@ pub fn Cue.text(self) -> Text { "{times.format(@time)} {@side.letter()}" }
 
 pub fn Role.release_helpers(edit self) {
   claim @appearances.all(appearance => appearance.help is none)
+  claim rules.same_role(old self, self)
 
   for edit appearance in @appearances { appearance.help = none }
 }

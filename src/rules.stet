@@ -1,6 +1,6 @@
 // The rules that a Plan is proved to keep. They're worded from the director's entries alone, and
 // share no code with the lanes or the bookings.
-import ./play { Appearance, Help, Place, Play, Side }
+import ./play { Actor, Appearance, Help, Place, Play, Role, Side }
 
 pub spec fn exists(play: Play, place: Place) -> Bool {
   place.role < play.roles.size and place.number < play.roles[place.role].appearances.size
@@ -76,4 +76,41 @@ pub spec fn helpers_are_apart(play: Play) -> Bool {
       }
     }
   }
+}
+
+// The two are the same in everything but their bookings.
+pub spec fn same_role(a: Role, b: Role) -> Bool {
+  Role { ..a, appearances: b.appearances } == b
+    and a.appearances.size == b.appearances.size
+    and every number in 0..a.appearances.size {
+      Appearance { ..a.appearances[number], help: none }
+        == Appearance { ..b.appearances[number], help: none }
+    }
+}
+
+pub spec fn same_roles(a: [Role], b: [Role]) -> Bool {
+  a.size == b.size and every index in 0..a.size { same_role(a[index], b[index]) }
+}
+
+pub spec fn only_bookings_differ(a: Play, b: Play) -> Bool {
+  Play { ..a, roles: b.roles } == b and same_roles(a.roles, b.roles)
+}
+
+// The two are the same in everything but their bookings and approvals.
+pub spec fn same_entries(a: Play, b: Play) -> Bool {
+  Play { ..a, actors: b.actors, roles: b.roles } == b
+    and same_roles(a.roles, b.roles)
+    and a.actors.size == b.actors.size
+    and every index in 0..a.actors.size {
+      Actor { ..a.actors[index], is_approved: b.actors[index].is_approved } == b.actors[index]
+    }
+}
+
+// The actor was in the company before, and has the same roles, with the same times and costumes.
+pub spec fn same_lane(before: Play, after: Play, actor: Str) -> Bool {
+  before.actors.any(each => each.name == actor)
+    and same_roles(
+      before.roles.filter(role => role.actor == actor),
+      after.roles.filter(role => role.actor == actor),
+    )
 }
