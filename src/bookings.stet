@@ -31,23 +31,22 @@ pub fn book_all(edit play: Play) {
 pub fn rebook(edit play: Play) {
   claim rules.only_bookings_differ(old play, play)
   claim rules.helpers_are_apart(play)
+  claim rules.bookings_are_in_gaps(play)
 
-  before = copy play
+  (before, gaps) = (copy play, lanes.all_gaps(play))
   release_all(edit play)
 
-  gaps = lanes.all_gaps(play)
   var displaced = List<(Gap, Text)>()
   for gap in gaps {
+    invariant are_booked_in(play, gaps)
+
     help = before.at(gap.to).help else continue
     if not gap.can_use_help() { continue }
-
-    is_exact = help.end - help.start == gap.helped and sides(gap).has(help.side)
-    if not (is_exact and gap.is_served_by(play, help) and reserve(edit play, gap.to, help)) {
-      displaced.push((gap, help.helper))
-    }
+    if not reserve(edit play, gap, help) { displaced.push((gap, help.helper)) }
   }
 
   for (gap, helper) in displaced { _ = book_among(edit play, gaps, gap, helper) }
+  proof booked_in_real_gaps(before, play, gaps)
 }
 
 fn release_all(edit play: Play) {
@@ -57,18 +56,26 @@ fn release_all(edit play: Play) {
   for edit role in play.roles { role.release_helpers() }
 }
 
-// Every booking is made here. Returns false if the helper can't be there for all of it.
-fn reserve(edit play: Play, place: Place, help: Help) -> Bool {
+// Every booking is made here. Returns false if it doesn't suit the gap, or if the helper can't be
+// there for all of it.
+fn reserve(edit play: Play, gap: Gap, help: Help) -> Bool {
+  claim if result { gap.is_suited_by(play, help) }
+  claim every place: Place {
+    rules.booking(play, place)
+      == if result and place == gap.to { help } else { rules.booking(old play, place) }
+  }
+
   claim rules.only_bookings_differ(old play, play)
   claim if rules.helpers_are_apart(old play) { rules.helpers_are_apart(play) }
 
+  if not gap.is_suited_by(play, help) { return false }
   for role in play.roles {
     if role.appearances.any(other => other.help is some(booked) and clash(play, booked, help)) {
       return false
     }
   }
 
-  play.at(place).help = help
+  play.at(gap.to).help = help
   true
 }
 
@@ -79,6 +86,7 @@ fn clash(play: Play, a: Help, b: Help) -> Bool {
 
 fn book_among(edit play: Play, gaps: [Gap], wanted: Gap, helper: Str) -> Bool {
   require wanted.can_use_help()
+  claim if are_booked_in(old play, gaps) { are_booked_in(play, gaps) }
   claim rules.only_bookings_differ(old play, play)
   claim if rules.helpers_are_apart(old play) { rules.helpers_are_apart(play) }
 
@@ -88,11 +96,18 @@ fn book_among(edit play: Play, gaps: [Gap], wanted: Gap, helper: Str) -> Bool {
     else rota.timetable(rush.map(gap => job(play, gap)), play.crossing)
   slots = found else return false
 
-  for gap in rush { play.at(gap.to).help = none }
+  for gap in rush {
+    invariant if are_booked_in(old play, gaps) { are_booked_in(play, gaps) }
+
+    play.at(gap.to).help = none
+  }
+
   for index, gap in rush {
+    invariant if are_booked_in(old play, gaps) { are_booked_in(play, gaps) }
+
     slot = slots[index]
     help = Help { helper, side: slot.side, start: slot.start, end: slot.start + gap.helped }
-    if not reserve(edit play, gap.to, help) { panic("a timetable has no clashes") }
+    if not reserve(edit play, gap, help) { panic("a timetable can be kept") }
   }
 
   true
@@ -101,6 +116,8 @@ fn book_among(edit play: Play, gaps: [Gap], wanted: Gap, helper: Str) -> Bool {
 // Returns `wanted`, with those of the helper's changes that follow each other too closely to be
 // timed apart from it. `gaps` is in order of time.
 fn rush_around(play: Play, gaps: [Gap], wanted: Gap, helper: Str) -> List<Gap> {
+  claim every gap in result { gaps.has(gap) }
+
   var rush = List<Gap>(), clear_at = 0
   for gap in gaps {
     is_helpers = play.at(gap.to).help is some(help) and help.helper == helper
@@ -139,5 +156,27 @@ fn fixed_job(play: Play, gap: Gap) -> Job {
   Job {
     length: gap.helped,
     windows: [Window { side: help.side, earliest: help.start, latest: help.start }],
+  }
+}
+
+// Each booking suits one of these gaps.
+spec fn are_booked_in(play: Play, gaps: [Gap]) -> Bool {
+  every place: Place {
+    if rules.booking(play, place) is some(help) {
+      any gap in gaps { gap.to == place and gap.is_suited_by(play, help) }
+    }
+  }
+}
+
+proof fn booked_in_real_gaps(before: Play, after: Play, gaps: [Gap]) {
+  require rules.only_bookings_differ(before, after), are_booked_in(after, gaps)
+  require every gap in gaps { gap.is_in(before) }
+  claim rules.bookings_are_in_gaps(after)
+
+  prove every gap in gaps, help: Help {
+    if gap.is_suited_by(after, help) { rules.is_in_a_gap(after, gap.to, help) }
+  } by {
+    rules.gaps_ignore_bookings(before, after)
+    prove rules.is_a_gap(after, gap.from, gap.to) and rules.suits(after, gap.from, gap.to, help)
   }
 }

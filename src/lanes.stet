@@ -11,8 +11,8 @@ pub data Gap {
   enter: Cue,
   walk: Seconds,
   // How long the costume change takes. Both are 0 if the actor comes back in the same role.
-  alone: Int,
-  helped: Int,
+  alone: Size,
+  helped: Size,
 }
 
 // These are in order from the best to the worst.
@@ -52,6 +52,23 @@ pub fn Gap.new(play: Play, from: Place, to: Place) -> Gap {
   }
 }
 
+// The gap's times and sums are those of its two appearances.
+pub spec fn Gap.describes(self, play: Play) -> Bool {
+  if not (rules.exists(play, @from) and rules.exists(play, @to)) { return false }
+
+  (off, on) = (play.roles[@from.role].costume.off, play.roles[@to.role].costume.on)
+  @exit == rules.scene(play, @from).exit
+    and @enter == rules.scene(play, @to).enter
+    and @walk == rules.walk(play, @exit.side, @enter.side)
+    and @alone == (if @from.role == @to.role { 0 } else { off.alone + on.alone })
+    and @helped == (if @from.role == @to.role { 0 } else { off.helped + on.helped })
+}
+
+// It's either a meeting or one of the play's gaps.
+pub spec fn Gap.is_in(self, play: Play) -> Bool {
+  @describes(play) and (@enter.time < @exit.time or rules.is_a_gap(play, @from, @to))
+}
+
 pub fn Gap.actor(self, play: Play) -> Actor {
   play.actors.first_where(actor => play.roles[@to.role].actor == actor.name)
     else panic("a gap is in an actor's lane")
@@ -85,6 +102,15 @@ pub fn Gap.is_served_by(self, play: Play, help: Help) -> Bool {
     and help.end + play.walk(help.side, @enter.side) <= @enter.time
 }
 
+// Whether this is a booking that the program could have made: one that saves time, is no longer
+// than the change, and doesn't have the actor cross twice.
+pub fn Gap.is_suited_by(self, play: Play, help: Help) -> Bool {
+  @can_use_help()
+    and @is_served_by(play, help)
+    and help.end - help.start == @helped
+    and (help.side == @exit.side or help.side == @enter.side)
+}
+
 pub fn Gap.verdict(self, play: Play) -> Verdict {
   if @length() < 0 { return :meets }
   if play.at(@to).help is some(help) and @is_served_by(play, help) { return :helped }
@@ -100,8 +126,27 @@ pub fn Gap.help(self, play: Play) -> Help {
 // Returns what comes before each of the actor's entrances but the first. That's the gap since the
 // last exit, or else a negative gap for every role that's still onstage.
 pub fn gaps(play: Play, actor: Str) -> List<Gap> {
+  claim every gap in result {
+    gap.describes(play)
+      and (gap.enter.time < gap.exit.time or rules.is_gap(play, actor, gap.from, gap.to))
+  }
+
   var found = List<Gap>(), onstage = List<Place>()
-  for place in lane(play, actor) {
+  places = lane(play, actor)
+  for index, place in places {
+    invariant every gap in found {
+      gap.describes(play)
+        and (gap.enter.time < gap.exit.time or rules.is_gap(play, actor, gap.from, gap.to))
+    }
+
+    invariant every each in onstage { places[..index].has(each) }
+    invariant every i in 0..index {
+      onstage.has(places[i])
+        or rules.scene(play, places[i]).exit.time <= rules.scene(play, places[index - 1]).enter.time
+    }
+
+    invariant index == 0 or onstage.has(places[index - 1])
+
     last_off = onstage.max_by(earlier => play.at(earlier).exit.time).map(earlier => copy earlier)
     onstage.retain(earlier => play.at(earlier).exit.time > play.at(place).enter.time)
     for earlier in onstage { found.push(Gap.new(play, earlier, place)) }
@@ -114,6 +159,8 @@ pub fn gaps(play: Play, actor: Str) -> List<Gap> {
 
 // Returns the gaps of every lane, in the order that they begin.
 pub fn all_gaps(play: Play) -> List<Gap> {
+  claim every gap in result { gap.is_in(play) }
+
   play.actors.flat_map(actor => gaps(play, actor.name)).sorted_by(gap => gap.begins())
 }
 

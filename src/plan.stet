@@ -16,6 +16,8 @@ pub type Plan { pub readonly play: Play }
   }
   // A helper is never counted on for two changes at once.
   claim rules.helpers_are_apart(@play)
+  // Each booking is for a change that an actor really has, and lies in the gap for it.
+  claim rules.bookings_are_in_gaps(@play)
 
 // Drops the bookings that can't be kept, and the approval of each lane that doesn't work.
 pub fn Plan.new(take play: Play) -> Plan {

@@ -78,6 +78,54 @@ pub spec fn helpers_are_apart(play: Play) -> Bool {
   }
 }
 
+// The booking for the change before this entrance, if there is one.
+pub spec fn booking(play: Play, place: Place) -> Help? {
+  if exists(play, place) { scene(play, place).help } else { none }
+}
+
+// The actor goes off from `a`, and isn't onstage again until `b`.
+pub spec fn is_gap(play: Play, actor: Str, a: Place, b: Place) -> Bool {
+  plays(play, actor, a)
+    and plays(play, actor, b)
+    and scene(play, a).exit.time <= scene(play, b).enter.time
+    and every other: Place {
+      if plays(play, actor, other) {
+        scene(play, other).exit.time <= scene(play, a).exit.time
+          or scene(play, b).enter.time <= scene(play, other).enter.time
+      }
+    }
+}
+
+// The same, for whoever in the company plays `b`.
+pub spec fn is_a_gap(play: Play, a: Place, b: Place) -> Bool {
+  any actor in play.actors { is_gap(play, actor.name, a, b) }
+}
+
+// A helper makes the change from `a` to `b` quicker, and this booking is just as long as it takes.
+// It's where the actor goes off or comes on, and they can get to it and from it in time.
+pub spec fn suits(play: Play, a: Place, b: Place, help: Help) -> Bool {
+  if not (exists(play, a) and exists(play, b)) { return false }
+
+  (exit, enter) = (scene(play, a).exit, scene(play, b).enter)
+  (off, on) = (play.roles[a.role].costume.off, play.roles[b.role].costume.on)
+  a.role != b.role
+    and off.helped + on.helped < off.alone + on.alone
+    and help.end - help.start == off.helped + on.helped
+    and (help.side == exit.side or help.side == enter.side)
+    and exit.time + walk(play, exit.side, help.side) <= help.start
+    and help.end + walk(play, help.side, enter.side) <= enter.time
+}
+
+pub spec fn is_in_a_gap(play: Play, b: Place, help: Help) -> Bool {
+  any a: Place { is_a_gap(play, a, b) and suits(play, a, b, help) }
+}
+
+pub spec fn bookings_are_in_gaps(play: Play) -> Bool {
+  every place: Place {
+    if booking(play, place) is some(help) { is_in_a_gap(play, place, help) }
+  }
+}
+
 // The two are the same in everything but their bookings.
 pub spec fn same_role(a: Role, b: Role) -> Bool {
   Role { ..a, appearances: b.appearances } == b
@@ -94,6 +142,15 @@ pub spec fn same_roles(a: [Role], b: [Role]) -> Bool {
 
 pub spec fn only_bookings_differ(a: Play, b: Play) -> Bool {
   Play { ..a, roles: b.roles } == b and same_roles(a.roles, b.roles)
+}
+
+// The gaps, and which bookings would suit them, don't depend on who's booked.
+pub proof fn gaps_ignore_bookings(before: Play, after: Play) {
+  require only_bookings_differ(before, after)
+  claim every a: Place, b: Place { is_a_gap(before, a, b) == is_a_gap(after, a, b) }
+  claim every a: Place, b: Place, help: Help {
+    suits(before, a, b, help) == suits(after, a, b, help)
+  }
 }
 
 // The two are the same in everything but their bookings and approvals.
