@@ -12,11 +12,17 @@ pub fn count(play: Play) -> Size {
 // changes are moved within their gaps if they have to be. Returns false, and changes nothing, if
 // there's still no room.
 pub fn book(edit play: Play, gap: Gap, helper: Str) -> Bool {
+  claim rules.only_bookings_differ(old play, play)
+  claim if not result { play == old play }
+  claim only_moves_aside(old play, play, gap.to, helper)
+
   book_among(edit play, lanes.all_gaps(play), gap, helper)
 }
 
 // Books a helper for each change that needs one, where one is free. Earlier changes go first.
 pub fn book_all(edit play: Play) {
+  claim rules.only_bookings_differ(old play, play)
+
   gaps = lanes.all_gaps(play)
   for gap in gaps {
     if gap.verdict(play) is not :needs_helper { continue }
@@ -32,6 +38,7 @@ pub fn rebook(edit play: Play) {
   claim rules.only_bookings_differ(old play, play)
   claim rules.helpers_are_apart(play)
   claim rules.bookings_are_in_gaps(play)
+  claim rules.adds_no_booking(old play, play)
 
   (before, gaps) = (copy play, lanes.all_gaps(play))
   release_all(edit play)
@@ -39,13 +46,22 @@ pub fn rebook(edit play: Play) {
   var displaced = List<(Gap, Text)>()
   for gap in gaps {
     invariant are_booked_in(play, gaps)
+    invariant rules.adds_no_booking(before, play)
+    invariant every (each, helper) in displaced {
+      gaps.has(each) and rules.helper_at(before, each.to) == helper
+    }
 
     help = before.at(gap.to).help else continue
     if not gap.can_use_help() { continue }
     if not reserve(edit play, gap, help) { displaced.push((gap, help.helper)) }
   }
 
-  for (gap, helper) in displaced { _ = book_among(edit play, gaps, gap, helper) }
+  for (gap, helper) in displaced {
+    invariant rules.adds_no_booking(before, play)
+
+    _ = book_among(edit play, gaps, gap, helper)
+  }
+
   proof booked_in_real_gaps(before, play, gaps)
 }
 
@@ -86,6 +102,8 @@ fn clash(play: Play, a: Help, b: Help) -> Bool {
 
 fn book_among(edit play: Play, gaps: [Gap], wanted: Gap, helper: Str) -> Bool {
   require wanted.can_use_help()
+  claim if not result { play == old play }
+  claim only_moves_aside(old play, play, wanted.to, helper)
   claim if are_booked_in(old play, gaps) { are_booked_in(play, gaps) }
   claim rules.only_bookings_differ(old play, play)
   claim if rules.helpers_are_apart(old play) { rules.helpers_are_apart(play) }
@@ -96,13 +114,24 @@ fn book_among(edit play: Play, gaps: [Gap], wanted: Gap, helper: Str) -> Bool {
     else rota.timetable(rush.map(gap => job(play, gap)), play.crossing)
   slots = found else return false
 
-  for gap in rush {
+  for index, gap in rush {
+    invariant every place: Place {
+      rules.booking(play, place) == rules.booking(old play, place)
+        or rush.any(each => each.to == place)
+    }
+
     invariant if are_booked_in(old play, gaps) { are_booked_in(play, gaps) }
 
     play.at(gap.to).help = none
   }
 
   for index, gap in rush {
+    invariant every place: Place {
+      rules.booking(play, place) == rules.booking(old play, place)
+        or rush.any(each => each.to == place)
+    }
+
+    invariant every i in 0..index { rules.helper_at(play, rush[i].to) == helper }
     invariant if are_booked_in(old play, gaps) { are_booked_in(play, gaps) }
 
     slot = slots[index]
@@ -116,7 +145,9 @@ fn book_among(edit play: Play, gaps: [Gap], wanted: Gap, helper: Str) -> Bool {
 // Returns `wanted`, with those of the helper's changes that follow each other too closely to be
 // timed apart from it. `gaps` is in order of time.
 fn rush_around(play: Play, gaps: [Gap], wanted: Gap, helper: Str) -> List<Gap> {
-  claim every gap in result { gaps.has(gap) }
+  claim every gap in result {
+    gaps.has(gap) and (gap == wanted or rules.helper_at(play, gap.to) == helper)
+  }
 
   var rush = List<Gap>(), clear_at = 0
   for gap in gaps {
@@ -156,6 +187,16 @@ fn fixed_job(play: Play, gap: Gap) -> Job {
   Job {
     length: gap.helped,
     windows: [Window { side: help.side, earliest: help.start, latest: help.start }],
+  }
+}
+
+// Apart from the change before `wanted`, which may go to this helper, no change gains or loses a
+// helper, and no other helper's is moved.
+pub spec fn only_moves_aside(before: Play, after: Play, wanted: Place, helper: Str) -> Bool {
+  every place: Place {
+    rules.booking(after, place) == rules.booking(before, place)
+      or (rules.helper_at(after, place) == helper
+        and (place == wanted or rules.helper_at(before, place) == helper))
   }
 }
 

@@ -18,12 +18,15 @@ pub type Plan { pub readonly play: Play }
   claim rules.helpers_are_apart(@play)
   // Each booking is for a change that an actor really has, and lies in the gap for it.
   claim rules.bookings_are_in_gaps(@play)
+  // Each booking is of somebody who gets a plot.
+  claim rules.helpers_are_in_the_company(@play)
 
 // Drops the bookings that can't be kept, and the approval of each lane that doesn't work.
 pub fn Plan.new(take play: Play) -> Plan {
   // Any play that makes sense is accepted, just as it was entered.
   claim if (old play).check() returns _ { succeeds }
   claim if succeeds { rules.same_entries(old play, result.play) }
+  claim if succeeds { rules.adds_no_booking(old play, result.play) }
 
   // An approval is kept exactly when the lane works.
   claim if succeeds {
@@ -48,6 +51,7 @@ pub fn Plan.new(take play: Play) -> Plan {
 // in a certain set of roles, so a lane in which either differs has to be approved again.
 pub fn Plan.revised(self, take draft: Play) -> Plan {
   claim if succeeds { rules.same_entries(old draft, result.play) }
+  claim if succeeds { rules.adds_no_booking(old draft, result.play) }
 
   // An approval is kept exactly when the lane is as it was, and works.
   claim if succeeds {

@@ -94,6 +94,8 @@ pub fn Play.walk(self, from: Side, to: Side) -> Seconds {
 
 // Fails unless the play makes sense, whoever plays what.
 pub fn Play.check(self) {
+  claim if succeeds { rules.helpers_are_in_the_company(self) }
+
   check_name(@title)
   check_names(@roles.map(role => role.name), "a role")
   check_names(@actors.map(actor => actor.name) + @helpers, "someone")

@@ -126,6 +126,21 @@ pub spec fn bookings_are_in_gaps(play: Play) -> Bool {
   }
 }
 
+pub spec fn helper_at(play: Play, place: Place) -> Text? { booking(play, place)?.helper }
+
+pub spec fn helpers_are_in_the_company(play: Play) -> Bool {
+  every place: Place {
+    if booking(play, place) is some(help) { play.helpers.has(help.helper) }
+  }
+}
+
+// Each change that has a helper afterward had the same one before.
+pub spec fn adds_no_booking(before: Play, after: Play) -> Bool {
+  every place: Place {
+    booking(after, place) is none or helper_at(after, place) == helper_at(before, place)
+  }
+}
+
 // The two are the same in everything but their bookings.
 pub spec fn same_role(a: Role, b: Role) -> Bool {
   Role { ..a, appearances: b.appearances } == b
