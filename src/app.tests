@@ -1,5 +1,5 @@
 import ./drawn
-import ./play { Place }
+import ./play { Place, Role }
 import ./samples { Few }
 import ./times { format }
 
@@ -73,4 +73,27 @@ test "whatever an edit costs is said, and undo brings it back" (seed: u64, chang
     app.undo()
     expect app.play() == before
   }
+}
+
+test "an edit to a role takes no helper or approval from another lane" (seed: u64, change: Edit) {
+  if change is :remove_helper | :rename_helper | :set_crossing(_) { return }
+
+  for plan in drawn.plans(seed, 3) {
+    var app = App.new(plan)
+    app.make(change)
+    for actor in plan.play.actors {
+      var before = plan.play.roles.filter(role => role.actor == actor.name)
+      var after = app.play().roles.filter(role => role.actor == actor.name)
+      (had, has) = (helpers_of(before), helpers_of(after))
+      for edit role in before { role.release_helpers() }
+      for edit role in after { role.release_helpers() }
+      if after == before and not before.is_empty() {
+        expect has == had and app.play().actors.has(actor)
+      }
+    }
+  }
+}
+
+fn helpers_of(roles: [Role]) -> List<Text?> {
+  roles.flat_map(role => role.appearances.map(appearance => appearance.help?.helper))
 }

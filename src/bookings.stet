@@ -39,14 +39,26 @@ pub fn rebook(edit play: Play) {
   claim rules.helpers_are_apart(play)
   claim rules.bookings_are_in_gaps(play)
   claim rules.adds_no_booking(old play, play)
+  claim rules.keeps_what_fits(old play, play)
 
   (before, gaps) = (copy play, lanes.all_gaps(play))
   release_all(edit play)
 
   var displaced = List<(Gap, Text)>()
-  for gap in gaps {
+  for index, gap in gaps {
     invariant are_booked_in(play, gaps)
-    invariant rules.adds_no_booking(before, play)
+    invariant every place: Place {
+      rules.booking(play, place) is none
+        or rules.booking(play, place) == rules.booking(before, place)
+    }
+
+    invariant every done in gaps[..index] {
+      if rules.still_fits(before, done.to) and done.exit.time <= done.enter.time {
+        rules.booking(play, done.to) is not none
+      }
+    }
+
+    invariant every (each, _) in displaced { not rules.still_fits(before, each.to) }
     invariant every (each, helper) in displaced {
       gaps.has(each) and rules.helper_at(before, each.to) == helper
     }
@@ -58,6 +70,7 @@ pub fn rebook(edit play: Play) {
 
   for (gap, helper) in displaced {
     invariant rules.adds_no_booking(before, play)
+    invariant rules.keeps_what_fits(before, play)
 
     _ = book_among(edit play, gaps, gap, helper)
   }
@@ -75,7 +88,7 @@ fn release_all(edit play: Play) {
 // Every booking is made here. Returns false if it doesn't suit the gap, or if the helper can't be
 // there for all of it.
 fn reserve(edit play: Play, gap: Gap, help: Help) -> Bool {
-  claim if result { gap.is_suited_by(play, help) }
+  claim result == (gap.is_suited_by(play, help) and rules.is_clear(old play, gap.to, help))
   claim every place: Place {
     rules.booking(play, place)
       == if result and place == gap.to { help } else { rules.booking(old play, place) }
@@ -85,9 +98,10 @@ fn reserve(edit play: Play, gap: Gap, help: Help) -> Bool {
   claim if rules.helpers_are_apart(old play) { rules.helpers_are_apart(play) }
 
   if not gap.is_suited_by(play, help) { return false }
-  for role in play.roles {
-    if role.appearances.any(other => other.help is some(booked) and clash(play, booked, help)) {
-      return false
+  for index, role in play.roles {
+    for number, other in role.appearances {
+      booked = other.help else continue
+      if clash(play, booked, help) and gap.to != Place { role: index, number } { return false }
     }
   }
 

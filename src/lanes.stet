@@ -123,12 +123,21 @@ pub fn Gap.help(self, play: Play) -> Help {
   play.at(@to).help else panic("a gap that's helped has a booking")
 }
 
+// One of these ends with the entrance at `to`, and isn't a meeting.
+pub spec fn leads_to(gaps: [Gap], to: Place) -> Bool {
+  any gap in gaps { gap.to == to and gap.exit.time <= gap.enter.time }
+}
+
 // Returns what comes before each of the actor's entrances but the first. That's the gap since the
 // last exit, or else a negative gap for every role that's still onstage.
 pub fn gaps(play: Play, actor: Str) -> List<Gap> {
   claim every gap in result {
     gap.describes(play)
       and (gap.enter.time < gap.exit.time or rules.is_gap(play, actor, gap.from, gap.to))
+  }
+
+  claim every a: Place, b: Place {
+    if rules.is_gap(play, actor, a, b) and rules.enters_alone(play, b) { leads_to(result, b) }
   }
 
   var found = List<Gap>(), onstage = List<Place>()
@@ -145,10 +154,28 @@ pub fn gaps(play: Play, actor: Str) -> List<Gap> {
         or rules.scene(play, places[i]).exit.time <= rules.scene(play, places[index - 1]).enter.time
     }
 
+    invariant every i in 0..index, a: Place {
+      if rules.is_gap(play, actor, a, places[i]) and rules.enters_alone(play, places[i]) {
+        leads_to(found, places[i])
+      }
+    }
+
     invariant index == 0 or onstage.has(places[index - 1])
 
     last_off = onstage.max_by(earlier => play.at(earlier).exit.time).map(earlier => copy earlier)
     onstage.retain(earlier => play.at(earlier).exit.time > play.at(place).enter.time)
+    prove every a: Place {
+      if rules.is_gap(play, actor, a, place) and rules.enters_alone(play, place) {
+        onstage.is_empty() and last_off is not none
+      }
+    } by {
+      prove places.has(a)
+      prove index > 0
+      prove every each in onstage {
+        rules.scene(play, each).enter.time < rules.scene(play, place).enter.time
+      }
+    }
+
     for earlier in onstage { found.push(Gap.new(play, earlier, place)) }
     if onstage.is_empty() and last_off is some(from) { found.push(Gap.new(play, from, place)) }
     onstage.push(place)
@@ -160,6 +187,9 @@ pub fn gaps(play: Play, actor: Str) -> List<Gap> {
 // Returns the gaps of every lane, in the order that they begin.
 pub fn all_gaps(play: Play) -> List<Gap> {
   claim every gap in result { gap.is_in(play) }
+  claim every a: Place, b: Place {
+    if rules.is_a_gap(play, a, b) and rules.enters_alone(play, b) { leads_to(result, b) }
+  }
 
   play.actors.flat_map(actor => gaps(play, actor.name)).sorted_by(gap => gap.begins())
 }

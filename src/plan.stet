@@ -27,6 +27,7 @@ pub fn Plan.new(take play: Play) -> Plan {
   claim if (old play).check() returns _ { succeeds }
   claim if succeeds { rules.same_entries(old play, result.play) }
   claim if succeeds { rules.adds_no_booking(old play, result.play) }
+  claim if succeeds { rules.keeps_what_fits(old play, result.play) }
 
   // An approval is kept exactly when the lane works.
   claim if succeeds {
@@ -52,6 +53,7 @@ pub fn Plan.new(take play: Play) -> Plan {
 pub fn Plan.revised(self, take draft: Play) -> Plan {
   claim if succeeds { rules.same_entries(old draft, result.play) }
   claim if succeeds { rules.adds_no_booking(old draft, result.play) }
+  claim if succeeds { rules.keeps_what_fits(old draft, result.play) }
 
   // An approval is kept exactly when the lane is as it was, and works.
   claim if succeeds {
@@ -77,6 +79,7 @@ pub fn Plan.revised(self, take draft: Play) -> Plan {
     }
   }
 
+  proof rules.fit_ignores_approvals(old draft, draft)
   Plan.new(draft)
 }
 

@@ -141,6 +141,54 @@ pub spec fn adds_no_booking(before: Play, after: Play) -> Bool {
   }
 }
 
+// No other appearance of the same actor begins at the same second.
+pub spec fn enters_alone(play: Play, b: Place) -> Bool {
+  exists(play, b) and every other: Place {
+    if exists(play, other)
+        and other != b
+        and play.roles[other.role].actor == play.roles[b.role].actor {
+      scene(play, other).enter.time != scene(play, b).enter.time
+    }
+  }
+}
+
+// No other booking keeps this one's helper from being there.
+pub spec fn is_clear(play: Play, place: Place, help: Help) -> Bool {
+  every other: Place {
+    if other != place and booking(play, other) is some(rival) {
+      rival.helper != help.helper or are_apart(play, rival, help)
+    }
+  }
+}
+
+// There's nothing wrong with the booking before `b`. If two roles go off together just before it,
+// it has to suit a change from either.
+pub spec fn still_fits(play: Play, b: Place) -> Bool {
+  booking(play, b) is some(help)
+    and is_clear(play, b, help)
+    and enters_alone(play, b)
+    and (any a: Place { is_a_gap(play, a, b) })
+    and every a: Place {
+      if is_a_gap(play, a, b) { suits(play, a, b, help) }
+    }
+}
+
+pub spec fn all_still_fit(play: Play, helper: Str) -> Bool {
+  every place: Place {
+    if helper_at(play, place) == helper { still_fits(play, place) }
+  }
+}
+
+// A booking that still fits keeps its helper. If all of that helper's do, it keeps its time too.
+pub spec fn keeps_what_fits(before: Play, after: Play) -> Bool {
+  every place: Place {
+    if still_fits(before, place) and booking(before, place) is some(help) {
+      helper_at(after, place) == help.helper
+        and (booking(after, place) == help or not all_still_fit(before, help.helper))
+    }
+  }
+}
+
 // The two are the same in everything but their bookings.
 pub spec fn same_role(a: Role, b: Role) -> Bool {
   Role { ..a, appearances: b.appearances } == b
@@ -185,4 +233,15 @@ pub spec fn same_lane(before: Play, after: Play, actor: Str) -> Bool {
       before.roles.filter(role => role.actor == actor),
       after.roles.filter(role => role.actor == actor),
     )
+}
+
+// Whether a booking fits doesn't depend on which lanes are approved.
+pub proof fn fit_ignores_approvals(before: Play, after: Play) {
+  require same_entries(before, after), before.roles == after.roles
+  claim every place: Place { still_fits(before, place) == still_fits(after, place) }
+  claim every helper: Text {
+    all_still_fit(before, helper) == all_still_fit(after, helper)
+  }
+
+  prove every a: Place, b: Place { is_a_gap(before, a, b) == is_a_gap(after, a, b) }
 }
