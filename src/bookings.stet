@@ -15,6 +15,7 @@ pub fn book(edit play: Play, gap: Gap, helper: Str) -> Bool {
   claim rules.only_bookings_differ(old play, play)
   claim if not result { play == old play }
   claim only_moves_aside(old play, play, gap.to, helper)
+  claim if result and lanes.all_gaps(old play).has(gap) { rules.helper_at(play, gap.to) == helper }
 
   book_among(edit play, lanes.all_gaps(play), gap, helper)
 }
@@ -116,6 +117,7 @@ fn clash(play: Play, a: Help, b: Help) -> Bool {
 
 fn book_among(edit play: Play, gaps: [Gap], wanted: Gap, helper: Str) -> Bool {
   require wanted.can_use_help()
+  claim if result and gaps.has(wanted) { rules.helper_at(play, wanted.to) == helper }
   claim if not result { play == old play }
   claim only_moves_aside(old play, play, wanted.to, helper)
   claim if are_booked_in(old play, gaps) { are_booked_in(play, gaps) }
@@ -159,12 +161,42 @@ fn book_among(edit play: Play, gaps: [Gap], wanted: Gap, helper: Str) -> Bool {
 // Returns `wanted`, with those of the helper's changes that follow each other too closely to be
 // timed apart from it. `gaps` is in order of time.
 fn rush_around(play: Play, gaps: [Gap], wanted: Gap, helper: Str) -> List<Gap> {
-  claim every gap in result {
-    gaps.has(gap) and (gap == wanted or rules.helper_at(play, gap.to) == helper)
+  claim every gap in result { gaps.has(gap) and is_rival(play, gap, wanted, helper) }
+
+  claim if gaps.has(wanted) { result.has(wanted) }
+
+  // None of the helper's changes that's left out can clash with one that's in.
+  claim if are_in_order(play, gaps, wanted, helper) {
+    every outside in gaps, inside in result {
+      if is_rival(play, outside, wanted, helper) and not result.has(outside) {
+        is_well_before(play, outside, inside) or is_well_before(play, inside, outside)
+      }
+    }
   }
 
   var rush = List<Gap>(), clear_at = 0
-  for gap in gaps {
+  for index, gap in gaps {
+    invariant every each in rush {
+      gaps[..index].has(each) and is_rival(play, each, wanted, helper)
+    }
+
+    invariant if gaps[..index].has(wanted) { rush.has(wanted) }
+    invariant every each in gaps[..index] {
+      if is_rival(play, each, wanted, helper) { each.enter.time + play.crossing <= clear_at }
+    }
+
+    invariant if are_in_order(play, gaps, wanted, helper) {
+      every outside in gaps[..index] {
+        if is_rival(play, outside, wanted, helper) and not rush.has(outside) {
+          rush.size > 0 and is_well_before(play, outside, rush[0])
+        }
+      }
+    }
+
+    invariant if are_in_order(play, gaps, wanted, helper) {
+      every each in rush { rush[0].exit.time <= each.exit.time }
+    }
+
     is_helpers = play.at(gap.to).help is some(help) and help.helper == helper
     if not is_helpers and gap != wanted { continue }
 
@@ -212,6 +244,24 @@ pub spec fn only_moves_aside(before: Play, after: Play, wanted: Place, helper: S
       or (rules.helper_at(after, place) == helper
         and (place == wanted or rules.helper_at(before, place) == helper))
   }
+}
+
+spec fn is_rival(play: Play, gap: Gap, wanted: Gap, helper: Str) -> Bool {
+  gap == wanted or rules.helper_at(play, gap.to) == helper
+}
+
+// The changes that compete for this helper are listed in the order that their actors go off.
+spec fn are_in_order(play: Play, gaps: [Gap], wanted: Gap, helper: Str) -> Bool {
+  every i in 0..gaps.size, j in i + 1..gaps.size {
+    if is_rival(play, gaps[i], wanted, helper) and is_rival(play, gaps[j], wanted, helper) {
+      gaps[i].exit.time <= gaps[j].exit.time
+    }
+  }
+}
+
+// A helper has time to cross between these, wherever in their gaps the two changes are made.
+spec fn is_well_before(play: Play, first: Gap, second: Gap) -> Bool {
+  first.enter.time + play.crossing <= second.exit.time
 }
 
 // Each booking suits one of these gaps.

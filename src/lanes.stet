@@ -187,6 +187,10 @@ pub fn gaps(play: Play, actor: Str) -> List<Gap> {
 // Returns the gaps of every lane, in the order that they begin.
 pub fn all_gaps(play: Play) -> List<Gap> {
   claim every gap in result { gap.is_in(play) }
+  claim every i in 0..result.size, j in i + 1..result.size {
+    result[i].begins() <= result[j].begins()
+  }
+
   claim every a: Place, b: Place {
     if rules.is_a_gap(play, a, b) and rules.enters_alone(play, b) { leads_to(result, b) }
   }
