@@ -185,3 +185,26 @@ test "after an edit, a booking is dropped only if its helper has no room for it"
     }
   }
 }
+
+type Scribble { place: u8, is_pat: Bool, side: Side, start: u8, length: Few }
+
+test "bookings that are written anywhere in a file are moved into a gap or dropped" (
+  seed: u64,
+  scribbles: [Scribble; 8],
+) {
+  var play = copy drawn.plans(seed, 1)[0].play
+  places = play.places()
+  for each in scribbles {
+    (helper, start) = (if each.is_pat { "Pat" } else { "Sam" }, Int(each.start) % 60)
+    play.at(places[Int(each.place) % places.size]).help = Help {
+      helper,
+      side: each.side,
+      start,
+      end: start + 1 + each.length,
+    }
+  }
+
+  opened = copy Plan.new(play).play
+  expect Plan.new(opened).play == opened
+  expect count(opened) == lanes.all_gaps(opened).count(gap => gap.verdict(opened) is :helped)
+}

@@ -28,3 +28,9 @@ test "an actor can't also be a helper" {
   play = Play { ..play_of([]), helpers: ["ann"] }
   expect play.check() fails Refusal { message: "There's already someone called ann." }
 }
+
+test "a role is dressed by one of the helpers" {
+  var king = role("King", "Ann", [onstage(30, :left, 60, :left)])
+  king.appearances[0].help = Help { helper: "Bob", side: :left, start: 0, end: 20 }
+  expect refusal([king]) == "King is dressed by Bob, who isn't a helper."
+}
