@@ -48,11 +48,7 @@ pub fn rebook(edit play: Play) {
   var displaced = List<(Gap, Text)>()
   for index, gap in gaps {
     invariant are_booked_in(play, gaps)
-    invariant every place: Place {
-      rules.booking(play, place) is none
-        or rules.booking(play, place) == rules.booking(before, place)
-    }
-
+    invariant has_some_of(before, play)
     invariant every done in gaps[..index] {
       if rules.still_fits(before, done.to) and done.exit.time <= done.enter.time {
         rules.booking(play, done.to) is not none
@@ -65,6 +61,9 @@ pub fn rebook(edit play: Play) {
     }
 
     help = before.at(gap.to).help else continue
+
+    // A booking that still fits passes both of the tests below.
+    proof fitting_booking_is_accepted(before, play, gap, help)
     if not gap.can_use_help() { continue }
     if not reserve(edit play, gap, help) { displaced.push((gap, help.helper)) }
   }
@@ -162,7 +161,6 @@ fn book_among(edit play: Play, gaps: [Gap], wanted: Gap, helper: Str) -> Bool {
 // timed apart from it. `gaps` is in order of time.
 fn rush_around(play: Play, gaps: [Gap], wanted: Gap, helper: Str) -> List<Gap> {
   claim every gap in result { gaps.has(gap) and is_rival(play, gap, wanted, helper) }
-
   claim if gaps.has(wanted) { result.has(wanted) }
 
   // None of the helper's changes that's left out can clash with one that's in.
@@ -270,6 +268,25 @@ spec fn are_booked_in(play: Play, gaps: [Gap]) -> Bool {
     if rules.booking(play, place) is some(help) {
       any gap in gaps { gap.to == place and gap.is_suited_by(play, help) }
     }
+  }
+}
+
+proof fn fitting_booking_is_accepted(before: Play, now: Play, gap: Gap, help: Help) {
+  require gap.is_in(before), rules.booking(before, gap.to) == help, now.crossing == before.crossing
+  require has_some_of(before, now)
+  claim if rules.still_fits(before, gap.to) and gap.exit.time <= gap.enter.time {
+    gap.can_use_help() and gap.is_suited_by(now, help) and rules.is_clear(now, gap.to, help)
+  }
+
+  if rules.still_fits(before, gap.to) and gap.exit.time <= gap.enter.time {
+    prove rules.suits(before, gap.from, gap.to, help)
+  }
+}
+
+// `now` has some of the bookings of `before`, and no others.
+spec fn has_some_of(before: Play, now: Play) -> Bool {
+  every place: Place {
+    rules.booking(now, place) is none or rules.booking(now, place) == rules.booking(before, place)
   }
 }
 
