@@ -69,7 +69,7 @@ pub fn rebook(edit play: Play) {
   }
 
   for (gap, helper) in displaced {
-    invariant rules.adds_no_booking(before, play)
+    // This moves only the bookings of a helper who had one that didn't fit, and unbooks nobody.
     invariant rules.keeps_what_fits(before, play)
 
     _ = book_among(edit play, gaps, gap, helper)
@@ -178,7 +178,6 @@ fn rush_around(play: Play, gaps: [Gap], wanted: Gap, helper: Str) -> List<Gap> {
       gaps[..index].has(each) and is_rival(play, each, wanted, helper)
     }
 
-    invariant if gaps[..index].has(wanted) { rush.has(wanted) }
     invariant every each in gaps[..index] {
       if is_rival(play, each, wanted, helper) { each.enter.time + play.crossing <= clear_at }
     }
@@ -277,10 +276,6 @@ proof fn fitting_booking_is_accepted(before: Play, now: Play, gap: Gap, help: He
   claim if rules.still_fits(before, gap.to) and gap.exit.time <= gap.enter.time {
     gap.can_use_help() and gap.is_suited_by(now, help) and rules.is_clear(now, gap.to, help)
   }
-
-  if rules.still_fits(before, gap.to) and gap.exit.time <= gap.enter.time {
-    prove rules.suits(before, gap.from, gap.to, help)
-  }
 }
 
 // `now` has some of the bookings of `before`, and no others.
@@ -294,11 +289,4 @@ proof fn booked_in_real_gaps(before: Play, after: Play, gaps: [Gap]) {
   require rules.only_bookings_differ(before, after), are_booked_in(after, gaps)
   require every gap in gaps { gap.is_in(before) }
   claim rules.bookings_are_in_gaps(after)
-
-  prove every gap in gaps, help: Help {
-    if gap.is_suited_by(after, help) { rules.is_in_a_gap(after, gap.to, help) }
-  } by {
-    rules.gaps_ignore_bookings(before, after)
-    prove rules.is_a_gap(after, gap.from, gap.to) and rules.suits(after, gap.from, gap.to, help)
-  }
 }

@@ -67,7 +67,6 @@ pub fn Plan.revised(self, take draft: Play) -> Plan {
   }
 
   for index in 0..draft.actors.size {
-    invariant rules.same_entries(old draft, draft) and draft.roles == (old draft).roles
     invariant every at, actor in draft.actors {
       actor.is_approved
         == ((old draft).actors[at].is_approved

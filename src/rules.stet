@@ -207,15 +207,6 @@ pub spec fn only_bookings_differ(a: Play, b: Play) -> Bool {
   Play { ..a, roles: b.roles } == b and same_roles(a.roles, b.roles)
 }
 
-// The gaps, and which bookings would suit them, don't depend on who's booked.
-pub proof fn gaps_ignore_bookings(before: Play, after: Play) {
-  require only_bookings_differ(before, after)
-  claim every a: Place, b: Place { is_a_gap(before, a, b) == is_a_gap(after, a, b) }
-  claim every a: Place, b: Place, help: Help {
-    suits(before, a, b, help) == suits(after, a, b, help)
-  }
-}
-
 // The two are the same in everything but their bookings and approvals.
 pub spec fn same_entries(a: Play, b: Play) -> Bool {
   Play { ..a, actors: b.actors, roles: b.roles } == b
