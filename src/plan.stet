@@ -2,7 +2,7 @@
 // all come from a Plan.
 import ./bookings
 import ./lanes
-import ./play { Play, Role }
+import ./play { Place, Play, Role }
 import ./rules
 
 pub type Plan { pub readonly play: Play }
@@ -50,36 +50,44 @@ pub fn Plan.new(take play: Play) -> Plan {
 
 // Returns the plan for an edited copy of this play. What the director approved was a certain actor
 // in a certain set of roles, so a lane in which either differs has to be approved again.
-pub fn Plan.revised(self, take draft: Play) -> Plan {
-  claim if succeeds { rules.same_entries(old draft, result.play) }
-  claim if succeeds { rules.adds_no_booking(old draft, result.play) }
-  claim if succeeds { rules.keeps_what_fits(old draft, result.play) }
+pub fn Plan.revised(self, draft: Play) -> Plan {
+  claim if draft.check() returns _ { succeeds }
+  claim if succeeds { rules.same_entries(draft, result.play) }
+  claim if succeeds { rules.adds_no_booking(draft, result.play) }
+  claim if succeeds { rules.keeps_what_fits(draft, result.play) }
 
   // An approval is kept exactly when the lane is as it was, and works.
   claim if succeeds {
     every index, actor in result.play.actors {
       actor.is_approved
-        == ((old draft).actors[index].is_approved
-          and rules.same_lane(@play, old draft, actor.name)
+        == (draft.actors[index].is_approved
+          and rules.same_lane(@play, draft, actor.name)
           and rules.never_meets(result.play, actor.name)
           and rules.gaps_are_covered(result.play, actor.name))
     }
   }
 
-  for index in 0..draft.actors.size {
-    invariant every at, actor in draft.actors {
+  var play = Plan.new(draft).play
+  spec checked = play
+  for index in 0..play.actors.size {
+    invariant every at, actor in play.actors {
       actor.is_approved
-        == ((old draft).actors[at].is_approved
-          and (at >= index or rules.same_lane(@play, old draft, actor.name)))
+        == (checked.actors[at].is_approved
+          and (at >= index or rules.same_lane(@play, draft, actor.name)))
     }
 
-    if not has_same_lane(@play, draft, draft.actors[index].name) {
-      draft.actors[index].is_approved = false
+    if not has_same_lane(@play, draft, play.actors[index].name) {
+      play.actors[index].is_approved = false
     }
   }
 
-  proof rules.fit_ignores_approvals(old draft, draft)
-  Plan.new(draft)
+  prove every a: Place, b: Place { rules.is_a_gap(play, a, b) == rules.is_a_gap(checked, a, b) }
+  prove every actor in play.actors {
+    rules.never_meets(play, actor.name) == rules.never_meets(checked, actor.name)
+      and rules.gaps_are_covered(play, actor.name) == rules.gaps_are_covered(checked, actor.name)
+  }
+
+  Plan { play }
 }
 
 fn has_same_lane(before: Play, after: Play, actor: Str) -> Bool {

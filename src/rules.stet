@@ -225,14 +225,3 @@ pub spec fn same_lane(before: Play, after: Play, actor: Str) -> Bool {
       after.roles.filter(role => role.actor == actor),
     )
 }
-
-// Whether a booking fits doesn't depend on which lanes are approved.
-pub proof fn fit_ignores_approvals(before: Play, after: Play) {
-  require same_entries(before, after), before.roles == after.roles
-  claim every place: Place { still_fits(before, place) == still_fits(after, place) }
-  claim every helper: Text {
-    all_still_fit(before, helper) == all_still_fit(after, helper)
-  }
-
-  prove every a: Place, b: Place { is_a_gap(before, a, b) == is_a_gap(after, a, b) }
-}
