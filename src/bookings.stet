@@ -47,6 +47,7 @@ pub fn rebook(edit play: Play) {
 
   var displaced = List<(Gap, Text)>()
   for index, gap in gaps {
+    // The bookings come back one at a time, each as it was and in a gap that it suits.
     invariant are_booked_in(play, gaps)
     invariant has_some_of(before, play)
     invariant every done in gaps[..index] {

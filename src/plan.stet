@@ -81,6 +81,7 @@ pub fn Plan.revised(self, draft: Play) -> Plan {
     }
   }
 
+  // Withdrawing an approval changes no lane.
   prove every a: Place, b: Place { rules.is_a_gap(play, a, b) == rules.is_a_gap(checked, a, b) }
   prove every actor in play.actors {
     rules.never_meets(play, actor.name) == rules.never_meets(checked, actor.name)
