@@ -17,6 +17,8 @@
 4. A lane that works can be approved, and one that doesn't shows why.
 5. A plot tells its reader what was worked out, and says so if it isn't approved.
 6. The director's work is never lost without a word, and a file that can't be read is left alone.
+7. The program changes nothing that the director entered, apart from bookings and approvals.
+8. Each booking lies in a real gap of its actor's lane, and one that still fits keeps its helper.
 
 ## Other rules
 - The stage has two sides, and one crossing time for both directions and for everyone.
@@ -30,6 +32,7 @@
 - After an edit, a booking that no longer fits is moved if its helper has room, and else dropped.
 - A lane loses its approval when it stops working, or when its actor or any of its roles is edited.
   A lane with no roles can be approved.
+- Where an actor would meet themselves, the next gap starts from the role that goes off last.
 - Plots can be saved at any time. An actor's says DRAFT until the lane is approved, and a helper's
   until the lane of everyone they dress is. Each ends with a code for the edition of the whole set.
 - Times are whole seconds from curtain up, under 100 hours, and an interval counts like any other

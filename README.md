@@ -37,16 +37,43 @@ The screen, the saved play and the plots all come from a plan, and for every pla
 - In an approved lane, each gap covers the change and any walk to the other side. If it relies on a
   helper, one is booked for the whole change, in a wing that the actor can reach and leave in time.
 - A helper is never booked for two changes at once, and has time to walk from each to the next.
+- Each booking names one of the helpers, and is for a costume change that an actor really has. It
+  lies in the gap for that change, and is just as long as the change takes.
 
-It's also proved that the check on a lane asks for no more than those first two rules.
-src/rules.stet has the exact wording, and src/plan.stet has the claims.
+Whenever a play is opened or edited, a plan is made from it. In that step:
+- The play is accepted if it passes the check on its names and each role's order of entrances.
+- The plan has exactly its title, crossing, people, roles, casting, costumes, times and sides.
+- A lane that's marked approved stays so exactly when it keeps the first two rules. After an edit,
+  it also has to have the same actor and roles as before. No other lane becomes approved.
+- No change gains a helper, or gets a different one.
+- A booking keeps its helper if it still suits its gap and clashes with no other. If all of that
+  helper's bookings do, none of them moves. This leaves out an entrance that the actor makes in two
+  roles at the same second, and if they go off in two at once, the booking has to suit both.
 
-## What's only tested or checked
-- The search for a helper's timetable isn't proved. Each booking that it proposes is checked against
-  the helper's others as it's made. That it finds a timetable when there is one is tested against
-  trying every second, on small cases.
-- That the problems on the screen match what can be approved is tested against a model that walks an
-  actor through the play a second at a time.
-- These are only tested too: that the plan has just what you typed, that editing a lane withdraws its
-  approval, the screens and keys, the words and times in the plots, and saving, including through a
-  full disk or a power cut.
+Asking for a helper for one change either books that helper or changes nothing. It takes no helper
+from any other change, and moves no other helper's booking. Which of the two happens is only tested.
+
+src/rules.stet has the exact wording, and src/plan.stet and src/bookings.stet have the claims.
+
+## What's checked as it runs
+The search for a helper's timetable isn't proved. Each booking that it proposes is checked against
+its gap and the helper's other bookings as it's made, and one that failed would be a panic. So the
+last two rules for every plan rest on that check, and it's only tested that the check never fails.
+
+The search is given only the helper's nearby changes. It's proved that those left out can't clash
+with them, provided that the changes are listed in order of exit, which is only tested.
+
+## What's only tested
+These are tried on thousands of small random plays:
+- A helper is called busy, or a booking that no longer fits is dropped, only if no order of that
+  helper's changes would do. The search itself is also compared with trying every second.
+- Each lane is told of every meeting and gap, which problem it is and by how much, and shows a
+  problem exactly when it can't be approved.
+- What a lane says of a carried role is what comes of putting it down there.
+- Each plot can be followed line by line, apart from the problems that a draft names. The actors'
+  and the helpers' plots agree, and have every booking.
+- An edit says which approvals and how many bookings it cost, and undo brings them back.
+
+Examples and random keys test the rest: that a form or a key makes the edit that you meant, which
+names and entrances are refused, the screens, and reading and saving the files, including through a
+full disk or a power cut.
