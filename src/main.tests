@@ -114,6 +114,16 @@ test "a second copy is kept out until the first has gone" with scenarios {
   })
 }
 
+test "a play that's changed by something else while it's open isn't saved over" with scenarios {
+  with_sample(() => {
+    process = opened()
+    theirs = json.encode(Play { ..saved(), title: "Retitled at home" })
+    write_file("show/play.json", theirs)
+    press(process, "x", "Removed King")
+    expect read_file("show/play.json") == theirs and shows(process, "NOT SAVED")
+  })
+}
+
 test "an approval that was written into the file by hand counts only if it's true" with scenarios {
   var play = two_changes(50, :left, 200)
   for edit actor in play.actors { actor.is_approved = true }
