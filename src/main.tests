@@ -2,11 +2,12 @@
 import json
 import extra/tui
 import server/scenarios {
-  HostProcess, becomes_true, power_loss, read_file, run_command, set_disk_fault, start_command,
-  wait, write_file,
+  HostProcess, becomes_true, power_loss, read_file, remove_file, run_command, set_disk_fault,
+  start_command, wait, write_file,
 }
 import ./play { Play }
-import ./samples { two_changes }
+import ./samples { Few, two_changes }
+import ./times
 
 const leave_full_screen = "\x1b[?1049l"
 
@@ -16,12 +17,14 @@ fn with_saved(contents: Str, scene: fn()) {
 
 fn with_sample(scene: fn()) { with_saved(json.encode(two_changes(120, :left, 200)), scene) }
 
+fn screen(process: HostProcess) -> Text {
+  var pane = tui.Pane.new(80, 24, 0)
+  _ = pane.push(process.terminal_output().bytes)
+  pane.frame(0).text()
+}
+
 fn shows(process: HostProcess, text: Str) -> Bool {
-  becomes_true(5s, () => {
-    var pane = tui.Pane.new(80, 24, 0)
-    _ = pane.push(process.terminal_output().bytes)
-    pane.frame(0).text().contains(text)
-  })
+  becomes_true(5s, () => screen(process).contains(text))
 }
 
 // Types the keys, and waits for the screen to show the text.
@@ -121,6 +124,87 @@ test "a play that's changed by something else while it's open isn't saved over" 
     write_file("show/play.json", theirs)
     press(process, "x", "Removed King")
     expect read_file("show/play.json") == theirs and shows(process, "NOT SAVED")
+  })
+}
+
+// What can happen to an open play: the director edits it, or somebody else gets at its file.
+type Happening =
+  | edited
+  | edited_on_a_bad_disk(Trouble)
+  | replaced_by_another_play
+  | cut_short
+  | restored(version: Few)
+  | moved_aside
+
+type Trouble = full | first_sync_fails | second_sync_fails
+
+// Sets the crossing to a time that it hasn't had, so that each version of the play is different.
+fn lengthen_crossing(process: HostProcess, edit play: Play) {
+  play.crossing += 1
+  press(process, "t\r\x15{play.crossing}\r", "crossing {times.format(play.crossing)}")
+}
+
+test "nobody else's play.json is saved over, and otherwise every edit is saved" (
+  happenings: [Happening; 6],
+  is_new: Bool,
+) with scenarios {
+  set_time_limit(120s)
+  scenarios.run(main, autostart: false, () => {
+    var play = if is_new { Play {} } else { two_changes(120, :left, 200) }
+    if not is_new { write_file("show/play.json", json.encode(play)) }
+    process = start_command("show", has_terminal: true)
+    expect shows(process, play.title)
+    if is_new { press(process, "\r\r", "0/0 cast") }
+
+    // `versions` has what the program has read or written, and `theirs` what's there in its place.
+    var versions = [read_file("show/play.json")].filter_map(text => text), theirs: Text? = none
+    var is_owed_a_save = false
+    for happening in happenings {
+      var written: Text? = none
+      match happening {
+        :edited => lengthen_crossing(process, edit play)
+        :edited_on_a_bad_disk(trouble) => {
+          fault: scenarios.DiskFault = match trouble {
+            :full => :full
+            :first_sync_fails => :error_after(0)
+            :second_sync_fails => :error_after(1)
+          }
+
+          set_disk_fault(fault, optional: true)
+          for _ in 0..2 { lengthen_crossing(process, edit play) }
+          set_disk_fault(:ok)
+        }
+        :replaced_by_another_play => written = json.encode(Play { title: "Lear" })
+        :cut_short => written = json.encode(play).first_bytes(20)
+        :restored(version) => written = versions.get(version)
+        :moved_aside => {
+          remove_file("show/play.json")
+          theirs = none
+        }
+      }
+
+      if happening is :edited | :edited_on_a_bad_disk(_) { is_owed_a_save = true }
+      if written is some(text) {
+        write_file("show/play.json", text)
+        theirs = if versions.last() == text { none } else { text }
+      }
+
+      wait(3s)
+      if theirs is not none {
+        expect read_file("show/play.json") == theirs
+      } else if is_owed_a_save {
+        expect saved() == play
+        versions.push(read_file("show/play.json") else panic("it was saved"))
+        is_owed_a_save = false
+      }
+
+      expect screen(process).contains("NOT SAVED") == is_owed_a_save
+    }
+
+    process.type_text("q")
+    expect process.wait_for_exit(5s) == if is_owed_a_save { 1 } else { 0 }
+    expect process.terminal_output().contains(`"crossing": ` + "{play.crossing}") == is_owed_a_save
+    if theirs is not none { expect read_file("show/play.json") == theirs }
   })
 }
 
