@@ -40,8 +40,8 @@
 - A role can't overlap itself. Names that differ only in case count as the same.
 - A role that moves to another actor loses its helpers. Removing an actor uncasts their roles.
 - Undo goes back as far as when the program was started.
-- Only one copy of the program can have a play open. It doesn't notice edits that are made to
-  play.json meanwhile, and its next save replaces them.
+- Only one copy of the program can have a play open. If something else changes play.json meanwhile,
+  saving fails until that file is moved aside. To carry on from it instead, quit and start again.
 - If saving fails, the screen says so and it's tried again. If it still fails at the end, the play
   is printed, and the exit code is 1.
 - A file's approvals and bookings are checked as it's opened. An approval that doesn't hold is

@@ -12,15 +12,44 @@ pub fn occupy(folder: Path) -> io.Lock {
   io.lock("{folder}/", 0s)
 }
 
+// What this program last left in play.json. Anything else there is somebody's work, since the lock
+// doesn't keep out an editor or a shared folder. After a failed save it may be the old or the new.
+pub type PlayFile { own: List<Frozen<List<u8>>> }
+
+pub data ChangedElsewhere {}
+
+ChangedElsewhere is Shown {
+  fn text(self) -> LogLine {
+    "something else has changed play.json, so it won't be replaced unless you move it aside"
+  }
+}
+
+pub fn PlayFile.new() -> PlayFile { PlayFile { own: [] } }
+
 // Returns none if no play has been saved here yet.
-pub fn load_play(folder: Path) -> Play? {
+pub fn PlayFile.load(edit self, folder: Path) -> Play? {
   bytes = io.read("{folder}/play.json") catch io.Error { reason: :missing, .. } { return none }
+  @own = [Frozen.of(bytes)]
   json.decode_saved<Play>(bytes) catch e { fail Refusal { message: "{e}" } }
 }
 
-pub fn play_json(plan: Plan) -> Text { json.pretty(json.encode(plan.play)) + "\n" }
+pub fn PlayFile.save(edit self, folder: Path, plan: Plan) {
+  contents = Frozen.of(play_json(plan).into_bytes())
+  io.update("{folder}/play.json", found => {
+    if found is some(bytes) {
+      was = @own.first_where(own => own.value == bytes) else fail ChangedElsewhere {}
+      @own = [copy was, contents]
+    } else {
+      @own = [contents]
+    }
 
-pub fn save_play(folder: Path, plan: Plan) { io.save("{folder}/play.json", play_json(plan)) }
+    contents.value
+  })
+
+  @own = [contents]
+}
+
+pub fn play_json(plan: Plan) -> Text { json.pretty(json.encode(plan.play)) + "\n" }
 
 // Returns whether plots/ holds just these sheets, apart from files that aren't this program's.
 pub fn has_plots(folder: Path, sheets: [Sheet]) -> Bool {

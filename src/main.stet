@@ -8,7 +8,7 @@ import system
 import terminal
 import extra/term_ui as ui
 import ./app { App }
-import ./folder
+import ./folder { PlayFile }
 import ./play { Refusal }
 import ./view
 
@@ -24,7 +24,7 @@ const retry_interval = 2s
 type Failure { message: LogLine }
 
 // `tried` is the last of the app's revisions that there was an attempt to save.
-type State { app: App, tried: Int = 0 }
+type State { app: App, file: PlayFile, tried: Int = 0 }
 
 fn occupy(path: Path) -> io.Lock {
   folder.occupy(path) catch e {
@@ -36,8 +36,9 @@ fn occupy(path: Path) -> io.Lock {
   }
 }
 
-fn load(path: Path) -> App {
-  App.resume(folder.load_play(path)) catch e {
+fn load(path: Path) -> State {
+  var file = PlayFile.new()
+  app = App.resume(file.load(path)) catch e {
     fail match e {
       io.Error(error) => Failure { message: "can't read the play: {error}" }
       Refusal(refusal) => Failure {
@@ -45,6 +46,8 @@ fn load(path: Path) -> App {
       }
     }
   }
+
+  State { app, file }
 }
 
 fn State.is_unsaved(self) -> Bool { @tried != @app.revision or @app.save_error is not none }
@@ -55,7 +58,7 @@ fn autosave(path: Path, edit state: State) {
   if state.tried == state.app.revision and not is_retry_due { return }
 
   (state.tried, state.app.save_error) = (state.app.revision, none)
-  folder.save_play(path, state.app.plan.value) catch e { state.app.save_error = "{e}" }
+  state.file.save(path, state.app.plan.value) catch e { state.app.save_error = "{e}" }
 }
 
 fn save_plots_if_asked(path: Path, edit app: App) {
@@ -74,7 +77,7 @@ fn ui_options() -> ui.Options { ui.Options { uses_mouse: false, uses_alt: false 
 
 fn run(path: Path) -> ui.Ending {
   _lock = occupy(path)
-  var state = State { app: load(path) }
+  var state = load(path)
 
   // Plots that can't be read aren't known to be current. Saving them will say what's wrong.
   is_current = folder.has_plots(path, state.app.sheets.value) catch _ { false }
@@ -94,7 +97,7 @@ fn run(path: Path) -> ui.Ending {
   if received is some(signal) { Signals.exit_with_signal(signal) }
 
   if state.is_unsaved() {
-    folder.save_play(path, state.app.plan.value) catch e {
+    state.file.save(path, state.app.plan.value) catch e {
       Console.print(folder.play_json(state.app.plan.value))
       fail Failure { message: "can't save the play, so it's printed above: {e}" }
     }
