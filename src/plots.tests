@@ -106,6 +106,13 @@ test "everyone gets a file of their own, whatever they're called" {
     == "actor-ann-b.txt actor-ann-b-2.txt actor-ann-b-2-2.txt actor-zoë.txt actor-.txt actor--2.txt helper-ann-b.txt"
 }
 
+test "a plot's file keeps the vowel signs of a name" {
+  names: List<Text> = ["राम", "रीमा", "สมศักดิ์"]
+  expect sheets(Plan.new(Play { actors: names.map(name => Actor { name }) }))
+      .map(sheet => sheet.file_name)
+    == names.map(name => "actor-{name}.txt")
+}
+
 test "a set of plots shares one edition, which changes when any of them does" {
   editions = (sheets(busy_plan()) + sheets(Plan.new(play_of([])))).map(
     sheet => Text(sheet.text.cut_last(',').0.last_bytes(8))
