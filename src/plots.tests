@@ -113,6 +113,30 @@ test "a plot's file keeps the vowel signs of a name" {
     == names.map(name => "actor-{name}.txt")
 }
 
+// Returns the first character from this code on whose Unicode category starts with `kind`.
+fn next_char(code: u16, kind: Str) -> Char {
+  var at = u32(code)
+  loop {
+    if Char.of(at) is some(char) and unicode.category(char).label.starts_with(kind) { return char }
+    at += 1
+  }
+}
+
+test "a name in any script can be read from its file's, without its decoration" (
+  letters: [(u16, u16?); 4],
+  digit: u16,
+) {
+  var word = ""
+  for (letter, mark) in letters {
+    word.push_char(next_char(letter, "L"))
+    if mark is some(code) { word.push_char(next_char(code, "M")) }
+  }
+
+  number = next_char(digit, "Nd")
+  sheet = sheets(Plan.new(Play { helpers: ["{word} ❤️ /{number}"] }))[0]
+  expect unicode.name_key(sheet.file_name) == unicode.name_key("helper-{word}-{number}.txt")
+}
+
 test "a set of plots shares one edition, which changes when any of them does" {
   editions = (sheets(busy_plan()) + sheets(Plan.new(play_of([])))).map(
     sheet => Text(sheet.text.cut_last(',').0.last_bytes(8))
