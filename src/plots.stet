@@ -57,8 +57,18 @@ fn add_sheet(edit made: List<Sheet>, kind: Str, name: Str, take text: Text) {
 // Returns the name's words in a form that's safe, and short enough, for any file system.
 fn slug(name: Str) -> Text {
   key = unicode.name_key(name)
-  words = unicode.split_where(key, char => not (unicode.is_letter(char) or char.is_digit()))
+  pieces = unicode.split_where(key, char => {
+    not (unicode.is_letter(char) or unicode.is_digit(char) or is_mark(char))
+  })
+
+  // A mark at the start of a piece belongs to the symbol that was before it.
+  words = pieces.map(piece => unicode.split_prefix_where(piece, is_mark).1)
   words.filter(word => not word.is_empty()).join("-").first_bytes(100)
+}
+
+// Many scripts write vowels and accents as marks that follow a letter.
+fn is_mark(char: Char) -> Bool {
+  unicode.category(char) is :nonspacing_mark | :spacing_mark | :enclosing_mark
 }
 
 fn heading(play: Play, name: Str, status: Str) -> Text {
