@@ -64,7 +64,20 @@ pub fn App.play(self) -> read Play { @plan.play }
 // is refused, this fails and nothing changes.
 fn App.commit(edit self, take draft: Play) {
   claim if succeeds { rules.same_entries(old draft, @plan.play) }
+  claim if succeeds { rules.adds_no_booking(old draft, @plan.play) }
+  claim if succeeds { rules.keeps_what_fits(old draft, @plan.play) }
   claim if fails { identical(self, old self) }
+
+  // No edit gets past the rule that a lane which has changed is approved again.
+  claim if succeeds {
+    every index, actor in @plan.play.actors {
+      actor.is_approved
+        == ((old draft).actors[index].is_approved
+          and rules.same_lane((old self).plan.play, old draft, actor.name)
+          and rules.never_meets(@plan.play, actor.name)
+          and rules.gaps_are_covered(@plan.play, actor.name))
+    }
+  }
 
   revised = @plan.value.revised(draft)
   if revised.play == @play() { return }
