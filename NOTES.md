@@ -9,6 +9,23 @@
   the wing where the plot says that the change is made.
 - **Does a change depend on the pair of roles?** No. It's the time to take one costume off plus the
   time to put the next on, so underdressing can only be entered as a shorter time.
+- **Should a change that needs a helper take one from a change that doesn't?** Today it doesn't. If
+  a longer crossing leaves Pat time for only one of two bookings, the earlier stays, even if that
+  actor could manage alone, and the other lane loses its approval. `b` then says that no helper is
+  free. The alternative is to drop a booking that the director chose.
+- **Should `b` swap helpers to cover more?** Today it doesn't, so with two helpers and four changes
+  it can say that no helper is free for one, though giving another to the second helper covers all
+  four. The alternative changes who dresses an actor whose lane may be approved.
+- **Should moving a booking withdraw its lane's approval?** Today it doesn't, and no notice says
+  that it moved. Booking Pat for Bob can move approved Ann's change from 1:40 to 2:00. Only the
+  edition code shows that her printed plot is out of date.
+- **Will a helper have more than eleven changes in one rush?** It's assumed not, or seldom. With
+  fourteen actors changing at once, a helper who could just do all of them was called busy for one.
+  An exact search could take far longer. Nobody is ever double-booked by this.
+- **Does anyone write in the saved plots?** It's assumed not. Saving them again wipes out a note
+  that was typed into one. The alternative is to refuse, as for play.json.
+- **Should quitting warn that the saved plots are out of date?** Today it doesn't, so one can still
+  say APPROVED of a lane that has since changed. The status line shows whether they're current.
 
 ## Rules that must always hold
 1. Two roles that are onstage together are never approved for one actor.

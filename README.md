@@ -66,7 +66,8 @@ with them, provided that the changes are listed in order of exit, which is only 
 ## What's only tested
 These are tried on thousands of small random plays:
 - A helper is called busy, or a booking that no longer fits is dropped, only if no order of that
-  helper's changes would do. The search itself is also compared with trying every second.
+  helper's changes would do. The search itself is also compared with trying every second. It can
+  miss an order if a helper has more than eleven changes in one rush.
 - Each lane is told of every meeting and gap, which problem it is and by how much, and shows a
   problem exactly when it can't be approved.
 - What a lane says of a carried role is what comes of putting it down there.
@@ -76,4 +77,4 @@ These are tried on thousands of small random plays:
 
 Examples and random keys test the rest: that a form or a key makes the edit that you meant, which
 names and entrances are refused, the screens, and reading and saving the files, including through a
-full disk or a power cut.
+full disk, a power cut or something else changing play.json.
