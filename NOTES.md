@@ -1,27 +1,13 @@
 # Notes
 
 ## Open questions
-- **What is approved, the whole casting or one actor's part of it?** One lane at a time, so that
-  some actors can be settled while others aren't.
-- **Can an actor dress another actor?** No. Helpers are crew who never go on, so a helper can't have
-  an actor's name.
-- **Who carries costumes?** The program doesn't track them. It assumes that each one is waiting in
-  the wing where the plot says that the change is made.
-- **Does a change depend on the pair of roles?** No. It's the time to take one costume off plus the
-  time to put the next on, so underdressing can only be entered as a shorter time.
 - **Should a change that needs a helper take one from a change that doesn't?** Today it doesn't. If
   a longer crossing leaves Pat time for only one of two bookings, the earlier stays, even if that
   actor could manage alone, and the other lane loses its approval. `b` then says that no helper is
   free. The alternative is to drop a booking that the director chose.
-- **Should `b` swap helpers to cover more?** Today it doesn't, so with two helpers and four changes
-  it can say that no helper is free for one, though giving another to the second helper covers all
-  four. The alternative changes who dresses an actor whose lane may be approved.
 - **Should moving a booking withdraw its lane's approval?** Today it doesn't, and no notice says
   that it moved. Booking Pat for Bob can move approved Ann's change from 1:40 to 2:00. Only the
   edition code shows that her printed plot is out of date.
-- **Will a helper have more than eleven changes in one rush?** It's assumed not, or seldom. With
-  fourteen actors changing at once, a helper who could just do all of them was called busy for one.
-  An exact search could take far longer. Nobody is ever double-booked by this.
 - **Does anyone write in the saved plots?** It's assumed not. Saving them again wipes out a note
   that was typed into one. The alternative is to refuse, as for play.json.
 - **Should quitting warn that the saved plots are out of date?** Today it doesn't, so one can still
@@ -38,6 +24,10 @@
 8. Each booking lies in a real gap of its actor's lane, and one that still fits keeps its helper.
 
 ## Other rules
+- Approval is of one lane at a time.
+- Actors don't dress each other. Helpers are crew, so a helper can't have an actor's name.
+- A change is the time to take one costume off plus the time to put the next on.
+- Costumes aren't tracked. Each is assumed to be waiting in the wing where the change is made.
 - The stage has two sides, and one crossing time for both directions and for everyone.
 - An exit and an entrance at the same second aren't a meeting. They leave a gap of 0:00.
 - A role that comes back needs no change, but still needs time to cross.
@@ -63,7 +53,6 @@
   is printed, and the exit code is 1.
 - A file's approvals and bookings are checked as it's opened. An approval that doesn't hold is
   dropped, and a booking is treated as after an edit.
-- Booking all the helpers goes in order of time, takes the first who's free, and never swaps an
-  earlier booking to another helper. So booking by hand can sometimes cover more.
+- Booking all the helpers goes in order of time, and takes the first who's free.
 - Saving the plots replaces the earlier ones, and removes those of people who have left or been
   renamed. It removes no other file. The saved plots don't change until they're saved again.

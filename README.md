@@ -27,6 +27,9 @@ Or start from the example, which has nine actors for twenty-six roles, and a few
 | `3` Changes | Every change and crossing is listed with its sums. `h` adds a helper, Enter chooses one for a change, and `b` books them wherever one is needed and free. |
 | `4` Plots | Read each person's plot, and rename or remove people. |
 
+`b` never swaps a booking to another helper or takes one away, so booking by hand can sometimes
+cover more.
+
 On any screen, `p` saves the plots as text files in the folder's plots/, `t` sets the title and the
 time to cross backstage, `u` undoes, `?` lists the keys and `q` quits. Each edit is saved at once in
 the folder's play.json.
