@@ -1,5 +1,5 @@
 import ./director { Director, down, escape, up }
-import ./samples { two_changes }
+import ./samples { bob_goes_first, two_changes }
 
 fn on_changes(play: Play) -> Director {
   var director = Director.new(play)
@@ -44,4 +44,29 @@ test "booking everything says what's left over" {
   var director = on_changes(Play { ..two_changes(120, :left, 120), helpers: [] })
   expect director.press(each("b", "\r")).contains("There are no helpers yet.")
   expect director.press("hPat\rb").contains("Booked 1 change. No helper is free for 1 more.")
+}
+
+test "booking a helper says whose change was moved to make room" {
+  (keys, notice) =
+    each(("{down}\r\r", "\nAnn's change moved."), ("b", "\nBooked 1 change. Ann's change moved."))
+
+  var director = on_changes(bob_goes_first())
+  expect director.press("\r\r").contains("with Pat at 1:40")
+  expect director.press("2{down}a3").contains("1/2 approved")
+
+  screen = director.press(keys)
+  expect screen.contains(notice) and not screen.contains("Bob's")
+  expect starts(director) == [125, 105] and director.app.play().actors[0].is_approved
+  expect not director.press("u").contains("moved") and not director.press("U").contains("moved")
+}
+
+test "a change that had no booking hasn't moved" {
+  var director = on_changes(bob_goes_first())
+  screen = director.press("b")
+  expect screen.contains("Booked 2 changes.") and not screen.contains("moved")
+  expect starts(director) == [125, 105]
+}
+
+fn starts(director: Director) -> List<Int> {
+  director.app.play().roles.filter_map(role => role.appearances[0].help?.start)
 }

@@ -75,3 +75,25 @@ pub fn generated_play(parts: [Part], crossing: Few) -> Play {
 
   play
 }
+
+// A role whose costume takes 0:40 to put on or to take off, or 0:10 with help.
+fn slow_role(name: Str, actor: Str, appearance: Appearance) -> Role {
+  effort = Effort { alone: 40, helped: 10 }
+  Role { name, actor, costume: Costume { on: effort, off: effort }, appearances: [appearance] }
+}
+
+// Ann goes off as the Queen at 1:40 L, and Bob as the King. Each comes back by the same side. Pat
+// is the only helper, and crossing takes 0:10.
+fn one_helper(maid_enters: Seconds, king_exits: Seconds, bobs_side: Side) -> Play {
+  play = play_of([
+    slow_role("Queen", "Ann", onstage(0, :left, 100, :left)),
+    slow_role("Maid", "Ann", onstage(maid_enters, :left, 360, :left)),
+    slow_role("King", "Bob", onstage(0, :left, king_exits, bobs_side)),
+    slow_role("Cook", "Bob", onstage(king_exits + 20, bobs_side, 360, :left)),
+  ])
+
+  Play { ..play, crossing: 10, helpers: ["Pat"] }
+}
+
+// Pat can dress both, but only if Bob goes first, at 1:45.
+pub fn bob_goes_first() -> Play { one_helper(160, 105, :left) }
