@@ -1,3 +1,5 @@
+import extra/term_ui as ui
+import ./director { Director }
 import ./drawn
 import ./play { Place, Role }
 import ./samples { Few }
@@ -96,4 +98,58 @@ test "an edit to a role takes no helper or approval from another lane" (seed: u6
 
 fn helpers_of(roles: [Role]) -> List<Text?> {
   roles.flat_map(role => role.appearances.map(appearance => appearance.help?.helper))
+}
+
+// Each way in which the director can come by a new plan, apart from undo and redo.
+type Step = edited(Edit) | chose(change: Few, helper: Few) | booked_all | opened(crossing: Few)
+
+// Returns the entrance that a helper was chosen for, if one was.
+fn App.carry_out(edit self, step: Step) -> Place? {
+  match step {
+    :edited(change) => @make(change)
+    :booked_all => @book_all()
+    :opened(crossing) => self = App.resume(Play { ..@play(), crossing })
+    :chose(change, helper) => {
+      gaps = @changes().filter(gap => gap.can_use_help())
+      gap = try gaps.get(change % max(gaps.size, 1))
+      @offer_helpers(gap)
+      if edit @choice is some(choice) { choice.selected = helper % (choice.offers.size + 1) }
+      @accept_choice()
+      return gap.to
+    }
+  }
+
+  none
+}
+
+// Finds a booking by its role's name and its entrance, since an edit can renumber both.
+fn booking_for(play: Play, role: Str, entrance: Int) -> Help? {
+  found = try play.roles.first_where(each => each.name == role)
+  found.appearances.first_where(appearance => appearance.enter.time == entrance)?.help
+}
+
+test "whatever is done, the screen names just the actors whose changes moved" (
+  seed: u64,
+  step: Step,
+) {
+  set_time_limit(120s)
+  for plan in drawn.plans(seed, 10) {
+    var app = App.new(plan)
+    chosen = app.carry_out(step)
+
+    var moved = List<Text>()
+    for place in plan.play.places().filter(place => place != chosen) {
+      (role, scene) = (plan.play.roles[place.role], plan.play.at(place))
+      was = scene.help else continue
+      now = booking_for(app.play(), role.name, scene.enter.time) else continue
+      if now.start != was.start or now.side != was.side { moved.push(role.actor else "") }
+    }
+
+    var director = Director { app, session: ui.Session.new((160, 24)) }
+    screen = director.press("")
+    notice = screen.lines()[22]
+    told = notice.split_text(".").first_where(sentence => sentence.contains(" moved")) else ""
+    for actor in plan.play.actors { expect told.contains(actor.name) == moved.has(actor.name) }
+    expect told.is_empty() == moved.is_empty()
+  }
 }
