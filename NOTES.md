@@ -5,9 +5,6 @@
   a longer crossing leaves Pat time for only one of two bookings, the earlier stays, even if that
   actor could manage alone, and the other lane loses its approval. `b` then says that no helper is
   free. The alternative is to drop a booking that the director chose.
-- **Should moving a booking withdraw its lane's approval?** Today it doesn't, and no notice says
-  that it moved. Booking Pat for Bob can move approved Ann's change from 1:40 to 2:00. Only the
-  edition code shows that her printed plot is out of date.
 - **Does anyone write in the saved plots?** It's assumed not. Saving them again wipes out a note
   that was typed into one. The alternative is to refuse, as for play.json.
 - **Should quitting warn that the saved plots are out of date?** Today it doesn't, so one can still
@@ -22,6 +19,7 @@
 6. The director's work is never lost without a word, and a file that can't be read is left alone.
 7. The program changes nothing that the director entered, apart from bookings and approvals.
 8. Each booking lies in a real gap of its actor's lane, and one that still fits keeps its helper.
+9. No booked change moves to another time or wing without the director being told.
 
 ## Other rules
 - Approval is of one lane at a time.
@@ -37,6 +35,9 @@
 - Booking a helper may move that helper's nearby changes within their gaps. The search tries every
   order of up to eleven changes in one rush. With more, it may call a helper busy who isn't.
 - After an edit, a booking that no longer fits is moved if its helper has room, and else dropped.
+- When a booking keeps its helper but gets another start or wing, the notice names its actor, unless
+  the director has just chosen a helper for that change. Names get three rows of the screen, and the
+  rest are counted. A move costs no approval. Undo and redo don't name what they move.
 - A lane loses its approval when it stops working, or when its actor or any of its roles is edited.
   A lane with no roles can be approved.
 - Where an actor would meet themselves, the next gap starts from the role that goes off last.

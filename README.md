@@ -77,6 +77,7 @@ These are tried on thousands of small random plays:
 - Each plot can be followed line by line, apart from the problems that a draft names. The actors'
   and the helpers' plots agree, and have every booking.
 - An edit says which approvals and how many bookings it cost, and undo brings them back.
+- An edit, a booking or opening a play names just the actors whose changes it moved.
 
 Examples and random keys test the rest: that a form or a key makes the edit that you meant, which
 names and entrances are refused, the screens, and reading and saving the files, including through a

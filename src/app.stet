@@ -6,7 +6,7 @@ import ./edits { Item }
 import ./forms { Form, Subject }
 import ./lanes { Gap }
 import ./plan { Plan }
-import ./play { Help, Play }
+import ./play { Help, Place, Play }
 import ./plots { Sheet }
 import ./rules
 import ./timeline { Zoom }
@@ -44,6 +44,8 @@ pub data App {
   form: Form? = none,
   // What the last key did, if the screen doesn't make that plain.
   notice: Text = "",
+  // The entrances whose booked changes the last key moved. The notice goes on to name their actors.
+  moved: List<Place> = [],
 }
 
 pub fn App.new(take plan: Plan) -> App {
@@ -54,7 +56,12 @@ pub fn App.new(take plan: Plan) -> App {
 // it may have been edited.
 pub fn App.resume(saved: Play?) -> App {
   var app = App.new(Plan.new(saved else Play {}))
-  if saved is some(play) { app.notice = losses(play, app.play()) } else { app.open(:details) }
+  if saved is some(play) {
+    (app.notice, app.moved) = (losses(play, app.play()), bookings.moved(play, app.play()))
+  } else {
+    app.open(:details)
+  }
+
   app
 }
 
@@ -86,6 +93,7 @@ fn App.commit(edit self, take draft: Play) {
   @past.push(@plan)
   @undone.clear()
   @adopt(Frozen.of(revised))
+  @moved = bookings.moved(draft, @play())
 }
 
 // Makes an edit in which nothing is typed, so that it can't be refused.
@@ -119,6 +127,7 @@ fn App.adopt(edit self, take plan: Frozen<Plan>) {
   @plan = plan
   @sheets = Frozen.of(plots.sheets(@plan.value))
   @revision += 1
+  @moved.clear()
   @role = within(@role, @play().roles.size)
   @lane = within(@lane, @play().actors.size + 1)
   @person = within(@person, @sheets.value.size)

@@ -8,6 +8,17 @@ pub fn count(play: Play) -> Size {
   play.places().count(place => play.at(place).help is not none)
 }
 
+// Returns the entrances whose booking has kept its helper, but has another start or wing. The two
+// plays have the same roles and entrances.
+pub fn moved(before: Play, after: Play) -> List<Place> {
+  before.places().filter(place => {
+    before.at(place).help is some(was)
+      and after.at(place).help is some(now)
+      and now.helper == was.helper
+      and (now.start != was.start or now.side != was.side)
+  })
+}
+
 // Books this helper for a change that can use help, in place of any other. The helper's nearby
 // changes are moved within their gaps if they have to be. Returns false, and changes nothing, if
 // there's still no room.

@@ -37,9 +37,11 @@ pub fn App.accept_choice(edit self) {
     @change((edit draft) => draft.at(choice.gap.to).help = none)
   } else {
     offer = choice.offers[choice.selected] else return
-    @change((edit draft) => {
+    @book((edit draft) => {
       if not bookings.book(edit draft, choice.gap, offer.helper) { panic("an offer can be booked") }
     })
+
+    @moved.retain(place => place != choice.gap.to)
   }
 
   @choice = none
@@ -49,11 +51,18 @@ pub fn App.book_all(edit self) {
   if @play().helpers.is_empty() { return @say(no_helpers) }
 
   before = bookings.count(@play())
-  @change((edit draft) => bookings.book_all(edit draft))
+  @book((edit draft) => bookings.book_all(edit draft))
   booked = bookings.count(@play()) - before
   waiting = lanes.all_gaps(@play()).count(gap => gap.verdict(@play()) is :needs_helper)
   @say("Booked {booked.with_noun("change", "changes")}.")
   if waiting > 0 { @notice += " No helper is free for {waiting} more." }
+}
+
+// Booking moves changes in the draft itself, so they're found by comparing with the earlier plan.
+fn App.book(edit self, make: fn(edit Play)) {
+  before = copy @plan
+  @change(make)
+  @moved = bookings.moved(before.play, @play())
 }
 
 const no_helpers = "There are no helpers yet. Press h to add one."

@@ -1,6 +1,6 @@
 // The frame around every screen, and the keys that work on all of them.
 import extra/term_ui as ui
-import extra/tui { Style }
+import extra/tui { Run, Style }
 import ./app { App, Screen }
 import ./changes_screen
 import ./forms { Form }
@@ -10,11 +10,16 @@ import ./lanes_screen
 import ./plots_screen
 import ./roles_screen
 import ./times
+import ./wording
+
+// How many rows the notice gives to naming the actors whose changes moved.
+const rows_for_moves = 3
 
 pub fn show(edit app: App) {
   // A notice stays until the next key.
   ui.intercept_keys(_ => {
     app.notice.clear()
+    app.moved.clear()
     false
   })
 
@@ -52,13 +57,30 @@ fn footer(app: App) {
   if app.carry is some(carry) {
     name = app.play().roles[carry.role].name
     ui.label("Moving {name}. Up and Down try it in each lane.", style: Style { color: :cyan })
-  } else if app.notice.is_empty() {
+  } else if app.notice.is_empty() and app.moved.is_empty() {
     ui.label(summary(app))
   } else {
-    ui.text(app.notice, style: Style { color: :yellow })
+    ui.with_size(height: :fit, (columns, _) => {
+      ui.text(notice(app, columns), style: Style { color: :yellow })
+    })
   }
 
   ui.key_help()
+}
+
+fn notice(app: App, columns: Size) -> Text {
+  if app.moved.is_empty() { return app.notice }
+
+  moves = wording.moves(app.play(), app.moved, text => fits(text, columns))
+  if app.notice.is_empty() { return moves }
+
+  // A long notice can run off the screen, and mustn't take the moves with it.
+  rest = app.notice.trim_end()
+  if fits(rest, columns) { "{rest} {moves}" } else { "{moves} {rest}" }
+}
+
+fn fits(text: Str, columns: Size) -> Bool {
+  tui.wrap([Run { text }], columns).size <= rows_for_moves
 }
 
 fn summary(app: App) -> Text {

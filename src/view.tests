@@ -1,8 +1,8 @@
 import json
 import ./director { Director, clear, down, escape, left, right, up }
 import ./plan { Plan }
-import ./play { Play }
-import ./samples { two_changes }
+import ./play { Actor, Help, Play }
+import ./samples { onstage, play_of, role, two_changes }
 
 const hamlet: [u8] = embed "../examples/hamlet/play.json"
 
@@ -17,6 +17,44 @@ test "the example has nine actors for twenty-six roles, with some work left to d
   expect director.press("").contains("22/26 cast · 0/9 approved · 5 problems")
   expect director.press("3b").contains("Booked 4 changes.")
   expect director.press("f").contains("Rosencrantz to Voltemand")
+}
+
+// Everyone crosses before Pat dresses them, so a longer crossing moves every change.
+fn crossers(names: [Text]) -> Play {
+  var play = Play { ..play_of([]), actors: names.map(name => Actor { name }) }
+  for index, name in names {
+    exit = 100 + 200 * index
+    var entrance = onstage(exit + 100, :right, exit + 110, :right)
+    entrance.help = Help { helper: "Pat", side: :right, start: exit + 30, end: exit + 50 }
+    play.roles.push(role("First {index}", name, [onstage(0, :left, exit, :left)]))
+    play.roles.push(role("Second {index}", name, [entrance]))
+  }
+
+  play
+}
+
+test "the actors whose changes moved are named while they fit, and the rest are counted" {
+  (count, padding, columns, ending) = each(
+    (9, 0, 80, "Actor 7, Actor 8."),
+    (30, 0, 80, "Actor 21 and 8 more."),
+    (30, 0, 160, "Actor 28, Actor 29."),
+    (2, 300, 80, "Changes moved for 2 actors."),
+  )
+
+  names = List.filled_by(count, index => "Actor {index}{"!".repeat(padding)}")
+  screen = Director.new(crossers(names), (columns, 24)).press("t\r{clear}31\r")
+  expect screen.words().list().join(" ").contains(ending)
+}
+
+test "a move is told even if the rest of the notice fills the screen" {
+  var play = crossers(List.filled_by(80, index => "Somebody with a long name {index}"))
+  for edit actor in play.actors { actor.is_approved = true }
+  for edit part in play.roles[2..] {
+    if part.appearances[0].help is not none { part.appearances[0].enter.time -= 50 }
+  }
+
+  screen = Director.new(play).press("t\r{clear}31\r")
+  expect screen.contains("No longer approved") and screen.contains("name 0's change moved.")
 }
 
 // Single keys, and runs of them that get through a form or a move.

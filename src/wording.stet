@@ -1,6 +1,6 @@
 // How a gap is put into words, on the screen and in the plots.
 import ./lanes { Gap }
-import ./play { Play }
+import ./play { Place, Play }
 import ./times { format }
 
 pub fn roles(play: Play, gap: Gap) -> Text {
@@ -18,4 +18,29 @@ pub fn outcome(play: Play, gap: Gap) -> Text {
     :too_short => "{format(-gap.spare_alone())} short"
     :meets => "onstage together for {format(gap.ends(play) - gap.begins())}"
   }
+}
+
+// Says whose changes have moved. It names as many actors as fit, and counts the rest.
+pub fn moves(play: Play, moved: [Place], fits: fn(Str) -> Bool) -> Text {
+  var actors = List<Text>()
+  for place in moved {
+    actors.push_unique(play.roles[place.role].actor else panic("a booking is in an actor's lane"))
+  }
+
+  whole = if moved.size == 1 {
+    "{actors[0]}'s change moved."
+  } else {
+    "Changes moved for {actors.join(", ")}."
+  }
+
+  if fits(whole) { return whole }
+
+  var text = "Changes moved for {actors.size.with_noun("actor", "actors")}."
+  for shown in 1..actors.size {
+    longer = "Changes moved for {actors[..shown].join(", ")} and {actors.size - shown} more."
+    if not fits(longer) { break }
+    text = longer
+  }
+
+  text
 }
