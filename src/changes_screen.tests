@@ -1,5 +1,6 @@
-import ./director { Director, down, escape, up }
-import ./samples { bob_goes_first, two_changes }
+import extra/term_ui as ui
+import ./director { Director, clear, down, escape, up }
+import ./samples { bob_goes_first, pat_crosses, two_changes }
 
 fn on_changes(play: Play) -> Director {
   var director = Director.new(play)
@@ -69,4 +70,30 @@ test "a change that had no booking hasn't moved" {
 
 fn starts(director: Director) -> List<Int> {
   director.app.play().roles.filter_map(role => role.appearances[0].help?.start)
+}
+
+test "when the crossing grows, a helper goes first to an actor who can't manage alone" {
+  (maid_enters, anns, bobs, notice) = each(
+    (180, "0:00 to spare", "with Pat at 2:10", "Dropped 1 booking."),
+    (190, "with Pat at 2:50", "with Pat at 2:10", "Ann's change moved."),
+    (179, "with Pat at 1:40", "needs a helper", "No longer approved: Bob. Dropped 1 booking."),
+  )
+
+  play = pat_crosses(maid_enters)
+  var director = on_changes(play)
+  if each(false, true) {
+    app = App { ..App.resume(Play { ..play, crossing: 20 }), screen: :changes }
+    director = Director { app, session: ui.Session.new((80, 24)) }
+  } else {
+    _ = director.press("t\r{clear}0:20\r")
+  }
+
+  screen = director.press("")
+  rows = screen.lines()
+  expect rows[3].contains(anns) and rows[4].contains(bobs) and rows[22].trim_end() == notice
+
+  after = director.app.play()
+  expect after.actors.map(actor => actor.is_approved) == [true, maid_enters >= 180]
+  expect after.roles[1].appearances[0].help?.side != :right
+  expect after.roles[3].appearances[0].help?.side != :left
 }

@@ -1,5 +1,5 @@
 // Short ways for tests to build a play.
-import ./play { Actor, Appearance, Costume, Cue, Effort, Play, Role, Side }
+import ./play { Actor, Appearance, Costume, Cue, Effort, Help, Play, Role, Side }
 import ./times { Seconds }
 
 // A change between two of these takes 60 seconds alone, and 20 with a helper.
@@ -97,3 +97,13 @@ fn one_helper(maid_enters: Seconds, king_exits: Seconds, bobs_side: Side) -> Pla
 
 // Pat can dress both, but only if Bob goes first, at 1:45.
 pub fn bob_goes_first() -> Play { one_helper(160, 105, :left) }
+
+// Pat dresses Ann at 1:40 on the left, and has just the time to cross to Bob, who can't manage
+// alone, at 2:10. Both lanes are approved.
+pub fn pat_crosses(maid_enters: Seconds) -> Play {
+  var play = one_helper(maid_enters, 130, :right)
+  play.roles[1].appearances[0].help = Help { helper: "Pat", side: :left, start: 100, end: 120 }
+  play.roles[3].appearances[0].help = Help { helper: "Pat", side: :right, start: 130, end: 150 }
+  for edit actor in play.actors { actor.is_approved = true }
+  play
+}
