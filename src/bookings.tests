@@ -186,6 +186,52 @@ test "after an edit, a booking is dropped only if its helper has no room for it"
   }
 }
 
+// Whether the gap's booking can be carried out just as it's written, beside all the others.
+fn stands(play: Play, gap: Gap) -> Bool {
+  help = play.at(gap.to).help else return false
+  others = play.places().filter(place => place != gap.to).filter_map(place => play.at(place).help)
+  help.end - help.start == model.change_length(play, gap.from, gap.to, true)
+    and gap.exit.time + model.walk(play, gap.exit.side, help.side) <= help.start
+    and help.end + model.walk(play, help.side, gap.enter.side) <= gap.enter.time
+    and others.all(other => {
+      walk = model.walk(play, help.side, other.side)
+      other.helper != help.helper
+        or other.end + walk <= help.start
+        or help.end + walk <= other.start
+    })
+}
+
+fn is_needed(play: Play, gap: Gap) -> Bool { model.lateness(play, gap.from, gap.to, false) > 0 }
+
+test "no actor loses a helper that they need to a booking that neither fits nor is needed" (
+  seed: u64,
+  crossing: Few,
+  longer: Few?,
+) {
+  set_time_limit(120s)
+  for plan in drawn.plans(seed, 30) {
+    var draft = Play { ..plan.play, crossing }
+    for edit role in draft.roles[..2] {
+      if longer is some(time) { role.costume.on = Effort { alone: 2 * time, helped: time } }
+    }
+
+    play = copy Plan.new(draft).play
+    gaps = lanes.all_gaps(play).filter(gap => gap.can_use_help())
+    for gap in gaps {
+      was = draft.at(gap.to).help else continue
+      if play.at(gap.to).help is not none { continue }
+
+      expect not stands(draft, gap)
+      rivals = gaps.filter(other => {
+        play.at(other.to).help?.helper == was.helper
+          and (stands(draft, other) or is_needed(draft, other))
+      })
+
+      if is_needed(draft, gap) { expect not can_do(play, rivals + [gap]) }
+    }
+  }
+}
+
 type Scribble { place: u8, is_pat: Bool, side: Side, start: u8, length: Few }
 
 test "bookings that are written anywhere in a file are moved into a gap or dropped" (
