@@ -1,10 +1,6 @@
 # Notes
 
 ## Open questions
-- **Should a change that needs a helper take one from a change that doesn't?** Today it doesn't. If
-  a longer crossing leaves Pat time for only one of two bookings, the earlier stays, even if that
-  actor could manage alone, and the other lane loses its approval. `b` then says that no helper is
-  free. The alternative is to drop a booking that the director chose.
 - **Does anyone write in the saved plots?** It's assumed not. Saving them again wipes out a note
   that was typed into one. The alternative is to refuse, as for play.json.
 - **Should quitting warn that the saved plots are out of date?** Today it doesn't, so one can still
@@ -20,6 +16,8 @@
 7. The program changes nothing that the director entered, apart from bookings and approvals.
 8. Each booking lies in a real gap of its actor's lane, and one that still fits keeps its helper.
 9. No booked change moves to another time or wing without the director being told.
+10. No lane loses its approval for the sake of a booking that no longer fits and that its actor can
+    do without.
 
 ## Other rules
 - Approval is of one lane at a time.
@@ -34,7 +32,10 @@
   actor could manage alone. A change has one helper, for all of it.
 - Booking a helper may move that helper's nearby changes within their gaps. The search tries every
   order of up to eleven changes in one rush. With more, it may call a helper busy who isn't.
+- A booking still fits if it suits its gap and clashes with no other. So when two clash, neither does.
 - After an edit, a booking that no longer fits is moved if its helper has room, and else dropped.
+  Those for changes that the actor can't make alone come first. Within each kind, those that can
+  stay as they are go before those that have to move, and otherwise they go in order of time.
 - When a booking keeps its helper but gets another start or wing, the notice names its actor, unless
   the director has just chosen a helper for that change. Names get three rows of the screen, and the
   rest are counted. A move costs no approval. Undo and redo don't name what they move.

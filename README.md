@@ -71,6 +71,7 @@ These are tried on thousands of small random plays:
 - A helper is called busy, or a booking that no longer fits is dropped, only if no order of that
   helper's changes would do. The search itself is also compared with trying every second. It can
   miss an order if a helper has more than eleven changes in one rush.
+- No actor loses a helper that they need to a booking that no longer fits and isn't needed.
 - Each lane is told of every meeting and gap, which problem it is and by how much, and shows a
   problem exactly when it can't be approved.
 - What a lane says of a carried role is what comes of putting it down there.

@@ -45,7 +45,8 @@ pub fn book_all(edit play: Play) {
 }
 
 // Brings the bookings into line after an edit. Those that still fit go first, so an edit in one
-// lane never takes a helper from another. The rest are moved, or else dropped.
+// lane never takes a helper from another. Next come the changes that an actor can't make alone, and
+// the rest get the room that's left.
 pub fn rebook(edit play: Play) {
   claim rules.only_bookings_differ(old play, play)
   claim rules.helpers_are_apart(play)
@@ -56,7 +57,7 @@ pub fn rebook(edit play: Play) {
   (before, gaps) = (copy play, lanes.all_gaps(play))
   release_all(edit play)
 
-  var displaced = List<(Gap, Text)>()
+  var misfits = List<Gap>()
   for index, gap in gaps {
     // The bookings come back one at a time, each as it was and in a gap that it suits.
     invariant are_booked_in(play, gaps)
@@ -67,27 +68,45 @@ pub fn rebook(edit play: Play) {
       }
     }
 
-    invariant every (each, _) in displaced { not rules.still_fits(before, each.to) }
-    invariant every (each, helper) in displaced {
-      gaps.has(each) and rules.helper_at(before, each.to) == helper
-    }
+    invariant every each in misfits { is_misfit(before, gaps, each) }
 
     help = before.at(gap.to).help else continue
 
-    // A booking that still fits passes both of the tests below.
+    // A booking that still fits passes all of the tests below.
     proof fitting_booking_is_accepted(before, play, gap, help)
     if not gap.can_use_help() { continue }
+    if not (is_clear(before, gap.to, help) and reserve(edit play, gap, help)) { misfits.push(gap) }
+  }
+
+  refit(edit play, before, gaps, misfits.filter(gap => gap.spare_alone() < 0))
+  refit(edit play, before, gaps, misfits.filter(gap => gap.spare_alone() >= 0))
+  proof booked_in_real_gaps(before, play, gaps)
+}
+
+// Gives these changes the helpers that they had before. Each keeps its time and wing if it can. The
+// others are then moved, or else dropped.
+fn refit(edit play: Play, before: Play, gaps: [Gap], misfits: [Gap]) {
+  proved require every gap in misfits { is_misfit(before, gaps, gap) }
+  proved require is_rebooking(before, play, gaps)
+  claim is_rebooking(before, play, gaps)
+
+  var displaced = List<(Gap, Text)>()
+  for gap in misfits {
+    invariant is_rebooking(before, play, gaps)
+    invariant every (each, helper) in displaced {
+      is_misfit(before, gaps, each) and rules.helper_at(before, each.to) == helper
+    }
+
+    help = before.at(gap.to).help else panic("a misfit had a booking")
     if not reserve(edit play, gap, help) { displaced.push((gap, help.helper)) }
   }
 
   for (gap, helper) in displaced {
     // This moves only the bookings of a helper who had one that didn't fit, and unbooks nobody.
-    invariant rules.keeps_what_fits(before, play)
+    invariant is_rebooking(before, play, gaps)
 
     _ = book_among(edit play, gaps, gap, helper)
   }
-
-  proof booked_in_real_gaps(before, play, gaps)
 }
 
 fn release_all(edit play: Play) {
@@ -109,15 +128,23 @@ fn reserve(edit play: Play, gap: Gap, help: Help) -> Bool {
   claim rules.only_bookings_differ(old play, play)
   claim if rules.helpers_are_apart(old play) { rules.helpers_are_apart(play) }
 
-  if not gap.is_suited_by(play, help) { return false }
+  if not (gap.is_suited_by(play, help) and is_clear(play, gap.to, help)) { return false }
+
+  play.at(gap.to).help = help
+  true
+}
+
+// Whether no other booking keeps this one's helper from being there.
+fn is_clear(play: Play, place: Place, help: Help) -> Bool {
+  claim result == rules.is_clear(play, place, help)
+
   for index, role in play.roles {
     for number, other in role.appearances {
       booked = other.help else continue
-      if clash(play, booked, help) and gap.to != Place { role: index, number } { return false }
+      if clash(play, booked, help) and place != Place { role: index, number } { return false }
     }
   }
 
-  play.at(gap.to).help = help
   true
 }
 
@@ -280,6 +307,22 @@ spec fn are_booked_in(play: Play, gaps: [Gap]) -> Bool {
       any gap in gaps { gap.to == place and gap.is_suited_by(play, help) }
     }
   }
+}
+
+// The gap had a booking that no longer fits.
+spec fn is_misfit(before: Play, gaps: [Gap], gap: Gap) -> Bool {
+  gaps.has(gap)
+    and rules.booking(before, gap.to) is not none
+    and not rules.still_fits(before, gap.to)
+}
+
+// What holds from the time that the bookings which still fit are back.
+spec fn is_rebooking(before: Play, now: Play, gaps: [Gap]) -> Bool {
+  rules.only_bookings_differ(before, now)
+    and rules.helpers_are_apart(now)
+    and are_booked_in(now, gaps)
+    and rules.adds_no_booking(before, now)
+    and rules.keeps_what_fits(before, now)
 }
 
 proof fn fitting_booking_is_accepted(before: Play, now: Play, gap: Gap, help: Help) {
