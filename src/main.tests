@@ -6,7 +6,7 @@ import server/scenarios {
   start_command, wait, write_file,
 }
 import ./play { Play }
-import ./samples { Few, two_changes }
+import ./samples { Few, bob_goes_first, two_changes }
 import ./times
 
 const leave_full_screen = "\x1b[?1049l"
@@ -274,5 +274,51 @@ test "plots that can't be saved aren't called saved" with scenarios {
     set_disk_fault(:full)
     press(process, "p", "The plots weren't all saved")
     press(process, "1", "p saves plots")
+  })
+}
+
+const out_of_date = "doubling: the saved plots are out of date. Open the play, and p saves them."
+
+// Returns the lines that the program printed once it had left the screen.
+fn last_words(process: HostProcess) -> List<Text> {
+  printed = process.terminal_output().cut_text(leave_full_screen).1 else panic("it never left")
+  var pane = tui.Pane.new(200, 1000, 0)
+  _ = pane.push(printed.bytes)
+  pane.frame(0).text().lines().filter(line => not line.is_blank()).map(line => Text(line.trim()))
+}
+
+fn quit(process: HostProcess) -> List<Text> {
+  process.type_text("q")
+  expect process.wait_for_exit(5s) == 0
+  last_words(process)
+}
+
+// Books Pat for Ann and approves her lane, and then moves her change by booking Pat for Bob.
+fn move_anns_change(saves_first: Bool) -> HostProcess {
+  process = opened()
+  press(process, "3\r\r2\x1b[Ba", "Approved Ann's lane.")
+  if saves_first { press(process, "p", "Saved 3 plots") }
+  press(process, "3\x1b[B\r\r", "Ann's change moved.")
+  process
+}
+
+test "quitting says that the saved plots are out of date, until they're saved" with scenarios {
+  with_saved(json.encode(bob_goes_first()), () => {
+    expect quit(move_anns_change(saves_first: true)) == [out_of_date]
+    expect plot("actor-ann")?.contains("1:40  Change") == true
+    expect quit(opened()) == [out_of_date]
+
+    process = opened()
+    press(process, "p", "Saved 3 plots")
+    expect quit(process).is_empty()
+  })
+}
+
+test "quitting says nothing if undo made the plots current, or none were saved" with scenarios {
+  has_plots = each(false, true)
+  with_saved(json.encode(bob_goes_first()), () => {
+    process = move_anns_change(saves_first: has_plots)
+    if has_plots { press(process, "u", "Undone.") }
+    expect quit(process).is_empty()
   })
 }
