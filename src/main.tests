@@ -322,3 +322,90 @@ test "quitting says nothing if undo made the plots current, or none were saved" 
     expect quit(process).is_empty()
   })
 }
+
+// What can come between saving the plots and quitting.
+type Event =
+  | saved_plots
+  | saved_plots_on_a_bad_disk
+  | toggled_an_approval
+  | lengthened_a_crossing_that_nobody_makes
+  | removed_someone
+  | undid
+  | reopened
+  | typed_in_a_plot(Few)
+  | deleted_a_plot(Few)
+  | deleted_the_plots
+  | copied_a_plot(Few)
+
+type Leaving = by_q | by_ctrl_c | by_signal
+
+const company: List<Str> = ["actor-ann", "actor-bob", "helper-pat", "helper-sam"]
+
+fn companys_plots() -> List<Text?> { company.map(name => plot(name)) }
+
+fn undergo(edit process: HostProcess, event: Event) {
+  match event {
+    :saved_plots => process.type_text("p")
+    :saved_plots_on_a_bad_disk => {
+      set_disk_fault(:error_after(2), optional: true, checks_next_run: false)
+      process.type_text("p")
+    }
+    :toggled_an_approval => process.type_text("2\x1b[B\x1b[Ba")
+    :lengthened_a_crossing_that_nobody_makes => process.type_text("t\r\x1545\r")
+    :removed_someone => process.type_text("4x")
+    :undid => process.type_text("u")
+    :reopened => {
+      _ = quit(process)
+      process = opened()
+    }
+    :typed_in_a_plot(number) => {
+      name = company[number % company.size]
+      if plot(name) is some(text) {
+        write_file("show/plots/{name}.txt", text + "Mind the step\n")
+      }
+    }
+    :deleted_a_plot(number) => remove_file("show/plots/{company[number % company.size]}.txt")
+    :deleted_the_plots => for name in company { remove_file("show/plots/{name}.txt") }
+    :copied_a_plot(number) => {
+      name = company[number % company.size]
+      if plot(name) is some(text) { write_file("show/plots/{name}-notes.txt", text) }
+    }
+  }
+
+  wait(1s)
+  set_disk_fault(:ok)
+}
+
+test "however the program is left, it warns just when there are plots that p would change" (
+  events: [Event; 4],
+  saves_first: Bool,
+  leaving: Leaving,
+) with scenarios {
+  set_time_limit(120s)
+  with_sample(() => {
+    var process = opened()
+    if saves_first { undergo(edit process, :saved_plots) }
+    for event in events { undergo(edit process, event) }
+
+    before = companys_plots()
+    match leaving {
+      :by_q => process.type_text("q")
+      :by_ctrl_c => process.type_text("\x03")
+      :by_signal => process.signal(:term)
+    }
+
+    code = process.wait_for_exit(10s)
+    expect code == match leaving {
+      :by_q => 0
+      :by_ctrl_c => 130
+      :by_signal => 143
+    }
+
+    expect companys_plots() == before
+
+    press(opened(), "p", "in plots/.")
+    were_out_of_date = before.any(text => text is not none) and companys_plots() != before
+    said = last_words(process)
+    expect if were_out_of_date { said == [out_of_date] } else { said.is_empty() }
+  })
+}
