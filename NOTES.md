@@ -3,8 +3,6 @@
 ## Open questions
 - **Does anyone write in the saved plots?** It's assumed not. Saving them again wipes out a note
   that was typed into one. The alternative is to refuse, as for play.json.
-- **Should quitting warn that the saved plots are out of date?** Today it doesn't, so one can still
-  say APPROVED of a lane that has since changed. The status line shows whether they're current.
 
 ## Rules that must always hold
 1. Two roles that are onstage together are never approved for one actor.
@@ -18,6 +16,7 @@
 9. No booked change moves to another time or wing without the director being told.
 10. No lane loses its approval for the sake of a booking that no longer fits and that its actor can
     do without.
+11. The director never quits with out-of-date plots without being told.
 
 ## Other rules
 - Approval is of one lane at a time.
@@ -58,3 +57,5 @@
 - Booking all the helpers goes in order of time, and takes the first who's free.
 - Saving the plots replaces the earlier ones, and removes those of people who have left or been
   renamed. It removes no other file. The saved plots don't change until they're saved again.
+- The warning of out-of-date plots is also given after Ctrl-C or a signal, and if a plot has been
+  typed in or is missing from the set. If they can't be read, it says that they may be out of date.

@@ -64,6 +64,19 @@ pub fn has_plots(folder: Path, sheets: [Sheet]) -> Bool {
   leftover_plots(folder, sheets).is_empty()
 }
 
+// Returns whether plots/ holds any plots, and they aren't just these sheets.
+pub fn has_outdated_plots(folder: Path, sheets: [Sheet]) -> Bool {
+  has_any = files_named_like_plots(folder).any(name => {
+    if plots.signed_name(io.read("{folder}/plots/{name}")) is some(signed) {
+      signed == name
+    } else {
+      sheets.any(sheet => sheet.file_name == name)
+    }
+  })
+
+  has_any and not has_plots(folder, sheets)
+}
+
 // The plots of people who have left or been renamed are removed, so that nobody works from one.
 pub fn save_plots(folder: Path, sheets: [Sheet]) {
   io.make_folders("{folder}/plots")
@@ -72,14 +85,18 @@ pub fn save_plots(folder: Path, sheets: [Sheet]) {
 }
 
 fn leftover_plots(folder: Path, sheets: [Sheet]) -> List<Text> {
-  entries = io.list("{folder}/plots") catch io.Error { reason: :missing, .. } { return [] }
-  var names = List<Text>()
-  for entry in entries {
-    name = entry.name
-    if entry.stat.kind is not :file or not plots.is_sheet_name(name) { continue }
-    if sheets.any(sheet => sheet.file_name == name) { continue }
-    if plots.is_own_sheet(name, io.read("{folder}/plots/{name}")) { names.push(name) }
+  files_named_like_plots(folder).filter(name => {
+    not sheets.any(sheet => sheet.file_name == name)
+      and plots.is_own_sheet(name, io.read("{folder}/plots/{name}"))
+  })
+}
+
+fn files_named_like_plots(folder: Path) -> List<Text> {
+  entries = io.list("{folder}/plots") catch io.Error { reason: :missing | :not_folder, .. } {
+    return []
   }
 
-  names
+  entries
+    .filter(entry => entry.stat.kind is :file and plots.is_sheet_name(entry.name))
+    .map(entry => entry.name)
 }

@@ -72,6 +72,17 @@ fn save_plots_if_asked(path: Path, edit app: App) {
   app.note_plots_saved()
 }
 
+// This reads the folder, since the plots there may have changed since they were saved.
+fn warn_of_outdated_plots(path: Path, app: App) {
+  are_outdated = folder.has_outdated_plots(path, app.sheets.value) catch e {
+    return Log.line("doubling: the saved plots may be out of date, and p saves them: {e}")
+  }
+
+  if are_outdated {
+    Log.line("doubling: the saved plots are out of date. Open the play, and p saves them.")
+  }
+}
+
 // Only keys are used, and none with Alt, so a quick key after Esc is a key of its own.
 fn ui_options() -> ui.Options { ui.Options { uses_mouse: false, uses_alt: false } }
 
@@ -99,10 +110,12 @@ fn run(path: Path) -> ui.Ending {
   if state.is_unsaved() {
     state.file.save(path, state.app.plan.value) catch e {
       Console.print(folder.play_json(state.app.plan.value))
+      warn_of_outdated_plots(path, state.app)
       fail Failure { message: "can't save the play, so it's printed above: {e}" }
     }
   }
 
+  warn_of_outdated_plots(path, state.app)
   ending
 }
 

@@ -409,3 +409,27 @@ test "however the program is left, it warns just when there are plots that p wou
     expect if were_out_of_date { said == [out_of_date] } else { said.is_empty() }
   })
 }
+
+test "the warning is given even if the play can't be saved" with scenarios {
+  with_sample(() => {
+    process = opened()
+    press(process, "p", "Saved 4 plots")
+    set_disk_fault(:full)
+    process.type_text("xq")
+    expect process.wait_for_exit(5s) == 1 and last_words(process).has(out_of_date)
+  })
+}
+
+test "a plot that was typed in still counts, under an old name or without its edition"
+    with scenarios {
+  is_renamed = each(false, true)
+  with_saved(json.encode(Play { title: "King Lear", helpers: ["Pat"] }), () => {
+    process = opened()
+    press(process, "p", "Saved 1 plot")
+    text = plot("helper-pat") else panic("it was saved")
+    typed: Text = if is_renamed { text + "Mind the step\n" } else { text.first_bytes(40) }
+    write_file("show/plots/helper-pat.txt", typed)
+    if is_renamed { press(process, "4esy\r", "Patsy") }
+    expect quit(process) == [out_of_date]
+  })
+}

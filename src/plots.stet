@@ -38,6 +38,15 @@ pub fn is_sheet_name(name: Str) -> Bool {
   name.starts_with("actor-") or name.starts_with("helper-")
 }
 
+// Returns the file name in a sheet's edition line, even if somebody has typed notes around it.
+pub fn signed_name(contents: [u8]) -> Text? {
+  text = contents.utf8_lossy()
+  lines = text.lines()
+  line = try lines.last_where(line => line.starts_with(signature))
+  name = try line[signature.size..].cut_text(", ").1
+  "{name.cut_text(".txt").0}.txt"
+}
+
 // Whether this program wrote the file under this name. Somebody's copy of a sheet doesn't count.
 pub fn is_own_sheet(name: Str, contents: [u8]) -> Bool {
   contents.contains("\n{signature}") and contents.ends_with(", {name}\n")
