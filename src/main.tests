@@ -6,7 +6,7 @@ import server/scenarios {
   start_command, wait, write_file,
 }
 import ./play { Play }
-import ./samples { Few, bob_goes_first, two_changes }
+import ./samples { Few, bob_goes_first, pat_crosses, two_changes }
 import ./times
 
 const leave_full_screen = "\x1b[?1049l"
@@ -431,5 +431,43 @@ test "a plot that was typed in still counts, under an old name or without its ed
     write_file("show/plots/helper-pat.txt", typed)
     if is_renamed { press(process, "4esy\r", "Patsy") }
     expect quit(process) == [out_of_date]
+  })
+}
+
+test "each plot says to keep notes in a copy, and a copy keeps them" with scenarios {
+  with_saved(json.encode(pat_crosses(180)), () => {
+    process = opened()
+    press(process, "p", "Saved 3 plots")
+    for name in ["actor-ann", "actor-bob", "helper-pat"] {
+      expect plot(name)?.contains("""
+        Saving the plots replaces this file. Keep notes in a copy under another name.
+        Doubling the Parts, edition
+        """)
+        == true
+    }
+
+    notes = (plot("actor-ann") else panic("it was saved")) + "Mind the step\n"
+    write_file("show/plots/actor-ann-notes.txt", notes)
+    process.type_text("p")
+    expect quit(process).is_empty() and plot("actor-ann-notes") == notes
+  })
+}
+
+test "a copy isn't saved over when somebody's plot comes to need its name" with scenarios {
+  with_sample(() => {
+    process = opened()
+    press(process, "p", "Saved 4 plots")
+    notes = "Mind the step\n" + (plot("actor-ann") else panic("it was saved"))
+    write_file("show/plots/actor-anna.txt", notes)
+
+    press(process, "4ea\r", "Backstage plot for Anna")
+    process.type_text("p")
+    wait(1s)
+    expect plot("actor-anna") == notes
+    expect shows(process, "The plots weren't all saved: actor-anna.txt is a copy of another plot")
+    expect quit(process) == [out_of_date]
+
+    remove_file("show/plots/actor-anna.txt")
+    press(opened(), "p", "Saved 4 plots")
   })
 }
