@@ -1,0 +1,71 @@
+import system { FakeDisk }
+import ./play { Actor }
+import ./samples { Few }
+
+with Fs, Disk, FileInfo, FileControl = FakeDisk.new()
+
+// "Ann!" takes the name of Ann's file, or of Ann 2's if Ann has it.
+const names: List<Text> = ["Ann", "Ann!", "Ann 2", "Ann Notes"]
+
+const file_names: List<Text> = [
+  "actor-ann.txt", "actor-ann-2.txt", "actor-ann-2-2.txt", "actor-ann-notes.txt",
+]
+
+type Company = [Bool; 4]
+type Spot = top | middle | after_the_edition | bottom | bottom_with_the_files_name
+
+// A plot is opened, typed in, and saved under its own name or another.
+type Note { source: Few, target: Few, spot: Spot }
+
+fn sheets_of(company: Company) -> List<Sheet> {
+  var actors = List<Actor>()
+  for index, name in names {
+    if company[index] { actors.push(Actor { name }) }
+  }
+
+  plots.sheets(Plan.new(Play { actors }))
+}
+
+fn annotated(text: Str, spot: Spot, file_name: Str) -> Text {
+  match spot {
+    :top => "Mind the step\n{text}"
+    :middle => text.replace("No entrances.", "Mind the step")
+    :after_the_edition => "{text.trim_end()} Mind the step\n"
+    :bottom => "{text}Mind the step\n"
+    :bottom_with_the_files_name => "{text}Mind the step, {file_name}\n"
+  }
+}
+
+test "saving takes a note only from a plot that said it would, and never from a copy" (
+  first: Company,
+  second: Company,
+  notes: [Note; 2],
+) {
+  earlier = sheets_of(first)
+  if earlier.is_empty() { return }
+  save_plots("show", earlier)
+
+  var copies = Map<Text, Text>()
+  for note in notes {
+    (sheet, name) = (earlier[note.source % earlier.size], file_names[note.target % file_names.size])
+    text = annotated(sheet.text, note.spot, name)
+    io.save("show/plots/{name}", text)
+    if name == sheet.file_name {
+      lines = sheet.text.lines()
+      expect lines[lines.size - 2].contains("Keep notes in a copy under another name.")
+      _ = copies.swap_remove(name)
+    } else {
+      copies[name] = text
+    }
+  }
+
+  later = sheets_of(second)
+  var is_refused = false
+  save_plots("show", later) catch _ { is_refused = true }
+
+  expect is_refused == later.any(sheet => copies.has(sheet.file_name))
+  for name, text in copies { expect io.read_text("show/plots/{name}") == text }
+  for sheet in later.filter(sheet => not copies.has(sheet.file_name)) {
+    expect io.read_text("show/plots/{sheet.file_name}") == sheet.text
+  }
+}
