@@ -1,8 +1,7 @@
 # Notes
 
 ## Open questions
-- **Does anyone write in the saved plots?** It's assumed not. Saving them again wipes out a note
-  that was typed into one. The alternative is to refuse, as for play.json.
+None.
 
 ## Rules that must always hold
 1. Two roles that are onstage together are never approved for one actor.
@@ -31,7 +30,8 @@
   actor could manage alone. A change has one helper, for all of it.
 - Booking a helper may move that helper's nearby changes within their gaps. The search tries every
   order of up to eleven changes in one rush. With more, it may call a helper busy who isn't.
-- A booking still fits if it suits its gap and clashes with no other. So when two clash, neither does.
+- A booking still fits if it suits its gap and clashes with no other. Of two that clash, neither
+  does.
 - After an edit, a booking that no longer fits is moved if its helper has room, and else dropped.
   Those for changes that the actor can't make alone come first. Within each kind, those that can
   stay as they are go before those that have to move, and otherwise they go in order of time.
@@ -56,6 +56,10 @@
   dropped, and a booking is treated as after an edit.
 - Booking all the helpers goes in order of time, and takes the first who's free.
 - Saving the plots replaces the earlier ones, and removes those of people who have left or been
-  renamed. It removes no other file. The saved plots don't change until they're saved again.
+  renamed. It removes no other file, nor an old plot with a note typed after its edition. The saved
+  plots don't change until they're saved again.
+- A copy of a plot is known by its edition line, which names the original. If somebody's plot needs
+  a copy's name, the copy stays, the other plots are saved, and the notice says to rename it. A file
+  with a plot's name and no edition line counts as that plot.
 - The warning of out-of-date plots is also given after Ctrl-C or a signal, and if a plot has been
   typed in or is missing from the set. If they can't be read, it says that they may be out of date.

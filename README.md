@@ -33,7 +33,8 @@ cover more.
 On any screen, `p` saves the plots as text files in the folder's plots/, `t` sets the title and the
 time to cross backstage, `u` undoes, `?` lists the keys and `q` quits. Each edit is saved at once in
 the folder's play.json. If the saved plots aren't what `p` would save now, quitting says so in a line
-on standard error.
+on standard error. Saving replaces the plots, as each one says, so keep notes in a copy under
+another name. Saving never touches such a copy.
 
 ## What's proved
 The screen, the saved play and the plots all come from a plan, and for every plan:
@@ -83,4 +84,5 @@ These are tried on thousands of small random plays:
 
 Examples and random keys test the rest: that a form or a key makes the edit that you meant, which
 names and entrances are refused, the screens, and reading and saving the files, including through a
-full disk, a power cut or something else changing play.json, and the warning of out-of-date plots.
+full disk, a power cut or something else changing play.json. They also test the warning of
+out-of-date plots, and that a copy of a plot survives saving.

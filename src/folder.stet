@@ -77,11 +77,38 @@ pub fn has_outdated_plots(folder: Path, sheets: [Sheet]) -> Bool {
   has_any and not has_plots(folder, sheets)
 }
 
-// The plots of people who have left or been renamed are removed, so that nobody works from one.
+pub data CopyInTheWay { file_name: Text }
+
+CopyInTheWay is Shown {
+  fn text(self) -> Text {
+    "{@file_name} is a copy of another plot. Rename it, and press p again."
+  }
+}
+
+// The plots of people who have left or been renamed are removed, so that nobody works from one. If
+// somebody's copy has a sheet's name, it's left alone, and this fails after saving the others.
 pub fn save_plots(folder: Path, sheets: [Sheet]) {
   io.make_folders("{folder}/plots")
   for name in leftover_plots(folder, sheets) { io.remove("{folder}/plots/{name}") }
-  for sheet in sheets { io.save("{folder}/plots/{sheet.file_name}", sheet.text) }
+
+  var in_the_way: Text? = none
+  for sheet in sheets {
+    if is_copy(folder, sheet.file_name) {
+      in_the_way = sheet.file_name
+    } else {
+      io.save("{folder}/plots/{sheet.file_name}", sheet.text)
+    }
+  }
+
+  if in_the_way is some(file_name) { fail CopyInTheWay { file_name } }
+}
+
+fn is_copy(folder: Path, name: Str) -> Bool {
+  contents = io.read("{folder}/plots/{name}") catch io.Error { reason: :missing, .. } {
+    return false
+  }
+
+  plots.signed_name(contents) is some(signed) and signed != name
 }
 
 fn leftover_plots(folder: Path, sheets: [Sheet]) -> List<Text> {

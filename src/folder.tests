@@ -69,3 +69,13 @@ test "saving takes a note only from a plot that said it would, and never from a 
     expect io.read_text("show/plots/{sheet.file_name}") == sheet.text
   }
 }
+
+test "a plot that's cut short anywhere is out of date, and isn't taken for a copy" {
+  sheets = sheets_of([true, false, false, false])
+  io.make_folders("show/plots")
+  io.save("show/plots/actor-ann.txt", sheets[0].text.first_bytes(each(0..sheets[0].text.size)))
+  expect has_outdated_plots("show", sheets)
+
+  save_plots("show", sheets)
+  expect has_plots("show", sheets) and not has_outdated_plots("show", sheets)
+}

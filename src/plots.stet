@@ -15,6 +15,9 @@ pub const margin = 10
 // The last line of every sheet starts with this.
 const signature = "Doubling the Parts, edition "
 
+// This is the line above it.
+const warning = "Saving the plots replaces this file. Keep notes in a copy under another name."
+
 // Returns the actors' sheets and then the helpers', in the play's order.
 pub fn sheets(plan: Plan) -> List<Sheet> {
   play = plan.play
@@ -30,7 +33,10 @@ pub fn sheets(plan: Plan) -> List<Sheet> {
 
   // An actor and a helper can tell by this whether their printouts belong together.
   edition = crc.crc32(0, made.map(sheet => sheet.text).join("")).hex(8)
-  for edit sheet in made { sheet.text += "\n{signature}{edition}, {sheet.file_name}\n" }
+  for edit sheet in made {
+    sheet.text += "\n{warning}\n{signature}{edition}, {sheet.file_name}\n"
+  }
+
   made
 }
 
@@ -43,13 +49,14 @@ pub fn signed_name(contents: [u8]) -> Text? {
   text = contents.utf8_lossy()
   lines = text.lines()
   line = try lines.last_where(line => line.starts_with(signature))
-  name = try line[signature.size..].cut_text(", ").1
-  "{name.cut_text(".txt").0}.txt"
+  rest = try line[signature.size..].cut_text(", ").1
+  (stem, some(_)) = rest.cut_text(".txt") else return none
+  "{stem}.txt"
 }
 
 // Whether this program wrote the file under this name. Somebody's copy of a sheet doesn't count.
 pub fn is_own_sheet(name: Str, contents: [u8]) -> Bool {
-  contents.contains("\n{signature}") and contents.ends_with(", {name}\n")
+  signed_name(contents) == name and contents.ends_with(", {name}\n")
 }
 
 fn add_sheet(edit made: List<Sheet>, kind: Str, name: Str, take text: Text) {

@@ -1,8 +1,8 @@
 import ./bookings
 import ./samples { onstage, play_of, role, two_changes }
 
-// Returns a sheet without its last line, which has the edition.
-fn body(sheet: Sheet) -> Str { sheet.text.cut_text("\n\n{signature}").0 }
+// Returns a sheet without its last two lines, which have the warning and the edition.
+fn body(sheet: Sheet) -> Str { sheet.text.cut_text("\n\n{warning}\n{signature}").0 }
 
 // Pat dresses Ann on the left. Bob crosses to be dressed there next.
 fn busy_plan() -> Plan {

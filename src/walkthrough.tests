@@ -32,7 +32,7 @@ fn read_sheet(play: Play, name: Str, text: Str) -> (Text, List<Line>) {
   rows = text.lines().filter(row => not row.is_empty())
   expect rows[..2] == [play.title, "Backstage plot for {name}"]
 
-  lines = rows[3..rows.size - 1].map(row => {
+  lines = rows[3..rows.size - 2].map(row => {
     Line {
       time: times.parse(row.first_bytes(plots.margin).trim()),
       words: row[if row.starts_with(" ") { plots.margin } else { 0 }..].words().map(bare),
