@@ -150,7 +150,7 @@ fn is_clear(play: Play, place: Place, help: Help) -> Bool {
 
 fn clash(play: Play, a: Help, b: Help) -> Bool {
   walk = play.walk(a.side, b.side)
-  a.helper == b.helper and a.end + walk > b.start and b.end + walk > a.start
+  a.end + walk > b.start and b.end + walk > a.start and a.helper == b.helper
 }
 
 fn book_among(edit play: Play, gaps: [Gap], wanted: Gap, helper: Str) -> Bool {
