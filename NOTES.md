@@ -1,7 +1,9 @@
 # Notes
 
 ## Open questions
-None.
+- **Should `p` remove the old plot of someone who has left or been renamed, if a note was typed below
+  its edition?** Today that file stays, and once the others are saved, quitting doesn't count it as
+  out of date. So it could still be printed. The alternative deletes the note.
 
 ## Rules that must always hold
 1. Two roles that are onstage together are never approved for one actor.
@@ -56,8 +58,7 @@ None.
   dropped, and a booking is treated as after an edit.
 - Booking all the helpers goes in order of time, and takes the first who's free.
 - Saving the plots replaces the earlier ones, and removes those of people who have left or been
-  renamed. It removes no other file, nor an old plot with a note typed after its edition. The saved
-  plots don't change until they're saved again.
+  renamed. It removes no other file. The saved plots don't change until they're saved again.
 - A copy of a plot is known by its edition line, which names the original. If somebody's plot needs
   a copy's name, the copy stays, the other plots are saved, and the notice says to rename it. A file
   with a plot's name and no edition line counts as that plot.
