@@ -1,50 +1,75 @@
 # Notes
 
 ## Open questions
-- **Should `p` remove the old plot of someone who has left or been renamed, if a note was typed below
-  its edition?** Today that file stays, and once the others are saved, quitting doesn't count it as
-  out of date. So it could still be printed. The alternative deletes the note.
+- **Should `b` book a delivery for a change that's too short even with help?** Today it does, since
+  the change can't be made without one, and the lane shows both problems. The alternative keeps the
+  helper free until the change is mended.
+- **Which time orders the deliveries for `b`?** Today it's the first moment that each can be picked
+  up, as a change goes by the start of its gap. The alternative is the time of its change.
 
 ## Rules that must always hold
 1. Two roles that are onstage together are never approved for one actor.
 2. In an approved lane, each gap covers both the change and any walk to the other side.
-3. A helper is never counted on for two changes at once, and has time to walk between them.
+3. A helper is never counted on for two jobs at once, and has time to walk between them.
 4. A lane that works can be approved, and one that doesn't shows why.
 5. A plot tells its reader what was worked out, and says so if it isn't approved.
 6. The director's work is never lost without a word, and a file that can't be read is left alone.
 7. The program changes nothing that the director entered, apart from bookings and approvals.
 8. Each booking lies in a real gap of its actor's lane, and one that still fits keeps its helper.
-9. No booked change moves to another time or wing without the director being told.
+9. No booked change or delivery moves to another time or wing without the director being told.
 10. No lane loses its approval for the sake of a booking that no longer fits and that its actor can
     do without.
 11. The director never quits with out-of-date plots without being told.
+12. In an approved lane, each costume is in the wing of its change before that change begins.
+13. All the plots agree on where each costume is.
 
 ## Other rules
 - Approval is of one lane at a time.
 - Actors don't dress each other. Helpers are crew, so a helper can't have an actor's name.
 - A change is the time to take one costume off plus the time to put the next on.
-- Costumes aren't tracked. Each is assumed to be waiting in the wing where the change is made.
+- Each role has one costume. An actor starts out wearing their first, and every other is preset in
+  the wing of the first change into it. One that's taken off lies in the wing of that change.
+- A meeting moves no costume. One with no change into it has no preset, and one that was put on and
+  never taken off doesn't have to be brought to the next change into it.
 - The stage has two sides, and one crossing time for both directions and for everyone.
 - An exit and an entrance at the same second aren't a meeting. They leave a gap of 0:00.
 - A role that comes back needs no change, but still needs time to cross.
-- A change is made in one wing, where the actor went off or where they come on.
+- A change is made in one wing. If the actor goes off and comes on at the same side, it's that one.
+  Otherwise it's where the new costume lies, if that has been taken off before, and else where they
+  go off. In that last case a helped change may be in either, if the old costume is never put on
+  again.
+- A costume in the wrong wing is delivered or fetched. A delivery takes a helper one crossing. It
+  starts no sooner than the actor's first entrance after taking the costume off, and arrives no later
+  than the exit that begins the change. With none booked, the actor crosses and comes back before
+  changing, but only for a change made alone.
+- A delivery is needed if the gap is too short to fetch and change alone, or if a helper is booked
+  for the change. Any helper may make it, and one can be booked even if it isn't needed.
+- A needed delivery that's lacking is a problem of its own, beside any that its change has. It's
+  listed at the first moment that the costume can be picked up, and marked on its change's gap.
+- While a role is carried, each lane tells of that role's gaps, and of anything else that the role
+  makes worse there.
 - A helper can be booked for any change that they'd make quicker and quick enough, even if the
   actor could manage alone. A change has one helper, for all of it.
-- Booking a helper may move that helper's nearby changes within their gaps. The search tries every
-  order of up to eleven changes in one rush. With more, it may call a helper busy who isn't.
+- A booking is of a change or a delivery. It goes as early as it can without moving that helper's
+  others, and moves them only if it must. The search tries every order of up to eleven jobs in one
+  rush, and a delivery is in a rush with all that comes while it could be made. With more, it may
+  call a helper busy who isn't.
 - A booking still fits if it suits its gap and clashes with no other. Of two that clash, neither
   does.
 - After an edit, a booking that no longer fits is moved if its helper has room, and else dropped.
-  Those for changes that the actor can't make alone come first. Within each kind, those that can
-  stay as they are go before those that have to move, and otherwise they go in order of time.
+  Needed deliveries, and changes that the actor can't make alone, come first. Within each kind, those
+  that can stay as they are go before those that have to move, and otherwise they go in order of time.
+- In an approved lane, a helped change that no longer fits is dropped if it's left with no delivery
+  and the actor could fetch the costume and change alone. Moving it would cost the approval (rule 10).
 - When a booking keeps its helper but gets another start or wing, the notice names its actor, unless
-  the director has just chosen a helper for that change. Names get three rows of the screen, and the
+  the director has just chosen a helper for that job. Names get three rows of the screen, and the
   rest are counted. A move costs no approval. Undo and redo don't name what they move.
 - A lane loses its approval when it stops working, or when its actor or any of its roles is edited.
   A lane with no roles can be approved.
 - Where an actor would meet themselves, the next gap starts from the role that goes off last.
 - Plots can be saved at any time. An actor's says DRAFT until the lane is approved, and a helper's
-  until the lane of everyone they dress is. Each ends with a code for the edition of the whole set.
+  until the lane of everyone they dress or deliver for is. The wardrobe's says DRAFT until every lane
+  is, whether or not every role is cast. Each ends with a code for the edition of the whole set.
 - Times are whole seconds from curtain up, under 100 hours, and an interval counts like any other
   time. An entrance or an exit needs its colon, so that 12 isn't taken for 12 seconds.
 - A role can't overlap itself. Names that differ only in case count as the same.
@@ -56,9 +81,12 @@
   is printed, and the exit code is 1.
 - A file's approvals and bookings are checked as it's opened. An approval that doesn't hold is
   dropped, and a booking is treated as after an edit.
-- Booking all the helpers goes in order of time, and takes the first who's free.
+- Booking all the helpers takes the needed changes and then the needed deliveries, each in order of
+  time, and gives each the first helper who's free. It says how many of each it booked, but leaves
+  out the deliveries if the play has no costume to bring.
 - Saving the plots replaces the earlier ones, and removes those of people who have left or been
-  renamed. It removes no other file. The saved plots don't change until they're saved again.
+  renamed, wherever a note was typed in them, so long as the edition line can still be read. It
+  removes no other file. The saved plots don't change until they're saved again.
 - A copy of a plot is known by its edition line, which names the original. If somebody's plot needs
   a copy's name, the copy stays, the other plots are saved, and the notice says to rename it. A file
   with a plot's name and no edition line counts as that plot.
