@@ -114,7 +114,7 @@ fn is_copy(folder: Path, name: Str) -> Bool {
 fn leftover_plots(folder: Path, sheets: [Sheet]) -> List<Text> {
   files_named_like_plots(folder).filter(name => {
     not sheets.any(sheet => sheet.file_name == name)
-      and plots.is_own_sheet(name, io.read("{folder}/plots/{name}"))
+      and plots.signed_name(io.read("{folder}/plots/{name}")) == name
   })
 }
 

@@ -12,7 +12,15 @@ const file_names: List<Text> = [
 ]
 
 type Company = [Bool; 4]
-type Spot = top | middle | after_the_edition | bottom | bottom_with_the_files_name
+
+type Spot =
+  | top
+  | middle
+  | before_the_edition
+  | before_the_name
+  | after_the_edition
+  | bottom
+  | bottom_with_the_files_name
 
 // A plot is opened, typed in, and saved under its own name or another.
 type Note { source: Few, target: Few, spot: Spot }
@@ -30,6 +38,8 @@ fn annotated(text: Str, spot: Spot, file_name: Str) -> Text {
   match spot {
     :top => "Mind the step\n{text}"
     :middle => text.replace("No entrances.", "Mind the step")
+    :before_the_edition => text.replace("Doubling the Parts", "Mind the step. Doubling the Parts")
+    :before_the_name => text.replace(", actor-", ", mind the step, actor-")
     :after_the_edition => "{text.trim_end()} Mind the step\n"
     :bottom => "{text}Mind the step\n"
     :bottom_with_the_files_name => "{text}Mind the step, {file_name}\n"
@@ -68,6 +78,23 @@ test "saving takes a note only from a plot that said it would, and never from a 
   for sheet in later.filter(sheet => not copies.has(sheet.file_name)) {
     expect io.read_text("show/plots/{sheet.file_name}") == sheet.text
   }
+
+  for name in io.list_names("show/plots") {
+    expect copies.has(name) or later.any(sheet => sheet.file_name == name)
+  }
+}
+
+test "the plot of someone who has left is out of date and is removed, wherever a note is in it" {
+  (earlier, later) = (sheets_of([true, false, true, false]), sheets_of([false, false, true, false]))
+  save_plots("show", later)
+  text = annotated(earlier[0].text, each(Spot.all), "actor-ann.txt")
+  io.save("show/plots/actor-ann.txt", text)
+  io.save("show/plots/actor-ann-notes.txt", text)
+  expect has_outdated_plots("show", later)
+
+  save_plots("show", later)
+  expect not io.exists("show/plots/actor-ann.txt") and not has_outdated_plots("show", later)
+  expect io.read_text("show/plots/actor-ann-notes.txt") == text
 }
 
 test "a plot that's cut short anywhere is out of date, and isn't taken for a copy" {

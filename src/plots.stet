@@ -48,15 +48,10 @@ pub fn is_sheet_name(name: Str) -> Bool {
 pub fn signed_name(contents: [u8]) -> Text? {
   text = contents.utf8_lossy()
   lines = text.lines()
-  line = try lines.last_where(line => line.starts_with(signature))
-  rest = try line[signature.size..].cut_text(", ").1
-  (stem, some(_)) = rest.cut_text(".txt") else return none
-  "{stem}.txt"
-}
-
-// Whether this program wrote the file under this name. Somebody's copy of a sheet doesn't count.
-pub fn is_own_sheet(name: Str, contents: [u8]) -> Bool {
-  signed_name(contents) == name and contents.ends_with(", {name}\n")
+  line = try lines.last_where(line => line.contains(signature))
+  rest = try line.cut_text(signature).1
+  (before, some(_)) = rest.cut_text(".txt") else return none
+  "{try before.cut_last(' ').1}.txt"
 }
 
 fn add_sheet(edit made: List<Sheet>, kind: Str, name: Str, take text: Text) {
