@@ -248,9 +248,8 @@ fn rush_around(play: Play, gaps: [Gap], wanted: Gap, helper: Str) -> List<Gap> {
   rush
 }
 
-// An actor changes where they went off or where they come on, and never crosses twice.
 fn sides(gap: Gap) -> List<Side> {
-  if gap.exit.side == gap.enter.side { [gap.exit.side] } else { [gap.exit.side, gap.enter.side] }
+  if gap.allows_either_wing { [gap.exit.side, gap.enter.side] } else { [gap.wing] }
 }
 
 fn job(play: Play, gap: Gap) -> Job {

@@ -81,7 +81,7 @@ fn can_do(play: Play, changes: [Gap], time: Int = 0, side: Side? = none) -> Bool
   for index, gap in changes {
     var others = copy changes
     others.remove(index)
-    for wing in [gap.exit.side, gap.enter.side] {
+    for wing in drawn.change_in(play, gap).wings {
       helper_arrives = time + model.walk(play, side else wing, wing)
       actor_arrives = gap.exit.time + model.walk(play, gap.exit.side, wing)
       end = max(helper_arrives, actor_arrives) + model.change_length(play, gap.from, gap.to, true)
@@ -102,7 +102,7 @@ fn has_room(play: Play, wanted: Gap, helper: Str) -> Bool {
 fn has_free_slot(play: Play, wanted: Gap, helper: Str) -> Bool {
   others = play.places().filter(place => place != wanted.to)
   busy = others.filter_map(place => play.at(place).help).filter(help => help.helper == helper)
-  for wing in [wanted.exit.side, wanted.enter.side] {
+  for wing in drawn.change_in(play, wanted).wings {
     first = wanted.exit.time + model.walk(play, wanted.exit.side, wing)
     for start in first..wanted.enter.time {
       end = start + wanted.helped
@@ -190,7 +190,8 @@ test "after an edit, a booking is dropped only if its helper has no room for it"
 fn stands(play: Play, gap: Gap) -> Bool {
   help = play.at(gap.to).help else return false
   others = play.places().filter(place => place != gap.to).filter_map(place => play.at(place).help)
-  help.end - help.start == model.change_length(play, gap.from, gap.to, true)
+  drawn.change_in(play, gap).wings.has(help.side)
+    and help.end - help.start == model.change_length(play, gap.from, gap.to, true)
     and gap.exit.time + model.walk(play, gap.exit.side, help.side) <= help.start
     and help.end + model.walk(play, help.side, gap.enter.side) <= gap.enter.time
     and others.all(other => {

@@ -2,7 +2,8 @@
 // come at about the same time as everyone else's, so that the helpers are in demand.
 import random { Rng }
 import ./bookings
-import ./lanes
+import ./lanes { Gap }
+import ./model
 import ./plan { Plan }
 import ./play { Actor, Costume, Effort, Play, Role, Side }
 import ./samples { onstage }
@@ -79,4 +80,12 @@ fn book_some(edit rng: Rng, edit play: Play) {
     helper = if rng.chance(0.75) { "Pat" } else { "Sam" }
     if rng.chance(0.7) { _ = bookings.book(edit play, gap, helper) }
   }
+}
+
+// Returns what the model knows of a change, whatever the play's bookings are.
+pub fn change_in(play: Play, gap: Gap) -> model.Change {
+  var bare = copy play
+  for edit role in bare.roles { role.release_helpers() }
+  changes = model.changes(bare, lanes.gaps(play, gap.actor(play).name))
+  changes.get(gap.to) else panic("the gap has a change")
 }

@@ -1,5 +1,5 @@
 // An actor's way through the play, and the sums for each gap between an exit and the next entrance.
-import ./play { Actor, Cue, Help, Place, Play }
+import ./play { Actor, Cue, Help, Place, Play, Side }
 import ./rules
 import ./times { Seconds }
 
@@ -13,6 +13,9 @@ pub data Gap {
   // How long the costume change takes. Both are 0 if the actor comes back in the same role.
   alone: Size,
   helped: Size,
+  // Where the change is made. A helped one may be in either wing if no costume depends on it.
+  wing: Side,
+  allows_either_wing: Bool = false,
 }
 
 // These are in order from the best to the worst.
@@ -37,7 +40,8 @@ pub fn lane(play: Play, actor: Str) -> List<Place> {
   places
 }
 
-pub fn Gap.new(play: Play, from: Place, to: Place) -> Gap {
+// The change is where the actor goes off, until `follow_costumes` has seen the whole lane.
+fn Gap.new(play: Play, from: Place, to: Place) -> Gap {
   (exit, enter) = (play.at(from).exit, play.at(to).enter)
   (off, on) = (play.roles[from.role].costume.off, play.roles[to.role].costume.on)
   is_change = from.role != to.role
@@ -49,6 +53,7 @@ pub fn Gap.new(play: Play, from: Place, to: Place) -> Gap {
     walk: play.walk(exit.side, enter.side),
     alone: if is_change { off.alone + on.alone } else { 0 },
     helped: if is_change { off.helped + on.helped } else { 0 },
+    wing: exit.side,
   }
 }
 
@@ -75,6 +80,9 @@ pub fn Gap.actor(self, play: Play) -> Actor {
 }
 
 pub fn Gap.is_change(self) -> Bool { @from.role != @to.role }
+
+// Whether one costume is taken off and another put on, which doesn't happen in a meeting.
+pub fn Gap.moves_costumes(self) -> Bool { @is_change() and @length() >= 0 }
 
 pub fn Gap.involves(self, role: Size) -> Bool { @from.role == role or @to.role == role }
 
@@ -103,12 +111,12 @@ pub fn Gap.is_served_by(self, play: Play, help: Help) -> Bool {
 }
 
 // Whether this is a booking that the program could have made: one that saves time, is no longer
-// than the change, and doesn't have the actor cross twice.
+// than the change, and is in a wing where the change may be made.
 pub fn Gap.is_suited_by(self, play: Play, help: Help) -> Bool {
   @can_use_help()
     and @is_served_by(play, help)
     and help.end - help.start == @helped
-    and (help.side == @exit.side or help.side == @enter.side)
+    and (help.side == @wing or @allows_either_wing)
 }
 
 pub fn Gap.verdict(self, play: Play) -> Verdict {
@@ -181,7 +189,33 @@ pub fn gaps(play: Play, actor: Str) -> List<Gap> {
     onstage.push(place)
   }
 
+  follow_costumes(edit found)
   found
+}
+
+// Settles the wing of each change in one lane. No booking affects this, since a helper has the
+// choice of wing only if the costume that's left there is never wanted again.
+fn follow_costumes(edit gaps: List<Gap>) {
+  for index in 0..gaps.size {
+    gap = copy gaps[index]
+    if not gap.moves_costumes() or gap.exit.side == gap.enter.side { continue }
+
+    if left_by(gaps[..index], gap.to.role) is some(earlier) {
+      gaps[index].wing = earlier.wing
+    } else {
+      gaps[index].allows_either_wing = not puts_on(gaps[index + 1..], gap.from.role)
+    }
+  }
+}
+
+// Returns the change that took this role's costume off, if it's lying there after these gaps.
+fn left_by(gaps: [Gap], role: Size) -> Gap? {
+  last = try gaps.last_where(gap => gap.moves_costumes() and gap.involves(role))
+  if last.from.role == role { last } else { none }
+}
+
+fn puts_on(gaps: [Gap], role: Size) -> Bool {
+  gaps.any(gap => gap.moves_costumes() and gap.to.role == role)
 }
 
 // Returns the gaps of every lane, in the order that they begin.

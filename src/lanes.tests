@@ -107,3 +107,31 @@ test "the drawn plays have plenty of every verdict" {
   verdicts = plays.flat_map(play => all_gaps(play).map(gap => gap.verdict(play)))
   for verdict in Verdict.all { expect verdicts.count(each => each == verdict) >= 30 }
 }
+
+test "a change is in the wing that the costumes call for, wherever helpers left them" (seed: u64) {
+  for plan in drawn.plans(seed, 10) {
+    play = plan.play
+    for actor in play.actors {
+      listed = gaps(play, actor.name)
+      changes = model.changes(play, listed)
+      for gap in listed.filter(gap => gap.moves_costumes()) {
+        wings = (changes.get(gap.to) else panic("it's a change")).wings
+        expect gap.wing == wings[0] and gap.allows_either_wing == (wings.size == 2)
+        if play.at(gap.to).help is some(help) { expect wings.has(help.side) }
+      }
+    }
+  }
+}
+
+test "a meeting moves no costume" {
+  play = play_of([
+    role("Queen", "Ann", [
+      onstage(0, :left, 100, :left),
+      onstage(250, :right, 260, :right),
+      onstage(500, :left, 600, :left),
+    ]),
+    role("Maid", "Ann", [onstage(200, :left, 300, :right)]),
+  ])
+  expect gaps(play, "Ann").filter(gap => gap.moves_costumes()).map(gap => gap.wing)
+    == [:left, :left]
+}

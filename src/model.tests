@@ -1,6 +1,6 @@
 // Slow, plain answers for tests to compare with. They count seconds one at a time, and call none of
-// the program's code.
-import ./lanes { Verdict }
+// the program's code. Where they need a lane's gaps they're given them, as those are tested apart.
+import ./lanes { Gap, Verdict }
 import ./play { Appearance, Place, Play, Side }
 
 pub fn appearance(play: Play, place: Place) -> Appearance {
@@ -66,4 +66,32 @@ pub fn verdict(play: Play, from: Place, to: Place) -> Verdict {
   if lateness(play, from, to, true) > 0 { return :too_short }
   if appearance(play, to).help is not none { return :helped }
   if lateness(play, from, to, false) > 0 { :needs_helper } else { :fits }
+}
+
+// What's known of a change from following the costumes. `wings` are those that it may be made in,
+// with the one for a change made alone first. `lying` is where the new costume was taken off, and
+// the actor's first entrance after that.
+pub data Change { wings: List<Side>, lying: (Side, Int)? }
+
+// Goes through one lane's gaps, leaving each costume where it's really taken off. Returns the
+// changes by their entrances.
+pub fn changes(play: Play, gaps: [Gap]) -> Map<Place, Change> {
+  real = gaps.filter(gap => gap.from.role != gap.to.role and gap.exit.time <= gap.enter.time)
+  var floor = Map<Size, (Side, Int)>(), found = Map<Place, Change>()
+  for gap in real {
+    (off, on) = (appearance(play, gap.from).exit, appearance(play, gap.to).enter)
+    lying = floor.swap_remove(gap.to.role)
+    is_worn_again = real.any(later => later.to.role == gap.from.role and later.enter.time > on.time)
+    wings: List<Side> = match lying {
+      _ if off.side == on.side => [off.side]
+      some((side, _)) => [side]
+      none if is_worn_again => [off.side]
+      none => [off.side, on.side]
+    }
+
+    floor[gap.from.role] = (appearance(play, gap.to).help?.side else wings[0], on.time)
+    found[gap.to] = Change { wings, lying }
+  }
+
+  found
 }

@@ -123,10 +123,12 @@ fn offstage(play: Play, gap: Gap) -> Text {
   roles = wording.roles(play, gap)
   steps = match gap.verdict(play) {
     :fits => {
-      what = "Change {roles}, {gap.exit.side.name} wing, alone ({format(gap.alone)})"
-      change = if gap.is_change() { cue(gap.exit.time, what) } else { "" }
-      change
-        + crossing(play, gap.exit.time + gap.alone, gap.exit.side, gap.enter.side)
+      what = "Change {roles}, {gap.wing.name} wing, alone ({format(gap.alone)})"
+      start = gap.exit.time + play.walk(gap.exit.side, gap.wing)
+      change = if gap.is_change() { cue(start, what) } else { "" }
+      crossing(play, gap.exit.time, gap.exit.side, gap.wing)
+        + change
+        + crossing(play, start + gap.alone, gap.wing, gap.enter.side)
         + remark("{format(gap.spare_alone())} to spare")
     }
     :helped => {

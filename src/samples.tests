@@ -107,3 +107,23 @@ pub fn pat_crosses(maid_enters: Seconds) -> Play {
   for edit actor in play.actors { actor.is_approved = true }
   play
 }
+
+// Ann is the Queen from 0:00 L to 1:00 L, and the Maid until 5:00 R. If she's the Queen again, it's
+// until 10:00 L. Pat is the only helper, and crossing takes 0:20.
+pub fn queen_and_maid(
+  returns: (Seconds, Side)?,
+  maid_enters: (Seconds, Side) = (180, :left),
+) -> Play {
+  var queen = slow_role("Queen", "Ann", onstage(0, :left, 60, :left))
+  if returns is some((time, side)) { queen.appearances.push(onstage(time, side, 600, :left)) }
+  maid = slow_role("Maid", "Ann", onstage(maid_enters.0, maid_enters.1, 300, :right))
+  Play { ..play_of([queen, maid]), crossing: 20, actors: [Actor { name: "Ann" }], helpers: ["Pat"] }
+}
+
+// Adds Bob, who has just the time for a helped change from the King to the Cook.
+pub fn with_bob(take play: Play, king_exits: Seconds, side: Side) -> Play {
+  play.actors.push(Actor { name: "Bob" })
+  play.roles.push(slow_role("King", "Bob", onstage(0, :left, king_exits, side)))
+  play.roles.push(slow_role("Cook", "Bob", onstage(king_exits + 20, side, 600, :left)))
+  play
+}
