@@ -2,6 +2,7 @@
 part casting, dressing
 
 import ./bookings
+import ./chores { Chore }
 import ./edits { Item }
 import ./forms { Form, Subject }
 import ./lanes { Gap }
@@ -36,7 +37,7 @@ pub data App {
   lane: Size = 0,
   carry: Carry? = none,
   zoom: Zoom = Zoom {},
-  gap: Size = 0,
+  chore: Size = 0,
   shows_only_problems: Bool = false,
   choice: Choice? = none,
   person: Size = 0,

@@ -110,7 +110,7 @@ fn App.carry_out(edit self, step: Step) -> Place? {
     :booked_all => @book_all()
     :opened(crossing) => self = App.resume(Play { ..@play(), crossing })
     :chose(change, helper) => {
-      gaps = @changes().filter(gap => gap.can_use_help())
+      gaps = @changes().map(chore => chore.gap).filter(gap => gap.can_use_help())
       gap = try gaps.get(change % max(gaps.size, 1))
       @offer_helpers(gap)
       if edit @choice is some(choice) { choice.selected = helper % (choice.offers.size + 1) }

@@ -132,6 +132,11 @@ test "a helper is called busy only if no order of all their changes would do" (s
           continue
         }
 
+        // A helper for a change rules out fetching its costume, which costs that lane's approval.
+        for edit actor in play.actors {
+          if gap.is_fetched(before) and actor == gap.actor(before) { actor.is_approved = false }
+        }
+
         expect play.at(gap.to).help?.helper == helper and Plan.new(play).play == play
         may_move = not has_free_slot(before, gap, helper)
         for place in play.places().filter(place => place != gap.to) {

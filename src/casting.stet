@@ -73,9 +73,8 @@ pub fn App.toggle_approval(edit self, index: Size) {
   if actor.is_approved { return }
   if @play().actors[index].is_approved { return @say("Approved {actor.name}'s lane.") }
 
-  gap = lanes.gaps(@play(), actor.name).first_where(gap => gap.verdict(@play()).is_problem)
+  chore = chores.in_lane(@play(), actor.name)
+      .first_where(chore => chore.verdict(@play()).is_problem)
     else panic("a lane that's refused has a problem")
-  @say(
-    "Can't approve {actor.name}: {wording.roles(@play(), gap)}, {wording.outcome(@play(), gap)}."
-  )
+  @say("Can't approve {actor.name}: {wording.problem(@play(), chore)}.")
 }

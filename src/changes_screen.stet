@@ -1,7 +1,9 @@
-// The screen that lists every change and crossing with its sums, and books helpers for them.
+// The screen that lists every change, crossing and costume to bring with its sums, and books
+// helpers for them.
 import extra/term_ui as ui
 import extra/tui { Style }
 import ./app { App }
+import ./chores { Chore }
 import ./lanes { Gap }
 import ./play { Play }
 import ./timeline
@@ -17,31 +19,32 @@ const columns = [
 ]
 
 pub fn show(edit app: App) {
-  (play, gaps) = (app.plan.play, app.changes())
+  (play, listed) = (app.plan.play, app.changes())
   ui.panel(
     if app.shows_only_problems { "Problems" } else { "Changes and crossings" },
     height: :fill,
     () => {
-      if gaps.is_empty() {
+      if listed.is_empty() {
         return ui.label("There are none.", style: Style { dim: true })
       }
 
-      app.gap = ui.table_list(
+      app.chore = ui.table_list(
         "changes",
         columns,
-        gaps.size,
-        app.gap,
-        (row, column) => cell(play, gaps[row], column),
+        listed.size,
+        app.chore,
+        (row, column) => cell(play, listed[row], column),
       )
     },
   )
 
-  if gaps.get(app.gap) is some(gap) {
-    ui.panel(wording.roles(play, gap), height: :fixed(5), () => {
-      for line in sums(play, gap) { ui.label(line) }
+  if listed.get(app.chore) is some(chore) {
+    ui.panel(wording.subject(play, chore), height: :fixed(5), () => {
+      lines = if chore.kind is :change { sums(play, chore.gap) } else { delivery_sums(play, chore) }
+      for line in lines { ui.label(line) }
     })
 
-    if ui.is_pressed(:enter, help: "choose helper") { app.offer_helpers(gap) }
+    if ui.is_pressed(:enter, help: "choose helper") { app.offer_helpers(chore.gap) }
   }
 
   if ui.is_pressed(:char('b'), help: "book all") { app.book_all() }
@@ -56,15 +59,15 @@ pub fn show(edit app: App) {
   helper_dialog(edit app)
 }
 
-fn cell(play: Play, gap: Gap, column: Size) {
-  verdict = gap.verdict(play)
+fn cell(play: Play, chore: Chore, column: Size) {
+  verdict = chore.verdict(play)
   style = Style { color: timeline.color(verdict) }
   match column {
     0 => ui.label(timeline.mark(verdict), style: style)
-    1 => ui.label(format(gap.begins()), align: :right)
-    2 => ui.label(gap.actor(play).name)
-    3 => ui.label(wording.roles(play, gap))
-    else => ui.label(wording.outcome(play, gap), style: style)
+    1 => ui.label(format(chore.opens), align: :right)
+    2 => ui.label(chore.gap.actor(play).name)
+    3 => ui.label(wording.subject(play, chore))
+    else => ui.label(wording.outcome(play, chore), style: style)
   }
 }
 
@@ -81,12 +84,30 @@ fn sums(play: Play, gap: Gap) -> List<Text> {
   if not gap.is_change() { return [has, "Needs   {format(gap.walk)} to cross"] }
 
   (off, on) = (play.roles[gap.from.role].costume.off, play.roles[gap.to.role].costume.on)
-  [has, "Alone   {sum(gap, off.alone, on.alone)}", "Helped  {sum(gap, off.helped, on.helped)}"]
+  fetch = if gap.is_fetched(play) { 2 * play.crossing } else { 0 }
+  [
+    has,
+    "Alone   {sum(gap, off.alone, on.alone, fetch)}",
+    "Helped  {sum(gap, off.helped, on.helped, 0)}",
+  ]
 }
 
-fn sum(gap: Gap, off: Int, on: Int) -> Text {
-  walk = if gap.walk > 0 { " + {format(gap.walk)} to cross" } else { "" }
-  "{format(off + on + gap.walk)} = {format(off)} to take off + {format(on)} to put on{walk}"
+fn sum(gap: Gap, off: Int, on: Int, fetch: Int) -> Text {
+  var terms = "{format(off)} to take off + {format(on)} to put on"
+  if gap.walk > 0 { terms += " + {format(gap.walk)} to cross" }
+  if fetch > 0 { terms += " + {format(fetch)} to fetch" }
+  "{format(off + on + gap.walk + fetch)} = {terms}"
+}
+
+fn delivery_sums(play: Play, chore: Chore) -> List<Text> {
+  (gap, both_ways) = (chore.gap, 2 * play.crossing)
+  from = "{format(chore.opens)} {gap.wing.other().letter()}"
+  fetch = "{format(both_ways)} to cross twice + {format(gap.alone)} to change alone"
+  [
+    "Has     {format(chore.closes - chore.opens)} to deliver, from {from} to {gap.exit.text()}",
+    "Needs   {format(play.crossing)} to cross",
+    "Fetch   {format(both_ways + gap.alone)} = {fetch}, of {format(gap.length())}",
+  ]
 }
 
 fn helper_dialog(edit app: App) {

@@ -1,7 +1,7 @@
 // Follows the Queen's costume from wing to wing, by the keys that the director would press.
 import ./director { Director, down }
 import ./play { Help, Place, Play }
-import ./samples { queen_and_maid, with_bob }
+import ./samples { onstage, play_of, queen_and_maid, role, with_bob }
 
 const maid = Place { role: 1, number: 0 }
 
@@ -13,7 +13,7 @@ fn Director.plot(self, file_name: Str) -> Text {
 // Selects the row of the Changes screen that has this text, and returns the screen.
 fn Director.select(edit self, text: Str) -> Text {
   rows = @press("3").lines()[3..].map(line => Text(line))
-  @app.gap = rows.find_where(row => row.contains(text)) else panic("no row has {text}")
+  @app.chore = rows.find_where(row => row.contains(text)) else panic("no row has {text}")
   @press("")
 }
 
@@ -56,4 +56,64 @@ test "a costume that's put on again is taken off where the actor goes off" {
   var director = maid_after_bob(queen_and_maid((420, :right), (100, :right)))
   _ = director.select("Queen to Maid")
   expect director.press("\r").contains("Pat is busy")
+}
+
+test "an actor who has the time fetches a costume from the wrong wing" {
+  var director = Director.new(queen_and_maid((420, :right)))
+  expect director.approve_ann().contains("Approved Ann's lane.")
+  expect director.plot("actor-ann.txt").contains("""
+        5:00  EXIT right
+        5:00  Cross to stage left (0:20)
+        5:20  Fetch Queen's costume from the left wing
+        5:20  Cross to stage right (0:20)
+        5:40  Change Maid to Queen, right wing, alone (1:20)
+              0:00 to spare
+    """)
+
+  screen = director.select("Queen's costume")
+  expect screen.contains("fetched at 5:00") and screen.contains("0:00 to spare")
+  expect screen.contains("Has     2:00 to deliver, from 3:00 L to 5:00 R")
+  expect screen.contains("Needs   0:20 to cross")
+  expect screen.contains("Fetch   2:00 = 0:40 to cross twice + 1:20 to change alone, of 2:00")
+  expect director.select("Maid to Queen")
+    .contains("Alone   2:00 = 0:40 to take off + 0:40 to put on + 0:40 to fetch")
+}
+
+test "a lane that lacks a delivery says which costume, and why" {
+  (maid_enters, row, problem) = each(
+    (280, "?    4:40  Queen's costume: needs a helper", "Queen's costume needs a helper"),
+    (281, "!    4:41  Queen's costume: 0:01 short to", "Queen's costume, 0:01 short to deliver"),
+  )
+
+  var director = Director.new(queen_and_maid((419, :right), (maid_enters, :left)))
+  screen = director.approve_ann()
+  expect screen.contains("Can't approve Ann: {problem}.")
+  expect screen.contains(row) and screen.contains("1 problem")
+  expect director.plot("actor-ann.txt").contains("PROBLEM: {problem}\n")
+
+  problems = director.press("3f")
+  expect problems.contains("Queen's costume") and not problems.contains("Maid to Queen")
+  expect problems.contains("1 problem")
+}
+
+test "a helped change can't do with a fetch" {
+  var director = Director.new(queen_and_maid((420, :right)))
+  _ = director.approve_ann()
+  screen = director.choose_pat("Maid to Queen")
+  expect screen.contains("No longer approved: Ann.") and screen.contains("needs a helper")
+}
+
+test "a lane says so if a carried role would strand a costume, far from its own gaps" {
+  // Ann leaves the Page's costume where the Maid's lies, until the Bear comes between them.
+  var play = play_of([
+    role("Maid", "Ann", [onstage(0, :right, 10, :right), onstage(600, :right, 610, :right)]),
+    role("Page", "Ann", [onstage(100, :left, 110, :left), onstage(900, :right, 910, :right)]),
+    role("Cook", "Ann", [onstage(750, :right, 840, :right)]),
+    role("Bear", none, [onstage(300, :left, 310, :right)]),
+  ])
+
+  var director = Director.new(play)
+  expect director.press("2").contains("0 problems")
+  expect director.press("\r").lines().any(row => row.starts_with("Ann") and row.contains("needs"))
+  expect director.press(down).contains("Page's costume: needs a helper")
 }

@@ -5,13 +5,13 @@ part of app
 // after the last helper stands for nobody.
 pub data Choice { gap: Gap, offers: List<Help?>, selected: Size }
 
-// Returns the gaps to list. One with no change and no walk has nothing to show.
-pub fn App.changes(self) -> List<Gap> {
-  lanes.all_gaps(@play()).filter(gap => {
+// Returns the chores to list. A gap with no change and no walk has nothing to show.
+pub fn App.changes(self) -> List<Chore> {
+  chores.in_play(@play()).filter(chore => {
     if @shows_only_problems {
-      gap.verdict(@play()).is_problem
+      chore.verdict(@play()).is_problem
     } else {
-      gap.is_change() or gap.walk > 0
+      chore.gap.is_change() or chore.gap.walk > 0
     }
   })
 }

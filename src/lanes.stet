@@ -1,4 +1,5 @@
 // An actor's way through the play, and the sums for each gap between an exit and the next entrance.
+import ./chores
 import ./play { Actor, Cue, Help, Place, Play, Side }
 import ./rules
 import ./times { Seconds }
@@ -16,6 +17,8 @@ pub data Gap {
   // Where the change is made. A helped one may be in either wing if no costume depends on it.
   wing: Side,
   allows_either_wing: Bool = false,
+  // If the new costume lies in the other wing, this is the actor's first entrance after leaving it.
+  stray_since: Seconds? = none,
 }
 
 // These are in order from the best to the worst.
@@ -99,6 +102,13 @@ pub fn Gap.ends(self, play: Play) -> Seconds {
 pub fn Gap.spare_alone(self) -> Int { @length() - @walk - @alone }
 
 pub fn Gap.spare_helped(self) -> Int { @length() - @walk - @helped }
+
+// What's left if the actor crosses for the costume, comes back and changes alone.
+pub fn Gap.spare_fetching(self, play: Play) -> Int { @spare_alone() - 2 * play.crossing }
+
+pub fn Gap.is_fetched(self, play: Play) -> Bool {
+  @stray_since is not none and play.at(@to).help is none and @spare_fetching(play) >= 0
+}
 
 // Whether a helper would make the change quicker, and quick enough.
 pub fn Gap.can_use_help(self) -> Bool { @helped < @alone and @spare_helped() >= 0 }
@@ -193,16 +203,21 @@ pub fn gaps(play: Play, actor: Str) -> List<Gap> {
   found
 }
 
-// Settles the wing of each change in one lane. No booking affects this, since a helper has the
-// choice of wing only if the costume that's left there is never wanted again.
+// Settles the wing of each change in one lane, and which costumes have to be brought. No booking
+// affects this, since a helper has the choice of wing only for a costume that's never wanted again.
 fn follow_costumes(edit gaps: List<Gap>) {
   for index in 0..gaps.size {
     gap = copy gaps[index]
-    if not gap.moves_costumes() or gap.exit.side == gap.enter.side { continue }
+    if not gap.moves_costumes() { continue }
 
+    crosses = gap.exit.side != gap.enter.side
     if left_by(gaps[..index], gap.to.role) is some(earlier) {
-      gaps[index].wing = earlier.wing
-    } else {
+      if crosses {
+        gaps[index].wing = earlier.wing
+      } else if earlier.wing != gap.wing {
+        gaps[index].stray_since = earlier.enter.time
+      }
+    } else if crosses {
       gaps[index].allows_either_wing = not puts_on(gaps[index + 1..], gap.from.role)
     }
   }
@@ -232,7 +247,8 @@ pub fn all_gaps(play: Play) -> List<Gap> {
   play.actors.flat_map(actor => gaps(play, actor.name)).sorted_by(gap => gap.begins())
 }
 
-// Whether the actor can get from each appearance to the next, with the helpers that are booked.
+// Whether the actor can get from each appearance to the next, and has each costume in time, with
+// the helpers that are booked.
 pub fn works(play: Play, actor: Str) -> Bool {
   claim result == (rules.never_meets(play, actor) and rules.gaps_are_covered(play, actor))
 
@@ -241,5 +257,5 @@ pub fn works(play: Play, actor: Str) -> Bool {
     if Gap.new(play, places[index - 1], places[index]).verdict(play).is_problem { return false }
   }
 
-  true
+  gaps(play, actor).filter_map(chores.delivery).all(chore => not chore.verdict(play).is_problem)
 }

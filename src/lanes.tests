@@ -79,9 +79,11 @@ test "a drawn lane lists each meeting and each gap once, and nothing else" (seed
   }
 }
 
-fn expected_outcome(play: Play, from: Place, to: Place) -> Text {
+fn expected_outcome(play: Play, from: Place, to: Place, delivery: Verdict?) -> Text {
   (alone, helped) = (model.lateness(play, from, to, false), model.lateness(play, from, to, true))
   match model.verdict(play, from, to) {
+    :fits if delivery == :fits => "{format(-alone - 2 * play.crossing)} to spare"
+    :fits if delivery?.is_problem == true => "{format(-alone)} to spare if delivered"
     :fits => "{format(-alone)} to spare"
     :helped => {
       help = play.at(to).help else panic("it's helped")
@@ -95,9 +97,18 @@ fn expected_outcome(play: Play, from: Place, to: Place) -> Text {
 
 test "a drawn lane is told which problem it has, and by how much" (seed: u64) {
   for plan in drawn.plans(seed, 5) {
-    for gap in all_gaps(plan.play) {
-      expect gap.verdict(plan.play) == model.verdict(plan.play, gap.from, gap.to)
-      expect wording.outcome(plan.play, gap) == expected_outcome(plan.play, gap.from, gap.to)
+    play = plan.play
+    for gap in all_gaps(play) {
+      delivery = model.delivery_verdict(play, gaps(play, gap.actor(play).name), gap)
+      expect gap.verdict(play) == model.verdict(play, gap.from, gap.to)
+      expect wording.outcome(play, chores.change(gap))
+        == expected_outcome(play, gap.from, gap.to, delivery)
+      expect chores.delivery(gap)?.verdict(play) == delivery
+
+      if chores.delivery(gap) is some(chore) and delivery == :too_short {
+        time = model.time_to_deliver(drawn.change_in(play, gap), gap) else panic("it's astray")
+        expect wording.outcome(play, chore) == "{format(play.crossing - time)} short to deliver"
+      }
     }
   }
 }

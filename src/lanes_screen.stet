@@ -2,7 +2,8 @@
 import extra/term_ui as ui
 import extra/tui { Frame, Run, Style }
 import ./app { App }
-import ./lanes { Gap, Verdict }
+import ./chores { Chore }
+import ./lanes { Verdict }
 import ./play { Play }
 import ./timeline
 import ./times { format }
@@ -94,7 +95,7 @@ fn show_lane(app: App, lane: Size) {
     span = app.zoom.span(play)
     if actor is some(name) {
       timeline.draw_bars(edit frame, span, play, lanes.lane(play, name), selected)
-      timeline.draw_marks(edit frame, span, play, lanes.gaps(play, name))
+      timeline.draw_marks(edit frame, span, play, chores.in_lane(play, name))
     } else {
       // These roles would cover each other up, so only the selected one is drawn.
       places = play.places().filter(place => selected == place.role)
@@ -111,23 +112,38 @@ fn status(app: App, lane: Size) -> (Text, Style) {
     return (count.with_noun("role", "roles"), Style { dim: true })
   }
 
-  gaps = lanes.gaps(play, name)
-  if app.carry is some(carry) {
-    verdicts = gaps.filter(gap => gap.involves(carry.role)).map(gap => gap.verdict(play))
-    worst = verdicts.max_by(verdict => Int(verdict)) else Verdict.fits
+  if app.carry is not none {
+    worst = worst_added(play, app.preview(0), name)
     return (
       fit(worst),
       Style { color: if worst.is_problem { timeline.color(worst) } else { :green } },
     )
   }
 
-  problems = gaps.count(gap => gap.verdict(play).is_problem)
+  problems = chores.in_lane(play, name).count(chore => chore.verdict(play).is_problem)
   if problems > 0 {
     return (problems.with_noun("problem", "problems"), Style { color: :red })
   }
 
   if play.actors[lane - 1].is_approved { return ("✓ approved", Style { color: :green }) }
   (if app.roles_in(lane).is_empty() { "no roles" } else { "ready" }, Style {})
+}
+
+// Returns the worst of the lane's chores that are new, or worse than they are `without` the carried
+// role. A role can change where a costume is left, and so cause a problem far from its own gaps.
+fn worst_added(play: Play, without: Play, actor: Str) -> Verdict {
+  before = Map.of(chores.in_lane(without, actor), chore => {
+    ((chore.gap.from, chore.gap.to, chore.kind), chore.verdict(without))
+  })
+
+  var worst = Verdict.fits
+  for chore in chores.in_lane(play, actor) {
+    verdict = chore.verdict(play)
+    was = before.get((chore.gap.from, chore.gap.to, chore.kind)) else Verdict.fits
+    if Int(verdict) > Int(was) and Int(verdict) > Int(worst) { worst = verdict }
+  }
+
+  worst
 }
 
 fn legend() {
@@ -177,24 +193,26 @@ fn details(app: App) {
 
     ui.styled_text(names)
 
-    gaps = lanes.gaps(play, app.actor_in(app.lane) else return)
-    for gap in gaps {
-      if gap.verdict(play).is_problem { gap_line(play, gap) }
+    lane = chores.in_lane(play, app.actor_in(app.lane) else return)
+    for chore in lane {
+      if chore.verdict(play).is_problem { chore_line(play, chore) }
     }
 
-    for gap in gaps {
-      if not gap.verdict(play).is_problem and selected is some(role) and gap.involves(role) {
-        gap_line(play, gap)
+    for chore in lane {
+      if not chore.verdict(play).is_problem
+          and selected is some(role)
+          and chore.gap.involves(role) {
+        chore_line(play, chore)
       }
     }
   })
 }
 
-fn gap_line(play: Play, gap: Gap) {
-  verdict = gap.verdict(play)
-  when = format(gap.begins()).pad_start(7)
-  ui.label(
-    "{timeline.mark(verdict)} {when}  {wording.roles(play, gap)}: {wording.outcome(play, gap)}",
-    style: Style { color: timeline.color(verdict) },
-  )
+fn chore_line(play: Play, chore: Chore) {
+  verdict = chore.verdict(play)
+  when = format(chore.opens).pad_start(7)
+  what = "{wording.subject(play, chore)}: {wording.outcome(play, chore)}"
+  ui.label("{timeline.mark(verdict)} {when}  {what}", style: Style {
+    color: timeline.color(verdict),
+  })
 }

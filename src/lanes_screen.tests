@@ -1,6 +1,9 @@
 import ./director { Director, down, escape, left, right, up }
 import ./drawn
+import ./edits
 import ./model
+import ./plan { Plan }
+import ./play { Kind, Place }
 import ./samples { onstage, play_of, role }
 
 // The Cook could follow the King with a helper, and would meet the Maid.
@@ -82,13 +85,30 @@ test "the selected lane stays in view when there are too many to show" {
   expect row_of(director.press(up.repeat(40)), "Not cast").ends_with("2 roles")
 }
 
-// Returns what the lane should have said of a role that's now in it.
-fn expected_word(play: Play, actor: Str, role: Size) -> Str {
-  var verdicts = List<Verdict>()
-  for gap in lanes.gaps(play, actor) {
-    if gap.from.role == role or gap.to.role == role {
-      verdicts.push(model.verdict(play, gap.from, gap.to))
+// Returns the verdict on each of the lane's changes and deliveries.
+fn verdicts_in(play: Play, actor: Str) -> List<(Place, Place, Kind, Verdict)> {
+  gaps = lanes.gaps(play, actor)
+  var found = List<(Place, Place, Kind, Verdict)>()
+  for gap in gaps {
+    found.push((gap.from, gap.to, :change, model.verdict(play, gap.from, gap.to)))
+    if model.delivery_verdict(play, gaps, gap) is some(verdict) {
+      found.push((gap.from, gap.to, :delivery, verdict))
     }
+  }
+
+  found
+}
+
+// Returns what the lane should have said of a role that's now in it, and wasn't in `without`.
+fn expected_word(play: Play, without: Play, actor: Str, role: Size) -> Str {
+  earlier = verdicts_in(without, actor)
+  var verdicts = List<Verdict>()
+  for (from, to, kind, verdict) in verdicts_in(play, actor) {
+    was_as_bad = earlier.any(was => {
+      (was.0, was.1, was.2) == (from, to, kind) and Int(was.3) >= Int(verdict)
+    })
+
+    if from.role == role or to.role == role or not was_as_bad { verdicts.push(verdict) }
   }
 
   if verdicts.has(:meets) { return "meets self" }
@@ -102,6 +122,9 @@ test "what a lane says of a carried role is what comes of putting it down there"
 ) {
   before = copy drawn.plans(seed, 1)[0].play
   carried = Int(choice) % before.roles.size
+  var uncast = copy before
+  edits.cast(edit uncast, carried, none)
+  without = copy Plan.new(uncast).play
   var director = Director.new(before)
   _ = director.press("2")
 
@@ -115,7 +138,7 @@ test "what a lane says of a carried role is what comes of putting it down there"
 
     _ = director.press("\r")
     after = copy director.app.play()
-    word = expected_word(after, actor.name, carried)
+    word = expected_word(after, without, actor.name, carried)
     expect after.roles[carried].actor == actor.name and after == shown
     expect from_afar.ends_with(word) and from_above.ends_with(word)
 

@@ -95,3 +95,17 @@ pub fn changes(play: Play, gaps: [Gap]) -> Map<Place, Change> {
 
   found
 }
+
+// Returns how long there is to deliver the gap's new costume, or none if it's in the right wing.
+pub fn time_to_deliver(change: Change, gap: Gap) -> Int? {
+  (side, since) = try change.lying
+  if change.wings.has(side) { none } else { gap.exit.time - since }
+}
+
+// The verdict on bringing the gap's new costume in a plan, or none if it's in the right wing.
+pub fn delivery_verdict(play: Play, gaps: [Gap], gap: Gap) -> Verdict? {
+  time = try time_to_deliver(try changes(play, gaps).get(gap.to), gap)
+  has_time_to_fetch = lateness(play, gap.from, gap.to, false) + 2 * play.crossing <= 0
+  if has_time_to_fetch and appearance(play, gap.to).help is none { return :fits }
+  if time >= play.crossing { :needs_helper } else { :too_short }
+}

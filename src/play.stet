@@ -9,6 +9,9 @@ pub type Side = left | right
 // An entrance or an exit.
 pub data Cue { time: Seconds, side: Side }
 
+// What has to be done before an entrance: the change, or bringing its costume from the other wing.
+pub type Kind = change | delivery
+
 // A helper's booking for the costume change before an entrance.
 pub data Help { helper: Text, side: Side, start: Seconds, end: Seconds }
   where start < end, "a change has to end after it starts"
@@ -51,6 +54,10 @@ pub data Refusal { message: Text }
 
 pub fn Side.letter(self) -> Str {
   if self is :left { "L" } else { "R" }
+}
+
+pub fn Side.other(self) -> Side {
+  if self is :left { :right } else { :left }
 }
 
 pub fn Cue.text(self) -> Text { "{times.format(@time)} {@side.letter()}" }

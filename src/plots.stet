@@ -1,6 +1,7 @@
 // The backstage plots: one sheet of plain text for each actor and each helper.
 import crc
 import unicode
+import ./chores { Chore }
 import ./lanes { Gap }
 import ./plan { Plan }
 import ./play { Actor, Play, Side }
@@ -123,13 +124,14 @@ fn offstage(play: Play, gap: Gap) -> Text {
   roles = wording.roles(play, gap)
   steps = match gap.verdict(play) {
     :fits => {
+      errand = if gap.is_fetched(play) { 2 * play.crossing } else { 0 }
+      start = gap.exit.time + errand + play.walk(gap.exit.side, gap.wing)
       what = "Change {roles}, {gap.wing.name} wing, alone ({format(gap.alone)})"
-      start = gap.exit.time + play.walk(gap.exit.side, gap.wing)
       change = if gap.is_change() { cue(start, what) } else { "" }
       crossing(play, gap.exit.time, gap.exit.side, gap.wing)
         + change
         + crossing(play, start + gap.alone, gap.wing, gap.enter.side)
-        + remark("{format(gap.spare_alone())} to spare")
+        + remark("{format(gap.spare_alone() - errand)} to spare")
     }
     :helped => {
       help = gap.help(play)
@@ -140,11 +142,24 @@ fn offstage(play: Play, gap: Gap) -> Text {
         + crossing(play, help.end, help.side, gap.enter.side)
         + remark("{format(spare)} to spare")
     }
-    :needs_helper | :too_short | :meets => remark("PROBLEM: {roles}, {wording.outcome(play, gap)}")
+    :needs_helper | :too_short | :meets => problem(play, chores.change(gap))
   }
 
-  steps + "\n"
+  bringing(play, gap) + steps + "\n"
 }
+
+// Tells the actor how a costume that lies in the wrong wing gets to them.
+fn bringing(play: Play, gap: Gap) -> Text {
+  chore = chores.delivery(gap) else return ""
+  if chore.verdict(play).is_problem { return problem(play, chore) }
+
+  (there, arrives) = (gap.wing.other(), gap.exit.time + play.crossing)
+  crossing(play, gap.exit.time, gap.wing, there)
+    + cue(arrives, "Fetch {wording.subject(play, chore)} from the {there.name} wing")
+    + crossing(play, arrives, there, gap.wing)
+}
+
+fn problem(play: Play, chore: Chore) -> Text { remark("PROBLEM: {wording.problem(play, chore)}") }
 
 fn helper_plot(play: Play, gaps: [Gap], helper: Str) -> Text {
   var changes = gaps.filter(gap => gap.verdict(play) is :helped and gap.help(play).helper == helper)

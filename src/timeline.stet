@@ -1,7 +1,8 @@
 // Draws appearances as bars along the running time.
 import unicode
 import extra/tui { Color, Frame, Style }
-import ./lanes { Gap, Verdict }
+import ./chores { Chore }
+import ./lanes { Verdict }
 import ./play { Place, Play }
 import ./times
 
@@ -100,10 +101,11 @@ pub fn draw_bars(edit frame: Frame, span: Span, play: Play, places: [Place], sel
   }
 }
 
-// The worst are drawn last, so that a mark is never hidden by a milder one.
-pub fn draw_marks(edit frame: Frame, span: Span, play: Play, gaps: [Gap]) {
-  for gap in gaps.sorted_by(gap => Int(gap.verdict(play))) {
-    verdict = gap.verdict(play)
+// A delivery is marked on its change's gap. The worst are drawn last, so that a mark is never
+// hidden by a milder one.
+pub fn draw_marks(edit frame: Frame, span: Span, play: Play, lane: [Chore]) {
+  for chore in lane.sorted_by(chore => Int(chore.verdict(play))) {
+    (gap, verdict) = (chore.gap, chore.verdict(play))
     if verdict is :fits { continue }
 
     (first, end) = span.cells(frame, gap.begins(), gap.ends(play))

@@ -1,10 +1,11 @@
-import ./samples { onstage, two_changes }
+import ./lanes
+import ./samples { onstage, queen_and_maid, two_changes }
 
 // Draws Ann's lane in 30 columns, which is 10 seconds each until it's zoomed.
 fn drawn(play: Play, zoom: Zoom = Zoom {}) -> Text {
   var frame = Frame.new((30, 1))
   draw_bars(edit frame, zoom.span(play), play, lanes.lane(play, "Ann"), none)
-  draw_marks(edit frame, zoom.span(play), play, lanes.gaps(play, "Ann"))
+  draw_marks(edit frame, zoom.span(play), play, chores.in_lane(play, "Ann"))
   frame.text()
 }
 
@@ -13,6 +14,11 @@ test "a lane shows its roles, and marks what's wrong between them" {
   expect drawn(two_changes(130, :left, 200)) == "King      ???Cook"
   expect drawn(two_changes(101, :left, 200)) == "King      !ook"
   expect drawn(two_changes(70, :left, 200)) == "King   XXXk"
+}
+
+test "a delivery that's lacking is marked on the gap for its change, and a fetch isn't" {
+  expect drawn(queen_and_maid((419, :right))) == "Que······Maid  ?????Queen"
+  expect drawn(queen_and_maid((420, :right))) == "Que······Maid  ······Queen"
 }
 
 test "the play's last second is in view" {

@@ -3,9 +3,9 @@ import extra/term_ui as ui
 import extra/tui { Run, Style }
 import ./app { App, Screen }
 import ./changes_screen
+import ./chores
 import ./forms { Form }
 import ./help_dialog
-import ./lanes
 import ./lanes_screen
 import ./plots_screen
 import ./roles_screen
@@ -85,7 +85,7 @@ fn fits(text: Str, columns: Size) -> Bool {
 
 fn summary(app: App) -> Text {
   play = app.play()
-  problems = lanes.all_gaps(play).count(gap => gap.verdict(play).is_problem)
+  problems = chores.in_play(play).count(chore => chore.verdict(play).is_problem)
   parts: List<Text> = [
     "{play.roles.count(role => role.actor is not none)}/{play.roles.size} cast",
     "{play.actors.count(actor => actor.is_approved)}/{play.actors.size} approved",

@@ -121,6 +121,10 @@ fn follow_actor(play: Play, actor: Actor, text: Str) -> List<Dressing> {
           })
         }
       }
+      (some(time), ["Fetch", _, "costume", "from", "the", wing, "wing"]) => {
+        walker.act(time, side(wing), 0)
+      }
+      (none, ["PROBLEM", _, "costume", ..]) => expect not actor.is_approved
       (none, [spare, "to", "spare"]) => {
         expect walker.free_at + seconds(spare) == next_entrance(lines[index..]).0
       }

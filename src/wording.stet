@@ -1,4 +1,5 @@
-// How a gap is put into words, on the screen and in the plots.
+// How a chore is put into words, on the screen and in the plots.
+import ./chores { Chore }
 import ./lanes { Gap }
 import ./play { Place, Play }
 import ./times { format }
@@ -9,8 +10,32 @@ pub fn roles(play: Play, gap: Gap) -> Text {
   if gap.is_change() { "{from} to {to}" } else { "{to} again" }
 }
 
-pub fn outcome(play: Play, gap: Gap) -> Text {
+pub fn costume(play: Play, role: Size) -> Text { "{play.roles[role].name}'s costume" }
+
+pub fn subject(play: Play, chore: Chore) -> Text {
+  if chore.kind is :change { roles(play, chore.gap) } else { costume(play, chore.gap.to.role) }
+}
+
+pub fn outcome(play: Play, chore: Chore) -> Text {
+  if chore.kind is :change { return change_outcome(play, chore.gap) }
+
+  match chore.verdict(play) {
+    :fits => "fetched at {format(chore.gap.exit.time)}"
+    :needs_helper => "needs a helper"
+    else => "{format(-chore.spare_to_deliver(play))} short to deliver"
+  }
+}
+
+// Says what's wrong with a chore that has a problem.
+pub fn problem(play: Play, chore: Chore) -> Text {
+  is_sentence = chore.kind is :delivery and chore.verdict(play) is :needs_helper
+  "{subject(play, chore)}{if is_sentence { "" } else { "," }} {outcome(play, chore)}"
+}
+
+fn change_outcome(play: Play, gap: Gap) -> Text {
   match gap.verdict(play) {
+    :fits if gap.is_fetched(play) => "{format(gap.spare_fetching(play))} to spare"
+    :fits if gap.stray_since is not none => "{format(gap.spare_alone())} to spare if delivered"
     :fits => "{format(gap.spare_alone())} to spare"
     :helped => "with {gap.help(play).helper} at {format(gap.help(play).start)}"
     :needs_helper => "{format(-gap.spare_alone())} short, needs a helper"
