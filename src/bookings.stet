@@ -1,7 +1,7 @@
 // Booking helpers for costume changes.
 import ./lanes { Gap }
 import ./play { Help, Place, Play, Side }
-import ./rota { Job, Window }
+import ./rota { Job, Slot, Window }
 import ./rules
 
 pub fn count(play: Play) -> Size {
@@ -163,10 +163,8 @@ fn book_among(edit play: Play, gaps: [Gap], wanted: Gap, helper: Str) -> Bool {
   claim if rules.helpers_are_apart(old play) { rules.helpers_are_apart(play) }
 
   rush = rush_around(play, gaps, wanted, helper)
-  as_booked = rush.map(gap => if gap == wanted { job(play, gap) } else { fixed_job(play, gap) })
-  found = rota.timetable(as_booked, play.crossing)
-    else rota.timetable(rush.map(gap => job(play, gap)), play.crossing)
-  slots = found else return false
+  jobs = rush.map(gap => job(play, gap, if gap == wanted { none } else { play.at(gap.to).help }))
+  slots = rota.make_room(jobs, play.crossing) else return false
 
   for index, gap in rush {
     invariant every place: Place {
@@ -252,23 +250,15 @@ fn sides(gap: Gap) -> List<Side> {
   if gap.allows_either_wing { [gap.exit.side, gap.enter.side] } else { [gap.wing] }
 }
 
-fn job(play: Play, gap: Gap) -> Job {
+fn job(play: Play, gap: Gap, help: Help?) -> Job {
   windows = sides(gap).map(side => Window {
     side,
     earliest: gap.exit.time + play.walk(gap.exit.side, side),
     latest: gap.enter.time - play.walk(side, gap.enter.side) - gap.helped,
   })
 
-  Job { length: gap.helped, windows }
-}
-
-// A change that's booked already, as a job that can't be moved.
-fn fixed_job(play: Play, gap: Gap) -> Job {
-  help = play.at(gap.to).help else panic("the rest of a rush is booked")
-  Job {
-    length: gap.helped,
-    windows: [Window { side: help.side, earliest: help.start, latest: help.start }],
-  }
+  booked = help.map(known => Slot { side: known.side, start: known.start })
+  Job { length: gap.helped, windows, booked }
 }
 
 // Apart from the change before `wanted`, which may go to this helper, no change gains or loses a

@@ -1,10 +1,12 @@
-// Finds an order and times in which one helper can do a set of changes.
+// Finds an order and times in which one helper can do a set of changes and deliveries.
 import ./play { Side }
 
-// On this side of the stage, a change can start at any time from `earliest` to `latest`.
+// On this side of the stage, a job can start at any time from `earliest` to `latest`.
 pub data Window { side: Side, earliest: Int, latest: Int }
 
-pub data Job { length: Int, windows: List<Window> }
+// A delivery `crosses`, so it ends on the other side. `booked` is when the job is done as things
+// are.
+pub data Job { length: Int, windows: List<Window>, crosses: Bool = false, booked: Slot? = none }
 
 pub data Slot { side: Side, start: Int }
 
@@ -14,6 +16,58 @@ type Route { slots: List<Slot?>, side: Side? = none, free_at: Int = 0 }
 // The search follows at most this many routes at once. Eleven jobs can't make more, so it misses
 // nothing unless a rush has more than that. A narrow search goes first, since it usually succeeds.
 const search_widths = [4, 1000]
+
+const most_to_move = 11
+
+// Returns a slot for each of these jobs, all of which are booked but one, or none if no timetable
+// was found. The new job goes as early as it can without moving the others, if it can at all.
+pub fn make_room(jobs: [Job], crossing: Int) -> List<Slot>? {
+  newcomer = jobs.find_where(job => job.booked is none) else panic("one job is new")
+  if retime(jobs, [newcomer], crossing) is some(slots) { return slots }
+  if not jobs.any(job => job.crosses) { return timetable(jobs, crossing) }
+
+  // A delivery's window can join jobs that are hours apart into one rush. So only the nearest may
+  // move, and each of those stays if the others can make room without it, the farthest first.
+  var movable = List.filled_by(jobs.size, index => Size(index))
+  movable.sort_by(index => (index != newcomer, jobs[index].distance_from(jobs[newcomer])))
+  movable.truncate(most_to_move)
+
+  // This is much the quickest way to find that a helper is busy.
+  _ = try timetable(movable.map(index => jobs[index]).filter(job => not job.crosses), crossing)
+
+  var slots = try retime(jobs, movable, crossing)
+  for position in reverse 1..movable.size {
+    index = movable[position]
+    others = movable.filter(other => other != index)
+    if jobs[index].booked != slots[index] { slots = retime(jobs, others, crossing) else continue }
+    movable = others
+  }
+
+  slots
+}
+
+// Finds a timetable in which only the `movable` jobs leave their bookings.
+fn retime(jobs: [Job], movable: [Size], crossing: Int) -> List<Slot>? {
+  from = movable.map(index => jobs[index].opens()).min() else panic("the new job is movable")
+  until = movable.map(index => jobs[index].closes()).max() else panic("the new job is movable")
+
+  var searched = List<Job>(), indexes = List<Size>()
+  for index, job in jobs {
+    if movable.has(index) {
+      searched.push(job)
+    } else {
+      Slot { side, start } = job.booked else panic("the new job is movable")
+      if start + job.length + crossing < from or until + crossing < start { continue }
+      searched.push(Job { ..job, windows: [Window { side, earliest: start, latest: start }] })
+    }
+
+    indexes.push(index)
+  }
+
+  var slots = jobs.map(job => job.booked)
+  for position, slot in try timetable(searched, crossing) { slots[indexes[position]] = slot }
+  slots.map(slot => slot else panic("the new job was in the search"))
+}
 
 // Returns a slot for each job, or none if no timetable was found.
 pub fn timetable(jobs: [Job], crossing: Int) -> List<Slot>? {
@@ -28,6 +82,18 @@ pub fn timetable(jobs: [Job], crossing: Int) -> List<Slot>? {
 
 fn Job.deadline(self) -> Int {
   @windows.map(window => window.latest).max() else panic("a job has a window")
+}
+
+fn Job.opens(self) -> Int {
+  @windows.map(window => window.earliest).min() else panic("a job has a window")
+}
+
+fn Job.closes(self) -> Int { @deadline() + @length }
+
+// How long before or after the time that the other job has, this one is booked.
+fn Job.distance_from(self, other: Job) -> Int {
+  start = @booked?.start else return 0
+  max(max(other.opens() - start - @length, start - other.closes()), 0)
 }
 
 fn search(jobs: [Job], crossing: Int, width: Size) -> Route? {
@@ -49,12 +115,13 @@ fn search(jobs: [Job], crossing: Int, width: Size) -> Route? {
 
           var done = route.slots.map(slot => slot is not none)
           done[index] = true
-          key = (done, window.side)
+          side = if jobs[index].crosses { window.side.other() } else { window.side }
+          key = (done, side)
           if quickest.get(key) is some(rival) and rival.free_at <= free_at { continue }
 
           var slots = copy route.slots
           slots[index] = Slot { side: window.side, start }
-          quickest[key] = Route { slots, side: window.side, free_at }
+          quickest[key] = Route { slots, side, free_at }
         }
       }
     }
