@@ -5,9 +5,9 @@ import ./bookings
 import ./chores { Chore }
 import ./edits { Item }
 import ./forms { Form, Subject }
-import ./lanes { Gap }
+import ./lanes
 import ./plan { Plan }
-import ./play { Help, Place, Play }
+import ./play { ChoreId, Help, Play }
 import ./plots { Sheet }
 import ./rules
 import ./timeline { Zoom }
@@ -45,8 +45,8 @@ pub data App {
   form: Form? = none,
   // What the last key did, if the screen doesn't make that plain.
   notice: Text = "",
-  // The entrances whose booked changes the last key moved. The notice goes on to name their actors.
-  moved: List<Place> = [],
+  // The bookings that the last key moved. The notice goes on to name their actors.
+  moved: List<ChoreId> = [],
 }
 
 pub fn App.new(take plan: Plan) -> App {

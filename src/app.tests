@@ -112,7 +112,7 @@ fn App.carry_out(edit self, step: Step) -> Place? {
     :chose(change, helper) => {
       gaps = @changes().map(chore => chore.gap).filter(gap => gap.can_use_help())
       gap = try gaps.get(change % max(gaps.size, 1))
-      @offer_helpers(gap)
+      @offer_helpers(chores.change(gap))
       if edit @choice is some(choice) { choice.selected = helper % (choice.offers.size + 1) }
       @accept_choice()
       return gap.to

@@ -1,52 +1,51 @@
-// Booking helpers for costume changes.
-import ./lanes { Gap }
-import ./play { Help, Place, Play, Side }
+// Booking helpers for costume changes and deliveries.
+import ./chores { Chore }
+import ./play { ChoreId, Help, Kind, Place, Play, Side }
 import ./rota { Job, Slot, Window }
 import ./rules
 
-pub fn count(play: Play) -> Size {
-  play.places().count(place => play.at(place).help is not none)
-}
+pub fn count(play: Play) -> Size { play.booked().size }
 
-// Returns the entrances whose booking has kept its helper, but has another start or wing. The two
+// Returns the chores whose booking has kept its helper, but has another start or wing. The two
 // plays have the same roles and entrances.
-pub fn moved(before: Play, after: Play) -> List<Place> {
-  before.places().filter(place => {
-    before.at(place).help is some(was)
-      and after.at(place).help is some(now)
+pub fn moved(before: Play, after: Play) -> List<ChoreId> {
+  before.booked().filter(id => {
+    before.booking(id) is some(was)
+      and after.booking(id) is some(now)
       and now.helper == was.helper
       and (now.start != was.start or now.side != was.side)
   })
 }
 
-// Books this helper for a change that can use help, in place of any other. The helper's nearby
-// changes are moved within their gaps if they have to be. Returns false, and changes nothing, if
-// there's still no room.
-pub fn book(edit play: Play, gap: Gap, helper: Str) -> Bool {
+// Books this helper for a chore that can use help, in place of any other. The helper's nearby
+// jobs are moved if they have to be. Returns false, and changes nothing, if there's still no room.
+pub fn book(edit play: Play, chore: Chore, helper: Str) -> Bool {
   claim rules.only_bookings_differ(old play, play)
   claim if not result { play == old play }
-  claim only_moves_aside(old play, play, gap.to, helper)
-  claim if result and lanes.all_gaps(old play).has(gap) { rules.helper_at(play, gap.to) == helper }
+  claim only_moves_aside(old play, play, chore.id(), helper)
+  claim if result and chores.in_play(old play).has(chore) {
+    rules.helper_at(play, chore.id()) == helper
+  }
 
-  book_among(edit play, lanes.all_gaps(play), gap, helper)
+  book_among(edit play, chores.in_play(play), chore, helper)
 }
 
 // Books a helper for each change that needs one, where one is free. Earlier changes go first.
 pub fn book_all(edit play: Play) {
   claim rules.only_bookings_differ(old play, play)
 
-  gaps = lanes.all_gaps(play)
-  for gap in gaps {
-    if gap.verdict(play) is not :needs_helper { continue }
+  listed = chores.in_play(play)
+  for chore in listed {
+    if chore.kind is :delivery or chore.verdict(play) is not :needs_helper { continue }
     for helper in copy play.helpers {
-      if book_among(edit play, gaps, gap, helper) { break }
+      if book_among(edit play, listed, chore, helper) { break }
     }
   }
 }
 
 // Brings the bookings into line after an edit. Those that still fit go first, so an edit in one
-// lane never takes a helper from another. Next come the changes that an actor can't make alone, and
-// the rest get the room that's left.
+// lane never takes a helper from another. Next come those that an actor can't do without, and the
+// rest get the room that's left.
 pub fn rebook(edit play: Play) {
   claim rules.only_bookings_differ(old play, play)
   claim rules.helpers_are_apart(play)
@@ -54,283 +53,322 @@ pub fn rebook(edit play: Play) {
   claim rules.adds_no_booking(old play, play)
   claim rules.keeps_what_fits(old play, play)
 
-  (before, gaps) = (copy play, lanes.all_gaps(play))
+  (before, listed) = (copy play, chores.in_play(play))
   release_all(edit play)
 
-  var misfits = List<Gap>()
-  for index, gap in gaps {
-    // The bookings come back one at a time, each as it was and in a gap that it suits.
-    invariant are_booked_in(play, gaps)
+  var misfits = List<Chore>()
+  for index, chore in listed {
+    // The bookings come back one at a time, each as it was and for a chore that it suits.
+    invariant are_booked_in(play, listed)
     invariant has_some_of(before, play)
-    invariant every done in gaps[..index] {
-      if rules.still_fits(before, done.to) and done.exit.time <= done.enter.time {
-        rules.booking(play, done.to) is not none
+    invariant every done in listed[..index] {
+      if rules.still_fits(before, done.id()) and done.gap.exit.time <= done.gap.enter.time {
+        rules.booking(play, done.id()) is not none
       }
     }
 
-    invariant every each in misfits { is_misfit(before, gaps, each) }
+    invariant every each in misfits { is_misfit(before, listed, each) }
 
-    help = before.at(gap.to).help else continue
+    help = before.booking(chore.id()) else continue
 
     // A booking that still fits passes all of the tests below.
-    proof fitting_booking_is_accepted(before, play, gap, help)
-    if not gap.can_use_help() { continue }
-    if not (is_clear(before, gap.to, help) and reserve(edit play, gap, help)) { misfits.push(gap) }
+    proof fitting_booking_is_accepted(before, play, chore, help)
+    if not chore.can_use_help(play) { continue }
+    if not (is_clear(before, chore.id(), help) and reserve(edit play, chore, help)) {
+      misfits.push(chore)
+    }
   }
 
-  refit(edit play, before, gaps, misfits.filter(gap => gap.spare_alone() < 0))
-  refit(edit play, before, gaps, misfits.filter(gap => gap.spare_alone() >= 0))
-  proof booked_in_real_gaps(before, play, gaps)
+  (needed, optional) = (
+    misfits.filter(chore => chore.is_needed(play)),
+    misfits.filter(chore => not chore.is_needed(play)),
+  )
+  refit(edit play, before, listed, needed)
+  refit(edit play, before, listed, optional)
+  proof booked_in_real_gaps(before, play, listed)
 }
 
-// Gives these changes the helpers that they had before. Each keeps its time and wing if it can. The
+// Gives these chores the helpers that they had before. Each keeps its time and wing if it can. The
 // others are then moved, or else dropped.
-fn refit(edit play: Play, before: Play, gaps: [Gap], misfits: [Gap]) {
-  proved require every gap in misfits { is_misfit(before, gaps, gap) }
-  proved require is_rebooking(before, play, gaps)
-  claim is_rebooking(before, play, gaps)
+fn refit(edit play: Play, before: Play, listed: [Chore], misfits: [Chore]) {
+  proved require every chore in misfits { is_misfit(before, listed, chore) }
+  proved require is_rebooking(before, play, listed)
+  claim is_rebooking(before, play, listed)
 
-  var displaced = List<(Gap, Text)>()
-  for gap in misfits {
-    invariant is_rebooking(before, play, gaps)
+  var displaced = List<(Chore, Text)>()
+  for chore in misfits {
+    invariant is_rebooking(before, play, listed)
     invariant every (each, helper) in displaced {
-      is_misfit(before, gaps, each) and rules.helper_at(before, each.to) == helper
+      is_misfit(before, listed, each) and rules.helper_at(before, each.id()) == helper
     }
 
-    help = before.at(gap.to).help else panic("a misfit had a booking")
-    if not reserve(edit play, gap, help) { displaced.push((gap, help.helper)) }
+    help = before.booking(chore.id()) else panic("a misfit had a booking")
+    if not reserve(edit play, chore, help) { displaced.push((chore, help.helper)) }
   }
 
-  for (gap, helper) in displaced {
+  for (chore, helper) in displaced {
     // This moves only the bookings of a helper who had one that didn't fit, and unbooks nobody.
-    invariant is_rebooking(before, play, gaps)
+    invariant is_rebooking(before, play, listed)
 
-    _ = book_among(edit play, gaps, gap, helper)
+    _ = book_among(edit play, listed, chore, helper)
   }
 }
 
 fn release_all(edit play: Play) {
   claim rules.only_bookings_differ(old play, play)
-  claim every role in play.roles { role.appearances.all(appearance => appearance.help is none) }
+  claim every role in play.roles {
+    role.appearances.all(appearance => appearance.help is none and appearance.delivery is none)
+  }
 
   for edit role in play.roles { role.release_helpers() }
 }
 
-// Every booking is made here. Returns false if it doesn't suit the gap, or if the helper can't be
+// Every booking is made here. Returns false if it doesn't suit the chore, or if the helper can't be
 // there for all of it.
-fn reserve(edit play: Play, gap: Gap, help: Help) -> Bool {
-  claim result == (gap.is_suited_by(play, help) and rules.is_clear(old play, gap.to, help))
-  claim every place: Place {
-    rules.booking(play, place)
-      == if result and place == gap.to { help } else { rules.booking(old play, place) }
+fn reserve(edit play: Play, chore: Chore, help: Help) -> Bool {
+  claim result == (chore.is_suited_by(play, help) and rules.is_clear(old play, chore.id(), help))
+  claim every id: ChoreId {
+    rules.booking(play, id)
+      == if result and id == chore.id() { help } else { rules.booking(old play, id) }
   }
 
   claim rules.only_bookings_differ(old play, play)
   claim if rules.helpers_are_apart(old play) { rules.helpers_are_apart(play) }
 
-  if not (gap.is_suited_by(play, help) and is_clear(play, gap.to, help)) { return false }
+  if not (chore.is_suited_by(play, help) and is_clear(play, chore.id(), help)) { return false }
 
-  play.at(gap.to).help = help
+  play.set_booking(chore.id(), help)
   true
 }
 
 // Whether no other booking keeps this one's helper from being there.
-fn is_clear(play: Play, place: Place, help: Help) -> Bool {
-  claim result == rules.is_clear(play, place, help)
+fn is_clear(play: Play, id: ChoreId, help: Help) -> Bool {
+  claim result == rules.is_clear(play, id, help)
 
   for index, role in play.roles {
     for number, other in role.appearances {
-      booked = other.help else continue
-      if clash(play, booked, help) and place != Place { role: index, number } { return false }
+      place = Place { role: index, number }
+      if other.help is some(booked)
+          and clash(play, :change, booked, id.kind, help)
+          and id != ChoreId { place, kind: :change } {
+        return false
+      }
+
+      if other.delivery is some(booked)
+          and clash(play, :delivery, booked, id.kind, help)
+          and id != ChoreId { place, kind: :delivery } {
+        return false
+      }
     }
   }
 
   true
 }
 
-fn clash(play: Play, a: Help, b: Help) -> Bool {
-  walk = play.walk(a.side, b.side)
-  a.end + walk > b.start and b.end + walk > a.start and a.helper == b.helper
+fn clash(play: Play, a_kind: Kind, a: Help, b_kind: Kind, b: Help) -> Bool {
+  a.end + play.walk(a.ends_in(a_kind), b.side) > b.start
+    and b.end + play.walk(b.ends_in(b_kind), a.side) > a.start
+    and a.helper == b.helper
 }
 
-fn book_among(edit play: Play, gaps: [Gap], wanted: Gap, helper: Str) -> Bool {
-  require wanted.can_use_help()
-  claim if result and gaps.has(wanted) { rules.helper_at(play, wanted.to) == helper }
+fn book_among(edit play: Play, listed: [Chore], wanted: Chore, helper: Str) -> Bool {
+  require wanted.can_use_help(play)
+  claim if result and listed.has(wanted) { rules.helper_at(play, wanted.id()) == helper }
   claim if not result { play == old play }
-  claim only_moves_aside(old play, play, wanted.to, helper)
-  claim if are_booked_in(old play, gaps) { are_booked_in(play, gaps) }
+  claim only_moves_aside(old play, play, wanted.id(), helper)
+  claim if are_booked_in(old play, listed) { are_booked_in(play, listed) }
   claim rules.only_bookings_differ(old play, play)
   claim if rules.helpers_are_apart(old play) { rules.helpers_are_apart(play) }
 
-  rush = rush_around(play, gaps, wanted, helper)
-  jobs = rush.map(gap => job(play, gap, if gap == wanted { none } else { play.at(gap.to).help }))
+  rush = rush_around(play, listed, wanted, helper)
+  jobs = rush.map(
+    chore => job(play, chore, if chore == wanted { none } else { play.booking(chore.id()) })
+  )
   slots = rota.make_room(jobs, play.crossing) else return false
 
-  for index, gap in rush {
-    invariant every place: Place {
-      rules.booking(play, place) == rules.booking(old play, place)
-        or rush.any(each => each.to == place)
+  // A rush can be long, so the bookings that stay as they are aren't made again.
+  for index, chore in rush {
+    invariant every id: ChoreId {
+      rules.booking(play, id) == rules.booking(old play, id) or rush.any(each => each.id() == id)
     }
 
-    invariant if are_booked_in(old play, gaps) { are_booked_in(play, gaps) }
+    invariant if are_booked_in(old play, listed) { are_booked_in(play, listed) }
 
-    play.at(gap.to).help = none
+    if jobs[index].booked != slots[index] { play.set_booking(chore.id(), none) }
   }
 
-  for index, gap in rush {
-    invariant every place: Place {
-      rules.booking(play, place) == rules.booking(old play, place)
-        or rush.any(each => each.to == place)
+  for index, chore in rush {
+    invariant every id: ChoreId {
+      rules.booking(play, id) == rules.booking(old play, id) or rush.any(each => each.id() == id)
     }
 
-    invariant every i in 0..index { rules.helper_at(play, rush[i].to) == helper }
-    invariant if are_booked_in(old play, gaps) { are_booked_in(play, gaps) }
+    invariant every i in 0..index { rules.helper_at(play, rush[i].id()) == helper }
+    invariant if are_booked_in(old play, listed) { are_booked_in(play, listed) }
+
+    if play.booking(chore.id())?.helper == helper { continue }
 
     slot = slots[index]
-    help = Help { helper, side: slot.side, start: slot.start, end: slot.start + gap.helped }
-    if not reserve(edit play, gap, help) { panic("a timetable can be kept") }
+    help = Help { helper, side: slot.side, start: slot.start, end: slot.start + chore.length(play) }
+    if not reserve(edit play, chore, help) { panic("a timetable can be kept") }
   }
 
   true
 }
 
-// Returns `wanted`, with those of the helper's changes that follow each other too closely to be
-// timed apart from it. `gaps` is in order of time.
-fn rush_around(play: Play, gaps: [Gap], wanted: Gap, helper: Str) -> List<Gap> {
-  claim every gap in result { gaps.has(gap) and is_rival(play, gap, wanted, helper) }
-  claim if gaps.has(wanted) { result.has(wanted) }
+// Returns `wanted`, with those of the helper's jobs that follow each other too closely to be
+// timed apart from it. `listed` is in order of time.
+fn rush_around(play: Play, listed: [Chore], wanted: Chore, helper: Str) -> List<Chore> {
+  claim every chore in result { listed.has(chore) and is_rival(play, chore, wanted, helper) }
+  claim if listed.has(wanted) { result.has(wanted) }
 
-  // None of the helper's changes that's left out can clash with one that's in.
-  claim if are_in_order(play, gaps, wanted, helper) {
-    every outside in gaps, inside in result {
+  // None of the helper's jobs that's left out can clash with one that's in.
+  claim if are_in_order(play, listed, wanted, helper) {
+    every outside in listed, inside in result {
       if is_rival(play, outside, wanted, helper) and not result.has(outside) {
         is_well_before(play, outside, inside) or is_well_before(play, inside, outside)
       }
     }
   }
 
-  var rush = List<Gap>(), clear_at = 0
-  for index, gap in gaps {
+  var rush = List<Chore>(), clear_at = 0
+  for index, chore in listed {
     invariant every each in rush {
-      gaps[..index].has(each) and is_rival(play, each, wanted, helper)
+      listed[..index].has(each) and is_rival(play, each, wanted, helper)
     }
 
-    invariant every each in gaps[..index] {
-      if is_rival(play, each, wanted, helper) { each.enter.time + play.crossing <= clear_at }
+    invariant every each in listed[..index] {
+      if is_rival(play, each, wanted, helper) { each.closes + play.crossing <= clear_at }
     }
 
-    invariant if are_in_order(play, gaps, wanted, helper) {
-      every outside in gaps[..index] {
+    invariant if are_in_order(play, listed, wanted, helper) {
+      every outside in listed[..index] {
         if is_rival(play, outside, wanted, helper) and not rush.has(outside) {
           rush.size > 0 and is_well_before(play, outside, rush[0])
         }
       }
     }
 
-    invariant if are_in_order(play, gaps, wanted, helper) {
-      every each in rush { rush[0].exit.time <= each.exit.time }
+    invariant if are_in_order(play, listed, wanted, helper) {
+      every each in rush { rush[0].opens <= each.opens }
     }
 
-    is_helpers = play.at(gap.to).help is some(help) and help.helper == helper
-    if not is_helpers and gap != wanted { continue }
+    is_helpers = play.booking(chore.id()) is some(help) and help.helper == helper
+    if not is_helpers and chore != wanted { continue }
 
-    if gap.exit.time >= clear_at {
+    if chore.opens >= clear_at {
       if rush.has(wanted) { break }
       rush.clear()
     }
 
-    rush.push(gap)
-    clear_at = max(clear_at, gap.enter.time + play.crossing)
+    rush.push(chore)
+    clear_at = max(clear_at, chore.closes + play.crossing)
   }
 
   rush
 }
 
-fn sides(gap: Gap) -> List<Side> {
-  if gap.allows_either_wing { [gap.exit.side, gap.enter.side] } else { [gap.wing] }
+fn job(play: Play, chore: Chore, help: Help?) -> Job {
+  Job {
+    length: chore.length(play),
+    windows: windows(play, chore),
+    crosses: chore.kind is :delivery,
+    booked: help.map(known => Slot { side: known.side, start: known.start }),
+  }
 }
 
-fn job(play: Play, gap: Gap, help: Help?) -> Job {
-  windows = sides(gap).map(side => Window {
+fn windows(play: Play, chore: Chore) -> List<Window> {
+  (gap, latest) = (chore.gap, chore.closes - chore.length(play))
+  if chore.kind is :delivery {
+    return [Window { side: gap.wing.other(), earliest: chore.opens, latest }]
+  }
+
+  sides: List<Side> = if gap.allows_either_wing {
+    [gap.exit.side, gap.enter.side]
+  } else {
+    [gap.wing]
+  }
+
+  sides.map(side => Window {
     side,
-    earliest: gap.exit.time + play.walk(gap.exit.side, side),
-    latest: gap.enter.time - play.walk(side, gap.enter.side) - gap.helped,
+    earliest: chore.opens + play.walk(gap.exit.side, side),
+    latest: latest - play.walk(side, gap.enter.side),
   })
-
-  booked = help.map(known => Slot { side: known.side, start: known.start })
-  Job { length: gap.helped, windows, booked }
 }
 
-// Apart from the change before `wanted`, which may go to this helper, no change gains or loses a
-// helper, and no other helper's is moved.
-pub spec fn only_moves_aside(before: Play, after: Play, wanted: Place, helper: Str) -> Bool {
-  every place: Place {
-    rules.booking(after, place) == rules.booking(before, place)
-      or (rules.helper_at(after, place) == helper
-        and (place == wanted or rules.helper_at(before, place) == helper))
+// Apart from `wanted`, which may go to this helper, no chore gains or loses a helper, and no other
+// helper's is moved.
+pub spec fn only_moves_aside(before: Play, after: Play, wanted: ChoreId, helper: Str) -> Bool {
+  every id: ChoreId {
+    rules.booking(after, id) == rules.booking(before, id)
+      or (rules.helper_at(after, id) == helper
+        and (id == wanted or rules.helper_at(before, id) == helper))
   }
 }
 
-spec fn is_rival(play: Play, gap: Gap, wanted: Gap, helper: Str) -> Bool {
-  gap == wanted or rules.helper_at(play, gap.to) == helper
+spec fn is_rival(play: Play, chore: Chore, wanted: Chore, helper: Str) -> Bool {
+  chore == wanted or rules.helper_at(play, chore.id()) == helper
 }
 
-// The changes that compete for this helper are listed in the order that their actors go off.
-spec fn are_in_order(play: Play, gaps: [Gap], wanted: Gap, helper: Str) -> Bool {
-  every i in 0..gaps.size, j in i + 1..gaps.size {
-    if is_rival(play, gaps[i], wanted, helper) and is_rival(play, gaps[j], wanted, helper) {
-      gaps[i].exit.time <= gaps[j].exit.time
+// The chores that compete for this helper are listed in the order that they can begin.
+spec fn are_in_order(play: Play, listed: [Chore], wanted: Chore, helper: Str) -> Bool {
+  every i in 0..listed.size, j in i + 1..listed.size {
+    if is_rival(play, listed[i], wanted, helper) and is_rival(play, listed[j], wanted, helper) {
+      listed[i].opens <= listed[j].opens
     }
   }
 }
 
-// A helper has time to cross between these, wherever in their gaps the two changes are made.
-spec fn is_well_before(play: Play, first: Gap, second: Gap) -> Bool {
-  first.enter.time + play.crossing <= second.exit.time
+// A helper has time to cross between these, whenever each of the two is done.
+spec fn is_well_before(play: Play, first: Chore, second: Chore) -> Bool {
+  first.closes + play.crossing <= second.opens
 }
 
-// Each booking suits one of these gaps.
-spec fn are_booked_in(play: Play, gaps: [Gap]) -> Bool {
-  every place: Place {
-    if rules.booking(play, place) is some(help) {
-      any gap in gaps { gap.to == place and gap.is_suited_by(play, help) }
+// Each booking suits one of these chores.
+spec fn are_booked_in(play: Play, listed: [Chore]) -> Bool {
+  every id: ChoreId {
+    if rules.booking(play, id) is some(help) {
+      any chore in listed { chore.id() == id and chore.is_suited_by(play, help) }
     }
   }
 }
 
-// The gap had a booking that no longer fits.
-spec fn is_misfit(before: Play, gaps: [Gap], gap: Gap) -> Bool {
-  gaps.has(gap)
-    and rules.booking(before, gap.to) is not none
-    and not rules.still_fits(before, gap.to)
+// The chore had a booking that no longer fits.
+spec fn is_misfit(before: Play, listed: [Chore], chore: Chore) -> Bool {
+  listed.has(chore)
+    and rules.booking(before, chore.id()) is not none
+    and not rules.still_fits(before, chore.id())
 }
 
 // What holds from the time that the bookings which still fit are back.
-spec fn is_rebooking(before: Play, now: Play, gaps: [Gap]) -> Bool {
+spec fn is_rebooking(before: Play, now: Play, listed: [Chore]) -> Bool {
   rules.only_bookings_differ(before, now)
     and rules.helpers_are_apart(now)
-    and are_booked_in(now, gaps)
+    and are_booked_in(now, listed)
     and rules.adds_no_booking(before, now)
     and rules.keeps_what_fits(before, now)
 }
 
-proof fn fitting_booking_is_accepted(before: Play, now: Play, gap: Gap, help: Help) {
-  require gap.is_in(before), rules.booking(before, gap.to) == help, now.crossing == before.crossing
+proof fn fitting_booking_is_accepted(before: Play, now: Play, chore: Chore, help: Help) {
+  require chore.gap.is_in(before),
+    rules.booking(before, chore.id()) == help,
+    now.crossing == before.crossing
   require has_some_of(before, now)
-  claim if rules.still_fits(before, gap.to) and gap.exit.time <= gap.enter.time {
-    gap.can_use_help() and gap.is_suited_by(now, help) and rules.is_clear(now, gap.to, help)
+  claim if rules.still_fits(before, chore.id()) and chore.gap.exit.time <= chore.gap.enter.time {
+    chore.can_use_help(now)
+      and chore.is_suited_by(now, help)
+      and rules.is_clear(now, chore.id(), help)
   }
 }
 
 // `now` has some of the bookings of `before`, and no others.
 spec fn has_some_of(before: Play, now: Play) -> Bool {
-  every place: Place {
-    rules.booking(now, place) is none or rules.booking(now, place) == rules.booking(before, place)
+  every id: ChoreId {
+    rules.booking(now, id) is none or rules.booking(now, id) == rules.booking(before, id)
   }
 }
 
-proof fn booked_in_real_gaps(before: Play, after: Play, gaps: [Gap]) {
-  require rules.only_bookings_differ(before, after), are_booked_in(after, gaps)
-  require every gap in gaps { gap.is_in(before) }
+proof fn booked_in_real_gaps(before: Play, after: Play, listed: [Chore]) {
+  require rules.only_bookings_differ(before, after), are_booked_in(after, listed)
+  require every chore in listed { chore.gap.is_in(before) }
   claim rules.bookings_are_in_gaps(after)
 }

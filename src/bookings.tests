@@ -1,5 +1,6 @@
 import ./drawn
 import ./edits
+import ./lanes { Gap }
 import ./model
 import ./plan { Plan }
 import ./play { Effort }
@@ -26,7 +27,7 @@ test "a helper's own walk counts" {
 
   var play = booked(two_changes(120, :right, 170))
   expect play.at(queen).help is none  // Bob can manage alone, but may still be given a helper.
-  expect book(edit play, lanes.gaps(play, "Bob")[0], "Pat")
+  expect book(edit play, chores.in_lane(play, "Bob")[0], "Pat")
   expect play.at(queen).help == pat(:right, 150)
 }
 
@@ -44,7 +45,7 @@ test "an actor crosses first if that's where the helper is" {
 test "asking for a busy helper changes nothing" {
   before = booked(two_changes(120, :left, 120))
   var play = copy before
-  expect not book(edit play, lanes.gaps(play, "Bob")[0], "Pat") and play == before
+  expect not book(edit play, chores.in_lane(play, "Bob")[0], "Pat") and play == before
 }
 
 test "after an edit a booking moves with its gap, but doesn't push out another lane's" {
@@ -125,7 +126,7 @@ test "a helper is called busy only if no order of all their changes would do" (s
     for gap in lanes.all_gaps(before).filter(gap => gap.can_use_help()) {
       for helper in before.helpers {
         var play = copy before
-        is_booked = book(edit play, gap, helper)
+        is_booked = book(edit play, chores.change(gap), helper)
         expect is_booked == has_room(before, gap, helper)
         if not is_booked {
           expect play == before

@@ -44,7 +44,7 @@ pub fn show(edit app: App) {
       for line in lines { ui.label(line) }
     })
 
-    if ui.is_pressed(:enter, help: "choose helper") { app.offer_helpers(chore.gap) }
+    if ui.is_pressed(:enter, help: "choose helper") { app.offer_helpers(chore) }
   }
 
   if ui.is_pressed(:char('b'), help: "book all") { app.book_all() }
@@ -114,15 +114,21 @@ fn helper_dialog(edit app: App) {
   choice = app.choice else return
   play = app.plan.play
   var selected = choice.selected, is_accepted = false, is_canceled = false
-  title = "Who dresses {choice.gap.actor(play).name} at {format(choice.gap.begins())}?"
+  chore = choice.chore
+  title = match chore.kind {
+    :change => "Who dresses {chore.gap.actor(play).name} at {format(chore.opens)}?"
+    :delivery => "Who delivers {wording.subject(play, chore)} by {format(chore.closes)}?"
+  }
+
   ui.dialog("helper", title, width: :fixed(60), () => {
     count = choice.offers.size + 1
     selected = ui.list("helpers", count, selected, height: :fixed(min(count, 10)), row => {
       helper = play.helpers.get(row) else return ui.label("Nobody")
       if choice.offers[row] is some(help) {
-        ui.label("{helper}: {format(help.start)} to {format(help.end)}, {help.side.name} wing")
+        to = if chore.kind is :delivery { " to {help.side.other().name}" } else { "" }
+        ui.label("{helper}: {format(help.start)} to {format(help.end)}, {help.side.name} wing{to}")
       } else {
-        ui.label("{helper} is busy with other changes", style: Style { dim: true })
+        ui.label("{helper} is busy with other jobs", style: Style { dim: true })
       }
     })
 

@@ -1,7 +1,7 @@
 // What has to be done backstage: each gap's change or crossing, and bringing each costume that lies
 // in the wrong wing. A chore is what can have a problem, or a helper.
 import ./lanes { Gap, Verdict }
-import ./play { Kind, Play }
+import ./play { ChoreId, Help, Kind, Play }
 import ./times { Seconds }
 
 // A change's time is its gap. A delivery's is from the actor's first entrance after taking the
@@ -26,12 +26,45 @@ pub fn in_lane(play: Play, actor: Str) -> List<Chore> { of(lanes.gaps(play, acto
 
 pub fn in_play(play: Play) -> List<Chore> { of(lanes.all_gaps(play)) }
 
+pub fn Chore.id(self) -> ChoreId { ChoreId { place: @gap.to, kind: @kind } }
+
+// How long it takes with a helper.
+pub fn Chore.length(self, play: Play) -> Size {
+  if @kind is :change { @gap.helped } else { play.crossing }
+}
+
 // How much more time a delivery has than it takes.
 pub fn Chore.spare_to_deliver(self, play: Play) -> Int { @closes - @opens - play.crossing }
+
+pub fn Chore.can_use_help(self, play: Play) -> Bool {
+  if @kind is :change { @gap.can_use_help() } else { @spare_to_deliver(play) >= 0 }
+}
+
+// Whether this is a booking that the program could have made.
+pub fn Chore.is_suited_by(self, play: Play, help: Help) -> Bool {
+  if @kind is :change { return @gap.is_suited_by(play, help) }
+
+  help.side != @gap.wing
+    and @opens <= help.start
+    and help.end - help.start == play.crossing
+    and help.end <= @closes
+}
+
+// Whether the actor can't do without a helper for this, given the booking for the change.
+pub fn Chore.is_needed(self, play: Play) -> Bool {
+  if @kind is :change { return @gap.spare_alone() < 0 }
+  play.at(@gap.to).help is not none or @gap.spare_fetching(play) < 0
+}
+
+// Returns the booking of a chore whose verdict is `helped`.
+pub fn Chore.help(self, play: Play) -> Help {
+  play.booking(@id()) else panic("a chore that's helped has a booking")
+}
 
 // A change is judged as if its costume were there. A delivery `fits` if the actor fetches it.
 pub fn Chore.verdict(self, play: Play) -> Verdict {
   if @kind is :change { return @gap.verdict(play) }
-  if @gap.is_fetched(play) { return :fits }
+  if play.booking(@id()) is some(help) and @is_suited_by(play, help) { return :helped }
+  if not @is_needed(play) { return :fits }
   if @spare_to_deliver(play) >= 0 { :needs_helper } else { :too_short }
 }

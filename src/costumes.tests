@@ -1,9 +1,10 @@
 // Follows the Queen's costume from wing to wing, by the keys that the director would press.
-import ./director { Director, down }
+import ./director { Director, clear, down, right }
 import ./play { Help, Place, Play }
 import ./samples { onstage, play_of, queen_and_maid, role, with_bob }
 
 const maid = Place { role: 1, number: 0 }
+const return_of_the_queen = Place { role: 0, number: 1 }
 
 fn Director.plot(self, file_name: Str) -> Text {
   sheets = @app.sheets.value
@@ -22,6 +23,10 @@ fn Director.choose_pat(edit self, text: Str) -> Text {
   _ = @select(text)
   @press("\r\r")
 }
+
+fn Director.delivery(self) -> Help? { @app.play().at(return_of_the_queen).delivery }
+
+fn from_the_left(start: Int, end: Int) -> Help { Help { helper: "Pat", side: :left, start, end } }
 
 fn Director.approve_ann(edit self) -> Text {
   @app.lane = 0
@@ -116,4 +121,68 @@ test "a lane says so if a carried role would strand a costume, far from its own 
   expect director.press("2").contains("0 problems")
   expect director.press("\r").lines().any(row => row.starts_with("Ann") and row.contains("needs"))
   expect director.press(down).contains("Page's costume: needs a helper")
+}
+
+test "a helper or nobody can be chosen for a costume that the actor could fetch" {
+  var director = Director.new(queen_and_maid((420, :right)))
+  _ = director.approve_ann()
+  _ = director.select("Queen's costume")
+  offer = director.press("\r")
+  expect offer.contains("Who delivers Queen's costume by 5:00?")
+  expect offer.contains("Pat: 3:00 to 3:20, left wing to right")
+
+  screen = director.press("\r")
+  expect screen.contains("with Pat at 3:00") and screen.contains("0:40 to spare")
+  expect screen.contains("1/1 approved") and director.delivery() == from_the_left(180, 200)
+  expect director.plot("actor-ann.txt").contains("""
+        5:00  EXIT right
+              Pat delivers Queen's costume: left wing at 3:00, right wing at 3:20
+        5:00  Change Maid to Queen, right wing, alone (1:20)
+              0:40 to spare
+    """)
+
+  expect director.press("\r{down}\r").contains("Dropped 1 booking.")
+  expect director.delivery() is none and director.app.play().actors[0].is_approved
+}
+
+test "a delivery makes way for a change, and the notice says so" {
+  var director = Director.new(with_bob(queen_and_maid((419, :right)), 180, :left))
+  expect director.choose_pat("Queen's costume").contains("with Pat at 3:00")
+  expect director.approve_ann().contains("Approved Ann's lane.")
+  expect director.choose_pat("King to Cook").contains("\nAnn's delivery moved.")
+
+  play = director.app.play()
+  expect play.roles[3].appearances[0].help == from_the_left(180, 200)
+  expect director.delivery() == from_the_left(200, 220) and play.actors[0].is_approved
+}
+
+test "nobody can be booked if there's no time to deliver" {
+  var director = Director.new(queen_and_maid((390, :right), (281, :left)))
+  expect director.choose_pat("Queen's costume").contains("A helper can't make a difference here.")
+  expect director.delivery() is none
+}
+
+test "an edit keeps, moves or drops a delivery" {
+  (keys, after, notice) = each(
+    ("t\r{clear}0:30\r", from_the_left(180, 210), "1/1 approved"),
+    ("t\r{clear}0:00\r", from_the_left(180, 180), "1/1 approved"),
+    ("1{right}{down}e\r{clear}9:00 R\r", from_the_left(180, 200), "No longer approved: Ann."),
+    ("1{down}{right}e{clear}3:10 L\r\r", from_the_left(190, 210), "Ann's delivery moved."),
+    ("4{down}e{clear}Kit\r", Help { ..from_the_left(180, 200), helper: "Kit" }, "1/1 approved"),
+  )
+
+  var director = Director.new(queen_and_maid((419, :right)))
+  _ = director.choose_pat("Queen's costume")
+  _ = director.approve_ann()
+  expect director.press(keys).contains(notice) and director.delivery() == after
+  expect director.press("t\r{clear}2:01\r").contains("Dropped 1 booking.")
+  expect director.delivery() is none
+}
+
+test "a helped change needs its delivery even if crossing takes no time" {
+  var director = Director.new(Play { ..queen_and_maid((330, :right)), crossing: 0 })
+  _ = director.choose_pat("Maid to Queen")
+  expect director.approve_ann().contains("Queen's costume needs a helper.")
+  _ = director.choose_pat("Queen's costume")
+  expect director.approve_ann().contains("Approved Ann's lane.")
 }

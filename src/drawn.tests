@@ -2,6 +2,7 @@
 // come at about the same time as everyone else's, so that the helpers are in demand.
 import random { Rng }
 import ./bookings
+import ./chores
 import ./lanes { Gap }
 import ./model
 import ./plan { Plan }
@@ -78,7 +79,7 @@ fn book_some(edit rng: Rng, edit play: Play) {
   rng.shuffle(edit gaps)
   for gap in gaps {
     helper = if rng.chance(0.75) { "Pat" } else { "Sam" }
-    if rng.chance(0.7) { _ = bookings.book(edit play, gap, helper) }
+    if rng.chance(0.7) { _ = bookings.book(edit play, chores.change(gap), helper) }
   }
 }
 

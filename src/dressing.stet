@@ -1,9 +1,9 @@
-// Going through the changes, and choosing a helper for one.
+// Going through the changes and deliveries, and choosing a helper for one.
 part of app
 
 // `offers` has, for each helper, the booking that they could take, or none if they're busy. The row
 // after the last helper stands for nobody.
-pub data Choice { gap: Gap, offers: List<Help?>, selected: Size }
+pub data Choice { chore: Chore, offers: List<Help?>, selected: Size }
 
 // Returns the chores to list. A gap with no change and no walk has nothing to show.
 pub fn App.changes(self) -> List<Chore> {
@@ -16,32 +16,34 @@ pub fn App.changes(self) -> List<Chore> {
   })
 }
 
-pub fn App.offer_helpers(edit self, gap: Gap) {
-  if not gap.can_use_help() { return @say("A helper can't make a difference here.") }
+pub fn App.offer_helpers(edit self, chore: Chore) {
+  if not chore.can_use_help(@play()) { return @say("A helper can't make a difference here.") }
   if @play().helpers.is_empty() { return @say(no_helpers) }
 
   offers = @play().helpers.map(helper => {
     var trial = copy @play()
-    if bookings.book(edit trial, gap, helper) { trial.at(gap.to).help } else { none }
+    if bookings.book(edit trial, chore, helper) { copy trial.booking(chore.id()) } else { none }
   })
 
-  booked = @play().helpers.find_where(helper => @play().at(gap.to).help?.helper == helper)
+  booked = @play().helpers.find_where(helper => @play().booking(chore.id())?.helper == helper)
   selected = booked else offers.find_where(offer => offer is not none) else offers.size
-  @choice = Choice { gap, offers, selected }
+  @choice = Choice { chore, offers, selected }
 }
 
 // The choice stays open if that helper is busy.
 pub fn App.accept_choice(edit self) {
   choice = @choice else return
   if choice.selected == choice.offers.size {
-    @change((edit draft) => draft.at(choice.gap.to).help = none)
+    @change((edit draft) => draft.set_booking(choice.chore.id(), none))
   } else {
     offer = choice.offers[choice.selected] else return
     @book((edit draft) => {
-      if not bookings.book(edit draft, choice.gap, offer.helper) { panic("an offer can be booked") }
+      if not bookings.book(edit draft, choice.chore, offer.helper) {
+        panic("an offer can be booked")
+      }
     })
 
-    @moved.retain(place => place != choice.gap.to)
+    @moved.retain(id => id != choice.chore.id())
   }
 
   @choice = none
@@ -58,7 +60,8 @@ pub fn App.book_all(edit self) {
   if waiting > 0 { @notice += " No helper is free for {waiting} more." }
 }
 
-// Booking moves changes in the draft itself, so they're found by comparing with the earlier plan.
+// Booking moves other bookings in the draft itself, so they're found by comparing with the earlier
+// plan.
 fn App.book(edit self, make: fn(edit Play)) {
   before = copy @plan
   @change(make)

@@ -1,5 +1,5 @@
 // Edits that have to keep one part of a play in step with another.
-import ./play { Actor, Place, Play }
+import ./play { Actor, Help, Place, Play }
 
 // Something that the director can select, to edit or to remove it.
 pub type Item = role(Size) | appearance(Place) | actor(Size) | helper(Size)
@@ -29,8 +29,10 @@ pub fn rename_actor(edit play: Play, index: Size, name: Str) {
 
 pub fn rename_helper(edit play: Play, index: Size, name: Str) {
   old_name = replace(edit play.helpers[index], name)
-  for place in play.places() {
-    if edit play.at(place).help is some(help) and help.helper == old_name { help.helper = name }
+  for id in play.booked() {
+    if play.booking(id) is some(help) and help.helper == old_name {
+      play.set_booking(id, Help { ..help, helper: name })
+    }
   }
 }
 
@@ -46,8 +48,8 @@ pub fn remove(edit play: Play, item: Item) {
     }
     :helper(index) => {
       helper = play.helpers.remove(index)
-      for place in play.places() {
-        if play.at(place).help?.helper == helper { play.at(place).help = none }
+      for id in play.booked() {
+        if play.booking(id)?.helper == helper { play.set_booking(id, none) }
       }
     }
   }

@@ -90,7 +90,11 @@ pub fn Form.apply(self, edit play: Play) -> Item? {
     :item(:appearance(place)) => {
       typed = @appearance()
       was = play.roles[place.role].appearances.remove(place.number)
-      add_appearance(edit play, place.role, Appearance { ..typed, help: was.help })
+      add_appearance(edit play, place.role, Appearance {
+        ..was,
+        enter: typed.enter,
+        exit: typed.exit,
+      })
     }
     :item(:actor(index)) => {
       edits.rename_actor(edit play, index, name)

@@ -107,7 +107,10 @@ pub fn Gap.spare_helped(self) -> Int { @length() - @walk - @helped }
 pub fn Gap.spare_fetching(self, play: Play) -> Int { @spare_alone() - 2 * play.crossing }
 
 pub fn Gap.is_fetched(self, play: Play) -> Bool {
-  @stray_since is not none and play.at(@to).help is none and @spare_fetching(play) >= 0
+  @stray_since is not none
+    and play.at(@to).help is none
+    and play.at(@to).delivery is none
+    and @spare_fetching(play) >= 0
 }
 
 // Whether a helper would make the change quicker, and quick enough.
@@ -134,11 +137,6 @@ pub fn Gap.verdict(self, play: Play) -> Verdict {
   if play.at(@to).help is some(help) and @is_served_by(play, help) { return :helped }
   if @spare_alone() >= 0 { return :fits }
   if @spare_helped() >= 0 { :needs_helper } else { :too_short }
-}
-
-// Returns the booking of a gap whose verdict is `helped`.
-pub fn Gap.help(self, play: Play) -> Help {
-  play.at(@to).help else panic("a gap that's helped has a booking")
 }
 
 // One of these ends with the entrance at `to`, and isn't a meeting.

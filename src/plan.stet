@@ -14,7 +14,7 @@ pub type Plan { pub readonly play: Play }
   claim every actor in @play.actors {
     if actor.is_approved { rules.gaps_are_covered(@play, actor.name) }
   }
-  // A helper is never counted on for two changes at once.
+  // A helper is never counted on for two jobs at once.
   claim rules.helpers_are_apart(@play)
   // Each booking is for a change that an actor really has, and lies in the gap for it.
   claim rules.bookings_are_in_gaps(@play)
@@ -100,7 +100,9 @@ fn has_same_lane(before: Play, after: Play, actor: Str) -> Bool {
 // Returns this actor's roles without their bookings.
 fn roles_of(play: Play, actor: Str) -> List<Role> {
   claim rules.same_roles(play.roles.filter(role => role.actor == actor), result)
-  claim every role in result { role.appearances.all(appearance => appearance.help is none) }
+  claim every role in result {
+    role.appearances.all(appearance => appearance.help is none and appearance.delivery is none)
+  }
 
   var roles = play.roles.filter(role => role.actor == actor)
   for edit role in roles { role.release_helpers() }

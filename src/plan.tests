@@ -1,3 +1,4 @@
+import ./chores
 import ./play { Help, Place, Side }
 import ./samples { Few, Part, generated_play, onstage, play_of, role, two_changes }
 
@@ -95,7 +96,7 @@ test "whatever is booked and then edited, a helper is in one place at a time" (
 ) {
   var play = generated_play(parts, crossing)
   for gap in lanes.all_gaps(play) {
-    if gap.can_use_help() { _ = bookings.book(edit play, gap, "Pat") }
+    if gap.can_use_help() { _ = bookings.book(edit play, chores.change(gap), "Pat") }
   }
 
   plan = Plan.new(Play { ..play, crossing: new_crossing })

@@ -12,11 +12,13 @@ pub data Cue { time: Seconds, side: Side }
 // What has to be done before an entrance: the change, or bringing its costume from the other wing.
 pub type Kind = change | delivery
 
-// A helper's booking for the costume change before an entrance.
+// A helper's booking for a chore. `side` is where it starts. A delivery takes no time if crossing
+// takes none.
 pub data Help { helper: Text, side: Side, start: Seconds, end: Seconds }
-  where start < end, "a change has to end after it starts"
+  where start <= end, "a booking can't end before it starts"
 
-pub data Appearance { enter: Cue, exit: Cue, help: Help? = none }
+// `help` is booked for the change before the entrance, and `delivery` to bring its costume.
+pub data Appearance { enter: Cue, exit: Cue, help: Help? = none, delivery: Help? = none }
   where enter.time < exit.time, "an exit has to come after its entrance"
 
 // How long it takes to put a costume on, or to take it off.
@@ -49,6 +51,9 @@ pub Play is Json { is_saved = true }
 // Which appearance of which role, by their positions.
 pub data Place { role: Size, number: Size }
 
+// Which chore before which entrance.
+pub data ChoreId { place: Place, kind: Kind }
+
 // Why something that was typed, or read from a file, isn't accepted.
 pub data Refusal { message: Text }
 
@@ -60,19 +65,45 @@ pub fn Side.other(self) -> Side {
   if self is :left { :right } else { :left }
 }
 
+// The wing in which the booking leaves its helper.
+pub fn Help.ends_in(self, kind: Kind) -> Side {
+  if kind is :delivery { @side.other() } else { @side }
+}
+
 pub fn Cue.text(self) -> Text { "{times.format(@time)} {@side.letter()}" }
 
 pub fn Role.release_helpers(edit self) {
-  claim @appearances.all(appearance => appearance.help is none)
+  claim @appearances.all(appearance => appearance.help is none and appearance.delivery is none)
   claim rules.same_role(old self, self)
 
-  for edit appearance in @appearances { appearance.help = none }
+  for edit appearance in @appearances { (appearance.help, appearance.delivery) = (none, none) }
 }
 
 pub fn Play.has_actor(self, name: Str) -> Bool { @actors.any(actor => actor.name == name) }
 
 pub fn Play.at(self, place: Place) -> edit Appearance {
   @roles[place.role].appearances[place.number]
+}
+
+pub fn Play.booking(self, id: ChoreId) -> read Help? {
+  if id.kind is :change { @at(id.place).help } else { @at(id.place).delivery }
+}
+
+pub fn Play.set_booking(edit self, id: ChoreId, take help: Help?) {
+  if id.kind is :change { @at(id.place).help = help } else { @at(id.place).delivery = help }
+}
+
+// Returns the chores that have a helper.
+pub fn Play.booked(self) -> List<ChoreId> {
+  var ids = List<ChoreId>()
+  for place in @places() {
+    for kind in Kind.all {
+      id = ChoreId { place, kind }
+      if @booking(id) is not none { ids.push(id) }
+    }
+  }
+
+  ids
 }
 
 pub fn Play.places(self) -> List<Place> {
@@ -115,6 +146,16 @@ pub fn Play.check(self) {
     for appearance in role.appearances {
       if appearance.help is some(help) and not @helpers.has(help.helper) {
         fail Refusal { message: "{role.name} is dressed by {help.helper}, who isn't a helper." }
+      }
+
+      if appearance.help is some(help) and help.start == help.end {
+        fail Refusal { message: "A change has to end after it starts." }
+      }
+
+      if appearance.delivery is some(help) and not @helpers.has(help.helper) {
+        fail Refusal {
+          message: "{role.name}'s costume is delivered by {help.helper}, who isn't a helper.",
+        }
       }
     }
 

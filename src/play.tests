@@ -34,3 +34,15 @@ test "a role is dressed by one of the helpers" {
   king.appearances[0].help = Help { helper: "Bob", side: :left, start: 0, end: 20 }
   expect refusal([king]) == "King is dressed by Bob, who isn't a helper."
 }
+
+test "a costume is delivered by one of the helpers, and only a delivery can take no time" {
+  var king = role("King", "Ann", [onstage(30, :left, 60, :left)])
+  king.appearances[0].delivery = Help { helper: "Bob", side: :left, start: 0, end: 0 }
+  expect refusal([king]) == "King's costume is delivered by Bob, who isn't a helper."
+
+  king.appearances[0].delivery = Help { helper: "Pat", side: :left, start: 0, end: 0 }
+  expect refusal([king]) is none
+
+  king.appearances[0].help = king.appearances[0].delivery
+  expect refusal([king]) == "A change has to end after it starts."
+}

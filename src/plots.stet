@@ -134,7 +134,7 @@ fn offstage(play: Play, gap: Gap) -> Text {
         + remark("{format(gap.spare_alone() - errand)} to spare")
     }
     :helped => {
-      help = gap.help(play)
+      help = chores.change(gap).help(play)
       what = "Change {roles}, {help.side.name} wing, with {help.helper} ({format(gap.helped)})"
       spare = gap.enter.time - help.end - play.walk(help.side, gap.enter.side)
       crossing(play, gap.exit.time, gap.exit.side, help.side)
@@ -152,6 +152,12 @@ fn offstage(play: Play, gap: Gap) -> Text {
 fn bringing(play: Play, gap: Gap) -> Text {
   chore = chores.delivery(gap) else return ""
   if chore.verdict(play).is_problem { return problem(play, chore) }
+  if chore.verdict(play) is :helped {
+    help = chore.help(play)
+    leaves = "{help.side.name} wing at {format(help.start)}"
+    arrives = "{gap.wing.name} wing at {format(help.end)}"
+    return remark("{help.helper} delivers {wording.subject(play, chore)}: {leaves}, {arrives}")
+  }
 
   (there, arrives) = (gap.wing.other(), gap.exit.time + play.crossing)
   crossing(play, gap.exit.time, gap.wing, there)
@@ -162,15 +168,17 @@ fn bringing(play: Play, gap: Gap) -> Text {
 fn problem(play: Play, chore: Chore) -> Text { remark("PROBLEM: {wording.problem(play, chore)}") }
 
 fn helper_plot(play: Play, gaps: [Gap], helper: Str) -> Text {
-  var changes = gaps.filter(gap => gap.verdict(play) is :helped and gap.help(play).helper == helper)
-  changes.sort_by(gap => gap.help(play).start)
+  var changes = gaps.filter(
+    gap => gap.verdict(play) is :helped and chores.change(gap).help(play).helper == helper
+  )
+  changes.sort_by(gap => chores.change(gap).help(play).start)
 
   var text = if changes.is_empty() { "No changes.\n" } else { "" }
   var is_approved = true
   for index, gap in changes {
-    help = gap.help(play)
+    help = chores.change(gap).help(play)
     if index > 0 {
-      last = changes[index - 1].help(play)
+      last = chores.change(changes[index - 1]).help(play)
       text += crossing(play, last.end, last.side, help.side) + "\n"
     }
 

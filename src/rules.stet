@@ -1,6 +1,6 @@
 // The rules that a Plan is proved to keep. They're worded from the director's entries alone, and
 // share no code with the lanes or the bookings.
-import ./play { Actor, Appearance, Help, Place, Play, Role, Side }
+import ./play { Actor, Appearance, ChoreId, Help, Kind, Place, Play, Role, Side }
 
 pub spec fn exists(play: Play, place: Place) -> Bool {
   place.role < play.roles.size and place.number < play.roles[place.role].appearances.size
@@ -63,24 +63,29 @@ pub spec fn gaps_are_covered(play: Play, actor: Str) -> Bool {
   }
 }
 
-pub spec fn are_apart(play: Play, a: Help, b: Help) -> Bool {
-  a.end + walk(play, a.side, b.side) <= b.start or b.end + walk(play, b.side, a.side) <= a.start
+// The helper finishes `first`, and has time to get to `second`. A delivery ends on the other side.
+pub spec fn comes_before(play: Play, kind: Kind, first: Help, second: Help) -> Bool {
+  has_to_cross = (first.side == second.side) == (kind is :delivery)
+  first.end + (if has_to_cross { play.crossing } else { 0 }) <= second.start
 }
 
-// Between any two of a helper's changes, there's time to walk from one to the other.
+pub spec fn are_apart(play: Play, a_kind: Kind, a: Help, b_kind: Kind, b: Help) -> Bool {
+  comes_before(play, a_kind, a, b) or comes_before(play, b_kind, b, a)
+}
+
+// Between any two of a helper's jobs, there's time to walk from one to the other.
 pub spec fn helpers_are_apart(play: Play) -> Bool {
-  every a: Place, b: Place {
-    if exists(play, a) and exists(play, b) and a != b {
-      if scene(play, a).help is some(first) and scene(play, b).help is some(second) {
-        first.helper != second.helper or are_apart(play, first, second)
-      }
+  every a: ChoreId, b: ChoreId {
+    if a != b and booking(play, a) is some(first) and booking(play, b) is some(second) {
+      first.helper != second.helper or are_apart(play, a.kind, first, b.kind, second)
     }
   }
 }
 
-// The booking for the change before this entrance, if there is one.
-pub spec fn booking(play: Play, place: Place) -> Help? {
-  if exists(play, place) { scene(play, place).help } else { none }
+// The booking for the change or the delivery before an entrance, if there is one.
+pub spec fn booking(play: Play, id: ChoreId) -> Help? {
+  if not exists(play, id.place) { return none }
+  if id.kind is :change { scene(play, id.place).help } else { scene(play, id.place).delivery }
 }
 
 // The actor goes off from `a`, and isn't onstage again until `b`.
@@ -116,28 +121,30 @@ pub spec fn suits(play: Play, a: Place, b: Place, help: Help) -> Bool {
     and help.end + walk(play, help.side, enter.side) <= enter.time
 }
 
-pub spec fn is_in_a_gap(play: Play, b: Place, help: Help) -> Bool {
-  any a: Place { is_a_gap(play, a, b) and suits(play, a, b, help) }
+pub spec fn is_in_a_gap(play: Play, id: ChoreId, help: Help) -> Bool {
+  any a: Place {
+    is_a_gap(play, a, id.place) and suits(play, a, id.place, help)
+  }
 }
 
 pub spec fn bookings_are_in_gaps(play: Play) -> Bool {
-  every place: Place {
-    if booking(play, place) is some(help) { is_in_a_gap(play, place, help) }
+  every id: ChoreId {
+    if id.kind is :change and booking(play, id) is some(help) { is_in_a_gap(play, id, help) }
   }
 }
 
-pub spec fn helper_at(play: Play, place: Place) -> Text? { booking(play, place)?.helper }
+pub spec fn helper_at(play: Play, id: ChoreId) -> Text? { booking(play, id)?.helper }
 
 pub spec fn helpers_are_in_the_company(play: Play) -> Bool {
-  every place: Place {
-    if booking(play, place) is some(help) { play.helpers.has(help.helper) }
+  every id: ChoreId {
+    if booking(play, id) is some(help) { play.helpers.has(help.helper) }
   }
 }
 
-// Each change that has a helper afterward had the same one before.
+// Each change or delivery that has a helper afterward had the same one before.
 pub spec fn adds_no_booking(before: Play, after: Play) -> Bool {
-  every place: Place {
-    booking(after, place) is none or helper_at(after, place) == helper_at(before, place)
+  every id: ChoreId {
+    booking(after, id) is none or helper_at(after, id) == helper_at(before, id)
   }
 }
 
@@ -153,38 +160,39 @@ pub spec fn enters_alone(play: Play, b: Place) -> Bool {
 }
 
 // No other booking keeps this one's helper from being there.
-pub spec fn is_clear(play: Play, place: Place, help: Help) -> Bool {
-  every other: Place {
-    if other != place and booking(play, other) is some(rival) {
-      rival.helper != help.helper or are_apart(play, rival, help)
+pub spec fn is_clear(play: Play, id: ChoreId, help: Help) -> Bool {
+  every other: ChoreId {
+    if other != id and booking(play, other) is some(rival) {
+      rival.helper != help.helper or are_apart(play, other.kind, rival, id.kind, help)
     }
   }
 }
 
-// There's nothing wrong with the booking before `b`. If two roles go off together just before it,
+// There's nothing wrong with this booking. If two roles go off together just before its entrance,
 // it has to suit a change from either.
-pub spec fn still_fits(play: Play, b: Place) -> Bool {
-  booking(play, b) is some(help)
-    and is_clear(play, b, help)
-    and enters_alone(play, b)
-    and (any a: Place { is_a_gap(play, a, b) })
+pub spec fn still_fits(play: Play, id: ChoreId) -> Bool {
+  booking(play, id) is some(help)
+    and id.kind is :change
+    and is_clear(play, id, help)
+    and enters_alone(play, id.place)
+    and (any a: Place { is_a_gap(play, a, id.place) })
     and every a: Place {
-      if is_a_gap(play, a, b) { suits(play, a, b, help) }
+      if is_a_gap(play, a, id.place) { suits(play, a, id.place, help) }
     }
 }
 
 pub spec fn all_still_fit(play: Play, helper: Str) -> Bool {
-  every place: Place {
-    if helper_at(play, place) == helper { still_fits(play, place) }
+  every id: ChoreId {
+    if helper_at(play, id) == helper { still_fits(play, id) }
   }
 }
 
 // A booking that still fits keeps its helper. If all of that helper's do, it keeps its time too.
 pub spec fn keeps_what_fits(before: Play, after: Play) -> Bool {
-  every place: Place {
-    if still_fits(before, place) and booking(before, place) is some(help) {
-      helper_at(after, place) == help.helper
-        and (booking(after, place) == help or not all_still_fit(before, help.helper))
+  every id: ChoreId {
+    if still_fits(before, id) and booking(before, id) is some(help) {
+      helper_at(after, id) == help.helper
+        and (booking(after, id) == help or not all_still_fit(before, help.helper))
     }
   }
 }
@@ -194,8 +202,8 @@ pub spec fn same_role(a: Role, b: Role) -> Bool {
   Role { ..a, appearances: b.appearances } == b
     and a.appearances.size == b.appearances.size
     and every number in 0..a.appearances.size {
-      Appearance { ..a.appearances[number], help: none }
-        == Appearance { ..b.appearances[number], help: none }
+      Appearance { ..a.appearances[number], help: none, delivery: none }
+        == Appearance { ..b.appearances[number], help: none, delivery: none }
     }
 }
 

@@ -1,7 +1,7 @@
 // How a chore is put into words, on the screen and in the plots.
 import ./chores { Chore }
 import ./lanes { Gap }
-import ./play { Place, Play }
+import ./play { ChoreId, Play }
 import ./times { format }
 
 pub fn roles(play: Play, gap: Gap) -> Text {
@@ -17,9 +17,10 @@ pub fn subject(play: Play, chore: Chore) -> Text {
 }
 
 pub fn outcome(play: Play, chore: Chore) -> Text {
-  if chore.kind is :change { return change_outcome(play, chore.gap) }
+  if chore.kind is :change { return change_outcome(play, chore) }
 
   match chore.verdict(play) {
+    :helped => booking(play, chore)
     :fits => "fetched at {format(chore.gap.exit.time)}"
     :needs_helper => "needs a helper"
     else => "{format(-chore.spare_to_deliver(play))} short to deliver"
@@ -32,12 +33,18 @@ pub fn problem(play: Play, chore: Chore) -> Text {
   "{subject(play, chore)}{if is_sentence { "" } else { "," }} {outcome(play, chore)}"
 }
 
-fn change_outcome(play: Play, gap: Gap) -> Text {
+fn booking(play: Play, chore: Chore) -> Text {
+  "with {chore.help(play).helper} at {format(chore.help(play).start)}"
+}
+
+fn change_outcome(play: Play, chore: Chore) -> Text {
+  gap = chore.gap
   match gap.verdict(play) {
     :fits if gap.is_fetched(play) => "{format(gap.spare_fetching(play))} to spare"
-    :fits if gap.stray_since is not none => "{format(gap.spare_alone())} to spare if delivered"
+    :fits if gap.stray_since is not none and play.at(gap.to).delivery is none =>
+      "{format(gap.spare_alone())} to spare if delivered"
     :fits => "{format(gap.spare_alone())} to spare"
-    :helped => "with {gap.help(play).helper} at {format(gap.help(play).start)}"
+    :helped => booking(play, chore)
     :needs_helper => "{format(-gap.spare_alone())} short, needs a helper"
     :too_short if gap.helped < gap.alone => "{format(-gap.spare_helped())} short even with help"
     :too_short => "{format(-gap.spare_alone())} short"
@@ -45,24 +52,36 @@ fn change_outcome(play: Play, gap: Gap) -> Text {
   }
 }
 
-// Says whose changes have moved. It names as many actors as fit, and counts the rest.
-pub fn moves(play: Play, moved: [Place], fits: fn(Str) -> Bool) -> Text {
+// Says whose changes and deliveries have moved. It names as many actors as fit, and counts the
+// rest.
+pub fn moves(play: Play, moved: [ChoreId], fits: fn(Str) -> Bool) -> Text {
   var actors = List<Text>()
-  for place in moved {
-    actors.push_unique(play.roles[place.role].actor else panic("a booking is in an actor's lane"))
+  for id in moved {
+    actors.push_unique(
+      play.roles[id.place.role].actor else panic("a booking is in an actor's lane")
+    )
+  }
+
+  deliveries = moved.count(id => id.kind is :delivery)
+  what = if deliveries == 0 {
+    "Changes"
+  } else if deliveries == moved.size {
+    "Deliveries"
+  } else {
+    "Changes and deliveries"
   }
 
   whole = if moved.size == 1 {
-    "{actors[0]}'s change moved."
+    "{actors[0]}'s {moved[0].kind.name} moved."
   } else {
-    "Changes moved for {actors.join(", ")}."
+    "{what} moved for {actors.join(", ")}."
   }
 
   if fits(whole) { return whole }
 
-  var text = "Changes moved for {actors.size.with_noun("actor", "actors")}."
+  var text = "{what} moved for {actors.size.with_noun("actor", "actors")}."
   for shown in 1..actors.size {
-    longer = "Changes moved for {actors[..shown].join(", ")} and {actors.size - shown} more."
+    longer = "{what} moved for {actors[..shown].join(", ")} and {actors.size - shown} more."
     if not fits(longer) { break }
     text = longer
   }
