@@ -1,7 +1,7 @@
 import extra/term_ui as ui
 import ./director { Director }
 import ./drawn
-import ./play { Place, Role }
+import ./play { Kind, Place, Role }
 import ./samples { Few }
 import ./times { format }
 
@@ -48,9 +48,7 @@ fn App.make(edit self, change: Edit) {
   }
 }
 
-fn booking_count(play: Play) -> Int {
-  play.roles.sum(role => role.appearances.count(appearance => appearance.help is not none))
-}
+fn booking_count(play: Play) -> Int { helpers_of(play.roles).count(helper => helper is not none) }
 
 test "whatever an edit costs is said, and undo brings it back" (seed: u64, change: Edit) {
   for plan in drawn.plans(seed, 3) {
@@ -97,25 +95,28 @@ test "an edit to a role takes no helper or approval from another lane" (seed: u6
 }
 
 fn helpers_of(roles: [Role]) -> List<Text?> {
-  roles.flat_map(role => role.appearances.map(appearance => appearance.help?.helper))
+  roles.flat_map(
+    role => role.appearances.map(appearance => appearance.help?.helper)
+      + role.appearances.map(appearance => appearance.delivery?.helper)
+  )
 }
 
 // Each way in which the director can come by a new plan, apart from undo and redo.
 type Step = edited(Edit) | chose(change: Few, helper: Few) | booked_all | opened(crossing: Few)
 
-// Returns the entrance that a helper was chosen for, if one was.
-fn App.carry_out(edit self, step: Step) -> Place? {
+// Returns the chore that a helper was chosen for, if one was.
+fn App.carry_out(edit self, step: Step) -> ChoreId? {
   match step {
     :edited(change) => @make(change)
     :booked_all => @book_all()
     :opened(crossing) => self = App.resume(Play { ..@play(), crossing })
     :chose(change, helper) => {
-      gaps = @changes().map(chore => chore.gap).filter(gap => gap.can_use_help())
-      gap = try gaps.get(change % max(gaps.size, 1))
-      @offer_helpers(chores.change(gap))
+      listed = @changes().filter(chore => chore.can_use_help(@play()))
+      chore = try listed.get(change % max(listed.size, 1))
+      @offer_helpers(chore)
       if edit @choice is some(choice) { choice.selected = helper % (choice.offers.size + 1) }
       @accept_choice()
-      return gap.to
+      return chore.id()
     }
   }
 
@@ -123,12 +124,13 @@ fn App.carry_out(edit self, step: Step) -> Place? {
 }
 
 // Finds a booking by its role's name and its entrance, since an edit can renumber both.
-fn booking_for(play: Play, role: Str, entrance: Int) -> Help? {
+fn booking_for(play: Play, role: Str, entrance: Int, kind: Kind) -> Help? {
   found = try play.roles.first_where(each => each.name == role)
-  found.appearances.first_where(appearance => appearance.enter.time == entrance)?.help
+  scene = try found.appearances.first_where(appearance => appearance.enter.time == entrance)
+  if kind is :change { scene.help } else { scene.delivery }
 }
 
-test "whatever is done, the screen names just the actors whose changes moved" (
+test "whatever is done, the screen names just the actors whose changes or deliveries moved" (
   seed: u64,
   step: Step,
 ) {
@@ -138,10 +140,10 @@ test "whatever is done, the screen names just the actors whose changes moved" (
     chosen = app.carry_out(step)
 
     var moved = List<Text>()
-    for place in plan.play.places().filter(place => place != chosen) {
-      (role, scene) = (plan.play.roles[place.role], plan.play.at(place))
-      was = scene.help else continue
-      now = booking_for(app.play(), role.name, scene.enter.time) else continue
+    for id in plan.play.booked().filter(id => id != chosen) {
+      (role, scene) = (plan.play.roles[id.place.role], plan.play.at(id.place))
+      was = plan.play.booking(id) else panic("it's booked")
+      now = booking_for(app.play(), role.name, scene.enter.time, id.kind) else continue
       if now.start != was.start or now.side != was.side { moved.push(role.actor else "") }
     }
 

@@ -1,6 +1,5 @@
 import ./drawn
 import ./edits
-import ./lanes { Gap }
 import ./model
 import ./plan { Plan }
 import ./play { Effort }
@@ -76,73 +75,124 @@ test "of two bookings at once, as in a file that was edited, one is dropped" {
   expect count(play) == 1
 }
 
-// Whether a helper who's free from `time` on `side` can do all of these changes. This tries every
+// One way to do a job: from one wing to the same or the other, at some time between two others.
+data Way { from: Side, to: Side, length: Int, earliest: Int, done_by: Int }
+
+fn ways(play: Play, chore: Chore) -> List<Way> {
+  (gap, change) = (chore.gap, drawn.change_in(play, chore.gap))
+  if chore.kind is :delivery {
+    (from, earliest) = change.lying else panic("a costume to deliver has been taken off")
+    return [
+      Way { from, to: gap.exit.side, length: play.crossing, earliest, done_by: gap.exit.time },
+    ]
+  }
+
+  change.wings.map(wing => Way {
+    from: wing,
+    to: wing,
+    length: model.change_length(play, gap.from, gap.to, true),
+    earliest: gap.exit.time + model.walk(play, gap.exit.side, wing),
+    done_by: gap.enter.time - model.walk(play, wing, gap.enter.side),
+  })
+}
+
+fn Way.end(self, play: Play, time: Int, side: Side?) -> Int {
+  max(time + model.walk(play, side else @from, @from), @earliest) + @length
+}
+
+// Whether a helper who's free from `time` on `side` can do all of these jobs. This tries every
 // order and wing, over the whole play.
-fn can_do(play: Play, changes: [Gap], time: Int = 0, side: Side? = none) -> Bool {
-  for index, gap in changes {
-    var others = copy changes
+fn can_do(play: Play, jobs: [List<Way>], time: Int = 0, side: Side? = none) -> Bool {
+  if jobs.any(job => job.all(way => way.end(play, time, side) > way.done_by)) { return false }
+
+  for index, job in jobs {
+    var others = copy jobs
     others.remove(index)
-    for wing in drawn.change_in(play, gap).wings {
-      helper_arrives = time + model.walk(play, side else wing, wing)
-      actor_arrives = gap.exit.time + model.walk(play, gap.exit.side, wing)
-      end = max(helper_arrives, actor_arrives) + model.change_length(play, gap.from, gap.to, true)
-      is_in_time = end + model.walk(play, wing, gap.enter.side) <= gap.enter.time
-      if is_in_time and can_do(play, others, end, wing) { return true }
+    for way in job {
+      end = way.end(play, time, side)
+      if end <= way.done_by and can_do(play, others, end, way.to) { return true }
     }
   }
 
-  changes.is_empty()
+  jobs.is_empty()
 }
 
-fn has_room(play: Play, wanted: Gap, helper: Str) -> Bool {
-  gaps = lanes.all_gaps(play)
-  can_do(play, gaps.filter(gap => gap == wanted or play.at(gap.to).help?.helper == helper))
+// Whether there's an order for these jobs, and they're few enough that the search has to find it.
+fn must_be_found(play: Play, jobs: [Chore]) -> Bool {
+  jobs.size <= 11 and can_do(play, jobs.map(job => ways(play, job)))
 }
 
-// Whether there's a second at which the change can start with every other booking left as it is.
-fn has_free_slot(play: Play, wanted: Gap, helper: Str) -> Bool {
-  others = play.places().filter(place => place != wanted.to)
-  busy = others.filter_map(place => play.at(place).help).filter(help => help.helper == helper)
-  for wing in drawn.change_in(play, wanted).wings {
-    first = wanted.exit.time + model.walk(play, wanted.exit.side, wing)
-    for start in first..wanted.enter.time {
-      end = start + wanted.helped
-      if end + model.walk(play, wing, wanted.enter.side) > wanted.enter.time { break }
-      is_free = busy.all(help => {
-        walk = model.walk(play, wing, help.side)
-        help.end + walk <= start or end + walk <= help.start
-      })
+fn has_room(play: Play, wanted: Chore, helper: Str) -> Bool {
+  listed = chores.in_play(play)
+  must_be_found(play, listed.filter(chore => chore == wanted or helper_of(play, chore) == helper))
+}
 
-      if is_free { return true }
-    }
+fn helper_of(play: Play, chore: Chore) -> Text? { play.booking(chore.id())?.helper }
+
+// Whether the helper can start this job at this second, with every other booking left as it is.
+fn is_free(play: Play, id: ChoreId, helper: Str, way: Way, start: Int) -> Bool {
+  end = start + way.length
+  way.earliest <= start and end <= way.done_by and play.booked().all(other => {
+    help = play.booking(other) else panic("it's booked")
+    ends_in = model.ends_in(other.kind, help.side)
+    other == id
+      or help.helper != helper
+      or help.end + model.walk(play, ends_in, way.from) <= start
+      or end + model.walk(play, way.to, help.side) <= help.start
+  })
+}
+
+fn first_free_second(play: Play, wanted: Chore, helper: Str) -> Int? {
+  options = ways(play, wanted)
+  for start in 0..=wanted.gap.enter.time {
+    if options.any(way => is_free(play, wanted.id(), helper, way, start)) { return start }
   }
 
-  false
+  none
 }
 
-test "a helper is called busy only if no order of all their changes would do" (seed: u64) {
+// Whether the chore's booking can be carried out just as it's written, beside all the others.
+fn stands(play: Play, chore: Chore) -> Bool {
+  help = play.booking(chore.id()) else return false
+  ways(play, chore).any(way => {
+    way.from == help.side
+      and way.length == help.end - help.start
+      and is_free(play, chore.id(), help.helper, way, help.start)
+  })
+}
+
+fn helpable(play: Play) -> List<Chore> {
+  chores.in_play(play).filter(chore => chore.can_use_help(play))
+}
+
+test "a helper is called busy only if no order of all their jobs would do" (seed: u64) {
+  set_time_limit(120s)
   for plan in drawn.plans(seed, 3) {
     before = plan.play
-    for gap in lanes.all_gaps(before).filter(gap => gap.can_use_help()) {
+    for chore in helpable(before) {
       for helper in before.helpers {
         var play = copy before
-        is_booked = book(edit play, chores.change(gap), helper)
-        expect is_booked == has_room(before, gap, helper)
-        if not is_booked {
-          expect play == before
+        if not book(edit play, chore, helper) {
+          expect play == before and not has_room(before, chore, helper)
           continue
         }
 
         // A helper for a change rules out fetching its costume, which costs that lane's approval.
-        for edit actor in play.actors {
-          if gap.is_fetched(before) and actor == gap.actor(before) { actor.is_approved = false }
+        if chore.kind is :change and chore.gap.is_fetched(before) {
+          for edit actor in play.actors {
+            if actor == chore.gap.actor(before) { actor.is_approved = false }
+          }
         }
 
-        expect play.at(gap.to).help?.helper == helper and Plan.new(play).play == play
-        may_move = not has_free_slot(before, gap, helper)
-        for place in play.places().filter(place => place != gap.to) {
-          (was, now) = (before.at(place).help, play.at(place).help)
-          expect now == was or (may_move and was?.helper == helper and now?.helper == helper)
+        expect helper_of(play, chore) == helper and Plan.new(play).play == play
+        free_at = first_free_second(before, chore, helper)
+        if free_at is not none { expect play.booking(chore.id())?.start == free_at }
+        for other in chores.in_play(play) {
+          (was, now) = (before.booking(other.id()), play.booking(other.id()))
+          expect now is none or stands(play, other)
+          expect other == chore
+            or now == was
+            or (free_at is none and was?.helper == helper and now?.helper == helper)
         }
       }
     }
@@ -159,11 +209,11 @@ test "booking everything leaves a change waiting only if nobody has room for it"
     before = copy plan.revised(draft).play
     play = booked(before)
     expect Plan.new(play).play == play
-    for gap in lanes.all_gaps(play) {
-      if gap.verdict(before) is not :needs_helper {
-        expect play.at(gap.to).help?.helper == before.at(gap.to).help?.helper
-      } else if play.at(gap.to).help is none {
-        expect not play.helpers.any(helper => has_room(play, gap, helper))
+    for chore in chores.in_play(play) {
+      if chore.kind is :delivery or chore.verdict(before) is not :needs_helper {
+        expect helper_of(play, chore) == helper_of(before, chore)
+      } else if helper_of(play, chore) is none {
+        expect not play.helpers.any(helper => has_room(play, chore, helper))
       }
     }
   }
@@ -181,34 +231,25 @@ test "after an edit, a booking is dropped only if its helper has no room for it"
     }
 
     rebook(edit play)
-    for gap in lanes.all_gaps(play) {
-      was = plan.play.at(gap.to).help else continue
-      if play.at(gap.to).help is some(now) {
-        expect now.helper == was.helper and gap.is_served_by(play, now)
+    for chore in chores.in_play(play) {
+      was = plan.play.booking(chore.id()) else continue
+      if play.booking(chore.id()) is some(now) {
+        expect now.helper == was.helper and stands(play, chore)
       } else {
-        expect not (gap.can_use_help() and has_room(play, gap, was.helper))
+        expect not (chore.can_use_help(play) and has_room(play, chore, was.helper))
       }
     }
   }
 }
 
-// Whether the gap's booking can be carried out just as it's written, beside all the others.
-fn stands(play: Play, gap: Gap) -> Bool {
-  help = play.at(gap.to).help else return false
-  others = play.places().filter(place => place != gap.to).filter_map(place => play.at(place).help)
-  drawn.change_in(play, gap).wings.has(help.side)
-    and help.end - help.start == model.change_length(play, gap.from, gap.to, true)
-    and gap.exit.time + model.walk(play, gap.exit.side, help.side) <= help.start
-    and help.end + model.walk(play, help.side, gap.enter.side) <= gap.enter.time
-    and others.all(other => {
-      walk = model.walk(play, help.side, other.side)
-      other.helper != help.helper
-        or other.end + walk <= help.start
-        or help.end + walk <= other.start
-    })
-}
+// Whether the actor can't do without this booking, given the change's if that still fits.
+fn is_needed(play: Play, chore: Chore) -> Bool {
+  lateness = model.lateness(play, chore.gap.from, chore.gap.to, false)
+  if chore.kind is :change { return lateness > 0 }
 
-fn is_needed(play: Play, gap: Gap) -> Bool { model.lateness(play, gap.from, gap.to, false) > 0 }
+  change = chores.change(chore.gap)
+  lateness + 2 * play.crossing > 0 or (change.can_use_help(play) and stands(play, change))
+}
 
 test "no actor loses a helper that they need to a booking that neither fits nor is needed" (
   seed: u64,
@@ -223,23 +264,22 @@ test "no actor loses a helper that they need to a booking that neither fits nor 
     }
 
     play = copy Plan.new(draft).play
-    gaps = lanes.all_gaps(play).filter(gap => gap.can_use_help())
-    for gap in gaps {
-      was = draft.at(gap.to).help else continue
-      if play.at(gap.to).help is not none { continue }
+    listed = helpable(play)
+    for chore in listed {
+      was = draft.booking(chore.id()) else continue
+      if helper_of(play, chore) is not none { continue }
 
-      expect not stands(draft, gap)
-      rivals = gaps.filter(other => {
-        play.at(other.to).help?.helper == was.helper
-          and (stands(draft, other) or is_needed(draft, other))
+      expect not stands(draft, chore)
+      rivals = listed.filter(other => {
+        helper_of(play, other) == was.helper and (stands(draft, other) or is_needed(draft, other))
       })
 
-      if is_needed(draft, gap) { expect not can_do(play, rivals + [gap]) }
+      if is_needed(draft, chore) { expect not must_be_found(play, rivals + [chore]) }
     }
   }
 }
 
-type Scribble { place: u8, is_pat: Bool, side: Side, start: u8, length: Few }
+type Scribble { place: u8, kind: Kind, is_pat: Bool, side: Side, start: u8, length: Few }
 
 test "bookings that are written anywhere in a file are moved into a gap or dropped" (
   seed: u64,
@@ -249,15 +289,11 @@ test "bookings that are written anywhere in a file are moved into a gap or dropp
   places = play.places()
   for each in scribbles {
     (helper, start) = (if each.is_pat { "Pat" } else { "Sam" }, Int(each.start) % 60)
-    play.at(places[Int(each.place) % places.size]).help = Help {
-      helper,
-      side: each.side,
-      start,
-      end: start + 1 + each.length,
-    }
+    id = ChoreId { place: places[Int(each.place) % places.size], kind: each.kind }
+    play.set_booking(id, Help { helper, side: each.side, start, end: start + 1 + each.length })
   }
 
   opened = copy Plan.new(play).play
   expect Plan.new(opened).play == opened
-  expect count(opened) == lanes.all_gaps(opened).count(gap => gap.verdict(opened) is :helped)
+  expect count(opened) == chores.in_play(opened).count(chore => chore.verdict(opened) is :helped)
 }

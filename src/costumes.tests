@@ -154,6 +154,14 @@ test "a delivery makes way for a change, and the notice says so" {
   play = director.app.play()
   expect play.roles[3].appearances[0].help == from_the_left(180, 200)
   expect director.delivery() == from_the_left(200, 220) and play.actors[0].is_approved
+  expect director.plot("helper-pat.txt").contains("""
+        3:00  DRESS Bob, left wing: King to Cook
+        3:20  Done. Bob enters left at 3:20
+              This lane isn't approved yet.
+
+        3:20  DELIVER Queen's costume, left wing to right wing
+        3:40  Done. Ann exits right at 5:00
+    """)
 }
 
 test "nobody can be booked if there's no time to deliver" {

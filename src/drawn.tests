@@ -55,11 +55,13 @@ fn lane(edit rng: Rng, actor: Str) -> List<Role> {
   }
 
   var enter = rng.below(8)
-  for _ in 0..rng.between(3, 4) {
+  for _ in 0..rng.between(3, 5) {
     exit = enter + rng.between(1, 8)
     appearance = onstage(enter, side(edit rng), exit, side(edit rng))
     roles[rng.below(roles_each)].appearances.push(appearance)
-    enter = exit + rng.below(18)
+
+    // Some gaps are long enough to fetch a costume in.
+    enter = exit + rng.below(18) + if rng.chance(0.2) { 18 } else { 0 }
   }
 
   roles
@@ -75,11 +77,14 @@ fn side(edit rng: Rng) -> Side {
 }
 
 fn book_some(edit rng: Rng, edit play: Play) {
-  var gaps = lanes.all_gaps(play).filter(gap => gap.can_use_help())
-  rng.shuffle(edit gaps)
-  for gap in gaps {
+  var listed = chores.in_play(play).filter(chore => chore.can_use_help(play))
+  rng.shuffle(edit listed)
+  for chore in listed {
     helper = if rng.chance(0.75) { "Pat" } else { "Sam" }
-    if rng.chance(0.7) { _ = bookings.book(edit play, chores.change(gap), helper) }
+
+    // Either booking puts an end to a fetch.
+    chance = if chore.gap.is_fetched(play) { 0.3 } else { 0.7 }
+    if rng.chance(chance) { _ = bookings.book(edit play, chore, helper) }
   }
 }
 

@@ -119,6 +119,15 @@ test "the drawn plays have plenty of every verdict" {
   for verdict in Verdict.all { expect verdicts.count(each => each == verdict) >= 30 }
 }
 
+test "the drawn plays have plenty of fetches and deliveries, booked and lacking" {
+  plays = drawn.plans(0, 1000).map(plan => plan.play)
+  verdicts =
+    plays.flat_map(play => all_gaps(play).filter_map(gap => chores.delivery(gap)?.verdict(play)))
+  for verdict in Verdict.all.filter(verdict => verdict != :meets) {
+    expect verdicts.count(each => each == verdict) >= 30
+  }
+}
+
 test "a change is in the wing that the costumes call for, wherever helpers left them" (seed: u64) {
   for plan in drawn.plans(seed, 10) {
     play = plan.play

@@ -1,7 +1,7 @@
 // Slow, plain answers for tests to compare with. They count seconds one at a time, and call none of
 // the program's code. Where they need a lane's gaps they're given them, as those are tested apart.
 import ./lanes { Gap, Verdict }
-import ./play { Appearance, Place, Play, Side }
+import ./play { Appearance, Kind, Place, Play, Side }
 
 pub fn appearance(play: Play, place: Place) -> Appearance {
   play.roles[place.role].appearances[place.number]
@@ -9,6 +9,14 @@ pub fn appearance(play: Play, place: Place) -> Appearance {
 
 pub fn walk(play: Play, from: Side, to: Side) -> Int {
   if from == to { 0 } else { play.crossing }
+}
+
+// Where a helper is after a job that starts on this side.
+pub table ends_in(kind: Kind, side: Side) -> Side {
+  :change   | :left  => :left
+  :change   | :right => :right
+  :delivery | :left  => :right
+  :delivery | :right => :left
 }
 
 pub fn places(play: Play, actor: Str) -> List<Place> {
@@ -105,6 +113,8 @@ pub fn time_to_deliver(change: Change, gap: Gap) -> Int? {
 // The verdict on bringing the gap's new costume in a plan, or none if it's in the right wing.
 pub fn delivery_verdict(play: Play, gaps: [Gap], gap: Gap) -> Verdict? {
   time = try time_to_deliver(try changes(play, gaps).get(gap.to), gap)
+  if appearance(play, gap.to).delivery is not none { return :helped }
+
   has_time_to_fetch = lateness(play, gap.from, gap.to, false) + 2 * play.crossing <= 0
   if has_time_to_fetch and appearance(play, gap.to).help is none { return :fits }
   if time >= play.crossing { :needs_helper } else { :too_short }

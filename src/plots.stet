@@ -22,14 +22,14 @@ const warning = "Saving the plots replaces this file. Keep notes in a copy under
 // Returns the actors' sheets and then the helpers', in the play's order.
 pub fn sheets(plan: Plan) -> List<Sheet> {
   play = plan.play
-  gaps = lanes.all_gaps(play)
+  listed = chores.in_play(play)
   var made = List<Sheet>()
   for actor in play.actors {
     add_sheet(edit made, "actor", actor.name, actor_plot(play, actor))
   }
 
   for helper in play.helpers {
-    add_sheet(edit made, "helper", helper, helper_plot(play, gaps, helper))
+    add_sheet(edit made, "helper", helper, helper_plot(play, listed, helper))
   }
 
   // An actor and a helper can tell by this whether their printouts belong together.
@@ -167,27 +167,35 @@ fn bringing(play: Play, gap: Gap) -> Text {
 
 fn problem(play: Play, chore: Chore) -> Text { remark("PROBLEM: {wording.problem(play, chore)}") }
 
-fn helper_plot(play: Play, gaps: [Gap], helper: Str) -> Text {
-  var changes = gaps.filter(
-    gap => gap.verdict(play) is :helped and chores.change(gap).help(play).helper == helper
-  )
-  changes.sort_by(gap => chores.change(gap).help(play).start)
+fn helper_plot(play: Play, listed: [Chore], helper: Str) -> Text {
+  var jobs =
+    listed.filter(chore => chore.verdict(play) is :helped and chore.help(play).helper == helper)
+  jobs.sort_by(job => (job.help(play).start, job.help(play).end))
 
-  var text = if changes.is_empty() { "No changes.\n" } else { "" }
+  var text = if jobs.is_empty() { "No changes.\n" } else { "" }
   var is_approved = true
-  for index, gap in changes {
-    help = chores.change(gap).help(play)
+  for index, job in jobs {
+    help = job.help(play)
     if index > 0 {
-      last = chores.change(changes[index - 1]).help(play)
-      text += crossing(play, last.end, last.side, help.side) + "\n"
+      last = jobs[index - 1].help(play)
+      text += crossing(play, last.end, last.ends_in(jobs[index - 1].kind), help.side) + "\n"
     }
 
-    actor = gap.actor(play)
-    text += cue(help.start, "DRESS {actor.name}, {help.side.name} wing: {wording.roles(play, gap)}")
-    text += cue(
-      help.end,
-      "Done. {actor.name} enters {gap.enter.side.name} at {format(gap.enter.time)}",
-    )
+    (gap, actor, what) = (job.gap, job.gap.actor(play), wording.subject(play, job))
+    if job.kind is :change {
+      text += cue(help.start, "DRESS {actor.name}, {help.side.name} wing: {what}")
+      text += cue(
+        help.end,
+        "Done. {actor.name} enters {gap.enter.side.name} at {format(gap.enter.time)}",
+      )
+    } else {
+      text += cue(help.start, "DELIVER {what}, {help.side.name} wing to {gap.wing.name} wing")
+      text += cue(
+        help.end,
+        "Done. {actor.name} exits {gap.exit.side.name} at {format(gap.exit.time)}",
+      )
+    }
+
     if not actor.is_approved {
       text += remark("This lane isn't approved yet.")
       is_approved = false
@@ -196,7 +204,7 @@ fn helper_plot(play: Play, gaps: [Gap], helper: Str) -> Text {
 
   status = if not is_approved {
     "DRAFT: not approved"
-  } else if changes.is_empty() {
+  } else if jobs.is_empty() {
     "Not booked"
   } else {
     "APPROVED"

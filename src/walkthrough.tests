@@ -20,6 +20,12 @@ data Dressing {
   entrance: (Int, Side),
 }
 
+// A costume's trip from one wing to the other, as anyone who is told of it has it.
+data Trip { role: Text, carrier: Text, from: Side, start: Int, end: Int }
+
+// What a plot says that others do, or count on.
+type Told { dressings: List<Dressing> = [], trips: List<Trip> = [] }
+
 // Where somebody is, and when they've finished all that they were told so far.
 type Walker { side: Side? = none, free_at: Int = 0 }
 
@@ -44,6 +50,8 @@ fn read_sheet(play: Play, name: Str, text: Str) -> (Text, List<Line>) {
 
 const punctuation = ascii_set("(),.:")
 
+fn owner(word: Str) -> Text { word.strip_suffix("'s") else panic("{word} isn't an owner") }
+
 fn bare(word: Str) -> Text { word.trim_chars(punctuation) }
 
 // Nobody is told to start something while they're busy, or somewhere that they aren't.
@@ -58,12 +66,12 @@ fn Walker.cross(edit self, play: Play, time: Int, to: Side, length: Int) {
   @side = to
 }
 
-// Plays the actor's part from the sheet alone, and returns the changes that it promises help with.
-fn follow_actor(play: Play, actor: Actor, text: Str) -> List<Dressing> {
+// Plays the actor's part from the sheet alone.
+fn follow_actor(play: Play, actor: Actor, text: Str, edit told: Told) {
   (status, lines) = read_sheet(play, actor.name, text)
   expect status == if actor.is_approved { "APPROVED" } else { "DRAFT: not approved" }
 
-  var to_play = model.places(play, actor.name), dressings = List<Dressing>()
+  var to_play = model.places(play, actor.name)
   var walker = Walker {}, onstage: Place? = none, played = List<Place>()
 
   // What the actor may be wearing. There's no telling at first, or after a problem.
@@ -110,7 +118,7 @@ fn follow_actor(play: Play, actor: Actor, text: Str) -> List<Dressing> {
         walker.act(time, side(wing), length)
         costumes = [to]
         if is_helped {
-          dressings.push(Dressing {
+          told.dressings.push(Dressing {
             actor: actor.name,
             helper: words[7],
             roles: (from, to),
@@ -123,6 +131,19 @@ fn follow_actor(play: Play, actor: Actor, text: Str) -> List<Dressing> {
       }
       (some(time), ["Fetch", _, "costume", "from", "the", wing, "wing"]) => {
         walker.act(time, side(wing), 0)
+      }
+      (
+        none,
+        [helper, "delivers", role, "costume", from, "wing", "at", start, to, "wing", "at", end],
+      ) => {
+        expect from != to
+        told.trips.push(Trip {
+          role: owner(role),
+          carrier: helper,
+          from: side(from),
+          start: seconds(start),
+          end: seconds(end),
+        })
       }
       (none, ["PROBLEM", _, "costume", ..]) => expect not actor.is_approved
       (none, [spare, "to", "spare"]) => {
@@ -140,7 +161,6 @@ fn follow_actor(play: Play, actor: Actor, text: Str) -> List<Dressing> {
 
   expect to_play.is_empty() and onstage is none
   expect text.contains("PROBLEM") == not lanes.works(play, actor.name)
-  dressings
 }
 
 fn change_length(play: Play, from: Str, to: Str, is_helped: Bool) -> Int {
@@ -157,10 +177,10 @@ fn next_entrance(lines: [Line]) -> (Int, Side) {
   (line.time else panic("an entrance has a time"), side(line.words[1]))
 }
 
-// Does the helper's evening from the sheet alone, and returns the changes in it.
-fn follow_helper(play: Play, helper: Str, text: Str) -> List<Dressing> {
+// Does the helper's evening from the sheet alone.
+fn follow_helper(play: Play, helper: Str, text: Str, edit told: Told) {
   (status, lines) = read_sheet(play, helper, text)
-  var walker = Walker {}, dressings = List<Dressing>(), is_draft = false
+  var walker = Walker {}, is_booked = false, is_draft = false
   for index, line in lines {
     words = line.words.map(word => word[..])
     match (line.time, words) {
@@ -170,7 +190,7 @@ fn follow_helper(play: Play, helper: Str, text: Str) -> List<Dressing> {
         expect done.words[..3] == ["Done", actor, "enters"]
         walker.act(start, side(wing), end - start)
         entrance = (seconds(done.words[5]), side(done.words[3]))
-        dressings.push(Dressing {
+        told.dressings.push(Dressing {
           actor,
           helper,
           roles: (from, to),
@@ -179,15 +199,25 @@ fn follow_helper(play: Play, helper: Str, text: Str) -> List<Dressing> {
           end,
           entrance,
         })
-
-        is_approved = play.actors.any(each => each.name == actor and each.is_approved)
-        expect (lines.get(index + 2)?.words[0] == "This") == not is_approved
-        if not is_approved { is_draft = true }
+      }
+      (some(start), ["DELIVER", role, "costume", from, "wing", "to", to, "wing"]) => {
+        done = lines[index + 1]
+        end = done.time else panic("a delivery has an end")
+        expect done.words[2..4] == ["exits", to] and end <= seconds(done.words[5])
+        expect play.roles[first_place(play, owner(role)).role].actor == done.words[1]
+        expect from != to
+        walker.cross(play, start, side(to), end - start)
+        told.trips.push(Trip { role: owner(role), carrier: helper, from: side(from), start, end })
       }
       (some(time), ["Cross", "to", "stage", to, length]) => {
         walker.cross(play, time, side(to), seconds(length))
       }
-      (some(_), ["Done", ..]) => expect lines[index - 1].words[0] == "DRESS"
+      (some(_), ["Done", actor, ..]) => {
+        expect lines[index - 1].words[0] is "DRESS" | "DELIVER"
+        is_approved = play.actors.any(each => each.name == actor and each.is_approved)
+        expect (lines.get(index + 1)?.words[0] == "This") == not is_approved
+        (is_booked, is_draft) = (true, is_draft or not is_approved)
+      }
       (none, ["This", "lane", "isn't", "approved", "yet"]) => expect is_draft
       (none, ["No", "changes"]) => expect lines.size == 1
       else => panic("can't follow {words}")
@@ -197,31 +227,32 @@ fn follow_helper(play: Play, helper: Str, text: Str) -> List<Dressing> {
   expect status
     == if is_draft {
       "DRAFT: not approved"
-    } else if dressings.is_empty() {
+    } else if not is_booked {
       "Not booked"
     } else {
       "APPROVED"
     }
-
-  dressings
 }
 
+fn in_order(trips: [Trip]) -> List<Trip> { trips.sorted_by(trip => (trip.start, trip.role[..])) }
+
 test "every plot can be carried out, and the actors' and the helpers' agree" (seed: u64) {
-  for plan in drawn.plans(seed, 3) {
+  for plan in drawn.plans(seed, 10) {
     (play, sheets) = (plan.play, plots.sheets(plan))
-    var awaited = List<Dressing>(), given = List<Dressing>()
-    for index, actor in play.actors { awaited += follow_actor(play, actor, sheets[index].text) }
+    var awaited = Told {}, given = Told {}
+    for index, actor in play.actors { follow_actor(play, actor, sheets[index].text, edit awaited) }
     for index, helper in play.helpers {
-      given += follow_helper(play, helper, sheets[play.actors.size + index].text)
+      follow_helper(play, helper, sheets[play.actors.size + index].text, edit given)
     }
 
-    expect awaited.sorted_by(each => (each.start, each.helper[..]))
-      == given.sorted_by(each => (each.start, each.helper[..]))
+    expect awaited.dressings.sorted_by(each => (each.start, each.helper[..]))
+      == given.dressings.sorted_by(each => (each.start, each.helper[..]))
+    expect in_order(awaited.trips) == in_order(given.trips)
 
     // They're the plan's bookings, with none left out.
     booked = play.places().filter_map(place => play.at(place).help)
-    expect given.size == booked.size
-    for each in given {
+    expect given.dressings.size == booked.size
+    for each in given.dressings {
       expect booked.has(Help {
         helper: each.helper,
         side: each.wing,
@@ -229,5 +260,12 @@ test "every plot can be carried out, and the actors' and the helpers' agree" (se
         end: each.end,
       })
     }
+
+    delivered = play.places().filter_map(place => {
+      Help { helper, side, start, end } = try play.at(place).delivery
+      Trip { role: play.roles[place.role].name, carrier: helper, from: side, start, end }
+    })
+
+    expect in_order(given.trips) == in_order(delivered)
   }
 }
