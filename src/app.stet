@@ -5,7 +5,6 @@ import ./bookings
 import ./chores { Chore }
 import ./edits { Item }
 import ./forms { Form, Subject }
-import ./lanes
 import ./plan { Plan }
 import ./play { ChoreId, Help, Play }
 import ./plots { Sheet }

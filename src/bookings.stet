@@ -30,13 +30,14 @@ pub fn book(edit play: Play, chore: Chore, helper: Str) -> Bool {
   book_among(edit play, chores.in_play(play), chore, helper)
 }
 
-// Books a helper for each change that needs one, where one is free. Earlier changes go first.
+// Books a helper for each change that needs one, where one is free, and then for each delivery.
+// Earlier ones go first.
 pub fn book_all(edit play: Play) {
   claim rules.only_bookings_differ(old play, play)
 
   listed = chores.in_play(play)
-  for chore in listed {
-    if chore.kind is :delivery or chore.verdict(play) is not :needs_helper { continue }
+  for chore in listed.sorted_by(chore => chore.kind is :delivery) {
+    if chore.verdict(play) is not :needs_helper { continue }
     for helper in copy play.helpers {
       if book_among(edit play, listed, chore, helper) { break }
     }

@@ -199,7 +199,7 @@ test "a helper is called busy only if no order of all their jobs would do" (seed
   }
 }
 
-test "booking everything leaves a change waiting only if nobody has room for it" (
+test "booking everything leaves a job waiting only if nobody has room for it" (
   seed: u64,
   has_one_helper: Bool,
 ) {
@@ -210,7 +210,7 @@ test "booking everything leaves a change waiting only if nobody has room for it"
     play = booked(before)
     expect Plan.new(play).play == play
     for chore in chores.in_play(play) {
-      if chore.kind is :delivery or chore.verdict(before) is not :needs_helper {
+      if chore.verdict(before) is not :needs_helper {
         expect helper_of(play, chore) == helper_of(before, chore)
       } else if helper_of(play, chore) is none {
         expect not play.helpers.any(helper => has_room(play, chore, helper))

@@ -1,7 +1,11 @@
 // Follows the Queen's costume from wing to wing, by the keys that the director would press.
+import json
+import extra/term_ui as ui
+import ./app { App }
 import ./director { Director, clear, down, right }
-import ./play { Help, Place, Play }
+import ./play { Help, Place, Play, Side }
 import ./samples { onstage, play_of, queen_and_maid, role, with_bob }
+import ./times { Seconds }
 
 const maid = Place { role: 1, number: 0 }
 const return_of_the_queen = Place { role: 0, number: 1 }
@@ -193,4 +197,72 @@ test "a helped change needs its delivery even if crossing takes no time" {
   expect director.approve_ann().contains("Queen's costume needs a helper.")
   _ = director.choose_pat("Queen's costume")
   expect director.approve_ann().contains("Approved Ann's lane.")
+}
+
+test "b books nothing for a costume that the actor can fetch" {
+  var director = Director.new(queen_and_maid((420, :right)))
+  expect director.press("3b").contains("Booked 0 changes and 0 deliveries.")
+}
+
+test "b books a needed delivery, which goes with its helper and comes back with undo" {
+  var director = Director.new(queen_and_maid((419, :right)))
+  expect director.approve_ann().contains("Can't approve Ann: Queen's costume needs a helper.")
+
+  screen = director.press("3b")
+  expect screen.contains("Booked 0 changes and 1 delivery.") and screen.contains("0:39 to spare ")
+  expect director.delivery() == from_the_left(180, 200)
+  expect director.approve_ann().contains("Approved Ann's lane.")
+  expect director.plot("actor-ann.txt").contains("5:00  Change Maid to Queen, right wing, alone")
+
+  approved = copy director.app.play()
+  expect director.press("4{down}x").contains("No longer approved: Ann. Dropped 1 booking.")
+  _ = director.press("u")
+  expect director.app.play() == approved
+}
+
+// As it was saved before costumes were followed.
+const earlier_play = `
+  {
+    "crossing": 20, "actors": [{"name": "Ann", "is_approved": true}], "helpers": ["Pat"],
+    "roles": [
+      {"name": "Queen", "actor": "Ann",
+       "costume": {"on": {"alone": 40, "helped": 10}, "off": {"alone": 40, "helped": 10}},
+       "appearances": [
+         {"enter": {"time": 0, "side": "left"}, "exit": {"time": 60, "side": "left"}},
+         {"enter": {"time": 330, "side": "right"}, "exit": {"time": 600, "side": "left"},
+          "help": {"helper": "Pat", "side": "right", "start": 300, "end": 320}}]},
+      {"name": "Maid", "actor": "Ann",
+       "costume": {"on": {"alone": 40, "helped": 10}, "off": {"alone": 40, "helped": 10}},
+       "appearances": [
+         {"enter": {"time": 180, "side": "left"}, "exit": {"time": 300, "side": "right"}}]}]
+  }
+  `
+
+test "an earlier version's play keeps its booking, and is approved again once it has a delivery" {
+  saved = json.decode_saved<Play>(earlier_play)
+  var director = Director { app: App.resume(saved), session: ui.Session.new((80, 24)) }
+  expect director.app.notice == "No longer approved: Ann."
+    and director.app.play().roles == saved.roles
+
+  expect director.press("3b").contains("Booked 0 changes and 1 delivery.")
+  expect director.delivery() == from_the_left(180, 200)
+  expect director.approve_ann().contains("Approved Ann's lane.")
+  expect director.plot("actor-ann.txt").contains("with Pat (0:20)\n          0:10 to spare")
+
+  var fresh = Director.new(queen_and_maid((330, :right)))
+  expect fresh.press("3b").contains("Booked 1 change and 1 delivery.")
+  expect fresh.app.play().roles == director.app.play().roles
+}
+
+test "b books the changes first, and a delivery only if the helper can get to it" {
+  (maid_enters, bobs_side, notice, delivery) = each<(Seconds, Side, Str, Help?)>(
+    (280, :right, "Booked 1 change and 0 deliveries. No helper is free for 1 more.", none),
+    (280, :left, "Booked 1 change and 1 delivery.", from_the_left(280, 300)),
+    (281, :left, "Booked 1 change and 0 deliveries.", none),
+  )
+
+  play = with_bob(queen_and_maid((390, :right), (maid_enters, :left)), 260, bobs_side)
+  var director = Director.new(play)
+  expect director.press("3b").lines()[22].trim_end() == notice and director.delivery() == delivery
+  expect director.app.play().roles[3].appearances[0].help?.start == 260
 }

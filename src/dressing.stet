@@ -52,11 +52,18 @@ pub fn App.accept_choice(edit self) {
 pub fn App.book_all(edit self) {
   if @play().helpers.is_empty() { return @say(no_helpers) }
 
-  before = bookings.count(@play())
+  before = Set.of(@play().booked())
   @book((edit draft) => bookings.book_all(edit draft))
-  booked = bookings.count(@play()) - before
-  waiting = lanes.all_gaps(@play()).count(gap => gap.verdict(@play()) is :needs_helper)
-  @say("Booked {booked.with_noun("change", "changes")}.")
+  added = @play().booked().filter(id => not before.has(id))
+  var booked = added.count(id => id.kind is :change).with_noun("change", "changes")
+
+  listed = chores.in_play(@play())
+  if listed.any(chore => chore.kind is :delivery) {
+    booked += " and {added.count(id => id.kind is :delivery).with_noun("delivery", "deliveries")}"
+  }
+
+  waiting = listed.count(chore => chore.verdict(@play()) is :needs_helper)
+  @say("Booked {booked}.")
   if waiting > 0 { @notice += " No helper is free for {waiting} more." }
 }
 

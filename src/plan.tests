@@ -1,4 +1,5 @@
 import ./chores
+import ./drawn
 import ./play { Help, Place, Side }
 import ./samples { Few, Part, generated_play, onstage, play_of, role, two_changes }
 
@@ -46,10 +47,11 @@ test "a longer crossing withdraws just the approvals that it breaks" {
   expect approvals(plan.revised(Play { ..plan.play, crossing: 41 })) == [false, true]
 }
 
-// Walks an actor through the play a second at a time, counting down what's left to do offstage.
+// Walks an actor through the play a second at a time, counting down what's left to do offstage, and
+// leaving each costume where it's taken off.
 fn gets_through(play: Play, actor: Str) -> Bool {
-  var last: (Size, Int, Side)? = none
-  for second in 0..200 {
+  var last: (Size, Int, Side)? = none, floor = Map<Size, (Side, Int)>()
+  for second in 0..300 {
     var is_on = false
     for index, part in play.roles {
       for scene in part.appearances {
@@ -62,6 +64,20 @@ fn gets_through(play: Play, actor: Str) -> Bool {
           if was != index {
             (off, on) = (play.roles[was].costume.off, part.costume.on)
             to_do += if scene.help is none { off.alone + on.alone } else { off.helped + on.helped }
+
+            var wing = scene.help?.side else side
+            if floor.swap_remove(index) is some((lying, free_at)) {
+              if scene.help is none and lying == scene.enter.side { wing = lying }
+              if scene.delivery is some(trip) {
+                is_in_time = free_at <= trip.start and trip.start + play.crossing <= since
+                if not is_in_time or trip.side != lying or wing == lying { return false }
+              } else if lying != wing {
+                if scene.help is not none { return false }
+                to_do += 2 * play.crossing
+              }
+            }
+
+            floor[was] = (wing, second)
           }
 
           if since + to_do > second { return false }
@@ -75,6 +91,22 @@ fn gets_through(play: Play, actor: Str) -> Bool {
   true
 }
 
+test "a drawn lane is approved exactly when its actor can get through, in the right costumes" (
+  seed: u64,
+) {
+  for drawn_plan in drawn.plans(seed, 10) {
+    play = copy all_approved(drawn_plan.play).play
+    for actor in play.actors {
+      expect actor.is_approved == gets_through(play, actor.name)
+      expect actor.is_approved == shows_no_problem(play, actor.name)
+    }
+  }
+}
+
+fn shows_no_problem(play: Play, actor: Str) -> Bool {
+  chores.in_lane(play, actor).all(chore => not chore.verdict(play).is_problem)
+}
+
 test "a lane is approved, and shows no problem, exactly when its actor can get through" (
   parts: List<Part>,
   crossing: Few,
@@ -83,9 +115,8 @@ test "a lane is approved, and shows no problem, exactly when its actor can get t
   bookings.book_all(edit play)
   plan = all_approved(play)
   for actor in plan.play.actors {
-    gaps = lanes.gaps(plan.play, actor.name)
     expect actor.is_approved == gets_through(plan.play, actor.name)
-    expect actor.is_approved == gaps.all(gap => not gap.verdict(plan.play).is_problem)
+    expect actor.is_approved == shows_no_problem(plan.play, actor.name)
   }
 }
 

@@ -15,7 +15,7 @@ test "? lists the keys, and Esc closes the list" {
 test "the example has nine actors for twenty-six roles, with some work left to do" {
   var director = Director.new(json.decode_saved<Play>(hamlet))
   expect director.press("").contains("22/26 cast · 0/9 approved · 6 problems")
-  expect director.press("3b").contains("Booked 4 changes.")
+  expect director.press("3b").contains("Booked 4 changes and 1 delivery.")
   expect director.press("f").contains("Rosencrantz to Voltemand")
 }
 
