@@ -80,13 +80,20 @@ pub fn rebook(edit play: Play) {
     }
   }
 
-  (needed, optional) = (
-    misfits.filter(chore => chore.is_needed(play)),
-    misfits.filter(chore => not chore.is_needed(play)),
-  )
+  needed = misfits.filter(chore => chore.is_needed(play))
+  optional = misfits.filter(chore => not chore.is_needed(play))
   refit(edit play, before, listed, needed)
-  refit(edit play, before, listed, optional)
+
+  // A change that would cost an approval is put back only once its delivery has been.
+  waiting = optional.filter(chore => would_cost_approval(play, chore))
+  refit(edit play, before, listed, optional.filter(chore => not would_cost_approval(play, chore)))
+  refit(edit play, before, listed, waiting.filter(chore => not would_cost_approval(play, chore)))
   proof booked_in_real_gaps(before, play, listed)
+}
+
+// A helper for a change stops the actor from fetching its costume.
+fn would_cost_approval(play: Play, chore: Chore) -> Bool {
+  chore.kind is :change and chore.gap.is_fetched(play) and chore.gap.actor(play).is_approved
 }
 
 // Gives these chores the helpers that they had before. Each keeps its time and wing if it can. The

@@ -1,5 +1,6 @@
 import ./drawn
 import ./edits
+import ./lanes
 import ./model
 import ./plan { Plan }
 import ./play { Effort }
@@ -219,7 +220,16 @@ test "booking everything leaves a job waiting only if nobody has room for it" (
   }
 }
 
-test "after an edit, a booking is dropped only if its helper has no room for it" (
+// Whether the actor of an approved lane fetches this change's costume, which a helper would
+// prevent.
+fn is_let_go_for_an_approval(play: Play, chore: Chore) -> Bool {
+  actor = chore.gap.actor(play)
+  chore.kind is :change
+    and actor.is_approved
+    and model.delivery_verdict(play, lanes.gaps(play, actor.name), chore.gap) == :fits
+}
+
+test "after an edit, a booking is dropped only if it has no room or would cost an approval" (
   seed: u64,
   crossing: Few,
   longer: Few,
@@ -235,7 +245,7 @@ test "after an edit, a booking is dropped only if its helper has no room for it"
       was = plan.play.booking(chore.id()) else continue
       if play.booking(chore.id()) is some(now) {
         expect now.helper == was.helper and stands(play, chore)
-      } else {
+      } else if not is_let_go_for_an_approval(play, chore) {
         expect not (chore.can_use_help(play) and has_room(play, chore, was.helper))
       }
     }
@@ -275,6 +285,29 @@ test "no actor loses a helper that they need to a booking that neither fits nor 
       })
 
       if is_needed(draft, chore) { expect not must_be_found(play, rivals + [chore]) }
+    }
+  }
+}
+
+test "no lane loses its approval to its own booking that neither fits nor is needed" (
+  seed: u64,
+  crossing: Few,
+) {
+  set_time_limit(120s)
+  for plan in drawn.plans(seed, 30) {
+    draft = Play { ..plan.play, crossing }
+    play = copy Plan.new(draft).play
+    for index, actor in draft.actors {
+      if not actor.is_approved or play.actors[index].is_approved { continue }
+
+      var without = copy play
+      for chore in chores.in_lane(play, actor.name).filter(chore => chore.gap.length() >= 0) {
+        if not stands(draft, chore) and not is_needed(draft, chore) {
+          without.set_booking(chore.id(), none)
+        }
+      }
+
+      expect not lanes.works(without, actor.name)
     }
   }
 }

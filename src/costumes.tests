@@ -266,3 +266,30 @@ test "b books the changes first, and a delivery only if the helper can get to it
   expect director.press("3b").lines()[22].trim_end() == notice and director.delivery() == delivery
   expect director.app.play().roles[3].appearances[0].help?.start == 260
 }
+
+test "a helped change that no longer fits isn't moved at the cost of an approval" {
+  var director = Director.new(with_bob(queen_and_maid((480, :right), (280, :left)), 340, :left))
+  for row in ["Queen's costume", "Maid to Queen", "King to Cook"] { _ = director.choose_pat(row) }
+
+  is_approved = each(false, true)
+  if is_approved { _ = director.approve_ann() }
+
+  // There's no longer time to deliver, or for Pat to get from Ann to Bob.
+  screen = director.press("t\r{clear}0:21\r")
+  notice = if is_approved {
+    "Dropped 2 bookings."
+  } else {
+    "Dropped 1 booking. Ann's change moved."
+  }
+
+  expect screen.lines()[22].trim_end() == notice
+  expect director.app.play().actors[0].is_approved == is_approved
+}
+
+test "a helped change is moved with no delivery if the edit costs the approval anyway" {
+  var director = Director.new(queen_and_maid((480, :right), (280, :left)))
+  for row in ["Queen's costume", "Maid to Queen"] { _ = director.choose_pat(row) }
+  _ = director.approve_ann()
+  expect director.press("1{down}{right}e{clear}5:00 L\r{clear}5:10 R\r")
+    .contains("No longer approved: Ann. Dropped 1 booking. Ann's change moved.")
+}

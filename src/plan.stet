@@ -67,12 +67,12 @@ pub fn Plan.revised(self, draft: Play) -> Plan {
     }
   }
 
-  var play = Plan.new(draft).play
-  spec checked = play
+  // These approvals go first, so that no booking is dropped for the sake of one.
+  var play = copy draft
   for index in 0..play.actors.size {
     invariant every at, actor in play.actors {
       actor.is_approved
-        == (checked.actors[at].is_approved
+        == (draft.actors[at].is_approved
           and (at >= index or rules.same_lane(@play, draft, actor.name)))
     }
 
@@ -81,14 +81,7 @@ pub fn Plan.revised(self, draft: Play) -> Plan {
     }
   }
 
-  // Withdrawing an approval changes no lane.
-  prove every a: Place, b: Place { rules.is_a_gap(play, a, b) == rules.is_a_gap(checked, a, b) }
-  prove every actor in play.actors {
-    rules.never_meets(play, actor.name) == rules.never_meets(checked, actor.name)
-      and rules.gaps_are_covered(play, actor.name) == rules.gaps_are_covered(checked, actor.name)
-  }
-
-  Plan { play }
+  Plan.new(play)
 }
 
 fn has_same_lane(before: Play, after: Play, actor: Str) -> Bool {
