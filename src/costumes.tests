@@ -40,6 +40,9 @@ fn Director.approve_ann(edit self) -> Text {
 test "an actor crosses first if the costume lies in the other wing" {
   var director = Director.new(queen_and_maid((400, :left)))
   expect director.approve_ann().contains("Approved Ann's lane.")
+  expect not director.press("3").contains("costume")
+  expect director.plot("actor-ann.txt")
+    .contains("Start as Queen\nMaid's costume is preset in the left wing\n")
   expect director.plot("actor-ann.txt").contains("""
         5:00  EXIT right
         5:00  Cross to stage left (0:20)
@@ -59,6 +62,7 @@ test "a helped change can be in either wing if the old costume is done with" {
   _ = director.choose_pat("Queen to Maid")
   expect director.app.play().at(maid).help
     == Help { helper: "Pat", side: :right, start: 80, end: 100 }
+  expect director.plot("actor-ann.txt").contains("Maid's costume is preset in the right wing")
 }
 
 test "a costume that's put on again is taken off where the actor goes off" {

@@ -10,6 +10,9 @@ import ./wording
 
 pub data Sheet { file_name: Text, text: Text }
 
+// Where a role's costume is put before the play begins.
+data Preset { role: Size, wing: Side }
+
 // The columns that the times take up, with the space after them.
 pub const margin = 10
 
@@ -99,11 +102,46 @@ fn crossing(play: Play, time: Int, from: Side, to: Side) -> Text {
   }
 }
 
+// Returns the role that the actor starts out wearing.
+fn first_role(play: Play, actor: Str) -> Size? { lanes.lane(play, actor).first()?.role }
+
+// Each of the actor's other costumes is preset in the wing of the first change into it.
+fn presets(play: Play, actor: Str) -> List<Preset> {
+  first = first_role(play, actor)
+  var found = List<Preset>()
+  for gap in lanes.gaps(play, actor) {
+    role = gap.to.role
+    if gap.moves_costumes() and role != first and not found.any(preset => preset.role == role) {
+      found.push(Preset { role, wing: play.at(gap.to).help?.side else gap.wing })
+    }
+  }
+
+  found
+}
+
+// Says where each of the actor's costumes starts, and then has a blank line.
+fn starting_places(play: Play, actor: Str) -> Text {
+  first = first_role(play, actor) else panic("the actor has an entrance")
+  placed = presets(play, actor)
+  var text = "Start as {play.roles[first].name}\n"
+  for Preset { role, wing } in placed {
+    text += "{wording.costume(play, role)} is preset in the {wing.name} wing\n"
+  }
+
+  for index, role in play.roles {
+    if role.actor == actor and index != first and not placed.any(preset => preset.role == index) {
+      text += "{wording.costume(play, index)} has no preset, as there's no change into it\n"
+    }
+  }
+
+  text + "\n"
+}
+
 fn actor_plot(play: Play, actor: Actor) -> Text {
   var text =
     heading(play, actor.name, if actor.is_approved { "APPROVED" } else { "DRAFT: not approved" })
   places = lanes.lane(play, actor.name)
-  if places.is_empty() { text += "No entrances.\n" }
+  text += if places.is_empty() { "No entrances.\n" } else { starting_places(play, actor.name) }
 
   gaps = lanes.gaps(play, actor.name).group_by(gap => gap.to)
   for place in places {

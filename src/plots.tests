@@ -25,6 +25,10 @@ test "an actor's plot has every entrance, exit, change and crossing" {
     Backstage plot for Ann
     APPROVED
 
+    Start as King
+    Cook's costume is preset in the left wing
+    Bear's costume is preset in the left wing
+
         0:00  ENTER left as King
         1:40  EXIT left
         1:40  Change King to Cook, left wing, with Pat (0:20)
@@ -97,6 +101,13 @@ test "a lane that doesn't work is a draft that names its problem" {
   text = sheets(Plan.new(play))[0].text
   expect text.contains("DRAFT") and not text.contains("APPROVED")
   expect text.contains("PROBLEM: {problem_at(enter)}\n")
+}
+
+test "a costume that's only worn in a meeting has no preset" {
+  text = sheets(Plan.new(two_changes(90, :left, 200)))[0].text
+  expect text.contains(
+    "Start as King\nCook's costume has no preset, as there's no change into it\n"
+  )
 }
 
 test "everyone gets a file of their own, whatever they're called" {

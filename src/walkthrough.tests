@@ -24,7 +24,16 @@ data Dressing {
 data Trip { role: Text, carrier: Text, from: Side, start: Int, end: Int }
 
 // What a plot says that others do, or count on.
-type Told { dressings: List<Dressing> = [], trips: List<Trip> = [] }
+type Told {
+  dressings: List<Dressing> = [],
+  trips: List<Trip> = [],
+  fetches: List<Trip> = [],
+  presets: Map<Text, Side> = Map(),
+}
+
+// The wing in which each costume lies, and since when. `unknown` has those that a problem has made
+// the reader lose track of.
+type Floor { lying: Map<Text, (Side, Int)> = Map(), unknown: Set<Text> = Set() }
 
 // Where somebody is, and when they've finished all that they were told so far.
 type Walker { side: Side? = none, free_at: Int = 0 }
@@ -66,19 +75,47 @@ fn Walker.cross(edit self, play: Play, time: Int, to: Side, length: Int) {
   @side = to
 }
 
+// Nobody is told to pick up a costume that isn't there yet.
+fn Floor.pick_up(edit self, role: Str, wing: Side, time: Int) {
+  found = @lying.swap_remove(role)
+  if @unknown.has(role) { return }
+  (place, since) = found else panic("{role} isn't in either wing")
+  expect place == wing and since <= time
+}
+
+fn Floor.put_down(edit self, role: Str, wing: Side, time: Int) {
+  @lying[role] = (wing, time)
+  _ = @unknown.swap_remove(role)
+}
+
+fn Floor.carry(edit self, trip: Trip) {
+  @pick_up(trip.role, trip.from, trip.start)
+  @put_down(trip.role, model.ends_in(:delivery, trip.from), trip.end)
+}
+
 // Plays the actor's part from the sheet alone.
 fn follow_actor(play: Play, actor: Actor, text: Str, edit told: Told) {
   (status, lines) = read_sheet(play, actor.name, text)
   expect status == if actor.is_approved { "APPROVED" } else { "DRAFT: not approved" }
 
   var to_play = model.places(play, actor.name)
-  var walker = Walker {}, onstage: Place? = none, played = List<Place>()
+  var walker = Walker {}, onstage: Place? = none, played = List<Place>(), floor = Floor {}
 
-  // What the actor may be wearing. There's no telling at first, or after a problem.
+  // What the actor may be wearing. There's no telling after a problem.
   var costumes: List<Text>? = none
   for index, line in lines {
     words = line.words.map(word => word[..])
     match (line.time, words) {
+      (none, ["Start", "as", role]) => {
+        expect index == 0
+        costumes = [role]
+      }
+      (none, [role, "costume", "is", "preset", "in", "the", wing, "wing"]) => {
+        expect played.is_empty() and not told.presets.has(owner(role))
+        told.presets[owner(role)] = side(wing)
+        floor.put_down(owner(role), side(wing), 0)
+      }
+      (none, [_, "costume", "has", "no", "preset", ..]) => expect played.is_empty()
       (some(time), ["ENTER", from, "as", role]) => {
         expect onstage is none and costumes?.has(role) != false
         position = to_play.find_where(place => {
@@ -117,6 +154,8 @@ fn follow_actor(play: Play, actor: Actor, text: Str, edit told: Told) {
         expect length == change_length(play, from, to, is_helped)
         walker.act(time, side(wing), length)
         costumes = [to]
+        floor.pick_up(to, side(wing), time)
+        floor.put_down(from, side(wing), next_entrance(lines[index..]).0)
         if is_helped {
           told.dressings.push(Dressing {
             actor: actor.name,
@@ -129,29 +168,46 @@ fn follow_actor(play: Play, actor: Actor, text: Str, edit told: Told) {
           })
         }
       }
-      (some(time), ["Fetch", _, "costume", "from", "the", wing, "wing"]) => {
+      (some(time), ["Fetch", role, "costume", "from", "the", wing, "wing"]) => {
         walker.act(time, side(wing), 0)
+        trip = Trip {
+          role: owner(role),
+          carrier: actor.name,
+          from: side(wing),
+          start: time,
+          end: time + play.crossing,
+        }
+
+        floor.carry(trip)
+        told.fetches.push(trip)
       }
       (
         none,
         [helper, "delivers", role, "costume", from, "wing", "at", start, to, "wing", "at", end],
       ) => {
-        expect from != to
-        told.trips.push(Trip {
+        trip = Trip {
           role: owner(role),
           carrier: helper,
           from: side(from),
           start: seconds(start),
           end: seconds(end),
-        })
+        }
+
+        expect from != to and trip.end <= walker.free_at
+        floor.carry(trip)
+        told.trips.push(trip)
       }
-      (none, ["PROBLEM", _, "costume", ..]) => expect not actor.is_approved
+      (none, ["PROBLEM", role, "costume", ..]) => {
+        expect not actor.is_approved
+        floor.unknown.add(owner(role))
+      }
       (none, [spare, "to", "spare"]) => {
         expect walker.free_at + seconds(spare) == next_entrance(lines[index..]).0
       }
       // This is the only way that a plot may ask the impossible, and never in an approved one.
-      (none, ["PROBLEM", ..]) => {
+      (none, ["PROBLEM", from, _, to, ..]) => {
         expect not actor.is_approved
+        for role in [from, to] { floor.unknown.add(role) }
         (walker, costumes) = (Walker {}, none)
       }
       (none, ["No", "entrances"]) => expect lines.size == 1
