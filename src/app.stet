@@ -124,14 +124,18 @@ fn losses(before: Play, after: Play) -> Text {
 }
 
 fn App.adopt(edit self, take plan: Frozen<Plan>) {
+  shows_wardrobe = @person == @company_size()
   @plan = plan
   @sheets = Frozen.of(plots.sheets(@plan.value))
   @revision += 1
   @moved.clear()
   @role = within(@role, @play().roles.size)
   @lane = within(@lane, @play().actors.size + 1)
-  @person = within(@person, @sheets.value.size)
+  @person = if shows_wardrobe { @company_size() } else { within(@person, @company_size()) }
 }
+
+// The wardrobe's sheet comes after this many people's.
+pub fn App.company_size(self) -> Size { @play().actors.size + @play().helpers.size }
 
 // Keeps a selection on a list that may have shrunk.
 fn within(selected: Size, count: Size) -> Size { max(min(selected, count - 1), 0) }

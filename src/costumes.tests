@@ -41,6 +41,22 @@ test "an actor crosses first if the costume lies in the other wing" {
   var director = Director.new(queen_and_maid((400, :left)))
   expect director.approve_ann().contains("Approved Ann's lane.")
   expect not director.press("3").contains("costume")
+  expect director.plot("wardrobe.txt").starts_with("""
+    The Test
+    Backstage plot for the wardrobe
+    APPROVED
+
+    Preset in the left wing
+              Maid's costume, for Ann
+
+    Preset in the right wing
+              None
+
+    Deliveries and fetches
+              None
+
+    Saving the plots
+    """)
   expect director.plot("actor-ann.txt")
     .contains("Start as Queen\nMaid's costume is preset in the left wing\n")
   expect director.plot("actor-ann.txt").contains("""
@@ -83,6 +99,9 @@ test "an actor who has the time fetches a costume from the wrong wing" {
               0:00 to spare
     """)
 
+  expect director.plot("wardrobe.txt")
+    .contains("5:00  Ann fetches Queen's costume: left wing at 5:20, right wing at 5:40\n")
+
   screen = director.select("Queen's costume")
   expect screen.contains("fetched at 5:00") and screen.contains("0:00 to spare")
   expect screen.contains("Has     2:00 to deliver, from 3:00 L to 5:00 R")
@@ -102,7 +121,9 @@ test "a lane that lacks a delivery says which costume, and why" {
   screen = director.approve_ann()
   expect screen.contains("Can't approve Ann: {problem}.")
   expect screen.contains(row) and screen.contains("1 problem")
-  expect director.plot("actor-ann.txt").contains("PROBLEM: {problem}\n")
+  for name in ["actor-ann.txt", "wardrobe.txt"] {
+    expect director.plot(name).contains("PROBLEM: {problem}\n")
+  }
 
   problems = director.press("3f")
   expect problems.contains("Queen's costume") and not problems.contains("Maid to Queen")
@@ -217,6 +238,11 @@ test "b books a needed delivery, which goes with its helper and comes back with 
   expect director.delivery() == from_the_left(180, 200)
   expect director.approve_ann().contains("Approved Ann's lane.")
   expect director.plot("actor-ann.txt").contains("5:00  Change Maid to Queen, right wing, alone")
+  expect director.plot("helper-pat.txt").contains("3:00  DELIVER Queen's costume, left wing")
+  for name in ["actor-ann.txt", "wardrobe.txt"] {
+    expect director.plot(name)
+      .contains("Pat delivers Queen's costume: left wing at 3:00, right wing at 3:20")
+  }
 
   approved = copy director.app.play()
   expect director.press("4{down}x").contains("No longer approved: Ann. Dropped 1 booking.")
@@ -296,4 +322,35 @@ test "a helped change is moved with no delivery if the edit costs the approval a
   _ = director.approve_ann()
   expect director.press("1{down}{right}e{clear}5:00 L\r{clear}5:10 R\r")
     .contains("No longer approved: Ann. Dropped 1 booking. Ann's change moved.")
+}
+
+const hamlet: [u8] = embed "../examples/hamlet/play.json"
+
+test "the example needs one delivery and three fetches" {
+  var director = Director.new(json.decode_saved<Play>(hamlet))
+  expect director.press("3b").contains("Booked 4 changes and 1 delivery.")
+  expect director.app.sheets.value.size == 12
+
+  wardrobe = director.plot("wardrobe.txt")
+  expect wardrobe.contains("\nDRAFT") and wardrobe.contains("""
+    Deliveries and fetches
+       30:00  Walt fetches Claudius's costume: left wing at 30:25, right wing at 30:50
+       40:00  Cleo fetches Rosencrantz's costume: left wing at 40:25, right wing at 40:50
+     1:03:30  Cleo fetches Rosencrantz's costume: right wing at 1:03:55, left wing at 1:04:20
+     1:03:45  Pat delivers Guildenstern's costume: right wing at 1:03:45, left wing at 1:04:10
+
+    Not cast
+              Fortinbras
+              Captain
+              Sexton
+              Osric
+    """)
+
+  for (actor, change) in [
+    ("walt", "30:50  Change Ghost to Claudius, right wing, alone (2:00)\n          3:10 to spare"),
+    ("cleo", "40:50  Change Voltemand to Rosencrantz, right wing, alone (1:10)\n          1:00 to"),
+    ("cleo", "Player Queen to Rosencrantz, left wing, alone (1:35)\n          0:05 to spare"),
+  ] {
+    expect director.plot("actor-{actor}.txt").contains(change)
+  }
 }

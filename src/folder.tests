@@ -8,7 +8,7 @@ with Fs, Disk, FileInfo, FileControl = FakeDisk.new()
 const names: List<Text> = ["Ann", "Ann!", "Ann 2", "Ann Notes"]
 
 const file_names: List<Text> = [
-  "actor-ann.txt", "actor-ann-2.txt", "actor-ann-2-2.txt", "actor-ann-notes.txt",
+  "actor-ann.txt", "actor-ann-2.txt", "actor-ann-2-2.txt", "actor-ann-notes.txt", "wardrobe.txt",
 ]
 
 type Company = [Bool; 4]
@@ -37,9 +37,12 @@ fn sheets_of(company: Company) -> List<Sheet> {
 fn annotated(text: Str, spot: Spot, file_name: Str) -> Text {
   match spot {
     :top => "Mind the step\n{text}"
-    :middle => text.replace("No entrances.", "Mind the step")
+    :middle => text.replace("Backstage plot", "Mind the step")
     :before_the_edition => text.replace("Doubling the Parts", "Mind the step. Doubling the Parts")
-    :before_the_name => text.replace(", actor-", ", mind the step, actor-")
+    :before_the_name => {
+      (head, name) = text.cut_last(',')
+      "{head}, mind the step,{name else panic("it's signed")}"
+    }
     :after_the_edition => "{text.trim_end()} Mind the step\n"
     :bottom => "{text}Mind the step\n"
     :bottom_with_the_files_name => "{text}Mind the step, {file_name}\n"
@@ -52,7 +55,6 @@ test "saving takes a note only from a plot that said it would, and never from a 
   notes: [Note; 2],
 ) {
   earlier = sheets_of(first)
-  if earlier.is_empty() { return }
   save_plots("show", earlier)
 
   var copies = Map<Text, Text>()

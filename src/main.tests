@@ -240,10 +240,11 @@ fn plot(name: Str) -> Text? { read_file("show/plots/{name}.txt") }
 test "p saves a plot for everyone, and the screen knows whether they're current" with scenarios {
   with_sample(() => {
     first = opened()
-    press(first, "3b2\x1b[Bap", "Saved 4 plots in plots/. 1 lane isn't approved.")
+    press(first, "3b2\x1b[Bap", "Saved 5 plots in plots/. 1 lane isn't approved.")
     expect plot("actor-ann")?.contains("APPROVED") == true
     expect plot("actor-bob")?.contains("DRAFT") == true
     expect plot("helper-pat")?.contains("APPROVED\n\n    1:40  DRESS Ann") == true
+    expect plot("wardrobe")?.contains("DRAFT") == true
     expect plot("helper-sam")?.contains("No changes.") == true
     first.type_text("q")
     expect first.wait_for_exit(5s) == 0
@@ -258,11 +259,11 @@ test "p saves a plot for everyone, and the screen knows whether they're current"
 test "the plot of someone who has left is removed, and other files aren't" with scenarios {
   with_sample(() => {
     process = opened()
-    press(process, "p", "Saved 4 plots")
+    press(process, "p", "Saved 5 plots")
     write_file("show/plots/actor-ann copy.txt", plot("actor-ann") else panic("it was saved"))
     write_file("show/plots/actor-notes.txt", "Bring safety pins.")
 
-    press(process, "4xp", "Saved 3 plots in plots/. 1 lane isn't approved. 2 roles aren't cast.")
+    press(process, "4xp", "Saved 4 plots in plots/. 1 lane isn't approved. 2 roles aren't cast.")
     expect plot("actor-ann") is none
     expect plot("actor-ann copy") is not none and plot("actor-notes") is not none
   })
@@ -297,7 +298,7 @@ fn quit(process: HostProcess) -> List<Text> {
 fn move_anns_change(saves_first: Bool) -> HostProcess {
   process = opened()
   press(process, "3\r\r2\x1b[Ba", "Approved Ann's lane.")
-  if saves_first { press(process, "p", "Saved 3 plots") }
+  if saves_first { press(process, "p", "Saved 4 plots") }
   press(process, "3\x1b[B\r\r", "Ann's change moved.")
   process
 }
@@ -309,7 +310,7 @@ test "quitting says that the saved plots are out of date, until they're saved" w
     expect quit(opened()) == [out_of_date]
 
     process = opened()
-    press(process, "p", "Saved 3 plots")
+    press(process, "p", "Saved 4 plots")
     expect quit(process).is_empty()
   })
 }
@@ -339,7 +340,7 @@ type Event =
 
 type Leaving = by_q | by_ctrl_c | by_signal
 
-const company: List<Str> = ["actor-ann", "actor-bob", "helper-pat", "helper-sam"]
+const company: List<Str> = ["actor-ann", "actor-bob", "helper-pat", "helper-sam", "wardrobe"]
 
 fn companys_plots() -> List<Text?> { company.map(name => plot(name)) }
 
@@ -413,7 +414,7 @@ test "however the program is left, it warns just when there are plots that p wou
 test "the warning is given even if the play can't be saved" with scenarios {
   with_sample(() => {
     process = opened()
-    press(process, "p", "Saved 4 plots")
+    press(process, "p", "Saved 5 plots")
     set_disk_fault(:full)
     process.type_text("xq")
     expect process.wait_for_exit(5s) == 1 and last_words(process).has(out_of_date)
@@ -425,7 +426,7 @@ test "a plot that was typed in still counts, under an old name or without its ed
   is_renamed = each(false, true)
   with_saved(json.encode(Play { title: "King Lear", helpers: ["Pat"] }), () => {
     process = opened()
-    press(process, "p", "Saved 1 plot")
+    press(process, "p", "Saved 2 plots")
     text = plot("helper-pat") else panic("it was saved")
     typed: Text = if is_renamed { text + "Mind the step\n" } else { text.first_bytes(40) }
     write_file("show/plots/helper-pat.txt", typed)
@@ -437,8 +438,8 @@ test "a plot that was typed in still counts, under an old name or without its ed
 test "each plot says to keep notes in a copy, and a copy keeps them" with scenarios {
   with_saved(json.encode(pat_crosses(180)), () => {
     process = opened()
-    press(process, "p", "Saved 3 plots")
-    for name in ["actor-ann", "actor-bob", "helper-pat"] {
+    press(process, "p", "Saved 4 plots")
+    for name in ["actor-ann", "actor-bob", "helper-pat", "wardrobe"] {
       expect plot(name)?.contains("""
         Saving the plots replaces this file. Keep notes in a copy under another name.
         Doubling the Parts, edition
@@ -456,7 +457,7 @@ test "each plot says to keep notes in a copy, and a copy keeps them" with scenar
 test "a copy isn't saved over when somebody's plot comes to need its name" with scenarios {
   with_sample(() => {
     process = opened()
-    press(process, "p", "Saved 4 plots")
+    press(process, "p", "Saved 5 plots")
     notes = "Mind the step\n" + (plot("actor-ann") else panic("it was saved"))
     write_file("show/plots/actor-anna.txt", notes)
 
@@ -468,6 +469,6 @@ test "a copy isn't saved over when somebody's plot comes to need its name" with 
     expect quit(process) == [out_of_date]
 
     remove_file("show/plots/actor-anna.txt")
-    press(opened(), "p", "Saved 4 plots")
+    press(opened(), "p", "Saved 5 plots")
   })
 }

@@ -1,4 +1,5 @@
-// The backstage plots: one sheet of plain text for each actor and each helper.
+// The backstage plots: one sheet of plain text for each actor and each helper, and one for the
+// wardrobe.
 import crc
 import unicode
 import ./chores { Chore }
@@ -16,13 +17,15 @@ data Preset { role: Size, wing: Side }
 // The columns that the times take up, with the space after them.
 pub const margin = 10
 
+const wardrobe_file = "wardrobe.txt"
+
 // The last line of every sheet starts with this.
 const signature = "Doubling the Parts, edition "
 
 // This is the line above it.
 const warning = "Saving the plots replaces this file. Keep notes in a copy under another name."
 
-// Returns the actors' sheets and then the helpers', in the play's order.
+// Returns the actors' sheets and then the helpers', in the play's order, and last the wardrobe's.
 pub fn sheets(plan: Plan) -> List<Sheet> {
   play = plan.play
   listed = chores.in_play(play)
@@ -35,6 +38,8 @@ pub fn sheets(plan: Plan) -> List<Sheet> {
     add_sheet(edit made, "helper", helper, helper_plot(play, listed, helper))
   }
 
+  made.push(Sheet { file_name: wardrobe_file, text: wardrobe_plot(play, listed) })
+
   // An actor and a helper can tell by this whether their printouts belong together.
   edition = crc.crc32(0, made.map(sheet => sheet.text).join("")).hex(8)
   for edit sheet in made {
@@ -45,7 +50,7 @@ pub fn sheets(plan: Plan) -> List<Sheet> {
 }
 
 pub fn is_sheet_name(name: Str) -> Bool {
-  name.starts_with("actor-") or name.starts_with("helper-")
+  name.starts_with("actor-") or name.starts_with("helper-") or name == wardrobe_file
 }
 
 // Returns the file name in a sheet's edition line, even if somebody has typed notes around it.
@@ -190,17 +195,26 @@ fn offstage(play: Play, gap: Gap) -> Text {
 fn bringing(play: Play, gap: Gap) -> Text {
   chore = chores.delivery(gap) else return ""
   if chore.verdict(play).is_problem { return problem(play, chore) }
-  if chore.verdict(play) is :helped {
-    help = chore.help(play)
-    leaves = "{help.side.name} wing at {format(help.start)}"
-    arrives = "{gap.wing.name} wing at {format(help.end)}"
-    return remark("{help.helper} delivers {wording.subject(play, chore)}: {leaves}, {arrives}")
-  }
+  if chore.verdict(play) is :helped { return remark(trip(play, chore)) }
 
   (there, arrives) = (gap.wing.other(), gap.exit.time + play.crossing)
   crossing(play, gap.exit.time, gap.wing, there)
     + cue(arrives, "Fetch {wording.subject(play, chore)} from the {there.name} wing")
     + crossing(play, arrives, there, gap.wing)
+}
+
+// Says who brings a costume that's delivered or fetched, and when it's in each wing.
+fn trip(play: Play, chore: Chore) -> Text {
+  gap = chore.gap
+  (who, start) = if chore.verdict(play) is :helped {
+    ("{chore.help(play).helper} delivers", Int(chore.help(play).start))
+  } else {
+    ("{gap.actor(play).name} fetches", gap.exit.time + play.crossing)
+  }
+
+  leaves = "{gap.wing.other().name} wing at {format(start)}"
+  arrives = "{gap.wing.name} wing at {format(start + play.crossing)}"
+  "{who} {wording.subject(play, chore)}: {leaves}, {arrives}"
 }
 
 fn problem(play: Play, chore: Chore) -> Text { remark("PROBLEM: {wording.problem(play, chore)}") }
@@ -249,4 +263,49 @@ fn helper_plot(play: Play, listed: [Chore], helper: Str) -> Text {
   }
 
   heading(play, helper, status) + text
+}
+
+fn wardrobe_plot(play: Play, listed: [Chore]) -> Text {
+  is_approved = play.actors.all(actor => actor.is_approved)
+  var text =
+    heading(play, "the wardrobe", if is_approved { "APPROVED" } else { "DRAFT: not approved" })
+
+  placed =
+    play.actors.flat_map(actor => presets(play, actor.name).map(preset => (actor.name, preset)))
+  for wing in Side.all {
+    lines = placed
+      .filter(((_, preset)) => preset.wing == wing)
+      .map(((actor, preset)) => { remark("{wording.costume(play, preset.role)}, for {actor}") })
+
+    text += section("Preset in the {wing.name} wing", lines) + "\n"
+  }
+
+  deliveries =
+    listed.filter(chore => chore.kind is :delivery).sorted_by(chore => sets_out(play, chore))
+  text += section("Deliveries and fetches", deliveries.map(chore => {
+    what = if chore.verdict(play).is_problem {
+      "PROBLEM: {wording.problem(play, chore)}"
+    } else {
+      trip(play, chore)
+    }
+
+    cue(sets_out(play, chore), what)
+  }))
+
+  uncast = play.roles.filter(role => role.actor is none).map(role => remark(role.name))
+  if not uncast.is_empty() { text += "\n" + section("Not cast", uncast) }
+  text
+}
+
+fn section(title: Str, lines: [Text]) -> Text {
+  "{title}\n{if lines.is_empty() { remark("None") } else { lines.join("") }}"
+}
+
+// When somebody sets out with a costume or for it, or could if nobody does.
+fn sets_out(play: Play, delivery: Chore) -> Int {
+  match delivery.verdict(play) {
+    :helped => delivery.help(play).start
+    :fits => delivery.gap.exit.time
+    else => delivery.opens
+  }
 }

@@ -114,14 +114,14 @@ test "everyone gets a file of their own, whatever they're called" {
   names: List<Text> = ["Ann B.", "ann-b", "Ann B 2", "../Zoë", "?", "!"]
   play = Play { actors: names.map(name => Actor { name }), helpers: ["Ann/B"] }
   expect sheets(Plan.new(play)).map(sheet => sheet.file_name).join(" ")
-    == "actor-ann-b.txt actor-ann-b-2.txt actor-ann-b-2-2.txt actor-zoë.txt actor-.txt actor--2.txt helper-ann-b.txt"
+    == "actor-ann-b.txt actor-ann-b-2.txt actor-ann-b-2-2.txt actor-zoë.txt actor-.txt actor--2.txt helper-ann-b.txt wardrobe.txt"
 }
 
 test "a plot's file keeps the vowel signs of a name" {
   names: List<Text> = ["राम", "रीमा", "สมศักดิ์"]
   expect sheets(Plan.new(Play { actors: names.map(name => Actor { name }) }))
       .map(sheet => sheet.file_name)
-    == names.map(name => "actor-{name}.txt")
+    == names.map(name => "actor-{name}.txt") + ["wardrobe.txt"]
 }
 
 // Returns the first character from this code on whose Unicode category starts with `kind`.
@@ -152,5 +152,5 @@ test "a set of plots shares one edition, which changes when any of them does" {
   editions = (sheets(busy_plan()) + sheets(Plan.new(play_of([])))).map(
     sheet => Text(sheet.text.cut_last(',').0.last_bytes(8))
   )
-  expect editions.chunks_by(edition => edition).map(run => run.size) == [4, 4]
+  expect editions.chunks_by(edition => edition).map(run => run.size) == [5, 5]
 }

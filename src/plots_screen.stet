@@ -1,4 +1,4 @@
-// The screen that lists the actors and the helpers, each with their backstage plot.
+// The screen that lists the actors, the helpers and the wardrobe, each with their backstage plot.
 import extra/term_ui as ui
 import extra/tui { Style }
 import ./app { App }
@@ -12,19 +12,18 @@ const page = 10
 
 pub fn show(edit app: App) {
   (play, sheets) = (app.plan.play, app.sheets.value)
-  if sheets.is_empty() {
-    ui.panel("Company", height: :fill, () => ui.text("Press n to add an actor."))
-  } else {
-    ui.row(() => {
-      ui.panel("Company", width: :fixed(22), () => {
-        app.person = ui.list("people", sheets.size, app.person, row => person_row(play, row))
+  ui.row(() => {
+    ui.panel("Company", width: :fixed(22), () => {
+      app.person = ui.list("people", sheets.size, app.person, row => {
+        if row < app.company_size() { person_row(play, row) } else { ui.label("Wardrobe") }
       })
-
-      plot(sheets[app.person].file_name, sheets[app.person].text)
     })
 
-    roles_screen.item_keys(edit app, person(play, app.person))
-  }
+    plot(sheets[app.person].file_name, sheets[app.person].text)
+  })
+
+  if app.company_size() == 0 { ui.label("Press n to add an actor.") }
+  if app.person < app.company_size() { roles_screen.item_keys(edit app, person(play, app.person)) }
 
   if ui.is_pressed(:char('n'), help: "new actor") { app.open(:new_actor) }
   if ui.is_pressed(:char('h'), help: "new helper") { app.open(:new_helper) }

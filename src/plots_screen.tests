@@ -17,6 +17,13 @@ test "a company is built up from nobody, and taken down again" {
   expect director.press("{down}xx").contains("Press n to add an actor.")
 }
 
+test "the wardrobe's plot comes last, and can't be renamed or removed" {
+  var director = Director.new(two_changes(120, :left, 200))
+  expect director.press("4{down.repeat(4)}xe\r").contains("Backstage plot for the wardrobe")
+  expect director.app.past.is_empty() and director.app.form is none
+  expect director.press("3b4").contains("Backstage plot for the wardrobe")
+}
+
 test "a long plot scrolls" {
   scenes = List.filled_by(20, index => onstage(100 * index, :left, 100 * index + 10, :left))
   var director = Director.new(play_of([role("King", "Ann", scenes)]))

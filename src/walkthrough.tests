@@ -290,9 +290,53 @@ fn follow_helper(play: Play, helper: Str, text: Str, edit told: Told) {
     }
 }
 
+// Reads the wardrobe's sheet, and checks that it names just the roles that aren't cast.
+fn follow_wardrobe(play: Play, text: Str) -> Told {
+  (status, lines) = read_sheet(play, "the wardrobe", text)
+  expect status
+    == if play.actors.all(actor => actor.is_approved) { "APPROVED" } else { "DRAFT: not approved" }
+  expect lines.filter_map(line => line.time).is_sorted()
+
+  var told = Told {}, wing: Side? = none, uncast = List<Text>()
+  for line in lines {
+    words = line.words.map(word => word[..])
+    match (line.time, words) {
+      (none, ["Preset", "in", "the", name, "wing"]) => wing = side(name)
+      (none, [role, "costume", "for", actor]) => {
+        expect play.roles[first_place(play, owner(role)).role].actor == actor
+        expect not told.presets.has(owner(role))
+        told.presets[owner(role)] = wing else panic("a preset is under its wing")
+      }
+      (
+        some(time),
+        [carrier, verb, role, "costume", from, "wing", "at", start, to, "wing", "at", end],
+      ) => {
+        trip = Trip {
+          role: owner(role),
+          carrier,
+          from: side(from),
+          start: seconds(start),
+          end: seconds(end),
+        }
+
+        expect from != to
+          and time + (if verb == "fetches" { play.crossing } else { 0 }) == trip.start
+        if verb == "fetches" { told.fetches.push(trip) } else { told.trips.push(trip) }
+      }
+      (some(_), ["PROBLEM", ..]) => expect status != "APPROVED"
+      (none, ["Deliveries", "and", "fetches"] | ["Not", "cast"] | ["None"]) => {}
+      (none, [role]) => uncast.push(role)
+      else => panic("can't follow {words}")
+    }
+  }
+
+  expect uncast == play.roles.filter(role => role.actor is none).map(role => role.name)
+  told
+}
+
 fn in_order(trips: [Trip]) -> List<Trip> { trips.sorted_by(trip => (trip.start, trip.role[..])) }
 
-test "every plot can be carried out, and the actors' and the helpers' agree" (seed: u64) {
+test "every plot can be carried out, and they all agree" (seed: u64) {
   for plan in drawn.plans(seed, 10) {
     (play, sheets) = (plan.play, plots.sheets(plan))
     var awaited = Told {}, given = Told {}
@@ -304,6 +348,11 @@ test "every plot can be carried out, and the actors' and the helpers' agree" (se
     expect awaited.dressings.sorted_by(each => (each.start, each.helper[..]))
       == given.dressings.sorted_by(each => (each.start, each.helper[..]))
     expect in_order(awaited.trips) == in_order(given.trips)
+
+    wardrobe = follow_wardrobe(play, sheets[sheets.size - 1].text)
+    expect wardrobe.presets == awaited.presets
+    expect in_order(wardrobe.trips) == in_order(awaited.trips)
+    expect in_order(wardrobe.fetches) == in_order(awaited.fetches)
 
     // They're the plan's bookings, with none left out.
     booked = play.places().filter_map(place => play.at(place).help)

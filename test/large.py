@@ -71,7 +71,7 @@ bookings = [scene["help"] for part in play["roles"] for scene in part["appearanc
 bookings.sort(key=lambda booking: (booking["helper"], booking["start"]))
 
 assert play["crossing"] == CROSSING + 5
-assert len(os.listdir("large/plots")) == ACTORS + HELPERS
+assert len(os.listdir("large/plots")) == ACTORS + HELPERS + 1
 assert len(bookings) >= 2 * HELPERS * (SCENES - 1), "each helper has room for two in every rush"
 for first, second in zip(bookings, bookings[1:]):
     if first["helper"] == second["helper"]:

@@ -36,7 +36,7 @@ fn main() {
   press(terminal, edit screen, "nCook\r40\r15\r20\r5\r3:00 R\r5:00 R\r", "0/2 cast")
   press(terminal, edit screen, "2nAnn\r\x1b[A\r{down}\r\x1b[A\r{down}\ra", "Can't approve Ann")
   press(terminal, edit screen, "3hPat\rb2a", "Approved Ann's lane.")
-  press(terminal, edit screen, "p", "Saved 2 plots")
+  press(terminal, edit screen, "p", "Saved 3 plots")
   terminal.add("q".bytes)
 
   // Read to the end, since it can't end while the terminal's buffer is full.
