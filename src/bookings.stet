@@ -61,7 +61,7 @@ pub fn rebook(edit play: Play) {
   for index, chore in listed {
     // The bookings come back one at a time, each as it was and for a chore that it suits.
     invariant are_booked_in(play, listed)
-    invariant has_some_of(before, play)
+    invariant has_some_of(before, play) and rules.helpers_are_apart(play)
     invariant every done in listed[..index] {
       if rules.still_fits(before, done.id()) and done.gap.exit.time <= done.gap.enter.time {
         rules.booking(play, done.id()) is not none
@@ -75,7 +75,9 @@ pub fn rebook(edit play: Play) {
     // A booking that still fits passes all of the tests below.
     proof fitting_booking_is_accepted(before, play, chore, help)
     if not chore.can_use_help(play) { continue }
-    if not (is_clear(before, chore.id(), help) and reserve(edit play, chore, help)) {
+    if chore.is_suited_by(play, help) and is_clear(before, chore.id(), help) {
+      play.set_booking(chore.id(), help)
+    } else {
       misfits.push(chore)
     }
   }
@@ -131,8 +133,8 @@ fn release_all(edit play: Play) {
   for edit role in play.roles { role.release_helpers() }
 }
 
-// Every booking is made here. Returns false if it doesn't suit the chore, or if the helper can't be
-// there for all of it.
+// Makes a booking that's new or didn't fit. Returns false if it doesn't suit the chore, or if the
+// helper can't be there for all of it.
 fn reserve(edit play: Play, chore: Chore, help: Help) -> Bool {
   claim result == (chore.is_suited_by(play, help) and rules.is_clear(old play, chore.id(), help))
   claim every id: ChoreId {
@@ -174,6 +176,9 @@ fn is_clear(play: Play, id: ChoreId, help: Help) -> Bool {
 }
 
 fn clash(play: Play, a_kind: Kind, a: Help, b_kind: Kind, b: Help) -> Bool {
+  // Nearly all pairs are far apart, and that's the quickest thing to test.
+  if a.end + play.crossing <= b.start or b.end + play.crossing <= a.start { return false }
+
   a.end + play.walk(a.ends_in(a_kind), b.side) > b.start
     and b.end + play.walk(b.ends_in(b_kind), a.side) > a.start
     and a.helper == b.helper
