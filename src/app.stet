@@ -81,8 +81,7 @@ fn App.commit(edit self, take draft: Play) {
       actor.is_approved
         == ((old draft).actors[index].is_approved
           and rules.same_lane((old self).plan.play, old draft, actor.name)
-          and rules.never_meets(@plan.play, actor.name)
-          and rules.gaps_are_covered(@plan.play, actor.name))
+          and rules.works(@plan.play, actor.name))
     }
   }
 

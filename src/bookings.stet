@@ -1,4 +1,6 @@
 // Booking helpers for costume changes and deliveries.
+part proofs/bookings
+
 import ./chores { Chore }
 import ./play { ChoreId, Help, Kind, Place, Play, Side }
 import ./rota { Job, Slot, Window }
@@ -80,6 +82,12 @@ pub fn rebook(edit play: Play) {
     } else {
       misfits.push(chore)
     }
+  }
+
+  prove every id: ChoreId {
+    if rules.still_fits(before, id) { rules.booking(play, id) is not none }
+  } by {
+    fitting_booking_is_listed(before, listed, id)
   }
 
   needed = misfits.filter(chore => chore.is_needed(play))
@@ -206,6 +214,7 @@ fn book_among(edit play: Play, listed: [Chore], wanted: Chore, helper: Str) -> B
     }
 
     invariant if are_booked_in(old play, listed) { are_booked_in(play, listed) }
+    invariant if rules.helpers_are_apart(old play) { rules.helpers_are_apart(play) }
 
     if jobs[index].booked != slots[index] { play.set_booking(chore.id(), none) }
   }
@@ -217,6 +226,7 @@ fn book_among(edit play: Play, listed: [Chore], wanted: Chore, helper: Str) -> B
 
     invariant every i in 0..index { rules.helper_at(play, rush[i].id()) == helper }
     invariant if are_booked_in(old play, listed) { are_booked_in(play, listed) }
+    invariant if rules.helpers_are_apart(old play) { rules.helpers_are_apart(play) }
 
     if play.booking(chore.id())?.helper == helper { continue }
 
@@ -361,27 +371,9 @@ spec fn is_rebooking(before: Play, now: Play, listed: [Chore]) -> Bool {
     and rules.keeps_what_fits(before, now)
 }
 
-proof fn fitting_booking_is_accepted(before: Play, now: Play, chore: Chore, help: Help) {
-  require chore.gap.is_in(before),
-    rules.booking(before, chore.id()) == help,
-    now.crossing == before.crossing
-  require has_some_of(before, now)
-  claim if rules.still_fits(before, chore.id()) and chore.gap.exit.time <= chore.gap.enter.time {
-    chore.can_use_help(now)
-      and chore.is_suited_by(now, help)
-      and rules.is_clear(now, chore.id(), help)
-  }
-}
-
 // `now` has some of the bookings of `before`, and no others.
 spec fn has_some_of(before: Play, now: Play) -> Bool {
   every id: ChoreId {
     rules.booking(now, id) is none or rules.booking(now, id) == rules.booking(before, id)
   }
-}
-
-proof fn booked_in_real_gaps(before: Play, after: Play, listed: [Chore]) {
-  require rules.only_bookings_differ(before, after), are_booked_in(after, listed)
-  require every chore in listed { chore.gap.is_in(before) }
-  claim rules.bookings_are_in_gaps(after)
 }

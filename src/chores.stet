@@ -1,7 +1,8 @@
 // What has to be done backstage: each gap's change or crossing, and bringing each costume that lies
 // in the wrong wing. A chore is what can have a problem, or a helper.
 import ./lanes { Gap, Verdict }
-import ./play { ChoreId, Help, Kind, Play }
+import ./play { ChoreId, Help, Kind, Place, Play }
+import ./rules
 import ./times { Seconds }
 
 // A change's time is its gap. A delivery's is from the actor's first entrance after taking the
@@ -19,12 +20,21 @@ pub fn delivery(gap: Gap) -> Chore? {
 
 // Returns the chores of these gaps, in the order that they can begin.
 pub fn of(gaps: [Gap]) -> List<Chore> {
+  claim every chore in result { gaps.has(chore.gap) and chore.is_of_its_gap() }
+  claim every gap in gaps { has_all_of(result, gap) }
+  claim every i in 0..result.size, j in i + 1..result.size { result[i].opens <= result[j].opens }
+
   (gaps.map(change) + gaps.filter_map(delivery)).sorted_by(chore => chore.opens)
 }
 
 pub fn in_lane(play: Play, actor: Str) -> List<Chore> { of(lanes.gaps(play, actor)) }
 
-pub fn in_play(play: Play) -> List<Chore> { of(lanes.all_gaps(play)) }
+pub fn in_play(play: Play) -> List<Chore> {
+  claim every chore in result { chore.is_in(play) }
+  claim leaves_none_out(play, result)
+
+  of(lanes.all_gaps(play))
+}
 
 pub fn Chore.id(self) -> ChoreId { ChoreId { place: @gap.to, kind: @kind } }
 
@@ -67,4 +77,31 @@ pub fn Chore.verdict(self, play: Play) -> Verdict {
   if play.booking(@id()) is some(help) and @is_suited_by(play, help) { return :helped }
   if not @is_needed(play) { return :fits }
   if @spare_to_deliver(play) >= 0 { :needs_helper } else { :too_short }
+}
+
+// A delivery's times are those of its gap's stray costume.
+pub spec fn Chore.is_of_its_gap(self) -> Bool {
+  @kind is :change or (@gap.stray_since == @opens and @closes == @gap.exit.time)
+}
+
+pub spec fn Chore.is_in(self, play: Play) -> Bool { @gap.is_in(play) and @is_of_its_gap() }
+
+// The gap's change is listed, and so is its delivery if it has one.
+pub spec fn has_all_of(listed: [Chore], gap: Gap) -> Bool {
+  (any chore in listed { chore.gap == gap and chore.kind is :change })
+    and (gap.stray_since is none
+      or any chore in listed { chore.gap == gap and chore.kind is :delivery })
+}
+
+pub spec fn leaves_none_out(play: Play, listed: [Chore]) -> Bool {
+  opaque
+  every a: Place, b: Place {
+    if rules.is_a_gap(play, a, b) and rules.enters_alone(play, b) {
+      any chore in listed {
+        chore.gap.to == b
+          and chore.gap.exit.time <= chore.gap.enter.time
+          and has_all_of(listed, chore.gap)
+      }
+    }
+  }
 }

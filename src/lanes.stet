@@ -1,4 +1,6 @@
 // An actor's way through the play, and the sums for each gap between an exit and the next entrance.
+part proofs/lanes
+
 import ./chores
 import ./play { Actor, Cue, Help, Place, Play, Side }
 import ./rules
@@ -74,7 +76,35 @@ pub spec fn Gap.describes(self, play: Play) -> Bool {
 
 // It's either a meeting or one of the play's gaps.
 pub spec fn Gap.is_in(self, play: Play) -> Bool {
-  @describes(play) and (@enter.time < @exit.time or rules.is_a_gap(play, @from, @to))
+  @describes(play)
+    and (@enter.time < @exit.time or rules.is_a_gap(play, @from, @to))
+    and @is_tracked(play)
+}
+
+// What the gap says of its costumes is what the rules say, wherever those can be traced.
+pub spec fn Gap.is_tracked(self, play: Play) -> Bool {
+  @is_plausible()
+    and (@agrees_with(play) or not @moves_costumes() or not rules.is_traceable(play, @to))
+}
+
+// Only an actor who crosses has two wings to change in, and only one who doesn't can lack a
+// costume.
+pub spec fn Gap.is_plausible(self) -> Bool {
+  if @exit.side == @enter.side {
+    @wing == @exit.side and not @allows_either_wing and (@stray_since is none or @moves_costumes())
+  } else {
+    @stray_since is none
+  }
+}
+
+pub spec fn Gap.agrees_with(self, play: Play) -> Bool {
+  opaque
+  @wing == rules.wing(play, @from, @to)
+    and @allows_either_wing == rules.allows_either_wing(play, @from, @to)
+    and (if @stray_since is some(since) { rules.is_astray(play, @from, @to, since) } else { true })
+    and every since: Int {
+      if rules.is_astray(play, @from, @to, since) { @stray_since is some(time) and time == since }
+    }
 }
 
 pub fn Gap.actor(self, play: Play) -> Actor {
@@ -147,11 +177,37 @@ pub spec fn leads_to(gaps: [Gap], to: Place) -> Bool {
 // Returns what comes before each of the actor's entrances but the first. That's the gap since the
 // last exit, or else a negative gap for every role that's still onstage.
 pub fn gaps(play: Play, actor: Str) -> List<Gap> {
+  claim lists_the_lane(play, actor, result)
+  claim every gap in result { gap.is_tracked(play) }
+
+  bare = bare_gaps(play, actor)
+  followed = follow_costumes(bare)
+  proof following_tracks(play, actor, bare, followed)
+  followed
+}
+
+// These are the actor's meetings and gaps, with no gap left out.
+pub spec fn lists_the_lane(play: Play, actor: Str, gaps: [Gap]) -> Bool {
+  (every gap in gaps {
+    gap.describes(play)
+      and rules.plays(play, actor, gap.to)
+      and (gap.enter.time < gap.exit.time or rules.is_gap(play, actor, gap.from, gap.to))
+  })
+    and every a: Place, b: Place {
+      if rules.is_gap(play, actor, a, b) and rules.enters_alone(play, b) { leads_to(gaps, b) }
+    }
+}
+
+// The same, with every change where the actor goes off.
+fn bare_gaps(play: Play, actor: Str) -> List<Gap> {
   claim every gap in result {
     gap.describes(play)
+      and gap.is_bare()
+      and rules.plays(play, actor, gap.to)
       and (gap.enter.time < gap.exit.time or rules.is_gap(play, actor, gap.from, gap.to))
   }
 
+  claim are_in_turn(result)
   claim every a: Place, b: Place {
     if rules.is_gap(play, actor, a, b) and rules.enters_alone(play, b) { leads_to(result, b) }
   }
@@ -159,8 +215,15 @@ pub fn gaps(play: Play, actor: Str) -> List<Gap> {
   var found = List<Gap>(), onstage = List<Place>()
   places = lane(play, actor)
   for index, place in places {
+    invariant are_in_turn(found)
+    invariant every gap in found {
+      index > 0 and gap.enter.time <= rules.scene(play, places[index - 1]).enter.time
+    }
+
     invariant every gap in found {
       gap.describes(play)
+        and gap.is_bare()
+        and rules.plays(play, actor, gap.to)
         and (gap.enter.time < gap.exit.time or rules.is_gap(play, actor, gap.from, gap.to))
     }
 
@@ -197,38 +260,58 @@ pub fn gaps(play: Play, actor: Str) -> List<Gap> {
     onstage.push(place)
   }
 
-  follow_costumes(edit found)
   found
 }
 
 // Settles the wing of each change in one lane, and which costumes have to be brought. No booking
 // affects this, since a helper has the choice of wing only for a costume that's never wanted again.
-fn follow_costumes(edit gaps: List<Gap>) {
-  for index in 0..gaps.size {
-    gap = copy gaps[index]
-    if not gap.moves_costumes() { continue }
+fn follow_costumes(bare: [Gap]) -> List<Gap> {
+  proved require every gap in bare { gap.is_bare() }
+  claim result.size == bare.size and every i in 0..bare.size { is_followed(bare, result, i) }
 
+  var followed = List<Gap>()
+  for index, each in bare {
+    invariant followed.size == index and every i in 0..index { is_followed(bare, followed, i) }
+
+    var gap = each
     crosses = gap.exit.side != gap.enter.side
-    if left_by(gaps[..index], gap.to.role) is some(earlier) {
-      if crosses {
-        gaps[index].wing = earlier.wing
-      } else if earlier.wing != gap.wing {
-        gaps[index].stray_since = earlier.enter.time
+    if gap.moves_costumes() {
+      if left_by(bare, index) is some(earlier) {
+        if crosses {
+          gap.wing = followed[earlier].wing
+        } else if followed[earlier].wing != gap.wing {
+          gap.stray_since = bare[earlier].enter.time
+        }
+      } else if crosses {
+        gap.allows_either_wing = not is_put_on_again(bare, index)
       }
-    } else if crosses {
-      gaps[index].allows_either_wing = not puts_on(gaps[index + 1..], gap.from.role)
     }
+
+    followed.push(gap)
   }
+
+  followed
 }
 
-// Returns the change that took this role's costume off, if it's lying there after these gaps.
-fn left_by(gaps: [Gap], role: Size) -> Gap? {
-  last = try gaps.last_where(gap => gap.moves_costumes() and gap.involves(role))
-  if last.from.role == role { last } else { none }
+// Finds the change that took off the costume which this one puts on, if it has lain there since.
+fn left_by(gaps: [Gap], index: Size) -> Size? {
+  require index < gaps.size
+  claim if result is some(earlier) { is_left_by(gaps, index, earlier) }
+  claim every earlier in 0..index {
+    if is_left_by(gaps, index, earlier) { result == earlier }
+  }
+
+  role = gaps[index].to.role
+  last = try gaps[..index].find_last_where(gap => gap.moves_costumes() and gap.involves(role))
+  if gaps[last].from.role == role { last } else { none }
 }
 
-fn puts_on(gaps: [Gap], role: Size) -> Bool {
-  gaps.any(gap => gap.moves_costumes() and gap.to.role == role)
+// Whether a later change puts on the costume that this one takes off.
+fn is_put_on_again(gaps: [Gap], index: Size) -> Bool {
+  require index < gaps.size
+  claim result == is_wanted_later(gaps, index)
+
+  gaps[index + 1..].any(gap => gap.moves_costumes() and gap.to.role == gaps[index].from.role)
 }
 
 // Returns the gaps of every lane, in the order that they begin.
@@ -248,6 +331,12 @@ pub fn all_gaps(play: Play) -> List<Gap> {
 // Whether the actor can get from each appearance to the next, and has each costume in time, with
 // the helpers that are booked.
 pub fn works(play: Play, actor: Str) -> Bool {
+  claim result == rules.works(play, actor)
+
+  has_time(play, actor) and has_costumes(play, actor)
+}
+
+fn has_time(play: Play, actor: Str) -> Bool {
   claim result == (rules.never_meets(play, actor) and rules.gaps_are_covered(play, actor))
 
   places = lane(play, actor)
@@ -255,5 +344,19 @@ pub fn works(play: Play, actor: Str) -> Bool {
     if Gap.new(play, places[index - 1], places[index]).verdict(play).is_problem { return false }
   }
 
-  gaps(play, actor).filter_map(chores.delivery).all(chore => not chore.verdict(play).is_problem)
+  true
+}
+
+fn has_costumes(play: Play, actor: Str) -> Bool {
+  claim if rules.never_meets(play, actor) { result == rules.costumes_are_brought(play, actor) }
+
+  listed = gaps(play, actor)
+  proof brought_gap_by_gap(play, actor, listed)
+  for index, gap in listed {
+    invariant every done in listed[..index] { done.is_supplied(play) }
+
+    if chores.delivery(gap) is some(chore) and chore.verdict(play).is_problem { return false }
+  }
+
+  true
 }

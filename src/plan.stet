@@ -2,7 +2,7 @@
 // all come from a Plan.
 import ./bookings
 import ./lanes
-import ./play { Place, Play, Role }
+import ./play { ChoreId, Play, Role }
 import ./rules
 
 pub type Plan { pub readonly play: Play }
@@ -14,9 +14,18 @@ pub type Plan { pub readonly play: Play }
   claim every actor in @play.actors {
     if actor.is_approved { rules.gaps_are_covered(@play, actor.name) }
   }
+  // In an approved lane, each costume that lies in the wrong wing is delivered or fetched in time.
+  claim every actor in @play.actors {
+    if actor.is_approved { rules.costumes_are_brought(@play, actor.name) }
+  }
+  // So no actor in one is left without a costume, whichever wings the helpers were booked in.
+  claim every actor in @play.actors {
+    if actor.is_approved { rules.costumes_are_at_hand(@play, actor.name) }
+  }
   // A helper is never counted on for two jobs at once.
   claim rules.helpers_are_apart(@play)
-  // Each booking is for a change that an actor really has, and lies in the gap for it.
+  // Each booking is for a change that an actor really has, and is at a time and in a wing that
+  // suit it and its costumes.
   claim rules.bookings_are_in_gaps(@play)
   // Each booking is of somebody who gets a plot.
   claim rules.helpers_are_in_the_company(@play)
@@ -33,16 +42,51 @@ pub fn Plan.new(take play: Play) -> Plan {
   claim if succeeds {
     result.play.actors.size == (old play).actors.size and every index, actor in result.play.actors {
       actor.is_approved
-        == ((old play).actors[index].is_approved
-          and rules.never_meets(result.play, actor.name)
-          and rules.gaps_are_covered(result.play, actor.name))
+        == ((old play).actors[index].is_approved and rules.works(result.play, actor.name))
     }
   }
 
   play.check()
+  settled(play)
+}
+
+// The same, for a play that has passed its check.
+fn settled(take play: Play) -> Plan {
+  proved require rules.helpers_are_in_the_company(play)
+  claim rules.same_entries(old play, result.play)
+  claim rules.adds_no_booking(old play, result.play)
+  claim rules.keeps_what_fits(old play, result.play)
+  claim every index, actor in result.play.actors {
+    actor.is_approved
+      == ((old play).actors[index].is_approved and rules.works(result.play, actor.name))
+  }
+
   bookings.rebook(edit play)
+  spec booked = play
   for index in 0..play.actors.size {
+    invariant rules.same_entries(booked, play) and play.roles == booked.roles
+    invariant every at, actor in play.actors {
+      actor.is_approved
+        == (booked.actors[at].is_approved and (at >= index or rules.works(booked, actor.name)))
+    }
+
+    proof rules.approvals_change_no_lane(booked, play, play.actors[index].name)
     if not lanes.works(play, play.actors[index].name) { play.actors[index].is_approved = false }
+  }
+
+  proof rules.same_room(booked, play)
+  prove every id: ChoreId { rules.booking(play, id) == rules.booking(booked, id) }
+  prove rules.bookings_are_in_gaps(play)
+  prove every actor in play.actors {
+    rules.works(play, actor.name) == rules.works(booked, actor.name)
+  } by {
+    rules.approvals_change_no_lane(booked, play, actor.name)
+  }
+
+  prove every actor in play.actors {
+    if actor.is_approved { rules.costumes_are_at_hand(play, actor.name) }
+  } by {
+    rules.working_lane_has_its_costumes(play, actor.name)
   }
 
   Plan { play }
@@ -62,10 +106,11 @@ pub fn Plan.revised(self, draft: Play) -> Plan {
       actor.is_approved
         == (draft.actors[index].is_approved
           and rules.same_lane(@play, draft, actor.name)
-          and rules.never_meets(result.play, actor.name)
-          and rules.gaps_are_covered(result.play, actor.name))
+          and rules.works(result.play, actor.name))
     }
   }
+
+  draft.check()
 
   // These approvals go first, so that no booking is dropped for the sake of one.
   var play = copy draft
@@ -81,7 +126,8 @@ pub fn Plan.revised(self, draft: Play) -> Plan {
     }
   }
 
-  Plan.new(play)
+  proof rules.approvals_change_no_fit(draft, play)
+  settled(play)
 }
 
 fn has_same_lane(before: Play, after: Play, actor: Str) -> Bool {

@@ -1,5 +1,7 @@
 // The rules that a Plan is proved to keep. They're worded from the director's entries alone, and
 // share no code with the lanes or the bookings.
+part proofs/rules
+
 import ./play { Actor, Appearance, ChoreId, Help, Kind, Place, Play, Role, Side }
 
 pub spec fn exists(play: Play, place: Place) -> Bool {
@@ -121,15 +123,203 @@ pub spec fn suits(play: Play, a: Place, b: Place, help: Help) -> Bool {
     and help.end + walk(play, help.side, enter.side) <= enter.time
 }
 
+// In the gap from `a` to `b`, the actor takes one costume off and puts another on.
+pub spec fn is_change(play: Play, a: Place, b: Place) -> Bool {
+  opaque
+  exists(play, b)
+    and play.roles[b.role].actor is some(actor)
+    and is_gap(play, actor, a, b)
+    and a.role != b.role
+}
+
+pub spec fn entrance(play: Play, place: Place) -> Int {
+  if exists(play, place) { scene(play, place).enter.time } else { 0 }
+}
+
+// The costume for `b` was taken off in the change from `c` to `d`, and has lain there since.
+pub spec fn lies_since(play: Play, c: Place, d: Place, b: Place) -> Bool {
+  opaque
+  is_change(play, c, d)
+    and c.role == b.role
+    and entrance(play, d) < entrance(play, b)
+    and every e: Place, f: Place {
+      if is_change(play, e, f) and entrance(play, d) < entrance(play, f) < entrance(play, b) {
+        e.role != b.role and f.role != b.role
+      }
+    }
+}
+
+pub spec fn was_taken_off(play: Play, b: Place) -> Bool {
+  any c: Place, d: Place { lies_since(play, c, d, b) }
+}
+
+// The costume that's taken off between `a` and `b` is put on in a later change.
+pub spec fn is_put_on_again(play: Play, a: Place, b: Place) -> Bool {
+  any e: Place, f: Place {
+    is_change(play, e, f) and f.role == a.role and entrance(play, b) < entrance(play, f)
+  }
+}
+
+pub spec fn crosses(play: Play, a: Place, b: Place) -> Bool {
+  exists(play, a) and exists(play, b) and scene(play, a).exit.side != scene(play, b).enter.side
+}
+
+// The wing of a change: where the new costume lies if the actor has to cross anyway, and otherwise
+// where they go off.
+pub spec fn wing(play: Play, a: Place, b: Place) -> Side {
+  opaque
+
+  decreases entrance(play, b)
+
+  if not (crosses(play, a, b) and was_taken_off(play, b)) {
+    return if exists(play, a) { scene(play, a).exit.side } else { :left }
+  }
+
+  lies_left = any c: Place, d: Place {
+    entrance(play, d) < entrance(play, b)
+      and lies_since(play, c, d, b)
+      and wing(play, c, d) == :left
+  }
+
+  if lies_left { :left } else { :right }
+}
+
+// A helped change may be in either wing if that strands no costume.
+pub spec fn allows_either_wing(play: Play, a: Place, b: Place) -> Bool {
+  crosses(play, a, b) and not was_taken_off(play, b) and not is_put_on_again(play, a, b)
+}
+
+// The costume for the change from `a` to `b` has lain in the wrong wing since this entrance.
+pub spec fn is_astray(play: Play, a: Place, b: Place, since: Int) -> Bool {
+  any c: Place, d: Place {
+    lies_since(play, c, d, b)
+      and wing(play, c, d) != wing(play, a, b)
+      and entrance(play, d) == since
+  }
+}
+
+// No two of the actor's appearances begin at the same second, or end at the same second. That's so
+// in any lane without a meeting. Otherwise there's no saying which costume a change is from or to.
+pub spec fn has_no_ties(play: Play, actor: Str) -> Bool {
+  opaque
+  every a: Place, b: Place {
+    if plays(play, actor, a) and plays(play, actor, b) and a != b {
+      scene(play, a).enter.time != scene(play, b).enter.time
+        and scene(play, a).exit.time != scene(play, b).exit.time
+    }
+  }
+}
+
+// The same, for whoever plays `b`.
+pub spec fn is_traceable(play: Play, b: Place) -> Bool {
+  exists(play, b) and play.roles[b.role].actor is some(actor) and has_no_ties(play, actor)
+}
+
+// This booking takes one crossing, from the far wing, and is over when the actor goes off to
+// change.
+pub spec fn is_a_trip(play: Play, a: Place, b: Place, help: Help) -> Bool {
+  exists(play, a)
+    and exists(play, b)
+    and a.role != b.role
+    and not crosses(play, a, b)
+    and help.side != scene(play, a).exit.side
+    and help.end - help.start == play.crossing
+    and help.end <= scene(play, a).exit.time
+}
+
+// The booking is as long as its job takes, and the actor doesn't have to wait for it.
+pub spec fn is_timely(play: Play, a: Place, id: ChoreId, help: Help) -> Bool {
+  if id.kind is :change {
+    suits(play, a, id.place, help)
+  } else {
+    is_a_trip(play, a, id.place, help)
+  }
+}
+
+// A change is booked in a wing where it may be made, and a delivery is of a costume that's waiting
+// in the wrong one.
+pub spec fn follows_the_costumes(play: Play, a: Place, id: ChoreId, help: Help) -> Bool {
+  opaque
+  if id.kind is :change {
+    help.side == wing(play, a, id.place) or allows_either_wing(play, a, id.place)
+  } else {
+    any since: Int { is_astray(play, a, id.place, since) and since <= help.start }
+  }
+}
+
+// The actor changes alone, and has time to cross and come back first.
+pub spec fn can_fetch(play: Play, a: Place, b: Place) -> Bool {
+  if not (exists(play, a) and exists(play, b)) { return false }
+
+  (off, on) = (play.roles[a.role].costume.off, play.roles[b.role].costume.on)
+  scene(play, b).help is none
+    and scene(play, a).exit.time + 2 * play.crossing + off.alone + on.alone
+      <= scene(play, b).enter.time
+}
+
+pub spec fn is_delivered(play: Play, a: Place, b: Place, since: Int) -> Bool {
+  exists(play, b)
+    and scene(play, b).delivery is some(help)
+    and is_a_trip(play, a, b, help)
+    and since <= help.start
+}
+
+// Each of the actor's costumes that lies in the wrong wing is delivered or fetched in time.
+pub spec fn costumes_are_brought(play: Play, actor: Str) -> Bool {
+  opaque
+  every a: Place, b: Place, since: Int {
+    if plays(play, actor, b) and is_change(play, a, b) and is_astray(play, a, b, since) {
+      is_delivered(play, a, b, since) or can_fetch(play, a, b)
+    }
+  }
+}
+
+// Where a change is really made, which is its helper's wing if it has one.
+pub spec fn made_in(play: Play, a: Place, b: Place) -> Side {
+  if exists(play, b) and scene(play, b).help is some(help) { help.side } else { wing(play, a, b) }
+}
+
+// Wherever a costume was really taken off, it's in the wing of the next change into it before that
+// begins. A helper who carries it finds it there, once the actor is back onstage.
+pub spec fn costumes_are_at_hand(play: Play, actor: Str) -> Bool {
+  opaque
+  every a: Place, b: Place, c: Place, d: Place {
+    if plays(play, actor, b) and is_change(play, a, b) and lies_since(play, c, d, b) {
+      is_at_hand(play, a, b, made_in(play, c, d), entrance(play, d))
+    }
+  }
+}
+
+pub spec fn is_at_hand(play: Play, a: Place, b: Place, lying: Side, since: Int) -> Bool {
+  if not (exists(play, a) and exists(play, b)) { return false }
+
+  if scene(play, b).delivery is some(trip) {
+    trip.side == lying
+      and lying != made_in(play, a, b)
+      and since <= trip.start
+      and trip.start + play.crossing <= scene(play, a).exit.time
+  } else {
+    lying == made_in(play, a, b) or (not crosses(play, a, b) and can_fetch(play, a, b))
+  }
+}
+
+// All that an approved lane has to keep to.
+pub spec fn works(play: Play, actor: Str) -> Bool {
+  never_meets(play, actor) and gaps_are_covered(play, actor) and costumes_are_brought(play, actor)
+}
+
 pub spec fn is_in_a_gap(play: Play, id: ChoreId, help: Help) -> Bool {
+  opaque
   any a: Place {
-    is_a_gap(play, a, id.place) and suits(play, a, id.place, help)
+    is_a_gap(play, a, id.place)
+      and is_timely(play, a, id, help)
+      and (follows_the_costumes(play, a, id, help) or not is_traceable(play, id.place))
   }
 }
 
 pub spec fn bookings_are_in_gaps(play: Play) -> Bool {
   every id: ChoreId {
-    if id.kind is :change and booking(play, id) is some(help) { is_in_a_gap(play, id, help) }
+    if booking(play, id) is some(help) { is_in_a_gap(play, id, help) }
   }
 }
 
@@ -169,15 +359,20 @@ pub spec fn is_clear(play: Play, id: ChoreId, help: Help) -> Bool {
 }
 
 // There's nothing wrong with this booking. If two roles go off together just before its entrance,
-// it has to suit a change from either.
+// it has to suit a change from either. Where costumes can't be traced, only a change that can be in
+// just one wing counts.
 pub spec fn still_fits(play: Play, id: ChoreId) -> Bool {
+  opaque
   booking(play, id) is some(help)
-    and id.kind is :change
     and is_clear(play, id, help)
     and enters_alone(play, id.place)
     and (any a: Place { is_a_gap(play, a, id.place) })
     and every a: Place {
-      if is_a_gap(play, a, id.place) { suits(play, a, id.place, help) }
+      if is_a_gap(play, a, id.place) {
+        is_timely(play, a, id, help)
+          and ((id.kind is :change and not crosses(play, a, id.place))
+            or (is_traceable(play, id.place) and follows_the_costumes(play, a, id, help)))
+      }
     }
 }
 

@@ -1,0 +1,235 @@
+// What follows from the rules about costumes.
+part of rules
+
+// A change whose costume was left by just one other has its wing from that one, or from the exit.
+pub proof fn wing_follows(play: Play, a: Place, b: Place, c: Place, d: Place) {
+  require exists(play, a), lies_since(play, c, d, b)
+  require every e: Place, f: Place {
+    if lies_since(play, e, f, b) { e == c and f == d }
+  }
+
+  claim wing(play, a, b)
+    == if crosses(play, a, b) { wing(play, c, d) } else { scene(play, a).exit.side }
+}
+
+// The two plays have the same changes, and the same costumes lying between them.
+spec fn have_same_changes(p: Play, q: Play) -> Bool {
+  (every a: Place, b: Place {
+    is_change(p, a, b) == is_change(q, a, b) and crosses(p, a, b) == crosses(q, a, b)
+  })
+    and (every a: Place {
+      entrance(p, a) == entrance(q, a) and exists(p, a) == exists(q, a)
+    })
+    and (every a: Place {
+      if exists(p, a) and exists(q, a) { scene(p, a).exit == scene(q, a).exit }
+    })
+    and every c: Place, d: Place, b: Place { lies_since(p, c, d, b) == lies_since(q, c, d, b) }
+}
+
+proof fn same_scenes(p: Play, q: Play) {
+  require same_roles(p.roles, q.roles)
+  claim every a: Place {
+    exists(p, a) == exists(q, a)
+      and if exists(p, a) and exists(q, a) {
+        scene(p, a).enter == scene(q, a).enter
+          and scene(p, a).exit == scene(q, a).exit
+          and p.roles[a.role].actor == q.roles[a.role].actor
+          and p.roles[a.role].costume == q.roles[a.role].costume
+      }
+  }
+}
+
+proof fn same_changes(p: Play, q: Play) {
+  require same_roles(p.roles, q.roles)
+  claim have_same_changes(p, q)
+
+  same_scenes(p, q)
+  prove every a: Place { entrance(p, a) == entrance(q, a) }
+  prove every a: Place, b: Place { is_change(p, a, b) == is_change(q, a, b) }
+  prove every c: Place, d: Place, b: Place { lies_since(p, c, d, b) == lies_since(q, c, d, b) }
+}
+
+proof fn same_wing(p: Play, q: Play, a: Place, b: Place) {
+  require have_same_changes(p, q)
+  decreases entrance(p, b)
+  claim wing(p, a, b) == wing(q, a, b)
+
+  prove every c: Place, d: Place {
+    if entrance(p, d) < entrance(p, b) { wing(p, c, d) == wing(q, c, d) }
+  } by {
+    same_wing(p, q, c, d)
+  }
+
+  prove was_taken_off(p, b) == was_taken_off(q, b)
+  prove wing(p, a, b) == wing(q, a, b) by {
+    unfold wing(p, a, b)
+    unfold wing(q, a, b)
+  }
+}
+
+proof fn same_strays(p: Play, q: Play) {
+  require have_same_changes(p, q)
+  claim every a: Place, b: Place, since: Int {
+    is_astray(p, a, b, since) == is_astray(q, a, b, since)
+  }
+
+  claim every a: Place, id: ChoreId, help: Help {
+    follows_the_costumes(p, a, id, help) == follows_the_costumes(q, a, id, help)
+  }
+
+  prove every a: Place, b: Place { wing(p, a, b) == wing(q, a, b) } by { same_wing(p, q, a, b) }
+  prove every a: Place, b: Place { allows_either_wing(p, a, b) == allows_either_wing(q, a, b) }
+  prove every a: Place, b: Place, since: Int {
+    is_astray(p, a, b, since) == is_astray(q, a, b, since)
+  }
+}
+
+proof fn same_ties(p: Play, q: Play) {
+  require same_roles(p.roles, q.roles)
+  claim every b: Place { is_traceable(p, b) == is_traceable(q, b) }
+
+  same_scenes(p, q)
+}
+
+proof fn same_gaps(p: Play, q: Play) {
+  require same_entries(p, q)
+  claim every a: Place, b: Place { is_a_gap(p, a, b) == is_a_gap(q, a, b) }
+
+  same_scenes(p, q)
+  prove every i in 0..p.actors.size { p.actors[i].name == q.actors[i].name }
+  prove every i in 0..p.actors.size, a: Place, b: Place {
+    is_gap(p, p.actors[i].name, a, b) == is_gap(q, q.actors[i].name, a, b)
+  }
+}
+
+proof fn same_timing(p: Play, q: Play) {
+  require same_entries(p, q)
+  claim every a: Place, id: ChoreId, help: Help {
+    is_timely(p, a, id, help) == is_timely(q, a, id, help)
+  }
+
+  same_scenes(p, q)
+}
+
+// Whether a booking lies in a gap doesn't depend on the other bookings, or on the approvals.
+pub proof fn same_room(p: Play, q: Play) {
+  require same_entries(p, q)
+  claim every id: ChoreId, help: Help { is_in_a_gap(p, id, help) == is_in_a_gap(q, id, help) }
+
+  same_changes(p, q)
+  same_strays(p, q)
+  same_ties(p, q)
+  same_gaps(p, q)
+  same_timing(p, q)
+}
+
+pub proof fn approvals_change_no_fit(p: Play, q: Play) {
+  require same_entries(p, q), p.roles == q.roles
+  claim every id: ChoreId { still_fits(p, id) == still_fits(q, id) }
+
+  same_changes(p, q)
+  same_strays(p, q)
+  same_ties(p, q)
+  same_gaps(p, q)
+  same_timing(p, q)
+  prove every id: ChoreId { booking(p, id) == booking(q, id) }
+  prove every id: ChoreId, help: Help { is_clear(p, id, help) == is_clear(q, id, help) }
+  prove every b: Place { enters_alone(p, b) == enters_alone(q, b) }
+}
+
+pub proof fn approvals_change_no_lane(p: Play, q: Play, actor: Str) {
+  require same_entries(p, q), p.roles == q.roles
+  claim works(p, actor) == works(q, actor)
+
+  same_changes(p, q)
+  same_strays(p, q)
+  prove never_meets(p, actor) == never_meets(q, actor)
+  prove gaps_are_covered(p, actor) == gaps_are_covered(q, actor)
+  prove every a: Place, b: Place, since: Int {
+    is_delivered(p, a, b, since) == is_delivered(q, a, b, since)
+      and can_fetch(p, a, b) == can_fetch(q, a, b)
+  }
+
+  prove costumes_are_brought(p, actor) == costumes_are_brought(q, actor)
+}
+
+// With no ties, there's just one change to each entrance, and its bookings are for that one.
+proof fn booked_for_its_change(play: Play, actor: Str, a: Place, id: ChoreId, help: Help) {
+  require has_no_ties(play, actor), plays(play, actor, id.place), is_change(play, a, id.place)
+  require is_in_a_gap(play, id, help)
+  claim is_timely(play, a, id, help) and follows_the_costumes(play, a, id, help)
+
+  prove is_gap(play, actor, a, id.place)
+  prove every other: Place {
+    if is_a_gap(play, other, id.place) { other == a }
+  }
+}
+
+proof fn lies_in_one_place(
+  play: Play,
+  actor: Str,
+  b: Place,
+  c: Place,
+  d: Place,
+  e: Place,
+  f: Place,
+) {
+  require has_no_ties(play, actor), plays(play, actor, b)
+  require lies_since(play, c, d, b), lies_since(play, e, f, b)
+  claim e == c and f == d and plays(play, actor, d)
+
+  prove is_change(play, c, d) and is_change(play, e, f) and c.role == b.role and e.role == b.role
+  prove is_gap(play, actor, c, d) and is_gap(play, actor, e, f)
+  prove entrance(play, d) == entrance(play, f)
+  prove f == d
+}
+
+proof fn costume_is_at_hand(play: Play, actor: Str, a: Place, b: Place, c: Place, d: Place) {
+  require has_no_ties(play, actor), costumes_are_brought(play, actor), bookings_are_in_gaps(play)
+  require plays(play, actor, b), is_change(play, a, b), lies_since(play, c, d, b)
+  claim is_at_hand(play, a, b, made_in(play, c, d), entrance(play, d))
+
+  lies_in_one_place(play, actor, b, c, d, c, d)
+  prove every e: Place, f: Place {
+    if lies_since(play, e, f, b) { e == c and f == d }
+  } by {
+    lies_in_one_place(play, actor, b, c, d, e, f)
+  }
+
+  prove exists(play, a)
+    and is_change(play, c, d)
+    and c.role == b.role
+    and entrance(play, d) < entrance(play, b)
+  wing_follows(play, a, b, c, d)
+
+  // Neither change had the choice of wing.
+  prove not allows_either_wing(play, c, d) and not allows_either_wing(play, a, b)
+  if booking(play, ChoreId { place: d, kind: :change }) is some(help) {
+    booked_for_its_change(play, actor, c, ChoreId { place: d, kind: :change }, help)
+  }
+
+  if booking(play, ChoreId { place: b, kind: :change }) is some(help) {
+    booked_for_its_change(play, actor, a, ChoreId { place: b, kind: :change }, help)
+  }
+
+  prove made_in(play, c, d) == wing(play, c, d) and made_in(play, a, b) == wing(play, a, b)
+  if booking(play, ChoreId { place: b, kind: :delivery }) is some(trip) {
+    booked_for_its_change(play, actor, a, ChoreId { place: b, kind: :delivery }, trip)
+  } else if wing(play, c, d) != wing(play, a, b) {
+    prove is_astray(play, a, b, entrance(play, d))
+  }
+}
+
+pub proof fn working_lane_has_its_costumes(play: Play, actor: Str) {
+  require works(play, actor), bookings_are_in_gaps(play)
+  claim costumes_are_at_hand(play, actor)
+
+  prove has_no_ties(play, actor)
+  prove every a: Place, b: Place, c: Place, d: Place {
+    if plays(play, actor, b) and is_change(play, a, b) and lies_since(play, c, d, b) {
+      is_at_hand(play, a, b, made_in(play, c, d), entrance(play, d))
+    }
+  } by {
+    costume_is_at_hand(play, actor, a, b, c, d)
+  }
+}
