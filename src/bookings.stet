@@ -226,7 +226,6 @@ fn book_among(edit play: Play, listed: [Chore], wanted: Chore, helper: Str) -> B
 
     invariant every i in 0..index { rules.helper_at(play, rush[i].id()) == helper }
     invariant if are_booked_in(old play, listed) { are_booked_in(play, listed) }
-    invariant if rules.helpers_are_apart(old play) { rules.helpers_are_apart(play) }
 
     if play.booking(chore.id())?.helper == helper { continue }
 

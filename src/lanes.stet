@@ -271,8 +271,6 @@ fn follow_costumes(bare: [Gap]) -> List<Gap> {
 
   var followed = List<Gap>()
   for index, each in bare {
-    invariant followed.size == index and every i in 0..index { is_followed(bare, followed, i) }
-
     var gap = each
     crosses = gap.exit.side != gap.enter.side
     if gap.moves_costumes() {
@@ -352,9 +350,7 @@ fn has_costumes(play: Play, actor: Str) -> Bool {
 
   listed = gaps(play, actor)
   proof brought_gap_by_gap(play, actor, listed)
-  for index, gap in listed {
-    invariant every done in listed[..index] { done.is_supplied(play) }
-
+  for gap in listed {
     if chores.delivery(gap) is some(chore) and chore.verdict(play).is_problem { return false }
   }
 

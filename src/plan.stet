@@ -64,7 +64,6 @@ fn settled(take play: Play) -> Plan {
   bookings.rebook(edit play)
   spec booked = play
   for index in 0..play.actors.size {
-    invariant rules.same_entries(booked, play) and play.roles == booked.roles
     invariant every at, actor in play.actors {
       actor.is_approved
         == (booked.actors[at].is_approved and (at >= index or rules.works(booked, actor.name)))
@@ -75,13 +74,6 @@ fn settled(take play: Play) -> Plan {
   }
 
   proof rules.same_room(booked, play)
-  prove every id: ChoreId { rules.booking(play, id) == rules.booking(booked, id) }
-  prove rules.bookings_are_in_gaps(play)
-  prove every actor in play.actors {
-    rules.works(play, actor.name) == rules.works(booked, actor.name)
-  } by {
-    rules.approvals_change_no_lane(booked, play, actor.name)
-  }
 
   prove every actor in play.actors {
     if actor.is_approved { rules.costumes_are_at_hand(play, actor.name) }

@@ -73,39 +73,9 @@ spec fn lists_the_changes(play: Play, actor: Str, gaps: [Gap]) -> Bool {
     }
 }
 
-proof fn change_is_listed(play: Play, actor: Str, gaps: [Gap], a: Place, b: Place) {
-  require lists_the_lane(play, actor, gaps), rules.has_no_ties(play, actor)
-  require rules.is_change(play, a, b), rules.plays(play, actor, a) or rules.plays(play, actor, b)
-  claim any i in 0..gaps.size {
-    gaps[i].moves_costumes() and gaps[i].from == a and gaps[i].to == b
-  }
-
-  prove rules.is_gap(play, actor, a, b) and a.role != b.role
-  prove rules.enters_alone(play, b)
-  prove leads_to(gaps, b)
-  prove every other: Place {
-    if rules.is_gap(play, actor, other, b) { other == a }
-  }
-}
-
 proof fn changes_are_listed(play: Play, actor: Str, gaps: [Gap]) {
   require lists_the_lane(play, actor, gaps), rules.has_no_ties(play, actor), are_in_turn(gaps)
   claim lists_the_changes(play, actor, gaps)
-
-  prove every a: Place, b: Place {
-    if rules.is_change(play, a, b)
-        and (rules.plays(play, actor, a) or rules.plays(play, actor, b)) {
-      any i in 0..gaps.size {
-        gaps[i].moves_costumes() and gaps[i].from == a and gaps[i].to == b
-      }
-    }
-  } by {
-    change_is_listed(play, actor, gaps, a, b)
-  }
-}
-
-proof fn change_exists(play: Play, a: Place, b: Place) {
-  claim if rules.is_change(play, a, b) { rules.exists(play, a) and rules.exists(play, b) }
 }
 
 proof fn left_by_lies(play: Play, actor: Str, gaps: [Gap], index: Int, earlier: Int) {
@@ -113,16 +83,6 @@ proof fn left_by_lies(play: Play, actor: Str, gaps: [Gap], index: Int, earlier: 
   require 0 <= earlier < index < gaps.size, gaps[index].moves_costumes()
   claim gaps[earlier].moves_costumes()
   claim rules.lies_since(play, gaps[earlier].from, gaps[earlier].to, gaps[index].to)
-
-  spec (d, b) = (gaps[earlier].to, gaps[index].to)
-  prove every e: Place, f: Place {
-    if rules.is_change(play, e, f)
-        and rules.entrance(play, d) < rules.entrance(play, f) < rules.entrance(play, b) {
-      e.role != b.role and f.role != b.role
-    }
-  } by {
-    change_exists(play, e, f)
-  }
 }
 
 proof fn lies_left_by(play: Play, actor: Str, gaps: [Gap], index: Int, c: Place, d: Place) {
@@ -132,32 +92,10 @@ proof fn lies_left_by(play: Play, actor: Str, gaps: [Gap], index: Int, c: Place,
     is_left_by(gaps, index, earlier) and gaps[earlier].from == c and gaps[earlier].to == d
   }
 
-  prove rules.is_change(play, c, d) and c.role == gaps[index].to.role
-
-  change_exists(play, c, d)
-  prove rules.plays(play, actor, c)
   prove every i in 0..gaps.size {
     if gaps[i].moves_costumes() and gaps[i].from == c and gaps[i].to == d {
       i < index and is_left_by(gaps, index, i)
     }
-  }
-}
-
-proof fn left_by_one(gaps: [Gap], index: Int, first: Int, second: Int) {
-  claim if is_left_by(gaps, index, first) and is_left_by(gaps, index, second) { first == second }
-}
-
-proof fn wanted_later(play: Play, actor: Str, gaps: [Gap], index: Int) {
-  require lists_the_changes(play, actor, gaps), 0 <= index < gaps.size, gaps[index].moves_costumes()
-  claim is_wanted_later(gaps, index)
-    == rules.is_put_on_again(play, gaps[index].from, gaps[index].to)
-
-  prove every e: Place, f: Place {
-    if rules.is_change(play, e, f) and f.role == gaps[index].from.role {
-      rules.plays(play, actor, f)
-    }
-  } by {
-    change_exists(play, e, f)
   }
 }
 
@@ -184,25 +122,13 @@ proof fn followed_agrees(play: Play, actor: Str, bare: [Gap], followed: [Gap], i
     spec (c, d) = (bare[earlier].from, bare[earlier].to)
     left_by_lies(play, actor, bare, index, earlier)
     followed_agrees(play, actor, bare, followed, earlier)
-    prove is_followed(bare, followed, earlier)
-    prove followed[earlier].wing == rules.wing(play, c, d)
-    prove every i in 0..index {
-      if is_left_by(bare, index, i) { i == earlier }
-    } by {
-      left_by_one(bare, index, i, earlier)
-    }
 
     prove every e: Place, f: Place {
       if rules.lies_since(play, e, f, b) { e == c and f == d }
     }
-
-    rules.wing_follows(play, a, b, c, d)
-    prove followed[index].wing == rules.wing(play, a, b)
   } else {
     prove every i in 0..index { not is_left_by(bare, index, i) }
     prove not rules.was_taken_off(play, b)
-    wanted_later(play, actor, bare, index)
-    prove followed[index].wing == rules.wing(play, a, b)
   }
 }
 
@@ -211,18 +137,6 @@ proof fn following_tracks(play: Play, actor: Str, bare: [Gap], followed: [Gap]) 
   require every i in 0..bare.size { is_followed(bare, followed, i) }
   claim lists_the_lane(play, actor, followed)
   claim every gap in followed { gap.is_tracked(play) }
-
-  prove every i in 0..bare.size {
-    Gap { ..followed[i], wing: bare[i].wing, allows_either_wing: false, stray_since: none }
-        == bare[i]
-      and followed[i].is_plausible()
-  } by {
-    prove is_followed(bare, followed, i)
-  }
-
-  prove every b: Place {
-    if leads_to(bare, b) { leads_to(followed, b) }
-  }
 
   if rules.has_no_ties(play, actor) {
     changes_are_listed(play, actor, bare)
@@ -248,11 +162,6 @@ proof fn brought_gap_by_gap(play: Play, actor: Str, gaps: [Gap]) {
 
   if rules.never_meets(play, actor) {
     prove rules.has_no_ties(play, actor)
-    prove every gap in gaps {
-      if gap.moves_costumes() {
-        gap.agrees_with(play) and rules.is_change(play, gap.from, gap.to)
-      }
-    }
 
     prove every a: Place, b: Place {
       if rules.is_change(play, a, b) and rules.plays(play, actor, b) {
@@ -260,8 +169,6 @@ proof fn brought_gap_by_gap(play: Play, actor: Str, gaps: [Gap]) {
           gaps[i].moves_costumes() and gaps[i].from == a and gaps[i].to == b
         }
       }
-    } by {
-      change_is_listed(play, actor, gaps, a, b)
     }
   }
 }

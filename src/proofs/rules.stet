@@ -26,27 +26,9 @@ spec fn have_same_changes(p: Play, q: Play) -> Bool {
     and every c: Place, d: Place, b: Place { lies_since(p, c, d, b) == lies_since(q, c, d, b) }
 }
 
-proof fn same_scenes(p: Play, q: Play) {
-  require same_roles(p.roles, q.roles)
-  claim every a: Place {
-    exists(p, a) == exists(q, a)
-      and if exists(p, a) and exists(q, a) {
-        scene(p, a).enter == scene(q, a).enter
-          and scene(p, a).exit == scene(q, a).exit
-          and p.roles[a.role].actor == q.roles[a.role].actor
-          and p.roles[a.role].costume == q.roles[a.role].costume
-      }
-  }
-}
-
 proof fn same_changes(p: Play, q: Play) {
   require same_roles(p.roles, q.roles)
   claim have_same_changes(p, q)
-
-  same_scenes(p, q)
-  prove every a: Place { entrance(p, a) == entrance(q, a) }
-  prove every a: Place, b: Place { is_change(p, a, b) == is_change(q, a, b) }
-  prove every c: Place, d: Place, b: Place { lies_since(p, c, d, b) == lies_since(q, c, d, b) }
 }
 
 proof fn same_wing(p: Play, q: Play, a: Place, b: Place) {
@@ -58,12 +40,6 @@ proof fn same_wing(p: Play, q: Play, a: Place, b: Place) {
     if entrance(p, d) < entrance(p, b) { wing(p, c, d) == wing(q, c, d) }
   } by {
     same_wing(p, q, c, d)
-  }
-
-  prove was_taken_off(p, b) == was_taken_off(q, b)
-  prove wing(p, a, b) == wing(q, a, b) by {
-    unfold wing(p, a, b)
-    unfold wing(q, a, b)
   }
 }
 
@@ -79,27 +55,16 @@ proof fn same_strays(p: Play, q: Play) {
 
   prove every a: Place, b: Place { wing(p, a, b) == wing(q, a, b) } by { same_wing(p, q, a, b) }
   prove every a: Place, b: Place { allows_either_wing(p, a, b) == allows_either_wing(q, a, b) }
-  prove every a: Place, b: Place, since: Int {
-    is_astray(p, a, b, since) == is_astray(q, a, b, since)
-  }
 }
 
 proof fn same_ties(p: Play, q: Play) {
   require same_roles(p.roles, q.roles)
   claim every b: Place { is_traceable(p, b) == is_traceable(q, b) }
-
-  same_scenes(p, q)
 }
 
 proof fn same_gaps(p: Play, q: Play) {
   require same_entries(p, q)
   claim every a: Place, b: Place { is_a_gap(p, a, b) == is_a_gap(q, a, b) }
-
-  same_scenes(p, q)
-  prove every i in 0..p.actors.size { p.actors[i].name == q.actors[i].name }
-  prove every i in 0..p.actors.size, a: Place, b: Place {
-    is_gap(p, p.actors[i].name, a, b) == is_gap(q, q.actors[i].name, a, b)
-  }
 }
 
 proof fn same_timing(p: Play, q: Play) {
@@ -107,8 +72,6 @@ proof fn same_timing(p: Play, q: Play) {
   claim every a: Place, id: ChoreId, help: Help {
     is_timely(p, a, id, help) == is_timely(q, a, id, help)
   }
-
-  same_scenes(p, q)
 }
 
 // Whether a booking lies in a gap doesn't depend on the other bookings, or on the approvals.
@@ -116,7 +79,6 @@ pub proof fn same_room(p: Play, q: Play) {
   require same_entries(p, q)
   claim every id: ChoreId, help: Help { is_in_a_gap(p, id, help) == is_in_a_gap(q, id, help) }
 
-  same_changes(p, q)
   same_strays(p, q)
   same_ties(p, q)
   same_gaps(p, q)
@@ -127,12 +89,10 @@ pub proof fn approvals_change_no_fit(p: Play, q: Play) {
   require same_entries(p, q), p.roles == q.roles
   claim every id: ChoreId { still_fits(p, id) == still_fits(q, id) }
 
-  same_changes(p, q)
   same_strays(p, q)
   same_ties(p, q)
   same_gaps(p, q)
   same_timing(p, q)
-  prove every id: ChoreId { booking(p, id) == booking(q, id) }
   prove every id: ChoreId, help: Help { is_clear(p, id, help) == is_clear(q, id, help) }
   prove every b: Place { enters_alone(p, b) == enters_alone(q, b) }
 }
@@ -149,8 +109,6 @@ pub proof fn approvals_change_no_lane(p: Play, q: Play, actor: Str) {
     is_delivered(p, a, b, since) == is_delivered(q, a, b, since)
       and can_fetch(p, a, b) == can_fetch(q, a, b)
   }
-
-  prove costumes_are_brought(p, actor) == costumes_are_brought(q, actor)
 }
 
 // With no ties, there's just one change to each entrance, and its bookings are for that one.
@@ -158,11 +116,6 @@ proof fn booked_for_its_change(play: Play, actor: Str, a: Place, id: ChoreId, he
   require has_no_ties(play, actor), plays(play, actor, id.place), is_change(play, a, id.place)
   require is_in_a_gap(play, id, help)
   claim is_timely(play, a, id, help) and follows_the_costumes(play, a, id, help)
-
-  prove is_gap(play, actor, a, id.place)
-  prove every other: Place {
-    if is_a_gap(play, other, id.place) { other == a }
-  }
 }
 
 proof fn lies_in_one_place(
@@ -177,11 +130,6 @@ proof fn lies_in_one_place(
   require has_no_ties(play, actor), plays(play, actor, b)
   require lies_since(play, c, d, b), lies_since(play, e, f, b)
   claim e == c and f == d and plays(play, actor, d)
-
-  prove is_change(play, c, d) and is_change(play, e, f) and c.role == b.role and e.role == b.role
-  prove is_gap(play, actor, c, d) and is_gap(play, actor, e, f)
-  prove entrance(play, d) == entrance(play, f)
-  prove f == d
 }
 
 proof fn costume_is_at_hand(play: Play, actor: Str, a: Place, b: Place, c: Place, d: Place) {
@@ -192,14 +140,8 @@ proof fn costume_is_at_hand(play: Play, actor: Str, a: Place, b: Place, c: Place
   lies_in_one_place(play, actor, b, c, d, c, d)
   prove every e: Place, f: Place {
     if lies_since(play, e, f, b) { e == c and f == d }
-  } by {
-    lies_in_one_place(play, actor, b, c, d, e, f)
   }
 
-  prove exists(play, a)
-    and is_change(play, c, d)
-    and c.role == b.role
-    and entrance(play, d) < entrance(play, b)
   wing_follows(play, a, b, c, d)
 
   // Neither change had the choice of wing.
@@ -212,10 +154,8 @@ proof fn costume_is_at_hand(play: Play, actor: Str, a: Place, b: Place, c: Place
     booked_for_its_change(play, actor, a, ChoreId { place: b, kind: :change }, help)
   }
 
-  prove made_in(play, c, d) == wing(play, c, d) and made_in(play, a, b) == wing(play, a, b)
-  if booking(play, ChoreId { place: b, kind: :delivery }) is some(trip) {
-    booked_for_its_change(play, actor, a, ChoreId { place: b, kind: :delivery }, trip)
-  } else if wing(play, c, d) != wing(play, a, b) {
+  if booking(play, ChoreId { place: b, kind: :delivery }) is none
+      and wing(play, c, d) != wing(play, a, b) {
     prove is_astray(play, a, b, entrance(play, d))
   }
 }
@@ -224,7 +164,6 @@ pub proof fn working_lane_has_its_costumes(play: Play, actor: Str) {
   require works(play, actor), bookings_are_in_gaps(play)
   claim costumes_are_at_hand(play, actor)
 
-  prove has_no_ties(play, actor)
   prove every a: Place, b: Place, c: Place, d: Place {
     if plays(play, actor, b) and is_change(play, a, b) and lies_since(play, c, d, b) {
       is_at_hand(play, a, b, made_in(play, c, d), entrance(play, d))
