@@ -284,6 +284,17 @@ test "an earlier version's play keeps its booking, and is approved again once it
   expect fresh.app.play().roles == director.app.play().roles
 }
 
+test "an earlier version's booking is moved to the wing where the costume lies" {
+  var saved = queen_and_maid((360, :left))
+  saved.actors[0].is_approved = true
+  saved.at(return_of_the_queen).help = Help { helper: "Pat", side: :right, start: 300, end: 320 }
+
+  var director = Director { app: App.resume(saved), session: ui.Session.new((80, 24)) }
+  expect director.press("").contains("\nAnn's change moved.")
+  expect director.app.play().at(return_of_the_queen).help == from_the_left(320, 340)
+  expect director.app.play().actors[0].is_approved
+}
+
 test "b books the changes first, and a delivery only if the helper can get to it" {
   (maid_enters, bobs_side, notice, delivery) = each<(Seconds, Side, Str, Help?)>(
     (280, :right, "Booked 1 change and 0 deliveries. No helper is free for 1 more.", none),

@@ -67,13 +67,24 @@ run(b"3b2\x1b[B\r\x1b[B\ruat\r\x15%d\r4pq" % (CROSSING + 5))
 
 with open("large/play.json") as file:
     play = json.load(file)
-bookings = [scene["help"] for part in play["roles"] for scene in part["appearances"] if "help" in scene]
-bookings.sort(key=lambda booking: (booking["helper"], booking["start"]))
+scenes = [scene for part in play["roles"] for scene in part["appearances"]]
+changes = [{**scene["help"], "to": scene["help"]["side"]} for scene in scenes if "help" in scene]
+deliveries = [
+    {**scene["delivery"], "to": scene["enter"]["side"]} for scene in scenes if "delivery" in scene
+]
+bookings = sorted(changes + deliveries, key=lambda booking: (booking["helper"], booking["start"]))
 
 assert play["crossing"] == CROSSING + 5
 assert len(os.listdir("large/plots")) == ACTORS + HELPERS + 1
-assert len(bookings) >= 2 * HELPERS * (SCENES - 1), "each helper has room for two in every rush"
+assert len(changes) >= 2 * HELPERS * (SCENES - 1), "each helper has room for two in every rush"
 for first, second in zip(bookings, bookings[1:]):
     if first["helper"] == second["helper"]:
-        walk = 0 if first["side"] == second["side"] else play["crossing"]
+        walk = 0 if first["to"] == second["side"] else play["crossing"]
         assert first["end"] + walk <= second["start"], (first, second)
+
+# Nobody has time to fetch, and the helpers have time to deliver everything.
+with open("large/plots/wardrobe.txt") as file:
+    wardrobe = file.read()
+assert wardrobe.count(" delivers ") == len(deliveries) > 0 and "PROBLEM" not in wardrobe
+for delivery in deliveries:
+    assert delivery["side"] != delivery["to"] and delivery["end"] - delivery["start"] == play["crossing"]
