@@ -23,7 +23,10 @@ const most_to_move = 11
 // was found. The new job goes as early as it can without moving the others, if it can at all.
 pub fn make_room(jobs: [Job], crossing: Int) -> List<Slot>? {
   newcomer = jobs.find_where(job => job.booked is none) else panic("one job is new")
-  if retime(jobs, [newcomer], crossing) is some(slots) { return slots }
+  if first_free_slot(jobs, jobs[newcomer], crossing) is some(slot) {
+    return jobs.map(job => job.booked else slot)
+  }
+
   if not jobs.any(job => job.crosses) { return timetable(jobs, crossing) }
 
   // A delivery's window can join jobs that are hours apart into one rush. So only the nearest may
@@ -44,6 +47,28 @@ pub fn make_room(jobs: [Job], crossing: Int) -> List<Slot>? {
   }
 
   slots
+}
+
+// Returns the earliest slot for the new job that leaves every booking as it is.
+fn first_free_slot(jobs: [Job], newcomer: Job, crossing: Int) -> Slot? {
+  var busy = jobs.filter_map(job => {
+    slot = try job.booked
+    (slot, job.ends_on(slot.side), slot.start + job.length)
+  })
+
+  busy.sort_by_int(((slot, _, _)) => slot.start)
+  free = newcomer.windows.filter_map(window => {
+    var start = window.earliest
+    for (slot, ends_on, end) in busy {
+      walk_there = if newcomer.ends_on(window.side) == slot.side { 0 } else { crossing }
+      if start + newcomer.length + walk_there <= slot.start { break }
+      start = max(start, end + if ends_on == window.side { 0 } else { crossing })
+    }
+
+    if start <= window.latest { Slot { side: window.side, start } } else { none }
+  })
+
+  free.min_by(slot => slot.start)
 }
 
 // Finds a timetable in which only the `movable` jobs leave their bookings.
@@ -84,6 +109,10 @@ fn Job.deadline(self) -> Int {
   @windows.map(window => window.latest).max() else panic("a job has a window")
 }
 
+fn Job.ends_on(self, starts_on: Side) -> Side {
+  if @crosses { starts_on.other() } else { starts_on }
+}
+
 fn Job.opens(self) -> Int {
   @windows.map(window => window.earliest).min() else panic("a job has a window")
 }
@@ -115,7 +144,7 @@ fn search(jobs: [Job], crossing: Int, width: Size) -> Route? {
 
           var done = route.slots.map(slot => slot is not none)
           done[index] = true
-          side = if jobs[index].crosses { window.side.other() } else { window.side }
+          side = jobs[index].ends_on(window.side)
           key = (done, side)
           if quickest.get(key) is some(rival) and rival.free_at <= free_at { continue }
 

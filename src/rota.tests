@@ -157,3 +157,13 @@ test "a delivery makes way for a change, however many jobs come while it could b
   slots = make_room(later + [delivery, job(20, :left, 0, 0)], 30) else panic("there's room")
   expect slots.map(slot => slot.start) == later.map(job => job.deadline()) + [20, 0]
 }
+
+test "a job takes the first free second among deliveries that take no time" {
+  var jobs = List<Job>()
+  for (side, start) in [(Side.right, 6), (Side.left, 6), (Side.left, 6), (Side.right, 0)] {
+    jobs.push(Job { ..job(0, side, start, start), crosses: true, booked: Slot { side, start } })
+  }
+
+  jobs.push(Job { ..job(5, :right, 0, 3), booked: Slot { side: :right, start: 0 } })
+  expect make_room(jobs + [job(1, :right, 0, 6)], 0)?.last()?.start == 5
+}
