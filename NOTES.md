@@ -15,7 +15,8 @@
 5. A plot tells its reader what was worked out, and says so if it isn't approved.
 6. The director's work is never lost without a word, and a file that can't be read is left alone.
 7. The program changes nothing that the director entered, apart from bookings and approvals.
-8. Each booking lies in a real gap of its actor's lane, and one that still fits keeps its helper.
+8. Each booking is for a real gap of its actor's lane, and lies in the time that its job has. One
+   that still fits keeps its helper.
 9. No booked change or delivery moves to another time or wing without the director being told.
 10. No lane loses its approval for the sake of a booking that no longer fits and that its actor can
     do without.
@@ -39,9 +40,9 @@
   go off. In that last case a helped change may be in either, if the old costume is never put on
   again.
 - A costume in the wrong wing is delivered or fetched. A delivery takes a helper one crossing. It
-  starts no sooner than the actor's first entrance after taking the costume off, and arrives no later
-  than the exit that begins the change. With none booked, the actor crosses and comes back before
-  changing, but only for a change made alone.
+  starts no sooner than the actor's first entrance after taking the costume off, and arrives no
+  later than the exit that begins the change. With none booked, the actor crosses and comes back
+  before changing, but only for a change made alone.
 - A delivery is needed if the gap is too short to fetch and change alone, or if a helper is booked
   for the change. Any helper may make it, and one can be booked even if it isn't needed.
 - A needed delivery that's lacking is a problem of its own, beside any that its change has. It's
@@ -53,14 +54,16 @@
 - A booking is of a change or a delivery. It goes as early as it can without moving that helper's
   others, and moves them only if it must. The search tries every order of up to eleven jobs in one
   rush, and a delivery is in a rush with all that comes while it could be made. With more, it may
-  call a helper busy who isn't.
-- A booking still fits if it suits its gap and clashes with no other. Of two that clash, neither
+  call a helper busy who isn't. In a rush with a delivery, at most the ten nearest bookings move.
+- A booking still fits if it suits its job and clashes with no other. Of two that clash, neither
   does.
 - After an edit, a booking that no longer fits is moved if its helper has room, and else dropped.
-  Needed deliveries, and changes that the actor can't make alone, come first. Within each kind, those
-  that can stay as they are go before those that have to move, and otherwise they go in order of time.
+  Needed deliveries, and changes that the actor can't make alone, come first. Within each kind,
+  those that can stay as they are go before those that have to move, and otherwise they go in order
+  of time.
 - In an approved lane, a helped change that no longer fits is dropped if it's left with no delivery
-  and the actor could fetch the costume and change alone. Moving it would cost the approval (rule 10).
+  and the actor could fetch the costume and change alone. Moving it would cost the approval (rule
+  10).
 - When a booking keeps its helper but gets another start or wing, the notice names its actor, unless
   the director has just chosen a helper for that job. Names get three rows of the screen, and the
   rest are counted. A move costs no approval. Undo and redo don't name what they move.
@@ -68,8 +71,9 @@
   A lane with no roles can be approved.
 - Where an actor would meet themselves, the next gap starts from the role that goes off last.
 - Plots can be saved at any time. An actor's says DRAFT until the lane is approved, and a helper's
-  until the lane of everyone they dress or deliver for is. The wardrobe's says DRAFT until every lane
-  is, whether or not every role is cast. Each ends with a code for the edition of the whole set.
+  until the lane of everyone they dress or deliver for is. The wardrobe's says DRAFT until every
+  lane is, whether or not every role is cast. Each ends with a code for the edition of the whole
+  set.
 - Times are whole seconds from curtain up, under 100 hours, and an interval counts like any other
   time. An entrance or an exit needs its colon, so that 12 isn't taken for 12 seconds.
 - A role can't overlap itself. Names that differ only in case count as the same.
@@ -89,6 +93,6 @@
   removes no other file. The saved plots don't change until they're saved again.
 - A copy of a plot is known by its edition line, which names the original. If somebody's plot needs
   a copy's name, the copy stays, the other plots are saved, and the notice says to rename it. A file
-  with a plot's name and no edition line counts as that plot.
+  with a plot's name and no edition line counts as that plot. The wardrobe's is wardrobe.txt.
 - The warning of out-of-date plots is also given after Ctrl-C or a signal, and if a plot has been
   typed in or is missing from the set. If they can't be read, it says that they may be out of date.

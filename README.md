@@ -1,8 +1,9 @@
 # Doubling the Parts
 A full-screen terminal program for giving a play's many roles to a few actors. You enter each role's
 entrances and exits, and move the roles into actors' lanes. It shows who would meet themselves
-onstage, who has too little time to change and where a helper would make a change possible, and it
-saves a backstage plot for every actor and helper.
+onstage, who has too little time to change and where a helper would make a change possible. It
+follows each costume from wing to wing, and saves a backstage plot for every actor and helper, and
+one for the wardrobe.
 
                ╷0:00             ╷5:00             ╷10:00
     Walt       ········Ghost     ???????Claudius         ············ 1 problem
@@ -24,63 +25,87 @@ Or start from the example, which has nine actors for twenty-six roles, and a few
 |-|-|
 | `1` Roles | `n` adds a role, with how long its costume takes to put on and take off, alone and helped. `a` adds an entrance and an exit, such as `12:30 L` and `14:05 R`. `e` edits, and `x` removes. |
 | `2` Lanes | `n` adds an actor. The arrows choose a role, and Enter picks it up. Every lane then says how it would fare there, and Enter puts it down. `a` approves a lane. `+` and `-` zoom. |
-| `3` Changes | Every change and crossing is listed with its sums. `h` adds a helper, Enter chooses one for a change, and `b` books them wherever one is needed and free. |
-| `4` Plots | Read each person's plot, and rename or remove people. |
+| `3` Changes | Every change, crossing and costume to bring is listed with its sums. `h` adds a helper, Enter chooses one for a change or a delivery, and `b` books them wherever one is needed and free. |
+| `4` Plots | Read each person's plot and the wardrobe's, and rename or remove people. |
 
 `b` never swaps a booking to another helper or takes one away, so booking by hand can sometimes
 cover more.
 
 On any screen, `p` saves the plots as text files in the folder's plots/, `t` sets the title and the
 time to cross backstage, `u` undoes, `?` lists the keys and `q` quits. Each edit is saved at once in
-the folder's play.json. If the saved plots aren't what `p` would save now, quitting says so in a line
-on standard error. Saving replaces the plots, as each one says, so keep notes in a copy under
+the folder's play.json. If the saved plots aren't what `p` would save now, quitting says so in a
+line on standard error. Saving replaces the plots, as each one says, so keep notes in a copy under
 another name. Saving never touches such a copy.
+
+## Costumes
+An actor starts out in their first costume, and the others are preset where they're first put on. A
+costume that's taken off lies in that wing. An actor who has to cross anyway changes where the new
+costume lies, or where they go off if it hasn't been worn yet.
+
+A helped change into a preset costume may be in either wing, but only if the old costume is never
+put on again. So a helper can be called busy who could have made the change in the other wing.
+
+A costume in the wrong wing is delivered by a helper while the actor is elsewhere, or else the actor
+fetches it, which takes two crossings. A helped change always needs the delivery. A lane that lacks
+a needed delivery can't be approved, and that goes for plays saved by earlier versions too.
 
 ## What's proved
 The screen, the saved play and the plots all come from a plan, and for every plan:
 - Two roles that are onstage together are never approved for one actor.
 - In an approved lane, each gap covers the change and any walk to the other side. If it relies on a
   helper, one is booked for the whole change, in a wing that the actor can reach and leave in time.
-- A helper is never booked for two changes at once, and has time to walk from each to the next.
-- Each booking names one of the helpers, and is for a costume change that an actor really has. It
-  lies in the gap for that change, and is just as long as the change takes.
+- In an approved lane, a costume that was taken off is in the wing of the next change into it before
+  that begins. It lay there, or a delivery is booked in time, or the actor changes alone and has
+  time to fetch it. Where the presets go is only tested.
+- A helper is never booked for two jobs at once, and has time to walk from each to the next.
+- Each booking names one of the helpers, and is for a costume change that an actor really has. It's
+  just as long as its job takes. A change lies in its gap, and a delivery is over by the exit.
+- A booked change is in a wing that its costumes allow. A delivery is of a costume that lies in the
+  wrong wing, and starts once the actor has entered after leaving it. This leaves out a lane with a
+  tie, where the actor enters or goes off in two roles at the same second.
 
 Whenever a play is opened or edited, a plan is made from it. In that step:
 - The play is accepted if it passes the check on its names and each role's order of entrances.
 - The plan has exactly its title, crossing, people, roles, casting, costumes, times and sides.
-- A lane that's marked approved stays so exactly when it keeps the first two rules. After an edit,
-  it also has to have the same actor and roles as before. No other lane becomes approved.
-- No change gains a helper, or gets a different one.
-- A booking keeps its helper if it still suits its gap and clashes with no other. If all of that
+- A lane that's marked approved stays so exactly when it keeps the first three rules. After an
+  edit, it also has to have the same actor and roles as before. No other lane becomes approved.
+- No change or delivery gains a helper, or gets a different one.
+- A booking keeps its helper if it still suits its job and clashes with no other. If all of that
   helper's bookings do, none of them moves. This leaves out an entrance that the actor makes in two
-  roles at the same second, and if they go off in two at once, the booking has to suit both.
+  roles at the same second, and if they go off in two at once, the booking has to suit both. In a
+  lane with any tie, it covers only the changes that need no crossing.
 
-Asking for a helper for one change either books that helper or changes nothing. It takes no helper
-from any other change, and moves no other helper's booking. Which of the two happens is only tested.
+Asking for a helper for one job either books that helper or changes nothing. It takes no helper
+from any other job, and moves no other helper's booking. Which of the two happens is only tested.
 
 src/rules.stet has the exact wording, and src/plan.stet and src/bookings.stet have the claims.
 
 ## What's checked as it runs
 The search for a helper's timetable isn't proved. Each booking that it proposes is checked against
-its gap and the helper's other bookings as it's made, and one that failed would be a panic. So the
-last two rules for every plan rest on that check, and it's only tested that the check never fails.
+its job and the helper's other bookings as it's made, and one that failed would be a panic. So the
+last three rules for every plan, and the wings in the rule on costumes, rest on that check. It's
+only tested that the check never fails.
 
-The search is given only the helper's nearby changes. It's proved that those left out can't clash
-with them, provided that the changes are listed in order of exit, which is only tested.
+The search is given only the helper's nearby jobs. It's proved that those left out can't clash with
+them, provided that the jobs reach it in order of time, which is only tested.
 
 ## What's only tested
 These are tried on thousands of small random plays:
 - A helper is called busy, or a booking that no longer fits is dropped, only if no order of that
-  helper's changes would do. The search itself is also compared with trying every second. It can
-  miss an order if a helper has more than eleven changes in one rush.
+  helper's jobs would do, or if keeping it would cost an approval. The search itself is also
+  compared with trying every second. It can miss an order if a helper has more than eleven changes
+  and deliveries in one rush, and a delivery is in a rush with all that comes while it could be
+  made.
+- A booking takes the first second that's free, and moves others only if there's none.
 - No actor loses a helper that they need to a booking that no longer fits and isn't needed.
-- Each lane is told of every meeting and gap, which problem it is and by how much, and shows a
-  problem exactly when it can't be approved.
+- Each lane is told of every meeting, gap and costume to bring, which problem it is and by how much,
+  and shows a problem exactly when it can't be approved.
 - What a lane says of a carried role is what comes of putting it down there.
-- Each plot can be followed line by line, apart from the problems that a draft names. The actors'
-  and the helpers' plots agree, and have every booking.
+- Each plot can be followed line by line, with every costume where it's looked for, apart from the
+  problems that a draft names. The actors', the helpers' and the wardrobe's plots agree, and have
+  every booking.
 - An edit says which approvals and how many bookings it cost, and undo brings them back.
-- An edit, a booking or opening a play names just the actors whose changes it moved.
+- An edit, a booking or opening a play names just the actors whose changes or deliveries it moved.
 
 Examples and random keys test the rest: that a form or a key makes the edit that you meant, which
 names and entrances are refused, the screens, and reading and saving the files, including through a
