@@ -1,11 +1,7 @@
 # Notes
 
 ## Open questions
-- **Should `b` book a delivery for a change that's too short even with help?** Today it does, since
-  the change can't be made without one, and the lane shows both problems. The alternative keeps the
-  helper free until the change is mended.
-- **Which time orders the deliveries for `b`?** Today it's the first moment that each can be picked
-  up, as a change goes by the start of its gap. The alternative is the time of its change.
+None.
 
 ## Rules that must always hold
 1. Two roles that are onstage together are never approved for one actor.
@@ -14,7 +10,8 @@
 4. A lane that works can be approved, and one that doesn't shows why.
 5. A plot tells its reader what was worked out, and says so if it isn't approved.
 6. The director's work is never lost without a word, and a file that can't be read is left alone.
-7. The program changes nothing that the director entered, apart from bookings and approvals.
+7. Unasked, the program changes nothing that the director entered, apart from bookings and
+   approvals.
 8. Each booking is for a real gap of its actor's lane, and lies in the time that its job has. One
    that still fits keeps its helper.
 9. No booked change or delivery moves to another time or wing without the director being told.
@@ -23,6 +20,9 @@
 11. The director never quits with out-of-date plots without being told.
 12. In an approved lane, each costume is in the wing of its change before that change begins.
 13. All the plots agree on where each costume is.
+14. A shift moves every cue from its time on by the same amount, and no other cue.
+15. A refused shift changes nothing.
+16. One `u` undoes a whole shift.
 
 ## Other rules
 - Approval is of one lane at a time.
@@ -65,17 +65,26 @@
   and the actor could fetch the costume and change alone. Moving it would cost the approval (rule
   10).
 - When a booking keeps its helper but gets another start or wing, the notice names its actor, unless
-  the director has just chosen a helper for that job. Names get three rows of the screen, and the
-  rest are counted. A move costs no approval. Undo and redo don't name what they move.
+  the director has just chosen a helper for that job, or it just went along with a shift. Names get
+  three rows of the screen, and the rest are counted. A move costs no approval. Undo and redo don't
+  name what they move.
 - A lane loses its approval when it stops working, or when its actor or any of its roles is edited.
-  A lane with no roles can be approved.
+  A shift isn't such an edit. A lane with no roles can be approved.
+- A booking goes along with a shift by its own start, whether or not its change's cues move. If it
+  then doesn't fit, it's moved or dropped as after an edit, and so is one that stayed. One that would
+  start before 0:00 doesn't fit, and is no reason to refuse the shift.
+- A shift's notice counts the bookings that end up starting earlier or later by just its amount.
+- A shift is refused for carrying a cue past any that stays, even in another lane or in a role that
+  isn't cast. The refusal names the last cue that stays.
+- A shift that moves nothing closes its form, and leaves what can be undone or redone as it was.
 - Where an actor would meet themselves, the next gap starts from the role that goes off last.
 - Plots can be saved at any time. An actor's says DRAFT until the lane is approved, and a helper's
   until the lane of everyone they dress or deliver for is. The wardrobe's says DRAFT until every
   lane is, whether or not every role is cast. Each ends with a code for the edition of the whole
   set.
 - Times are whole seconds from curtain up, under 100 hours, and an interval counts like any other
-  time. An entrance or an exit needs its colon, so that 12 isn't taken for 12 seconds.
+  time. An entrance, an exit and both lines of a shift need their colon, so that 12 isn't taken for
+  12 seconds. A shift's amount is under 100 hours too.
 - A role can't overlap itself. Names that differ only in case count as the same.
 - A role that moves to another actor loses its helpers. Removing an actor uncasts their roles.
 - Undo goes back as far as when the program was started.
@@ -86,8 +95,9 @@
 - A file's approvals and bookings are checked as it's opened. An approval that doesn't hold is
   dropped, and a booking is treated as after an edit.
 - Booking all the helpers takes the needed changes and then the needed deliveries, each in order of
-  time, and gives each the first helper who's free. It says how many of each it booked, but leaves
-  out the deliveries if the play has no costume to bring.
+  time, and gives each the first helper who's free. A delivery's time is the first moment that it
+  can be picked up, and it's booked even if its change is too short with help. It says how many of
+  each it booked, but leaves out the deliveries if the play has no costume to bring.
 - Saving the plots replaces the earlier ones, and removes those of people who have left or been
   renamed, wherever a note was typed in them, so long as the edition line can still be read. It
   removes no other file. The saved plots don't change until they're saved again.
