@@ -3,6 +3,9 @@
 // A length of time, or a moment counted from curtain up. The largest is 99:59:59.
 pub type Seconds = Int where 0 <= it < 100 * 60 * 60
 
+// How much later something comes. It's negative for earlier.
+pub type Offset = Int where -100 * 60 * 60 < it < 100 * 60 * 60
+
 // Writes 75 as 1:15, and 3675 as 1:01:15.
 pub fn format(seconds: Int) -> Text {
   require seconds >= 0

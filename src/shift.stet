@@ -1,0 +1,83 @@
+// Moving all that comes from some time on, when a scene runs long or short.
+import ./play { Appearance, Cue, Help, Place, Play, Refusal }
+import ./times { Offset, Seconds, format }
+
+pub data Shift { from: Seconds, amount: Offset }
+
+// One of the play's cues.
+data Mark { place: Place, is_exit: Bool, time: Seconds }
+
+// Returns the play with its later cues and bookings moved, whether or not the bookings then fit.
+// Fails if a cue is in the way.
+pub fn Shift.applied_to(self, play: Play) -> Play {
+  @check(play)
+
+  var shifted = copy play
+  for edit role in shifted.roles {
+    for edit appearance in role.appearances { appearance = @carry(appearance) }
+  }
+
+  shifted
+}
+
+pub fn Shift.count_cues(self, play: Play) -> Size { marks(play).count(mark => mark.time >= @from) }
+
+fn Shift.check(self, play: Play) {
+  cues = marks(play)
+  moving = cues.filter(mark => mark.time >= @from)
+  first = moving.min_by(mark => mark.time) else return
+  last = moving.max_by(mark => mark.time) else return
+
+  staying = cues.filter(mark => mark.time < @from)
+  if staying.max_by(mark => mark.time) is some(held) and first.time + @amount < held.time {
+    fail first.refusal(play, "go past {held.text(play)}")
+  }
+
+  if first.time + @amount < 0 { fail first.refusal(play, "come before 0:00") }
+  if Seconds.of(last.time + @amount) is none {
+    fail last.refusal(play, "come at 100 hours or later")
+  }
+
+  for mark in moving {
+    entrance = play.at(mark.place).enter.time
+    if entrance < @from and mark.time + @amount == entrance {
+      fail mark.refusal(play, "land on its entrance at {format(entrance)}")
+    }
+  }
+}
+
+fn Shift.carry(self, appearance: Appearance) -> Appearance {
+  Appearance {
+    enter: @carry_cue(appearance.enter),
+    exit: @carry_cue(appearance.exit),
+    help: appearance.help.map(help => @carry_booking(help)),
+    delivery: appearance.delivery.map(help => @carry_booking(help)),
+  }
+}
+
+fn Shift.carry_cue(self, cue: Cue) -> Cue {
+  if cue.time < @from { cue } else { Cue { ..cue, time: cue.time + @amount } }
+}
+
+// A booking can start well before the first cue that moves, and so run into curtain up. It stops
+// there, where no job can be, and the plan then finds it a new time as for any that doesn't fit.
+fn Shift.carry_booking(self, help: Help) -> Help {
+  if help.start < @from { return help }
+
+  start = max(help.start + @amount, 0)
+  Help { ..help, start, end: start + help.end - help.start }
+}
+
+fn marks(play: Play) -> List<Mark> {
+  places = play.places()
+  places.map(place => Mark { place, is_exit: false, time: play.at(place).enter.time })
+    + places.map(place => Mark { place, is_exit: true, time: play.at(place).exit.time })
+}
+
+fn Mark.text(self, play: Play) -> Text {
+  "{play.roles[@place.role].name}'s {if @is_exit { "exit" } else { "entrance" }} at {format(@time)}"
+}
+
+fn Mark.refusal(self, play: Play, outcome: Str) -> Refusal {
+  Refusal { message: "{@text(play)} would {outcome}." }
+}
