@@ -32,10 +32,19 @@ Or start from the example, which has nine actors for twenty-six roles, and a few
 cover more.
 
 On any screen, `p` saves the plots as text files in the folder's plots/, `t` sets the title and the
-time to cross backstage, `u` undoes, `?` lists the keys and `q` quits. Each edit is saved at once in
-the folder's play.json. If the saved plots aren't what `p` would save now, quitting says so in a
-line on standard error. Saving replaces the plots, as each one says, so keep notes in a copy under
-another name. Saving never touches such a copy.
+time to cross backstage, `s` shifts the later cues, `u` undoes, `?` lists the keys and `q` quits.
+Each edit is saved at once in the folder's play.json. If the saved plots aren't what `p` would save
+now, quitting says so in a line on standard error. Saving replaces the plots, as each one says, so
+keep notes in a copy under another name. Saving never touches such a copy.
+
+## When a scene runs long or short
+Press `s`, and give a time in the play, such as `12:00`, and an amount: `1:30` or `+1:30` for later,
+or `-1:30` for earlier. Every entrance and exit from that time on moves by that amount, in every
+role, and so does each booking that starts from then on. A booking that then doesn't fit is moved or
+dropped, as after any edit. A lane stays approved if it still works, and one `u` undoes it all.
+
+A shift is refused if it would put a cue before 0:00 or at 100 hours or later, carry a cue past one
+that stays, or put an exit at the same second as its entrance. The form says which cue is in the way.
 
 ## Costumes
 An actor starts out in their first costume, and the others are preset where they're first put on. A

@@ -1,5 +1,5 @@
 // The state of the interface, and what the director can do to it. There are no ports here.
-part casting, dressing
+part casting, dressing, shifting
 
 import ./bookings
 import ./chores { Chore }
@@ -9,6 +9,7 @@ import ./plan { Plan }
 import ./play { ChoreId, Help, Play }
 import ./plots { Sheet }
 import ./rules
+import ./shift { Shift }
 import ./timeline { Zoom }
 import ./wording
 
@@ -67,8 +68,7 @@ pub fn App.resume(saved: Play?) -> App {
 
 pub fn App.play(self) -> read Play { @plan.play }
 
-// Every edit ends here, where it can be undone. The notice says what else it has cost. If the draft
-// is refused, this fails and nothing changes.
+// Every edit but a shift ends here. If the draft is refused, this fails and nothing changes.
 fn App.commit(edit self, take draft: Play) {
   claim if succeeds { rules.same_entries(old draft, @plan.play) }
   claim if succeeds { rules.adds_no_booking(old draft, @plan.play) }
@@ -88,11 +88,16 @@ fn App.commit(edit self, take draft: Play) {
   revised = @plan.value.revised(draft)
   if revised.play == @play() { return }
 
-  @notice = losses(@play(), revised.play)
+  @advance(revised)
+  @moved = bookings.moved(draft, @play())
+}
+
+// Goes on to this plan, in a step that can be undone. The notice says what it has cost.
+fn App.advance(edit self, take plan: Plan) {
+  @notice = losses(@play(), plan.play)
   @past.push(@plan)
   @undone.clear()
-  @adopt(Frozen.of(revised))
-  @moved = bookings.moved(draft, @play())
+  @adopt(Frozen.of(plan))
 }
 
 // Makes an edit in which nothing is typed, so that it can't be refused.
@@ -198,6 +203,11 @@ fn App.select(edit self, item: Item) {
 }
 
 fn App.apply(edit self, form: Form) -> Item? {
+  if form.subject is :shift {
+    @shift(form.shift())
+    return none
+  }
+
   var draft = copy @play()
   item = form.apply(edit draft)
   @commit(draft)

@@ -2,9 +2,17 @@
 import unicode
 import ./edits { Item }
 import ./play { Actor, Appearance, Costume, Cue, Effort, Place, Play, Refusal, Role, Side }
-import ./times { Seconds, format }
+import ./shift { Shift }
+import ./times { Offset, Seconds, format }
 
-pub type Subject = details | new_role | new_appearance(Size) | new_actor | new_helper | item(Item)
+pub type Subject =
+  | details
+  | shift
+  | new_role
+  | new_appearance(Size)
+  | new_actor
+  | new_helper
+  | item(Item)
 
 pub data Field { label: Text, text: Text = "", hint: Text = "" }
 
@@ -13,6 +21,7 @@ pub data Form { subject: Subject, title: Text, fields: List<Field>, error: Text 
 pub fn Form.new(play: Play, subject: Subject) -> Form {
   title: Text = match subject {
     :details => "The play"
+    :shift => "Shift the later cues"
     :new_role => "New role"
     :new_appearance(role) => "New entrance and exit for {play.roles[role].name}"
     :new_actor => "New actor"
@@ -24,6 +33,10 @@ pub fn Form.new(play: Play, subject: Subject) -> Form {
     :details => [
       Field { label: "Title", text: play.title },
       Field { label: "Backstage crossing", text: format(play.crossing), hint: "such as 0:30" },
+    ]
+    :shift => [
+      Field { label: "From", hint: "such as 12:00" },
+      Field { label: "By", hint: "1:30 for later, -1:30 for earlier" },
     ]
     :new_role => role_fields(none)
     :item(:role(index)) => role_fields(play.roles[index])
@@ -70,6 +83,7 @@ pub fn Form.apply(self, edit play: Play) -> Item? {
       (play.title, play.crossing) = (name, read_length(@fields[1]))
       none
     }
+    :shift => panic("a shift isn't made by editing the roles")
     :new_role => {
       play.roles.push(Role { name, costume: @costume() })
       :role(play.roles.size - 1)
@@ -113,6 +127,14 @@ fn add_appearance(edit play: Play, role: Size, take appearance: Appearance) -> I
   :appearance(Place { role, number })
 }
 
+pub fn Form.shift(self) -> Shift {
+  from =
+    parse_time(@fields[0].text.trim()) else fail @fields[0].refusal("type a time, such as 12:00")
+  amount = parse_offset(@fields[1].text.trim())
+    else fail @fields[1].refusal("type an amount, such as 1:30 or -1:30")
+  Shift { from, amount }
+}
+
 fn Form.costume(self) -> Costume {
   Costume { on: read_effort(@fields[1], @fields[2]), off: read_effort(@fields[3], @fields[4]) }
 }
@@ -144,16 +166,23 @@ fn read_cue(field: Field) -> Cue {
   parse_cue(field.text) else fail field.refusal("type a time and a side, such as 12:30 L")
 }
 
-// A cue needs its colon, since a director who types 12 is likelier to mean minutes than seconds.
 fn parse_cue(text: Str) -> Cue? {
   (time, word) = unicode.split_prefix_where(text.trim(), char => char.is_digit() or char == ':')
-  if not time.has(':') { return none }
-
   side: Side = match word.trim().lower_ascii() {
     "l" | "sl" | "left" => :left
     "r" | "sr" | "right" => :right
     else => return none
   }
 
-  Cue { time: try times.parse(time), side }
+  Cue { time: try parse_time(time), side }
+}
+
+// This needs its colon, since a director who types 12 is likelier to mean minutes than seconds.
+fn parse_time(text: Str) -> Seconds? {
+  if text.has(':') { times.parse(text) } else { none }
+}
+
+fn parse_offset(text: Str) -> Offset? {
+  if text.strip_prefix("-") is some(earlier) { return -(try parse_time(earlier)) }
+  try parse_time(text.trim_prefix("+"))
 }

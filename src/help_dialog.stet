@@ -4,6 +4,7 @@ import extra/tui { Style }
 
 const keys: List<(Str, Str)> = [
   ("Anywhere", "1 2 3 4 go to a screen, t edits the title and the crossing,"),
+  ("", "s shifts every cue from some time on, later or earlier,"),
   ("", "p saves the plots, u undoes, U redoes and q quits."),
   ("", "Every edit is saved as it's made."),
   ("1 Roles", "n adds a role, and a adds an entrance and exit to it."),

@@ -4,6 +4,7 @@ import ./bookings
 import ./lanes
 import ./play { ChoreId, Play, Role }
 import ./rules
+import ./shift { Shift }
 
 pub type Plan { pub readonly play: Play }
   // Two roles that are onstage together are never approved for one actor.
@@ -120,6 +121,15 @@ pub fn Plan.revised(self, draft: Play) -> Plan {
 
   proof rules.approvals_change_no_fit(draft, play)
   settled(play)
+}
+
+// Returns the plan with its later cues moved. That isn't an edit of anyone's roles, so a lane that
+// still works stays approved.
+pub fn Plan.shifted(self, shift: Shift) -> Plan {
+  draft = shift.applied_to(@play)
+  Plan.new(draft) catch e {
+    panic("a shift keeps each role's cues in order: {e.message}")
+  }
 }
 
 fn has_same_lane(before: Play, after: Play, actor: Str) -> Bool {

@@ -1,5 +1,5 @@
 // Moving all that comes from some time on, when a scene runs long or short.
-import ./play { Appearance, Cue, Help, Place, Play, Refusal }
+import ./play { Appearance, ChoreId, Cue, Help, Place, Play, Refusal }
 import ./times { Offset, Seconds, format }
 
 pub data Shift { from: Seconds, amount: Offset }
@@ -21,6 +21,20 @@ pub fn Shift.applied_to(self, play: Play) -> Play {
 }
 
 pub fn Shift.count_cues(self, play: Play) -> Size { marks(play).count(mark => mark.time >= @from) }
+
+// Counts the bookings that have ended up moved by just this amount.
+pub fn Shift.count_bookings(self, before: Play, after: Play) -> Size {
+  before.booked().count(id => {
+    before.booking(id) is some(was)
+      and after.booking(id) is some(now)
+      and now.start == was.start + @amount
+  })
+}
+
+// Whether this booking went along with the cues, and didn't have to be moved any more than that.
+pub fn Shift.took_along(self, before: Play, after: Play, id: ChoreId) -> Bool {
+  before.booking(id) is some(was) and after.booking(id) == @carry_booking(was)
+}
 
 fn Shift.check(self, play: Play) {
   cues = marks(play)

@@ -104,6 +104,7 @@ fn common_keys(edit app: App) {
 
   if ui.is_pressed(:char('p')) { app.wants_plots_saved = true }
   if ui.is_pressed(:char('t')) { app.open(:details) }
+  if ui.is_pressed(:char('s')) { app.open(:shift) }
   if ui.is_pressed(:char('u')) { app.undo() }
   if ui.is_pressed(:char('U')) { app.redo() }
 }

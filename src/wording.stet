@@ -2,7 +2,7 @@
 import ./chores { Chore }
 import ./lanes { Gap }
 import ./play { ChoreId, Play }
-import ./times { format }
+import ./times { Offset, format }
 
 pub fn roles(play: Play, gap: Gap) -> Text {
   (from, to) = (play.roles[gap.from.role].name, play.roles[gap.to.role].name)
@@ -50,6 +50,11 @@ fn change_outcome(play: Play, chore: Chore) -> Text {
     :too_short => "{format(-gap.spare_alone())} short"
     :meets => "onstage together for {format(gap.ends(play) - gap.begins())}"
   }
+}
+
+pub fn shifted(cues: Size, bookings: Size, amount: Offset) -> Text {
+  what = "{cues.with_noun("cue", "cues")} and {bookings.with_noun("booking", "bookings")}"
+  "{what} moved {format(amount.abs())} {if amount < 0 { "earlier" } else { "later" }}."
 }
 
 // Says whose changes and deliveries have moved. It names as many actors as fit, and counts the

@@ -1,0 +1,126 @@
+// Shifts the later cues, by the keys that the director would press.
+import ./director { Director, down, escape }
+import ./play { Play }
+import ./samples { onstage, queen_and_maid, role }
+import ./times { format }
+
+// Pat is booked to deliver at 3:00 and to dress Ann at 5:00, and her lane is approved.
+fn rehearsed() -> Play {
+  var director = Director.new(queen_and_maid((330, :right)))
+  expect director.press("3b2{down}a").contains("Approved Ann's lane.")
+  director.app.play()
+}
+
+// Returns the notice.
+fn Director.shift(edit self, from: Str, amount: Str) -> Text {
+  @press("s{from}\r{amount}\r").lines()[22].trim_end()
+}
+
+// Each role's appearances, and then when each booking starts.
+fn Director.timings(self) -> Text {
+  play = @app.play()
+  appearances = play.roles.flat_map(part => part.appearances.map(scene => {
+    "{part.name} {format(scene.enter.time)}-{format(scene.exit.time)}"
+  }))
+
+  booked = play.booked().filter_map(id => "{id.kind.name} {format(try play.booking(id)?.start)}")
+  (appearances + booked).join(", ")
+}
+
+fn Director.approvals(self) -> List<Bool> { @app.play().actors.map(actor => actor.is_approved) }
+
+test "s opens its form on every screen, and is listed under ?" {
+  var director = Director.new(rehearsed())
+  screen = director.press("{each(1..=4)}s")
+  expect screen.contains("Shift the later cues") and screen.contains("-1:30 for earlier")
+  expect director.press("4:00\r1:30{escape}?").contains("s shifts every cue")
+  expect director.app.play() == rehearsed()
+}
+
+test "a scene that runs long moves the later cues, and one u puts them back" {
+  var director = Director.new(rehearsed())
+  expect director.shift("4:00", each("1:30", "+1:30", " 01:30 "))
+    == "3 cues and 1 booking moved 1:30 later."
+  expect director.timings()
+    == "Queen 0:00-1:00, Queen 7:00-11:30, Maid 3:00-6:30, change 6:30, delivery 3:00"
+  expect director.approvals() == [true]
+
+  shifted = copy director.app.play()
+  _ = director.press("u")
+  expect director.app.play() == rehearsed()
+  _ = director.press("U")
+  expect director.app.play() == shifted
+}
+
+test "a cue or a booking at just that time moves too" {
+  (from, amount, notice, ending) = each(
+    ("3:00", "+0:45", "4 cues and 2 bookings", "Maid 3:45-5:45, change 5:45, delivery 3:45"),
+    ("3:01", "0:45", "3 cues and 1 booking", "Maid 3:00-5:45, change 5:45, delivery 3:00"),
+  )
+
+  var director = Director.new(rehearsed())
+  expect director.shift(from, amount) == "{notice} moved 0:45 later."
+  expect director.timings() == "Queen 0:00-1:00, Queen 6:15-10:45, {ending}"
+}
+
+test "a scene that runs short brings the later cues forward" {
+  var director = Director.new(rehearsed())
+  expect director.shift("5:00", "-1:00") == "3 cues and 1 booking moved 1:00 earlier."
+  expect director.timings()
+    == "Queen 0:00-1:00, Queen 4:30-9:00, Maid 3:00-4:00, change 4:00, delivery 3:00"
+  expect director.approvals() == [true]
+}
+
+test "a shift that's refused keeps its form open, says why and changes nothing" {
+  (from, amount, reason) = each<(Str, Str, Str)>(
+    ("5:00", "-2:00", "Maid's exit at 5:00 would land on its entrance at 3:00."),
+    ("0:00", "-0:01", "Queen's entrance at 0:00 would come before 0:00."),
+    ("10:00", "99:50:00", "Queen's exit at 10:00 would come at 100 hours or later."),
+    (each("4", "", "-4:00", "4:00 L"), "1:30", "From: type a time, such as 12:00."),
+    ("4:00", each("90", "-90", "", "+-1:30", "++1:30", "100:00:00"), "By: type an amount"),
+  )
+
+  var director = Director.new(rehearsed())
+  expect director.press("s{from}\r{amount}\r").contains(reason)
+  expect director.app.form is not none and director.app.play() == rehearsed()
+  expect director.press("{escape}u").contains("There's nothing to undo.")
+}
+
+test "the last cue can go to the last second" {
+  var director = Director.new(rehearsed())
+  expect director.shift("10:00", "99:49:59") == "1 cue and 0 bookings moved 99:49:59 later."
+  expect director.timings().contains("Queen 5:30-99:59:59")
+  expect director.press("{each(1..=4)}").contains("1/1 approved")
+}
+
+test "if nothing moves it says so, and there's nothing to undo" {
+  (from, amount) = each(("10:01", "1:00"), ("10:01", "-11:00"), ("4:00", "0:00"), ("0:00", "-0:00"))
+  var director = Director.new(rehearsed())
+  expect director.shift(from, amount) == "Nothing moved." and director.app.form is none
+  expect director.press("u").contains("There's nothing to undo.")
+
+  _ = director.press("t!\r\r")
+  expect director.shift(from, amount) == "Nothing moved."
+  expect director.press("u").contains("Undone.") and director.app.play() == rehearsed()
+  expect director.shift(from, amount) == "Nothing moved."
+  expect director.press("U").contains("The Test!")
+}
+
+fn with_herald() -> Director {
+  var play = rehearsed()
+  play.roles.push(role("Herald", none, [onstage(120, :left, 150, :left)]))
+  Director.new(play)
+}
+
+test "a role that isn't cast moves too, and can be in the way" {
+  var later = with_herald(), earlier = with_herald()
+  expect later.shift("2:15", "1:00") == "5 cues and 2 bookings moved 1:00 later."
+  expect later.timings().contains("Herald 2:00-3:30")
+
+  expect earlier.shift("3:00", "-0:30") == "4 cues and 2 bookings moved 0:30 earlier."
+  expect earlier.timings().contains("Maid 2:30-4:30, Herald 2:00-2:30")
+
+  screen = with_herald().press("s3:00\r-0:31\r")
+  expect screen.contains("Maid's entrance at 3:00 would go past Herald's exit at")
+  expect screen.contains("2:30.")
+}
