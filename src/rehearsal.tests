@@ -1,7 +1,7 @@
 // Shifts the later cues, by the keys that the director would press.
 import ./director { Director, down, escape }
-import ./play { Play }
-import ./samples { onstage, queen_and_maid, role }
+import ./play { Help, Play }
+import ./samples { onstage, play_of, queen_and_maid, role }
 import ./times { format }
 
 // Pat is booked to deliver at 3:00 and to dress Ann at 5:00, and her lane is approved.
@@ -123,4 +123,51 @@ test "a role that isn't cast moves too, and can be in the way" {
   screen = with_herald().press("s3:00\r-0:31\r")
   expect screen.contains("Maid's entrance at 3:00 would go past Herald's exit at")
   expect screen.contains("2:30.")
+}
+
+test "a shift that leaves a lane too little time costs its booking and its approval" {
+  var director = Director.new(rehearsed(), (100, 24))
+  expect director.shift("5:30", "-0:11")
+    == "2 cues and 0 bookings moved 0:11 earlier. No longer approved: Ann. Dropped 1 booking."
+
+  _ = director.press("u")
+  expect director.app.play() == rehearsed()
+}
+
+fn pat(start: Int) -> Help { Help { helper: "Pat", side: :left, start, end: start + 20 } }
+
+test "a booking that can't go along all the way is named and not counted" {
+  (amount, notice) = each(
+    ("-0:10", "3 cues and 2 bookings moved 0:10 earlier."),
+    ("-0:11", "3 cues and 1 booking moved 0:11 earlier. Ann's delivery moved."),
+  )
+
+  var play = rehearsed()
+  play.roles[0].appearances[1].delivery = pat(190)
+  var director = Director.new(play)
+  expect director.shift("3:05", amount) == notice
+  expect director.timings().ends_with("delivery 3:00") and director.approvals() == [true]
+}
+
+test "a booking that would start before 0:00 gets a new time, and is in nobody's way" {
+  var play = play_of([
+    role("King", "Ann", [onstage(0, :left, 20, :left)]),
+    role("Cook", "Ann", [onstage(120, :left, 300, :left)]),
+    role("Maid", "Bob", [onstage(0, :left, 10, :left)]),
+    role("Queen", "Bob", [onstage(150, :left, 300, :left)]),
+  ])
+
+  // After the shift, Ann can't do without Pat and Bob can.
+  (play.roles[1].appearances[0].help, play.roles[3].appearances[0].help) = (pat(40), pat(10))
+  var director = Director.new(play)
+  expect director.shift("0:40", "-0:41")
+    == "4 cues and 0 bookings moved 0:41 earlier. Ann's change moved."
+  expect director.timings().ends_with("change 0:30, change 0:10")
+}
+
+test "a booking that has to end up where it was is neither counted nor named" {
+  var director = Director.new(queen_and_maid((370, :left)))
+  _ = director.press("3b")
+  expect director.shift("5:10", "-0:05") == "2 cues and 0 bookings moved 0:05 earlier."
+  expect director.app.play().roles[0].appearances[1].help == pat(320)
 }

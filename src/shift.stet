@@ -73,13 +73,16 @@ fn Shift.carry_cue(self, cue: Cue) -> Cue {
   if cue.time < @from { cue } else { Cue { ..cue, time: cue.time + @amount } }
 }
 
-// A booking can start well before the first cue that moves, and so run into curtain up. It stops
-// there, where no job can be, and the plan then finds it a new time as for any that doesn't fit.
+// A booking can start well before the first cue that moves, and so be carried past curtain up. It's
+// then put after every cue, where it's in nobody's way, to get a new time like any that doesn't
+// fit.
 fn Shift.carry_booking(self, help: Help) -> Help {
   if help.start < @from { return help }
+  if help.start + @amount < 0 {
+    return Help { ..help, start: times.latest - 1, end: times.latest }
+  }
 
-  start = max(help.start + @amount, 0)
-  Help { ..help, start, end: start + help.end - help.start }
+  Help { ..help, start: help.start + @amount, end: help.end + @amount }
 }
 
 fn marks(play: Play) -> List<Mark> {

@@ -3,8 +3,10 @@
 // A length of time, or a moment counted from curtain up. The largest is 99:59:59.
 pub type Seconds = Int where 0 <= it < 100 * 60 * 60
 
+pub const latest: Seconds = 100 * 60 * 60 - 1
+
 // How much later something comes. It's negative for earlier.
-pub type Offset = Int where -100 * 60 * 60 < it < 100 * 60 * 60
+pub type Offset = Int where -latest <= it <= latest
 
 // Writes 75 as 1:15, and 3675 as 1:01:15.
 pub fn format(seconds: Int) -> Text {
