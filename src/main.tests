@@ -6,7 +6,7 @@ import server/scenarios {
   start_command, wait, write_file,
 }
 import ./play { Play }
-import ./samples { Few, bob_goes_first, pat_crosses, two_changes }
+import ./samples { Few, bob_goes_first, pat_crosses, queen_and_maid, two_changes }
 import ./times
 
 const leave_full_screen = "\x1b[?1049l"
@@ -470,5 +470,51 @@ test "a copy isn't saved over when somebody's plot comes to need its name" with 
 
     remove_file("show/plots/actor-anna.txt")
     press(opened(), "p", "Saved 5 plots")
+  })
+}
+
+test "a shift that's undone and redone is there when the play is next opened" with scenarios {
+  with_saved(json.encode(queen_and_maid((330, :right))), () => {
+    process = start_command("show", has_terminal: true)
+    press(process, "3b2\x1b[Ba", "Approved Ann's lane.")
+    before = saved()
+    press(process, "s4:00\r1:30\r", "3 cues and 1 booking moved 1:30 later.")
+    press(process, "u", "Undone.")
+    expect saved() == before
+    press(process, "U", "Redone.")
+    _ = quit(process)
+
+    again = start_command("show", has_terminal: true)
+    expect shows(again, "11:30 L") and shows(again, "1/1 approved")
+    expect saved().roles[0].appearances[1].help?.start == 390
+  })
+}
+
+const hamlet: [u8] = embed "../examples/hamlet/play.json"
+
+test "a long scene in the example keeps its approvals, and puts its plots out of date"
+    with scenarios {
+  with_saved(hamlet.utf8_lossy(), () => {
+    process = start_command("show", has_terminal: true)
+    press(process, "3b2" + "\x1b[Ba".repeat(9) + "p", "1 lane isn't approved.")
+    before = saved()
+    press(process, "s12:00\r2:00\r", "155 cues and 2 bookings moved 2:00 later.")
+    expect quit(process) == [out_of_date]
+
+    after = saved()
+    expect after.actors == before.actors and after.actors.count(actor => actor.is_approved) == 8
+    jobs = after.booked().filter_map(id => {
+      (help, role) = (try after.booking(id), after.roles[id.place.role])
+      who = if id.kind is :change { try role.actor } else { role.name }
+      (help.start, "{times.format(help.start)} {help.helper} {id.kind.name} {who}")
+    })
+
+    expect jobs.sorted().map(job => job.1) == [
+      "5:10 Pat change Walt",
+      "6:00 Pat change Cleo",
+      "6:30 Pat change Otto",
+      "1:05:45 Pat delivery Guildenstern",
+      "1:07:00 Pat change Otto",
+    ]
   })
 }

@@ -1,5 +1,9 @@
 // Shifts the later cues, by the keys that the director would press.
+import random
 import ./director { Director, down, escape }
+import ./drawn
+import ./lanes
+import ./plan { Plan }
 import ./play { Help, Play }
 import ./samples { onstage, play_of, queen_and_maid, role }
 import ./times { format }
@@ -170,4 +174,73 @@ test "a booking that has to end up where it was is neither counted nor named" {
   _ = director.press("3b")
   expect director.shift("5:10", "-0:05") == "2 cues and 0 bookings moved 0:05 earlier."
   expect director.app.play().roles[0].appearances[1].help == pat(320)
+}
+
+test "a later shift takes every later booking along, and costs nothing" (seed: u64, amount: u8) {
+  var rng = random.new(seed)
+  for plan in drawn.plans(seed, 5) {
+    (before, from) = (plan.play, rng.below(60))
+    var director = Director.new(before, (160, 24))
+    notice = director.shift(format(from), format(amount))
+    after = director.app.play()
+    expect notice == "Nothing moved." or notice.ends_with(" later.")
+    expect after.actors == before.actors and after.booked() == before.booked()
+    for id in before.booked() {
+      was = before.booking(id) else panic("it's booked")
+      delay = if was.start >= from { Int(amount) } else { 0 }
+      expect after.booking(id) == Help { ..was, start: was.start + delay, end: was.end + delay }
+    }
+  }
+}
+
+test "an earlier shift says all that it moved and cost, and one u undoes it" (seed: u64) {
+  set_time_limit(120s)
+  var rng = random.new(seed)
+  for plan in drawn.plans(seed, 10) {
+    (before, from, amount) = (plan.play, rng.below(60), rng.between(1, 6))
+    var director = Director.new(before, (200, 24))
+    notice = director.shift(format(from), "-{format(amount)}")
+    after = copy director.app.play()
+    if director.app.form is not none or notice == "Nothing moved." {
+      expect after == before and director.app.past.is_empty()
+      continue
+    }
+
+    var carried = 0, dropped = 0, moved = List<Text>()
+    for id in before.booked() {
+      was = before.booking(id) else panic("it's booked")
+      now = after.booking(id) else {
+        dropped += 1
+        continue
+      }
+
+      is_carried = now.start == was.start - amount
+      if is_carried { carried += 1 }
+      if now != was and not (is_carried and was.start >= from and now.side == was.side) {
+        moved.push(before.roles[id.place.role].actor else "")
+      }
+    }
+
+    (counts, some(rest)) = notice.cut_text(" earlier.") else panic("it said {notice}")
+    expect counts.contains(" and {carried} booking")
+    expect if dropped == 0 {
+      not rest.contains("Dropped")
+    } else {
+      rest.contains("Dropped {dropped} ")
+    }
+
+    sentences = rest.split_text(".")
+    withdrawn = sentences.first_where(sentence => sentence.contains("No longer approved")) else ""
+    named = sentences.first_where(sentence => sentence.contains(" moved")) else ""
+    for index, actor in before.actors {
+      works = lanes.works(after, actor.name)
+      expect after.actors[index].is_approved == (actor.is_approved and works)
+      expect withdrawn.contains(actor.name) == (actor.is_approved and not works)
+      expect named.contains(actor.name) == moved.has(actor.name)
+    }
+
+    expect Plan.new(after).play == after
+    _ = director.press("u")
+    expect director.app.play() == before
+  }
 }

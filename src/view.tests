@@ -90,6 +90,8 @@ const moves: List<Str> = [
   "1a1:45 L\r1:50 L\r",
   "t\r{clear}5\r",
   "t\r{clear}1:30\r",
+  "s1:45\r0:20\r",
+  "s1:41\r-0:10\r",
   "2\r{down}\r",
   "2\r{up}\r",
   "2{down}a",

@@ -62,8 +62,9 @@ with open("large/play.json", "w") as file:
         "roles": [role(actor, number) for actor in range(ACTORS) for number in range(ROLES_EACH)],
     }, file)
 
-# Books the helpers, moves a role and undoes that, lengthens the crossing, and saves the plots.
-run(b"3b2\x1b[B\r\x1b[B\ruat\r\x15%d\r4pq" % (CROSSING + 5))
+# Books the helpers, moves a role and undoes that, lengthens the crossing, makes the first scene run
+# long and a later one short, and saves the plots.
+run(b"3b2\x1b[B\r\x1b[B\ruat\r\x15%d\rs5:00\r1:30\rs3:05:00\r-0:45\r4pq" % (CROSSING + 5))
 
 with open("large/play.json") as file:
     play = json.load(file)
@@ -75,6 +76,9 @@ deliveries = [
 bookings = sorted(changes + deliveries, key=lambda booking: (booking["helper"], booking["start"]))
 
 assert play["crossing"] == CROSSING + 5
+assert {scene["enter"]["time"] for scene in scenes} == {
+    600 * scene + (0 if scene == 0 else 90 if scene <= 18 else 45) for scene in range(SCENES)
+}
 assert len(os.listdir("large/plots")) == ACTORS + HELPERS + 1
 assert len(changes) >= 2 * HELPERS * (SCENES - 1), "each helper has room for two in every rush"
 for first, second in zip(bookings, bookings[1:]):
