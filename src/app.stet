@@ -145,6 +145,8 @@ pub fn App.company_size(self) -> Size { @play().actors.size + @play().helpers.si
 fn within(selected: Size, count: Size) -> Size { max(min(selected, count - 1), 0) }
 
 pub fn App.undo(edit self) {
+  claim if (old self).past.last() is some(earlier) { identical(@plan, earlier) }
+
   earlier = @past.pop() else return @say("There's nothing to undo.")
   @undone.push(@plan)
   @adopt(earlier)

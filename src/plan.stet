@@ -126,6 +126,24 @@ pub fn Plan.revised(self, draft: Play) -> Plan {
 // Returns the plan with its later cues moved. That isn't an edit of anyone's roles, so a lane that
 // still works stays approved.
 pub fn Plan.shifted(self, shift: Shift) -> Plan {
+  claim succeeds == rules.can_shift(@play, shift.from, shift.amount)
+  claim if succeeds {
+    rules.is_shifted(@play, result.play, shift.from, shift.amount)
+  }
+
+  claim if succeeds { rules.adds_no_booking(@play, result.play) }
+  claim if succeeds {
+    shift.applied_to(@play) returns carried and rules.keeps_what_fits(carried, result.play)
+  }
+
+  // An approval is kept exactly when the lane works.
+  claim if succeeds {
+    every index, actor in result.play.actors {
+      actor.is_approved
+        == (@play.actors[index].is_approved and rules.works(result.play, actor.name))
+    }
+  }
+
   draft = shift.applied_to(@play)
   Plan.new(draft) catch e {
     panic("a shift keeps each role's cues in order: {e.message}")

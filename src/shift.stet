@@ -1,5 +1,6 @@
 // Moving all that comes from some time on, when a scene runs long or short.
-import ./play { Appearance, ChoreId, Cue, Help, Place, Play, Refusal }
+import ./play { Appearance, ChoreId, Cue, Help, Place, Play, Refusal, Role }
+import ./rules
 import ./times { Offset, Seconds, format }
 
 pub data Shift { from: Seconds, amount: Offset }
@@ -10,17 +11,26 @@ data Mark { place: Place, is_exit: Bool, time: Seconds }
 // Returns the play with its later cues and bookings moved, whether or not the bookings then fit.
 // Fails if a cue is in the way.
 pub fn Shift.applied_to(self, play: Play) -> Play {
-  @check(play)
-
-  var shifted = copy play
-  for edit role in shifted.roles {
-    for edit appearance in role.appearances { appearance = @carry(appearance) }
+  claim succeeds == rules.can_shift(play, @from, @amount)
+  claim if succeeds { rules.is_shifted(play, result, @from, @amount) }
+  claim if succeeds { rules.carries_bookings(play, result, @from, @amount) }
+  claim if succeeds {
+    rules.adds_no_booking(play, result) and result.actors == play.actors
   }
 
-  shifted
+  @check(play)
+  Play { ..play, roles: play.roles.map(role => @carry_role(role)) }
 }
 
-pub fn Shift.count_cues(self, play: Play) -> Size { marks(play).count(mark => mark.time >= @from) }
+pub fn Shift.count_cues(self, play: Play) -> Size {
+  claim if result == 0 {
+    every place: Place {
+      if rules.exists(play, place) { rules.scene(play, place).exit.time < @from }
+    }
+  }
+
+  marks(play).count(mark => mark.time >= @from)
+}
 
 // Counts the bookings that have ended up moved by just this amount.
 pub fn Shift.count_bookings(self, before: Play, after: Play) -> Size {
@@ -37,6 +47,8 @@ pub fn Shift.took_along(self, before: Play, after: Play, id: ChoreId) -> Bool {
 }
 
 fn Shift.check(self, play: Play) {
+  claim succeeds == rules.can_shift(play, @from, @amount)
+
   cues = marks(play)
   moving = cues.filter(mark => mark.time >= @from)
   first = moving.min_by(mark => mark.time) else return
@@ -58,6 +70,10 @@ fn Shift.check(self, play: Play) {
       fail mark.refusal(play, "land on its entrance at {format(entrance)}")
     }
   }
+}
+
+fn Shift.carry_role(self, role: Role) -> Role {
+  Role { ..role, appearances: role.appearances.map(appearance => @carry(appearance)) }
 }
 
 fn Shift.carry(self, appearance: Appearance) -> Appearance {

@@ -3,8 +3,32 @@ part of app
 
 // If the shift is refused, this fails and nothing changes.
 fn App.shift(edit self, shift: Shift) {
+  claim succeeds == rules.can_shift((old self).plan.play, shift.from, shift.amount)
+  claim if fails { identical(self, old self) }
+  claim if succeeds {
+    rules.is_shifted((old self).plan.play, @plan.play, shift.from, shift.amount)
+  }
+
+  // It costs no approval but that of a lane which has stopped working.
+  claim if succeeds {
+    every index, actor in (old self).plan.play.actors {
+      if actor.is_approved and rules.works(@plan.play, actor.name) {
+        @plan.play.actors[index].is_approved
+      }
+    }
+  }
+
+  // It's one step to undo, or else it leaves all but the notice alone.
+  claim if succeeds {
+    identical(@past, (old self).past + [(old self).plan])
+      or identical(self, App { ..old self, notice: @notice })
+  }
+
   cues = shift.count_cues(@play())
-  if cues == 0 or shift.amount == 0 { return @say("Nothing moved.") }
+  if cues == 0 or shift.amount == 0 {
+    proof rules.shift_of_nothing(@plan.play, shift.from, shift.amount)
+    return @say("Nothing moved.")
+  }
 
   before = copy @plan
   @advance(@plan.value.shifted(shift))

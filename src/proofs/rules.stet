@@ -172,3 +172,16 @@ pub proof fn working_lane_has_its_costumes(play: Play, actor: Str) {
     costume_is_at_hand(play, actor, a, b, c, d)
   }
 }
+
+pub proof fn shift_of_nothing(play: Play, from: Int, amount: Int) {
+  require amount == 0 or every place: Place {
+    if exists(play, place) { scene(play, place).exit.time < from }
+  }
+
+  claim is_shifted(play, play, from, amount) and can_shift(play, from, amount)
+
+  prove every role in 0..play.roles.size, number in 0..play.roles[role].appearances.size {
+    exists(play, Place { role, number })
+      and (amount == 0 or scene(play, Place { role, number }).exit.time < from)
+  }
+}
