@@ -82,7 +82,9 @@ Whenever a play is opened or edited, a plan is made from it. In that step:
 - A booking keeps its helper if it still suits its job and clashes with no other. If all of that
   helper's bookings do, none of them moves. This leaves out an entrance that the actor makes in two
   roles at the same second, and if they go off in two at once, the booking has to suit both. In a
-  lane with any tie, it covers only the changes that need no crossing.
+  lane with any tie, it leaves out the deliveries, and a change whose wing is in doubt: one that's
+  booked in a wing which would be wrong if some other of the tied roles were the one changed from or
+  into.
 
 Asking for a helper for one job either books that helper or changes nothing. It takes no helper
 from any other job, and moves no other helper's booking. Which of the two happens is only tested.

@@ -3,7 +3,7 @@ import json
 import extra/term_ui as ui
 import ./app { App }
 import ./director { Director, clear, down, right }
-import ./play { Help, Place, Play, Side }
+import ./play { Appearance, Help, Place, Play, Role, Side }
 import ./samples { onstage, play_of, queen_and_maid, role, with_bob }
 import ./times { Seconds }
 
@@ -293,6 +293,23 @@ test "an earlier version's booking is moved to the wing where the costume lies" 
   expect director.press("").contains("\nAnn's change moved.")
   expect director.app.play().at(return_of_the_queen).help == from_the_left(320, 340)
   expect director.app.play().actors[0].is_approved
+}
+
+test "a change with a crossing keeps its booking, though the actor later comes on in two roles" {
+  var saved = queen_and_maid(none, (110, :right))
+  for name in ["Nun", "Page"] {
+    appearances: List<Appearance> = [onstage(480, :right, 540, :right)]
+    saved.roles.push(Role { ..saved.roles[0], name, appearances })
+  }
+
+  // The Queen isn't put on again, so the other wing would do too.
+  booking = each(from_the_left(60, 80), Help { helper: "Pat", side: :right, start: 85, end: 105 })
+  saved.at(maid).help = booking
+
+  var director = Director { app: App.resume(saved), session: ui.Session.new((80, 24)) }
+  expect director.app.play() == saved and director.app.notice == ""
+  expect director.press("t!\r\r").contains("The Test!")
+  expect director.app.play() == Play { ..saved, title: "The Test!" }
 }
 
 test "b books the changes first, and a delivery only if the helper can get to it" {

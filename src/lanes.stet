@@ -85,6 +85,15 @@ pub spec fn Gap.is_in(self, play: Play) -> Bool {
 pub spec fn Gap.is_tracked(self, play: Play) -> Bool {
   @is_plausible()
     and (@agrees_with(play) or not @moves_costumes() or not rules.is_traceable(play, @to))
+    and (@allows_sure_wings(play) or not @moves_costumes())
+}
+
+// Even in a lane with a tie, it allows each wing that's beyond doubt.
+pub spec fn Gap.allows_sure_wings(self, play: Play) -> Bool {
+  opaque
+  every side: Side {
+    if rules.is_beyond_doubt(play, @from, @to, side) { side == @wing or @allows_either_wing }
+  }
 }
 
 // Only an actor who crosses has two wings to change in, and only one who doesn't can lack a
@@ -174,6 +183,11 @@ pub spec fn leads_to(gaps: [Gap], to: Place) -> Bool {
   any gap in gaps { gap.to == to and gap.exit.time <= gap.enter.time }
 }
 
+// One of these ends at this time, and isn't a meeting.
+spec fn has_gap_until(gaps: [Gap], time: Int) -> Bool {
+  any gap in gaps { gap.enter.time == time and gap.exit.time <= gap.enter.time }
+}
+
 // Returns what comes before each of the actor's entrances but the first. That's the gap since the
 // last exit, or else a negative gap for every role that's still onstage.
 pub fn gaps(play: Play, actor: Str) -> List<Gap> {
@@ -209,6 +223,10 @@ fn bare_gaps(play: Play, actor: Str) -> List<Gap> {
 
   claim are_in_turn(result)
   claim every a: Place, b: Place {
+    if rules.is_gap(play, actor, a, b) { has_gap_until(result, rules.entrance(play, b)) }
+  }
+
+  claim every a: Place, b: Place {
     if rules.is_gap(play, actor, a, b) and rules.enters_alone(play, b) { leads_to(result, b) }
   }
 
@@ -239,12 +257,20 @@ fn bare_gaps(play: Play, actor: Str) -> List<Gap> {
       }
     }
 
+    invariant every i in 0..index, a: Place {
+      if rules.is_gap(play, actor, a, places[i]) {
+        has_gap_until(found, rules.entrance(play, places[i]))
+      }
+    }
+
     invariant index == 0 or onstage.has(places[index - 1])
 
     last_off = onstage.max_by(earlier => play.at(earlier).exit.time).map(earlier => copy earlier)
     onstage.retain(earlier => play.at(earlier).exit.time > play.at(place).enter.time)
     prove every a: Place {
-      if rules.is_gap(play, actor, a, place) and rules.enters_alone(play, place) {
+      if rules.is_gap(play, actor, a, place)
+          and (index == 0
+            or rules.entrance(play, places[index - 1]) < rules.entrance(play, place)) {
         onstage.is_empty() and last_off is not none
       }
     } by {

@@ -215,6 +215,69 @@ pub spec fn is_traceable(play: Play, b: Place) -> Bool {
   exists(play, b) and play.roles[b.role].actor is some(actor) and has_no_ties(play, actor)
 }
 
+// A gap that begins or ends with a tie can be read as from any role that goes off then, to any that
+// comes on. However it's read, the gap that ends at this time moves this role's costume.
+pub spec fn must_move(play: Play, role: Size, time: Int) -> Bool {
+  opaque
+  role < play.roles.size
+    and play.roles[role].actor is some(actor)
+    and (any a: Place, b: Place { is_gap(play, actor, a, b) and entrance(play, b) == time })
+    and every a: Place, b: Place {
+      if is_gap(play, actor, a, b) and entrance(play, b) == time {
+        a.role != b.role and (a.role == role or b.role == role)
+      }
+    }
+}
+
+// On some reading, the costume for `b` has lain since the change from `c` to `d`.
+pub spec fn may_lie_since(play: Play, c: Place, d: Place, b: Place) -> Bool {
+  opaque
+  is_change(play, c, d)
+    and c.role == b.role
+    and entrance(play, d) < entrance(play, b)
+    and every time: Int {
+      if entrance(play, d) < time < entrance(play, b) { not must_move(play, b.role, time) }
+    }
+}
+
+// On every reading, the costume for `b` has been taken off, and not put on since.
+pub spec fn must_be_off(play: Play, b: Place) -> Bool {
+  opaque
+  any time: Int {
+    must_move(play, b.role, time) and time < entrance(play, b) and every e: Place, f: Place {
+      if is_change(play, e, f) and time <= entrance(play, f) < entrance(play, b) {
+        f.role != b.role
+      }
+    }
+  }
+}
+
+// On every reading, this is the wing of the change from `a` to `b`.
+pub spec fn must_be_in(play: Play, a: Place, b: Place, side: Side) -> Bool {
+  opaque
+
+  decreases entrance(play, b)
+
+  goes_off_there = exists(play, a) and scene(play, a).exit.side == side
+  if not crosses(play, a, b) { return goes_off_there }
+
+  (goes_off_there or must_be_off(play, b)) and every c: Place, d: Place {
+    if entrance(play, d) < entrance(play, b) and may_lie_since(play, c, d, b) {
+      must_be_in(play, c, d, side)
+    }
+  }
+}
+
+// On every reading, a helped change may be in this wing. It's the change's own, or else there's
+// the choice of either.
+pub spec fn is_beyond_doubt(play: Play, a: Place, b: Place, side: Side) -> Bool {
+  opaque
+  must_be_in(play, a, b, side)
+    or (crosses(play, a, b) and not is_put_on_again(play, a, b) and every c: Place, d: Place {
+      if may_lie_since(play, c, d, b) { must_be_in(play, c, d, side) }
+    })
+}
+
 // This booking takes one crossing, from the far wing, and is over when the actor goes off to
 // change.
 pub spec fn is_a_trip(play: Play, a: Place, b: Place, help: Help) -> Bool {
@@ -359,8 +422,8 @@ pub spec fn is_clear(play: Play, id: ChoreId, help: Help) -> Bool {
 }
 
 // There's nothing wrong with this booking. If two roles go off together just before its entrance,
-// it has to suit a change from either. Where costumes can't be traced, only a change that can be in
-// just one wing counts.
+// it has to suit a change from either. In a lane with a tie, only a change whose wing is beyond
+// doubt counts.
 pub spec fn still_fits(play: Play, id: ChoreId) -> Bool {
   opaque
   booking(play, id) is some(help)
@@ -371,6 +434,7 @@ pub spec fn still_fits(play: Play, id: ChoreId) -> Bool {
       if is_a_gap(play, a, id.place) {
         is_timely(play, a, id, help)
           and ((id.kind is :change and not crosses(play, a, id.place))
+            or (id.kind is :change and is_beyond_doubt(play, a, id.place, help.side))
             or (is_traceable(play, id.place) and follows_the_costumes(play, a, id, help)))
       }
     }

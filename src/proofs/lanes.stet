@@ -132,11 +132,116 @@ proof fn followed_agrees(play: Play, actor: Str, bare: [Gap], followed: [Gap], i
   }
 }
 
+// The list has one reading of each of the actor's gaps, in order.
+spec fn is_a_reading(play: Play, actor: Str, gaps: [Gap]) -> Bool {
+  are_in_turn(gaps)
+    and (every gap in gaps {
+      if gap.exit.time <= gap.enter.time {
+        rules.is_gap(play, actor, gap.from, gap.to)
+          and gap.exit == rules.scene(play, gap.from).exit
+          and gap.enter == rules.scene(play, gap.to).enter
+      }
+    })
+    and every a: Place, b: Place {
+      if rules.is_gap(play, actor, a, b) { has_gap_until(gaps, rules.entrance(play, b)) }
+    }
+}
+
+proof fn sure_move_is_listed(play: Play, actor: Str, gaps: [Gap], b: Place, time: Int) {
+  require is_a_reading(play, actor, gaps), rules.plays(play, actor, b)
+  require rules.must_move(play, b.role, time)
+  claim any i in 0..gaps.size {
+    gaps[i].enter.time == time and gaps[i].moves_costumes() and gaps[i].involves(b.role)
+  }
+}
+
+proof fn left_by_may_lie(play: Play, actor: Str, gaps: [Gap], index: Int, earlier: Int) {
+  require is_a_reading(play, actor, gaps), is_left_by(gaps, index, earlier)
+  require 0 <= earlier < index < gaps.size, gaps[index].moves_costumes()
+  claim gaps[earlier].moves_costumes()
+  claim rules.may_lie_since(play, gaps[earlier].from, gaps[earlier].to, gaps[index].to)
+
+  prove every time: Int {
+    if rules.must_move(play, gaps[index].to.role, time) {
+      not gaps[earlier].enter.time < time < gaps[index].enter.time
+    }
+  } by {
+    sure_move_is_listed(play, actor, gaps, gaps[index].to, time)
+  }
+}
+
+proof fn surely_off_is_left(play: Play, actor: Str, gaps: [Gap], index: Int) {
+  require is_a_reading(play, actor, gaps), 0 <= index < gaps.size, gaps[index].moves_costumes()
+  require rules.must_be_off(play, gaps[index].to)
+  claim any earlier in 0..index { is_left_by(gaps, index, earlier) }
+
+  spec b = gaps[index].to
+  prove every time: Int {
+    if rules.must_move(play, b.role, time) {
+      any i in 0..gaps.size {
+        gaps[i].enter.time == time and gaps[i].moves_costumes() and gaps[i].involves(b.role)
+      }
+    }
+  } by {
+    sure_move_is_listed(play, actor, gaps, b, time)
+  }
+
+  if gaps[..index].find_last_where(gap => gap.moves_costumes() and gap.involves(b.role))
+      is some(last) {
+    prove rules.is_change(play, gaps[last].from, gaps[last].to)
+    prove gaps[last].to.role != b.role
+    prove is_left_by(gaps, index, last)
+  }
+}
+
+proof fn followed_is_sure(
+  play: Play,
+  actor: Str,
+  bare: [Gap],
+  followed: [Gap],
+  index: Int,
+  side: Side,
+) {
+  require is_a_reading(play, actor, bare), followed.size == bare.size
+  require every i in 0..bare.size { is_followed(bare, followed, i) }
+  require 0 <= index < bare.size, bare[index].moves_costumes()
+  decreases index
+  claim if rules.must_be_in(play, bare[index].from, bare[index].to, side) {
+    followed[index].wing == side
+  }
+
+  claim if rules.is_beyond_doubt(play, bare[index].from, bare[index].to, side) {
+    followed[index].wing == side or followed[index].allows_either_wing
+  }
+
+  spec (a, b) = (bare[index].from, bare[index].to)
+  prove is_followed(bare, followed, index)
+  if range_list(0, index).first_where(i => is_left_by(bare, index, i)) is some(earlier) {
+    left_by_may_lie(play, actor, bare, index, earlier)
+    followed_is_sure(play, actor, bare, followed, earlier, side)
+    prove every i in 0..index {
+      if is_left_by(bare, index, i) { i == earlier }
+    }
+  } else {
+    prove every i in 0..index { not is_left_by(bare, index, i) }
+    if rules.must_be_off(play, b) { surely_off_is_left(play, actor, bare, index) }
+    prove if is_wanted_later(bare, index) { rules.is_put_on_again(play, a, b) }
+  }
+}
+
 proof fn following_tracks(play: Play, actor: Str, bare: [Gap], followed: [Gap]) {
+  require is_a_reading(play, actor, bare)
   require lists_the_lane(play, actor, bare), are_in_turn(bare), followed.size == bare.size
   require every i in 0..bare.size { is_followed(bare, followed, i) }
   claim lists_the_lane(play, actor, followed)
   claim every gap in followed { gap.is_tracked(play) }
+
+  prove every i in 0..bare.size {
+    if bare[i].moves_costumes() { followed[i].allows_sure_wings(play) }
+  } by {
+    followed_is_sure(play, actor, bare, followed, i, :left)
+    followed_is_sure(play, actor, bare, followed, i, :right)
+  }
 
   if rules.has_no_ties(play, actor) {
     changes_are_listed(play, actor, bare)

@@ -57,6 +57,48 @@ proof fn same_strays(p: Play, q: Play) {
   prove every a: Place, b: Place { allows_either_wing(p, a, b) == allows_either_wing(q, a, b) }
 }
 
+// The two plays have the same readings of where their costumes may lie.
+spec fn have_same_readings(p: Play, q: Play) -> Bool {
+  (every c: Place, d: Place, b: Place { may_lie_since(p, c, d, b) == may_lie_since(q, c, d, b) })
+    and every b: Place { must_be_off(p, b) == must_be_off(q, b) }
+}
+
+proof fn same_readings(p: Play, q: Play) {
+  require p.roles == q.roles, have_same_changes(p, q)
+  claim have_same_readings(p, q)
+
+  prove every role: Size, time: Int { must_move(p, role, time) == must_move(q, role, time) }
+}
+
+proof fn same_sure_wing(p: Play, q: Play, a: Place, b: Place, side: Side) {
+  require have_same_changes(p, q), have_same_readings(p, q)
+  decreases entrance(p, b)
+  claim must_be_in(p, a, b, side) == must_be_in(q, a, b, side)
+
+  prove every c: Place, d: Place {
+    if entrance(p, d) < entrance(p, b) { must_be_in(p, c, d, side) == must_be_in(q, c, d, side) }
+  } by {
+    same_sure_wing(p, q, c, d, side)
+  }
+}
+
+proof fn same_doubts(p: Play, q: Play) {
+  require p.roles == q.roles
+  claim every a: Place, b: Place, side: Side {
+    is_beyond_doubt(p, a, b, side) == is_beyond_doubt(q, a, b, side)
+  }
+
+  same_changes(p, q)
+  same_readings(p, q)
+  prove every a: Place, b: Place, side: Side {
+    must_be_in(p, a, b, side) == must_be_in(q, a, b, side)
+  } by {
+    same_sure_wing(p, q, a, b, side)
+  }
+
+  prove every a: Place, b: Place { is_put_on_again(p, a, b) == is_put_on_again(q, a, b) }
+}
+
 proof fn same_ties(p: Play, q: Play) {
   require same_roles(p.roles, q.roles)
   claim every b: Place { is_traceable(p, b) == is_traceable(q, b) }
@@ -93,6 +135,7 @@ pub proof fn approvals_change_no_fit(p: Play, q: Play) {
   same_ties(p, q)
   same_gaps(p, q)
   same_timing(p, q)
+  same_doubts(p, q)
   prove every id: ChoreId, help: Help { is_clear(p, id, help) == is_clear(q, id, help) }
   prove every b: Place { enters_alone(p, b) == enters_alone(q, b) }
 }
@@ -183,5 +226,78 @@ pub proof fn shift_of_nothing(play: Play, from: Int, amount: Int) {
   prove every role in 0..play.roles.size, number in 0..play.roles[role].appearances.size {
     exists(play, Place { role, number })
       and (amount == 0 or scene(play, Place { role, number }).exit.time < from)
+  }
+}
+
+// The actor has no tie among the appearances that begin by this time.
+pub spec fn has_no_ties_until(play: Play, actor: Str, time: Int) -> Bool {
+  every a: Place, b: Place {
+    if plays(play, actor, a) and plays(play, actor, b) and a != b {
+      max(entrance(play, a), entrance(play, b)) > time
+        or (scene(play, a).enter.time != scene(play, b).enter.time
+          and scene(play, a).exit.time != scene(play, b).exit.time)
+    }
+  }
+}
+
+proof fn one_reading(play: Play, actor: Str, a: Place, b: Place) {
+  require has_no_ties_until(play, actor, entrance(play, b)), is_gap(play, actor, a, b)
+  claim every e: Place, f: Place {
+    if is_gap(play, actor, e, f) and entrance(play, f) == entrance(play, b) { e == a and f == b }
+  }
+
+  claim if a.role != b.role {
+    must_move(play, a.role, entrance(play, b)) and must_move(play, b.role, entrance(play, b))
+  }
+}
+
+proof fn lies_as_it_may(play: Play, actor: Str, c: Place, d: Place, b: Place) {
+  require has_no_ties_until(play, actor, entrance(play, b)), plays(play, actor, b)
+  require may_lie_since(play, c, d, b)
+  claim lies_since(play, c, d, b) and plays(play, actor, d)
+
+  prove every e: Place, f: Place {
+    if is_change(play, e, f) and entrance(play, d) < entrance(play, f) < entrance(play, b) {
+      e.role != b.role and f.role != b.role
+    }
+  } by {
+    if is_gap(play, actor, e, f) { one_reading(play, actor, e, f) }
+  }
+}
+
+proof fn lies_as_it_must(play: Play, actor: Str, c: Place, d: Place, b: Place) {
+  require has_no_ties_until(play, actor, entrance(play, b)), plays(play, actor, b)
+  require lies_since(play, c, d, b)
+  claim must_be_off(play, b)
+  claim every e: Place, f: Place {
+    if lies_since(play, e, f, b) { e == c and f == d }
+  }
+
+  one_reading(play, actor, c, d)
+}
+
+// No other proof needs this. It shows that "beyond doubt" isn't so strict as to leave out a change
+// for a tie that comes after it.
+pub proof fn later_tie_leaves_no_doubt(play: Play, actor: Str, a: Place, b: Place) {
+  require has_no_ties_until(play, actor, entrance(play, b))
+  require plays(play, actor, b), is_change(play, a, b)
+  decreases entrance(play, b)
+  claim must_be_in(play, a, b, wing(play, a, b)) and is_beyond_doubt(play, a, b, wing(play, a, b))
+
+  prove every c: Place, d: Place {
+    if lies_since(play, c, d, b) { must_be_off(play, b) }
+  } by {
+    lies_as_it_must(play, actor, c, d, b)
+  }
+
+  prove every c: Place, d: Place {
+    if may_lie_since(play, c, d, b) and crosses(play, a, b) {
+      must_be_in(play, c, d, wing(play, a, b))
+    }
+  } by {
+    lies_as_it_may(play, actor, c, d, b)
+    lies_as_it_must(play, actor, c, d, b)
+    wing_follows(play, a, b, c, d)
+    later_tie_leaves_no_doubt(play, actor, c, d)
   }
 }
