@@ -225,7 +225,6 @@ fn book_among(edit play: Play, listed: [Chore], wanted: Chore, helper: Str) -> B
     }
 
     invariant every i in 0..index { rules.helper_at(play, rush[i].id()) == helper }
-    invariant if are_booked_in(old play, listed) { are_booked_in(play, listed) }
 
     if play.booking(chore.id())?.helper == helper { continue }
 

@@ -107,7 +107,6 @@ proof fn followed_agrees(play: Play, actor: Str, bare: [Gap], followed: [Gap], i
   claim followed[index].agrees_with(play)
 
   spec (a, b) = (bare[index].from, bare[index].to)
-  prove is_followed(bare, followed, index)
   prove every c: Place, d: Place {
     if rules.lies_since(play, c, d, b) {
       any earlier in 0..index {
@@ -127,7 +126,6 @@ proof fn followed_agrees(play: Play, actor: Str, bare: [Gap], followed: [Gap], i
       if rules.lies_since(play, e, f, b) { e == c and f == d }
     }
   } else {
-    prove every i in 0..index { not is_left_by(bare, index, i) }
     prove not rules.was_taken_off(play, b)
   }
 }
@@ -188,8 +186,6 @@ proof fn surely_off_is_left(play: Play, actor: Str, gaps: [Gap], index: Int) {
 
   if gaps[..index].find_last_where(gap => gap.moves_costumes() and gap.involves(b.role))
       is some(last) {
-    prove rules.is_change(play, gaps[last].from, gaps[last].to)
-    prove gaps[last].to.role != b.role
     prove is_left_by(gaps, index, last)
   }
 }
@@ -214,18 +210,11 @@ proof fn followed_is_sure(
     followed[index].wing == side or followed[index].allows_either_wing
   }
 
-  spec (a, b) = (bare[index].from, bare[index].to)
-  prove is_followed(bare, followed, index)
   if range_list(0, index).first_where(i => is_left_by(bare, index, i)) is some(earlier) {
     left_by_may_lie(play, actor, bare, index, earlier)
     followed_is_sure(play, actor, bare, followed, earlier, side)
-    prove every i in 0..index {
-      if is_left_by(bare, index, i) { i == earlier }
-    }
-  } else {
-    prove every i in 0..index { not is_left_by(bare, index, i) }
-    if rules.must_be_off(play, b) { surely_off_is_left(play, actor, bare, index) }
-    prove if is_wanted_later(bare, index) { rules.is_put_on_again(play, a, b) }
+  } else if rules.must_be_off(play, bare[index].to) {
+    surely_off_is_left(play, actor, bare, index)
   }
 }
 

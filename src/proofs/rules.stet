@@ -88,7 +88,6 @@ proof fn same_doubts(p: Play, q: Play) {
     is_beyond_doubt(p, a, b, side) == is_beyond_doubt(q, a, b, side)
   }
 
-  same_changes(p, q)
   same_readings(p, q)
   prove every a: Place, b: Place, side: Side {
     must_be_in(p, a, b, side) == must_be_in(q, a, b, side)
@@ -296,8 +295,6 @@ pub proof fn later_tie_leaves_no_doubt(play: Play, actor: Str, a: Place, b: Plac
     }
   } by {
     lies_as_it_may(play, actor, c, d, b)
-    lies_as_it_must(play, actor, c, d, b)
-    wing_follows(play, a, b, c, d)
     later_tie_leaves_no_doubt(play, actor, c, d)
   }
 }
