@@ -73,7 +73,7 @@ The screen, the saved play and the plots all come from a plan, and for every pla
   wrong wing, and starts once the actor has entered after leaving it. This leaves out a lane with a
   tie, where the actor enters or goes off in two roles at the same second.
 
-Whenever a play is opened or edited, a plan is made from it. In that step:
+Whenever a play is opened, or edited other than by a shift, a plan is made from it. In that step:
 - The play is accepted if it passes the check on its names and each role's order of entrances.
 - The plan has exactly its title, crossing, people, roles, casting, costumes, times and sides.
 - A lane that's marked approved stays so exactly when it keeps the first three rules. After an
@@ -82,14 +82,27 @@ Whenever a play is opened or edited, a plan is made from it. In that step:
 - A booking keeps its helper if it still suits its job and clashes with no other. If all of that
   helper's bookings do, none of them moves. This leaves out an entrance that the actor makes in two
   roles at the same second, and if they go off in two at once, the booking has to suit both. In a
-  lane with any tie, it leaves out the deliveries, and a change whose wing is in doubt: one that's
-  booked in a wing which would be wrong if some other of the tied roles were the one changed from or
-  into.
+  lane with any tie, it leaves out the deliveries, and any change whose wing is in doubt. A wing is
+  beyond doubt if the change may be made there whichever of the tied roles the actor is taken to
+  change from or into. A later tie never puts the usual wing in doubt.
+
+A shift has rules of its own:
+- It moves every cue from its time on by its amount, and no other. Nothing else changes but bookings
+  and approvals.
+- It's refused exactly when a cue would come before 0:00 or at 100 hours or later, or pass another,
+  or an exit would land on its entrance. Then nothing changes.
+- Each booking that starts from that time on is carried along, unless it would start before 0:00,
+  and the others stay. The last two rules above then apply to them.
+- An approved lane stays so exactly when it still works, and no other lane becomes approved.
+- A shift that changes the play is one step in the history, and undo goes back to the plan before.
+
+Reading the form, the notice, and which cue a refusal names are only tested.
 
 Asking for a helper for one job either books that helper or changes nothing. It takes no helper
 from any other job, and moves no other helper's booking. Which of the two happens is only tested.
 
-src/rules.stet has the exact wording, and src/plan.stet and src/bookings.stet have the claims.
+src/rules.stet has the exact wording, and src/plan.stet, src/bookings.stet, src/shift.stet and
+src/shifting.stet have the claims.
 
 ## What's checked as it runs
 The search for a helper's timetable isn't proved. Each booking that it proposes is checked against
@@ -99,6 +112,8 @@ only tested that the check never fails.
 
 The search is given only the helper's nearby jobs. It's proved that those left out can't clash with
 them, provided that the jobs reach it in order of time, which is only tested.
+
+A shifted play is given the same check as one that's opened, and failing it would be a panic.
 
 ## What's only tested
 These are tried on thousands of small random plays:
@@ -117,6 +132,9 @@ These are tried on thousands of small random plays:
   every booking.
 - An edit says which approvals and how many bookings it cost, and undo brings them back.
 - An edit, a booking or opening a play names just the actors whose changes or deliveries it moved.
+- A shift to later takes every later booking along, and costs no booking or approval. One to earlier
+  counts the bookings that moved by its amount, names the actors of any that moved otherwise, and
+  says what it cost.
 
 Examples and random keys test the rest: that a form or a key makes the edit that you meant, which
 names and entrances are refused, the screens, and reading and saving the files, including through a
