@@ -71,8 +71,8 @@ None.
 - A lane loses its approval when it stops working, or when its actor or any of its roles is edited.
   A shift isn't such an edit. A lane with no roles can be approved.
 - A booking goes along with a shift by its own start, whether or not its change's cues move. If it
-  then doesn't fit, it's moved or dropped as after an edit, and so is one that stayed. One that would
-  start before 0:00 doesn't fit, and is no reason to refuse the shift.
+  then doesn't fit, it's moved or dropped as after an edit, and so is one that stayed. One that
+  would start before 0:00 doesn't fit, and is no reason to refuse the shift.
 - A shift's notice counts the bookings that end up starting earlier or later by just its amount.
 - A shift is refused for carrying a cue past any that stays, even in another lane or in a role that
   isn't cast. The refusal names the last cue that stays.

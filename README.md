@@ -44,7 +44,7 @@ role, and so does each booking that starts from then on. A booking that then doe
 dropped, as after any edit. A lane stays approved if it still works, and one `u` undoes it all.
 
 A shift is refused if it would put a cue before 0:00 or at 100 hours or later, carry a cue past one
-that stays, or put an exit at the same second as its entrance. The form says which cue is in the way.
+that stays, or put an exit at the same second as its entrance. The form names the cue in the way.
 
 ## Costumes
 An actor starts out in their first costume, and the others are preset where they're first put on. A

@@ -9,12 +9,13 @@ fn App.shift(edit self, shift: Shift) {
     rules.is_shifted((old self).plan.play, @plan.play, shift.from, shift.amount)
   }
 
-  // It costs no approval but that of a lane which has stopped working.
+  claim if succeeds { rules.adds_no_booking((old self).plan.play, @plan.play) }
+
+  // An approval is kept exactly when the lane works.
   claim if succeeds {
-    every index, actor in (old self).plan.play.actors {
-      if actor.is_approved and rules.works(@plan.play, actor.name) {
-        @plan.play.actors[index].is_approved
-      }
+    every index, actor in @plan.play.actors {
+      actor.is_approved
+        == ((old self).plan.play.actors[index].is_approved and rules.works(@plan.play, actor.name))
     }
   }
 
