@@ -1,0 +1,48 @@
+# Reviews
+
+## 2027-01-09, after shifting was added (b1b419e)
+No bug was found.
+
+### What was tried
+All of it was typed into the built program, on a terminal.
+- About 600 random plays and 7,000 shifts, checked against a separate model of NOTES.md: refusals,
+  cues, bookings, approvals, the notice and undo. The model left out lanes with a meeting.
+- The edges of a shift: 0:00, 100 hours, a cue landing on another, a booking carried before 0:00,
+  lanes with a tie, and odd signs and times in the form.
+- A play.json that was empty, cut short, doubled, misspelled, another program's, linked, or replaced
+  while open. A second copy of the program, a renamed folder, signals and a pipe.
+- Names in other scripts, with no letters, or like a path or an edition line. Copies of plots.
+- Random keys, on terminals from 1 by 1 to 250 by 60.
+- Speed. With nine actors, `b` takes about 0.1 s. With 30 actors and 1,600 entrances it took 5 s,
+  and with 60 actors all changing in one break, 13 s.
+
+### For the owner to decide
+Each of these is as README.md or NOTES.md says, but could catch a director out. The crossing is
+0:20, and each costume takes 0:40 to put on or take off, or 0:10 with help.
+
+1. **A helper whom one actor can do without can cost another her approval.** Ann is the Queen from
+   0:00 L to 1:00 L, the Maid from 3:00 L to 3:25 R, and the Queen from 8:00 R to 10:00 L. Bea is
+   the King from 0:00 R to 3:20 R, and the Cook from 3:40 R to 9:00 R. Press `b`, book Pat by hand
+   for Ann's delivery and her second change, and approve both lanes. Shift from 3:10 by -0:05. Pat
+   keeps Ann's delivery and drops Bea's change, and the notice says that Bea is no longer approved.
+   Yet Ann has 4:35 to fetch and change alone, and without her two bookings both lanes work. Her
+   delivery counts as needed only because her change has a helper. Should rule 10 go before rule 8?
+2. **It can cost the actor her own, too.** Take Ann alone, with the Maid on until 5:00 R. Sam
+   delivers at 3:00, and Pat dresses her at 5:00. Shift from 5:00 by -1:45. The delivery is dropped,
+   Pat stays, and Ann loses her approval until Pat is taken off by hand. If Pat has both jobs, both
+   are dropped and she stays approved.
+3. **A copy of a plot can be saved over.** Copy Ann's plot to plots/actor-di.txt for her understudy,
+   and replace its last two lines with a note, or save it as UTF-16. Add an actor called Di, and
+   press `p`. The copy is replaced without a word, since its edition line can't be read. README.md
+   said that saving never touches a copy, and now gives this exception.
+4. **A helper is called busy who could dress the actor in the other wing.** Ann is the Queen from
+   0:00 L to 1:00 L, the Maid from 1:40 R to 5:00 R, and the Queen from 8:00 R to 10:00 L. Pat has
+   another change in the right wing from 1:00 to 1:20. `b` says that no helper is free. Pat could
+   dress Ann there at 1:20, which would also leave the Queen's costume where it's next wanted.
+5. **A far-off delivery can make a helper look busy.** Pat has twelve changes in the left wing, one
+   every 0:20 from 10:00, each with 0:10 to spare. Another needs Pat from 9:45 to 10:05. `b` books
+   it, by moving the twelve. But if Pat also delivers at 3:00 a costume that isn't wanted until
+   20:00, `b` says that no helper is free.
+6. **Edits that can't be saved are lost if the terminal is closed.** Change play.json from outside,
+   make a shift, and close the terminal while the screen says NOT SAVED. The play is only printed,
+   so the shift is kept nowhere. Should it also be written to a file beside play.json?
