@@ -35,7 +35,8 @@ On any screen, `p` saves the plots as text files in the folder's plots/, `t` set
 time to cross backstage, `s` shifts the later cues, `u` undoes, `?` lists the keys and `q` quits.
 Each edit is saved at once in the folder's play.json. If the saved plots aren't what `p` would save
 now, quitting says so in a line on standard error. Saving replaces the plots, as each one says, so
-keep notes in a copy under another name. Saving never touches such a copy.
+keep notes in a copy under another name. Saving leaves a copy alone, unless it has the file name of
+somebody's plot and its last line, which gives the edition, is gone or can't be read.
 
 ## When a scene runs long or short
 Press `s`, and give a time in the play, such as `12:00`, and an amount: `1:30` or `+1:30` for later,
@@ -59,7 +60,10 @@ fetches it, which takes two crossings. A helped change always needs the delivery
 a needed delivery can't be approved, and that goes for plays saved by earlier versions too.
 
 ## What's proved
-The screen, the saved play and the plots all come from a plan, and for every plan:
+The program works out a *plan*: the play, with the bookings and approvals that hold. The rules here
+are proved of the plan. That the screens, the plots and play.json show it rightly is only tested.
+
+In every plan:
 - Two roles that are onstage together are never approved for one actor.
 - In an approved lane, each gap covers the change and any walk to the other side. If it relies on a
   helper, one is booked for the whole change, in a wing that the actor can reach and leave in time.
@@ -70,36 +74,43 @@ The screen, the saved play and the plots all come from a plan, and for every pla
 - Each booking names one of the helpers, and is for a costume change that an actor really has. It's
   just as long as its job takes. A change lies in its gap, and a delivery is over by the exit.
 - A booked change is in a wing that its costumes allow. A delivery is of a costume that lies in the
-  wrong wing, and starts once the actor has entered after leaving it. This leaves out a lane with a
-  tie, where the actor enters or goes off in two roles at the same second.
+  wrong wing, and starts once the actor has entered after leaving it.
 
-Whenever a play is opened, or edited other than by a shift, a plan is made from it. In that step:
-- The play is accepted if it passes the check on its names and each role's order of entrances.
-- The plan has exactly its title, crossing, people, roles, casting, costumes, times and sides.
-- A lane that's marked approved stays so exactly when it keeps the first three rules. After an
-  edit, it also has to have the same actor and roles as before. No other lane becomes approved.
-- No change or delivery gains a helper, or gets a different one.
-- A booking keeps its helper if it still suits its job and clashes with no other. If all of that
-  helper's bookings do, none of them moves. This leaves out an entrance that the actor makes in two
-  roles at the same second, and if they go off in two at once, the booking has to suit both. In a
-  lane with any tie, it leaves out the deliveries, and any change whose wing is in doubt. A wing is
-  beyond doubt if the change may be made there whichever of the tied roles the actor is taken to
-  change from or into. A later tie never puts the usual wing in doubt.
+A lane *works* if it keeps the first three of those rules. A booking *fits* if it keeps the last
+three, and makes its change quicker or brings its costume.
 
-A shift has rules of its own:
-- It moves every cue from its time on by its amount, and no other. Nothing else changes but bookings
-  and approvals.
+The plan is worked out again when a play is opened, and after each edit or shift. In that step:
+- A play is accepted if it passes the check on its names and each role's order of entrances.
+- What you entered is kept, apart from bookings and approvals. The step approves no lane by itself,
+  and gives no job a new or a different helper.
+- A booking that still fits keeps its helper. If all of that helper's bookings fit, none of them
+  moves. If one doesn't, any of them may move, and which are moved or dropped is only tested.
+- An approved lane stays so exactly when it works with the bookings that are left. After an edit
+  other than a shift, its actor and roles also have to be unchanged.
+
+For a shift:
+- It moves every cue from its time on by its amount, and no other cue.
 - It's refused exactly when a cue would come before 0:00 or at 100 hours or later, or pass another,
   or an exit would land on its entrance. Then nothing changes.
-- Each booking that starts from that time on is carried along, unless it would start before 0:00,
-  and the others stay. The last two rules above then apply to them.
-- An approved lane stays so exactly when it still works, and no other lane becomes approved.
-- A shift that changes the play is one step in the history, and undo goes back to the plan before.
+- Each booking that starts from that time on goes along, and the others stay. The plan is then
+  worked out as above, which can still move or drop a booking. What becomes of one that would start
+  before 0:00, and that it gets in nobody's way, is only tested.
+- A shift that changes the play is one step to undo.
 
-Reading the form, the notice, and which cue a refusal names are only tested.
+Reading the shift's form, its notice, and which cue a refusal names are only tested.
 
-Asking for a helper for one job either books that helper or changes nothing. It takes no helper
-from any other job, and moves no other helper's booking. Which of the two happens is only tested.
+Choosing a helper for one job either books that helper or changes nothing. It takes no helper from
+any other job, and moves no other helper's booking. The plan is then worked out as above, so a lane
+can lose its approval if its change now needs a delivery. Whether a helper is found free, and what
+`b` books, are only tested.
+
+Less is proved of a lane with a *tie*, where the actor enters, or goes off, in two roles at the same
+second. Such a lane can never be approved.
+- The rule on the wings of its bookings, and on when a delivery may start, isn't proved there.
+- Its deliveries, and a change for a tied entrance, aren't proved to keep their helpers. Nor is it
+  proved that those helpers' other bookings don't move.
+- Any other change is proved to keep its helper if it would fit whichever tied role the actor is
+  taken to change from or into. A tie later in the play casts no doubt on a change's usual wing.
 
 src/rules.stet has the exact wording, and src/plan.stet, src/bookings.stet, src/shift.stet and
 src/shifting.stet have the claims.
