@@ -46,3 +46,48 @@ Each of these is as README.md or NOTES.md says, but could catch a director out. 
 6. **Edits that can't be saved are lost if the terminal is closed.** Change play.json from outside,
    make a shift, and close the terminal while the screen says NOT SAVED. The play is only printed,
    so the shift is kept nowhere. Should it also be written to a file beside play.json?
+
+## 2027-01-09, a second look, away from shifting (300d027)
+No bug was found. The six cases above are still open.
+
+### What was tried
+All of it was typed into the built program, on a terminal.
+- About 800 random plays and 10,000 steps, checked against a separate model of NOTES.md: casting,
+  editing cues, costumes and the crossing, booking, approving, renaming and removing. It checked
+  what was saved, the losses in the notice, undo and redo, and the marks on the Changes screen.
+  Lanes with a meeting were included, but a run stopped at a tie.
+- After each step, the saved plots of every helper and every working lane were followed line by
+  line, and compared with each other and the wardrobe's. Whenever `b` called a helper busy, a search
+  of every order agreed.
+- 400 plays with nine actors: a shorter crossing cost no booking or approval, and a second `b`
+  changed nothing.
+- Pasting, typing ahead, Alt and editing keys in a form, Ctrl-Z, resizing while a role is carried,
+  long names, a crowded lane, and that scrolling shows every line of the example's plots.
+- Links for plots/ and for a plot, a folder or a file in their place, a play inside another's
+  plots/, a folder removed while open, and people whose plots want the same file name.
+- Speed. With one helper booked for about 160 changes, `b` took under 0.1 s. With 30 actors and
+  1,200 entrances, each key that was timed took about 0.1 s or less.
+
+### For the owner to decide
+The crossing and the costumes are as above, and Pat is the only helper.
+
+7. **Alt-Backspace closes a form, and what's typed next can remove a role.** On the Roles screen,
+   press `n`, type `Fifth`, press Alt-Backspace to rub out the word, and type `Sixth`. Alt counts as
+   Esc, so the form closes, `x` removes the selected role, and `t` clears the notice that said so.
+   `u` brings the role back, but only until the program is left. Should a form ignore Alt keys?
+8. **A copy of a plot is removed if its last line comes to name the copy.** Copy Ann's plot to
+   plots/actor-di.txt for an understudy who isn't in the company. Replace every `Ann` with `Di` and
+   `ann` with `di`, add a note, and press `p`. The copy is removed without a word, as the plot of
+   someone who has left. So is a plot copied in from another play under its own name. NOTES.md says
+   that a copy is known by its edition line, but README.md doesn't give this exception. Should `p`
+   name the files that it removes, or move them aside?
+9. **Making room can move a change that could have stayed.** All cues are on the left. Ann's gap is
+   from 1:40 to 2:55 and Cy's from 2:10 to 3:00, and `b` has booked Pat at 1:40 and 2:10. Give Bob a
+   gap from 1:45 to 2:05, and press `b`. Ann moves to 2:05 and Cy to 2:25, and the notice names
+   both. Moving Ann alone, to 2:30, would do, and that's what happens if Pat has a delivery in the
+   same rush. Should "moves them only if it must" hold for each booking?
+10. **Plots can't be saved through a link.** Make plots/ a link to a shared folder outside the
+    play's, or make actor-ann.txt a link, and press `p`. It says that access is denied, and saves no
+    plot from there on. On quitting, the director is told to change package.stet. If Ann is renamed,
+    `p` works, but her linked plot stays, and quitting gives no warning of it. Should links be
+    allowed?
