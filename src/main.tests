@@ -17,6 +17,11 @@ fn with_saved(contents: Str, scene: fn()) {
 
 fn with_sample(scene: fn()) { with_saved(json.encode(two_changes(120, :left, 200)), scene) }
 
+// Ann has the time to fetch the Queen's costume.
+fn with_queen(scene: fn()) {
+  with_saved(json.encode(queen_and_maid((480, :right))), scene)
+}
+
 fn screen(process: HostProcess) -> Text {
   var pane = tui.Pane.new(80, 24, 0)
   _ = pane.push(process.terminal_output().bytes)
@@ -33,9 +38,9 @@ fn press(process: HostProcess, keys: Str, expected: Str) {
   expect shows(process, expected)
 }
 
-fn opened() -> HostProcess {
+fn opened(showing: Str = "King") -> HostProcess {
   process = start_command("show", has_terminal: true)
-  expect shows(process, "King")
+  expect shows(process, showing)
   process
 }
 
@@ -516,5 +521,29 @@ test "a long scene in the example keeps its approvals, and puts its plots out of
       "1:05:45 Pat delivery Guildenstern",
       "1:07:00 Pat change Otto",
     ]
+  })
+}
+
+// A terminal sends Alt and a key as Esc and that key.
+fn alt(key: Str) -> Text { "\x1b{key}" }
+
+// Types the keys and pauses, so that the next aren't in the same instant. Returns the screen.
+fn tap(process: HostProcess, keys: Str) -> Text {
+  process.type_text(keys)
+  wait(200ms)
+  screen(process)
+}
+
+test "a name can be corrected with Alt-Backspace, and only Esc alone closes its form"
+    with scenarios {
+  with_queen(() => {
+    (process, before) = (opened("Queen"), saved())
+    typed = tap(process, "nFifth{alt("\x7f")}Sixth")
+    expect saved() == before and typed.contains("New role") and typed.contains(" Sixth")
+    for key in ["b", "x", "q", "\r"] { expect tap(process, alt(key)).contains("New role") }
+
+    expect not tap(process, "\x1b").contains("New role")
+    for key in ["x", "q"] { _ = tap(process, alt(key)) }
+    expect process.exit_code() is none and saved() == before
   })
 }
