@@ -547,3 +547,39 @@ test "a name can be corrected with Alt-Backspace, and only Esc alone closes its 
     expect process.exit_code() is none and saved() == before
   })
 }
+
+// Every key, as a terminal sends it with Alt held. Those for moving about have two forms.
+fn keys_with_alt() -> List<Text> {
+  var keys = List.filled_by(128, code => alt("{Char(u8(code))}"))
+  keys.push(alt("é"))
+  for end in ["A", "B", "C", "D", "F", "H", "Z"] { keys += [alt("\x1b[{end}"), "\x1b[1;3{end}"] }
+  for code in 2..=6 { keys += [alt("\x1b[{code}~"), "\x1b[{code};3~"] }
+  keys
+}
+
+test "wherever it's pressed, a key with Alt does nothing but edit a form's line" with scenarios {
+  set_time_limit(120s)
+  (keys, sign) = each(
+    ("1", "Queen"),
+    ("2\x1b[B", "approve"),
+    ("2\x1b[B\r", "Moving Queen"),
+    ("3", "book all"),
+    ("3\r", "Who dresses"),
+    ("4", "Backstage plot"),
+    ("?", "Keys (Esc closes)"),
+    ("2nDi", "New actor"),
+    ("s4:00\r1:30", "Shift the later cues"),
+  )
+
+  with_queen(() => {
+    process = opened("Queen")
+    _ = tap(process, "t!\r\r")
+    (before, shown) = (saved(), tap(process, keys))
+    expect shown.contains(sign)
+    for key in keys_with_alt() {
+      now = tap(process, key)
+      expect saved() == before and process.exit_code() is none and now.contains(sign)
+      expect now == shown or shown.contains("Esc cancels")
+    }
+  })
+}
