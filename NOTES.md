@@ -23,6 +23,7 @@ None.
 14. A shift moves every cue from its time on by the same amount, and no other cue.
 15. A refused shift changes nothing.
 16. One `u` undoes a whole shift.
+17. No key pressed with Alt closes a form or changes the play.
 
 ## Other rules
 - Approval is of one lane at a time.
@@ -87,6 +88,7 @@ None.
   12 seconds. A shift's amount is under 100 hours too.
 - A role can't overlap itself. Names that differ only in case count as the same.
 - A role that moves to another actor loses its helpers. Removing an actor uncasts their roles.
+- A key with Alt that does nothing leaves the notice on the screen. Ctrl-Alt-C doesn't quit.
 - Undo goes back as far as when the program was started.
 - Only one copy of the program can have a play open. If something else changes play.json meanwhile,
   saving fails until that file is moved aside. To carry on from it instead, quit and start again.

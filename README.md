@@ -38,6 +38,9 @@ now, quitting says so in a line on standard error. Saving replaces the plots, as
 keep notes in a copy under another name. Saving leaves a copy alone, unless it has the file name of
 somebody's plot and its last line, which gives the edition, is gone or can't be read.
 
+Alt-Backspace rubs out a word in a form, and other keys do nothing with Alt. A terminal sends Alt as
+Esc, so Esc and another key in the same instant, about a twentieth of a second, count as Alt.
+
 ## When a scene runs long or short
 Press `s`, and give a time in the play, such as `12:00`, and an amount: `1:30` or `+1:30` for later,
 or `-1:30` for earlier. Every entrance and exit from that time on moves by that amount, in every
@@ -150,4 +153,5 @@ These are tried on thousands of small random plays:
 Examples and random keys test the rest: that a form or a key makes the edit that you meant, which
 names and entrances are refused, the screens, and reading and saving the files, including through a
 full disk, a power cut or something else changing play.json. They also test the warning of
-out-of-date plots, and that a copy of a plot survives saving.
+out-of-date plots, and that a copy of a plot survives saving. Every key is tried with Alt on every
+screen.

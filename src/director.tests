@@ -19,8 +19,8 @@ pub fn Director.new(take play: Play, size: (Int, Int) = (80, 24)) -> Director {
   Director { app: App.new(plan), session: ui.Session.new(size) }
 }
 
-// Types the keys, and returns what's then on the screen.
+// Types the keys, and returns what's then on the screen. Esc has to come last, or it means Alt.
 pub fn Director.press(edit self, keys: Str) -> Text {
-  @session.send_keys(keys, uses_alt: false)
+  @session.send_keys(keys)
   @session.render((edit provider) => with ui.View = edit provider { view.show(edit @app) }).text()
 }

@@ -9,6 +9,7 @@ import terminal
 import extra/term_ui as ui
 import ./app { App }
 import ./folder { PlayFile }
+import ./keyboard
 import ./play { Refusal }
 import ./view
 
@@ -83,8 +84,17 @@ fn warn_of_outdated_plots(path: Path, app: App) {
   }
 }
 
-// Only keys are used, and none with Alt, so a quick key after Esc is a key of its own.
-fn ui_options() -> ui.Options { ui.Options { uses_mouse: false, uses_alt: false } }
+// Returns when the director leaves, or the terminal is closed.
+fn interact(path: Path, edit state: State) -> ui.Ending {
+  with ScreenIo = keyboard.WithAltEscape {} {
+    options = ui.Options { uses_mouse: false }
+    ui.run(edit state, options, (edit draft, edit provider) => with ui.View = edit provider {
+      view.show(edit draft.app)
+      autosave(path, edit draft)
+      save_plots_if_asked(path, edit draft.app)
+    })
+  }
+}
 
 fn run(path: Path) -> ui.Ending {
   _lock = occupy(path)
@@ -95,11 +105,7 @@ fn run(path: Path) -> ui.Ending {
   if is_current { state.app.saved_sheets = state.app.sheets }
 
   (ending, received) = terminal.full_screen(time_to_stop, screen => with ScreenIo = screen.io() {
-    ui.run(edit state, ui_options(), (edit draft, edit provider) => with ui.View = edit provider {
-      view.show(edit draft.app)
-      autosave(path, edit draft)
-      save_plots_if_asked(path, edit draft.app)
-    })
+    interact(path, edit state)
   }) catch e {
     fail Failure { message: "can't use the terminal: {e}" }
   }

@@ -37,7 +37,8 @@ test "s opens its form on every screen, and is listed under ?" {
   var director = Director.new(rehearsed())
   screen = director.press("{each(1..=4)}s")
   expect screen.contains("Shift the later cues") and screen.contains("-1:30 for earlier")
-  expect director.press("4:00\r1:30{escape}?").contains("s shifts every cue")
+  _ = director.press("4:00\r1:30{escape}")
+  expect director.press("?").contains("s shifts every cue")
   expect director.app.play() == rehearsed()
 }
 
@@ -87,7 +88,8 @@ test "a shift that's refused keeps its form open, says why and changes nothing" 
   var director = Director.new(rehearsed())
   expect director.press("s{from}\r{amount}\r").contains(reason)
   expect director.app.form is not none and director.app.play() == rehearsed()
-  expect director.press("{escape}u").contains("There's nothing to undo.")
+  _ = director.press(escape)
+  expect director.press("u").contains("There's nothing to undo.")
 }
 
 test "the last cue can go to the last second" {

@@ -16,6 +16,11 @@ import ./wording
 const rows_for_moves = 3
 
 pub fn show(edit app: App) {
+  // No widget gets a key with Alt, apart from the one that rubs out a word of a form.
+  ui.intercept_keys(event => {
+    event is :key(key, mods) and mods.has_alt and not (key is :backspace and app.form is not none)
+  })
+
   // A notice stays until the next key.
   ui.intercept_keys(_ => {
     app.notice.clear()

@@ -112,6 +112,7 @@ test "whatever is pressed, the screen draws, the plan is settled and undo leads 
     expect Plan.new(play).play == play
   }
 
-  _ = director.press(escape.repeat(3) + "u".repeat(director.app.past.size))
+  for _ in 0..3 { _ = director.press(escape) }
+  _ = director.press("u".repeat(director.app.past.size))
   expect director.app.play() == start
 }
