@@ -583,3 +583,54 @@ test "wherever it's pressed, a key with Alt does nothing but edit a form's line"
     }
   })
 }
+
+// Types the keys, and returns the screen's words on one line, so that a notice can wrap anywhere.
+fn told(process: HostProcess, keys: Str) -> Text { tap(process, keys).words().list().join(" ") }
+
+fn anns_plot() -> Text { plot("actor-ann") else panic("it was saved") }
+
+test "a copy whose edition line has come to name it goes to plots/old/" with scenarios {
+  with_queen(() => {
+    process = opened("Queen")
+    press(process, "p", "Saved 3 plots")
+    understudys = anns_plot().replace("Ann", "Di").replace("ann", "di")
+    for note in ["Mind the step\n", "Bring pins\n"] {
+      write_file("show/plots/actor-di.txt", understudys + note)
+      notice = told(process, "p")
+      expect plot("old/actor-di") == understudys + "Mind the step\n" and plot("actor-di") is none
+      expect notice.contains("Moved 1 file to plots/old/.")
+    }
+
+    expect plot("old/actor-di-2") == understudys + "Bring pins\n"
+    expect quit(process).is_empty()
+  })
+}
+
+test "a note in a plot is saved over, and a plot under an old name goes to plots/old/"
+    with scenarios {
+  with_queen(() => {
+    process = opened("Queen")
+    press(process, "p", "Saved 3 plots")
+    original = anns_plot()
+    write_file("show/plots/actor-ann.txt", original.replace("Start as", "Mind the step\nStart as"))
+    expect not told(process, "p").contains("plots/old/")
+    expect anns_plot() == original and plot("old/actor-ann") is none
+
+    expect told(process, "4ea\rp").contains("Moved 1 file to plots/old/.")
+    expect plot("old/actor-ann") == original and plot("actor-ann") is none
+  })
+}
+
+test "a plot that can't be moved stays, and is still out of date" with scenarios {
+  with_queen(() => {
+    process = opened("Queen")
+    press(process, "p", "Saved 3 plots")
+    original = anns_plot()
+    write_file("show/plots/old", "Not a folder")
+
+    notice = told(process, "4ea\rp")
+    expect anns_plot() == original and plot("actor-anna") is not none
+    expect notice.contains("actor-ann.txt couldn't be moved to plots/old/")
+    expect told(process, "1").contains("p saves plots") and quit(process) == [out_of_date]
+  })
+}
