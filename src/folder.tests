@@ -108,3 +108,65 @@ test "a plot that's cut short anywhere is out of date, and isn't taken for a cop
   save_plots("show", sheets)
   expect has_plots("show", sheets) and not has_outdated_plots("show", sheets)
 }
+
+// What's done to a plot before it's saved under some name.
+type Handling = untouched | signed_with_its_name
+
+type Filing { source: Few, target: Few, handling: Handling, is_in_old: Bool }
+
+// Somebody leaves files in plots/, the company changes, and p is pressed on a disk that may fail.
+type Round { filings: [Filing; 3], company: Company, failing_change: u8? }
+
+// Returns the file, and the name that its edition line gives, if that can be read.
+fn handled(sheet: Sheet, handling: Handling, name: Str, note: Str) -> (List<u8>, Text?) {
+  text = "{note}\n{sheet.text}"
+  match handling {
+    :untouched => (text.into_bytes(), sheet.file_name)
+    :signed_with_its_name => (text.replace(sheet.file_name, name).into_bytes(), name)
+  }
+}
+
+fn files_in(folder: Path) -> Map<Text, List<u8>> {
+  entries = io.list(folder) catch io.Error { reason: :missing, .. } { [] }
+  files = entries.filter(entry => entry.stat.kind is :file)
+  Map.of_pairs(files.map(file => (file.name, io.read("{folder}/{file.name}"))))
+}
+
+test "saving destroys no file but a plot that it replaces, whose edition line names that file" (
+  rounds: [Round; 3],
+) {
+  set_time_limit(120s)
+  sources = sheets_of([true; 4])
+  var signed = Map<List<u8>, Text?>()
+  for number, round in rounds {
+    for index, filing in round.filings {
+      name = file_names[filing.target % file_names.size]
+      source = sources[filing.source % sources.size]
+      (contents, signature) = handled(source, filing.handling, name, "Note {number}.{index}")
+      signed[contents] = signature
+      Fs.write_file("show/plots/{if filing.is_in_old { "old/" } else { "" }}{name}", contents)
+    }
+
+    sheets = sheets_of(round.company)
+    for sheet in sheets { signed[copy sheet.text.bytes] = sheet.file_name }
+    (before, old_before) = (files_in("show/plots"), files_in("show/plots/old"))
+    if round.failing_change is some(count) { Fs.failing_changes = [Int(count) % 32] }
+    save_plots("show", sheets) catch _ {}
+    Fs.failing_changes = []
+
+    (after, old_after) = (files_in("show/plots"), files_in("show/plots/old"))
+    expect old_before.all((name, contents) => old_after.get(name) == contents)
+    arrived = old_after.filter_map((name, contents) => {
+      if old_before.has(name) { none } else { copy contents }
+    })
+
+    for name, contents in before {
+      is_own = signed.get(contents) == some(some(name))
+      if is_own and sheets.any(sheet => sheet.file_name == name) {
+        expect after.has(name) and not arrived.has(contents)
+      } else {
+        expect (after.get(name) == contents) != arrived.has(contents)
+      }
+    }
+  }
+}

@@ -13,6 +13,11 @@ import ./keyboard
 import ./play { Refusal }
 import ./view
 
+// No file is ever removed, or replaced by a rename. These are the only ways to change one.
+claim never uses files except [
+  files.read, io.lock, io.make_folders, io.rename_new, io.save, io.update,
+]
+
 // Gives a play's many roles to a few actors. The play is kept in FOLDER.
 data Options { folder: cli.File }
 
