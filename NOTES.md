@@ -24,6 +24,7 @@ None.
 15. A refused shift changes nothing.
 16. One `u` undoes a whole shift.
 17. No key pressed with Alt closes a form or changes the play.
+18. `p` destroys no file, except a plot that it replaces and whose edition line names that file.
 
 ## Other rules
 - Approval is of one lane at a time.
@@ -100,9 +101,11 @@ None.
   time, and gives each the first helper who's free. A delivery's time is the first moment that it
   can be picked up, and it's booked even if its change is too short with help. It says how many of
   each it booked, but leaves out the deliveries if the play has no costume to bring.
-- Saving the plots replaces the earlier ones, and removes those of people who have left or been
-  renamed, wherever a note was typed in them, so long as the edition line can still be read. It
-  removes no other file. The saved plots don't change until they're saved again.
+- Saving the plots replaces the earlier ones, and moves those of people who have left or been
+  renamed to plots/old/, wherever a note was typed in them, so long as the edition line can still be
+  read. The saved plots don't change until they're saved again.
+- What's in plots/old/ never counts as out-of-date plots. A plot that couldn't be moved there does,
+  and the others are saved all the same.
 - A copy of a plot is known by its edition line, which names the original. If somebody's plot needs
   a copy's name, the copy stays, the other plots are saved, and the notice says to rename it. A file
   with a plot's name and no edition line counts as that plot. The wardrobe's is wardrobe.txt.

@@ -34,12 +34,23 @@ cover more.
 On any screen, `p` saves the plots as text files in the folder's plots/, `t` sets the title and the
 time to cross backstage, `s` shifts the later cues, `u` undoes, `?` lists the keys and `q` quits.
 Each edit is saved at once in the folder's play.json. If the saved plots aren't what `p` would save
-now, quitting says so in a line on standard error. Saving replaces the plots, as each one says, so
-keep notes in a copy under another name. Saving leaves a copy alone, unless it has the file name of
-somebody's plot and its last line, which gives the edition, is gone or can't be read.
+now, quitting says so in a line on standard error.
 
 Alt-Backspace rubs out a word in a form, and other keys do nothing with Alt. A terminal sends Alt as
 Esc, so Esc and another key in the same instant, about a twentieth of a second, count as Alt.
+
+## Saved plots and your notes
+A plot's last line gives its edition and its file name. A file whose edition line names that very
+file is replaced by `p`, notes and all, so keep notes in a copy under another name. If it's nobody's
+plot now, it's moved unchanged to plots/old/, and the notice says how many went there. Nothing there
+is ever replaced or removed, so a name that's taken gets a number. A file that can't be moved stays,
+and the notice says so.
+
+Saving leaves any other file alone, unless it has the file name of somebody's plot and its edition
+line is gone or can't be read.
+
+Plots can't be saved through a link: neither a plot that's a link, nor a plots/ that leads out of
+the play's folder.
 
 ## When a scene runs long or short
 Press `s`, and give a time in the play, such as `12:00`, and an amount: `1:30` or `+1:30` for later,

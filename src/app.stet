@@ -167,7 +167,6 @@ pub fn App.has_saved_plots(self) -> Bool {
 }
 
 pub fn App.note_plots_saved(edit self) {
-  @saved_sheets = @sheets
   @say("Saved {@sheets.value.size.with_noun("plot", "plots")} in plots/.")
 
   unapproved = @play().actors.count(actor => not actor.is_approved)

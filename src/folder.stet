@@ -81,15 +81,33 @@ pub data CopyInTheWay { file_name: Text }
 
 CopyInTheWay is Shown {
   fn text(self) -> Text {
-    "{@file_name} is a copy of another plot. Rename it, and press p again."
+    "{@file_name} is a copy of another plot. Rename it, and press p again"
   }
 }
 
-// The plots of people who have left or been renamed are removed, so that nobody works from one. If
-// somebody's copy has a sheet's name, it's left alone, and this fails after saving the others.
-pub fn save_plots(folder: Path, sheets: [Sheet]) {
+// What came of moving files to plots/old/: how many went, which stayed, and why the last one did.
+pub data Tidying { moved: Size = 0, stuck: List<Text> = [], reason: Text = "" }
+
+// Returns the sentences for the notice, if there's anything to say.
+pub fn Tidying.report(self) -> List<Text> {
+  var said = List<Text>()
+  if @moved > 0 {
+    said.push("Moved {@moved.with_noun("file", "files")} to plots/old/.")
+  }
+
+  if not @stuck.is_empty() {
+    said.push("{@stuck.join(", ")} couldn't be moved to plots/old/: {@reason}.")
+  }
+
+  said
+}
+
+// The plots of people who have left or been renamed go to plots/old/, so that nobody works from
+// one. If somebody's copy has a sheet's name, it's left alone, and this fails after saving the
+// others. `tidying` tells of the moves even if this fails.
+pub fn save_plots(folder: Path, sheets: [Sheet], edit tidying: Tidying) {
   io.make_folders("{folder}/plots")
-  for name in leftover_plots(folder, sheets) { io.remove("{folder}/plots/{name}") }
+  for name in leftover_plots(folder, sheets) { move_to_old(folder, name, edit tidying) }
 
   var in_the_way: Text? = none
   for sheet in sheets {
@@ -101,6 +119,36 @@ pub fn save_plots(folder: Path, sheets: [Sheet]) {
   }
 
   if in_the_way is some(file_name) { fail CopyInTheWay { file_name } }
+}
+
+fn move_to_old(folder: Path, name: Str, edit tidying: Tidying) {
+  {
+    io.make_folders("{folder}/plots/old")
+    _ = under_free_name(name.trim_suffix(".txt"), "txt", free => {
+      io.rename_new("{folder}/plots/{name}", "{folder}/plots/old/{free}")
+    })
+  } catch e {
+    tidying.stuck.push(name)
+    tidying.reason = "{e.reason}"
+    return
+  }
+
+  tidying.moved += 1
+}
+
+// Calls `create` with a name, and then with numbered ones while it finds them taken. Returns the
+// name that was free.
+fn under_free_name(stem: Str, extension: Str, create: fn(Str) fails io.Error) -> Text {
+  var name = "{stem}.{extension}", number = 1
+  loop {
+    create(name) catch io.Error { reason: :exists, .. } {
+      number += 1
+      name = "{stem}-{number}.{extension}"
+      continue
+    }
+
+    return name
+  }
 }
 
 fn is_copy(folder: Path, name: Str) -> Bool {

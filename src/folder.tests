@@ -34,6 +34,11 @@ fn sheets_of(company: Company) -> List<Sheet> {
   plots.sheets(Plan.new(Play { actors }))
 }
 
+fn save(sheets: [Sheet]) {
+  var tidying = Tidying {}
+  save_plots("show", sheets, edit tidying)
+}
+
 fn annotated(text: Str, spot: Spot, file_name: Str) -> Text {
   match spot {
     :top => "Mind the step\n{text}"
@@ -55,7 +60,7 @@ test "saving takes a note only from a plot that said it would, and never from a 
   notes: [Note; 2],
 ) {
   earlier = sheets_of(first)
-  save_plots("show", earlier)
+  save(earlier)
 
   var copies = Map<Text, Text>()
   for note in notes {
@@ -73,7 +78,7 @@ test "saving takes a note only from a plot that said it would, and never from a 
 
   later = sheets_of(second)
   var is_refused = false
-  save_plots("show", later) catch _ { is_refused = true }
+  save(later) catch _ { is_refused = true }
 
   expect is_refused == later.any(sheet => copies.has(sheet.file_name))
   for name, text in copies { expect io.read_text("show/plots/{name}") == text }
@@ -81,20 +86,20 @@ test "saving takes a note only from a plot that said it would, and never from a 
     expect io.read_text("show/plots/{sheet.file_name}") == sheet.text
   }
 
-  for name in io.list_names("show/plots") {
+  for name in files_in("show/plots").keys() {
     expect copies.has(name) or later.any(sheet => sheet.file_name == name)
   }
 }
 
-test "the plot of someone who has left is out of date and is removed, wherever a note is in it" {
+test "the plot of someone who has left is out of date and is moved, wherever a note is in it" {
   (earlier, later) = (sheets_of([true, false, true, false]), sheets_of([false, false, true, false]))
-  save_plots("show", later)
+  save(later)
   text = annotated(earlier[0].text, each(Spot.all), "actor-ann.txt")
   io.save("show/plots/actor-ann.txt", text)
   io.save("show/plots/actor-ann-notes.txt", text)
   expect has_outdated_plots("show", later)
 
-  save_plots("show", later)
+  save(later)
   expect not io.exists("show/plots/actor-ann.txt") and not has_outdated_plots("show", later)
   expect io.read_text("show/plots/actor-ann-notes.txt") == text
 }
@@ -105,7 +110,7 @@ test "a plot that's cut short anywhere is out of date, and isn't taken for a cop
   io.save("show/plots/actor-ann.txt", sheets[0].text.first_bytes(each(0..sheets[0].text.size)))
   expect has_outdated_plots("show", sheets)
 
-  save_plots("show", sheets)
+  save(sheets)
   expect has_plots("show", sheets) and not has_outdated_plots("show", sheets)
 }
 
@@ -151,7 +156,8 @@ test "saving destroys no file but a plot that it replaces, whose edition line na
     for sheet in sheets { signed[copy sheet.text.bytes] = sheet.file_name }
     (before, old_before) = (files_in("show/plots"), files_in("show/plots/old"))
     if round.failing_change is some(count) { Fs.failing_changes = [Int(count) % 32] }
-    save_plots("show", sheets) catch _ {}
+    var tidying = Tidying {}
+    save_plots("show", sheets, edit tidying) catch _ {}
     Fs.failing_changes = []
 
     (after, old_after) = (files_in("show/plots"), files_in("show/plots/old"))
@@ -159,6 +165,10 @@ test "saving destroys no file but a plot that it replaces, whose edition line na
     arrived = old_after.filter_map((name, contents) => {
       if old_before.has(name) { none } else { copy contents }
     })
+
+    // A move whose sync fails isn't counted, though the file may have gone.
+    expect tidying.moved <= arrived.size <= tidying.moved + tidying.stuck.size
+    expect tidying.stuck.is_empty() or round.failing_change is not none
 
     for name, contents in before {
       is_own = signed.get(contents) == some(some(name))

@@ -15,7 +15,12 @@ import ./view
 
 // No file is ever removed, or replaced by a rename. These are the only ways to change one.
 claim never uses files except [
-  files.read, io.lock, io.make_folders, io.rename_new, io.save, io.update,
+  files.read,
+  io.lock,
+  io.make_folders,
+  io.rename_new,
+  io.save,
+  io.update,
 ]
 
 // Gives a play's many roles to a few actors. The play is kept in FOLDER.
@@ -71,11 +76,16 @@ fn save_plots_if_asked(path: Path, edit app: App) {
   if not replace(edit app.wants_plots_saved, false) { return }
 
   app.saved_sheets = none
-  folder.save_plots(path, app.sheets.value) catch e {
-    return app.say("The plots weren't all saved: {e}")
+  var tidying = folder.Tidying {}
+  {
+    folder.save_plots(path, app.sheets.value, edit tidying)
+    if tidying.stuck.is_empty() { app.saved_sheets = app.sheets }
+    app.note_plots_saved()
+  } catch e {
+    app.say("The plots weren't all saved: {e}.")
   }
 
-  app.note_plots_saved()
+  for sentence in tidying.report() { app.notice += " {sentence}" }
 }
 
 // This reads the folder, since the plots there may have changed since they were saved.

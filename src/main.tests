@@ -261,7 +261,7 @@ test "p saves a plot for everyone, and the screen knows whether they're current"
   })
 }
 
-test "the plot of someone who has left is removed, and other files aren't" with scenarios {
+test "the plot of someone who has left is moved, and other files aren't" with scenarios {
   with_sample(() => {
     process = opened()
     press(process, "p", "Saved 5 plots")
