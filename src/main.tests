@@ -2,8 +2,8 @@
 import json
 import extra/tui
 import server/scenarios {
-  HostProcess, becomes_true, power_loss, read_file, remove_file, run_command, set_disk_fault,
-  start_command, wait, write_file,
+  HostProcess, becomes_true, power_loss, read_file, read_file_bytes, remove_file, run_command,
+  set_disk_fault, start_command, wait, write_file,
 }
 import ./play { Play }
 import ./samples { Few, bob_goes_first, pat_crosses, queen_and_maid, two_changes }
@@ -632,5 +632,42 @@ test "a plot that can't be moved stays, and is still out of date" with scenarios
     expect anns_plot() == original and plot("actor-anna") is not none
     expect notice.contains("actor-ann.txt couldn't be moved to plots/old/")
     expect told(process, "1").contains("p saves plots") and quit(process) == [out_of_date]
+  })
+}
+
+test "a file with no edition line goes to plots/old/ when somebody's plot needs its name"
+    with scenarios {
+  is_utf16 = each(false, true)
+  with_queen(() => {
+    process = opened("Queen")
+    press(process, "p", "Saved 3 plots")
+    noted = (anns_plot().cut_text("Saving the plots").0) + "Mind the step\n"
+    notes = if is_utf16 {
+      samples.utf16(anns_plot() + "Mind the step\n")
+    } else {
+      noted.into_bytes()
+    }
+
+    write_file("show/plots/actor-di.txt", notes)
+
+    notice = told(process, "4nDi\rp")
+    expect read_file_bytes("show/plots/old/actor-di.txt") == notes
+    expect plot("actor-di")?.contains("Backstage plot for Di") == true
+    expect notice.contains("Saved 4 plots") and notice.contains("Moved 1 file to plots/old/.")
+    expect quit(process).is_empty()
+  })
+}
+
+test "a file with no edition line that can't be moved isn't saved over" with scenarios {
+  with_queen(() => {
+    process = opened("Queen")
+    write_file("show/plots/actor-ann.txt", "Mind the step\n")
+    write_file("show/plots/old", "Not a folder")
+
+    notice = told(process, "p")
+    expect plot("actor-ann") == "Mind the step\n" and plot("wardrobe") is not none
+    expect notice.contains("The plots weren't all saved")
+    expect notice.contains("actor-ann.txt couldn't be moved to plots/old/")
+    expect quit(process) == [out_of_date]
   })
 }

@@ -127,3 +127,10 @@ pub fn with_bob(take play: Play, king_exits: Seconds, side: Side) -> Play {
   play.roles.push(slow_role("Cook", "Bob", onstage(king_exits + 20, side, 600, :left)))
   play
 }
+
+// Returns ASCII text as an editor saves it in UTF-16.
+pub fn utf16(text: Str) -> List<u8> {
+  var bytes: List<u8> = [0xff, 0xfe]
+  for byte in text.bytes { bytes.put_le16(byte) }
+  bytes
+}
