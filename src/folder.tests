@@ -115,7 +115,7 @@ test "a plot that's cut short anywhere is out of date, and isn't taken for a cop
 }
 
 // What's done to a plot before it's saved under some name.
-type Handling = untouched | signed_with_its_name
+type Handling = untouched | signed_with_its_name | cut_short(u8) | reworded | in_utf16
 
 type Filing { source: Few, target: Few, handling: Handling, is_in_old: Bool }
 
@@ -128,6 +128,9 @@ fn handled(sheet: Sheet, handling: Handling, name: Str, note: Str) -> (List<u8>,
   match handling {
     :untouched => (text.into_bytes(), sheet.file_name)
     :signed_with_its_name => (text.replace(sheet.file_name, name).into_bytes(), name)
+    :cut_short(size) => (text.first_bytes(min(note.size + size, text.size - 2)).bytes, none)
+    :reworded => (text.replace("edition", "copy").into_bytes(), none)
+    :in_utf16 => (samples.utf16(text), none)
   }
 }
 
