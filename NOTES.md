@@ -107,7 +107,8 @@ None.
 - What's in plots/old/ never counts as out-of-date plots. A plot that couldn't be moved there does,
   and the others are saved all the same.
 - A copy of a plot is known by its edition line, which names the original. If somebody's plot needs
-  a copy's name, the copy stays, the other plots are saved, and the notice says to rename it. A file
-  with a plot's name and no edition line counts as that plot. The wardrobe's is wardrobe.txt.
+  a copy's name, the copy stays, the other plots are saved, and the notice says to rename it. So does
+  a file with no edition line that can't be moved out of the way. Until it's moved, such a file
+  counts as an out-of-date plot. The wardrobe's is wardrobe.txt.
 - The warning of out-of-date plots is also given after Ctrl-C or a signal, and if a plot has been
   typed in or is missing from the set. If they can't be read, it says that they may be out of date.

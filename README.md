@@ -41,13 +41,13 @@ Esc, so Esc and another key in the same instant, about a twentieth of a second, 
 
 ## Saved plots and your notes
 A plot's last line gives its edition and its file name. A file whose edition line names that very
-file is replaced by `p`, notes and all, so keep notes in a copy under another name. If it's nobody's
-plot now, it's moved unchanged to plots/old/, and the notice says how many went there. Nothing there
-is ever replaced or removed, so a name that's taken gets a number. A file that can't be moved stays,
-and the notice says so.
+file is replaced by `p`, notes and all, so keep notes in a copy under another name. `p` destroys no
+other file. It moves two kinds, unchanged, to plots/old/, and the notice says how many went there:
+- One whose edition line names it, but that's nobody's plot now.
+- One that has the name of somebody's plot, and no edition line that can be read.
 
-Saving leaves any other file alone, unless it has the file name of somebody's plot and its edition
-line is gone or can't be read.
+Nothing there is ever replaced or removed, so a name that's taken gets a number. A file that can't
+be moved stays, and the notice says so.
 
 Plots can't be saved through a link: neither a plot that's a link, nor a plots/ that leads out of
 the play's folder.

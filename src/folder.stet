@@ -77,11 +77,17 @@ pub fn has_outdated_plots(folder: Path, sheets: [Sheet]) -> Bool {
   has_any and not has_plots(folder, sheets)
 }
 
-pub data CopyInTheWay { file_name: Text }
+// A file that has a sheet's name, and mustn't be saved over.
+pub table Obstacle | description: Str {
+  another_plot     | "is a copy of another plot"
+  unsigned         | "has no edition line"
+}
 
-CopyInTheWay is Shown {
+pub data InTheWay { file_name: Text, obstacle: Obstacle }
+
+InTheWay is Shown {
   fn text(self) -> Text {
-    "{@file_name} is a copy of another plot. Rename it, and press p again"
+    "{@file_name} {@obstacle.description}. Rename it, and press p again"
   }
 }
 
@@ -103,25 +109,28 @@ pub fn Tidying.report(self) -> List<Text> {
 }
 
 // The plots of people who have left or been renamed go to plots/old/, so that nobody works from
-// one. If somebody's copy has a sheet's name, it's left alone, and this fails after saving the
-// others. `tidying` tells of the moves even if this fails.
+// one. So does a file with a sheet's name and no edition line. If that can't be moved, or a copy
+// has the name, it's left alone, and this fails after saving the others. `tidying` tells of the
+// moves even if this fails.
 pub fn save_plots(folder: Path, sheets: [Sheet], edit tidying: Tidying) {
   io.make_folders("{folder}/plots")
-  for name in leftover_plots(folder, sheets) { move_to_old(folder, name, edit tidying) }
+  for name in leftover_plots(folder, sheets) { _ = move_to_old(folder, name, edit tidying) }
 
-  var in_the_way: Text? = none
-  for sheet in sheets {
-    if is_copy(folder, sheet.file_name) {
-      in_the_way = sheet.file_name
+  var in_the_way: InTheWay? = none
+  for Sheet { file_name, text } in sheets {
+    if obstacle_at(folder, file_name) is some(obstacle)
+        and (obstacle is :another_plot or not move_to_old(folder, file_name, edit tidying)) {
+      in_the_way = InTheWay { file_name, obstacle }
     } else {
-      io.save("{folder}/plots/{sheet.file_name}", sheet.text)
+      io.save("{folder}/plots/{file_name}", text)
     }
   }
 
-  if in_the_way is some(file_name) { fail CopyInTheWay { file_name } }
+  if in_the_way is some(failure) { fail failure }
 }
 
-fn move_to_old(folder: Path, name: Str, edit tidying: Tidying) {
+// Returns false if the file couldn't be moved.
+fn move_to_old(folder: Path, name: Str, edit tidying: Tidying) -> Bool {
   {
     io.make_folders("{folder}/plots/old")
     _ = under_free_name(name.trim_suffix(".txt"), "txt", free => {
@@ -130,10 +139,11 @@ fn move_to_old(folder: Path, name: Str, edit tidying: Tidying) {
   } catch e {
     tidying.stuck.push(name)
     tidying.reason = "{e.reason}"
-    return
+    return false
   }
 
   tidying.moved += 1
+  true
 }
 
 // Calls `create` with a name, and then with numbered ones while it finds them taken. Returns the
@@ -151,12 +161,16 @@ fn under_free_name(stem: Str, extension: Str, create: fn(Str) fails io.Error) ->
   }
 }
 
-fn is_copy(folder: Path, name: Str) -> Bool {
-  contents = io.read("{folder}/plots/{name}") catch io.Error { reason: :missing, .. } {
-    return false
+// Returns none if the name is free, or has the plot that the edition line names.
+fn obstacle_at(folder: Path, name: Str) -> Obstacle? {
+  path: Path = "{folder}/plots/{name}"
+  contents = io.read(path) catch io.Error { reason: :missing, .. } { return none }
+  if plots.signed_name(contents) is some(signed) {
+    return if signed == name { none } else { :another_plot }
   }
 
-  plots.signed_name(contents) is some(signed) and signed != name
+  // A link is left for the save to refuse.
+  if io.stat_no_follow(path)?.kind == :link { none } else { :unsigned }
 }
 
 fn leftover_plots(folder: Path, sheets: [Sheet]) -> List<Text> {

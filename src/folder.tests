@@ -1,3 +1,4 @@
+import file_details
 import system { FakeDisk }
 import ./play { Actor }
 import ./samples { Few }
@@ -182,4 +183,12 @@ test "saving destroys no file but a plot that it replaces, whose edition line na
       }
     }
   }
+}
+
+test "a link with a plot's name is neither moved nor saved through" {
+  Fs.write_file("show/plots/notes.txt", "Mind the step\n")
+  file_details.make_symlink("notes.txt", "show/plots/wardrobe.txt")
+  expect save(sheets_of([false; 4])) fails io.Error { reason: :denied, .. }
+  expect io.read_text("show/plots/wardrobe.txt") == "Mind the step\n"
+  expect not io.exists("show/plots/old")
 }
