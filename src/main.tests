@@ -671,3 +671,57 @@ test "a file with no edition line that can't be moved isn't saved over" with sce
     expect quit(process) == [out_of_date]
   })
 }
+
+// Returns what something else has put in play.json.
+fn retitle_from_outside(title: Str) -> Text {
+  theirs = json.encode(Play { ..saved(), title })
+  write_file("show/play.json", theirs)
+  theirs
+}
+
+fn unsaved(name: Str) -> Play? { json.decode<Play>(try read_file("show/{name}.json")) }
+
+test "edits that can't be saved are written beside play.json, and each opening says so"
+    with scenarios {
+  with_queen(() => {
+    first = opened("Queen")
+    theirs = retitle_from_outside("Retitled at home")
+    press(first, "s4:00\r1:30\r", "NOT SAVED")
+    first.signal(:hup)
+    expect first.wait_for_exit(10s) == 129 and read_file("show/play.json") == theirs
+    shifted = unsaved("play-unsaved")
+    expect shifted?.roles[1].appearances[0].exit.time == 390
+
+    second = opened("play-unsaved.json")
+    _ = retitle_from_outside("Retitled again")
+    second.type_text("xq")
+    expect second.wait_for_exit(5s) == 1
+    expect last_words(second).size == 1 and last_words(second)[0].contains("play-unsaved-2.json")
+    expect unsaved("play-unsaved") == shifted and unsaved("play-unsaved-2")?.roles.size == 1
+
+    write_file("show/play.json", read_file("show/play-unsaved.json") else panic("it's there"))
+    remove_file("show/play-unsaved.json")
+    third = opened("play-unsaved-2.json")
+    expect tap(third, "\x1b[B").contains("6:30 R")
+  })
+}
+
+test "the play is saved as usual if play.json is moved aside just before quitting" with scenarios {
+  with_queen(() => {
+    process = opened("Queen")
+    _ = retitle_from_outside("Retitled at home")
+    press(process, "x", "NOT SAVED")
+    remove_file("show/play.json")
+    expect quit(process).is_empty()
+    expect saved().roles.size == 1 and unsaved("play-unsaved") is none
+  })
+}
+
+test "the unsaved edits are named even if play.json is damaged or gone" with scenarios {
+  is_gone = each(false, true)
+  with_saved("shopping list", () => {
+    write_file("show/play-unsaved.json", json.encode(Play {}))
+    if is_gone { remove_file("show/play.json") }
+    _ = opened("play-unsaved.json")
+  })
+}
