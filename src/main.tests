@@ -149,16 +149,27 @@ fn lengthen_crossing(process: HostProcess, edit play: Play) {
   press(process, "t\r\x15{play.crossing}\r", "crossing {times.format(play.crossing)}")
 }
 
-test "nobody else's play.json is saved over, and otherwise every edit is saved" (
+// Where the play goes if that many have gone unsaved before it.
+fn unsaved_path(count: Size) -> Text {
+  if count == 0 { "show/play-unsaved.json" } else { "show/play-unsaved-{count + 1}.json" }
+}
+
+test "nobody else's play.json is saved over, and however it's left, every edit is in a file" (
   happenings: [Happening; 6],
   is_new: Bool,
+  leaving: Leaving,
+  earlier_count: Few,
 ) with scenarios {
   set_time_limit(120s)
   scenarios.run(main, autostart: false, () => {
     var play = if is_new { Play {} } else { two_changes(120, :left, 200) }
     if not is_new { write_file("show/play.json", json.encode(play)) }
+    earlier = List.filled_by(earlier_count % 3, unsaved_path)
+    for path in earlier { write_file(path, path) }
+
     process = start_command("show", has_terminal: true)
     expect shows(process, play.title)
+    expect screen(process).contains("play-unsaved") == not earlier.is_empty()
     if is_new { press(process, "\r\r", "0/0 cast") }
 
     // `versions` has what the program has read or written, and `theirs` what's there in its place.
@@ -206,10 +217,16 @@ test "nobody else's play.json is saved over, and otherwise every edit is saved" 
       expect screen(process).contains("NOT SAVED") == is_owed_a_save
     }
 
-    process.type_text("q")
-    expect process.wait_for_exit(5s) == if is_owed_a_save { 1 } else { 0 }
-    expect process.terminal_output().contains(`"crossing": ` + "{play.crossing}") == is_owed_a_save
+    expect leave(process, leaving)
+      == if is_owed_a_save and not leaving.is_signal { 1 } else { leaving.code }
     if theirs is not none { expect read_file("show/play.json") == theirs }
+
+    path = unsaved_path(earlier.size)
+    expect read_file(path).map(text => json.decode<Play>(text))
+      == if is_owed_a_save { play } else { none }
+    expect last_words(process).any(line => line.contains(path)) == is_owed_a_save
+    expect not process.terminal_output().contains(`"crossing": `)
+    expect earlier.all(each => read_file(each) == each)
   })
 }
 
@@ -343,7 +360,30 @@ type Event =
   | deleted_the_plots
   | copied_a_plot(Few)
 
-type Leaving = by_q | by_ctrl_c | by_signal
+table Leaving     | code: Int | is_signal: Bool {
+  by_q            | 0         | false
+  by_ctrl_c       | 130       | false
+  by_end_of_input | 130       | false
+  by_sighup       | 129       | true
+  by_sigint       | 130       | true
+  by_sigquit      | 131       | true
+  by_sigterm      | 143       | true
+}
+
+// Returns the exit code.
+fn leave(process: HostProcess, leaving: Leaving) -> Int? {
+  match leaving {
+    :by_q => process.type_text("q")
+    :by_ctrl_c => process.type_text("\x03")
+    :by_end_of_input => process.close_input()
+    :by_sighup => process.signal(:hup)
+    :by_sigint => process.signal(:int)
+    :by_sigquit => process.signal(:quit)
+    :by_sigterm => process.signal(:term)
+  }
+
+  process.wait_for_exit(10s)
+}
 
 const company: List<Str> = ["actor-ann", "actor-bob", "helper-pat", "helper-sam", "wardrobe"]
 
@@ -394,19 +434,7 @@ test "however the program is left, it warns just when there are plots that p wou
     for event in events { undergo(edit process, event) }
 
     before = companys_plots()
-    match leaving {
-      :by_q => process.type_text("q")
-      :by_ctrl_c => process.type_text("\x03")
-      :by_signal => process.signal(:term)
-    }
-
-    code = process.wait_for_exit(10s)
-    expect code == match leaving {
-      :by_q => 0
-      :by_ctrl_c => 130
-      :by_signal => 143
-    }
-
+    expect leave(process, leaving) == leaving.code
     expect companys_plots() == before
 
     press(opened(), "p", "in plots/.")
