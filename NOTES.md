@@ -1,7 +1,9 @@
 # Notes
 
 ## Open questions
-None.
+- Should quitting also keep edits that were saved, but that something else has since overwritten in
+  play.json? For now it doesn't, unless there's been another edit: the outside version may well
+  include them, and the ticket keeps the exit codes and speaks only of a play that can't be saved.
 
 ## Rules that must always hold
 1. Two roles that are onstage together are never approved for one actor.
@@ -25,6 +27,8 @@ None.
 16. One `u` undoes a whole shift.
 17. No key pressed with Alt closes a form or changes the play.
 18. `p` destroys no file, except a plot that it replaces and whose edition line names that file.
+19. However the director quits, their edits are in a file in the play's folder, if one can be
+    written there.
 
 ## Other rules
 - Approval is of one lane at a time.
@@ -93,8 +97,11 @@ None.
 - Undo goes back as far as when the program was started.
 - Only one copy of the program can have a play open. If something else changes play.json meanwhile,
   saving fails until that file is moved aside. To carry on from it instead, quit and start again.
-- If saving fails, the screen says so and it's tried again. If it still fails at the end, the play
-  is printed, and the exit code is 1.
+- If saving fails, the screen says so and it's tried again. If it still fails at the end, the exit
+  code is 1, or the signal's if one ended the program. No signal cuts that last try short, but after
+  one it has five seconds.
+- Opening a play names each play-unsaved*.json in its folder until the first key, even if play.json
+  is missing or is refused. The program never replaces or removes one.
 - A file's approvals and bookings are checked as it's opened. An approval that doesn't hold is
   dropped, and a booking is treated as after an edit.
 - Booking all the helpers takes the needed changes and then the needed deliveries, each in order of

@@ -39,6 +39,13 @@ now, quitting says so in a line on standard error.
 Alt-Backspace rubs out a word in a form, and other keys do nothing with Alt. A terminal sends Alt as
 Esc, so Esc and another key in the same instant, about a twentieth of a second, count as Alt.
 
+## If the play can't be saved
+The screen says NOT SAVED, and saving is tried again. If it still fails when the program ends, by
+`q`, Ctrl-C, a closed terminal, SIGHUP, SIGINT, SIGQUIT or SIGTERM, the play is written beside
+play.json as play-unsaved.json, with a number if that name is taken. The message on quitting names
+the file, and so does each opening of the play. Rename it to play.json to carry on from it. Only if
+it can't be written either is the play printed.
+
 ## Saved plots and your notes
 A plot's last line gives its edition and its file name. A file whose edition line names that very
 file is replaced by `p`, notes and all, so keep notes in a copy under another name. `p` destroys no
@@ -126,8 +133,11 @@ second. Such a lane can never be approved.
 - Any other change is proved to keep its helper if it would fit whichever tied role the actor is
   taken to change from or into. A tie later in the play casts no doubt on a change's usual wing.
 
-src/rules.stet has the exact wording, and src/plan.stet, src/bookings.stet, src/shift.stet and
-src/shifting.stet have the claims.
+The program has no call that removes a file, or that renames one over another. Which files it saves
+over is only tested.
+
+src/rules.stet has the exact wording, and src/plan.stet, src/bookings.stet, src/shift.stet,
+src/shifting.stet and src/main.stet have the claims.
 
 ## What's checked as it runs
 The search for a helper's timetable isn't proved. Each booking that it proposes is checked against
@@ -165,4 +175,5 @@ Examples and random keys test the rest: that a form or a key makes the edit that
 names and entrances are refused, the screens, and reading and saving the files, including through a
 full disk, a power cut or something else changing play.json. They also test the warning of
 out-of-date plots, and that a copy of a plot survives saving. Every key is tried with Alt on every
-screen.
+screen. That `p` loses no file is tried on random folders and a failing disk, and that unsaved edits
+reach a file is tried for each way of leaving.

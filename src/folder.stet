@@ -49,6 +49,18 @@ pub fn PlayFile.save(edit self, folder: Path, plan: Plan) {
   @own = [contents]
 }
 
+const unsaved_stem = "play-unsaved"
+
+// Keeps a play that can't be saved in a new file beside play.json, and returns that file's name.
+pub fn keep_unsaved(folder: Path, plan: Plan) -> Text {
+  contents = play_json(plan)
+  under_free_name(unsaved_stem, "json", name => io.save_new("{folder}/{name}", contents))
+}
+
+pub fn unsaved_names(folder: Path) -> List<Text> {
+  io.list_names(folder).filter(name => name.starts_with(unsaved_stem) and name.ends_with(".json"))
+}
+
 pub fn play_json(plan: Plan) -> Text { json.pretty(json.encode(plan.play)) + "\n" }
 
 // Returns whether plots/ holds just these sheets, apart from files that aren't this program's.

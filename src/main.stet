@@ -4,6 +4,7 @@
 import cli
 import io
 import screen_io { ScreenIo }
+import sockets
 import system
 import terminal
 import extra/term_ui as ui
@@ -20,6 +21,7 @@ claim never uses files except [
   io.make_folders,
   io.rename_new,
   io.save,
+  io.save_new,
   io.update,
 ]
 
@@ -47,9 +49,20 @@ fn occupy(path: Path) -> io.Lock {
   }
 }
 
+// Says which files have edits that couldn't be saved, if any do.
+fn unsaved_reminder(path: Path) -> Text? {
+  names = folder.unsaved_names(path) catch e {
+    return "Can't look for edits that weren't saved: {e}."
+  }
+
+  if names.is_empty() { none } else { "Edits that couldn't be saved are in {names.join(", ")}." }
+}
+
 fn load(path: Path) -> State {
+  reminder = unsaved_reminder(path)
   var file = PlayFile.new()
-  app = App.resume(file.load(path)) catch e {
+  var app = App.resume(file.load(path)) catch e {
+    if reminder is some(text) { Log.line("doubling: {system.unquoted_line(text)}") }
     fail match e {
       io.Error(error) => Failure { message: "can't read the play: {error}" }
       Refusal(refusal) => Failure {
@@ -58,6 +71,7 @@ fn load(path: Path) -> State {
     }
   }
 
+  if reminder is some(text) { app.say("{text} {app.notice}") }
   State { app, file }
 }
 
@@ -70,6 +84,23 @@ fn autosave(path: Path, edit state: State) {
 
   (state.tried, state.app.save_error) = (state.app.revision, none)
   state.file.save(path, state.app.plan.value) catch e { state.app.save_error = "{e}" }
+}
+
+// The last try, after which the terminal may be gone. So the play is printed only if no file can be
+// written.
+fn save_at_the_end(path: Path, edit state: State) {
+  if not state.is_unsaved() { return }
+
+  plan = state.app.plan.value
+  state.file.save(path, plan) catch e {
+    name = folder.keep_unsaved(path, plan) catch _ {
+      Console.print(folder.play_json(plan))
+      fail Failure { message: "can't save the play, so it's printed above: {e}" }
+    }
+
+    kept: Path = "{path}/{name}"
+    fail Failure { message: "can't save the play, so it's kept in {kept.display()}: {e}" }
+  }
 }
 
 fn save_plots_if_asked(path: Path, edit app: App) {
@@ -111,6 +142,27 @@ fn interact(path: Path, edit state: State) -> ui.Ending {
   }
 }
 
+// Takes over the terminal, and afterward sees that nothing is lost.
+fn work_on(path: Path, edit state: State) -> ui.Ending {
+  (ending, received) = terminal.full_screen(time_to_stop, screen => with ScreenIo = screen.io() {
+    interact(path, edit state)
+  }) catch e {
+    save_at_the_end(path, edit state)
+    fail Failure { message: "can't use the terminal: {e}" }
+  }
+
+  // This takes effect when main returns.
+  if received is some(signal) { Signals.exit_with_signal(signal) }
+
+  save_at_the_end(path, edit state) catch e {
+    warn_of_outdated_plots(path, state.app)
+    fail e
+  }
+
+  warn_of_outdated_plots(path, state.app)
+  ending
+}
+
 fn run(path: Path) -> ui.Ending {
   _lock = occupy(path)
   var state = load(path)
@@ -119,25 +171,8 @@ fn run(path: Path) -> ui.Ending {
   is_current = folder.has_plots(path, state.app.sheets.value) catch _ { false }
   if is_current { state.app.saved_sheets = state.app.sheets }
 
-  (ending, received) = terminal.full_screen(time_to_stop, screen => with ScreenIo = screen.io() {
-    interact(path, edit state)
-  }) catch e {
-    fail Failure { message: "can't use the terminal: {e}" }
-  }
-
-  // This takes effect when main returns.
-  if received is some(signal) { Signals.exit_with_signal(signal) }
-
-  if state.is_unsaved() {
-    state.file.save(path, state.app.plan.value) catch e {
-      Console.print(folder.play_json(state.app.plan.value))
-      warn_of_outdated_plots(path, state.app)
-      fail Failure { message: "can't save the play, so it's printed above: {e}" }
-    }
-  }
-
-  warn_of_outdated_plots(path, state.app)
-  ending
+  // A signal ends the screen, but one that comes after that mustn't cut the last save short.
+  sockets.ignore_signals([:hup, :int, :quit, :term], () => work_on(path, edit state))
 }
 
 fn main() -> u8 {

@@ -101,7 +101,7 @@ test "a save that fails is shown, and tried again" with scenarios {
   })
 }
 
-test "a play that can't be saved is printed at the end" with scenarios {
+test "a play that can't be saved in any file is printed at the end" with scenarios {
   with_sample(() => {
     process = opened()
     set_disk_fault(:full)
@@ -751,5 +751,19 @@ test "the unsaved edits are named even if play.json is damaged or gone" with sce
     write_file("show/play-unsaved.json", json.encode(Play {}))
     if is_gone { remove_file("show/play.json") }
     _ = opened("play-unsaved.json")
+  })
+}
+
+test "a terminal that's closed during the last try at saving doesn't cut it short" with scenarios {
+  quits_first = each(false, true)
+  with_queen(() => {
+    process = opened("Queen")
+    _ = retitle_from_outside("Retitled at home")
+    press(process, "x", "NOT SAVED")
+    set_disk_fault(:slow(1s))
+    if quits_first { process.type_text("q") } else { process.signal(:hup) }
+    wait(100ms)
+    process.signal(:hup)
+    expect process.wait_for_exit(10s) is not none and unsaved("play-unsaved")?.roles.size == 1
   })
 }
