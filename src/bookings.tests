@@ -1,9 +1,11 @@
+import random
 import ./drawn
 import ./edits
-import ./lanes
+import ./lanes { Gap }
 import ./model
 import ./plan { Plan }
 import ./play { Effort }
+import ./shift { Shift }
 import ./samples { Few, onstage, two_changes }
 
 const cook = Place { role: 1, number: 0 }
@@ -252,13 +254,38 @@ test "after an edit, a booking is dropped only if it has no room or would cost a
   }
 }
 
-// Whether the actor can't do without this booking, given the change's if that still fits.
+// Whether the actor hasn't time to change alone, or for a delivery, to fetch the costume too.
 fn is_needed(play: Play, chore: Chore) -> Bool {
-  lateness = model.lateness(play, chore.gap.from, chore.gap.to, false)
-  if chore.kind is :change { return lateness > 0 }
+  errand = if chore.kind is :delivery { 2 * play.crossing } else { 0 }
+  model.lateness(play, chore.gap.from, chore.gap.to, false) + errand > 0
+}
 
-  change = chores.change(chore.gap)
-  lateness + 2 * play.crossing > 0 or (change.can_use_help(play) and stands(play, change))
+// Whether this gap is in an approved lane, and has lost a delivery that neither fits nor is needed.
+fn must_fetch(draft: Play, play: Play, gap: Gap) -> Bool {
+  delivery = chores.delivery(gap) else return false
+  gap.actor(draft).is_approved
+    and helper_of(draft, delivery) is not none
+    and helper_of(play, delivery) is none
+    and not stands(draft, delivery)
+    and not is_needed(draft, delivery)
+}
+
+// A booking that fits is dropped just when its actor must fetch. One that's needed is dropped only
+// for those that fit or are needed too.
+fn check_what_is_dropped(draft: Play, play: Play) {
+  listed = helpable(play)
+  for chore in listed {
+    was = draft.booking(chore.id()) else continue
+    is_dropped = helper_of(play, chore) is none
+    if stands(draft, chore) { expect is_dropped == must_fetch(draft, play, chore.gap) }
+    if not (is_dropped and is_needed(draft, chore)) { continue }
+
+    rivals = listed.filter(other => {
+      helper_of(play, other) == was.helper and (stands(draft, other) or is_needed(draft, other))
+    })
+
+    expect not must_be_found(play, rivals + [chore])
+  }
 }
 
 test "no actor loses a helper that they need to a booking that neither fits nor is needed" (
@@ -273,19 +300,7 @@ test "no actor loses a helper that they need to a booking that neither fits nor 
       if longer is some(time) { role.costume.on = Effort { alone: 2 * time, helped: time } }
     }
 
-    play = copy Plan.new(draft).play
-    listed = helpable(play)
-    for chore in listed {
-      was = draft.booking(chore.id()) else continue
-      if helper_of(play, chore) is not none { continue }
-
-      expect not stands(draft, chore)
-      rivals = listed.filter(other => {
-        helper_of(play, other) == was.helper and (stands(draft, other) or is_needed(draft, other))
-      })
-
-      if is_needed(draft, chore) { expect not must_be_found(play, rivals + [chore]) }
-    }
+    check_what_is_dropped(draft, Plan.new(draft).play)
   }
 }
 
@@ -304,6 +319,57 @@ test "no lane loses its approval to its own booking that neither fits nor is nee
       for chore in chores.in_lane(play, actor.name).filter(chore => chore.gap.length() >= 0) {
         if not stands(draft, chore) and not is_needed(draft, chore) {
           without.set_booking(chore.id(), none)
+        }
+      }
+
+      expect not lanes.works(without, actor.name)
+    }
+  }
+}
+
+// Returns plays in which some actors change quickly, but have every helper that there's room for.
+// The lanes that worked are approved, and then a scene has run short or the crossing has grown.
+fn squeezed_plays(seed: u64, count: Size) -> List<Play> {
+  var rng = random.new(seed), made = List<Play>()
+  for plan in drawn.plans(seed, count) {
+    var play = Play { ..plan.play, crossing: rng.between(1, 4) }
+    for edit role in play.roles {
+      role.release_helpers()
+      if role.actor == "Bob" { continue }
+      (role.costume.on, role.costume.off) =
+        (Effort { alone: 3, helped: 2 }, Effort { alone: 0, helped: 0 })
+    }
+
+    for chore in helpable(play) {
+      _ = book(edit play, chore, if rng.chance(0.8) { "Pat" } else { "Sam" })
+    }
+
+    for edit actor in play.actors { actor.is_approved = true }
+    play = copy Plan.new(play).play
+    made.push(Play { ..play, crossing: play.crossing + rng.between(1, 2) })
+    made.push(Shift { from: rng.below(60), amount: -rng.between(1, 3) }.applied_to(play) catch _ {
+      continue
+    })
+  }
+
+  made
+}
+
+test "nobody loses an approval or a needed helper to a delivery that an actor can do without" (
+  seed: u64,
+) {
+  set_time_limit(120s)
+  for draft in squeezed_plays(seed, 30) {
+    play = copy Plan.new(draft).play
+    check_what_is_dropped(draft, play)
+    for index, actor in draft.actors {
+      if not actor.is_approved or play.actors[index].is_approved { continue }
+
+      // The lane wouldn't work if the actor did without help wherever a delivery has gone.
+      var without = copy play
+      for gap in lanes.gaps(play, actor.name) {
+        if draft.at(gap.to).delivery is not none and play.at(gap.to).delivery is none {
+          without.at(gap.to).help = none
         }
       }
 
