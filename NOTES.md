@@ -15,7 +15,8 @@
 7. Unasked, the program changes nothing that the director entered, apart from bookings and
    approvals.
 8. Each booking is for a real gap of its actor's lane, and lies in the time that its job has. One
-   that still fits keeps its helper.
+   that still fits keeps its helper, except for a change in an approved lane whose delivery is
+   dropped for no longer fitting, when its actor has time to fetch the costume and change alone.
 9. No booked change or delivery moves to another time or wing without the director being told.
 10. No lane loses its approval for the sake of a booking that no longer fits and that its actor can
     do without.
@@ -49,8 +50,8 @@
   starts no sooner than the actor's first entrance after taking the costume off, and arrives no
   later than the exit that begins the change. With none booked, the actor crosses and comes back
   before changing, but only for a change made alone.
-- A delivery is needed if the gap is too short to fetch and change alone, or if a helper is booked
-  for the change. Any helper may make it, and one can be booked even if it isn't needed.
+- A lane needs a delivery if the gap is too short to fetch and change alone, or if a helper is
+  booked for the change. Any helper may make it, and one can be booked even if it isn't needed.
 - A needed delivery that's lacking is a problem of its own, beside any that its change has. It's
   listed at the first moment that the costume can be picked up, and marked on its change's gap.
 - While a role is carried, each lane tells of that role's gaps, and of anything else that the role
@@ -64,9 +65,13 @@
 - A booking still fits if it suits its job and clashes with no other. Of two that clash, neither
   does.
 - After an edit, a booking that no longer fits is moved if its helper has room, and else dropped.
-  Needed deliveries, and changes that the actor can't make alone, come first. Within each kind,
-  those that can stay as they are go before those that have to move, and otherwise they go in order
-  of time.
+  Changes that the actor can't make alone come first, with deliveries whose actor hasn't time to
+  fetch and change alone, whether or not the change has a helper. Within each kind, those that can
+  stay as they are go before those that have to move, and otherwise they go in order of time.
+- A change that loses its helper with its delivery (rule 8) frees that time for the helper's other
+  bookings. The lane counts as approved even if the same shift or crossing breaks it elsewhere, but
+  not if its actor or a role was edited. The helper stays if the director took the delivery away, or
+  if the costume isn't in the wrong wing.
 - In an approved lane, a helped change that no longer fits is dropped if it's left with no delivery
   and the actor could fetch the costume and change alone. Moving it would cost the approval (rule
   10).
@@ -114,8 +119,8 @@
 - What's in plots/old/ never counts as out-of-date plots. A plot that couldn't be moved there does,
   and the others are saved all the same.
 - A copy of a plot is known by its edition line, which names the original. If somebody's plot needs
-  a copy's name, the copy stays, the other plots are saved, and the notice says to rename it. So does
-  a file with no edition line that can't be moved out of the way. Until it's moved, such a file
+  a copy's name, the copy stays, the other plots are saved, and the notice says to rename it. The
+  same goes for a file with no edition line that can't be moved. Until it's moved, such a file
   counts as an out-of-date plot. The wardrobe's is wardrobe.txt.
 - The warning of out-of-date plots is also given after Ctrl-C or a signal, and if a plot has been
   typed in or is missing from the set. If they can't be read, it says that they may be out of date.

@@ -80,6 +80,10 @@ A costume in the wrong wing is delivered by a helper while the actor is elsewher
 fetches it, which takes two crossings. A helped change always needs the delivery. A lane that lacks
 a needed delivery can't be approved, and that goes for plays saved by earlier versions too.
 
+When a helper's bookings no longer fit, a delivery gives way to needed jobs if its actor has time to
+fetch the costume and change alone. If it's dropped in an approved lane, its change loses its helper
+too, so that the actor can fetch it. The notice counts both.
+
 ## What's proved
 The program works out a *plan*: the play, with the bookings and approvals that hold. The rules here
 are proved of the plan. That the screens, the plots and play.json show it rightly is only tested.
@@ -104,8 +108,11 @@ The plan is worked out again when a play is opened, and after each edit or shift
 - A play is accepted if it passes the check on its names and each role's order of entrances.
 - What you entered is kept, apart from bookings and approvals. The step approves no lane by itself,
   and gives no job a new or a different helper.
-- A booking that still fits keeps its helper. If all of that helper's bookings fit, none of them
-  moves. If one doesn't, any of them may move, and which are moved or dropped is only tested.
+- A booking that still fits keeps its helper, with one exception. A change may lose its helper along
+  with a delivery that no longer fits, if its actor has time to fetch the costume and change alone,
+  and the lane was approved and hasn't been edited. That it then does is only tested.
+- If all of a helper's bookings fit, none of them moves. If one doesn't, any of them may move, and
+  which are moved or dropped is only tested.
 - An approved lane stays so exactly when it works with the bookings that are left. After an edit
   other than a shift, its actor and roles also have to be unchanged.
 
@@ -130,8 +137,9 @@ second. Such a lane can never be approved.
 - The rule on the wings of its bookings, and on when a delivery may start, isn't proved there.
 - Its deliveries, and a change for a tied entrance, aren't proved to keep their helpers. Nor is it
   proved that those helpers' other bookings don't move.
-- Any other change is proved to keep its helper if it would fit whichever tied role the actor is
-  taken to change from or into. A tie later in the play casts no doubt on a change's usual wing.
+- Any other change is proved to keep its helper, with the exception above, if it would fit whichever
+  tied role the actor is taken to change from or into. A tie later in the play casts no doubt on a
+  change's usual wing.
 
 The program has no call that removes a file, or that renames one over another. Which files it saves
 over is only tested.
@@ -159,6 +167,7 @@ These are tried on thousands of small random plays:
   made.
 - A booking takes the first second that's free, and moves others only if there's none.
 - No actor loses a helper that they need to a booking that no longer fits and isn't needed.
+- No lane loses its approval for want of a dropped delivery that its actor can do without.
 - Each lane is told of every meeting, gap and costume to bring, which problem it is and by how much,
   and shows a problem exactly when it can't be approved.
 - What a lane says of a carried role is what comes of putting it down there.

@@ -1,4 +1,6 @@
 # Reviews
+The owner has decided all ten cases below. Cases 1, 2, 3, 6, 7 and 8 have since been changed, and
+4, 5, 9 and 10 stay as they are.
 
 ## 2027-01-09, after shifting was added (b1b419e)
 No bug was found.

@@ -73,6 +73,10 @@ fn App.commit(edit self, take draft: Play) {
   claim if succeeds { rules.same_entries(old draft, @plan.play) }
   claim if succeeds { rules.adds_no_booking(old draft, @plan.play) }
   claim if succeeds { rules.keeps_what_fits(old draft, @plan.play) }
+  claim if succeeds {
+    rules.edited_lanes_keep_what_fits((old self).plan.play, old draft, @plan.play)
+  }
+
   claim if fails { identical(self, old self) }
 
   // No edit gets past the rule that a lane which has changed is approved again.

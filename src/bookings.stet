@@ -48,7 +48,8 @@ pub fn book_all(edit play: Play) {
 
 // Brings the bookings into line after an edit. Those that still fit go first, so an edit in one
 // lane never takes a helper from another. Next come those that an actor can't do without, and the
-// rest get the room that's left.
+// rest get the room that's left. An approved actor whose delivery is dropped changes alone, if that
+// leaves them time to fetch the costume.
 pub fn rebook(edit play: Play) {
   claim rules.only_bookings_differ(old play, play)
   claim rules.helpers_are_apart(play)
@@ -90,6 +91,59 @@ pub fn rebook(edit play: Play) {
     fitting_booking_is_listed(before, listed, id)
   }
 
+  refit_or_fetch(edit play, before, listed, misfits)
+  proof booked_in_real_gaps(before, play, listed)
+}
+
+// Finds room for the misfits. A helper who's then taken off a change, so that its actor can fetch
+// the costume, has more room, so the rest are placed afresh.
+fn refit_or_fetch(edit play: Play, before: Play, listed: [Chore], take misfits: List<Chore>) {
+  proved require every chore in listed { chore.is_in(before) }
+  proved require can_refit(before, play, listed, misfits)
+  claim is_rebooking(before, play, listed)
+
+  loop {
+    invariant can_refit(before, play, listed, misfits)
+
+    var refitted = copy play
+    refit_all(edit refitted, before, listed, misfits)
+    lost = lost_deliveries(refitted, before, listed)
+    if lost.is_empty() {
+      play = refitted
+      return
+    }
+
+    for delivery in lost {
+      invariant can_refit(before, play, listed, misfits)
+      invariant unbooks_nothing(play, refitted)
+
+      proof unneeded_delivery_can_go(before, delivery)
+      leave_to_fetch(edit play, before, listed, edit misfits, delivery.gap.to)
+    }
+  }
+}
+
+// Takes the helper off the change before this entrance, and gives up on its delivery.
+fn leave_to_fetch(
+  edit play: Play,
+  before: Play,
+  listed: [Chore],
+  edit misfits: List<Chore>,
+  place: Place,
+) {
+  proved require can_refit(before, play, listed, misfits)
+  proved require rules.has_spare_delivery(before, place)
+  proved require rules.booking(play, ChoreId { place, kind: :delivery }) is none
+  claim can_refit(before, play, listed, misfits) and unbooks_nothing(play, old play)
+
+  play.at(place).help = none
+  misfits.retain(chore => chore.gap.to != place)
+}
+
+fn refit_all(edit play: Play, before: Play, listed: [Chore], misfits: [Chore]) {
+  proved require can_refit(before, play, listed, misfits)
+  claim is_rebooking(before, play, listed) and unbooks_nothing(old play, play)
+
   needed = misfits.filter(chore => chore.is_needed(play))
   optional = misfits.filter(chore => not chore.is_needed(play))
   refit(edit play, before, listed, needed)
@@ -98,7 +152,42 @@ pub fn rebook(edit play: Play) {
   waiting = optional.filter(chore => would_cost_approval(play, chore))
   refit(edit play, before, listed, optional.filter(chore => not would_cost_approval(play, chore)))
   refit(edit play, before, listed, waiting.filter(chore => not would_cost_approval(play, chore)))
-  proof booked_in_real_gaps(before, play, listed)
+}
+
+// Returns the dropped deliveries whose changes have to lose their helpers too. It leaves out one
+// that has room once the helpers have been taken off the changes of the others.
+fn lost_deliveries(play: Play, before: Play, listed: [Chore]) -> List<Chore> {
+  claim every chore in result {
+    listed.has(chore) and strands_its_change(play, before, chore)
+  }
+
+  var dropped = listed.filter(chore => strands_its_change(play, before, chore))
+  dropped.sort_by(chore => (chore.can_use_help(play), chore.closes))
+
+  var lost = List<Chore>(), trial = copy play
+  for chore in dropped {
+    help = before.booking(chore.id()) else panic("a dropped delivery had a booking")
+
+    // The first has just been tried, and no room has been made since.
+    if lost.is_empty()
+        or not (chore.can_use_help(trial) and book_among(edit trial, listed, chore, help.helper)) {
+      trial.set_booking(chores.change(chore.gap).id(), none)
+      lost.push(chore)
+    }
+  }
+
+  lost
+}
+
+// Whether this is a dropped delivery in an approved lane, whose actor could fetch the costume if
+// the change had no helper.
+fn strands_its_change(play: Play, before: Play, chore: Chore) -> Bool {
+  chore.kind is :delivery
+    and before.booking(chore.id()) is not none
+    and play.booking(chore.id()) is none
+    and play.at(chore.gap.to).help is not none
+    and not chore.is_needed(before)
+    and chore.gap.actor(before).is_approved
 }
 
 // A helper for a change stops the actor from fetching its costume.
@@ -109,15 +198,14 @@ fn would_cost_approval(play: Play, chore: Chore) -> Bool {
 // Gives these chores the helpers that they had before. Each keeps its time and wing if it can. The
 // others are then moved, or else dropped.
 fn refit(edit play: Play, before: Play, listed: [Chore], misfits: [Chore]) {
-  proved require every chore in misfits { is_misfit(before, listed, chore) }
-  proved require is_rebooking(before, play, listed)
-  claim is_rebooking(before, play, listed)
+  proved require can_refit(before, play, listed, misfits)
+  claim is_rebooking(before, play, listed) and unbooks_nothing(old play, play)
 
   var displaced = List<(Chore, Text)>()
   for chore in misfits {
-    invariant is_rebooking(before, play, listed)
+    invariant is_rebooking(before, play, listed) and unbooks_nothing(old play, play)
     invariant every (each, helper) in displaced {
-      is_misfit(before, listed, each) and rules.helper_at(before, each.id()) == helper
+      misfits.has(each) and rules.helper_at(before, each.id()) == helper
     }
 
     help = before.booking(chore.id()) else panic("a misfit had a booking")
@@ -126,7 +214,7 @@ fn refit(edit play: Play, before: Play, listed: [Chore], misfits: [Chore]) {
 
   for (chore, helper) in displaced {
     // This moves only the bookings of a helper who had one that didn't fit, and unbooks nobody.
-    invariant is_rebooking(before, play, listed)
+    invariant is_rebooking(before, play, listed) and unbooks_nothing(old play, play)
 
     _ = book_among(edit play, listed, chore, helper)
   }
@@ -367,6 +455,21 @@ spec fn is_rebooking(before: Play, now: Play, listed: [Chore]) -> Bool {
     and are_booked_in(now, listed)
     and rules.adds_no_booking(before, now)
     and rules.keeps_what_fits(before, now)
+}
+
+// None of these misfits is a delivery whose change has already lost its helper for want of it.
+spec fn can_refit(before: Play, now: Play, listed: [Chore], misfits: [Chore]) -> Bool {
+  is_rebooking(before, now, listed) and every chore in misfits {
+    change = ChoreId { place: chore.gap.to, kind: :change }
+    is_misfit(before, listed, chore)
+      and (rules.booking(now, change) is not none or not rules.still_fits(before, change))
+  }
+}
+
+spec fn unbooks_nothing(earlier: Play, now: Play) -> Bool {
+  every id: ChoreId {
+    rules.booking(earlier, id) is none or rules.booking(now, id) is not none
+  }
 }
 
 // `now` has some of the bookings of `before`, and no others.

@@ -4,9 +4,9 @@ import ./edits
 import ./lanes { Gap }
 import ./model
 import ./plan { Plan }
-import ./play { Effort }
+import ./play { Actor, Effort, Role }
 import ./shift { Shift }
-import ./samples { Few, onstage, two_changes }
+import ./samples { Few, onstage, queen_and_maid, two_changes, with_bob }
 
 const cook = Place { role: 1, number: 0 }
 const queen = Place { role: 3, number: 0 }
@@ -376,6 +376,41 @@ test "nobody loses an approval or a needed helper to a delivery that an actor ca
       expect not lanes.works(without, actor.name)
     }
   }
+}
+
+test "a helper who's taken off a change has that time for other jobs" {
+  // Pat dresses Ann at 3:15, and Sam has no time left to deliver. Bob's change has come to 3:25.
+  var play = with_bob(queen_and_maid((480, :right)), 205, :right)
+  play.helpers.push("Sam")
+  play.roles[1].appearances[0].exit.time = 195
+  play.roles[0].appearances[1].delivery = Help { ..pat(:left, 180), helper: "Sam" }
+  play.roles[0].appearances[1].help = pat(:right, 195)
+  play.at(queen).help = pat(:right, 300)
+  for edit actor in play.actors { actor.is_approved = true }
+
+  after = copy Plan.new(play).play
+  expect after.actors == play.actors and count(after) == 1
+  expect after.at(queen).help == pat(:right, 205)
+}
+
+test "a delivery is kept if it has room once another's change has lost its helper" {
+  // Bob's costume can be brought from 3:15 to 3:35, which is when Pat dresses Ann.
+  var play = queen_and_maid((480, :right))
+  play.actors.push(Actor { name: "Bob" })
+  for index, name in ["King", "Cook"] {
+    play.roles.push(Role { ..play.roles[index], name, actor: "Bob" })
+  }
+
+  play.roles[1].appearances[0].exit.time = 195
+  play.roles[3].appearances[0] = onstage(195, :left, 215, :right)
+  play.roles[0].appearances[1].help = pat(:right, 195)
+  play.roles[2].appearances[1].help = pat(:right, 240)
+  for index in [0, 2] { play.roles[index].appearances[1].delivery = pat(:left, 100) }
+  for edit actor in play.actors { actor.is_approved = true }
+
+  after = copy Plan.new(play).play
+  expect after.actors == play.actors and count(after) == 2
+  expect after.roles[2].appearances[1].delivery == pat(:left, 195)
 }
 
 type Scribble { place: u8, kind: Kind, is_pat: Bool, side: Side, start: u8, length: Few }

@@ -60,10 +60,9 @@ pub fn Chore.is_suited_by(self, play: Play, help: Help) -> Bool {
     and help.end <= @closes
 }
 
-// Whether the actor can't do without a helper for this, given the booking for the change.
+// Whether the actor hasn't time to change alone, or for a delivery, to fetch the costume as well.
 pub fn Chore.is_needed(self, play: Play) -> Bool {
-  if @kind is :change { return @gap.spare_alone() < 0 }
-  play.at(@gap.to).help is not none or @gap.spare_fetching(play) < 0
+  if @kind is :change { @gap.spare_alone() < 0 } else { @gap.spare_fetching(play) < 0 }
 }
 
 // Returns the booking of a chore whose verdict is `helped`.
@@ -71,11 +70,12 @@ pub fn Chore.help(self, play: Play) -> Help {
   play.booking(@id()) else panic("a chore that's helped has a booking")
 }
 
-// A change is judged as if its costume were there. A delivery `fits` if the actor fetches it.
+// A change is judged as if its costume were there. A delivery `fits` if the actor fetches it, which
+// they do only for a change made alone.
 pub fn Chore.verdict(self, play: Play) -> Verdict {
   if @kind is :change { return @gap.verdict(play) }
   if play.booking(@id()) is some(help) and @is_suited_by(play, help) { return :helped }
-  if not @is_needed(play) { return :fits }
+  if play.at(@gap.to).help is none and not @is_needed(play) { return :fits }
   if @spare_to_deliver(play) >= 0 { :needs_helper } else { :too_short }
 }
 

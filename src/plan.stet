@@ -92,6 +92,7 @@ pub fn Plan.revised(self, draft: Play) -> Plan {
   claim if succeeds { rules.same_entries(draft, result.play) }
   claim if succeeds { rules.adds_no_booking(draft, result.play) }
   claim if succeeds { rules.keeps_what_fits(draft, result.play) }
+  claim if succeeds { rules.edited_lanes_keep_what_fits(@play, draft, result.play) }
 
   // An approval is kept exactly when the lane is as it was, and works.
   claim if succeeds {

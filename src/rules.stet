@@ -310,14 +310,17 @@ pub spec fn follows_the_costumes(play: Play, a: Place, id: ChoreId, help: Help) 
   }
 }
 
-// The actor changes alone, and has time to cross and come back first.
-pub spec fn can_fetch(play: Play, a: Place, b: Place) -> Bool {
+// There's time to cross, come back and change alone.
+pub spec fn has_time_to_fetch(play: Play, a: Place, b: Place) -> Bool {
   if not (exists(play, a) and exists(play, b)) { return false }
 
   (off, on) = (play.roles[a.role].costume.off, play.roles[b.role].costume.on)
-  scene(play, b).help is none
-    and scene(play, a).exit.time + 2 * play.crossing + off.alone + on.alone
-      <= scene(play, b).enter.time
+  scene(play, a).exit.time + 2 * play.crossing + off.alone + on.alone <= scene(play, b).enter.time
+}
+
+// The actor changes alone, and has time to cross and come back first.
+pub spec fn can_fetch(play: Play, a: Place, b: Place) -> Bool {
+  has_time_to_fetch(play, a, b) and scene(play, b).help is none
 }
 
 pub spec fn is_delivered(play: Play, a: Place, b: Place, since: Int) -> Bool {
@@ -446,12 +449,49 @@ pub spec fn all_still_fit(play: Play, helper: Str) -> Bool {
   }
 }
 
+// The costume for `b` lies in the wrong wing, but with no helper at all the actor could fetch it.
+pub spec fn can_do_without_delivery(play: Play, b: Place) -> Bool {
+  opaque
+  any a: Place {
+    is_a_gap(play, a, b)
+      and has_time_to_fetch(play, a, b)
+      and ((any since: Int { is_astray(play, a, b, since) }) or not is_traceable(play, b))
+  }
+}
+
+// The lane is approved, and a delivery is booked for `b` that its actor can do without.
+pub spec fn has_spare_delivery(play: Play, b: Place) -> Bool {
+  booking(play, ChoreId { place: b, kind: :delivery }) is not none
+    and can_do_without_delivery(play, b)
+    and any actor in play.actors { actor.is_approved and plays(play, actor.name, b) }
+}
+
+// This change has been dropped along with such a delivery.
+pub spec fn is_left_to_fetch(before: Play, after: Play, id: ChoreId) -> Bool {
+  id.kind is :change
+    and has_spare_delivery(before, id.place)
+    and booking(after, id) is none
+    and booking(after, ChoreId { place: id.place, kind: :delivery }) is none
+}
+
 // A booking that still fits keeps its helper. If all of that helper's do, it keeps its time too.
+// The one exception is for a change, so the delivery that it goes with is one that no longer fits.
 pub spec fn keeps_what_fits(before: Play, after: Play) -> Bool {
   every id: ChoreId {
-    if still_fits(before, id) and booking(before, id) is some(help) {
+    if still_fits(before, id)
+        and booking(before, id) is some(help)
+        and not is_left_to_fetch(before, after, id) {
       helper_at(after, id) == help.helper
         and (booking(after, id) == help or not all_still_fit(before, help.helper))
+    }
+  }
+}
+
+// A lane that was edited is no longer approved, so there that rule has no exception.
+pub spec fn edited_lanes_keep_what_fits(before: Play, draft: Play, after: Play) -> Bool {
+  every actor in draft.actors, id: ChoreId {
+    if still_fits(draft, id) and plays(draft, actor.name, id.place) {
+      same_lane(before, draft, actor.name) or helper_at(after, id) == helper_at(draft, id)
     }
   }
 }

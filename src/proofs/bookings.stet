@@ -32,3 +32,8 @@ proof fn booked_in_real_gaps(before: Play, after: Play, listed: [Chore]) {
 
   rules.same_room(before, after)
 }
+
+proof fn unneeded_delivery_can_go(play: Play, chore: Chore) {
+  require chore.is_in(play), chore.kind is :delivery, not chore.is_needed(play)
+  claim rules.can_do_without_delivery(play, chore.gap.to)
+}

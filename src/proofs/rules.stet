@@ -129,6 +129,9 @@ pub proof fn same_room(p: Play, q: Play) {
 pub proof fn approvals_change_no_fit(p: Play, q: Play) {
   require same_entries(p, q), p.roles == q.roles
   claim every id: ChoreId { still_fits(p, id) == still_fits(q, id) }
+  claim every b: Place {
+    can_do_without_delivery(p, b) == can_do_without_delivery(q, b)
+  }
 
   same_strays(p, q)
   same_ties(p, q)
