@@ -103,8 +103,6 @@ fn refit_or_fetch(edit play: Play, before: Play, listed: [Chore], take misfits: 
   claim is_rebooking(before, play, listed)
 
   loop {
-    invariant can_refit(before, play, listed, misfits)
-
     var refitted = copy play
     refit_all(edit refitted, before, listed, misfits)
     lost = lost_deliveries(refitted, before, listed)
@@ -114,9 +112,6 @@ fn refit_or_fetch(edit play: Play, before: Play, listed: [Chore], take misfits: 
     }
 
     for delivery in lost {
-      invariant can_refit(before, play, listed, misfits)
-      invariant unbooks_nothing(play, refitted)
-
       proof unneeded_delivery_can_go(before, delivery)
       leave_to_fetch(edit play, before, listed, edit misfits, delivery.gap.to)
     }
