@@ -141,8 +141,8 @@ second. Such a lane can never be approved.
   tied role the actor is taken to change from or into. A tie later in the play casts no doubt on a
   change's usual wing.
 
-The program has no call that removes a file, or that renames one over another. Which files it saves
-over is only tested.
+Except in saving a file, the program never removes one or renames one over another. Which files it
+saves over is only tested.
 
 src/rules.stet has the exact wording, and src/plan.stet, src/bookings.stet, src/shift.stet,
 src/shifting.stet and src/main.stet have the claims.
