@@ -1,10 +1,5 @@
 # Notes
 
-## Open questions
-- Should quitting also keep edits that were saved, but that something else has since overwritten in
-  play.json? For now it doesn't, unless there's been another edit: the outside version may well
-  include them, and the ticket keeps the exit codes and speaks only of a play that can't be saved.
-
 ## Rules that must always hold
 1. Two roles that are onstage together are never approved for one actor.
 2. In an approved lane, each gap covers both the change and any walk to the other side.
@@ -28,7 +23,7 @@
 16. One `u` undoes a whole shift.
 17. No key pressed with Alt closes a form or changes the play.
 18. `p` destroys no file, except a plot that it replaces and whose edition line names that file.
-19. However the director quits, their edits are in a file in the play's folder, if one can be
+19. However the director quits, each edit has reached a file in the play's folder, if one can be
     written there.
 
 ## Other rules

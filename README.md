@@ -46,6 +46,9 @@ play.json as play-unsaved.json, with a number if that name is taken. The message
 the file, and so does each opening of the play. Rename it to play.json to carry on from it. Only if
 it can't be written either is the play printed.
 
+An edit that has reached play.json counts as saved, whatever something else does to that file
+afterward. If you then quit with no further edit, nothing is said and no other file is written.
+
 ## Saved plots and your notes
 A plot's last line gives its edition and its file name. A file whose edition line names that very
 file is replaced by `p`, notes and all, so keep notes in a copy under another name. `p` destroys no
