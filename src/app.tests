@@ -1,5 +1,4 @@
-import extra/term_ui as ui
-import ./director { Director }
+import ./director { Director, notice_on }
 import ./drawn
 import ./play { Kind, Place, Role }
 import ./samples { Few }
@@ -147,9 +146,7 @@ test "whatever is done, the screen names just the actors whose changes or delive
       if now.start != was.start or now.side != was.side { moved.push(role.actor else "") }
     }
 
-    var director = Director { app, session: ui.Session.new((160, 24)) }
-    screen = director.press("")
-    notice = screen.lines()[22]
+    notice = notice_on(Director.of(app, (160, 24)).press(""))
     told = notice.split_text(".").first_where(sentence => sentence.contains(" moved")) else ""
     for actor in plan.play.actors { expect told.contains(actor.name) == moved.has(actor.name) }
     expect told.is_empty() == moved.is_empty()

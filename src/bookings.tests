@@ -6,7 +6,7 @@ import ./model
 import ./plan { Plan }
 import ./play { Actor, Effort, Role }
 import ./shift { Shift }
-import ./samples { Few, onstage, queen_and_maid, two_changes, with_bob }
+import ./samples { Few, booking, onstage, queen_and_maid, two_changes, with_bob }
 
 const cook = Place { role: 1, number: 0 }
 const queen = Place { role: 3, number: 0 }
@@ -16,11 +16,10 @@ fn booked(take play: Play) -> Play {
   play
 }
 
-fn pat(side: Side, start: Int) -> Help { Help { helper: "Pat", side, start, end: start + 20 } }
-
 test "one helper does two changes in turn if there's time, and otherwise it takes two" {
   relaxed = booked(two_changes(120, :left, 140))
-  expect relaxed.at(cook).help == pat(:left, 100) and relaxed.at(queen).help == pat(:left, 120)
+  expect relaxed.at(cook).help == booking("Pat", :left, 100)
+    and relaxed.at(queen).help == booking("Pat", :left, 120)
   expect booked(two_changes(120, :left, 139)).at(queen).help?.helper == "Sam"
 }
 
@@ -30,18 +29,19 @@ test "a helper's own walk counts" {
   var play = booked(two_changes(120, :right, 170))
   expect play.at(queen).help is none  // Bob can manage alone, but may still be given a helper.
   expect book(edit play, chores.in_lane(play, "Bob")[0], "Pat")
-  expect play.at(queen).help == pat(:right, 150)
+  expect play.at(queen).help == booking("Pat", :right, 150)
 }
 
 test "an earlier booking is moved to make room for an urgent one" {
   play = booked(two_changes(140, :left, 120))
-  expect play.at(queen).help == pat(:left, 100) and play.at(cook).help == pat(:left, 120)
+  expect play.at(queen).help == booking("Pat", :left, 100)
+    and play.at(cook).help == booking("Pat", :left, 120)
 }
 
 test "an actor crosses first if that's where the helper is" {
   var play = two_changes(120, :right, 150)
   play.at(queen).enter.side = :left
-  expect booked(play).at(queen).help == pat(:left, 130)
+  expect booked(play).at(queen).help == booking("Pat", :left, 130)
 }
 
 test "asking for a busy helper changes nothing" {
@@ -55,12 +55,13 @@ test "after an edit a booking moves with its gap, but doesn't push out another l
   play.roles[0].appearances[0].exit.time = 140
   play.at(cook).enter.time = 160
   rebook(edit play)
-  expect play.at(cook).help == pat(:left, 140) and play.at(queen).help == pat(:left, 120)
+  expect play.at(cook).help == booking("Pat", :left, 140)
+    and play.at(queen).help == booking("Pat", :left, 120)
 
   play.roles[0].appearances[0] = onstage(0, :left, 110, :left)
   play.at(cook).enter.time = 130
   rebook(edit play)
-  expect play.at(cook).help is none and play.at(queen).help == pat(:left, 120)
+  expect play.at(cook).help is none and play.at(queen).help == booking("Pat", :left, 120)
 }
 
 test "a booking goes when its change does" {
@@ -72,8 +73,8 @@ test "a booking goes when its change does" {
 
 test "of two bookings at once, as in a file that was edited, one is dropped" {
   var play = two_changes(120, :left, 120)
-  play.at(cook).help = pat(:left, 100)
-  play.at(queen).help = pat(:left, 100)
+  play.at(cook).help = booking("Pat", :left, 100)
+  play.at(queen).help = booking("Pat", :left, 100)
   rebook(edit play)
   expect count(play) == 1
 }
@@ -383,14 +384,14 @@ test "a helper who's taken off a change has that time for other jobs" {
   var play = with_bob(queen_and_maid((480, :right)), 205, :right)
   play.helpers.push("Sam")
   play.roles[1].appearances[0].exit.time = 195
-  play.roles[0].appearances[1].delivery = Help { ..pat(:left, 180), helper: "Sam" }
-  play.roles[0].appearances[1].help = pat(:right, 195)
-  play.at(queen).help = pat(:right, 300)
+  play.roles[0].appearances[1].delivery = booking("Sam", :left, 180)
+  play.roles[0].appearances[1].help = booking("Pat", :right, 195)
+  play.at(queen).help = booking("Pat", :right, 300)
   for edit actor in play.actors { actor.is_approved = true }
 
   after = copy Plan.new(play).play
   expect after.actors == play.actors and count(after) == 1
-  expect after.at(queen).help == pat(:right, 205)
+  expect after.at(queen).help == booking("Pat", :right, 205)
 }
 
 test "a delivery is kept if it has room once another's change has lost its helper" {
@@ -403,14 +404,17 @@ test "a delivery is kept if it has room once another's change has lost its helpe
 
   play.roles[1].appearances[0].exit.time = 195
   play.roles[3].appearances[0] = onstage(195, :left, 215, :right)
-  play.roles[0].appearances[1].help = pat(:right, 195)
-  play.roles[2].appearances[1].help = pat(:right, 240)
-  for index in [0, 2] { play.roles[index].appearances[1].delivery = pat(:left, 100) }
+  play.roles[0].appearances[1].help = booking("Pat", :right, 195)
+  play.roles[2].appearances[1].help = booking("Pat", :right, 240)
+  for index in [0, 2] {
+    play.roles[index].appearances[1].delivery = booking("Pat", :left, 100)
+  }
+
   for edit actor in play.actors { actor.is_approved = true }
 
   after = copy Plan.new(play).play
   expect after.actors == play.actors and count(after) == 2
-  expect after.roles[2].appearances[1].delivery == pat(:left, 195)
+  expect after.roles[2].appearances[1].delivery == booking("Pat", :left, 195)
 }
 
 type Scribble { place: u8, kind: Kind, is_pat: Bool, side: Side, start: u8, length: Few }
@@ -424,7 +428,7 @@ test "bookings that are written anywhere in a file are moved into a gap or dropp
   for each in scribbles {
     (helper, start) = (if each.is_pat { "Pat" } else { "Sam" }, Int(each.start) % 60)
     id = ChoreId { place: places[Int(each.place) % places.size], kind: each.kind }
-    play.set_booking(id, Help { helper, side: each.side, start, end: start + 1 + each.length })
+    play.set_booking(id, booking(helper, each.side, start, length: 1 + each.length))
   }
 
   opened = copy Plan.new(play).play

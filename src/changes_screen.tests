@@ -1,5 +1,4 @@
-import extra/term_ui as ui
-import ./director { Director, clear, down, escape, up }
+import ./director { Director, clear, down, escape, notice_on, up }
 import ./samples { bob_goes_first, pat_crosses, two_changes }
 
 fn on_changes(play: Play) -> Director {
@@ -82,15 +81,15 @@ test "when the crossing grows, a helper goes first to an actor who can't manage 
   play = pat_crosses(maid_enters)
   var director = on_changes(play)
   if each(false, true) {
-    app = App { ..App.resume(Play { ..play, crossing: 20 }), screen: :changes }
-    director = Director { app, session: ui.Session.new((80, 24)) }
+    director = Director.resume(Play { ..play, crossing: 20 })
+    director.app.screen = :changes
   } else {
     _ = director.press("t\r{clear}0:20\r")
   }
 
   screen = director.press("")
   rows = screen.lines()
-  expect rows[3].contains(anns) and rows[4].contains(bobs) and rows[22].trim_end() == notice
+  expect rows[3].contains(anns) and rows[4].contains(bobs) and notice_on(screen) == notice
 
   after = director.app.play()
   expect after.actors.map(actor => actor.is_approved) == [true, maid_enters >= 180]

@@ -1,10 +1,8 @@
 // Follows the Queen's costume from wing to wing, by the keys that the director would press.
 import json
-import extra/term_ui as ui
-import ./app { App }
-import ./director { Director, clear, down, right }
+import ./director { Director, clear, down, notice_on, right }
 import ./play { Appearance, Help, Place, Play, Role, Side }
-import ./samples { onstage, play_of, queen_and_maid, role, with_bob }
+import ./samples { booking, hamlet, onstage, play_of, queen_and_maid, role, with_bob }
 import ./times { Seconds }
 
 const maid = Place { role: 1, number: 0 }
@@ -29,8 +27,6 @@ fn Director.choose_pat(edit self, text: Str) -> Text {
 }
 
 fn Director.delivery(self) -> Help? { @app.play().at(return_of_the_queen).delivery }
-
-fn from_the_left(start: Int, end: Int) -> Help { Help { helper: "Pat", side: :left, start, end } }
 
 fn Director.approve_ann(edit self) -> Text {
   @app.lane = 0
@@ -76,8 +72,7 @@ fn maid_after_bob(play: Play) -> Director {
 test "a helped change can be in either wing if the old costume is done with" {
   var director = maid_after_bob(queen_and_maid(none, (100, :right)))
   _ = director.choose_pat("Queen to Maid")
-  expect director.app.play().at(maid).help
-    == Help { helper: "Pat", side: :right, start: 80, end: 100 }
+  expect director.app.play().at(maid).help == booking("Pat", :right, 80)
   expect director.plot("actor-ann.txt").contains("Maid's costume is preset in the right wing")
 }
 
@@ -162,7 +157,7 @@ test "a helper or nobody can be chosen for a costume that the actor could fetch"
 
   screen = director.press("\r")
   expect screen.contains("with Pat at 3:00") and screen.contains("0:40 to spare")
-  expect screen.contains("1/1 approved") and director.delivery() == from_the_left(180, 200)
+  expect screen.contains("1/1 approved") and director.delivery() == booking("Pat", :left, 180)
   expect director.plot("actor-ann.txt").contains("""
         5:00  EXIT right
               Pat delivers Queen's costume: left wing at 3:00, right wing at 3:20
@@ -181,8 +176,8 @@ test "a delivery makes way for a change, and the notice says so" {
   expect director.choose_pat("King to Cook").contains("\nAnn's delivery moved.")
 
   play = director.app.play()
-  expect play.roles[3].appearances[0].help == from_the_left(180, 200)
-  expect director.delivery() == from_the_left(200, 220) and play.actors[0].is_approved
+  expect play.roles[3].appearances[0].help == booking("Pat", :left, 180)
+  expect director.delivery() == booking("Pat", :left, 200) and play.actors[0].is_approved
   expect director.plot("helper-pat.txt").contains("""
         3:00  DRESS Bob, left wing: King to Cook
         3:20  Done. Bob enters left at 3:20
@@ -201,11 +196,11 @@ test "nobody can be booked if there's no time to deliver" {
 
 test "an edit keeps, moves or drops a delivery" {
   (keys, after, notice) = each(
-    ("t\r{clear}0:30\r", from_the_left(180, 210), "1/1 approved"),
-    ("t\r{clear}0:00\r", from_the_left(180, 180), "1/1 approved"),
-    ("1{right}{down}e\r{clear}9:00 R\r", from_the_left(180, 200), "No longer approved: Ann."),
-    ("1{down}{right}e{clear}3:10 L\r\r", from_the_left(190, 210), "Ann's delivery moved."),
-    ("4{down}e{clear}Kit\r", Help { ..from_the_left(180, 200), helper: "Kit" }, "1/1 approved"),
+    ("t\r{clear}0:30\r", booking("Pat", :left, 180, length: 30), "1/1 approved"),
+    ("t\r{clear}0:00\r", booking("Pat", :left, 180, length: 0), "1/1 approved"),
+    ("1{right}{down}e\r{clear}9:00 R\r", booking("Pat", :left, 180), "No longer approved: Ann."),
+    ("1{down}{right}e{clear}3:10 L\r\r", booking("Pat", :left, 190), "Ann's delivery moved."),
+    ("4{down}e{clear}Kit\r", booking("Kit", :left, 180), "1/1 approved"),
   )
 
   var director = Director.new(queen_and_maid((419, :right)))
@@ -235,7 +230,7 @@ test "b books a needed delivery, which goes with its helper and comes back with 
 
   screen = director.press("3b")
   expect screen.contains("Booked 0 changes and 1 delivery.") and screen.contains("0:39 to spare ")
-  expect director.delivery() == from_the_left(180, 200)
+  expect director.delivery() == booking("Pat", :left, 180)
   expect director.approve_ann().contains("Approved Ann's lane.")
   expect director.plot("actor-ann.txt").contains("5:00  Change Maid to Queen, right wing, alone")
   expect director.plot("helper-pat.txt").contains("3:00  DELIVER Queen's costume, left wing")
@@ -270,12 +265,12 @@ const earlier_play = `
 
 test "an earlier version's play keeps its booking, and is approved again once it has a delivery" {
   saved = json.decode_saved<Play>(earlier_play)
-  var director = Director { app: App.resume(saved), session: ui.Session.new((80, 24)) }
-  expect director.app.notice == "No longer approved: Ann."
-    and director.app.play().roles == saved.roles
+  var director = Director.resume(saved)
+  expect notice_on(director.press("")) == "No longer approved: Ann."
+  expect director.app.play().roles == saved.roles
 
   expect director.press("3b").contains("Booked 0 changes and 1 delivery.")
-  expect director.delivery() == from_the_left(180, 200)
+  expect director.delivery() == booking("Pat", :left, 180)
   expect director.approve_ann().contains("Approved Ann's lane.")
   expect director.plot("actor-ann.txt").contains("with Pat (0:20)\n          0:10 to spare")
 
@@ -287,11 +282,11 @@ test "an earlier version's play keeps its booking, and is approved again once it
 test "an earlier version's booking is moved to the wing where the costume lies" {
   var saved = queen_and_maid((360, :left))
   saved.actors[0].is_approved = true
-  saved.at(return_of_the_queen).help = Help { helper: "Pat", side: :right, start: 300, end: 320 }
+  saved.at(return_of_the_queen).help = booking("Pat", :right, 300)
 
-  var director = Director { app: App.resume(saved), session: ui.Session.new((80, 24)) }
+  var director = Director.resume(saved)
   expect director.press("").contains("\nAnn's change moved.")
-  expect director.app.play().at(return_of_the_queen).help == from_the_left(320, 340)
+  expect director.app.play().at(return_of_the_queen).help == booking("Pat", :left, 320)
   expect director.app.play().actors[0].is_approved
 }
 
@@ -303,11 +298,10 @@ test "a change with a crossing keeps its booking, though the actor later comes o
   }
 
   // The Queen isn't put on again, so the other wing would do too.
-  booking = each(from_the_left(60, 80), Help { helper: "Pat", side: :right, start: 85, end: 105 })
-  saved.at(maid).help = booking
+  saved.at(maid).help = each(booking("Pat", :left, 60), booking("Pat", :right, 85))
 
-  var director = Director { app: App.resume(saved), session: ui.Session.new((80, 24)) }
-  expect director.app.play() == saved and director.app.notice == ""
+  var director = Director.resume(saved)
+  expect director.app.play() == saved and director.app.notice.is_empty()
   expect director.press("t!\r\r").contains("The Test!")
   expect director.app.play() == Play { ..saved, title: "The Test!" }
 }
@@ -315,13 +309,13 @@ test "a change with a crossing keeps its booking, though the actor later comes o
 test "b books the changes first, and a delivery only if the helper can get to it" {
   (maid_enters, bobs_side, notice, delivery) = each<(Seconds, Side, Str, Help?)>(
     (280, :right, "Booked 1 change and 0 deliveries. No helper is free for 1 more.", none),
-    (280, :left, "Booked 1 change and 1 delivery.", from_the_left(280, 300)),
+    (280, :left, "Booked 1 change and 1 delivery.", booking("Pat", :left, 280)),
     (281, :left, "Booked 1 change and 0 deliveries.", none),
   )
 
   play = with_bob(queen_and_maid((390, :right), (maid_enters, :left)), 260, bobs_side)
   var director = Director.new(play)
-  expect director.press("3b").lines()[22].trim_end() == notice and director.delivery() == delivery
+  expect notice_on(director.press("3b")) == notice and director.delivery() == delivery
   expect director.app.play().roles[3].appearances[0].help?.start == 260
 }
 
@@ -340,7 +334,7 @@ test "a helped change that no longer fits isn't moved at the cost of an approval
     "Dropped 1 booking. Ann's change moved."
   }
 
-  expect screen.lines()[22].trim_end() == notice
+  expect notice_on(screen) == notice
   expect director.app.play().actors[0].is_approved == is_approved
 }
 
@@ -352,10 +346,8 @@ test "a helped change is moved with no delivery if the edit costs the approval a
     .contains("No longer approved: Ann. Dropped 1 booking. Ann's change moved.")
 }
 
-const hamlet: [u8] = embed "../examples/hamlet/play.json"
-
 test "the example needs one delivery and three fetches" {
-  var director = Director.new(json.decode_saved<Play>(hamlet))
+  var director = Director.new(hamlet())
   expect director.press("3b").contains("Booked 4 changes and 1 delivery.")
   expect director.app.sheets.value.size == 12
 

@@ -16,11 +16,26 @@ pub data Director { app: App, session: ui.Session }
 
 pub fn Director.new(take play: Play, size: (Int, Int) = (80, 24)) -> Director {
   plan = Plan.new(play) catch e { panic("a test's play is valid: {e.message}") }
-  Director { app: App.new(plan), session: ui.Session.new(size) }
+  Director.of(App.new(plan), size)
+}
+
+// Opens the play as if from its file, so that the notice says what didn't hold.
+pub fn Director.resume(saved: Play) -> Director { Director.of(App.resume(saved)) }
+
+pub fn Director.of(take app: App, size: (Int, Int) = (80, 24)) -> Director {
+  Director { app, session: ui.Session.new(size) }
 }
 
 // Types the keys, and returns what's then on the screen. Esc has to come last, or it means Alt.
 pub fn Director.press(edit self, keys: Str) -> Text {
   @session.send_keys(keys)
   @session.render((edit provider) => with ui.View = edit provider { view.show(edit @app) }).text()
+}
+
+// Returns the notice, or the summary if there's none. It's between the last panel and the row of
+// keys, and is put back on one line if it has wrapped.
+pub fn notice_on(screen: Str) -> Text {
+  rows = screen.lines()
+  border = rows.find_last_where(row => row.starts_with("╰")) else panic("no panel is on {screen}")
+  rows[border + 1..rows.size - 1].map(row => row.trim_end()).join(" ")
 }

@@ -523,11 +523,9 @@ test "a shift that's undone and redone is there when the play is next opened" wi
   })
 }
 
-const hamlet: [u8] = embed "../examples/hamlet/play.json"
-
 test "a long scene in the example keeps its approvals, and puts its plots out of date"
     with scenarios {
-  with_saved(hamlet.utf8_lossy(), () => {
+  with_saved(samples.hamlet_json.utf8_lossy(), () => {
     process = start_command("show", has_terminal: true)
     press(process, "3b2" + "\x1b[Ba".repeat(9) + "p", "1 lane isn't approved.")
     before = saved()

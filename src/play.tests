@@ -1,4 +1,4 @@
-import ./samples { onstage, play_of, role }
+import ./samples { booking, onstage, play_of, role }
 
 fn refusal(roles: [Role]) -> Text? {
   play_of(roles).check() catch e { return e.message }
@@ -31,16 +31,16 @@ test "an actor can't also be a helper" {
 
 test "a role is dressed by one of the helpers" {
   var king = role("King", "Ann", [onstage(30, :left, 60, :left)])
-  king.appearances[0].help = Help { helper: "Bob", side: :left, start: 0, end: 20 }
+  king.appearances[0].help = booking("Bob", :left, 0)
   expect refusal([king]) == "King is dressed by Bob, who isn't a helper."
 }
 
 test "a costume is delivered by one of the helpers, and only a delivery can take no time" {
   var king = role("King", "Ann", [onstage(30, :left, 60, :left)])
-  king.appearances[0].delivery = Help { helper: "Bob", side: :left, start: 0, end: 0 }
+  king.appearances[0].delivery = booking("Bob", :left, 0, length: 0)
   expect refusal([king]) == "King's costume is delivered by Bob, who isn't a helper."
 
-  king.appearances[0].delivery = Help { helper: "Pat", side: :left, start: 0, end: 0 }
+  king.appearances[0].delivery = booking("Pat", :left, 0, length: 0)
   expect refusal([king]) is none
 
   king.appearances[0].help = king.appearances[0].delivery

@@ -1,11 +1,11 @@
 // Shifts the later cues, by the keys that the director would press.
 import random
-import ./director { Director, down, escape }
+import ./director { Director, down, escape, notice_on }
 import ./drawn
 import ./lanes
 import ./plan { Plan }
-import ./play { Help, Play, Side }
-import ./samples { onstage, play_of, queen_and_maid, role, with_bob }
+import ./play { Help, Play }
+import ./samples { booking, onstage, play_of, queen_and_maid, role, with_bob }
 import ./times { format }
 
 // Pat is booked to deliver at 3:00 and to dress Ann at 5:00, and her lane is approved.
@@ -17,7 +17,7 @@ fn rehearsed() -> Play {
 
 // Returns the notice.
 fn Director.shift(edit self, from: Str, amount: Str) -> Text {
-  @press("s{from}\r{amount}\r").lines()[22].trim_end()
+  notice_on(@press("s{from}\r{amount}\r"))
 }
 
 // Each role's appearances, and then when each booking starts.
@@ -140,8 +140,6 @@ test "a shift that leaves a lane too little time costs its booking and its appro
   expect director.app.play() == rehearsed()
 }
 
-fn pat(start: Int) -> Help { Help { helper: "Pat", side: :left, start, end: start + 20 } }
-
 test "a booking that can't go along all the way is named and not counted" {
   (amount, notice) = each(
     ("-0:10", "3 cues and 2 bookings moved 0:10 earlier."),
@@ -149,7 +147,7 @@ test "a booking that can't go along all the way is named and not counted" {
   )
 
   var play = rehearsed()
-  play.roles[0].appearances[1].delivery = pat(190)
+  play.roles[0].appearances[1].delivery = booking("Pat", :left, 190)
   var director = Director.new(play)
   expect director.shift("3:05", amount) == notice
   expect director.timings().ends_with("delivery 3:00") and director.approvals() == [true]
@@ -164,7 +162,8 @@ test "a booking that would start before 0:00 gets a new time, and is in nobody's
   ])
 
   // After the shift, Ann can't do without Pat and Bob can.
-  (play.roles[1].appearances[0].help, play.roles[3].appearances[0].help) = (pat(40), pat(10))
+  play.roles[1].appearances[0].help = booking("Pat", :left, 40)
+  play.roles[3].appearances[0].help = booking("Pat", :left, 10)
   var director = Director.new(play)
   expect director.shift("0:40", "-0:41")
     == "4 cues and 0 bookings moved 0:41 earlier. Ann's change moved."
@@ -175,7 +174,7 @@ test "a booking that has to end up where it was is neither counted nor named" {
   var director = Director.new(queen_and_maid((370, :left)))
   _ = director.press("3b")
   expect director.shift("5:10", "-0:05") == "2 cues and 0 bookings moved 0:05 earlier."
-  expect director.app.play().roles[0].appearances[1].help == pat(320)
+  expect director.app.play().roles[0].appearances[1].help == booking("Pat", :left, 320)
 }
 
 test "a later shift takes every later booking along, and costs nothing" (seed: u64, amount: u8) {
@@ -247,19 +246,15 @@ test "an earlier shift says all that it moved and cost, and one u undoes it" (se
   }
 }
 
-fn job(helper: Str, side: Side, start: Int) -> Help {
-  Help { helper, side, start, end: start + 20 }
-}
-
 // Pat delivers the Queen's costume at 3:00, dresses Bob at 3:20 and dresses Ann at 3:40. Both lanes
 // are approved.
 fn pat_in_demand(queen_returns: Int) -> Play {
   var play = with_bob(queen_and_maid((queen_returns, :right)), 200, :right)
   play.roles[1].appearances[0].exit.time = 205
   play.roles[3].appearances[0].exit.time = 540
-  play.roles[0].appearances[1].delivery = job("Pat", :left, 180)
-  play.roles[3].appearances[0].help = job("Pat", :right, 200)
-  play.roles[0].appearances[1].help = job("Pat", :right, 220)
+  play.roles[0].appearances[1].delivery = booking("Pat", :left, 180)
+  play.roles[3].appearances[0].help = booking("Pat", :right, 200)
+  play.roles[0].appearances[1].help = booking("Pat", :right, 220)
   for edit actor in play.actors { actor.is_approved = true }
   play
 }
@@ -290,8 +285,8 @@ test "a delivery that its actor can't do without keeps its turn" {
 // Sam delivers at 3:00, and Pat dresses Ann at 5:00, though she could fetch and change alone.
 fn sam_delivers(is_approved: Bool) -> Director {
   var play = Play { ..queen_and_maid((480, :right)), helpers: ["Pat", "Sam"] }
-  play.roles[0].appearances[1].delivery = job("Sam", :left, 180)
-  play.roles[0].appearances[1].help = job("Pat", :right, 300)
+  play.roles[0].appearances[1].delivery = booking("Sam", :left, 180)
+  play.roles[0].appearances[1].help = booking("Pat", :right, 300)
   play.actors[0].is_approved = is_approved
   Director.new(play)
 }

@@ -1,4 +1,5 @@
 // Short ways for tests to build a play.
+import json
 import ./play { Actor, Appearance, Costume, Cue, Effort, Help, Play, Role, Side }
 import ./times { Seconds }
 
@@ -10,6 +11,11 @@ pub const usual_costume = Costume {
 
 pub fn onstage(enter: Seconds, from: Side, exit: Seconds, to: Side) -> Appearance {
   Appearance { enter: Cue { time: enter, side: from }, exit: Cue { time: exit, side: to } }
+}
+
+// A change with help, or a delivery, takes 20 seconds in most of the samples.
+pub fn booking(helper: Str, side: Side, start: Seconds, length: Seconds = 20) -> Help {
+  Help { helper, side, start, end: start + length }
 }
 
 pub fn role(name: Str, actor: Str?, appearances: [Appearance]) -> Role {
@@ -102,8 +108,8 @@ pub fn bob_goes_first() -> Play { one_helper(160, 105, :left) }
 // alone, at 2:10. Both lanes are approved.
 pub fn pat_crosses(maid_enters: Seconds) -> Play {
   var play = one_helper(maid_enters, 130, :right)
-  play.roles[1].appearances[0].help = Help { helper: "Pat", side: :left, start: 100, end: 120 }
-  play.roles[3].appearances[0].help = Help { helper: "Pat", side: :right, start: 130, end: 150 }
+  play.roles[1].appearances[0].help = booking("Pat", :left, 100)
+  play.roles[3].appearances[0].help = booking("Pat", :right, 130)
   for edit actor in play.actors { actor.is_approved = true }
   play
 }
@@ -127,6 +133,10 @@ pub fn with_bob(take play: Play, king_exits: Seconds, side: Side) -> Play {
   play.roles.push(slow_role("Cook", "Bob", onstage(king_exits + 20, side, 600, :left)))
   play
 }
+
+pub const hamlet_json: [u8] = embed "../examples/hamlet/play.json"
+
+pub fn hamlet() -> Play { json.decode_saved<Play>(hamlet_json) }
 
 // Returns ASCII text as an editor saves it in UTF-16.
 pub fn utf16(text: Str) -> List<u8> {

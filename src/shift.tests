@@ -1,5 +1,5 @@
 import ./bookings
-import ./samples { Few, Part, generated_play, onstage, queen_and_maid, role }
+import ./samples { Few, Part, booking, generated_play, onstage, queen_and_maid, role }
 
 // Pat delivers at 3:00, and dresses Ann at 5:00. A Herald who isn't cast is on from 2:00 to 2:30.
 fn sample() -> Play {
@@ -25,14 +25,14 @@ test "the cues from that time on move, in every role, and the bookings go along"
   expect cue_times(play) == [0, 60, 390, 660, 240, 360, 120, 210]
 
   queen = play.roles[0].appearances[1]
-  expect queen.delivery == Help { helper: "Pat", side: :left, start: 240, end: 260 }
-  expect queen.help == Help { helper: "Pat", side: :right, start: 360, end: 380 }
+  expect queen.delivery == booking("Pat", :left, 240)
+  expect queen.help == booking("Pat", :right, 360)
 }
 
 test "a booking goes by its start, and stays whole" {
   (from, start) = each((180, 225), (181, 180))
   queen = Shift { from, amount: 45 }.applied_to(sample()).roles[0].appearances[1]
-  expect queen.delivery == Help { helper: "Pat", side: :left, start, end: start + 20 }
+  expect queen.delivery == booking("Pat", :left, start)
 }
 
 test "a refusal names the cue that's in the way" {

@@ -1,10 +1,7 @@
-import json
 import ./director { Director, clear, down, escape, left, right, up }
 import ./plan { Plan }
-import ./play { Actor, Help, Play }
-import ./samples { onstage, play_of, role, two_changes }
-
-const hamlet: [u8] = embed "../examples/hamlet/play.json"
+import ./play { Actor, Play }
+import ./samples { booking, hamlet, onstage, play_of, role, two_changes }
 
 test "? lists the keys, and Esc closes the list" {
   var director = Director.new(Play {})
@@ -13,7 +10,7 @@ test "? lists the keys, and Esc closes the list" {
 }
 
 test "the example has nine actors for twenty-six roles, with some work left to do" {
-  var director = Director.new(json.decode_saved<Play>(hamlet))
+  var director = Director.new(hamlet())
   expect director.press("").contains("22/26 cast · 0/9 approved · 6 problems")
   expect director.press("3b").contains("Booked 4 changes and 1 delivery.")
   expect director.press("f").contains("Rosencrantz to Voltemand")
@@ -25,7 +22,7 @@ fn crossers(names: [Text]) -> Play {
   for index, name in names {
     exit = 100 + 200 * index
     var entrance = onstage(exit + 100, :right, exit + 110, :right)
-    entrance.help = Help { helper: "Pat", side: :right, start: exit + 30, end: exit + 50 }
+    entrance.help = booking("Pat", :right, exit + 30)
     play.roles.push(role("First {index}", name, [onstage(0, :left, exit, :left)]))
     play.roles.push(role("Second {index}", name, [entrance]))
   }
