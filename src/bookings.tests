@@ -6,10 +6,10 @@ import ./model
 import ./plan { Plan }
 import ./play { Actor, Effort, Role }
 import ./shift { Shift }
-import ./samples { Few, booking, onstage, queen_and_maid, two_changes, with_bob }
-
-const cook = Place { role: 1, number: 0 }
-const queen = Place { role: 3, number: 0 }
+import ./samples {
+  Few, booking, first_scene, onstage, queen_and_maid, role_named, second_scene, two_changes,
+  with_bob,
+}
 
 fn booked(take play: Play) -> Play {
   book_all(edit play)
@@ -18,30 +18,32 @@ fn booked(take play: Play) -> Play {
 
 test "one helper does two changes in turn if there's time, and otherwise it takes two" {
   relaxed = booked(two_changes(120, :left, 140))
-  expect relaxed.at(cook).help == booking("Pat", :left, 100)
-    and relaxed.at(queen).help == booking("Pat", :left, 120)
-  expect booked(two_changes(120, :left, 139)).at(queen).help?.helper == "Sam"
+  expect first_scene(relaxed, "Cook").help == booking("Pat", :left, 100)
+    and first_scene(relaxed, "Queen").help == booking("Pat", :left, 120)
+  expect first_scene(booked(two_changes(120, :left, 139)), "Queen").help?.helper == "Sam"
 }
 
 test "a helper's own walk counts" {
-  expect booked(two_changes(120, :right, 159)).at(queen).help?.helper == "Sam"
+  expect first_scene(booked(two_changes(120, :right, 159)), "Queen").help?.helper == "Sam"
 
   var play = booked(two_changes(120, :right, 170))
-  expect play.at(queen).help is none  // Bob can manage alone, but may still be given a helper.
+
+  // Bob can manage alone, but may still be given a helper.
+  expect first_scene(play, "Queen").help is none
   expect book(edit play, chores.in_lane(play, "Bob")[0], "Pat")
-  expect play.at(queen).help == booking("Pat", :right, 150)
+  expect first_scene(play, "Queen").help == booking("Pat", :right, 150)
 }
 
 test "an earlier booking is moved to make room for an urgent one" {
   play = booked(two_changes(140, :left, 120))
-  expect play.at(queen).help == booking("Pat", :left, 100)
-    and play.at(cook).help == booking("Pat", :left, 120)
+  expect first_scene(play, "Queen").help == booking("Pat", :left, 100)
+    and first_scene(play, "Cook").help == booking("Pat", :left, 120)
 }
 
 test "an actor crosses first if that's where the helper is" {
   var play = two_changes(120, :right, 150)
-  play.at(queen).enter.side = :left
-  expect booked(play).at(queen).help == booking("Pat", :left, 130)
+  first_scene(edit play, "Queen").enter.side = :left
+  expect first_scene(booked(play), "Queen").help == booking("Pat", :left, 130)
 }
 
 test "asking for a busy helper changes nothing" {
@@ -52,29 +54,30 @@ test "asking for a busy helper changes nothing" {
 
 test "after an edit a booking moves with its gap, but doesn't push out another lane's" {
   var play = booked(two_changes(120, :left, 140))
-  play.roles[0].appearances[0].exit.time = 140
-  play.at(cook).enter.time = 160
+  first_scene(edit play, "King").exit.time = 140
+  first_scene(edit play, "Cook").enter.time = 160
   rebook(edit play)
-  expect play.at(cook).help == booking("Pat", :left, 140)
-    and play.at(queen).help == booking("Pat", :left, 120)
+  expect first_scene(play, "Cook").help == booking("Pat", :left, 140)
+    and first_scene(play, "Queen").help == booking("Pat", :left, 120)
 
-  play.roles[0].appearances[0] = onstage(0, :left, 110, :left)
-  play.at(cook).enter.time = 130
+  first_scene(edit play, "King") = onstage(0, :left, 110, :left)
+  first_scene(edit play, "Cook").enter.time = 130
   rebook(edit play)
-  expect play.at(cook).help is none and play.at(queen).help == booking("Pat", :left, 120)
+  expect first_scene(play, "Cook").help is none
+    and first_scene(play, "Queen").help == booking("Pat", :left, 120)
 }
 
 test "a booking goes when its change does" {
   var play = booked(two_changes(120, :left, 140))
-  play.roles[0].actor = none
+  role_named(edit play, "King").actor = none
   rebook(edit play)
-  expect play.at(cook).help is none and count(play) == 1
+  expect first_scene(play, "Cook").help is none and count(play) == 1
 }
 
 test "of two bookings at once, as in a file that was edited, one is dropped" {
   var play = two_changes(120, :left, 120)
-  play.at(cook).help = booking("Pat", :left, 100)
-  play.at(queen).help = booking("Pat", :left, 100)
+  first_scene(edit play, "Cook").help = booking("Pat", :left, 100)
+  first_scene(edit play, "Queen").help = booking("Pat", :left, 100)
   rebook(edit play)
   expect count(play) == 1
 }
@@ -383,38 +386,37 @@ test "a helper who's taken off a change has that time for other jobs" {
   // Pat dresses Ann at 3:15, and Sam has no time left to deliver. Bob's change has come to 3:25.
   var play = with_bob(queen_and_maid((480, :right)), 205, :right)
   play.helpers.push("Sam")
-  play.roles[1].appearances[0].exit.time = 195
-  play.roles[0].appearances[1].delivery = booking("Sam", :left, 180)
-  play.roles[0].appearances[1].help = booking("Pat", :right, 195)
-  play.at(queen).help = booking("Pat", :right, 300)
+  first_scene(edit play, "Maid").exit.time = 195
+  second_scene(edit play, "Queen").delivery = booking("Sam", :left, 180)
+  second_scene(edit play, "Queen").help = booking("Pat", :right, 195)
+  first_scene(edit play, "Cook").help = booking("Pat", :right, 300)
   for edit actor in play.actors { actor.is_approved = true }
 
   after = copy Plan.new(play).play
   expect after.actors == play.actors and count(after) == 1
-  expect after.at(queen).help == booking("Pat", :right, 205)
+  expect first_scene(after, "Cook").help == booking("Pat", :right, 205)
 }
 
 test "a delivery is kept if it has room once another's change has lost its helper" {
   // Bob's costume can be brought from 3:15 to 3:35, which is when Pat dresses Ann.
   var play = queen_and_maid((480, :right))
   play.actors.push(Actor { name: "Bob" })
-  for index, name in ["King", "Cook"] {
-    play.roles.push(Role { ..play.roles[index], name, actor: "Bob" })
-  }
+  play.roles.push(Role { ..role_named(play, "Queen"), name: "King", actor: "Bob" })
+  play.roles.push(Role { ..role_named(play, "Maid"), name: "Cook", actor: "Bob" })
 
-  play.roles[1].appearances[0].exit.time = 195
-  play.roles[3].appearances[0] = onstage(195, :left, 215, :right)
-  play.roles[0].appearances[1].help = booking("Pat", :right, 195)
-  play.roles[2].appearances[1].help = booking("Pat", :right, 240)
-  for index in [0, 2] {
-    play.roles[index].appearances[1].delivery = booking("Pat", :left, 100)
+  first_scene(edit play, "Maid").exit.time = 195
+  first_scene(edit play, "Cook") = onstage(195, :left, 215, :right)
+  second_scene(edit play, "Queen").help = booking("Pat", :right, 195)
+  second_scene(edit play, "King").help = booking("Pat", :right, 240)
+  for name in ["Queen", "King"] {
+    second_scene(edit play, name).delivery = booking("Pat", :left, 100)
   }
 
   for edit actor in play.actors { actor.is_approved = true }
 
   after = copy Plan.new(play).play
   expect after.actors == play.actors and count(after) == 2
-  expect after.roles[2].appearances[1].delivery == booking("Pat", :left, 195)
+  expect second_scene(after, "King").delivery == booking("Pat", :left, 195)
 }
 
 type Scribble { place: u8, kind: Kind, is_pat: Bool, side: Side, start: u8, length: Few }

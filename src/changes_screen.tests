@@ -1,5 +1,5 @@
 import ./director { Director, clear, down, escape, notice_on, up }
-import ./samples { bob_goes_first, pat_crosses, two_changes }
+import ./samples { bob_goes_first, first_scene, pat_crosses, two_changes }
 
 fn on_changes(play: Play) -> Director {
   var director = Director.new(play)
@@ -9,7 +9,7 @@ fn on_changes(play: Play) -> Director {
 
 test "a change shows its working, with the crossing" {
   var play = two_changes(160, :left, 200)
-  play.roles[0].appearances[0].exit.side = :right
+  first_scene(edit play, "King").exit.side = :right
   screen = on_changes(play).press("")
   expect screen.contains("0:30 short, needs a helper") and screen.contains("0:40 to spare")
   expect screen.contains("Has     1:00, from 1:40 R to 2:40 L")
@@ -93,6 +93,6 @@ test "when the crossing grows, a helper goes first to an actor who can't manage 
 
   after = director.app.play()
   expect after.actors.map(actor => actor.is_approved) == [true, maid_enters >= 180]
-  expect after.roles[1].appearances[0].help?.side != :right
-  expect after.roles[3].appearances[0].help?.side != :left
+  expect first_scene(after, "Maid").help?.side != :right
+  expect first_scene(after, "Cook").help?.side != :left
 }

@@ -1,12 +1,12 @@
 // Follows the Queen's costume from wing to wing, by the keys that the director would press.
 import json
 import ./director { Director, clear, down, notice_on, right }
-import ./play { Appearance, Help, Place, Play, Role, Side }
-import ./samples { booking, hamlet, onstage, play_of, queen_and_maid, role, with_bob }
+import ./play { Appearance, Help, Play, Role, Side }
+import ./samples {
+  booking, first_scene, hamlet, onstage, play_of, queen_and_maid, role, role_named, second_scene,
+  with_bob,
+}
 import ./times { Seconds }
-
-const maid = Place { role: 1, number: 0 }
-const return_of_the_queen = Place { role: 0, number: 1 }
 
 fn Director.plot(self, file_name: Str) -> Text {
   sheets = @app.sheets.value
@@ -26,7 +26,7 @@ fn Director.choose_pat(edit self, text: Str) -> Text {
   @press("\r\r")
 }
 
-fn Director.delivery(self) -> Help? { @app.play().at(return_of_the_queen).delivery }
+fn Director.delivery(self) -> Help? { second_scene(@app.play(), "Queen").delivery }
 
 fn Director.approve_ann(edit self) -> Text {
   @app.lane = 0
@@ -72,7 +72,7 @@ fn maid_after_bob(play: Play) -> Director {
 test "a helped change can be in either wing if the old costume is done with" {
   var director = maid_after_bob(queen_and_maid(none, (100, :right)))
   _ = director.choose_pat("Queen to Maid")
-  expect director.app.play().at(maid).help == booking("Pat", :right, 80)
+  expect first_scene(director.app.play(), "Maid").help == booking("Pat", :right, 80)
   expect director.plot("actor-ann.txt").contains("Maid's costume is preset in the right wing")
 }
 
@@ -176,7 +176,7 @@ test "a delivery makes way for a change, and the notice says so" {
   expect director.choose_pat("King to Cook").contains("\nAnn's delivery moved.")
 
   play = director.app.play()
-  expect play.roles[3].appearances[0].help == booking("Pat", :left, 180)
+  expect first_scene(play, "Cook").help == booking("Pat", :left, 180)
   expect director.delivery() == booking("Pat", :left, 200) and play.actors[0].is_approved
   expect director.plot("helper-pat.txt").contains("""
         3:00  DRESS Bob, left wing: King to Cook
@@ -282,11 +282,11 @@ test "an earlier version's play keeps its booking, and is approved again once it
 test "an earlier version's booking is moved to the wing where the costume lies" {
   var saved = queen_and_maid((360, :left))
   saved.actors[0].is_approved = true
-  saved.at(return_of_the_queen).help = booking("Pat", :right, 300)
+  second_scene(edit saved, "Queen").help = booking("Pat", :right, 300)
 
   var director = Director.resume(saved)
   expect director.press("").contains("\nAnn's change moved.")
-  expect director.app.play().at(return_of_the_queen).help == booking("Pat", :left, 320)
+  expect second_scene(director.app.play(), "Queen").help == booking("Pat", :left, 320)
   expect director.app.play().actors[0].is_approved
 }
 
@@ -294,11 +294,11 @@ test "a change with a crossing keeps its booking, though the actor later comes o
   var saved = queen_and_maid(none, (110, :right))
   for name in ["Nun", "Page"] {
     appearances: List<Appearance> = [onstage(480, :right, 540, :right)]
-    saved.roles.push(Role { ..saved.roles[0], name, appearances })
+    saved.roles.push(Role { ..role_named(saved, "Queen"), name, appearances })
   }
 
   // The Queen isn't put on again, so the other wing would do too.
-  saved.at(maid).help = each(booking("Pat", :left, 60), booking("Pat", :right, 85))
+  first_scene(edit saved, "Maid").help = each(booking("Pat", :left, 60), booking("Pat", :right, 85))
 
   var director = Director.resume(saved)
   expect director.app.play() == saved and director.app.notice.is_empty()
@@ -316,7 +316,7 @@ test "b books the changes first, and a delivery only if the helper can get to it
   play = with_bob(queen_and_maid((390, :right), (maid_enters, :left)), 260, bobs_side)
   var director = Director.new(play)
   expect notice_on(director.press("3b")) == notice and director.delivery() == delivery
-  expect director.app.play().roles[3].appearances[0].help?.start == 260
+  expect first_scene(director.app.play(), "Cook").help?.start == 260
 }
 
 test "a helped change that no longer fits isn't moved at the cost of an approval" {

@@ -1,5 +1,5 @@
 import ./bookings
-import ./samples { onstage, role, two_changes }
+import ./samples { first_scene, onstage, role, second_scene, two_changes }
 
 // Pat is booked for both changes.
 fn sample() -> Play {
@@ -31,9 +31,9 @@ test "a new role has its costume times, and a blank means that help is no quicke
 }
 
 test "appearances can be typed in any order" {
-  expect filled(:new_appearance(1), ["0:10r", " 0:20 Left"]).roles[1].appearances[0]
+  expect first_scene(filled(:new_appearance(1), ["0:10r", " 0:20 Left"]), "Cook")
     == onstage(10, :right, 20, :left)
-  expect filled(:new_appearance(1), ["1:00:00 SL", "61:00 R"]).roles[1].appearances[1]
+  expect second_scene(filled(:new_appearance(1), ["1:00:00 SL", "61:00 R"]), "Cook")
     == onstage(3600, :left, 3660, :right)
 }
 
@@ -61,7 +61,7 @@ test "a mistake is refused, with the name of its field" {
 test "roles and bookings follow a person's new name" {
   expect filled(:item(:actor(0)), ["Anna"]).roles.map(part => part.actor else "").join(" ")
     == "Anna Anna Bob Bob"
-  expect filled(:item(:helper(0)), ["Patsy"]).roles[3].appearances[0].help?.helper == "Patsy"
+  expect first_scene(filled(:item(:helper(0)), ["Patsy"]), "Queen").help?.helper == "Patsy"
 }
 
 test "removing an actor uncasts their roles, and removing a helper frees their changes" {

@@ -6,7 +6,9 @@ import server/scenarios {
   set_disk_fault, start_command, wait, write_file,
 }
 import ./play { Play }
-import ./samples { Few, bob_goes_first, pat_crosses, queen_and_maid, two_changes }
+import ./samples {
+  Few, bob_goes_first, first_scene, pat_crosses, queen_and_maid, second_scene, two_changes,
+}
 import ./times
 
 const leave_full_screen = "\x1b[?1049l"
@@ -519,7 +521,7 @@ test "a shift that's undone and redone is there when the play is next opened" wi
 
     again = start_command("show", has_terminal: true)
     expect shows(again, "11:30 L") and shows(again, "1/1 approved")
-    expect saved().roles[0].appearances[1].help?.start == 390
+    expect second_scene(saved(), "Queen").help?.start == 390
   })
 }
 
@@ -716,7 +718,7 @@ test "edits that can't be saved are written beside play.json, and each opening s
     first.signal(:hup)
     expect first.wait_for_exit(10s) == 129 and read_file("show/play.json") == theirs
     shifted = unsaved("play-unsaved")
-    expect shifted?.roles[1].appearances[0].exit.time == 390
+    expect shifted is some(play) and first_scene(play, "Maid").exit.time == 390
 
     second = opened("play-unsaved.json")
     _ = retitle_from_outside("Retitled again")

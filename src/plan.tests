@@ -1,7 +1,7 @@
 import ./chores
 import ./drawn
-import ./play { Help, Place, Side }
-import ./samples { Few, Part, generated_play, onstage, play_of, role, two_changes }
+import ./play { Help, Side }
+import ./samples { Few, Part, first_scene, generated_play, onstage, play_of, role, two_changes }
 
 fn all_approved(take play: Play) -> Plan {
   for edit actor in play.actors { actor.is_approved = true }
@@ -28,20 +28,20 @@ test "a lane that needs a helper is approved only while it has one" {
   expect approvals(plan) == [true, true]
 
   var draft = copy plan.play
-  draft.at(Place { role: 1, number: 0 }).help = none
+  first_scene(edit draft, "Cook").help = none
   expect approvals(plan.revised(draft)) == [false, true]
 }
 
 test "a change to a lane withdraws its approval, even if it still works" {
   plan = all_approved(two_changes(200, :left, 200))
   var draft = copy plan.play
-  draft.roles[3].appearances[0].enter.time = 210
+  first_scene(edit draft, "Queen").enter.time = 210
   expect approvals(plan.revised(draft)) == [true, false]
 }
 
 test "a longer crossing withdraws just the approvals that it breaks" {
   var play = two_changes(200, :left, 200)
-  play.roles[0].appearances[0].exit.side = :right
+  first_scene(edit play, "King").exit.side = :right
   plan = all_approved(play)
   expect approvals(plan.revised(Play { ..plan.play, crossing: 40 })) == [true, true]
   expect approvals(plan.revised(Play { ..plan.play, crossing: 41 })) == [false, true]

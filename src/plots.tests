@@ -1,5 +1,5 @@
 import ./bookings
-import ./samples { onstage, play_of, role, two_changes }
+import ./samples { first_scene, onstage, play_of, role, two_changes }
 
 // Returns a sheet without its last two lines, which have the warning and the edition.
 fn body(sheet: Sheet) -> Str { sheet.text.cut_text("\n\n{warning}\n{signature}").0 }
@@ -7,7 +7,7 @@ fn body(sheet: Sheet) -> Str { sheet.text.cut_text("\n\n{warning}\n{signature}")
 // Pat dresses Ann on the left. Bob crosses to be dressed there next.
 fn busy_plan() -> Plan {
   var play = two_changes(120, :right, 155)
-  play.roles[3].appearances[0].enter.side = :left
+  first_scene(edit play, "Queen").enter.side = :left
   play.roles.push(role("Bear", "Ann", [
     onstage(400, :right, 410, :right),
     onstage(450, :left, 460, :left),

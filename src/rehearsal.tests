@@ -5,7 +5,9 @@ import ./drawn
 import ./lanes
 import ./plan { Plan }
 import ./play { Help, Play }
-import ./samples { booking, onstage, play_of, queen_and_maid, role, with_bob }
+import ./samples {
+  booking, first_scene, onstage, play_of, queen_and_maid, role, second_scene, with_bob,
+}
 import ./times { format }
 
 // Pat is booked to deliver at 3:00 and to dress Ann at 5:00, and her lane is approved.
@@ -147,7 +149,7 @@ test "a booking that can't go along all the way is named and not counted" {
   )
 
   var play = rehearsed()
-  play.roles[0].appearances[1].delivery = booking("Pat", :left, 190)
+  second_scene(edit play, "Queen").delivery = booking("Pat", :left, 190)
   var director = Director.new(play)
   expect director.shift("3:05", amount) == notice
   expect director.timings().ends_with("delivery 3:00") and director.approvals() == [true]
@@ -162,8 +164,8 @@ test "a booking that would start before 0:00 gets a new time, and is in nobody's
   ])
 
   // After the shift, Ann can't do without Pat and Bob can.
-  play.roles[1].appearances[0].help = booking("Pat", :left, 40)
-  play.roles[3].appearances[0].help = booking("Pat", :left, 10)
+  first_scene(edit play, "Cook").help = booking("Pat", :left, 40)
+  first_scene(edit play, "Queen").help = booking("Pat", :left, 10)
   var director = Director.new(play)
   expect director.shift("0:40", "-0:41")
     == "4 cues and 0 bookings moved 0:41 earlier. Ann's change moved."
@@ -174,7 +176,7 @@ test "a booking that has to end up where it was is neither counted nor named" {
   var director = Director.new(queen_and_maid((370, :left)))
   _ = director.press("3b")
   expect director.shift("5:10", "-0:05") == "2 cues and 0 bookings moved 0:05 earlier."
-  expect director.app.play().roles[0].appearances[1].help == booking("Pat", :left, 320)
+  expect second_scene(director.app.play(), "Queen").help == booking("Pat", :left, 320)
 }
 
 test "a later shift takes every later booking along, and costs nothing" (seed: u64, amount: u8) {
@@ -250,11 +252,11 @@ test "an earlier shift says all that it moved and cost, and one u undoes it" (se
 // are approved.
 fn pat_in_demand(queen_returns: Int) -> Play {
   var play = with_bob(queen_and_maid((queen_returns, :right)), 200, :right)
-  play.roles[1].appearances[0].exit.time = 205
-  play.roles[3].appearances[0].exit.time = 540
-  play.roles[0].appearances[1].delivery = booking("Pat", :left, 180)
-  play.roles[3].appearances[0].help = booking("Pat", :right, 200)
-  play.roles[0].appearances[1].help = booking("Pat", :right, 220)
+  first_scene(edit play, "Maid").exit.time = 205
+  first_scene(edit play, "Cook").exit.time = 540
+  second_scene(edit play, "Queen").delivery = booking("Pat", :left, 180)
+  first_scene(edit play, "Cook").help = booking("Pat", :right, 200)
+  second_scene(edit play, "Queen").help = booking("Pat", :right, 220)
   for edit actor in play.actors { actor.is_approved = true }
   play
 }
@@ -285,8 +287,8 @@ test "a delivery that its actor can't do without keeps its turn" {
 // Sam delivers at 3:00, and Pat dresses Ann at 5:00, though she could fetch and change alone.
 fn sam_delivers(is_approved: Bool) -> Director {
   var play = Play { ..queen_and_maid((480, :right)), helpers: ["Pat", "Sam"] }
-  play.roles[0].appearances[1].delivery = booking("Sam", :left, 180)
-  play.roles[0].appearances[1].help = booking("Pat", :right, 300)
+  second_scene(edit play, "Queen").delivery = booking("Sam", :left, 180)
+  second_scene(edit play, "Queen").help = booking("Pat", :right, 300)
   play.actors[0].is_approved = is_approved
   Director.new(play)
 }

@@ -1,5 +1,5 @@
 import ./director { Director, clear, down, escape, right }
-import ./samples { onstage, play_of, role, two_changes }
+import ./samples { onstage, play_of, role, role_named, two_changes }
 
 test "a role is entered with its entrances and exits" {
   var director = Director.new(play_of([]))
@@ -21,9 +21,9 @@ test "a form that's refused stays open, and Esc leaves the play as it was" {
 test "an entrance can be edited and removed" {
   var director = Director.new(two_changes(200, :left, 200))
   _ = director.press("{down}{right}e{clear}3:00 R\r\r")
-  expect director.app.play().roles[1].appearances == [onstage(180, :right, 300, :left)]
+  expect role_named(director.app.play(), "Cook").appearances == [onstage(180, :right, 300, :left)]
   expect director.press("x").contains("Removed Cook at 3:00 R")
-  expect director.app.play().roles[1].appearances.is_empty()
+  expect role_named(director.app.play(), "Cook").appearances.is_empty()
 }
 
 test "edits can be undone and redone, back to the start" {

@@ -22,6 +22,19 @@ pub fn role(name: Str, actor: Str?, appearances: [Appearance]) -> Role {
   Role { name, actor, costume: usual_costume, appearances }
 }
 
+// These find a part of a play by its role's name, to read or to change.
+pub fn role_named(play: Play, name: Str) -> edit Role {
+  play.roles.first_where(part => part.name == name) else panic("there's no {name}")
+}
+
+pub fn first_scene(play: Play, name: Str) -> edit Appearance {
+  role_named(edit play, name).appearances[0]
+}
+
+pub fn second_scene(play: Play, name: Str) -> edit Appearance {
+  role_named(edit play, name).appearances[1]
+}
+
 // Ann and Bob are the actors, Pat and Sam are the helpers, and crossing takes 30 seconds.
 pub fn play_of(roles: [Role]) -> Play {
   Play {
@@ -108,8 +121,8 @@ pub fn bob_goes_first() -> Play { one_helper(160, 105, :left) }
 // alone, at 2:10. Both lanes are approved.
 pub fn pat_crosses(maid_enters: Seconds) -> Play {
   var play = one_helper(maid_enters, 130, :right)
-  play.roles[1].appearances[0].help = booking("Pat", :left, 100)
-  play.roles[3].appearances[0].help = booking("Pat", :right, 130)
+  first_scene(edit play, "Maid").help = booking("Pat", :left, 100)
+  first_scene(edit play, "Cook").help = booking("Pat", :right, 130)
   for edit actor in play.actors { actor.is_approved = true }
   play
 }

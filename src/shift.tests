@@ -1,5 +1,5 @@
 import ./bookings
-import ./samples { Few, Part, booking, generated_play, onstage, queen_and_maid, role }
+import ./samples { Few, Part, booking, generated_play, onstage, queen_and_maid, role, second_scene }
 
 // Pat delivers at 3:00, and dresses Ann at 5:00. A Herald who isn't cast is on from 2:00 to 2:30.
 fn sample() -> Play {
@@ -24,15 +24,15 @@ test "the cues from that time on move, in every role, and the bookings go along"
   play = Shift { from: 135, amount: 60 }.applied_to(sample())
   expect cue_times(play) == [0, 60, 390, 660, 240, 360, 120, 210]
 
-  queen = play.roles[0].appearances[1]
+  queen = second_scene(play, "Queen")
   expect queen.delivery == booking("Pat", :left, 240)
   expect queen.help == booking("Pat", :right, 360)
 }
 
 test "a booking goes by its start, and stays whole" {
   (from, start) = each((180, 225), (181, 180))
-  queen = Shift { from, amount: 45 }.applied_to(sample()).roles[0].appearances[1]
-  expect queen.delivery == booking("Pat", :left, start)
+  play = Shift { from, amount: 45 }.applied_to(sample())
+  expect second_scene(play, "Queen").delivery == booking("Pat", :left, start)
 }
 
 test "a refusal names the cue that's in the way" {

@@ -1,5 +1,5 @@
 import ./lanes
-import ./samples { onstage, queen_and_maid, two_changes }
+import ./samples { first_scene, onstage, queen_and_maid, two_changes }
 
 // Draws Ann's lane in 30 columns, which is 10 seconds each until it's zoomed.
 fn drawn(play: Play, zoom: Zoom = Zoom {}) -> Text {
@@ -23,7 +23,7 @@ test "a delivery that's lacking is marked on the gap for its change, and a fetch
 
 test "the play's last second is in view" {
   var play = two_changes(200, :left, 200)
-  play.roles[1].appearances[0] = onstage(299, :left, 300, :left)
+  first_scene(edit play, "Cook") = onstage(299, :left, 300, :left)
   expect drawn(play) == "King      ···················C"
 }
 
