@@ -1,17 +1,16 @@
 // These tests run the real main on a simulated machine, where waiting takes no time.
 import json
-import extra/tui
 import server/scenarios {
-  HostProcess, becomes_true, power_loss, read_file, read_file_bytes, remove_file, run_command,
-  set_disk_fault, start_command, wait, write_file,
+  HostProcess, power_loss, read_file, read_file_bytes, remove_file, run_command, set_disk_fault,
+  start_command, wait, write_file,
 }
+import ./director { notice_on }
+import ./machine { Exit, Leaving, exit_of, leave, leave_full_screen, press, screen, shows }
 import ./play { Play }
 import ./samples {
   Few, bob_goes_first, first_scene, pat_crosses, queen_and_maid, second_scene, two_changes,
 }
 import ./times
-
-const leave_full_screen = "\x1b[?1049l"
 
 fn with_saved(contents: Str, scene: fn()) {
   scenarios.run(main, autostart: false, files: [("show/play.json", contents)], scene)
@@ -22,22 +21,6 @@ fn with_sample(scene: fn()) { with_saved(json.encode(two_changes(120, :left, 200
 // Ann has the time to fetch the Queen's costume.
 fn with_queen(scene: fn()) {
   with_saved(json.encode(queen_and_maid((480, :right))), scene)
-}
-
-fn screen(process: HostProcess) -> Text {
-  var pane = tui.Pane.new(80, 24, 0)
-  _ = pane.push(process.terminal_output().bytes)
-  pane.frame(0).text()
-}
-
-fn shows(process: HostProcess, text: Str) -> Bool {
-  becomes_true(5s, () => screen(process).contains(text))
-}
-
-// Types the keys, and waits for the screen to show the text.
-fn press(process: HostProcess, keys: Str, expected: Str) {
-  process.type_text(keys)
-  expect shows(process, expected)
 }
 
 fn opened(showing: Str = "King") -> HostProcess {
@@ -65,7 +48,7 @@ test "an edit that's on the screen survives Ctrl-C, a signal or a power cut" wit
   ending = each(0..3)
   with_sample(() => {
     process = opened()
-    press(process, "x", "Removed King")
+    expect press(process, "x").contains("Removed King")
     match ending {
       0 => process.type_text("\x03")
       1 => process.signal(:hup)
@@ -96,7 +79,7 @@ test "a save that fails is shown, and tried again" with scenarios {
   with_sample(() => {
     process = opened()
     set_disk_fault(:full)
-    press(process, "x", "NOT SAVED")
+    expect press(process, "x").contains("NOT SAVED")
     set_disk_fault(:ok)
     wait(3s)
     expect saved().roles.size == 3 and not shows(process, "NOT SAVED")
@@ -129,7 +112,7 @@ test "a play that's changed by something else while it's open isn't saved over" 
     process = opened()
     theirs = json.encode(Play { ..saved(), title: "Retitled at home" })
     write_file("show/play.json", theirs)
-    press(process, "x", "Removed King")
+    expect press(process, "x").contains("Removed King")
     expect read_file("show/play.json") == theirs and shows(process, "NOT SAVED")
   })
 }
@@ -148,7 +131,8 @@ type Trouble = full | first_sync_fails | second_sync_fails
 // Sets the crossing to a time that it hasn't had, so that each version of the play is different.
 fn lengthen_crossing(process: HostProcess, edit play: Play) {
   play.crossing += 1
-  press(process, "t\r\x15{play.crossing}\r", "crossing {times.format(play.crossing)}")
+  expect press(process, "t\r\x15{play.crossing}\r")
+    .contains("crossing {times.format(play.crossing)}")
 }
 
 // Where the play goes if that many have gone unsaved before it.
@@ -172,7 +156,7 @@ test "nobody else's play.json is saved over, and however it's left, every edit i
     process = start_command("show", has_terminal: true)
     expect shows(process, play.title)
     expect screen(process).contains("play-unsaved") == not earlier.is_empty()
-    if is_new { press(process, "\r\r", "0/0 cast") }
+    if is_new { expect press(process, "\r\r").contains("0/0 cast") }
 
     // `versions` has what the program has read or written, and `theirs` what's there in its place.
     var versions = [read_file("show/play.json")].filter_map(text => text), theirs: Text? = none
@@ -219,14 +203,14 @@ test "nobody else's play.json is saved over, and however it's left, every edit i
       expect screen(process).contains("NOT SAVED") == is_owed_a_save
     }
 
-    expect leave(process, leaving)
-      == if is_owed_a_save and not leaving.is_signal { 1 } else { leaving.code }
+    exit = leave(process, leaving)
+    expect exit.code == if is_owed_a_save and not leaving.is_signal { 1 } else { leaving.code }
     if theirs is not none { expect read_file("show/play.json") == theirs }
 
     path = unsaved_path(earlier.size)
     expect read_file(path).map(text => json.decode<Play>(text))
       == if is_owed_a_save { play } else { none }
-    expect last_words(process).any(line => line.contains(path)) == is_owed_a_save
+    expect exit.lines.any(line => line.contains(path)) == is_owed_a_save
     expect not process.terminal_output().contains(`"crossing": `)
     expect earlier.all(each => read_file(each) == each)
   })
@@ -264,30 +248,30 @@ fn plot(name: Str) -> Text? { read_file("show/plots/{name}.txt") }
 test "p saves a plot for everyone, and the screen knows whether they're current" with scenarios {
   with_sample(() => {
     first = opened()
-    press(first, "3b2\x1b[Bap", "Saved 5 plots in plots/. 1 lane isn't approved.")
+    expect press(first, "3b2\x1b[Bap").contains("Saved 5 plots in plots/. 1 lane isn't approved.")
     expect plot("actor-ann")?.contains("APPROVED") == true
     expect plot("actor-bob")?.contains("DRAFT") == true
     expect plot("helper-pat")?.contains("APPROVED\n\n    1:40  DRESS Ann") == true
     expect plot("wardrobe")?.contains("DRAFT") == true
     expect plot("helper-sam")?.contains("No changes.") == true
-    first.type_text("q")
-    expect first.wait_for_exit(5s) == 0
+    expect leave(first).code == 0
 
     second = opened()
     expect shows(second, "plots saved")
-    press(second, "x1", "p saves plots")
-    press(second, "u1", "plots saved")
+    expect press(second, "x1").contains("p saves plots")
+    expect press(second, "u1").contains("plots saved")
   })
 }
 
 test "the plot of someone who has left is moved, and other files aren't" with scenarios {
   with_sample(() => {
     process = opened()
-    press(process, "p", "Saved 5 plots")
+    expect press(process, "p").contains("Saved 5 plots")
     write_file("show/plots/actor-ann copy.txt", plot("actor-ann") else panic("it was saved"))
     write_file("show/plots/actor-notes.txt", "Bring safety pins.")
 
-    press(process, "4xp", "Saved 4 plots in plots/. 1 lane isn't approved. 2 roles aren't cast.")
+    expect press(process, "4xp")
+      .contains("Saved 4 plots in plots/. 1 lane isn't approved. 2 roles aren't cast.")
     expect plot("actor-ann") is none
     expect plot("actor-ann copy") is not none and plot("actor-notes") is not none
   })
@@ -297,45 +281,34 @@ test "plots that can't be saved aren't called saved" with scenarios {
   with_sample(() => {
     process = opened()
     set_disk_fault(:full)
-    press(process, "p", "The plots weren't all saved")
-    press(process, "1", "p saves plots")
+    expect press(process, "p").contains("The plots weren't all saved")
+    expect press(process, "1").contains("p saves plots")
   })
 }
 
 const out_of_date = "doubling: the saved plots are out of date. Open the play, and p saves them."
 
-// Returns the lines that the program printed once it had left the screen.
-fn last_words(process: HostProcess) -> List<Text> {
-  printed = process.terminal_output().cut_text(leave_full_screen).1 else panic("it never left")
-  var pane = tui.Pane.new(200, 1000, 0)
-  _ = pane.push(printed.bytes)
-  pane.frame(0).text().lines().filter(line => not line.is_blank()).map(line => Text(line.trim()))
-}
-
-fn quit(process: HostProcess) -> List<Text> {
-  process.type_text("q")
-  expect process.wait_for_exit(5s) == 0
-  last_words(process)
-}
+const in_silence = Exit { code: 0 }
+const with_a_warning = Exit { code: 0, lines: [out_of_date] }
 
 // Books Pat for Ann and approves her lane, and then moves her change by booking Pat for Bob.
 fn move_anns_change(saves_first: Bool) -> HostProcess {
   process = opened()
-  press(process, "3\r\r2\x1b[Ba", "Approved Ann's lane.")
-  if saves_first { press(process, "p", "Saved 4 plots") }
-  press(process, "3\x1b[B\r\r", "Ann's change moved.")
+  expect press(process, "3\r\r2\x1b[Ba").contains("Approved Ann's lane.")
+  if saves_first { expect press(process, "p").contains("Saved 4 plots") }
+  expect press(process, "3\x1b[B\r\r").contains("Ann's change moved.")
   process
 }
 
 test "quitting says that the saved plots are out of date, until they're saved" with scenarios {
   with_saved(json.encode(bob_goes_first()), () => {
-    expect quit(move_anns_change(saves_first: true)) == [out_of_date]
+    expect leave(move_anns_change(saves_first: true)) == with_a_warning
     expect plot("actor-ann")?.contains("1:40  Change") == true
-    expect quit(opened()) == [out_of_date]
+    expect leave(opened()) == with_a_warning
 
     process = opened()
-    press(process, "p", "Saved 4 plots")
-    expect quit(process).is_empty()
+    expect press(process, "p").contains("Saved 4 plots")
+    expect leave(process) == in_silence
   })
 }
 
@@ -343,8 +316,8 @@ test "quitting says nothing if undo made the plots current, or none were saved" 
   has_plots = each(false, true)
   with_saved(json.encode(bob_goes_first()), () => {
     process = move_anns_change(saves_first: has_plots)
-    if has_plots { press(process, "u", "Undone.") }
-    expect quit(process).is_empty()
+    if has_plots { expect press(process, "u").contains("Undone.") }
+    expect leave(process) == in_silence
   })
 }
 
@@ -362,31 +335,6 @@ type Event =
   | deleted_the_plots
   | copied_a_plot(Few)
 
-table Leaving     | code: Int | is_signal: Bool {
-  by_q            | 0         | false
-  by_ctrl_c       | 130       | false
-  by_end_of_input | 130       | false
-  by_sighup       | 129       | true
-  by_sigint       | 130       | true
-  by_sigquit      | 131       | true
-  by_sigterm      | 143       | true
-}
-
-// Returns the exit code.
-fn leave(process: HostProcess, leaving: Leaving) -> Int? {
-  match leaving {
-    :by_q => process.type_text("q")
-    :by_ctrl_c => process.type_text("\x03")
-    :by_end_of_input => process.close_input()
-    :by_sighup => process.signal(:hup)
-    :by_sigint => process.signal(:int)
-    :by_sigquit => process.signal(:quit)
-    :by_sigterm => process.signal(:term)
-  }
-
-  process.wait_for_exit(10s)
-}
-
 const company: List<Str> = ["actor-ann", "actor-bob", "helper-pat", "helper-sam", "wardrobe"]
 
 fn companys_plots() -> List<Text?> { company.map(name => plot(name)) }
@@ -403,7 +351,7 @@ fn undergo(edit process: HostProcess, event: Event) {
     :removed_someone => process.type_text("4x")
     :undid => process.type_text("u")
     :reopened => {
-      _ = quit(process)
+      expect leave(process).code == 0
       process = opened()
     }
     :typed_in_a_plot(number) => {
@@ -436,23 +384,24 @@ test "however the program is left, it warns just when there are plots that p wou
     for event in events { undergo(edit process, event) }
 
     before = companys_plots()
-    expect leave(process, leaving) == leaving.code
+    exit = leave(process, leaving)
+    expect exit.code == leaving.code
     expect companys_plots() == before
 
-    press(opened(), "p", "in plots/.")
+    expect press(opened(), "p").contains("in plots/.")
     were_out_of_date = before.any(text => text is not none) and companys_plots() != before
-    said = last_words(process)
-    expect if were_out_of_date { said == [out_of_date] } else { said.is_empty() }
+    expect if were_out_of_date { exit.lines == [out_of_date] } else { exit.lines.is_empty() }
   })
 }
 
 test "the warning is given even if the play can't be saved" with scenarios {
   with_sample(() => {
     process = opened()
-    press(process, "p", "Saved 5 plots")
+    expect press(process, "p").contains("Saved 5 plots")
     set_disk_fault(:full)
     process.type_text("xq")
-    expect process.wait_for_exit(5s) == 1 and last_words(process).has(out_of_date)
+    exit = exit_of(process)
+    expect exit.code == 1 and exit.lines.has(out_of_date)
   })
 }
 
@@ -461,19 +410,19 @@ test "a plot that was typed in still counts, under an old name or without its ed
   is_renamed = each(false, true)
   with_saved(json.encode(Play { title: "King Lear", helpers: ["Pat"] }), () => {
     process = opened()
-    press(process, "p", "Saved 2 plots")
+    expect press(process, "p").contains("Saved 2 plots")
     text = plot("helper-pat") else panic("it was saved")
     typed: Text = if is_renamed { text + "Mind the step\n" } else { text.first_bytes(40) }
     write_file("show/plots/helper-pat.txt", typed)
-    if is_renamed { press(process, "4esy\r", "Patsy") }
-    expect quit(process) == [out_of_date]
+    if is_renamed { expect press(process, "4esy\r").contains("Patsy") }
+    expect leave(process) == with_a_warning
   })
 }
 
 test "each plot says to keep notes in a copy, and a copy keeps them" with scenarios {
   with_saved(json.encode(pat_crosses(180)), () => {
     process = opened()
-    press(process, "p", "Saved 4 plots")
+    expect press(process, "p").contains("Saved 4 plots")
     for name in ["actor-ann", "actor-bob", "helper-pat", "wardrobe"] {
       expect plot(name)?.contains("""
         Saving the plots replaces this file. Keep notes in a copy under another name.
@@ -485,39 +434,38 @@ test "each plot says to keep notes in a copy, and a copy keeps them" with scenar
     notes = (plot("actor-ann") else panic("it was saved")) + "Mind the step\n"
     write_file("show/plots/actor-ann-notes.txt", notes)
     process.type_text("p")
-    expect quit(process).is_empty() and plot("actor-ann-notes") == notes
+    expect leave(process) == in_silence and plot("actor-ann-notes") == notes
   })
 }
 
 test "a copy isn't saved over when somebody's plot comes to need its name" with scenarios {
   with_sample(() => {
     process = opened()
-    press(process, "p", "Saved 5 plots")
+    expect press(process, "p").contains("Saved 5 plots")
     notes = "Mind the step\n" + (plot("actor-ann") else panic("it was saved"))
     write_file("show/plots/actor-anna.txt", notes)
 
-    press(process, "4ea\r", "Backstage plot for Anna")
-    process.type_text("p")
-    wait(1s)
+    expect press(process, "4ea\r").contains("Backstage plot for Anna")
+    expect press(process, "p")
+      .contains("The plots weren't all saved: actor-anna.txt is a copy of another plot")
     expect plot("actor-anna") == notes
-    expect shows(process, "The plots weren't all saved: actor-anna.txt is a copy of another plot")
-    expect quit(process) == [out_of_date]
+    expect leave(process) == with_a_warning
 
     remove_file("show/plots/actor-anna.txt")
-    press(opened(), "p", "Saved 5 plots")
+    expect press(opened(), "p").contains("Saved 5 plots")
   })
 }
 
 test "a shift that's undone and redone is there when the play is next opened" with scenarios {
   with_saved(json.encode(queen_and_maid((330, :right))), () => {
     process = start_command("show", has_terminal: true)
-    press(process, "3b2\x1b[Ba", "Approved Ann's lane.")
+    expect press(process, "3b2\x1b[Ba").contains("Approved Ann's lane.")
     before = saved()
-    press(process, "s4:00\r1:30\r", "3 cues and 1 booking moved 1:30 later.")
-    press(process, "u", "Undone.")
+    expect press(process, "s4:00\r1:30\r").contains("3 cues and 1 booking moved 1:30 later.")
+    expect press(process, "u").contains("Undone.")
     expect saved() == before
-    press(process, "U", "Redone.")
-    _ = quit(process)
+    expect press(process, "U").contains("Redone.")
+    expect leave(process).code == 0
 
     again = start_command("show", has_terminal: true)
     expect shows(again, "11:30 L") and shows(again, "1/1 approved")
@@ -529,10 +477,10 @@ test "a long scene in the example keeps its approvals, and puts its plots out of
     with scenarios {
   with_saved(samples.hamlet_json.utf8_lossy(), () => {
     process = start_command("show", has_terminal: true)
-    press(process, "3b2" + "\x1b[Ba".repeat(9) + "p", "1 lane isn't approved.")
+    expect press(process, "3b2" + "\x1b[Ba".repeat(9) + "p").contains("1 lane isn't approved.")
     before = saved()
-    press(process, "s12:00\r2:00\r", "155 cues and 2 bookings moved 2:00 later.")
-    expect quit(process) == [out_of_date]
+    expect press(process, "s12:00\r2:00\r").contains("155 cues and 2 bookings moved 2:00 later.")
+    expect leave(process) == with_a_warning
 
     after = saved()
     expect after.actors == before.actors and after.actors.count(actor => actor.is_approved) == 8
@@ -555,23 +503,16 @@ test "a long scene in the example keeps its approvals, and puts its plots out of
 // A terminal sends Alt and a key as Esc and that key.
 fn alt(key: Str) -> Text { "\x1b{key}" }
 
-// Types the keys and pauses, so that the next aren't in the same instant. Returns the screen.
-fn tap(process: HostProcess, keys: Str) -> Text {
-  process.type_text(keys)
-  wait(200ms)
-  screen(process)
-}
-
 test "a name can be corrected with Alt-Backspace, and only Esc alone closes its form"
     with scenarios {
   with_queen(() => {
     (process, before) = (opened("Queen"), saved())
-    typed = tap(process, "nFifth{alt("\x7f")}Sixth")
+    typed = press(process, "nFifth{alt("\x7f")}Sixth")
     expect saved() == before and typed.contains("New role") and typed.contains(" Sixth")
-    for key in ["b", "x", "q", "\r"] { expect tap(process, alt(key)).contains("New role") }
+    for key in ["b", "x", "q", "\r"] { expect press(process, alt(key)).contains("New role") }
 
-    expect not tap(process, "\x1b").contains("New role")
-    for key in ["x", "q"] { _ = tap(process, alt(key)) }
+    expect not press(process, "\x1b").contains("New role")
+    for key in ["x", "q"] { _ = press(process, alt(key)) }
     expect process.exit_code() is none and saved() == before
   })
 }
@@ -601,36 +542,33 @@ test "wherever it's pressed, a key with Alt does nothing but edit a form's line"
 
   with_queen(() => {
     process = opened("Queen")
-    _ = tap(process, "t!\r\r")
-    (before, shown) = (saved(), tap(process, keys))
+    _ = press(process, "t!\r\r")
+    (before, shown) = (saved(), press(process, keys))
     expect shown.contains(sign)
     for key in keys_with_alt() {
-      now = tap(process, key)
+      now = press(process, key)
       expect saved() == before and process.exit_code() is none and now.contains(sign)
       expect now == shown or shown.contains("Esc cancels")
     }
   })
 }
 
-// Types the keys, and returns the screen's words on one line, so that a notice can wrap anywhere.
-fn told(process: HostProcess, keys: Str) -> Text { tap(process, keys).words().list().join(" ") }
-
 fn anns_plot() -> Text { plot("actor-ann") else panic("it was saved") }
 
 test "a copy whose edition line has come to name it goes to plots/old/" with scenarios {
   with_queen(() => {
     process = opened("Queen")
-    press(process, "p", "Saved 3 plots")
+    expect press(process, "p").contains("Saved 3 plots")
     understudys = anns_plot().replace("Ann", "Di").replace("ann", "di")
     for note in ["Mind the step\n", "Bring pins\n"] {
       write_file("show/plots/actor-di.txt", understudys + note)
-      notice = told(process, "p")
+      notice = notice_on(press(process, "p"))
       expect plot("old/actor-di") == understudys + "Mind the step\n" and plot("actor-di") is none
       expect notice.contains("Moved 1 file to plots/old/.")
     }
 
     expect plot("old/actor-di-2") == understudys + "Bring pins\n"
-    expect quit(process).is_empty()
+    expect leave(process) == in_silence
   })
 }
 
@@ -638,13 +576,13 @@ test "a note in a plot is saved over, and a plot under an old name goes to plots
     with scenarios {
   with_queen(() => {
     process = opened("Queen")
-    press(process, "p", "Saved 3 plots")
+    expect press(process, "p").contains("Saved 3 plots")
     original = anns_plot()
     write_file("show/plots/actor-ann.txt", original.replace("Start as", "Mind the step\nStart as"))
-    expect not told(process, "p").contains("plots/old/")
+    expect not notice_on(press(process, "p")).contains("plots/old/")
     expect anns_plot() == original and plot("old/actor-ann") is none
 
-    expect told(process, "4ea\rp").contains("Moved 1 file to plots/old/.")
+    expect notice_on(press(process, "4ea\rp")).contains("Moved 1 file to plots/old/.")
     expect plot("old/actor-ann") == original and plot("actor-ann") is none
   })
 }
@@ -652,14 +590,15 @@ test "a note in a plot is saved over, and a plot under an old name goes to plots
 test "a plot that can't be moved stays, and is still out of date" with scenarios {
   with_queen(() => {
     process = opened("Queen")
-    press(process, "p", "Saved 3 plots")
+    expect press(process, "p").contains("Saved 3 plots")
     original = anns_plot()
     write_file("show/plots/old", "Not a folder")
 
-    notice = told(process, "4ea\rp")
+    notice = notice_on(press(process, "4ea\rp"))
     expect anns_plot() == original and plot("actor-anna") is not none
     expect notice.contains("actor-ann.txt couldn't be moved to plots/old/")
-    expect told(process, "1").contains("p saves plots") and quit(process) == [out_of_date]
+    expect notice_on(press(process, "1")).contains("p saves plots")
+      and leave(process) == with_a_warning
   })
 }
 
@@ -668,7 +607,7 @@ test "a file with no edition line goes to plots/old/ when somebody's plot needs 
   is_utf16 = each(false, true)
   with_queen(() => {
     process = opened("Queen")
-    press(process, "p", "Saved 3 plots")
+    expect press(process, "p").contains("Saved 3 plots")
     noted = (anns_plot().cut_text("Saving the plots").0) + "Mind the step\n"
     notes = if is_utf16 {
       samples.utf16(anns_plot() + "Mind the step\n")
@@ -678,11 +617,11 @@ test "a file with no edition line goes to plots/old/ when somebody's plot needs 
 
     write_file("show/plots/actor-di.txt", notes)
 
-    notice = told(process, "4nDi\rp")
+    notice = notice_on(press(process, "4nDi\rp"))
     expect read_file_bytes("show/plots/old/actor-di.txt") == notes
     expect plot("actor-di")?.contains("Backstage plot for Di") == true
     expect notice.contains("Saved 4 plots") and notice.contains("Moved 1 file to plots/old/.")
-    expect quit(process).is_empty()
+    expect leave(process) == in_silence
   })
 }
 
@@ -692,11 +631,11 @@ test "a file with no edition line that can't be moved isn't saved over" with sce
     write_file("show/plots/actor-ann.txt", "Mind the step\n")
     write_file("show/plots/old", "Not a folder")
 
-    notice = told(process, "p")
+    notice = notice_on(press(process, "p"))
     expect plot("actor-ann") == "Mind the step\n" and plot("wardrobe") is not none
     expect notice.contains("The plots weren't all saved")
     expect notice.contains("actor-ann.txt couldn't be moved to plots/old/")
-    expect quit(process) == [out_of_date]
+    expect leave(process) == with_a_warning
   })
 }
 
@@ -714,23 +653,22 @@ test "edits that can't be saved are written beside play.json, and each opening s
   with_queen(() => {
     first = opened("Queen")
     theirs = retitle_from_outside("Retitled at home")
-    press(first, "s4:00\r1:30\r", "NOT SAVED")
-    first.signal(:hup)
-    expect first.wait_for_exit(10s) == 129 and read_file("show/play.json") == theirs
+    expect press(first, "s4:00\r1:30\r").contains("NOT SAVED")
+    expect leave(first, :by_sighup).code == 129 and read_file("show/play.json") == theirs
     shifted = unsaved("play-unsaved")
     expect shifted is some(play) and first_scene(play, "Maid").exit.time == 390
 
     second = opened("play-unsaved.json")
     _ = retitle_from_outside("Retitled again")
     second.type_text("xq")
-    expect second.wait_for_exit(5s) == 1
-    expect last_words(second).size == 1 and last_words(second)[0].contains("play-unsaved-2.json")
+    exit = exit_of(second)
+    expect exit.code == 1 and exit.lines.size == 1 and exit.lines[0].contains("play-unsaved-2.json")
     expect unsaved("play-unsaved") == shifted and unsaved("play-unsaved-2")?.roles.size == 1
 
     write_file("show/play.json", read_file("show/play-unsaved.json") else panic("it's there"))
     remove_file("show/play-unsaved.json")
     third = opened("play-unsaved-2.json")
-    expect tap(third, "\x1b[B").contains("6:30 R")
+    expect press(third, "\x1b[B").contains("6:30 R")
   })
 }
 
@@ -738,9 +676,9 @@ test "the play is saved as usual if play.json is moved aside just before quittin
   with_queen(() => {
     process = opened("Queen")
     _ = retitle_from_outside("Retitled at home")
-    press(process, "x", "NOT SAVED")
+    expect press(process, "x").contains("NOT SAVED")
     remove_file("show/play.json")
-    expect quit(process).is_empty()
+    expect leave(process) == in_silence
     expect saved().roles.size == 1 and unsaved("play-unsaved") is none
   })
 }
@@ -759,7 +697,7 @@ test "a terminal that's closed during the last try at saving doesn't cut it shor
   with_queen(() => {
     process = opened("Queen")
     _ = retitle_from_outside("Retitled at home")
-    press(process, "x", "NOT SAVED")
+    expect press(process, "x").contains("NOT SAVED")
     set_disk_fault(:slow(1s))
     if quits_first { process.type_text("q") } else { process.signal(:hup) }
     wait(100ms)
