@@ -60,3 +60,9 @@ pub fn exit_of(process: HostProcess) -> Exit {
   lines = pane.frame(0).text().lines().filter(line => not line.is_blank())
   Exit { code, lines: lines.map(line => Text(line.trim())) }
 }
+
+pub const out_of_date =
+  "doubling: the saved plots are out of date. Open the play, and p saves them."
+
+pub const in_silence = Exit { code: 0 }
+pub const with_a_warning = Exit { code: 0, lines: [out_of_date] }
