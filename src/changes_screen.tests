@@ -1,5 +1,5 @@
-import ./director { Director, clear, down, escape, notice_on, up }
-import ./samples { bob_goes_first, first_scene, pat_crosses, two_changes }
+import ./director { Director, down, escape, up }
+import ./samples { bob_goes_first, first_scene, two_changes }
 
 fn on_changes(play: Play) -> Director {
   var director = Director.new(play)
@@ -69,30 +69,4 @@ test "a change that had no booking hasn't moved" {
 
 fn starts(director: Director) -> List<Int> {
   director.app.play().roles.filter_map(role => role.appearances[0].help?.start)
-}
-
-test "when the crossing grows, a helper goes first to an actor who can't manage alone" {
-  (maid_enters, anns, bobs, notice) = each(
-    (180, "0:00 to spare", "with Pat at 2:10", "Dropped 1 booking."),
-    (190, "with Pat at 2:50", "with Pat at 2:10", "Ann's change moved."),
-    (179, "with Pat at 1:40", "needs a helper", "No longer approved: Bob. Dropped 1 booking."),
-  )
-
-  play = pat_crosses(maid_enters)
-  var director = on_changes(play)
-  if each(false, true) {
-    director = Director.resume(Play { ..play, crossing: 20 })
-    director.app.screen = :changes
-  } else {
-    _ = director.press("t\r{clear}0:20\r")
-  }
-
-  screen = director.press("")
-  rows = screen.lines()
-  expect rows[3].contains(anns) and rows[4].contains(bobs) and notice_on(screen) == notice
-
-  after = director.app.play()
-  expect after.actors.map(actor => actor.is_approved) == [true, maid_enters >= 180]
-  expect first_scene(after, "Maid").help?.side != :right
-  expect first_scene(after, "Cook").help?.side != :left
 }

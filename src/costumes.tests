@@ -1,37 +1,13 @@
 // Follows the Queen's costume from wing to wing, by the keys that the director would press.
 import json
 import ./director { Director, clear, down, notice_on, right }
-import ./play { Appearance, Help, Play, Role, Side }
+import ./play { Help, Play, Side }
 import ./samples {
-  booking, first_scene, hamlet, onstage, play_of, queen_and_maid, role, role_named, second_scene,
-  with_bob,
+  booking, first_scene, hamlet, onstage, play_of, queen_and_maid, role, second_scene, with_bob,
 }
 import ./times { Seconds }
 
-fn Director.plot(self, file_name: Str) -> Text {
-  sheets = @app.sheets.value
-  sheets.first_where(sheet => sheet.file_name == file_name)?.text else panic("no {file_name}")
-}
-
-// Selects the row of the Changes screen that has this text, and returns the screen.
-fn Director.select(edit self, text: Str) -> Text {
-  rows = @press("3").lines()[3..].map(line => Text(line))
-  @app.chore = rows.find_where(row => row.contains(text)) else panic("no row has {text}")
-  @press("")
-}
-
-// Chooses the first helper for that row.
-fn Director.choose_pat(edit self, text: Str) -> Text {
-  _ = @select(text)
-  @press("\r\r")
-}
-
 fn Director.delivery(self) -> Help? { second_scene(@app.play(), "Queen").delivery }
-
-fn Director.approve_ann(edit self) -> Text {
-  @app.lane = 0
-  @press("2{down}a")
-}
 
 test "an actor crosses first if the costume lies in the other wing" {
   var director = Director.new(queen_and_maid((400, :left)))
@@ -279,33 +255,6 @@ test "an earlier version's play keeps its booking, and is approved again once it
   expect fresh.app.play().roles == director.app.play().roles
 }
 
-test "an earlier version's booking is moved to the wing where the costume lies" {
-  var saved = queen_and_maid((360, :left))
-  saved.actors[0].is_approved = true
-  second_scene(edit saved, "Queen").help = booking("Pat", :right, 300)
-
-  var director = Director.resume(saved)
-  expect director.press("").contains("\nAnn's change moved.")
-  expect second_scene(director.app.play(), "Queen").help == booking("Pat", :left, 320)
-  expect director.app.play().actors[0].is_approved
-}
-
-test "a change with a crossing keeps its booking, though the actor later comes on in two roles" {
-  var saved = queen_and_maid(none, (110, :right))
-  for name in ["Nun", "Page"] {
-    appearances: List<Appearance> = [onstage(480, :right, 540, :right)]
-    saved.roles.push(Role { ..role_named(saved, "Queen"), name, appearances })
-  }
-
-  // The Queen isn't put on again, so the other wing would do too.
-  first_scene(edit saved, "Maid").help = each(booking("Pat", :left, 60), booking("Pat", :right, 85))
-
-  var director = Director.resume(saved)
-  expect director.app.play() == saved and director.app.notice.is_empty()
-  expect director.press("t!\r\r").contains("The Test!")
-  expect director.app.play() == Play { ..saved, title: "The Test!" }
-}
-
 test "b books the changes first, and a delivery only if the helper can get to it" {
   (maid_enters, bobs_side, notice, delivery) = each<(Seconds, Side, Str, Help?)>(
     (280, :right, "Booked 1 change and 0 deliveries. No helper is free for 1 more.", none),
@@ -317,33 +266,6 @@ test "b books the changes first, and a delivery only if the helper can get to it
   var director = Director.new(play)
   expect notice_on(director.press("3b")) == notice and director.delivery() == delivery
   expect first_scene(director.app.play(), "Cook").help?.start == 260
-}
-
-test "a helped change that no longer fits isn't moved at the cost of an approval" {
-  var director = Director.new(with_bob(queen_and_maid((480, :right), (280, :left)), 340, :left))
-  for row in ["Queen's costume", "Maid to Queen", "King to Cook"] { _ = director.choose_pat(row) }
-
-  is_approved = each(false, true)
-  if is_approved { _ = director.approve_ann() }
-
-  // There's no longer time to deliver, or for Pat to get from Ann to Bob.
-  screen = director.press("t\r{clear}0:21\r")
-  notice = if is_approved {
-    "Dropped 2 bookings."
-  } else {
-    "Dropped 1 booking. Ann's change moved."
-  }
-
-  expect notice_on(screen) == notice
-  expect director.app.play().actors[0].is_approved == is_approved
-}
-
-test "a helped change is moved with no delivery if the edit costs the approval anyway" {
-  var director = Director.new(queen_and_maid((480, :right), (280, :left)))
-  for row in ["Queen's costume", "Maid to Queen"] { _ = director.choose_pat(row) }
-  _ = director.approve_ann()
-  expect director.press("1{down}{right}e{clear}5:00 L\r{clear}5:10 R\r")
-    .contains("No longer approved: Ann. Dropped 1 booking. Ann's change moved.")
 }
 
 test "the example needs one delivery and three fetches" {

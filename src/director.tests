@@ -3,6 +3,7 @@ import extra/term_ui as ui
 import ./app { App }
 import ./plan { Plan }
 import ./play { Play }
+import ./times { format }
 import ./view
 
 pub const up = "\x1b[A"
@@ -31,6 +32,47 @@ pub fn Director.press(edit self, keys: Str) -> Text {
   @session.send_keys(keys)
   @session.render((edit provider) => with ui.View = edit provider { view.show(edit @app) }).text()
 }
+
+// Selects the row of the Changes screen that has this text, and returns the screen.
+pub fn Director.select(edit self, text: Str) -> Text {
+  rows = @press("3").lines()[3..].map(line => Text(line))
+  @app.chore = rows.find_where(row => row.contains(text)) else panic("no row has {text}")
+  @press("")
+}
+
+// Chooses the first helper for that row.
+pub fn Director.choose_pat(edit self, text: Str) -> Text {
+  _ = @select(text)
+  @press("\r\r")
+}
+
+pub fn Director.approve_ann(edit self) -> Text {
+  @app.lane = 0
+  @press("2{down}a")
+}
+
+// Shifts the later cues, and returns the notice.
+pub fn Director.shift(edit self, from: Str, amount: Str) -> Text {
+  notice_on(@press("s{from}\r{amount}\r"))
+}
+
+pub fn Director.plot(self, file_name: Str) -> Text {
+  sheets = @app.sheets.value
+  sheets.first_where(sheet => sheet.file_name == file_name)?.text else panic("no {file_name}")
+}
+
+// Each role's appearances, and then when each booking starts.
+pub fn Director.timings(self) -> Text {
+  play = @app.play()
+  appearances = play.roles.flat_map(part => part.appearances.map(scene => {
+    "{part.name} {format(scene.enter.time)}-{format(scene.exit.time)}"
+  }))
+
+  booked = play.booked().filter_map(id => "{id.kind.name} {format(try play.booking(id)?.start)}")
+  (appearances + booked).join(", ")
+}
+
+pub fn Director.approvals(self) -> List<Bool> { @app.play().actors.map(actor => actor.is_approved) }
 
 // Returns the notice, or the summary if there's none. It's between the last panel and the row of
 // keys, and is put back on one line if it has wrapped.

@@ -1,13 +1,11 @@
 // Shifts the later cues, by the keys that the director would press.
 import random
-import ./director { Director, down, escape, notice_on }
+import ./director { Director, down, escape }
 import ./drawn
 import ./lanes
 import ./plan { Plan }
 import ./play { Help, Play }
-import ./samples {
-  booking, first_scene, onstage, play_of, queen_and_maid, role, second_scene, with_bob,
-}
+import ./samples { booking, first_scene, onstage, play_of, queen_and_maid, role, second_scene }
 import ./times { format }
 
 // Pat is booked to deliver at 3:00 and to dress Ann at 5:00, and her lane is approved.
@@ -16,24 +14,6 @@ fn rehearsed() -> Play {
   expect director.press("3b2{down}a").contains("Approved Ann's lane.")
   director.app.play()
 }
-
-// Returns the notice.
-fn Director.shift(edit self, from: Str, amount: Str) -> Text {
-  notice_on(@press("s{from}\r{amount}\r"))
-}
-
-// Each role's appearances, and then when each booking starts.
-fn Director.timings(self) -> Text {
-  play = @app.play()
-  appearances = play.roles.flat_map(part => part.appearances.map(scene => {
-    "{part.name} {format(scene.enter.time)}-{format(scene.exit.time)}"
-  }))
-
-  booked = play.booked().filter_map(id => "{id.kind.name} {format(try play.booking(id)?.start)}")
-  (appearances + booked).join(", ")
-}
-
-fn Director.approvals(self) -> List<Bool> { @app.play().actors.map(actor => actor.is_approved) }
 
 test "s opens its form on every screen, and is listed under ?" {
   var director = Director.new(rehearsed())
@@ -246,67 +226,4 @@ test "an earlier shift says all that it moved and cost, and one u undoes it" (se
     _ = director.press("u")
     expect director.app.play() == before
   }
-}
-
-// Pat delivers the Queen's costume at 3:00, dresses Bob at 3:20 and dresses Ann at 3:40. Both lanes
-// are approved.
-fn pat_in_demand(queen_returns: Int) -> Play {
-  var play = with_bob(queen_and_maid((queen_returns, :right)), 200, :right)
-  first_scene(edit play, "Maid").exit.time = 205
-  first_scene(edit play, "Cook").exit.time = 540
-  second_scene(edit play, "Queen").delivery = booking("Pat", :left, 180)
-  first_scene(edit play, "Cook").help = booking("Pat", :right, 200)
-  second_scene(edit play, "Queen").help = booking("Pat", :right, 220)
-  for edit actor in play.actors { actor.is_approved = true }
-  play
-}
-
-fn Director.anns_plot(self) -> Text { @app.sheets.value[0].text }
-
-test "a delivery that its actor can do without gives way, and takes its change's helper along" {
-  (returns, spare) = each((480, "2:35"), (325, "0:00"))
-  var director = Director.new(pat_in_demand(returns))
-  expect director.shift("3:10", "-0:05")
-    == "6 cues and 1 booking moved 0:05 earlier. Dropped 2 bookings."
-  expect director.timings().ends_with("Cook 3:35-8:55, change 3:15")
-  expect director.approvals() == [true, true]
-  expect director.anns_plot().contains("3:20  Cross to stage left (0:20)\n    3:40  Fetch")
-  expect director.anns_plot().contains("alone (1:20)\n          {spare} to spare")
-
-  _ = director.press("u")
-  expect director.app.play() == pat_in_demand(returns)
-}
-
-test "a delivery that its actor can't do without keeps its turn" {
-  var director = Director.new(pat_in_demand(324))
-  _ = director.shift("3:10", "-0:05")
-  expect director.timings().ends_with("Cook 3:35-8:55, change 3:35, delivery 3:00")
-  expect director.approvals() == [true, false]
-}
-
-// Sam delivers at 3:00, and Pat dresses Ann at 5:00, though she could fetch and change alone.
-fn sam_delivers(is_approved: Bool) -> Director {
-  var play = Play { ..queen_and_maid((480, :right)), helpers: ["Pat", "Sam"] }
-  second_scene(edit play, "Queen").delivery = booking("Sam", :left, 180)
-  second_scene(edit play, "Queen").help = booking("Pat", :right, 300)
-  play.actors[0].is_approved = is_approved
-  Director.new(play)
-}
-
-test "a change that fits loses its helper with its delivery, but only in an approved lane" {
-  var approved = sam_delivers(true), draft = sam_delivers(false)
-  expect approved.shift("5:00", "-1:45")
-    == "3 cues and 0 bookings moved 1:45 earlier. Dropped 2 bookings."
-  expect approved.approvals() == [true] and approved.anns_plot().contains("1:00 to spare")
-
-  expect draft.shift("5:00", "-1:45")
-    == "3 cues and 1 booking moved 1:45 earlier. Dropped 1 booking."
-  expect draft.timings().ends_with("Maid 3:00-3:15, change 3:15")
-}
-
-test "a change keeps its helper if the director takes its delivery away" {
-  var director = sam_delivers(true)
-  screen = director.press(each("3{down}\r{down}\r", "4{down}{down}x"))
-  expect screen.contains("No longer approved: Ann. Dropped 1 booking.")
-  expect director.timings().ends_with("Maid 3:00-5:00, change 5:00")
 }
