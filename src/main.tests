@@ -4,7 +4,8 @@ import json
 import server/scenarios {
   HostProcess, read_file, remove_file, run_command, start_command, write_file,
 }
-import ./end_to_end/machine { shows }
+import ./director { clear, down, notice_on }
+import ./end_to_end/machine { press, screen, shows }
 import ./play { Play }
 import ./samples { queen_and_maid, two_changes }
 
@@ -37,7 +38,7 @@ test "a new play asks for its title and crossing, and is there the next time" wi
   with_no_play(() => {
     first = start_command("show", has_terminal: true)
     expect shows(first, "Backstage crossing")
-    first.type_text("\x15Lear\r\x1545\rq")
+    first.type_text("{clear}Lear\r{clear}45\rq")
     expect first.wait_for_exit(5s) == 0
     expect saved() == Play { title: "Lear", crossing: 45 }
     expect shows(start_command("show", has_terminal: true), "Lear")
@@ -59,6 +60,19 @@ test "an approval that was written into the file by hand counts only if it's tru
   var play = two_changes(50, :left, 200)
   for edit actor in play.actors { actor.is_approved = true }
   with_saved(json.encode(play), () => { expect shows(opened(), "No longer approved: Ann.") })
+}
+
+test "opening names the unsaved edits and then what didn't hold, until the next key"
+    with scenarios {
+  var play = queen_and_maid((330, :right))
+  play.actors[0].is_approved = true
+  with_saved(json.encode(play), () => {
+    write_file("show/play-unsaved.json", json.encode(Play {}))
+    process = opened("Queen")
+    expect notice_on(screen(process))
+      == "Edits that couldn't be saved are in play-unsaved.json. No longer approved: Ann."
+    expect notice_on(press(process, down)).starts_with("2/2 cast · 0/1 approved")
+  })
 }
 
 test "a file that isn't a play is refused and left alone" with scenarios {

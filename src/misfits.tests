@@ -32,6 +32,16 @@ test "when the crossing grows, a helper goes first to an actor who can't manage 
   expect first_scene(after, "Cook").help?.side != :left
 }
 
+test "an edit moves a change and its delivery, and the notice tells of that and the approval" {
+  var director = Director.new(queen_and_maid((330, :right)))
+  expect director.press("3b2{down}a").contains("Approved Ann's lane.")
+  expect notice_on(director.press("1{down}{right}e{clear}3:10 L\r{clear}5:05 R\r"))
+    == "No longer approved: Ann. Changes and deliveries moved for Ann."
+
+  scene = second_scene(director.app.play(), "Queen")
+  expect scene.delivery == booking("Pat", :left, 190) and scene.help == booking("Pat", :right, 305)
+}
+
 test "an earlier version's booking is moved to the wing where the costume lies" {
   var saved = queen_and_maid((360, :left))
   saved.actors[0].is_approved = true
@@ -139,6 +149,29 @@ test "a change that fits loses its helper with its delivery, but only in an appr
   expect draft.shift("5:00", "-1:45")
     == "3 cues and 1 booking moved 1:45 earlier. Dropped 1 booking."
   expect draft.timings().ends_with("Maid 3:00-3:15, change 3:15")
+}
+
+test "an approved actor fetches when a longer crossing leaves no time to deliver" {
+  var play = Play { ..queen_and_maid((480, :right), (280, :left)), helpers: ["Pat", "Sam"] }
+  second_scene(edit play, "Queen").delivery = booking("Sam", :left, 280)
+  second_scene(edit play, "Queen").help = booking("Pat", :right, 300)
+  play.actors[0].is_approved = true
+
+  var director = Director.new(play)
+  expect notice_on(director.press("t\r{clear}0:21\r")) == "Dropped 2 bookings."
+  expect director.approvals() == [true]
+  expect director.plot("actor-ann.txt").contains("""
+        5:00  Cross to stage left (0:21)
+        5:21  Fetch Queen's costume from the left wing
+        5:21  Cross to stage right (0:21)
+        5:42  Change Maid to Queen, right wing, alone (1:20)
+              0:58 to spare
+    """)
+
+  expect director.plot("wardrobe.txt")
+    .contains("5:00  Ann fetches Queen's costume: left wing at 5:21, right wing at 5:42\n")
+  expect director.select("Maid to Queen")
+    .contains("Alone   2:02 = 0:40 to take off + 0:40 to put on + 0:42 to fetch")
 }
 
 test "a change keeps its helper if the director takes its delivery away" {

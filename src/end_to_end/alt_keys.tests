@@ -1,5 +1,6 @@
 // Keys that are pressed with Alt.
 import server/scenarios
+import ../director { down }
 import ./machine { press }
 import ../main { opened, saved, with_queen }
 
@@ -33,8 +34,8 @@ test "wherever it's pressed, a key with Alt does nothing but edit a form's line"
   set_time_limit(120s)
   (keys, sign) = each(
     ("1", "Queen"),
-    ("2\x1b[B", "approve"),
-    ("2\x1b[B\r", "Moving Queen"),
+    ("2{down}", "approve"),
+    ("2{down}\r", "Moving Queen"),
     ("3", "book all"),
     ("3\r", "Who dresses"),
     ("4", "Backstage plot"),

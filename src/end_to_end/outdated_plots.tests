@@ -1,6 +1,7 @@
 // The warning, on leaving, that the saved plots aren't what `p` would save now.
 import json
-import server/scenarios { HostProcess, remove_file, set_disk_fault, wait, write_file }
+import server/scenarios { HostProcess, remove_file, run_command, set_disk_fault, wait, write_file }
+import ../director { clear, down }
 import ./machine { Leaving, exit_of, in_silence, leave, out_of_date, press, with_a_warning }
 import ../main { opened, plot, with_sample, with_saved }
 import ../play { Play }
@@ -9,9 +10,9 @@ import ../samples { Few, bob_goes_first }
 // Books Pat for Ann and approves her lane, and then moves her change by booking Pat for Bob.
 fn move_anns_change(saves_first: Bool) -> HostProcess {
   process = opened()
-  expect press(process, "3\r\r2\x1b[Ba").contains("Approved Ann's lane.")
+  expect press(process, "3\r\r2{down}a").contains("Approved Ann's lane.")
   if saves_first { expect press(process, "p").contains("Saved 4 plots") }
-  expect press(process, "3\x1b[B\r\r").contains("Ann's change moved.")
+  expect press(process, "3{down}\r\r").contains("Ann's change moved.")
   process
 }
 
@@ -44,6 +45,15 @@ test "the warning is given even if the play can't be saved" with scenarios {
     process.type_text("xq")
     exit = exit_of(process)
     expect exit.code == 1 and exit.lines.has(out_of_date)
+  })
+}
+
+test "there's no warning if the terminal couldn't be used" with scenarios {
+  with_sample(() => {
+    write_file("show/plots/actor-ann.txt", "Mind the step\n")
+    result = run_command("show")
+    expect result.exit_code == 1 and not result.stderr.contains("out of date")
+    expect leave(opened()) == with_a_warning
   })
 }
 
@@ -86,8 +96,8 @@ fn undergo(edit process: HostProcess, event: Event) {
       set_disk_fault(:error_after(2), optional: true, checks_next_run: false)
       process.type_text("p")
     }
-    :toggled_an_approval => process.type_text("2\x1b[B\x1b[Ba")
-    :lengthened_a_crossing_that_nobody_makes => process.type_text("t\r\x1545\r")
+    :toggled_an_approval => process.type_text("2{down}{down}a")
+    :lengthened_a_crossing_that_nobody_makes => process.type_text("t\r{clear}45\r")
     :removed_someone => process.type_text("4x")
     :undid => process.type_text("u")
     :reopened => {

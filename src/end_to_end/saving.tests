@@ -3,7 +3,10 @@ import json
 import server/scenarios {
   HostProcess, power_loss, read_file, remove_file, set_disk_fault, start_command, wait, write_file,
 }
-import ./machine { Leaving, exit_of, in_silence, leave, leave_full_screen, press, screen, shows }
+import ../director { clear, down }
+import ./machine {
+  Leaving, exit_of, in_silence, leave, leave_full_screen, out_of_date, press, screen, shows,
+}
 import ../main { opened, saved, with_no_play, with_queen, with_sample }
 import ../play { Play }
 import ../samples { Few, first_scene, two_changes }
@@ -90,7 +93,33 @@ test "edits that can't be saved are written beside play.json, and each opening s
     write_file("show/play.json", read_file("show/play-unsaved.json") else panic("it's there"))
     remove_file("show/play-unsaved.json")
     third = opened("play-unsaved-2.json")
-    expect press(third, "\x1b[B").contains("6:30 R")
+    expect press(third, down).contains("6:30 R")
+  })
+}
+
+test "quitting warns of the plots first, and then says where the play is kept" with scenarios {
+  with_queen(() => {
+    process = opened("Queen")
+    expect press(process, "p").contains("Saved 3 plots")
+    _ = retitle_from_outside("Retitled at home")
+    expect press(process, "x").contains("NOT SAVED")
+
+    exit = leave(process)
+    expect exit.code == 1 and exit.lines.size == 2 and exit.lines[0] == out_of_date
+    expect exit.lines[1].contains("so it's kept in") and exit.lines[1].contains("play-unsaved.json")
+  })
+}
+
+test "an edit that has reached play.json counts as saved, though it's then overwritten"
+    with scenarios {
+  with_queen(() => {
+    process = opened("Queen")
+    original = read_file("show/play.json") else panic("it's there")
+    expect press(process, "x").contains("Removed Queen") and saved().roles.size == 1
+    write_file("show/play.json", original)
+
+    expect leave(process) == in_silence
+    expect read_file("show/play.json") == original and unsaved("play-unsaved") is none
   })
 }
 
@@ -143,7 +172,7 @@ type Trouble = full | first_sync_fails | second_sync_fails
 // Sets the crossing to a time that it hasn't had, so that each version of the play is different.
 fn lengthen_crossing(process: HostProcess, edit play: Play) {
   play.crossing += 1
-  expect press(process, "t\r\x15{play.crossing}\r")
+  expect press(process, "t\r{clear}{play.crossing}\r")
     .contains("crossing {times.format(play.crossing)}")
 }
 

@@ -1,7 +1,7 @@
 // What `p` does to plots/, and to the files that people have left there.
 import json
 import server/scenarios { read_file_bytes, remove_file, set_disk_fault, write_file }
-import ../director { notice_on }
+import ../director { down, notice_on }
 import ./machine { in_silence, leave, press, shows, with_a_warning }
 import ../main { opened, plot, with_queen, with_sample, with_saved }
 import ../samples { pat_crosses }
@@ -11,7 +11,7 @@ fn anns_plot() -> Text { plot("actor-ann") else panic("it was saved") }
 test "p saves a plot for everyone, and the screen knows whether they're current" with scenarios {
   with_sample(() => {
     first = opened()
-    expect press(first, "3b2\x1b[Bap").contains("Saved 5 plots in plots/. 1 lane isn't approved.")
+    expect press(first, "3b2{down}ap").contains("Saved 5 plots in plots/. 1 lane isn't approved.")
     expect plot("actor-ann")?.contains("APPROVED") == true
     expect plot("actor-bob")?.contains("DRAFT") == true
     expect plot("helper-pat")?.contains("APPROVED\n\n    1:40  DRESS Ann") == true
@@ -133,6 +133,38 @@ test "a plot that can't be moved stays, and is still out of date" with scenarios
   })
 }
 
+test "the notice counts the plots that were moved, or names those that couldn't be" with scenarios {
+  (is_blocked, ending) = each(
+    (false, "Moved 2 files to plots/old/."),
+    (true, "actor-ann.txt, helper-pat.txt couldn't be moved to plots/old/: it isn't a folder."),
+  )
+
+  with_queen(() => {
+    process = opened("Queen")
+    expect press(process, "p").contains("Saved 3 plots")
+    if is_blocked { write_file("show/plots/old", "Not a folder") }
+    expect notice_on(press(process, "4ea\r{down}esy\rp"))
+      == "Saved 3 plots in plots/. 1 lane isn't approved. {ending}"
+    for name in ["actor-ann", "helper-pat"] {
+      expect (plot(name) is not none) == is_blocked and (plot("old/{name}") is none) == is_blocked
+    }
+  })
+}
+
+test "the notice tells both of a copy that's in the way and of what was moved" with scenarios {
+  with_queen(() => {
+    process = opened("Queen")
+    expect press(process, "p").contains("Saved 3 plots")
+    (anns, pats) = (anns_plot(), plot("helper-pat"))
+    write_file("show/plots/actor-di.txt", anns)
+    expect notice_on(press(process, "4{down}xnDi\rp"))
+      == "The plots weren't all saved: actor-di.txt is a copy of another plot. "
+        + "Rename it, and press p again. Moved 1 file to plots/old/."
+    expect plot("actor-di") == anns and plot("old/helper-pat") == pats
+    expect plot("helper-pat") is none
+  })
+}
+
 test "a file with no edition line goes to plots/old/ when somebody's plot needs its name"
     with scenarios {
   is_utf16 = each(false, true)
@@ -167,5 +199,23 @@ test "a file with no edition line that can't be moved isn't saved over" with sce
     expect notice.contains("The plots weren't all saved")
     expect notice.contains("actor-ann.txt couldn't be moved to plots/old/")
     expect leave(process) == with_a_warning
+  })
+}
+
+test "a folder with a plot's name stays, and quitting says that the plots may be out of date"
+    with scenarios {
+  with_queen(() => {
+    process = opened("Queen")
+    expect press(process, "p").contains("Saved 3 plots")
+    remove_file("show/plots/actor-ann.txt")
+    write_file("show/plots/actor-ann.txt/notes.txt", "Mind the step\n")
+
+    expect notice_on(press(process, "p"))
+      == `The plots weren't all saved: "show/plots/actor-ann.txt": it's a folder.`
+    expect plot("actor-ann.txt/notes") is not none and plot("old/actor-ann.txt/notes") is none
+
+    exit = leave(process)
+    expect exit.code == 0 and exit.lines.size == 1
+    expect exit.lines[0].starts_with("doubling: the saved plots may be out of date")
   })
 }

@@ -1,6 +1,7 @@
 // What a shift leaves in the play's folder.
 import json
 import server/scenarios { start_command }
+import ../director { down }
 import ./machine { leave, press, shows, with_a_warning }
 import ../main { saved, with_saved }
 import ../samples { queen_and_maid, second_scene }
@@ -9,7 +10,7 @@ import ../times
 test "a shift that's undone and redone is there when the play is next opened" with scenarios {
   with_saved(json.encode(queen_and_maid((330, :right))), () => {
     process = start_command("show", has_terminal: true)
-    expect press(process, "3b2\x1b[Ba").contains("Approved Ann's lane.")
+    expect press(process, "3b2{down}a").contains("Approved Ann's lane.")
     before = saved()
     expect press(process, "s4:00\r1:30\r").contains("3 cues and 1 booking moved 1:30 later.")
     expect press(process, "u").contains("Undone.")
@@ -27,7 +28,7 @@ test "a long scene in the example keeps its approvals, and puts its plots out of
     with scenarios {
   with_saved(samples.hamlet_json.utf8_lossy(), () => {
     process = start_command("show", has_terminal: true)
-    expect press(process, "3b2" + "\x1b[Ba".repeat(9) + "p").contains("1 lane isn't approved.")
+    expect press(process, "3b2" + "{down}a".repeat(9) + "p").contains("1 lane isn't approved.")
     before = saved()
     expect press(process, "s12:00\r2:00\r").contains("155 cues and 2 bookings moved 2:00 later.")
     expect leave(process) == with_a_warning
