@@ -404,6 +404,15 @@ pub spec fn adds_no_booking(before: Play, after: Play) -> Bool {
   }
 }
 
+// Apart from `wanted`, which may go to this helper, no chore gains or loses a helper, and no other
+// helper's is moved.
+pub spec fn only_moves_aside(before: Play, after: Play, wanted: ChoreId, helper: Str) -> Bool {
+  every id: ChoreId {
+    booking(after, id) == booking(before, id)
+      or (helper_at(after, id) == helper and (id == wanted or helper_at(before, id) == helper))
+  }
+}
+
 // No other appearance of the same actor begins at the same second.
 pub spec fn enters_alone(play: Play, b: Place) -> Bool {
   exists(play, b) and every other: Place {

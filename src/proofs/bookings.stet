@@ -1,39 +1,29 @@
-// Why a booking that suits a listed chore is one that the rules allow, and the other way around.
+// The terms of the claims on booking a helper, and on the rush that the search is given.
 part of bookings
 
-proof fn fitting_booking_is_accepted(before: Play, now: Play, chore: Chore, help: Help) {
-  require chore.is_in(before), rules.booking(before, chore.id()) == help
-  require now.crossing == before.crossing, has_some_of(before, now)
-  claim if rules.still_fits(before, chore.id()) and chore.gap.exit.time <= chore.gap.enter.time {
-    chore.can_use_help(now)
-      and chore.is_suited_by(now, help)
-      and rules.is_clear(before, chore.id(), help)
+// Each booking suits one of these chores.
+spec fn are_booked_in(play: Play, listed: [Chore]) -> Bool {
+  every id: ChoreId {
+    if rules.booking(play, id) is some(help) {
+      any chore in listed { chore.id() == id and chore.is_suited_by(play, help) }
+    }
   }
 }
 
-proof fn fitting_booking_is_listed(play: Play, listed: [Chore], id: ChoreId) {
-  require chores.leaves_none_out(play, listed), every chore in listed { chore.is_in(play) }
-  require rules.still_fits(play, id)
-  claim any chore in listed {
-    chore.id() == id and chore.gap.exit.time <= chore.gap.enter.time
-  }
+spec fn is_rival(play: Play, chore: Chore, wanted: Chore, helper: Str) -> Bool {
+  chore == wanted or rules.helper_at(play, chore.id()) == helper
+}
 
-  prove any chore in listed {
-    chore.gap.to == id.place
-      and chore.gap.exit.time <= chore.gap.enter.time
-      and chores.has_all_of(listed, chore.gap)
+// The chores that compete for this helper are listed in the order that they can begin.
+spec fn are_in_order(play: Play, listed: [Chore], wanted: Chore, helper: Str) -> Bool {
+  every i in 0..listed.size, j in i + 1..listed.size {
+    if is_rival(play, listed[i], wanted, helper) and is_rival(play, listed[j], wanted, helper) {
+      listed[i].opens <= listed[j].opens
+    }
   }
 }
 
-proof fn booked_in_real_gaps(before: Play, after: Play, listed: [Chore]) {
-  require rules.only_bookings_differ(before, after), are_booked_in(after, listed)
-  require every chore in listed { chore.is_in(before) }
-  claim rules.bookings_are_in_gaps(after)
-
-  rules.same_room(before, after)
-}
-
-proof fn unneeded_delivery_can_go(play: Play, chore: Chore) {
-  require chore.is_in(play), chore.kind is :delivery, not chore.is_needed(play)
-  claim rules.can_do_without_delivery(play, chore.gap.to)
+// A helper has time to cross between these, whenever each of the two is done.
+spec fn is_well_before(play: Play, first: Chore, second: Chore) -> Bool {
+  first.closes + play.crossing <= second.opens
 }
