@@ -59,7 +59,7 @@ test "a helper is called busy only if no order of all their jobs would do" (seed
         }
 
         // A helper for a change rules out fetching its costume, which costs that lane's approval.
-        if chore.kind is :change and chore.gap.is_fetched(before) {
+        if chore.kind is :change and fetches.made_in(before, chore.gap) is not none {
           for edit actor in play.actors {
             if actor == chore.gap.actor(before) { actor.is_approved = false }
           }

@@ -4,6 +4,7 @@ import extra/term_ui as ui
 import extra/tui { Style }
 import ./app { App }
 import ./chores { Chore }
+import ./fetches { Fetch }
 import ./lanes { Gap }
 import ./play { Play }
 import ./timeline
@@ -84,7 +85,7 @@ fn sums(play: Play, gap: Gap) -> List<Text> {
   if not gap.is_change() { return [has, "Needs   {format(gap.walk)} to cross"] }
 
   (off, on) = (play.roles[gap.from.role].costume.off, play.roles[gap.to.role].costume.on)
-  fetch = if gap.is_fetched(play) { 2 * play.crossing } else { 0 }
+  fetch = fetches.made_in(play, gap)?.length() else 0
   [
     has,
     "Alone   {sum(gap, off.alone, on.alone, fetch)}",
@@ -100,7 +101,7 @@ fn sum(gap: Gap, off: Int, on: Int, fetch: Int) -> Text {
 }
 
 fn delivery_sums(play: Play, chore: Chore) -> List<Text> {
-  (gap, both_ways) = (chore.gap, 2 * play.crossing)
+  (gap, both_ways) = (chore.gap, Fetch.new(play, chore.gap).length())
   from = "{format(chore.opens)} {gap.wing.other().letter()}"
   fetch = "{format(both_ways)} to cross twice + {format(gap.alone)} to change alone"
   [

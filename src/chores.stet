@@ -1,5 +1,6 @@
 // What has to be done backstage: each gap's change or crossing, and bringing each costume that lies
 // in the wrong wing. A chore is what can have a problem, or a helper.
+import ./fetches
 import ./lanes { Gap, Verdict }
 import ./play { ChoreId, Help, Kind, Place, Play }
 import ./rules
@@ -60,9 +61,15 @@ pub fn Chore.is_suited_by(self, play: Play, help: Help) -> Bool {
     and help.end <= @closes
 }
 
-// Whether the actor hasn't time to change alone, or for a delivery, to fetch the costume as well.
-pub fn Chore.is_needed(self, play: Play) -> Bool {
-  if @kind is :change { @gap.spare_alone() < 0 } else { @gap.spare_fetching(play) < 0 }
+// Whether a helper has a booking for it that suits it.
+pub fn Chore.is_taken_on(self, play: Play) -> Bool {
+  play.booking(@id()) is some(help) and @is_suited_by(play, help)
+}
+
+// Whether the actor would have time for this if the gap had no helpers at all. That isn't how
+// things stand: such a delivery still `needs_helper` while its change has one.
+pub fn Chore.could_be_done_alone(self, play: Play) -> Bool {
+  if @kind is :change { @gap.spare_alone() >= 0 } else { fetches.has_time(play, @gap) }
 }
 
 // Returns the booking of a chore whose verdict is `helped`.
@@ -70,12 +77,12 @@ pub fn Chore.help(self, play: Play) -> Help {
   play.booking(@id()) else panic("a chore that's helped has a booking")
 }
 
-// A change is judged as if its costume were there. A delivery `fits` if the actor fetches it, which
-// they do only for a change made alone.
+// How the chore stands with the helpers who are booked now. A change is judged as if its costume
+// were there, and a delivery `fits` if the actor fetches the costume instead.
 pub fn Chore.verdict(self, play: Play) -> Verdict {
   if @kind is :change { return @gap.verdict(play) }
-  if play.booking(@id()) is some(help) and @is_suited_by(play, help) { return :helped }
-  if play.at(@gap.to).help is none and not @is_needed(play) { return :fits }
+  if @is_taken_on(play) { return :helped }
+  if fetches.made_in(play, @gap) is not none { return :fits }
   if @spare_to_deliver(play) >= 0 { :needs_helper } else { :too_short }
 }
 

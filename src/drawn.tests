@@ -3,6 +3,7 @@
 import random { Rng }
 import ./bookings
 import ./chores
+import ./fetches
 import ./lanes { Gap }
 import ./model
 import ./plan { Plan }
@@ -83,7 +84,7 @@ fn book_some(edit rng: Rng, edit play: Play) {
     helper = if rng.chance(0.75) { "Pat" } else { "Sam" }
 
     // Either booking puts an end to a fetch.
-    chance = if chore.gap.is_fetched(play) { 0.3 } else { 0.7 }
+    chance = if fetches.made_in(play, chore.gap) is not none { 0.3 } else { 0.7 }
     if rng.chance(chance) { _ = bookings.book(edit play, chore, helper) }
   }
 }

@@ -142,16 +142,6 @@ pub fn Gap.spare_alone(self) -> Int { @length() - @walk - @alone }
 
 pub fn Gap.spare_helped(self) -> Int { @length() - @walk - @helped }
 
-// What's left if the actor crosses for the costume, comes back and changes alone.
-pub fn Gap.spare_fetching(self, play: Play) -> Int { @spare_alone() - 2 * play.crossing }
-
-pub fn Gap.is_fetched(self, play: Play) -> Bool {
-  @stray_since is not none
-    and play.at(@to).help is none
-    and play.at(@to).delivery is none
-    and @spare_fetching(play) >= 0
-}
-
 // Whether a helper would make the change quicker, and quick enough.
 pub fn Gap.can_use_help(self) -> Bool { @helped < @alone and @spare_helped() >= 0 }
 

@@ -3,9 +3,10 @@
 import crc
 import unicode
 import ./chores { Chore }
+import ./fetches
 import ./lanes { Gap }
 import ./plan { Plan }
-import ./play { Actor, Play, Side }
+import ./play { Actor, Help, Play, Side }
 import ./times { format }
 import ./wording
 
@@ -13,6 +14,9 @@ pub data Sheet { file_name: Text, text: Text }
 
 // Where a role's costume is put before the play begins.
 data Preset { role: Size, wing: Side }
+
+// What's done about a costume in the wrong wing. If nobody sets out, that's when somebody could.
+data Errand { sets_out: Int, text: Text }
 
 // The columns that the times take up, with the space after them.
 pub const margin = 10
@@ -167,14 +171,14 @@ fn offstage(play: Play, gap: Gap) -> Text {
   roles = wording.roles(play, gap)
   steps = match gap.verdict(play) {
     :fits => {
-      errand = if gap.is_fetched(play) { 2 * play.crossing } else { 0 }
-      start = gap.exit.time + errand + play.walk(gap.exit.side, gap.wing)
+      fetch = fetches.made_in(play, gap)
+      start = fetch?.is_back else (gap.exit.time + play.walk(gap.exit.side, gap.wing))
       what = "Change {roles}, {gap.wing.name} wing, alone ({format(gap.alone)})"
       change = if gap.is_change() { cue(start, what) } else { "" }
       crossing(play, gap.exit.time, gap.exit.side, gap.wing)
         + change
         + crossing(play, start + gap.alone, gap.wing, gap.enter.side)
-        + remark("{format(gap.spare_alone() - errand)} to spare")
+        + remark("{format(fetch?.spare else gap.spare_alone())} to spare")
     }
     :helped => {
       help = chores.change(gap).help(play)
@@ -185,7 +189,7 @@ fn offstage(play: Play, gap: Gap) -> Text {
         + crossing(play, help.end, help.side, gap.enter.side)
         + remark("{format(spare)} to spare")
     }
-    :needs_helper | :too_short | :meets => problem(play, chores.change(gap))
+    :needs_helper | :too_short | :meets => remark(problem(play, chores.change(gap)))
   }
 
   bringing(play, gap) + steps + "\n"
@@ -193,31 +197,41 @@ fn offstage(play: Play, gap: Gap) -> Text {
 
 // Tells the actor how a costume that lies in the wrong wing gets to them.
 fn bringing(play: Play, gap: Gap) -> Text {
-  chore = chores.delivery(gap) else return ""
-  if chore.verdict(play).is_problem { return problem(play, chore) }
-  if chore.verdict(play) is :helped { return remark(trip(play, chore)) }
+  delivery = chores.delivery(gap) else return ""
+  fetch = fetches.made_in(play, gap) else return remark(errand(play, delivery).text)
 
-  (there, arrives) = (gap.wing.other(), gap.exit.time + play.crossing)
-  crossing(play, gap.exit.time, gap.wing, there)
-    + cue(arrives, "Fetch {wording.subject(play, chore)} from the {there.name} wing")
-    + crossing(play, arrives, there, gap.wing)
+  there = gap.wing.other()
+  crossing(play, fetch.sets_out, gap.wing, there)
+    + cue(fetch.picks_up, "Fetch {wording.subject(play, delivery)} from the {there.name} wing")
+    + crossing(play, fetch.picks_up, there, gap.wing)
 }
 
-// Says who brings a costume that's delivered or fetched, and when it's in each wing.
-fn trip(play: Play, chore: Chore) -> Text {
-  gap = chore.gap
-  (who, start) = if chore.verdict(play) is :helped {
-    ("{chore.help(play).helper} delivers", Int(chore.help(play).start))
-  } else {
-    ("{gap.actor(play).name} fetches", gap.exit.time + play.crossing)
+// Says who fetches or delivers a costume, or else what the problem is.
+fn errand(play: Play, delivery: Chore) -> Errand {
+  if fetches.made_in(play, delivery.gap) is some(fetch) {
+    way = trip(play, delivery, fetch.picks_up, fetch.is_back)
+    return Errand {
+      sets_out: fetch.sets_out,
+      text: "{delivery.gap.actor(play).name} fetches {way}",
+    }
   }
 
-  leaves = "{gap.wing.other().name} wing at {format(start)}"
-  arrives = "{gap.wing.name} wing at {format(start + play.crossing)}"
-  "{who} {wording.subject(play, chore)}: {leaves}, {arrives}"
+  if delivery.verdict(play).is_problem {
+    return Errand { sets_out: delivery.opens, text: problem(play, delivery) }
+  }
+
+  Help { helper, start, end, .. } = delivery.help(play)
+  Errand { sets_out: start, text: "{helper} delivers {trip(play, delivery, start, end)}" }
 }
 
-fn problem(play: Play, chore: Chore) -> Text { remark("PROBLEM: {wording.problem(play, chore)}") }
+// Names the costume, and says when it's in each wing.
+fn trip(play: Play, delivery: Chore, leaves: Int, arrives: Int) -> Text {
+  from = "{delivery.gap.wing.other().name} wing at {format(leaves)}"
+  to = "{delivery.gap.wing.name} wing at {format(arrives)}"
+  "{wording.subject(play, delivery)}: {from}, {to}"
+}
+
+fn problem(play: Play, chore: Chore) -> Text { "PROBLEM: {wording.problem(play, chore)}" }
 
 fn helper_plot(play: Play, listed: [Chore], helper: Str) -> Text {
   var jobs =
@@ -280,17 +294,11 @@ fn wardrobe_plot(play: Play, listed: [Chore]) -> Text {
     text += section("Preset in the {wing.name} wing", lines) + "\n"
   }
 
-  deliveries =
-    listed.filter(chore => chore.kind is :delivery).sorted_by(chore => sets_out(play, chore))
-  text += section("Deliveries and fetches", deliveries.map(chore => {
-    what = if chore.verdict(play).is_problem {
-      "PROBLEM: {wording.problem(play, chore)}"
-    } else {
-      trip(play, chore)
-    }
-
-    cue(sets_out(play, chore), what)
-  }))
+  errands = listed
+    .filter(chore => chore.kind is :delivery)
+    .map(delivery => errand(play, delivery))
+    .sorted_by(each => each.sets_out)
+  text += section("Deliveries and fetches", errands.map(each => cue(each.sets_out, each.text)))
 
   uncast = play.roles.filter(role => role.actor is none).map(role => remark(role.name))
   if not uncast.is_empty() { text += "\n" + section("Not cast", uncast) }
@@ -299,13 +307,4 @@ fn wardrobe_plot(play: Play, listed: [Chore]) -> Text {
 
 fn section(title: Str, lines: [Text]) -> Text {
   "{title}\n{if lines.is_empty() { remark("None") } else { lines.join("") }}"
-}
-
-// When somebody sets out with a costume or for it, or could if nobody does.
-fn sets_out(play: Play, delivery: Chore) -> Int {
-  match delivery.verdict(play) {
-    :helped => delivery.help(play).start
-    :fits => delivery.gap.exit.time
-    else => delivery.opens
-  }
 }

@@ -94,8 +94,8 @@ fn refit_all(edit play: Play, before: Play, listed: [Chore], misfits: [Chore]) {
   proved require can_refit(before, play, listed, misfits)
   claim is_rebooking(before, play, listed) and unbooks_nothing(old play, play)
 
-  needed = misfits.filter(chore => chore.is_needed(play))
-  optional = misfits.filter(chore => not chore.is_needed(play))
+  needed = misfits.filter(chore => not chore.could_be_done_alone(play))
+  optional = misfits.filter(chore => chore.could_be_done_alone(play))
   refit(edit play, before, listed, needed)
 
   // A change that would cost an approval is put back only once its delivery has been.
@@ -136,13 +136,15 @@ fn strands_its_change(play: Play, before: Play, chore: Chore) -> Bool {
     and before.booking(chore.id()) is not none
     and play.booking(chore.id()) is none
     and play.at(chore.gap.to).help is not none
-    and not chore.is_needed(before)
+    and chore.could_be_done_alone(before)
     and chore.gap.actor(before).is_approved
 }
 
 // A helper for a change stops the actor from fetching its costume.
 fn would_cost_approval(play: Play, chore: Chore) -> Bool {
-  chore.kind is :change and chore.gap.is_fetched(play) and chore.gap.actor(play).is_approved
+  chore.kind is :change
+    and fetches.made_in(play, chore.gap) is not none
+    and chore.gap.actor(play).is_approved
 }
 
 // Gives these chores the helpers that they had before. Each keeps its time and wing if it can. The

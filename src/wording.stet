@@ -1,5 +1,6 @@
 // How a chore is put into words, on the screen and in the plots.
 import ./chores { Chore }
+import ./fetches
 import ./lanes { Gap }
 import ./play { ChoreId, Play }
 import ./times { Offset, format }
@@ -18,10 +19,12 @@ pub fn subject(play: Play, chore: Chore) -> Text {
 
 pub fn outcome(play: Play, chore: Chore) -> Text {
   if chore.kind is :change { return change_outcome(play, chore) }
+  if fetches.made_in(play, chore.gap) is some(fetch) {
+    return "fetched at {format(fetch.sets_out)}"
+  }
 
   match chore.verdict(play) {
     :helped => booking(play, chore)
-    :fits => "fetched at {format(chore.gap.exit.time)}"
     :needs_helper => "needs a helper"
     else => "{format(-chore.spare_to_deliver(play))} short to deliver"
   }
@@ -40,7 +43,7 @@ fn booking(play: Play, chore: Chore) -> Text {
 fn change_outcome(play: Play, chore: Chore) -> Text {
   gap = chore.gap
   match gap.verdict(play) {
-    :fits if gap.is_fetched(play) => "{format(gap.spare_fetching(play))} to spare"
+    :fits if fetches.made_in(play, gap) is some(fetch) => "{format(fetch.spare)} to spare"
     :fits if gap.stray_since is not none and play.at(gap.to).delivery is none =>
       "{format(gap.spare_alone())} to spare if delivered"
     :fits => "{format(gap.spare_alone())} to spare"

@@ -73,6 +73,6 @@ proof fn booked_in_real_gaps(before: Play, after: Play, listed: [Chore]) {
 }
 
 proof fn unneeded_delivery_can_go(play: Play, chore: Chore) {
-  require chore.is_in(play), chore.kind is :delivery, not chore.is_needed(play)
+  require chore.is_in(play), chore.kind is :delivery, chore.could_be_done_alone(play)
   claim rules.can_do_without_delivery(play, chore.gap.to)
 }
