@@ -3,6 +3,7 @@ part refitting, rushes, proofs/bookings, proofs/refitting
 
 import ./chores { Chore }
 import ./fetches
+import ./lanes { Gap }
 import ./play { ChoreId, Help, Kind, Place, Play, Side }
 import ./rota { Job, Slot, Window }
 import ./rules

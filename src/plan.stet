@@ -62,7 +62,7 @@ fn settled(take play: Play) -> Plan {
       == ((old play).actors[index].is_approved and rules.works(result.play, actor.name))
   }
 
-  bookings.rebook(edit play)
+  bookings.refit(edit play)
   spec booked = play
   for index in 0..play.actors.size {
     invariant every at, actor in play.actors {

@@ -1,11 +1,11 @@
-// What becomes of the bookings after an edit.
+// What becomes of the bookings after an edit or a shift, or when a play is opened.
+//
+// Those that still fit are kept, so an edit in one lane never takes a helper from another. The rest
+// are misfits, and get the room that's left. One rule outranks both: an actor who `has_to_fetch` a
+// costume gets no helper for that change.
 part of bookings
 
-// Brings the bookings into line after an edit. Those that still fit go first, so an edit in one
-// lane never takes a helper from another. Next come those that an actor can't do without, and the
-// rest get the room that's left. An approved actor whose delivery is dropped changes alone, if that
-// leaves them time to fetch the costume.
-pub fn rebook(edit play: Play) {
+pub fn refit(edit play: Play) {
   claim rules.only_bookings_differ(old play, play)
   claim rules.helpers_are_apart(play)
   claim rules.bookings_are_in_gaps(play)
@@ -13,6 +13,27 @@ pub fn rebook(edit play: Play) {
   claim rules.keeps_what_fits(old play, play)
 
   (before, listed) = (copy play, chores.in_play(play))
+  misfits = keep_what_fits(edit play, before, listed)
+  place_misfits(edit play, before, listed, misfits)
+  proof booked_in_real_gaps(before, play, listed)
+}
+
+// Whether an approved lane now counts on its actor fetching this gap's costume: nobody delivers it,
+// and there's time. A helper for the change would rule that out, and so cost the approval.
+fn has_to_fetch(play: Play, gap: Gap) -> Bool {
+  gap.stray_since is not none
+    and play.at(gap.to).delivery is none
+    and fetches.has_time(play, gap)
+    and gap.actor(play).is_approved
+}
+
+// Leaves just the bookings that still fit. Returns the chores of the others, apart from those that
+// have gone or that no helper could now do.
+fn keep_what_fits(edit play: Play, before: Play, listed: [Chore]) -> List<Chore> {
+  proved require play == before and chores.leaves_none_out(before, listed)
+  proved require every chore in listed { chore.is_in(before) }
+  claim can_refit(before, play, listed, result)
+
   release_all(edit play)
 
   var misfits = List<Chore>()
@@ -46,116 +67,130 @@ pub fn rebook(edit play: Play) {
     fitting_booking_is_listed(before, listed, id)
   }
 
-  refit_or_fetch(edit play, before, listed, misfits)
-  proof booked_in_real_gaps(before, play, listed)
+  misfits
 }
 
-// Finds room for the misfits. A helper who's then taken off a change, so that its actor can fetch
-// the costume, has more room, so the rest are placed afresh.
-fn refit_or_fetch(edit play: Play, before: Play, listed: [Chore], take misfits: List<Chore>) {
+fn release_all(edit play: Play) {
+  claim rules.only_bookings_differ(old play, play)
+  claim every role in play.roles {
+    role.appearances.all(appearance => appearance.help is none and appearance.delivery is none)
+  }
+
+  for edit role in play.roles { role.release_helpers() }
+}
+
+// Places the misfits, on trial. If that drops a delivery and its actor has to fetch, the helper who
+// was kept for the change comes off it. That makes room, so the trial starts over.
+fn place_misfits(edit play: Play, before: Play, listed: [Chore], take misfits: List<Chore>) {
   proved require every chore in listed { chore.is_in(before) }
   proved require can_refit(before, play, listed, misfits)
-  claim is_rebooking(before, play, listed)
+  claim is_refitting(before, play, listed)
+  claim terminates
+
+  var at_stake = listed.filter(chore => is_at_stake(play, before, chore))
+  prove every each in at_stake { can_give_up(before, play, each) } by {
+    unneeded_delivery_can_go(before, each)
+  }
 
   loop {
-    var refitted = copy play
-    refit_all(edit refitted, before, listed, misfits)
-    lost = lost_deliveries(refitted, before, listed)
-    if lost.is_empty() {
-      play = refitted
+    // Each trial but the last gives up at least one of these for good.
+    decreases at_stake.size
+    invariant can_refit(before, play, listed, misfits)
+    invariant every each in at_stake { can_give_up(before, play, each) }
+
+    var trial = copy play
+    place_by_need(edit trial, before, listed, misfits)
+    dropped = at_stake.filter(delivery => has_to_fetch(trial, delivery.gap))
+    if dropped.is_empty() {
+      play = trial
       return
     }
 
+    lost = choose_to_give_up(trial, before, listed, dropped)
     for delivery in lost {
-      proof unneeded_delivery_can_go(before, delivery)
-      leave_to_fetch(edit play, before, listed, edit misfits, delivery.gap.to)
+      invariant can_refit(before, play, listed, misfits)
+      invariant every each in lost { can_give_up(before, play, each) }
+
+      play.at(delivery.gap.to).help = none
+      misfits.retain(chore => chore.gap.to != delivery.gap.to)
     }
+
+    prove at_stake.has(lost[0])
+    at_stake.retain(delivery => not lost.has(delivery))
   }
 }
 
-// Takes the helper off the change before this entrance, and gives up on its delivery.
-fn leave_to_fetch(
-  edit play: Play,
+// Whether this is a delivery that no longer fits, and that would take its change's helper with it.
+fn is_at_stake(play: Play, before: Play, chore: Chore) -> Bool {
+  chore.kind is :delivery
+    and before.booking(chore.id()) is not none
+    and play.at(chore.gap.to).help is not none
+    and has_to_fetch(play, chore.gap)
+}
+
+// Returns the dropped deliveries that still have no room once the helpers are off the changes of
+// those before them. The others will get another trial.
+fn choose_to_give_up(
+  take trial: Play,
   before: Play,
   listed: [Chore],
-  edit misfits: List<Chore>,
-  place: Place,
-) {
-  proved require can_refit(before, play, listed, misfits)
-  proved require rules.has_spare_delivery(before, place)
-  proved require rules.booking(play, ChoreId { place, kind: :delivery }) is none
-  claim can_refit(before, play, listed, misfits) and unbooks_nothing(play, old play)
+  dropped: [Chore],
+) -> List<Chore> {
+  claim every delivery in result { dropped.has(delivery) }
+  claim result.is_empty() == dropped.is_empty()
 
-  play.at(place).help = none
-  misfits.retain(chore => chore.gap.to != place)
-}
+  // Each should come after those that might make room for it. First are those with no time to
+  // deliver in, which are lost whatever else is. Then come those that are due soonest, since a
+  // change follows its delivery, and so the time that it frees is of use to one that's due later.
+  in_order = dropped.sorted_by(delivery => (delivery.can_use_help(trial), delivery.closes))
 
-fn refit_all(edit play: Play, before: Play, listed: [Chore], misfits: [Chore]) {
-  proved require can_refit(before, play, listed, misfits)
-  claim is_rebooking(before, play, listed) and unbooks_nothing(old play, play)
-
-  needed = misfits.filter(chore => not chore.could_be_done_alone(play))
-  optional = misfits.filter(chore => chore.could_be_done_alone(play))
-  refit(edit play, before, listed, needed)
-
-  // A change that would cost an approval is put back only once its delivery has been.
-  waiting = optional.filter(chore => would_cost_approval(play, chore))
-  refit(edit play, before, listed, optional.filter(chore => not would_cost_approval(play, chore)))
-  refit(edit play, before, listed, waiting.filter(chore => not would_cost_approval(play, chore)))
-}
-
-// Returns the dropped deliveries whose changes have to lose their helpers too. It leaves out one
-// that has room once the helpers have been taken off the changes of the others.
-fn lost_deliveries(play: Play, before: Play, listed: [Chore]) -> List<Chore> {
-  claim every chore in result {
-    listed.has(chore) and strands_its_change(play, before, chore)
-  }
-
-  var dropped = listed.filter(chore => strands_its_change(play, before, chore))
-  dropped.sort_by(chore => (chore.can_use_help(play), chore.closes))
-
-  var lost = List<Chore>(), trial = copy play
-  for chore in dropped {
-    help = before.booking(chore.id()) else panic("a dropped delivery had a booking")
+  var lost = List<Chore>()
+  for delivery in in_order {
+    help = before.booking(delivery.id()) else panic("a dropped delivery had a booking")
 
     // The first has just been tried, and no room has been made since.
-    if lost.is_empty()
-        or not (chore.can_use_help(trial) and book_among(edit trial, listed, chore, help.helper)) {
-      trial.set_booking(chores.change(chore.gap).id(), none)
-      lost.push(chore)
+    has_room = not lost.is_empty()
+      and delivery.can_use_help(trial)
+      and book_among(edit trial, listed, delivery, help.helper)
+    if not has_room {
+      trial.at(delivery.gap.to).help = none
+      lost.push(delivery)
     }
   }
 
   lost
 }
 
-// Whether this is a dropped delivery in an approved lane, whose actor could fetch the costume if
-// the change had no helper.
-fn strands_its_change(play: Play, before: Play, chore: Chore) -> Bool {
-  chore.kind is :delivery
-    and before.booking(chore.id()) is not none
-    and play.booking(chore.id()) is none
-    and play.at(chore.gap.to).help is not none
-    and chore.could_be_done_alone(before)
-    and chore.gap.actor(before).is_approved
+// What an actor couldn't do alone goes first. A change whose actor has to fetch goes last, and only
+// if its delivery has found room by then.
+fn place_by_need(edit play: Play, before: Play, listed: [Chore], misfits: [Chore]) {
+  proved require can_refit(before, play, listed, misfits)
+  claim is_refitting(before, play, listed) and unbooks_nothing(old play, play)
+
+  needed = misfits.filter(chore => not chore.could_be_done_alone(play))
+  others = misfits.filter(chore => chore.could_be_done_alone(play))
+  optional = others.filter(chore => not waits_for_delivery(play, chore))
+  waiting = others.filter(chore => waits_for_delivery(play, chore))
+
+  keep_move_or_drop(edit play, before, listed, needed)
+  keep_move_or_drop(edit play, before, listed, optional)
+  supplied = waiting.filter(chore => not waits_for_delivery(play, chore))
+  keep_move_or_drop(edit play, before, listed, supplied)
 }
 
-// A helper for a change stops the actor from fetching its costume.
-fn would_cost_approval(play: Play, chore: Chore) -> Bool {
-  chore.kind is :change
-    and fetches.made_in(play, chore.gap) is not none
-    and chore.gap.actor(play).is_approved
+fn waits_for_delivery(play: Play, chore: Chore) -> Bool {
+  chore.kind is :change and has_to_fetch(play, chore.gap)
 }
 
 // Gives these chores the helpers that they had before. Each keeps its time and wing if it can. The
 // others are then moved, or else dropped.
-fn refit(edit play: Play, before: Play, listed: [Chore], misfits: [Chore]) {
+fn keep_move_or_drop(edit play: Play, before: Play, listed: [Chore], misfits: [Chore]) {
   proved require can_refit(before, play, listed, misfits)
-  claim is_rebooking(before, play, listed) and unbooks_nothing(old play, play)
+  claim is_refitting(before, play, listed) and unbooks_nothing(old play, play)
 
   var displaced = List<(Chore, Text)>()
   for chore in misfits {
-    invariant is_rebooking(before, play, listed) and unbooks_nothing(old play, play)
+    invariant is_refitting(before, play, listed) and unbooks_nothing(old play, play)
     invariant every (each, helper) in displaced {
       misfits.has(each) and rules.helper_at(before, each.id()) == helper
     }
@@ -166,17 +201,8 @@ fn refit(edit play: Play, before: Play, listed: [Chore], misfits: [Chore]) {
 
   for (chore, helper) in displaced {
     // This moves only the bookings of a helper who had one that didn't fit, and unbooks nobody.
-    invariant is_rebooking(before, play, listed) and unbooks_nothing(old play, play)
+    invariant is_refitting(before, play, listed) and unbooks_nothing(old play, play)
 
     _ = book_among(edit play, listed, chore, helper)
   }
-}
-
-fn release_all(edit play: Play) {
-  claim rules.only_bookings_differ(old play, play)
-  claim every role in play.roles {
-    role.appearances.all(appearance => appearance.help is none and appearance.delivery is none)
-  }
-
-  for edit role in play.roles { role.release_helpers() }
 }

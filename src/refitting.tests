@@ -1,7 +1,6 @@
 // Which bookings are kept, moved or dropped. misfits.tests has what the director sees of that.
 import random
 import ./drawn
-import ./lanes { Gap }
 import ./model
 import ./plan { Plan }
 import ./play { Actor, Effort, Role }
@@ -16,13 +15,13 @@ test "after an edit a booking moves with its gap, but doesn't push out another l
   var play = booked(two_changes(120, :left, 140))
   first_scene(edit play, "King").exit.time = 140
   first_scene(edit play, "Cook").enter.time = 160
-  rebook(edit play)
+  refit(edit play)
   expect first_scene(play, "Cook").help == booking("Pat", :left, 140)
     and first_scene(play, "Queen").help == booking("Pat", :left, 120)
 
   first_scene(edit play, "King") = onstage(0, :left, 110, :left)
   first_scene(edit play, "Cook").enter.time = 130
-  rebook(edit play)
+  refit(edit play)
   expect first_scene(play, "Cook").help is none
     and first_scene(play, "Queen").help == booking("Pat", :left, 120)
 }
@@ -30,7 +29,7 @@ test "after an edit a booking moves with its gap, but doesn't push out another l
 test "a booking goes when its change does" {
   var play = booked(two_changes(120, :left, 140))
   role_named(edit play, "King").actor = none
-  rebook(edit play)
+  refit(edit play)
   expect first_scene(play, "Cook").help is none and count(play) == 1
 }
 
@@ -38,7 +37,7 @@ test "of two bookings at once, as in a file that was edited, one is dropped" {
   var play = two_changes(120, :left, 120)
   first_scene(edit play, "Cook").help = booking("Pat", :left, 100)
   first_scene(edit play, "Queen").help = booking("Pat", :left, 100)
-  rebook(edit play)
+  refit(edit play)
   expect count(play) == 1
 }
 
@@ -99,7 +98,7 @@ test "after an edit, a booking is dropped only if it has no room or would cost a
       role.costume.on = Effort { alone: 2 * longer, helped: longer }
     }
 
-    rebook(edit play)
+    refit(edit play)
     for chore in chores.in_play(play) {
       was = plan.play.booking(chore.id()) else continue
       if play.booking(chore.id()) is some(now) {

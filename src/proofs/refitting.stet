@@ -10,7 +10,7 @@ spec fn is_misfit(before: Play, listed: [Chore], chore: Chore) -> Bool {
 }
 
 // What holds from the time that the bookings which still fit are back.
-spec fn is_rebooking(before: Play, now: Play, listed: [Chore]) -> Bool {
+spec fn is_refitting(before: Play, now: Play, listed: [Chore]) -> Bool {
   rules.only_bookings_differ(before, now)
     and rules.helpers_are_apart(now)
     and are_booked_in(now, listed)
@@ -20,11 +20,17 @@ spec fn is_rebooking(before: Play, now: Play, listed: [Chore]) -> Bool {
 
 // None of these misfits is a delivery whose change has already lost its helper for want of it.
 spec fn can_refit(before: Play, now: Play, listed: [Chore], misfits: [Chore]) -> Bool {
-  is_rebooking(before, now, listed) and every chore in misfits {
+  is_refitting(before, now, listed) and every chore in misfits {
     change = ChoreId { place: chore.gap.to, kind: :change }
     is_misfit(before, listed, chore)
       and (rules.booking(now, change) is not none or not rules.still_fits(before, change))
   }
+}
+
+// The delivery is unbooked, and the rules let its change's helper go with it.
+spec fn can_give_up(before: Play, now: Play, delivery: Chore) -> Bool {
+  rules.has_spare_delivery(before, delivery.gap.to)
+    and rules.booking(now, ChoreId { place: delivery.gap.to, kind: :delivery }) is none
 }
 
 spec fn unbooks_nothing(earlier: Play, now: Play) -> Bool {
