@@ -4,7 +4,8 @@ part casting, dressing, shifting
 import ./bookings
 import ./chores { Chore }
 import ./edits { Item }
-import ./forms { Form, Subject }
+import ./forms { Form, Request, Subject }
+import ./notices { Notice }
 import ./plan { Plan }
 import ./play { ChoreId, Help, Play }
 import ./plots { Sheet }
@@ -43,10 +44,7 @@ pub data App {
   person: Size = 0,
   shows_help: Bool = false,
   form: Form? = none,
-  // What the last key did, if the screen doesn't make that plain.
-  notice: Text = "",
-  // The bookings that the last key moved. The notice goes on to name their actors.
-  moved: List<ChoreId> = [],
+  notice: Notice = Notice {},
 }
 
 pub fn App.new(take plan: Plan) -> App {
@@ -58,7 +56,7 @@ pub fn App.new(take plan: Plan) -> App {
 pub fn App.resume(saved: Play?) -> App {
   var app = App.new(Plan.new(saved else Play {}))
   if saved is some(play) {
-    (app.notice, app.moved) = (losses(play, app.play()), bookings.moved(play, app.play()))
+    app.notice = notices.of_step(play, app.play(), bookings.moved(play, app.play()))
   } else {
     app.open(:details)
   }
@@ -69,12 +67,12 @@ pub fn App.resume(saved: Play?) -> App {
 pub fn App.play(self) -> read Play { @plan.play }
 
 // Every edit but a shift ends here. If the draft is refused, this fails and nothing changes.
-fn App.commit(edit self, take draft: Play) {
-  claim if succeeds { rules.same_entries(old draft, @plan.play) }
-  claim if succeeds { rules.adds_no_booking(old draft, @plan.play) }
-  claim if succeeds { rules.keeps_what_fits(old draft, @plan.play) }
+fn App.commit(edit self, draft: Play) {
+  claim if succeeds { rules.same_entries(draft, @plan.play) }
+  claim if succeeds { rules.adds_no_booking(draft, @plan.play) }
+  claim if succeeds { rules.keeps_what_fits(draft, @plan.play) }
   claim if succeeds {
-    rules.edited_lanes_keep_what_fits((old self).plan.play, old draft, @plan.play)
+    rules.edited_lanes_keep_what_fits((old self).plan.play, draft, @plan.play)
   }
 
   claim if fails { identical(self, old self) }
@@ -83,52 +81,36 @@ fn App.commit(edit self, take draft: Play) {
   claim if succeeds {
     every index, actor in @plan.play.actors {
       actor.is_approved
-        == ((old draft).actors[index].is_approved
-          and rules.same_lane((old self).plan.play, old draft, actor.name)
+        == (draft.actors[index].is_approved
+          and rules.same_lane((old self).plan.play, draft, actor.name)
           and rules.works(@plan.play, actor.name))
     }
   }
 
   revised = @plan.value.revised(draft)
-  if revised.play == @play() { return }
-
-  @advance(revised)
-  @moved = bookings.moved(draft, @play())
+  if revised.play != @play() { @advance(revised) }
 }
 
-// Goes on to this plan, in a step that can be undone. The notice says what it has cost.
+// Commits an edit, and returns what it cost and moved. An edit can renumber the entrances, so the
+// moves are found by comparing with the draft.
+fn App.revise(edit self, draft: Play) -> Notice {
+  before = copy @plan
+  @commit(draft)
+  notices.of_step(before.play, @play(), bookings.moved(draft, @play()))
+}
+
+// The same, for an edit in which nothing is typed, so that it can't be refused.
+fn App.change(edit self, make: fn(edit Play)) -> Notice {
+  var draft = copy @play()
+  make(edit draft)
+  @revise(draft) catch e { panic("an edit was refused: {e.message}") }
+}
+
+// Goes on to this plan, in a step that can be undone.
 fn App.advance(edit self, take plan: Plan) {
-  @notice = losses(@play(), plan.play)
   @past.push(@plan)
   @undone.clear()
   @adopt(Frozen.of(plan))
-}
-
-// Makes an edit in which nothing is typed, so that it can't be refused.
-fn App.change(edit self, make: fn(edit Play)) {
-  var draft = copy @play()
-  make(edit draft)
-  @commit(draft) catch e { panic("an edit was refused: {e.message}") }
-}
-
-// Says which approvals and how many bookings have gone, or nothing if none has.
-fn losses(before: Play, after: Play) -> Text {
-  withdrawn = before.actors.filter(was => {
-    was.is_approved and not after.actors.any(now => now.name == was.name and now.is_approved)
-  })
-
-  dropped = bookings.count(before) - bookings.count(after)
-
-  var parts = List<Text>()
-  if not withdrawn.is_empty() {
-    parts.push("No longer approved: {withdrawn.map(actor => actor.name).join(", ")}.")
-  }
-
-  if dropped > 0 {
-    parts.push("Dropped {dropped.with_noun("booking", "bookings")}.")
-  }
-
-  parts.join(" ")
 }
 
 fn App.adopt(edit self, take plan: Frozen<Plan>) {
@@ -136,7 +118,6 @@ fn App.adopt(edit self, take plan: Frozen<Plan>) {
   @plan = plan
   @sheets = Frozen.of(plots.sheets(@plan.value))
   @revision += 1
-  @moved.clear()
   @role = within(@role, @play().roles.size)
   @lane = within(@lane, @play().actors.size + 1)
   @person = if shows_wardrobe { @company_size() } else { within(@person, @company_size()) }
@@ -164,7 +145,7 @@ pub fn App.redo(edit self) {
   @say("Redone.")
 }
 
-pub fn App.say(edit self, notice: Str) { @notice = notice }
+pub fn App.say(edit self, sentence: Str) { @notice = Notice { sentences: [sentence] } }
 
 pub fn App.has_saved_plots(self) -> Bool {
   @saved_sheets is some(saved) and saved.value == @sheets.value
@@ -176,11 +157,11 @@ pub fn App.note_plots_saved(edit self) {
   unapproved = @play().actors.count(actor => not actor.is_approved)
   uncast = @play().roles.count(role => role.actor is none)
   if unapproved > 0 {
-    @notice += " {unapproved.with_noun("lane isn't", "lanes aren't")} approved."
+    @notice.sentences.push("{unapproved.with_noun("lane isn't", "lanes aren't")} approved.")
   }
 
   if uncast > 0 {
-    @notice += " {uncast.with_noun("role isn't", "roles aren't")} cast."
+    @notice.sentences.push("{uncast.with_noun("role isn't", "roles aren't")} cast.")
   }
 }
 
@@ -189,13 +170,23 @@ pub fn App.open(edit self, subject: Subject) { @form = Form.new(@play(), subject
 // A form that's refused stays open, to be corrected.
 pub fn App.submit(edit self) {
   form = @form.take() else return
-  item = @apply(form) catch refusal {
+  @notice = @grant(form.request(@play())) catch refusal {
     @form = Form { ..form, error: refusal.message }
     return
   }
 
-  if item is some(made) { @select(made) }
   if form.subject is :new_role { @open(:new_appearance(@role)) }
+}
+
+fn App.grant(edit self, request: Request) -> Notice {
+  match request {
+    :shift(shift) => @shift(shift)
+    :revision(draft, item) => {
+      notice = @revise(draft)
+      if item is some(made) { @select(made) }
+      notice
+    }
+  }
 }
 
 fn App.select(edit self, item: Item) {
@@ -207,20 +198,8 @@ fn App.select(edit self, item: Item) {
   }
 }
 
-fn App.apply(edit self, form: Form) -> Item? {
-  if form.subject is :shift {
-    @shift(form.shift())
-    return none
-  }
-
-  var draft = copy @play()
-  item = form.apply(edit draft)
-  @commit(draft)
-  item
-}
-
 pub fn App.remove(edit self, item: Item) {
   name = edits.describe(@play(), item)
-  @change((edit draft) => edits.remove(edit draft, item))
-  @say("Removed {name} (u undoes). {@notice}")
+  costs = @change((edit draft) => edits.remove(edit draft, item))
+  @notice = costs.led_by("Removed {name} (u undoes).")
 }

@@ -54,18 +54,19 @@ test "whatever an edit costs is said, and undo brings it back" (seed: u64, chang
     var app = App.new(plan)
     app.make(change)
     (before, after) = (plan.play, copy app.play())
+    said = app.notice.sentences.join(" ")
 
     for actor in before.actors {
       is_kept = after.actors.any(now => now.name == actor.name and now.is_approved)
-      named = (app.notice.cut_text("No longer approved:").1 else "").contains(actor.name)
+      named = (said.cut_text("No longer approved:").1 else "").contains(actor.name)
       expect named == (actor.is_approved and not is_kept)
     }
 
     expect after.actors.all(actor => not actor.is_approved or before.actors.has(actor))
 
     dropped = booking_count(before) - booking_count(after)
-    expect dropped >= 0 and app.notice.contains("Dropped") == (dropped > 0)
-    if dropped > 0 { expect app.notice.contains("Dropped {dropped} booking") }
+    expect dropped >= 0 and said.contains("Dropped") == (dropped > 0)
+    if dropped > 0 { expect said.contains("Dropped {dropped} booking") }
     if change is :rename_actor | :rename_helper { expect dropped == 0 }
     if change is :rename_helper { expect after.actors == before.actors }
 

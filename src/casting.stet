@@ -60,7 +60,7 @@ pub fn App.pick_up(edit self, role: Size) {
 pub fn App.put_down(edit self) {
   carry = @carry.take() else return
   actor = @actor_in(@lane)
-  @change((edit draft) => edits.cast(edit draft, carry.role, actor))
+  @notice = @change((edit draft) => edits.cast(edit draft, carry.role, actor))
 }
 
 pub fn App.put_back(edit self) {
@@ -68,13 +68,17 @@ pub fn App.put_back(edit self) {
 }
 
 pub fn App.toggle_approval(edit self, index: Size) {
-  actor = copy @play().actors[index]
-  @change((edit draft) => draft.actors[index].is_approved = not actor.is_approved)
-  if actor.is_approved { return }
-  if @play().actors[index].is_approved { return @say("Approved {actor.name}'s lane.") }
+  was_approved = @play().actors[index].is_approved
+  costs = @change((edit draft) => draft.actors[index].is_approved = not was_approved)
+  @notice = if was_approved { costs } else { costs.led_by(@answer_on_approving(index)) }
+}
+
+fn App.answer_on_approving(self, index: Size) -> Text {
+  actor = @play().actors[index]
+  if actor.is_approved { return "Approved {actor.name}'s lane." }
 
   chore = chores.in_lane(@play(), actor.name)
       .first_where(chore => chore.verdict(@play()).is_problem)
     else panic("a lane that's refused has a problem")
-  @say("Can't approve {actor.name}: {wording.problem(@play(), chore)}.")
+  "Can't approve {actor.name}: {wording.problem(@play(), chore)}."
 }

@@ -34,16 +34,12 @@ pub fn App.offer_helpers(edit self, chore: Chore) {
 pub fn App.accept_choice(edit self) {
   choice = @choice else return
   if choice.selected == choice.offers.size {
-    @change((edit draft) => draft.set_booking(choice.chore.id(), none))
+    @notice = @change((edit draft) => draft.set_booking(choice.chore.id(), none))
   } else {
     offer = choice.offers[choice.selected] else return
-    @book((edit draft) => {
-      if not bookings.book(edit draft, choice.chore, offer.helper) {
-        panic("an offer can be booked")
-      }
-    })
-
-    @moved.retain(id => id != choice.chore.id())
+    var draft = copy @play()
+    if not bookings.book(edit draft, choice.chore, offer.helper) { panic("an offer can be booked") }
+    @notice = @commit_bookings(draft, chosen: choice.chore.id())
   }
 
   @choice = none
@@ -53,7 +49,10 @@ pub fn App.book_all(edit self) {
   if @play().helpers.is_empty() { return @say(no_helpers) }
 
   before = Set.of(@play().booked())
-  @book((edit draft) => bookings.book_all(edit draft))
+  var draft = copy @play()
+  bookings.book_all(edit draft)
+  moves = @commit_bookings(draft)
+
   added = @play().booked().filter(id => not before.has(id))
   var booked = added.count(id => id.kind is :change).with_noun("change", "changes")
 
@@ -63,16 +62,18 @@ pub fn App.book_all(edit self) {
   }
 
   waiting = listed.count(chore => chore.verdict(@play()) is :needs_helper)
-  @say("Booked {booked}.")
-  if waiting > 0 { @notice += " No helper is free for {waiting} more." }
+  var said = "Booked {booked}."
+  if waiting > 0 { said += " No helper is free for {waiting} more." }
+  @notice = moves.led_by(said)
 }
 
-// Booking moves other bookings in the draft itself, so they're found by comparing with the earlier
-// plan.
-fn App.book(edit self, make: fn(edit Play)) {
+// Returns what the new bookings cost, and which others moved. Those moved in the draft itself, so
+// they're found by comparing with the earlier plan. A job that was just chosen isn't named.
+fn App.commit_bookings(edit self, draft: Play, chosen: ChoreId? = none) -> Notice {
   before = copy @plan
-  @change(make)
-  @moved = bookings.moved(before.play, @play())
+  @commit(draft) catch e { panic("a booking was refused: {e.message}") }
+  moved = bookings.moved(before.play, @play()).filter(id => id != chosen)
+  notices.of_step(before.play, @play(), moved)
 }
 
 const no_helpers = "There are no helpers yet. Press h to add one."

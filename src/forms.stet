@@ -18,6 +18,10 @@ pub data Field { label: Text, text: Text = "", hint: Text = "" }
 
 pub data Form { subject: Subject, title: Text, fields: List<Field>, error: Text = "" }
 
+// What a form that's been filled in asks for. A revision has the play as it would be, and the item
+// that the form made or changed.
+pub type Request = shift(Shift) | revision(draft: Play, item: Item?)
+
 pub fn Form.new(play: Play, subject: Subject) -> Form {
   title: Text = match subject {
     :details => "The play"
@@ -75,15 +79,15 @@ fn appearance_fields(appearance: Appearance?) -> List<Field> {
   ]
 }
 
-// Puts what was typed into the play, and returns the item that it made or changed.
-pub fn Form.apply(self, edit play: Play) -> Item? {
+// Fails if a field can't be read.
+pub fn Form.request(self, take play: Play) -> Request {
   name = Text(unicode.trim(@fields[0].text))
-  match @subject {
+  item: Item? = match @subject {
+    :shift => return :shift(@shift())
     :details => {
       (play.title, play.crossing) = (name, read_length(@fields[1]))
       none
     }
-    :shift => panic("a shift isn't made by editing the roles")
     :new_role => {
       play.roles.push(Role { name, costume: @costume() })
       :role(play.roles.size - 1)
@@ -119,6 +123,8 @@ pub fn Form.apply(self, edit play: Play) -> Item? {
       :helper(index)
     }
   }
+
+  :revision(play, item)
 }
 
 fn add_appearance(edit play: Play, role: Size, take appearance: Appearance) -> Item {
@@ -127,7 +133,7 @@ fn add_appearance(edit play: Play, role: Size, take appearance: Appearance) -> I
   :appearance(Place { role, number })
 }
 
-pub fn Form.shift(self) -> Shift {
+fn Form.shift(self) -> Shift {
   from =
     parse_time(@fields[0].text.trim()) else fail @fields[0].refusal("type a time, such as 12:00")
   amount = parse_offset(@fields[1].text.trim())

@@ -10,10 +10,9 @@ fn sample() -> Play {
 
 // Types over each field, and returns the sample as the form leaves it.
 fn filled(subject: Subject, texts: [Str]) -> Play {
-  var play = sample()
-  var form = Form.new(play, subject)
+  var form = Form.new(sample(), subject)
   for index, text in texts { form.fields[index].text = text }
-  _ = form.apply(edit play)
+  :revision(play, _) = form.request(sample()) else panic("it isn't a shift's form")
   play.check()
   play
 }

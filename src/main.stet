@@ -71,7 +71,7 @@ fn load(path: Path) -> State {
     }
   }
 
-  if reminder is some(text) { app.say("{text} {app.notice}") }
+  if reminder is some(text) { app.notice = app.notice.led_by(text) }
   State { app, file }
 }
 
@@ -116,7 +116,7 @@ fn save_plots_if_asked(path: Path, edit app: App) {
     app.say("The plots weren't all saved: {e}.")
   }
 
-  for sentence in tidying.report() { app.notice += " {sentence}" }
+  for sentence in tidying.report() { app.notice.sentences.push(sentence) }
 }
 
 // This reads the folder, since the plots there may have changed since they were saved.

@@ -1,8 +1,8 @@
 // Shifting the later cues, and saying what moved.
 part of app
 
-// If the shift is refused, this fails and nothing changes.
-fn App.shift(edit self, shift: Shift) {
+// Returns what to tell the director. If the shift is refused, this fails and nothing changes.
+fn App.shift(edit self, shift: Shift) -> Notice {
   claim succeeds == rules.can_shift((old self).plan.play, shift.from, shift.amount)
   claim if fails { identical(self, old self) }
   claim if succeeds {
@@ -19,23 +19,22 @@ fn App.shift(edit self, shift: Shift) {
     }
   }
 
-  // It's one step to undo, or else it leaves all but the notice alone.
+  // It's one step to undo, or else it changes nothing.
   claim if succeeds {
-    identical(@past, (old self).past + [(old self).plan])
-      or identical(self, App { ..old self, notice: @notice })
+    identical(@past, (old self).past + [(old self).plan]) or identical(self, old self)
   }
 
   cues = shift.count_cues(@play())
   if cues == 0 or shift.amount == 0 {
     proof rules.shift_of_nothing(@plan.play, shift.from, shift.amount)
-    return @say("Nothing moved.")
+    return Notice { sentences: ["Nothing moved."] }
   }
 
   before = copy @plan
   @advance(@plan.value.shifted(shift))
 
   carried = shift.count_bookings(before.play, @play())
-  @say("{wording.shifted(cues, carried, shift.amount)} {@notice}")
-  @moved = bookings.moved(before.play, @play())
+  moved = bookings.moved(before.play, @play())
     .filter(id => not shift.took_along(before.play, @play(), id))
+  notices.of_step(before.play, @play(), moved).led_by(notices.shifted(cues, carried, shift.amount))
 }

@@ -7,10 +7,10 @@ import ./chores
 import ./forms { Form }
 import ./help_dialog
 import ./lanes_screen
+import ./notices { Notice }
 import ./plots_screen
 import ./roles_screen
 import ./times
-import ./wording
 
 // How many rows the notice gives to naming the actors whose changes moved.
 const rows_for_moves = 3
@@ -23,8 +23,7 @@ pub fn show(edit app: App) {
 
   // A notice stays until the next key.
   ui.intercept_keys(_ => {
-    app.notice.clear()
-    app.moved.clear()
+    app.notice = Notice {}
     false
   })
 
@@ -62,26 +61,16 @@ fn footer(app: App) {
   if app.carry is some(carry) {
     name = app.play().roles[carry.role].name
     ui.label("Moving {name}. Up and Down try it in each lane.", style: Style { color: :cyan })
-  } else if app.notice.is_empty() and app.moved.is_empty() {
+  } else if app.notice.is_empty() {
     ui.label(summary(app))
   } else {
     ui.with_size(height: :fit, (columns, _) => {
-      ui.text(notice(app, columns), style: Style { color: :yellow })
+      notice = app.notice.text(app.play(), text => fits(text, columns))
+      ui.text(notice, style: Style { color: :yellow })
     })
   }
 
   ui.key_help()
-}
-
-fn notice(app: App, columns: Size) -> Text {
-  if app.moved.is_empty() { return app.notice }
-
-  moves = wording.moves(app.play(), app.moved, text => fits(text, columns))
-  if app.notice.is_empty() { return moves }
-
-  // A long notice can run off the screen, and mustn't take the moves with it.
-  rest = app.notice.trim_end()
-  if fits(rest, columns) { "{rest} {moves}" } else { "{moves} {rest}" }
 }
 
 fn fits(text: Str, columns: Size) -> Bool {

@@ -2,8 +2,8 @@
 import ./chores { Chore }
 import ./fetches
 import ./lanes { Gap }
-import ./play { ChoreId, Play }
-import ./times { Offset, format }
+import ./play { Play }
+import ./times { format }
 
 pub fn roles(play: Play, gap: Gap) -> Text {
   (from, to) = (play.roles[gap.from.role].name, play.roles[gap.to.role].name)
@@ -53,46 +53,4 @@ fn change_outcome(play: Play, chore: Chore) -> Text {
     :too_short => "{format(-gap.spare_alone())} short"
     :meets => "onstage together for {format(gap.ends(play) - gap.begins())}"
   }
-}
-
-pub fn shifted(cues: Size, bookings: Size, amount: Offset) -> Text {
-  what = "{cues.with_noun("cue", "cues")} and {bookings.with_noun("booking", "bookings")}"
-  "{what} moved {format(amount.abs())} {if amount < 0 { "earlier" } else { "later" }}."
-}
-
-// Says whose changes and deliveries have moved. It names as many actors as fit, and counts the
-// rest.
-pub fn moves(play: Play, moved: [ChoreId], fits: fn(Str) -> Bool) -> Text {
-  var actors = List<Text>()
-  for id in moved {
-    actors.push_unique(
-      play.roles[id.place.role].actor else panic("a booking is in an actor's lane")
-    )
-  }
-
-  deliveries = moved.count(id => id.kind is :delivery)
-  what = if deliveries == 0 {
-    "Changes"
-  } else if deliveries == moved.size {
-    "Deliveries"
-  } else {
-    "Changes and deliveries"
-  }
-
-  whole = if moved.size == 1 {
-    "{actors[0]}'s {moved[0].kind.name} moved."
-  } else {
-    "{what} moved for {actors.join(", ")}."
-  }
-
-  if fits(whole) { return whole }
-
-  var text = "{what} moved for {actors.size.with_noun("actor", "actors")}."
-  for shown in 1..actors.size {
-    longer = "{what} moved for {actors[..shown].join(", ")} and {actors.size - shown} more."
-    if not fits(longer) { break }
-    text = longer
-  }
-
-  text
 }
