@@ -151,20 +151,6 @@ pub fn App.has_saved_plots(self) -> Bool {
   @saved_sheets is some(saved) and saved.value == @sheets.value
 }
 
-pub fn App.note_plots_saved(edit self) {
-  @say("Saved {@sheets.value.size.with_noun("plot", "plots")} in plots/.")
-
-  unapproved = @play().actors.count(actor => not actor.is_approved)
-  uncast = @play().roles.count(role => role.actor is none)
-  if unapproved > 0 {
-    @notice.sentences.push("{unapproved.with_noun("lane isn't", "lanes aren't")} approved.")
-  }
-
-  if uncast > 0 {
-    @notice.sentences.push("{uncast.with_noun("role isn't", "roles aren't")} cast.")
-  }
-}
-
 pub fn App.open(edit self, subject: Subject) { @form = Form.new(@play(), subject) }
 
 // A form that's refused stays open, to be corrected.

@@ -11,6 +11,7 @@ import extra/term_ui as ui
 import ./app { App }
 import ./folder { PlayFile }
 import ./keyboard
+import ./notices
 import ./play { Refusal }
 import ./view
 
@@ -106,17 +107,9 @@ fn save_at_the_end(path: Path, edit state: State) {
 fn save_plots_if_asked(path: Path, edit app: App) {
   if not replace(edit app.wants_plots_saved, false) { return }
 
-  app.saved_sheets = none
-  var tidying = folder.Tidying {}
-  {
-    folder.save_plots(path, app.sheets.value, edit tidying)
-    if tidying.stuck.is_empty() { app.saved_sheets = app.sheets }
-    app.note_plots_saved()
-  } catch e {
-    app.say("The plots weren't all saved: {e}.")
-  }
-
-  for sentence in tidying.report() { app.notice.sentences.push(sentence) }
+  report = folder.save_plots(path, app.sheets.value)
+  app.saved_sheets = if report.leaves_plots_current() { app.sheets } else { none }
+  app.notice = notices.of_saving_plots(app.play(), app.sheets.value.size, report)
 }
 
 // This reads the folder, since the plots there may have changed since they were saved.

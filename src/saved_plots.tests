@@ -35,10 +35,7 @@ fn sheets_of(company: Company) -> List<Sheet> {
   plots.sheets(Plan.new(Play { actors }))
 }
 
-fn save(sheets: [Sheet]) {
-  var tidying = Tidying {}
-  save_plots("show", sheets, edit tidying)
-}
+fn save(sheets: [Sheet]) { expect save_plots("show", sheets).setback is none }
 
 fn annotated(text: Str, spot: Spot, file_name: Str) -> Text {
   match spot {
@@ -78,9 +75,7 @@ test "saving takes a note only from a plot that said it would, and never from a 
   }
 
   later = sheets_of(second)
-  var is_refused = false
-  save(later) catch _ { is_refused = true }
-
+  is_refused = save_plots("show", later).setback is not none
   expect is_refused == later.any(sheet => copies.has(sheet.file_name))
   for name, text in copies { expect io.read_text("show/plots/{name}") == text }
   for sheet in later.filter(sheet => not copies.has(sheet.file_name)) {
@@ -160,8 +155,7 @@ test "saving destroys no file but a plot that it replaces, whose edition line na
     for sheet in sheets { signed[copy sheet.text.bytes] = sheet.file_name }
     (before, old_before) = (files_in("show/plots"), files_in("show/plots/old"))
     if round.failing_change is some(count) { Fs.failing_changes = [Int(count) % 32] }
-    var tidying = Tidying {}
-    save_plots("show", sheets, edit tidying) catch _ {}
+    report = save_plots("show", sheets)
     Fs.failing_changes = []
 
     (after, old_after) = (files_in("show/plots"), files_in("show/plots/old"))
@@ -171,8 +165,8 @@ test "saving destroys no file but a plot that it replaces, whose edition line na
     })
 
     // A move whose sync fails isn't counted, though the file may have gone.
-    expect tidying.moved <= arrived.size <= tidying.moved + tidying.stuck.size
-    expect tidying.stuck.is_empty() or round.failing_change is not none
+    expect report.moved <= arrived.size <= report.moved + report.stuck.size
+    expect report.stuck.is_empty() or round.failing_change is not none
 
     for name, contents in before {
       is_own = signed.get(contents) == some(some(name))
@@ -188,7 +182,8 @@ test "saving destroys no file but a plot that it replaces, whose edition line na
 test "a link with a plot's name is neither moved nor saved through" {
   Fs.write_file("show/plots/notes.txt", "Mind the step\n")
   file_details.make_symlink("notes.txt", "show/plots/wardrobe.txt")
-  expect save(sheets_of([false; 4])) fails io.Error { reason: :denied, .. }
+  expect save_plots("show", sheets_of([false; 4])).setback
+    is some(:error(io.Error { reason: :denied, .. }))
   expect io.read_text("show/plots/wardrobe.txt") == "Mind the step\n"
   expect not io.exists("show/plots/old")
 }

@@ -196,7 +196,9 @@ test "a file with no edition line that can't be moved isn't saved over" with sce
 
     notice = notice_on(press(process, "p"))
     expect plot("actor-ann") == "Mind the step\n" and plot("wardrobe") is not none
-    expect notice.contains("The plots weren't all saved")
+    expect notice.starts_with(
+      "The plots weren't all saved: actor-ann.txt has no edition line. Rename"
+    )
     expect notice.contains("actor-ann.txt couldn't be moved to plots/old/")
     expect leave(process) == with_a_warning
   })
