@@ -37,6 +37,9 @@ const retry_interval = 2s
 
 type Failure { message: LogLine }
 
+// How the screen came to an end.
+type Parting = left(ui.Ending) | terminal_failed(Failure)
+
 // `tried` is the last of the app's revisions that there was an attempt to save.
 type State { app: App, file: PlayFile, tried: Int = 0 }
 
@@ -88,20 +91,22 @@ fn autosave(path: Path, edit state: State) {
 }
 
 // The last try, after which the terminal may be gone. So the play is printed only if no file can be
-// written.
-fn save_at_the_end(path: Path, edit state: State) {
-  if not state.is_unsaved() { return }
+// written. Returns none unless the play has to go elsewhere.
+fn save_at_the_end(path: Path, edit state: State) -> Failure? {
+  if not state.is_unsaved() { return none }
 
   plan = state.app.plan.value
   state.file.save(path, plan) catch e {
     name = folder.keep_unsaved(path, plan) catch _ {
       Console.print(folder.play_json(plan))
-      fail Failure { message: "can't save the play, so it's printed above: {e}" }
+      return Failure { message: "can't save the play, so it's printed above: {e}" }
     }
 
     kept: Path = "{path}/{name}"
-    fail Failure { message: "can't save the play, so it's kept in {kept.display()}: {e}" }
+    return Failure { message: "can't save the play, so it's kept in {kept.display()}: {e}" }
   }
+
+  none
 }
 
 fn save_plots_if_asked(path: Path, edit app: App) {
@@ -135,25 +140,30 @@ fn interact(path: Path, edit state: State) -> ui.Ending {
   }
 }
 
-// Takes over the terminal, and afterward sees that nothing is lost.
-fn work_on(path: Path, edit state: State) -> ui.Ending {
+fn use_terminal(path: Path, edit state: State) -> Parting {
   (ending, received) = terminal.full_screen(time_to_stop, screen => with ScreenIo = screen.io() {
     interact(path, edit state)
   }) catch e {
-    save_at_the_end(path, edit state)
-    fail Failure { message: "can't use the terminal: {e}" }
+    return :terminal_failed(Failure { message: "can't use the terminal: {e}" })
   }
 
   // This takes effect when main returns.
   if received is some(signal) { Signals.exit_with_signal(signal) }
+  :left(ending)
+}
 
-  save_at_the_end(path, edit state) catch e {
-    warn_of_outdated_plots(path, state.app)
-    fail e
+// However the screen ends, this sees that nothing is lost. A play that can't be saved is the worst
+// news, so that's the failure to report, and it comes after the warning.
+fn work_on(path: Path, edit state: State) -> ui.Ending {
+  parting = use_terminal(path, edit state)
+  unsaved = save_at_the_end(path, edit state)
+  if parting is :left(_) { warn_of_outdated_plots(path, state.app) }
+  if unsaved is some(failure) { fail failure }
+
+  match parting {
+    :left(ending) => ending
+    :terminal_failed(failure) => fail failure
   }
-
-  warn_of_outdated_plots(path, state.app)
-  ending
 }
 
 fn run(path: Path) -> ui.Ending {
