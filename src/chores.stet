@@ -103,7 +103,7 @@ pub spec fn has_all_of(listed: [Chore], gap: Gap) -> Bool {
 pub spec fn leaves_none_out(play: Play, listed: [Chore]) -> Bool {
   opaque
   every a: Place, b: Place {
-    if rules.is_a_gap(play, a, b) and rules.enters_alone(play, b) {
+    if rules.is_real_gap(play, a, b) and rules.enters_alone(play, b) {
       any chore in listed {
         chore.gap.to == b
           and chore.gap.exit.time <= chore.gap.enter.time

@@ -77,7 +77,7 @@ pub spec fn Gap.describes(self, play: Play) -> Bool {
 // It's either a meeting or one of the play's gaps.
 pub spec fn Gap.is_in(self, play: Play) -> Bool {
   @describes(play)
-    and (@enter.time < @exit.time or rules.is_a_gap(play, @from, @to))
+    and (@enter.time < @exit.time or rules.is_real_gap(play, @from, @to))
     and @is_tracked(play)
 }
 
@@ -195,10 +195,13 @@ pub spec fn lists_the_lane(play: Play, actor: Str, gaps: [Gap]) -> Bool {
   (every gap in gaps {
     gap.describes(play)
       and rules.plays(play, actor, gap.to)
-      and (gap.enter.time < gap.exit.time or rules.is_gap(play, actor, gap.from, gap.to))
+      and (gap.enter.time < gap.exit.time
+        or rules.is_offstage_between(play, actor, gap.from, gap.to))
   })
     and every a: Place, b: Place {
-      if rules.is_gap(play, actor, a, b) and rules.enters_alone(play, b) { leads_to(gaps, b) }
+      if rules.is_offstage_between(play, actor, a, b) and rules.enters_alone(play, b) {
+        leads_to(gaps, b)
+      }
     }
 }
 
@@ -208,16 +211,21 @@ fn bare_gaps(play: Play, actor: Str) -> List<Gap> {
     gap.describes(play)
       and gap.is_bare()
       and rules.plays(play, actor, gap.to)
-      and (gap.enter.time < gap.exit.time or rules.is_gap(play, actor, gap.from, gap.to))
+      and (gap.enter.time < gap.exit.time
+        or rules.is_offstage_between(play, actor, gap.from, gap.to))
   }
 
   claim are_in_turn(result)
   claim every a: Place, b: Place {
-    if rules.is_gap(play, actor, a, b) { has_gap_until(result, rules.entrance(play, b)) }
+    if rules.is_offstage_between(play, actor, a, b) {
+      has_gap_until(result, rules.entrance(play, b))
+    }
   }
 
   claim every a: Place, b: Place {
-    if rules.is_gap(play, actor, a, b) and rules.enters_alone(play, b) { leads_to(result, b) }
+    if rules.is_offstage_between(play, actor, a, b) and rules.enters_alone(play, b) {
+      leads_to(result, b)
+    }
   }
 
   var found = List<Gap>(), onstage = List<Place>()
@@ -232,7 +240,8 @@ fn bare_gaps(play: Play, actor: Str) -> List<Gap> {
       gap.describes(play)
         and gap.is_bare()
         and rules.plays(play, actor, gap.to)
-        and (gap.enter.time < gap.exit.time or rules.is_gap(play, actor, gap.from, gap.to))
+        and (gap.enter.time < gap.exit.time
+          or rules.is_offstage_between(play, actor, gap.from, gap.to))
     }
 
     invariant every each in onstage { places[..index].has(each) }
@@ -242,13 +251,14 @@ fn bare_gaps(play: Play, actor: Str) -> List<Gap> {
     }
 
     invariant every i in 0..index, a: Place {
-      if rules.is_gap(play, actor, a, places[i]) and rules.enters_alone(play, places[i]) {
+      if rules.is_offstage_between(play, actor, a, places[i])
+          and rules.enters_alone(play, places[i]) {
         leads_to(found, places[i])
       }
     }
 
     invariant every i in 0..index, a: Place {
-      if rules.is_gap(play, actor, a, places[i]) {
+      if rules.is_offstage_between(play, actor, a, places[i]) {
         has_gap_until(found, rules.entrance(play, places[i]))
       }
     }
@@ -258,7 +268,7 @@ fn bare_gaps(play: Play, actor: Str) -> List<Gap> {
     last_off = onstage.max_by(earlier => play.at(earlier).exit.time).map(earlier => copy earlier)
     onstage.retain(earlier => play.at(earlier).exit.time > play.at(place).enter.time)
     prove every a: Place {
-      if rules.is_gap(play, actor, a, place)
+      if rules.is_offstage_between(play, actor, a, place)
           and (index == 0
             or rules.entrance(play, places[index - 1]) < rules.entrance(play, place)) {
         onstage.is_empty() and last_off is not none
@@ -336,7 +346,7 @@ pub fn all_gaps(play: Play) -> List<Gap> {
   }
 
   claim every a: Place, b: Place {
-    if rules.is_a_gap(play, a, b) and rules.enters_alone(play, b) { leads_to(result, b) }
+    if rules.is_real_gap(play, a, b) and rules.enters_alone(play, b) { leads_to(result, b) }
   }
 
   play.actors.flat_map(actor => gaps(play, actor.name)).sorted_by(gap => gap.begins())

@@ -27,7 +27,7 @@ pub type Plan { pub readonly play: Play }
   claim rules.helpers_are_apart(@play)
   // Each booking is for a change that an actor really has, and is at a time and in a wing that
   // suit it and its costumes.
-  claim rules.bookings_are_in_gaps(@play)
+  claim rules.bookings_suit_their_jobs(@play)
   // Each booking is of somebody who gets a plot.
   claim rules.helpers_are_in_the_company(@play)
 

@@ -8,14 +8,14 @@ part of bookings
 pub fn refit(edit play: Play) {
   claim rules.only_bookings_differ(old play, play)
   claim rules.helpers_are_apart(play)
-  claim rules.bookings_are_in_gaps(play)
+  claim rules.bookings_suit_their_jobs(play)
   claim rules.adds_no_booking(old play, play)
   claim rules.keeps_what_fits(old play, play)
 
   (before, listed) = (copy play, chores.in_play(play))
   misfits = keep_what_fits(edit play, before, listed)
   place_misfits(edit play, before, listed, misfits)
-  proof booked_in_real_gaps(before, play, listed)
+  proof booked_for_real_jobs(before, play, listed)
 }
 
 // Whether an approved lane now counts on its actor fetching this gap's costume: nobody delivers it,

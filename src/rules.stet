@@ -91,7 +91,7 @@ pub spec fn booking(play: Play, id: ChoreId) -> Help? {
 }
 
 // The actor goes off from `a`, and isn't onstage again until `b`.
-pub spec fn is_gap(play: Play, actor: Str, a: Place, b: Place) -> Bool {
+pub spec fn is_offstage_between(play: Play, actor: Str, a: Place, b: Place) -> Bool {
   plays(play, actor, a)
     and plays(play, actor, b)
     and scene(play, a).exit.time <= scene(play, b).enter.time
@@ -104,13 +104,13 @@ pub spec fn is_gap(play: Play, actor: Str, a: Place, b: Place) -> Bool {
 }
 
 // The same, for whoever in the company plays `b`.
-pub spec fn is_a_gap(play: Play, a: Place, b: Place) -> Bool {
-  any actor in play.actors { is_gap(play, actor.name, a, b) }
+pub spec fn is_real_gap(play: Play, a: Place, b: Place) -> Bool {
+  any actor in play.actors { is_offstage_between(play, actor.name, a, b) }
 }
 
 // A helper makes the change from `a` to `b` quicker, and this booking is just as long as it takes.
 // It's where the actor goes off or comes on, and they can get to it and from it in time.
-pub spec fn suits(play: Play, a: Place, b: Place, help: Help) -> Bool {
+pub spec fn suits_the_change(play: Play, a: Place, b: Place, help: Help) -> Bool {
   if not (exists(play, a) and exists(play, b)) { return false }
 
   (exit, enter) = (scene(play, a).exit, scene(play, b).enter)
@@ -128,7 +128,7 @@ pub spec fn is_change(play: Play, a: Place, b: Place) -> Bool {
   opaque
   exists(play, b)
     and play.roles[b.role].actor is some(actor)
-    and is_gap(play, actor, a, b)
+    and is_offstage_between(play, actor, a, b)
     and a.role != b.role
 }
 
@@ -221,9 +221,11 @@ pub spec fn must_move(play: Play, role: Size, time: Int) -> Bool {
   opaque
   role < play.roles.size
     and play.roles[role].actor is some(actor)
-    and (any a: Place, b: Place { is_gap(play, actor, a, b) and entrance(play, b) == time })
+    and (any a: Place, b: Place {
+      is_offstage_between(play, actor, a, b) and entrance(play, b) == time
+    })
     and every a: Place, b: Place {
-      if is_gap(play, actor, a, b) and entrance(play, b) == time {
+      if is_offstage_between(play, actor, a, b) and entrance(play, b) == time {
         a.role != b.role and (a.role == role or b.role == role)
       }
     }
@@ -293,7 +295,7 @@ pub spec fn is_a_trip(play: Play, a: Place, b: Place, help: Help) -> Bool {
 // The booking is as long as its job takes, and the actor doesn't have to wait for it.
 pub spec fn is_timely(play: Play, a: Place, id: ChoreId, help: Help) -> Bool {
   if id.kind is :change {
-    suits(play, a, id.place, help)
+    suits_the_change(play, a, id.place, help)
   } else {
     is_a_trip(play, a, id.place, help)
   }
@@ -374,18 +376,18 @@ pub spec fn works(play: Play, actor: Str) -> Bool {
   never_meets(play, actor) and gaps_are_covered(play, actor) and costumes_are_brought(play, actor)
 }
 
-pub spec fn is_in_a_gap(play: Play, id: ChoreId, help: Help) -> Bool {
+pub spec fn suits_its_job(play: Play, id: ChoreId, help: Help) -> Bool {
   opaque
   any a: Place {
-    is_a_gap(play, a, id.place)
+    is_real_gap(play, a, id.place)
       and is_timely(play, a, id, help)
       and (follows_the_costumes(play, a, id, help) or not is_traceable(play, id.place))
   }
 }
 
-pub spec fn bookings_are_in_gaps(play: Play) -> Bool {
+pub spec fn bookings_suit_their_jobs(play: Play) -> Bool {
   every id: ChoreId {
-    if booking(play, id) is some(help) { is_in_a_gap(play, id, help) }
+    if booking(play, id) is some(help) { suits_its_job(play, id, help) }
   }
 }
 
@@ -441,9 +443,9 @@ pub spec fn still_fits(play: Play, id: ChoreId) -> Bool {
   booking(play, id) is some(help)
     and is_clear(play, id, help)
     and enters_alone(play, id.place)
-    and (any a: Place { is_a_gap(play, a, id.place) })
+    and (any a: Place { is_real_gap(play, a, id.place) })
     and every a: Place {
-      if is_a_gap(play, a, id.place) {
+      if is_real_gap(play, a, id.place) {
         is_timely(play, a, id, help)
           and ((id.kind is :change and not crosses(play, a, id.place))
             or (id.kind is :change and is_beyond_doubt(play, a, id.place, help.side))
@@ -462,14 +464,14 @@ pub spec fn all_still_fit(play: Play, helper: Str) -> Bool {
 pub spec fn can_do_without_delivery(play: Play, b: Place) -> Bool {
   opaque
   any a: Place {
-    is_a_gap(play, a, b)
+    is_real_gap(play, a, b)
       and has_time_to_fetch(play, a, b)
       and ((any since: Int { is_astray(play, a, b, since) }) or not is_traceable(play, b))
   }
 }
 
 // The lane is approved, and a delivery is booked for `b` that its actor can do without.
-pub spec fn has_spare_delivery(play: Play, b: Place) -> Bool {
+pub spec fn is_approved_with_optional_delivery(play: Play, b: Place) -> Bool {
   booking(play, ChoreId { place: b, kind: :delivery }) is not none
     and can_do_without_delivery(play, b)
     and any actor in play.actors { actor.is_approved and plays(play, actor.name, b) }
@@ -478,7 +480,7 @@ pub spec fn has_spare_delivery(play: Play, b: Place) -> Bool {
 // This change has been dropped along with such a delivery.
 pub spec fn is_left_to_fetch(before: Play, after: Play, id: ChoreId) -> Bool {
   id.kind is :change
-    and has_spare_delivery(before, id.place)
+    and is_approved_with_optional_delivery(before, id.place)
     and booking(after, id) is none
     and booking(after, ChoreId { place: id.place, kind: :delivery }) is none
 }

@@ -135,13 +135,15 @@ spec fn is_a_reading(play: Play, actor: Str, gaps: [Gap]) -> Bool {
   are_in_turn(gaps)
     and (every gap in gaps {
       if gap.exit.time <= gap.enter.time {
-        rules.is_gap(play, actor, gap.from, gap.to)
+        rules.is_offstage_between(play, actor, gap.from, gap.to)
           and gap.exit == rules.scene(play, gap.from).exit
           and gap.enter == rules.scene(play, gap.to).enter
       }
     })
     and every a: Place, b: Place {
-      if rules.is_gap(play, actor, a, b) { has_gap_until(gaps, rules.entrance(play, b)) }
+      if rules.is_offstage_between(play, actor, a, b) {
+        has_gap_until(gaps, rules.entrance(play, b))
+      }
     }
 }
 

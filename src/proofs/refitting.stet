@@ -29,7 +29,7 @@ spec fn can_refit(before: Play, now: Play, listed: [Chore], misfits: [Chore]) ->
 
 // The delivery is unbooked, and the rules let its change's helper go with it.
 spec fn can_give_up(before: Play, now: Play, delivery: Chore) -> Bool {
-  rules.has_spare_delivery(before, delivery.gap.to)
+  rules.is_approved_with_optional_delivery(before, delivery.gap.to)
     and rules.booking(now, ChoreId { place: delivery.gap.to, kind: :delivery }) is none
 }
 
@@ -70,10 +70,10 @@ proof fn fitting_booking_is_listed(play: Play, listed: [Chore], id: ChoreId) {
   }
 }
 
-proof fn booked_in_real_gaps(before: Play, after: Play, listed: [Chore]) {
+proof fn booked_for_real_jobs(before: Play, after: Play, listed: [Chore]) {
   require rules.only_bookings_differ(before, after), are_booked_in(after, listed)
   require every chore in listed { chore.is_in(before) }
-  claim rules.bookings_are_in_gaps(after)
+  claim rules.bookings_suit_their_jobs(after)
 
   rules.same_room(before, after)
 }

@@ -105,7 +105,7 @@ proof fn same_ties(p: Play, q: Play) {
 
 proof fn same_gaps(p: Play, q: Play) {
   require same_entries(p, q)
-  claim every a: Place, b: Place { is_a_gap(p, a, b) == is_a_gap(q, a, b) }
+  claim every a: Place, b: Place { is_real_gap(p, a, b) == is_real_gap(q, a, b) }
 }
 
 proof fn same_timing(p: Play, q: Play) {
@@ -118,7 +118,7 @@ proof fn same_timing(p: Play, q: Play) {
 // Whether a booking lies in a gap doesn't depend on the other bookings, or on the approvals.
 pub proof fn same_room(p: Play, q: Play) {
   require same_entries(p, q)
-  claim every id: ChoreId, help: Help { is_in_a_gap(p, id, help) == is_in_a_gap(q, id, help) }
+  claim every id: ChoreId, help: Help { suits_its_job(p, id, help) == suits_its_job(q, id, help) }
 
   same_strays(p, q)
   same_ties(p, q)
@@ -159,7 +159,7 @@ pub proof fn approvals_change_no_lane(p: Play, q: Play, actor: Str) {
 // With no ties, there's just one change to each entrance, and its bookings are for that one.
 proof fn booked_for_its_change(play: Play, actor: Str, a: Place, id: ChoreId, help: Help) {
   require has_no_ties(play, actor), plays(play, actor, id.place), is_change(play, a, id.place)
-  require is_in_a_gap(play, id, help)
+  require suits_its_job(play, id, help)
   claim is_timely(play, a, id, help) and follows_the_costumes(play, a, id, help)
 }
 
@@ -178,7 +178,9 @@ proof fn lies_in_one_place(
 }
 
 proof fn costume_is_at_hand(play: Play, actor: Str, a: Place, b: Place, c: Place, d: Place) {
-  require has_no_ties(play, actor), costumes_are_brought(play, actor), bookings_are_in_gaps(play)
+  require has_no_ties(play, actor),
+    costumes_are_brought(play, actor),
+    bookings_suit_their_jobs(play)
   require plays(play, actor, b), is_change(play, a, b), lies_since(play, c, d, b)
   claim is_at_hand(play, a, b, made_in(play, c, d), entrance(play, d))
 
@@ -206,7 +208,7 @@ proof fn costume_is_at_hand(play: Play, actor: Str, a: Place, b: Place, c: Place
 }
 
 pub proof fn working_lane_has_its_costumes(play: Play, actor: Str) {
-  require works(play, actor), bookings_are_in_gaps(play)
+  require works(play, actor), bookings_suit_their_jobs(play)
   claim costumes_are_at_hand(play, actor)
 
   prove every a: Place, b: Place, c: Place, d: Place {
@@ -243,9 +245,11 @@ pub spec fn has_no_ties_until(play: Play, actor: Str, time: Int) -> Bool {
 }
 
 proof fn one_reading(play: Play, actor: Str, a: Place, b: Place) {
-  require has_no_ties_until(play, actor, entrance(play, b)), is_gap(play, actor, a, b)
+  require has_no_ties_until(play, actor, entrance(play, b)), is_offstage_between(play, actor, a, b)
   claim every e: Place, f: Place {
-    if is_gap(play, actor, e, f) and entrance(play, f) == entrance(play, b) { e == a and f == b }
+    if is_offstage_between(play, actor, e, f) and entrance(play, f) == entrance(play, b) {
+      e == a and f == b
+    }
   }
 
   claim if a.role != b.role {
@@ -263,7 +267,7 @@ proof fn lies_as_it_may(play: Play, actor: Str, c: Place, d: Place, b: Place) {
       e.role != b.role and f.role != b.role
     }
   } by {
-    if is_gap(play, actor, e, f) { one_reading(play, actor, e, f) }
+    if is_offstage_between(play, actor, e, f) { one_reading(play, actor, e, f) }
   }
 }
 
