@@ -176,8 +176,7 @@ test "a later shift takes every later booking along, and costs nothing" (seed: u
   }
 }
 
-test "an earlier shift says all that it moved and cost, and one u undoes it" (seed: u64) {
-  set_time_limit(120s)
+fn check_earlier_shifts(seed: u64) {
   var rng = random.new(seed)
   for plan in drawn.plans(seed, 10) {
     (before, from, amount) = (plan.play, rng.below(60), rng.between(1, 6))
@@ -199,7 +198,9 @@ test "an earlier shift says all that it moved and cost, and one u undoes it" (se
 
       is_carried = now.start == was.start - amount
       if is_carried { carried += 1 }
-      if now != was and not (is_carried and was.start >= from and now.side == was.side) {
+      just_went_along =
+        is_carried and was.start >= from and now.side == was.side and now.end == was.end - amount
+      if now != was and not just_went_along {
         moved.push(before.roles[id.place.role].actor else "")
       }
     }
@@ -226,4 +227,14 @@ test "an earlier shift says all that it moved and cost, and one u undoes it" (se
     _ = director.press("u")
     expect director.app.play() == before
   }
+}
+
+test "an earlier shift says all that it moved and cost, and one u undoes it" (seed: u64) {
+  set_time_limit(120s)
+  check_earlier_shifts(seed)
+}
+
+test "a booking that goes along but gets longer is both counted and named" {
+  // In this seed's plays a shift makes two exits tie, and a change is then from the other role.
+  check_earlier_shifts(16389)
 }
