@@ -1,4 +1,5 @@
-// Booking helpers for costume changes and deliveries.
+// Booking helpers for costume changes and deliveries. refitting.stet has what becomes of the
+// bookings after an edit, and rushes.stet builds the jobs for the search.
 part refitting, rushes, proofs/bookings, proofs/refitting
 
 import ./chores { Chore }

@@ -1,3 +1,5 @@
+// Saving the plots among all sorts of other files, on a fake disk. end_to_end/saving_plots.tests
+// has what the director sees of that.
 import file_details
 import system { FakeDisk }
 import ./play { Actor }
